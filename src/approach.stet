@@ -1,6 +1,6 @@
 // The exact closest approach of two objects during one time step.
 import big { Integer }
-import ./space { Distance, Point, Segment }
+import ./space { Distance, Point, Segment, Time }
 
 part proofs/approach
 
@@ -108,6 +108,31 @@ pub fn is_within(a: Point, b: Point, distance: Distance) -> Bool {
 
   gap = offset(a, b)
   dot(gap, gap) <= i128(distance) * distance
+}
+
+pub fn Approach.is_nearer_than(self, other: Approach) -> Bool {
+  claim result
+    == (@scaled_square.value() * other.at.whole < other.scaled_square.value() * @at.whole)
+
+  own = @scaled_square.mul(Integer.from_i128(other.at.whole))
+  own.compare(other.scaled_square.mul(Integer.from_i128(@at.whole))) < 0
+}
+
+// The distance, to the nearest millimetre. A half rounds up.
+pub fn Approach.miss(self) -> Int {
+  doubled_square = @scaled_square.mul_int(4).div_rounded(Integer.from_i128(@at.whole), :down)
+    else panic("`whole` is positive")
+  doubled = doubled_square.magnitude.sqrt().to_u64() else panic("a distance fits in 64 bits")
+  (Int(doubled) + 1) / 2
+}
+
+// The time in a step from `start` to `end`, to the nearest microsecond. A half rounds up.
+pub fn Instant.time(self, start: Time, end: Time) -> Time {
+  require start < end
+
+  passed = i128(end - start).mul_div(@elapsed, @whole, :half_up)
+    else panic("it's no more than the step's length")
+  start + Int(passed)
 }
 
 type Component = Int where -4 * space.limit < it < 4 * space.limit

@@ -36,3 +36,22 @@ test "the range includes its edge" {
   expect is_within(Point { x: 2, y: 3, z: 6 }, at_rest.from, 7)
   expect not is_within(Point { x: 2, y: 3, z: 7 }, at_rest.from, 7)
 }
+
+test "the miss and the time are rounded to the nearest" {
+  pass = try close_pass(path([-1, 1, 1], [2, 1, 1]), at_rest, 9)
+  expect pass.miss() == 1  // It's 1.41.
+  expect pass.at.time(-100, 0) == -67
+  expect pass.at.time(0, 200) == 67
+  expect close_pass(path([-1, 2, 2], [2, 2, 2]), at_rest, 9)?.miss() == 3  // It's 2.83.
+}
+
+test "the longest step and the longest paths don't overflow" {
+  far = space.limit - 1
+  pass = try close_pass(
+    path([-far, -far, far], [far, far, far]),
+    path([far, far, 0], [-far, -far, 0]),
+    far,
+  )
+  expect pass.miss() == far
+  expect pass.at.time(-far, far) == 0
+}

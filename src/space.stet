@@ -1,4 +1,5 @@
-// Positions and paths. They're in whole millimetres, so that no decision depends on rounding.
+// Positions, paths and times. They're in whole millimetres and microseconds, so that no decision
+// depends on rounding.
 
 // The size of every number in the input is below this: ten billion kilometres in millimetres, or
 // ten billion seconds in microseconds. Differences then fit in an Int, and their squares in an
@@ -6,6 +7,7 @@
 pub const limit = 10_000_000_000_000_000
 
 pub type Coordinate = Int where -limit < it < limit
+pub type Time = Int where -limit < it < limit
 pub type Distance = Int where 0 <= it < limit
 
 pub data Point { x: Coordinate, y: Coordinate, z: Coordinate }

@@ -1,0 +1,48 @@
+// Joins the close passes of successive steps into encounters.
+//
+// Within a step, two objects are in range for one unbroken stretch at most, as both move straight.
+// So an encounter goes on into the next step exactly when they're in range at the sample between.
+import ./approach { Approach }
+import ./space { Time }
+
+// Two objects, by their numbers.
+pub data Pair { lower: u32, higher: u32 } where lower < higher
+
+// The part of an encounter that lies in one step. `time` is that of the approach.
+pub data Pass { pair: Pair, time: Time, approach: Approach, ends_in_range: Bool }
+
+// `closest` has the nearest pass of each encounter so far. `ongoing` gives the place there of each
+// encounter that was still going on when the last step ended.
+pub type Encounters { pub readonly closest: List<Pass>, pub readonly ongoing: Map<Pair, Size> }
+  claim every pair, at in @ongoing { at < @closest.size and @closest[at].pair == pair }
+
+pub fn Encounters.new() -> Encounters { Encounters { closest: [], ongoing: Map() } }
+
+// Takes every step in order, even one with no passes.
+pub fn Encounters.add_step(edit self, passes: [Pass]) {
+  // A pass starts an encounter unless it continues one.
+  claim @closest.size == old @closest.size + passes.count(pass => not (old @ongoing).has(pass.pair))
+  claim every pair: Pair {
+    @ongoing.has(pair) == any pass in passes { pass.pair == pair and pass.ends_in_range }
+  }
+
+  // No warning is lost, whether it's an earlier one or a new one.
+  claim every at, earlier in old @closest { @closest[at].pair == earlier.pair }
+  claim every pass in passes {
+    any listed in @closest { listed.pair == pass.pair }
+  }
+
+  var still_ongoing = Map<Pair, Size>()
+  for pass in passes {
+    at = @ongoing.get(pass.pair) else @closest.size
+    if at == @closest.size {
+      @closest.push(pass)
+    } else if pass.approach.is_nearer_than(@closest[at].approach) {
+      @closest[at] = pass
+    }
+
+    if pass.ends_in_range { still_ongoing[pass.pair] = at }
+  }
+
+  @ongoing = still_ongoing
+}
