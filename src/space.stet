@@ -10,7 +10,18 @@ pub type Coordinate = Int where -limit < it < limit
 pub type Time = Int where -limit < it < limit
 pub type Distance = Int where 0 <= it < limit
 
+pub type SixPlaces = Decimal(6)
+
 pub data Point { x: Coordinate, y: Coordinate, z: Coordinate }
 
 // An object's path during one time step, which it follows at a constant speed.
 pub data Segment { from: Point, to: Point }
+
+// Writes millimetres as kilometres, or microseconds as seconds.
+pub fn format(millionths: Int) -> Text { SixPlaces.units(millionths).text() }
+
+test format {
+  0          => "0.000000"
+  -500       => "-0.000500"
+  61_250_000 => "61.250000"
+}
