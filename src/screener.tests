@@ -1,0 +1,135 @@
+import random
+
+fn screen(blocks: [Text], settings: Settings) -> Text {
+  var screener = Screener.new(settings)
+  for block in blocks { screener.add(block) }
+  screener.finish().csv
+}
+
+// The encounters within 5 km, for samples that are separated by spaces.
+fn listed(rows: Str) -> List<Text> {
+  input = "time,object,x,y,z\n" + rows.replace(" ", "\n")
+  settings = Settings { distance: 5_000_000, cell_size: each(none, 1, 20_000_000, 1 << 50) }
+  screen([input], settings).lines()[1..].map(line => "{line}")
+}
+
+test "fast objects that pass between two samples are caught" {
+  expect listed("0,a,-200,0,0 0,b,250,3,0 60,a,250,0,0 60,b,-200,3,0") == ["30.000000,a,b,3.000000"]
+}
+
+test "an encounter over several steps is listed once" {
+  rows = "0,a,0,0,0 0,b,-9,1,0 1,a,0,0,0 1,b,-3,1,0 2,a,0,0,0 2,b,1,1,0 3,a,0,0,0 3,b,9,1,0"
+  expect listed(rows) == ["1.750000,a,b,1.000000"]
+}
+
+test "so is one that only touches the range, at a sample" {
+  rows = "0,a,0,0,0 0,b,9,0,0 1,a,0,0,0 1,b,5,0,0 2,a,0,0,0 2,b,9,0,0"
+  expect listed(rows) == ["1.000000,a,b,5.000000"]
+}
+
+test "objects that part by a millimetre too much and return meet twice" {
+  rows = "0,a,0,0,0 0,b,1,0,0 1,a,0,0,0 1,b,5.000001,0,0 2,a,0,0,0 2,b,2,0,0"
+  expect listed(rows) == ["0.000000,a,b,1.000000", "2.000000,a,b,2.000000"]
+}
+
+// A model, written from the spec, that calls nothing of the program's. Its worlds are small enough
+// for an Int to hold every product. Lengths are in millimetres, and times in microseconds.
+
+// An object has a position at each time from number `first` on.
+data Object { name: Text, first: Int, positions: List<[Int; 3]> }
+
+// The squared distance is `square / scale`.
+data Closest { time: Int, square: Int, scale: Int }
+
+fn offset_at(a: Object, b: Object, frame: Int) -> [Int; 3]? {
+  p = try a.positions.get(frame - a.first)
+  q = try b.positions.get(frame - b.first)
+  [p[0] - q[0], p[1] - q[1], p[2] - q[2]]
+}
+
+fn dot(p: [Int; 3], q: [Int; 3]) -> Int { p[0] * q[0] + p[1] * q[1] + p[2] * q[2] }
+
+fn model_closest(p: [Int; 3], q: [Int; 3], start: Int, end: Int) -> Closest {
+  v = [q[0] - p[0], q[1] - p[1], q[2] - p[2]]
+  d = max(dot(v, v), 1)
+  n = (-dot(p, v)).clamp(0, d)
+  at = [p[0] * d + v[0] * n, p[1] * d + v[1] * n, p[2] * d + v[2] * n]
+  Closest { time: start + (2 * (end - start) * n + d) / (2 * d), square: dot(at, at), scale: d * d }
+}
+
+fn model_encounters(a: Object, b: Object, times: [Int], distance: Int) -> List<Closest> {
+  var found = List<Closest>()
+  for frame in 1..times.size {
+    p = offset_at(a, b, frame - 1) else continue
+    q = offset_at(a, b, frame) else continue
+    now = model_closest(p, q, times[frame - 1], times[frame])
+    if now.square > distance * distance * now.scale { continue }
+
+    if dot(p, p) <= distance * distance and found.last() is some(before) {
+      if now.square * before.scale < before.square * now.scale { found[found.size - 1] = now }
+    } else {
+      found.push(now)
+    }
+  }
+
+  found
+}
+
+fn millionths(n: Int) -> Text { "{n / 1_000_000}.{(n % 1_000_000).zero_pad(6)}" }
+
+fn model(objects: [Object], times: [Int], distance: Int) -> Text {
+  var rows = List<(Int, Text)>()
+  for a in objects {
+    for b in objects {
+      if a.name >= b.name { continue }
+      for found in model_encounters(a, b, times, distance) {
+        var miss = 0
+        while (2 * miss + 1).pow(2) * found.scale <= 4 * found.square { miss += 1 }
+        rows.push((found.time, "{millionths(found.time)},{a.name},{b.name},{millionths(miss)}\n"))
+      }
+    }
+  }
+
+  "time,first,second,miss_km\n" + rows.sorted().map(row => row.1).join("")
+}
+
+fn random_object(name: Str, frames: Int, edit rng: random.Rng) -> Object {
+  first = if rng.chance(0.3) { rng.below(frames) } else { 0 }
+  count = if rng.chance(0.3) { 1 + rng.below(frames - first) } else { frames - first }
+  var positions = List<[Int; 3]>(), at = [5, 5, 1]
+  for _ in 0..count {
+    if rng.chance(0.7) { at = [rng.below(12), rng.below(12), rng.below(3)] }
+    positions.push(at)
+  }
+
+  Object { name, first, positions }
+}
+
+// Each time's objects are in a random order, and the blocks are cut at random lines.
+fn blocks_for(objects: [Object], times: [Int], edit rng: random.Rng) -> List<Text> {
+  var blocks: List<Text> = ["time,object,x,y,z\n"]
+  for frame, time in times {
+    var lines = objects.filter_map(object => {
+      p = try object.positions.get(frame - object.first)
+      "{millionths(time)},{object.name},{p.map(n => millionths(n)).join(",")}\n"
+    })
+
+    rng.shuffle(edit lines)
+    for line in lines {
+      if rng.chance(0.1) { blocks.push("") }
+      blocks[blocks.size - 1].add(line)
+    }
+  }
+
+  blocks
+}
+
+test "the report is the model's, whatever the cell size" (seed: u32, range: u8, cell_size: u8?) {
+  var rng = random.new(seed), times: List<Int> = [0], objects = List<Object>()
+  for _ in 0..rng.below(7) { times.push(times[times.size - 1] + 1 + rng.below(3_000_000)) }
+  for name in ["d", "a", "e", "c", "b"] { objects.push(random_object(name, times.size, edit rng)) }
+
+  distance = Int(range) % 8
+  settings = Settings { distance, cell_size: cell_size.map(n => Int(n) % 32) }
+  expect screen(blocks_for(objects, times, edit rng), settings) == model(objects, times, distance)
+}
