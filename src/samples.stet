@@ -1,7 +1,7 @@
 // Reads the lines of the input, each of which is `time,object,x,y,z` in seconds and kilometres.
 import ./space { Point, Time }
 
-pub const header = "time,object,x,y,z"
+const header = "time,object,x,y,z"
 
 // Millionths of a second or a kilometre.
 type Millionths = Int where -space.limit < it < space.limit
@@ -11,10 +11,11 @@ const places = 6
 pub data Sample { time: Time, name: [u8], position: Point }
 
 pub type Column = time | x | y | z
-pub type BadLine = wrong_field_count | not_a_number(Column) | too_large(Column)
+pub type BadLine = no_header | wrong_field_count | not_a_number(Column) | too_large(Column)
 
 pub fn BadLine.message(self) -> Text {
   match self {
+    :no_header => "expected the header {header}"
     :wrong_field_count => "expected five fields: {header}"
     :not_a_number(column) => "{column.name} isn't a number"
     :too_large(column) => "{column.name} isn't between -1e10 and 1e10"

@@ -2,7 +2,8 @@
 import ./approach
 import ./cell_table { CellTable }
 import ./encounters { Encounters, Pair, Pass }
-import ./samples
+import ./quick_scan
+import ./samples { BadLine, Sample }
 import ./space
 import ./step { Settings }
 import ./tracks { Step, Tracks }
@@ -25,35 +26,57 @@ pub fn Screener.new(settings: Settings) -> Screener { Screener { settings } }
 // Takes the next part of the input, which has to be whole lines.
 pub fn Screener.add(edit self, block: [u8]) {
   var steps = List<Step>()
-  for line in (block.strip_suffix("\n") else block).split('\n') {
-    @lines_read += 1
-    if @lines_read == 1 {
-      if not samples.is_header(line) { fail no_header() }
-    } else if not line.trim().is_empty() {
-      sample = samples.read_sample(line) catch e {
-        fail BadInput { line: @lines_read, message: e.message() }
-      }
-
-      @tracks.add(sample, edit steps) catch e {
-        fail BadInput { line: @lines_read, message: e.message() }
-      }
+  lines = read_lines(block, has_header: @lines_read == 0)
+  for (line, sample) in lines.samples {
+    @tracks.add(sample, edit steps) catch e {
+      fail BadInput { line: @lines_read + line, message: e.message() }
     }
+  }
+
+  @lines_read += lines.count
+  if lines.problem is some(problem) {
+    fail BadInput { line: @lines_read, message: problem.message() }
   }
 
   @screen(steps)
 }
 
+// A block's samples, each with its line in the block. If there's a problem, it's on the last line
+// that was counted.
+data Lines { samples: List<(Int, Sample)> = [], count: Int = 0, problem: BadLine? = none }
+
+fn read_lines(block: [u8], has_header: Bool) -> Lines {
+  var lines = Lines {}, at = 0
+  while at < block.size and lines.problem is none {
+    lines.count += 1
+    is_first = has_header and at == 0
+    if not is_first and quick_scan.sample(block, at) is some((sample, next)) {
+      lines.samples.push((lines.count, sample))
+      at = next
+      continue
+    }
+
+    (line, _) = block[at..].cut('\n')
+    at += line.size + 1
+    if is_first {
+      if not samples.is_header(line) { lines.problem = :no_header }
+    } else if not line.trim().is_empty() {
+      lines.samples.push((lines.count, samples.read_sample(line))) catch e { lines.problem = e }
+    }
+  }
+
+  lines
+}
+
 pub fn Screener.finish(edit self) -> Report {
-  if @lines_read == 0 { fail no_header() }
+  if @lines_read == 0 {
+    fail BadInput { line: 1, message: BadLine.no_header.message() }
+  }
 
   var steps = List<Step>()
   @tracks.finish(edit steps)
   @screen(steps)
   Report { csv: to_csv(@encounters.closest, @tracks.names), sampled_once: @tracks.sampled_once() }
-}
-
-fn no_header() -> BadInput {
-  BadInput { line: 1, message: "expected the header {samples.header}" }
 }
 
 fn Screener.screen(edit self, steps: [Step]) {
