@@ -26,7 +26,7 @@ pub fn Grid.for_step(segments: [Segment], distance: Distance, wanted_size: Dista
 
   padding = distance.ceil_div(2)
   min_reach = max(distance, mean_span / max_mean_pieces + 1)
-  size = max(wanted_size else mean_span / 2, min_reach + 2 * padding)
+  size = max(wanted_size else mean_span * 3 / 2, min_reach + 2 * padding)
   Grid { padding, reach: size - 2 * padding, scale: u64.max_value() / u64(size) }
 }
 

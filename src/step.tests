@@ -1,4 +1,5 @@
 import random
+import ./space { Point }
 
 // The plain version, with no cells and no estimate.
 fn compare_every_pair(segments: [Segment], distance: Distance) -> List<Hit> {
@@ -41,7 +42,7 @@ test "the hits are those of comparing every pair, whatever the cell size" (
   // One table serves steps of different sizes, so anything left over from the last would show.
   for _ in 0..3 {
     var segments = List<Segment>()
-    for _ in 0..rng.below(12) {
+    for _ in 0..rng.below(20) {
       from = lattice_point(edit rng, scale.unit)
       to = if rng.chance(0.2) { from } else { lattice_point(edit rng, scale.unit) }
       segments.push(Segment { from, to })
@@ -69,7 +70,8 @@ test "the estimate keeps a collision between the longest paths" (seed: u32) {
   // Both pass through the origin, a third of the way through the step.
   a = Segment { from: Point { x, y, z }, to: Point { x: -2 * x, y: -2 * y, z: -2 * z } }
   b = Segment { from: Point { x: u, y: v, z: w }, to: Point { x: -2 * u, y: -2 * v, z: -2 * w } }
-  expect may_be_close(a, b, 0)
+  var table = CellTable.new()
+  expect find_hits([a, b], Settings { distance: 0, cell_size: none }, edit table).size == 1
 }
 
 test "only objects that share a cell are compared" {
@@ -80,8 +82,8 @@ test "only objects that share a cell are compared" {
   }
 
   segments.push(segments[7])
-  var table = CellTable.new(), compared = Set<(u32, u32)>()
+  var table = CellTable.new(), compared = Set<List<u32>>()
   table.fill(Grid.for_step(segments, 10, 100), segments)
-  table.each_pair((first, second) => compared.add((first, second)))
-  expect compared.keys() == [(7, 1000)]
+  table.each_shared_cell(entries => compared.add(entries.map(entry => entry.segment())))
+  expect compared.keys() == [[7, 1000]]
 }
