@@ -6,8 +6,8 @@ import ./space { Point, Segment, Time }
 // `segments[i]`.
 pub data Step { start: Time, end: Time, objects: List<u32> = [], segments: List<Segment> = [] }
 
-// An object's latest sample, and the time of its first.
-data Track { first_time: Time, time: Time, position: Point }
+// An object's latest sample, the time of its first, and the object that last came after it.
+data Track { first_time: Time, time: Time, position: Point, follower: u32 = 0 }
 
 // Objects are numbered as they appear. `step` ends at the latest time, and is still being filled.
 // Until there's been a second time, it starts then too.
@@ -15,6 +15,7 @@ pub type Tracks {
   pub readonly names: List<Text> = [],
   numbers: Map<List<u8>, u32> = Map(),
   tracks: List<Track> = [],
+  latest_object: u32 = 0,
   step: Step? = none,
 }
 
@@ -34,7 +35,7 @@ pub fn Tracks.new() -> Tracks { Tracks {} }
 // If the sample is the first at its time, this pushes the step that's now complete.
 pub fn Tracks.add(edit self, sample: Sample, edit complete: List<Step>) {
   @advance_to(sample.time, edit complete)
-  object = @numbers.get(sample.name) else return @start_track(sample)
+  object = @look_up(sample.name) else return @start_track(sample)
 
   edit step = @step else panic("advance_to began a step")
   edit track = @tracks[object]
@@ -60,6 +61,14 @@ pub fn Tracks.sampled_once(self) -> List<Text> {
   }
 
   names
+}
+
+// Objects usually come in the same order each time, so a guess saves most lookups in the Map.
+inline fn Tracks.look_up(edit self, name: [u8]) -> u32? {
+  edit latest = try @tracks.get(@latest_object)
+  if @names[latest.follower].bytes != name { latest.follower = try @numbers.get(name) }
+  @latest_object = latest.follower
+  latest.follower
 }
 
 fn Tracks.advance_to(edit self, time: Time, edit complete: List<Step>) {
