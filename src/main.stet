@@ -3,12 +3,16 @@
 // Exits with 1 for a mistake in the input, 2 for a wrong option or input that can't be read, and 3
 // if output was lost.
 import cli
+import cores
 import io
 import streams
 import system
 import ./screener { BadInput, Report, Screener }
 import ./space { SixPlaces }
 import ./step { Settings }
+
+// A block is up to a megabyte of input.
+const blocks_per_thread = 2
 
 type Range = SixPlaces where 0 <= it < 10_000_000_000, "has to be at least 0, and below 1e10"
 type CellSize = SixPlaces where 0 < it < 10_000_000_000, "has to be above 0, and below 1e10"
@@ -26,10 +30,19 @@ Options is cli.Cli {
 
 fn screen(options: Options) -> Report {
   settings = Settings { distance: options.distance.units, cell_size: options.cell?.units }
-  var job = Screener.new(settings)
+  threads = cores.count()
+  var job = Screener.new(settings, threads)
   var input = io.reader_or_stdin(options.file?.path())
-  var blocks = streams.LineReader.new_batching(system.no_limit)
-  while blocks.next(() => input.next()) { job.add(blocks.line_with_ending()) }
+  var blocks = streams.LineReader.new_batching(system.no_limit), batch = List<List<u8>>()
+  while blocks.next(() => input.next()) {
+    batch.push(blocks.take_line_with_ending())
+    if batch.size == blocks_per_thread * threads {
+      job.add(batch)
+      batch.clear()
+    }
+  }
+
+  job.add(batch)
   job.finish()
 }
 

@@ -1,4 +1,5 @@
 // The whole job, from the input's bytes to the report. It holds only the latest steps in memory.
+import parallel
 import ./approach
 import ./cell_table { CellTable }
 import ./encounters { Encounters, Pair, Pass }
@@ -8,27 +9,42 @@ import ./space
 import ./step { Settings }
 import ./tracks { Step, Tracks }
 
+// Steps wait in `pending` until there's one for each worker.
 pub type Screener {
   settings: Settings,
   lines_read: Int = 0,
   tracks: Tracks = Tracks.new(),
-  table: CellTable = CellTable.new(),
+  pending: List<Step> = [],
+  workers: List<Worker>,
   encounters: Encounters = Encounters.new(),
 }
+
+// One thread's table, which it uses for step after step, and the passes of each step in its share.
+data Worker { table: CellTable = CellTable.new(), passes: List<List<Pass>> = [] }
 
 pub data BadInput { line: Int, message: Text }
 
 // `sampled_once` names the objects that couldn't be screened.
 pub data Report { csv: Text, sampled_once: List<Text> }
 
-pub fn Screener.new(settings: Settings) -> Screener { Screener { settings } }
+pub fn Screener.new(settings: Settings, threads: Size) -> Screener {
+  require threads > 0
 
-// Takes the next part of the input, which has to be whole lines.
-pub fn Screener.add(edit self, block: [u8]) {
-  var steps = List<Step>()
-  lines = read_lines(block, has_header: @lines_read == 0)
+  Screener { settings, workers: List.filled(threads, Worker {}) }
+}
+
+// Takes the next blocks of the input, each of which has to be whole lines.
+pub fn Screener.add(edit self, blocks: [List<u8>]) {
+  is_start = @lines_read == 0
+  parsed =
+    parallel.filled_by(blocks.size, i => read_lines(blocks[i], has_header: is_start and i == 0))
+  for lines in parsed { @add_lines(lines) }
+  @screen(@pending.size.round_down(@workers.size))
+}
+
+fn Screener.add_lines(edit self, lines: Lines) {
   for (line, sample) in lines.samples {
-    @tracks.add(sample, edit steps) catch e {
+    @tracks.add(sample, edit @pending) catch e {
       fail BadInput { line: @lines_read + line, message: e.message() }
     }
   }
@@ -37,8 +53,6 @@ pub fn Screener.add(edit self, block: [u8]) {
   if lines.problem is some(problem) {
     fail BadInput { line: @lines_read, message: problem.message() }
   }
-
-  @screen(steps)
 }
 
 // A block's samples, each with its line in the block. If there's a problem, it's on the last line
@@ -73,16 +87,29 @@ pub fn Screener.finish(edit self) -> Report {
     fail BadInput { line: 1, message: BadLine.no_header.message() }
   }
 
-  var steps = List<Step>()
-  @tracks.finish(edit steps)
-  @screen(steps)
+  @tracks.finish(edit @pending)
+  @screen(@pending.size)
   Report { csv: to_csv(@encounters.closest, @tracks.names), sampled_once: @tracks.sampled_once() }
 }
 
-fn Screener.screen(edit self, steps: [Step]) {
-  for each_step in steps {
-    @encounters.add_step(passes_in(each_step, @settings, edit @table))
+// Screens the first `count` pending steps. They're dealt to the workers in turn, and joined in
+// order.
+fn Screener.screen(edit self, count: Size) {
+  steps = @pending[..count]
+  threads = @workers.size
+  settings = @settings
+  @workers.parallel_each((first, edit worker) => {
+    worker.passes.clear()
+    for at in first..count by threads {
+      worker.passes.push(passes_in(steps[at], settings, edit worker.table))
+    }
+  })
+
+  for at in 0..count {
+    @encounters.add_step(@workers[at % threads].passes[at / threads])
   }
+
+  @pending.remove_range(0, count)
 }
 
 fn passes_in(current: Step, settings: Settings, edit table: CellTable) -> List<Pass> {

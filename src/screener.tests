@@ -1,8 +1,8 @@
 import random
 
-fn screen(blocks: [Text], settings: Settings) -> Text {
-  var screener = Screener.new(settings)
-  for block in blocks { screener.add(block) }
+fn screen(blocks: [Text], settings: Settings, threads: Size = 1) -> Text {
+  var screener = Screener.new(settings, threads)
+  for batch in blocks.chunks(threads) { screener.add(batch.map(block => copy block.bytes)) }
   screener.finish().csv
 }
 
@@ -131,5 +131,7 @@ test "the report is the model's, whatever the cell size" (seed: u32, range: u8, 
 
   distance = Int(range) % 8
   settings = Settings { distance, cell_size: cell_size.map(n => Int(n) % 32) }
-  expect screen(blocks_for(objects, times, edit rng), settings) == model(objects, times, distance)
+  threads = 1 + rng.below(4)
+  expect screen(blocks_for(objects, times, edit rng), settings, threads)
+    == model(objects, times, distance)
 }
