@@ -17,3 +17,18 @@
 3. One continuous encounter is listed exactly once, and two separate ones are never merged.
 4. The time and the miss distance are those of the encounter's closest moment.
 5. If some of my input can't be used, I'm told. I never get a partial list that looks complete.
+
+## Other rules
+- Numbers may have an exponent, and have to be below 1e10 in size. They're rounded to six places (a
+  millimetre or a microsecond) as they're read, and every decision after that is exact.
+- Times and miss distances are printed to six places, rounded to the nearest.
+- If an encounter is equally close at several moments, the earliest is listed.
+- An encounter is cut off where either track starts or ends. Two objects are only compared in steps
+  where both have a segment, so a track that ends at the moment when another begins doesn't meet it.
+- An object with only one sample has no path. It gets a warning, and the exit code stays 0.
+- In a row, the two names are in byte order. Rows with the same time are sorted by those names.
+- A name is any UTF-8 text with no commas, double quotes or control characters.
+- A second sample of an object at the same time is refused, even if it's the same.
+- Blank lines, spaces around a field, CR LF and a byte-order mark are accepted, but the header has to
+  be the first line.
+- A cell is never smaller than twice the distance, or than about 1/32 of the step's mean segment.
