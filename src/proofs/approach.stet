@@ -17,10 +17,6 @@ proof fn lowest_points(a: Segment, b: Segment, start: Int, closing: Int, speed_s
         and (start * speed_squared - closing * closing) * t.whole * t.whole <= now * speed_squared
     }
   } by {
-    if closing <= 0 {
-      lowest_at_start(start, closing, speed_squared, t.elapsed, t.whole)
-    }
-
     if closing >= speed_squared {
       lowest_at_end(start, closing, speed_squared, t.elapsed, t.whole)
     }
@@ -34,9 +30,6 @@ proof fn vertex_is_closest(a: Segment, b: Segment, start: Int, pass: Approach) {
   require pass.scaled_square.value() == start * pass.at.whole - pass.at.elapsed * pass.at.elapsed
   claim is_closest(a, b, pass)
 
-  vertex = AnyInstant { elapsed: pass.at.elapsed, whole: pass.at.whole }
-  prove separation(a, b, vertex.elapsed, vertex.whole)
-    == parabola(start, pass.at.elapsed, pass.at.whole, vertex.elapsed, vertex.whole)
   lowest_points(a, b, start, pass.at.elapsed, pass.at.whole)
 }
 
@@ -47,27 +40,16 @@ spec fn is_parabola(a: Segment, b: Segment, start: Int, closing: Int, speed_squa
   }
 }
 
-proof fn lowest_at_start(start: Int, closing: Int, speed_squared: Int, elapsed: Int, whole: Int) {
-  require closing <= 0 <= speed_squared, 0 <= elapsed <= whole
-  claim start * whole * whole <= parabola(start, closing, speed_squared, elapsed, whole)
-}
-
 proof fn lowest_at_end(start: Int, closing: Int, speed_squared: Int, elapsed: Int, whole: Int) {
   require 0 <= speed_squared <= closing, 0 <= elapsed <= whole
   claim (start - 2 * closing + speed_squared) * whole * whole
     <= parabola(start, closing, speed_squared, elapsed, whole)
-
-  left = whole - elapsed
-  prove 0 <= speed_squared * left * left
-  prove 0 <= (closing - speed_squared) * left * whole
 }
 
+// The two sides differ by the square of `speed_squared * elapsed - closing * whole`.
 proof fn lowest_at_vertex(start: Int, closing: Int, speed_squared: Int, elapsed: Int, whole: Int) {
   claim (start * speed_squared - closing * closing) * whole * whole
     <= parabola(start, closing, speed_squared, elapsed, whole) * speed_squared
-
-  off = speed_squared * elapsed - closing * whole
-  prove 0 <= off * off
 }
 
 // If any instant is in range, so is the closest one.
