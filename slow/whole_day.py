@@ -1,21 +1,28 @@
 #!/usr/bin/env python3
 """Times the program that PROGRAM names on a day of thirty thousand objects, sampled each minute.
 
-Writing the 2 GB of input takes most of the time.
+Writing the 2.4 GB of input takes most of the time.
 """
 
 import os
-import sys
+import subprocess
 import tempfile
 import time
 
-sys.path.insert(0, os.path.join(os.path.dirname(os.path.abspath(__file__)), "..", "test"))
-import orbits
+import catalog
 
-with tempfile.TemporaryDirectory() as folder:
-    path = os.path.join(folder, "day.csv")
-    orbits.write_tracks(path, orbits.catalog(30_000), range(0, 86_401, 60))
-    start = time.monotonic()
-    rows = orbits.screen(path)
-    print(f"{len(rows)} encounters in {time.monotonic() - start:.1f} s")
-    assert orbits.screen(path, "--cell", "150") == rows
+
+def screen(*arguments):
+    return subprocess.run([os.environ["PROGRAM"], *arguments], check=True, stdout=subprocess.PIPE).stdout
+
+
+if __name__ == "__main__":
+    with tempfile.TemporaryDirectory() as folder:
+        path = os.path.join(folder, "day.csv")
+        catalog.write(path)
+        for distance in ["5", "25"]:
+            start = time.monotonic()
+            report = screen(path, "--distance", distance)
+            seconds = time.monotonic() - start
+            print(f"{len(report.splitlines()) - 1} encounters within {distance} km in {seconds:.2f} s")
+            assert screen(path, "--distance", distance, "--cell", "150") == report
