@@ -8,6 +8,8 @@ import ./space { Time }
 // Two objects, by their numbers.
 pub data Pair { lower: u32, higher: u32 } where lower < higher
 
+pub fn Pair.of(a: u32, b: u32) -> Pair { Pair { lower: min(a, b), higher: max(a, b) } }
+
 // The part of an encounter that lies in one step. `time` is that of the approach.
 pub data Pass { pair: Pair, time: Time, approach: Approach, ends_in_range: Bool }
 
@@ -45,4 +47,40 @@ pub fn Encounters.add_step(edit self, passes: [Pass]) {
   }
 
   @ongoing = still_ongoing
+}
+
+// Takes the encounters of the steps that follow, which were joined separately. The first `opening`
+// of them began in the first of those steps, so they may continue one that's ongoing here.
+// `numbers` turns the numbers of their objects into the ones that are used here.
+pub fn Encounters.append(edit self, later: Encounters, opening: Size, numbers: [u32]) {
+  var first = List<Pass>(), rest = List<Pass>()
+  for at, closest in later.closest {
+    pair = Pair.of(numbers[closest.pair.lower], numbers[closest.pair.higher])
+    pass = Pass { ..closest, pair, ends_in_range: later.ongoing.get(closest.pair) == at }
+    if at < opening { first.push(pass) }
+    if at >= opening or pass.ends_in_range { rest.push(pass) }
+  }
+
+  // The steps after the first act as one long step.
+  @add_step(first)
+  @add_step(rest)
+}
+
+// Removes the encounters that are over, apart from the first `kept`, and returns their closest
+// passes.
+pub fn Encounters.take_finished(edit self, kept: Size) -> List<Pass> {
+  require kept <= @closest.size
+
+  var finished = List<Pass>()
+  others = @closest.split_off(kept)
+  for at, pass in take others {
+    if @ongoing.get(pass.pair) == kept + at {
+      @ongoing[pass.pair] = @closest.size
+      @closest.push(pass)
+    } else {
+      finished.push(pass)
+    }
+  }
+
+  finished
 }

@@ -30,3 +30,11 @@ test "different pairs are never joined" {
   first = [pass_by(1, 10, 9, true), pass_by(2, 11, 5, true)]
   expect times([first, [pass_by(3, 20, 1, true), pass_by(2, 21, 4, true)]]) == [10, 21, 20]
 }
+
+test "encounters that are over are taken out, and the others go on" {
+  var encounters = Encounters.new()
+  encounters.add_step([pass_by(1, 10, 9, false), pass_by(2, 11, 9, false), pass_by(3, 12, 9, true)])
+  expect encounters.take_finished(kept: 1).map(pass => pass.time) == [11]
+  encounters.add_step([pass_by(3, 20, 8, false)])
+  expect encounters.take_finished(kept: 0).map(pass => pass.time) == [10, 20]
+}

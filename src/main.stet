@@ -3,16 +3,12 @@
 // Exits with 1 for a mistake in the input, 2 for a wrong option or input that can't be read, and 3
 // if output was lost.
 import cli
-import cores
 import io
-import streams
 import system
-import ./screener { BadInput, Report, Screener }
+import ./input
+import ./screener { BadInput }
 import ./space { SixPlaces }
 import ./step { Settings }
-
-// A block is up to a megabyte of input.
-const blocks_per_thread = 2
 
 type Range = SixPlaces where 0 <= it < 10_000_000_000, "has to be at least 0, and below 1e10"
 type CellSize = SixPlaces where 0 < it < 10_000_000_000, "has to be above 0, and below 1e10"
@@ -28,40 +24,22 @@ Options is cli.Cli {
   file as "FILE", distance as "-d --distance KM", cell as "--cell KM"
 }
 
-fn screen(options: Options) -> Report {
-  settings = Settings { distance: options.distance.units, cell_size: options.cell?.units }
-  threads = cores.count()
-  var job = Screener.new(settings, threads)
-  var input = io.reader_or_stdin(options.file?.path())
-  var blocks = streams.LineReader.new_batching(system.no_limit), batch = List<List<u8>>()
-  while blocks.next(() => input.next()) {
-    batch.push(blocks.take_line_with_ending())
-    if batch.size == blocks_per_thread * threads {
-      job.add(batch)
-      batch.clear()
-    }
-  }
-
-  job.add(batch)
-  job.finish()
-}
-
 fn main() -> u8 {
   options = cli.read<Options>("close-pass") catch e { return cli.report(e) }
-  report = screen(options) catch e {
+  settings = Settings { distance: options.distance.units, cell_size: options.cell?.units }
+  report = input.screen(options.file?.path(), settings) catch e {
     return match e {
       BadInput(bad) =>
         io.report(1, "close-pass: line {bad.line}: {system.unquoted_line(bad.message)}")
       io.Error(reason) => io.report(2, "close-pass: {reason}")
-      streams.LineTooLong(_) => panic("lines have no limit")
     }
   }
 
-  for name in report.sampled_once {
+  for name in report.sampled_once() {
     Log.line("close-pass: warning: {name} has only one sample, so it wasn't screened")
   }
 
-  io.write_stdout(report.csv) catch e { return io.report(3, "close-pass: output was lost: {e}") }
+  io.write_stdout(report.csv()) catch e { return io.report(3, "close-pass: output was lost: {e}") }
 
   0
 }

@@ -53,14 +53,14 @@ pub fn Tracks.finish(edit self, edit complete: List<Step>) {
   if @step.take() is some(step) and step.start < step.end { complete.push(step) }
 }
 
-// These objects have no path, so they can't be screened.
-pub fn Tracks.sampled_once(self) -> List<Text> {
-  var names = List<Text>()
-  for object, track in @tracks {
-    if track.first_time == track.time { names.push(@names[object]) }
-  }
+// An object with only one sample has none, so it can't be screened.
+pub fn Tracks.has_path(self, object: Int) -> Bool {
+  @tracks[object].first_time < @tracks[object].time
+}
 
-  names
+// Whether the object was missing at the first time.
+pub fn Tracks.appears_late(self, object: Int) -> Bool {
+  @tracks[0].first_time < @tracks[object].first_time
 }
 
 // Objects usually come in the same order each time, so a guess saves most lookups in the Map.

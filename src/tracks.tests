@@ -39,5 +39,6 @@ test "objects with one sample are known" {
     tracks.add(Sample { time, name, position: on_axis(0) }, edit steps)
   }
 
-  expect tracks.sampled_once() == ["a", "c"]
+  expect [0, 1, 2].map(object => tracks.has_path(object)) == [false, true, false]
+  expect [0, 1, 2].map(object => tracks.appears_late(object)) == [false, false, true]
 }

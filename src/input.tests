@@ -1,16 +1,27 @@
 import random
+import system { FakeDisk }
 
-fn screen(blocks: [Text], settings: Settings, threads: Size = 1) -> Text {
-  var screener = Screener.new(settings, threads)
-  for batch in blocks.chunks(threads) { screener.add(batch.map(block => copy block.bytes)) }
-  screener.finish().csv
+with Fs, Disk, FileInfo, FileControl = FakeDisk.new()
+
+// Screens a file with these contents, in shares that are cut near the offsets.
+fn report_on(contents: Str, offsets: [Size], settings: Settings) -> Report {
+  Fs.files["in"] = contents.bytes
+  screen_file(io.open("in"), contents.size, offsets, settings)
 }
 
-// The encounters within 5 km, for samples that are separated by spaces.
+const five_km = Settings { distance: 5_000_000, cell_size: none }
+
+// Takes samples that are separated by spaces.
+fn csv_of(rows: Str) -> Text { "time,object,x,y,z\n" + rows.replace(" ", "\n") }
+
+fn everywhere(contents: Str) -> List<Size> { List.filled_by(contents.size, at => at) }
+
+// The encounters within 5 km.
 fn listed(rows: Str) -> List<Text> {
-  input = "time,object,x,y,z\n" + rows.replace(" ", "\n")
-  settings = Settings { distance: 5_000_000, cell_size: each(none, 1, 20_000_000, 1 << 50) }
-  screen([input], settings).lines()[1..].map(line => "{line}")
+  contents = csv_of(rows)
+  settings = Settings { ..five_km, cell_size: each(none, 1, 20_000_000, 1 << 50) }
+  offsets = each(List<Size>(), everywhere(contents))
+  report_on(contents, offsets, settings).csv().lines()[1..].map(line => "{line}")
 }
 
 test "fast objects that pass between two samples are caught" {
@@ -30,6 +41,46 @@ test "so is one that only touches the range, at a sample" {
 test "objects that part by a millimetre too much and return meet twice" {
   rows = "0,a,0,0,0 0,b,1,0,0 1,a,0,0,0 1,b,5.000001,0,0 2,a,0,0,0 2,b,2,0,0"
   expect listed(rows) == ["0.000000,a,b,1.000000", "2.000000,a,b,2.000000"]
+}
+
+fn mistake_in(contents: Str, offsets: [Size]) -> BadInput? {
+  _ = report_on(contents, offsets, five_km) catch BadInput(mistake) { return mistake }
+  none
+}
+
+test "the first mistake is reported, wherever the file is cut" {
+  (rows, line, message) = each(
+    (
+      "0,a,0,0,0 0,b,0,0,0 1,a,0,0,0 2,a,0,0,0 3,b,0,0,0",
+      6,
+      "b has no sample at time 2.000000, as others do",
+    ),
+    ("0,a,0,0,0 1,a,0,0,0 1,b,0,0,0 1,a,0,0,0 2,a,0,0,0", 5, "a already has a sample at this time"),
+    ("0,a,0,0,0 1,a,0,0,0  2,a,0,x,0 3,a,0,0,0 4,a", 5, "y isn't a number"),
+    (
+      "0,a,0,0,0 5,a,0,0,0 6,a,0,0,0 1,b,0,0,0 5,b,0,0,0 7,b,0,0,0",
+      5,
+      "the time goes backward, and samples have to be sorted by time",
+    ),
+  )
+
+  contents = csv_of(rows)
+  mistake = BadInput { line, message }
+  expect mistake_in(contents, everywhere(contents)) == mistake
+  for offset in 0..contents.size { expect mistake_in(contents, [offset]) == mistake }
+}
+
+test "an object with one sample is named once, though two shares have it" {
+  contents = csv_of("0,a,0,0,0 0,b,0,0,0 1,b,0,0,0 1,c,0,0,0 1,d,0,0,0 2,d,0,0,0 2,e,0,0,0")
+  expect report_on(contents, everywhere(contents), five_km).sampled_once() == ["a", "c", "e"]
+}
+
+test "a line may be longer than a block" {
+  name = "n".repeat(2 * block_bytes)
+  contents = csv_of("0,a,0,0,0 0,{name},1,0,0 1,a,0,0,0 1,{name},2,0,0")
+  expected = "time,first,second,miss_km\n0.000000,a,{name},1.000000\n"
+  expect report_on(contents, [], five_km).csv() == expected
+  expect screen_stream(io.reader("in"), five_km).csv() == expected
 }
 
 // A model, written from the spec, that calls nothing of the program's. Its worlds are small enough
@@ -105,9 +156,9 @@ fn random_object(name: Str, frames: Int, edit rng: random.Rng) -> Object {
   Object { name, first, positions }
 }
 
-// Each time's objects are in a random order, and the blocks are cut at random lines.
-fn blocks_for(objects: [Object], times: [Int], edit rng: random.Rng) -> List<Text> {
-  var blocks: List<Text> = ["time,object,x,y,z\n"]
+// Each time's objects are in a random order, with some blank lines among them.
+fn contents_for(objects: [Object], times: [Int], edit rng: random.Rng) -> Text {
+  var contents = "time,object,x,y,z\n"
   for frame, time in times {
     var lines = objects.filter_map(object => {
       p = try object.positions.get(frame - object.first)
@@ -116,22 +167,29 @@ fn blocks_for(objects: [Object], times: [Int], edit rng: random.Rng) -> List<Tex
 
     rng.shuffle(edit lines)
     for line in lines {
-      if rng.chance(0.1) { blocks.push("") }
-      blocks[blocks.size - 1].add(line)
+      if rng.chance(0.1) { contents.add("\n") }
+      contents.add(line)
     }
   }
 
-  blocks
+  contents
 }
 
-test "the report is the model's, whatever the cell size" (seed: u32, range: u8, cell_size: u8?) {
+test "the report is the model's, whatever the cells and shares" (
+  seed: u32,
+  range: u8,
+  cell_size: u8?,
+) {
   var rng = random.new(seed), times: List<Int> = [0], objects = List<Object>()
   for _ in 0..rng.below(7) { times.push(times[times.size - 1] + 1 + rng.below(3_000_000)) }
   for name in ["d", "a", "e", "c", "b"] { objects.push(random_object(name, times.size, edit rng)) }
 
   distance = Int(range) % 8
   settings = Settings { distance, cell_size: cell_size.map(n => Int(n) % 32) }
-  threads = 1 + rng.below(4)
-  expect screen(blocks_for(objects, times, edit rng), settings, threads)
+  contents = contents_for(objects, times, edit rng)
+  offsets = List.filled_by(rng.below(5), _ => Size(rng.below(contents.size))).sorted()
+  Fs.files["in"] = contents.bytes
+  file = io.open("in")
+  expect screen_shares(file, shares.cut(file, contents.size, offsets), settings).csv()
     == model(objects, times, distance)
 }
