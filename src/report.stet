@@ -1,13 +1,13 @@
 // Joins the findings from each share of the input, and lists the encounters.
 import ./encounters { Encounters }
+import ./names { Names }
 import ./rows { Row }
 import ./screener { Findings }
 import ./space
 
 // Each share has its own numbers for the objects, and they're numbered again here.
 pub type Report {
-  names: List<Text> = [],
-  numbers: Map<Text, u32> = Map(),
+  names: Names,
   has_path: List<Bool> = [],
   encounters: Encounters = Encounters.new(),
   rows: List<Row> = [],
@@ -16,7 +16,7 @@ pub type Report {
 // An object stopped in one share and came back in a later one, which neither could see.
 pub data BrokenTrack {}
 
-pub fn Report.new() -> Report { Report {} }
+pub fn Report.new() -> Report { Report { names: Names.new() } }
 
 // The report on an input that was screened in one piece.
 pub fn Report.of(take findings: Findings) -> Report {
@@ -28,22 +28,21 @@ pub fn Report.of(take findings: Findings) -> Report {
 // Takes the shares in order. Each has to begin with the samples that the last one ended with.
 pub fn Report.add(edit self, take findings: Findings) {
   var numbers = List<u32>()
-  for object, name in findings.tracks.names {
-    if @numbers.has(name) and findings.tracks.appears_late(object) { fail BrokenTrack {} }
-    if not @numbers.has(name) {
-      @numbers[name] = u32(@names.size)
-      @names.push(name)
-      @has_path.push(false)
-    }
+  roster = findings.roster
+  for object, has_path in roster.has_path {
+    name = roster.names.text(u32(object))
+    known = @names.find(name)
+    if known is not none and object >= roster.first_count { fail BrokenTrack {} }
 
-    number = @numbers.get(name) else panic("it was just added")
-    if findings.tracks.has_path(object) { @has_path[number] = true }
+    number = known else @names.add(name)
+    @has_path.grow_to(@names.count(), false)
+    if has_path { @has_path[number] = true }
     numbers.push(number)
   }
 
-  @encounters.append(findings.unsettled, findings.opening, numbers)
+  @encounters.append(findings.found.unsettled, findings.found.opening else 0, numbers)
   for pass in @encounters.take_finished(kept: 0) { @rows.push(Row.of(pass)) }
-  for row in findings.rows {
+  for row in findings.found.rows {
     @rows.push(Row { ..row, a: numbers[row.a], b: numbers[row.b] })
   }
 }
@@ -52,7 +51,7 @@ pub fn Report.add(edit self, take findings: Findings) {
 pub fn Report.sampled_once(self) -> List<Text> {
   var names = List<Text>()
   for object, has_path in @has_path {
-    if not has_path { names.push(@names[object]) }
+    if not has_path { names.push(@names.text(u32(object))) }
   }
 
   names
@@ -61,7 +60,7 @@ pub fn Report.sampled_once(self) -> List<Text> {
 // The rows are sorted by time and then by name, so the order of the input's objects doesn't show.
 pub fn Report.csv(self) -> Text {
   var rows = (@rows + @encounters.closest.map(Row.of)).map(row => {
-    (a, b) = (@names[row.a][..], @names[row.b][..])
+    (a, b) = (@names.text(row.a), @names.text(row.b))
     (row.time, if a < b { (a, b) } else { (b, a) }, row.miss)
   })
 

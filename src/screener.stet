@@ -1,33 +1,18 @@
 // Screens a run of the input's lines, on one thread. It holds only the latest step in memory.
-import ./approach
-import ./cell_table { CellTable }
-import ./encounters { Encounters, Pair, Pass }
+import ./finder { Finder }
 import ./quick_scan
-import ./rows { Row }
-import ./samples { BadLine }
+import ./samples { BadLine, Sample }
 import ./step { Settings }
-import ./tracks { BadSample, Step, Tracks }
+import ./tracks { BadSample, Roster, Tracks }
 
-pub type Screener {
-  settings: Settings,
-  needs_header: Bool,
-  lines_read: Int = 0,
-  tracks: Tracks = Tracks.new(),
-  pending: List<Step> = [],
-  table: CellTable = CellTable.new(),
-  encounters: Encounters = Encounters.new(),
-  opening: Size? = none,
-  rows: List<Row> = [],
-}
+pub type Screener { needs_header: Bool, lines_read: Int = 0, tracks: Tracks, finder: Finder }
 
 pub data BadInput { line: Int, message: Text }
 
-// `unsettled` has the encounters that may reach beyond these lines, beginning with the `opening`
-// ones of the first step. `rows` has all the others.
-pub data Findings { tracks: Tracks, rows: List<Row>, unsettled: Encounters, opening: Size }
+pub data Findings { roster: Roster, found: finder.Found }
 
 pub fn Screener.new(settings: Settings, has_header: Bool) -> Screener {
-  Screener { settings, needs_header: has_header }
+  Screener { needs_header: has_header, tracks: Tracks.new(), finder: Finder.new(settings) }
 }
 
 // Takes the next block of the input, which has to be whole lines.
@@ -43,15 +28,13 @@ pub fn Screener.add(edit self, block: [u8]) {
 
       fail BadInput { line: @lines_read, message }
     }
-
-    @screen_pending()
   }
 }
 
 // Returns where the next line starts.
 fn Screener.add_line(edit self, block: [u8], start: Int) -> Int {
   if not @needs_header and quick_scan.sample(block, start) is some((sample, next)) {
-    @tracks.add(sample, edit @pending)
+    @add_sample(sample)
     return next
   }
 
@@ -60,10 +43,15 @@ fn Screener.add_line(edit self, block: [u8], start: Int) -> Int {
     if not samples.is_header(line) { fail BadLine.no_header }
     @needs_header = false
   } else if not line.trim().is_empty() {
-    @tracks.add(samples.read_sample(line), edit @pending)
+    @add_sample(samples.read_sample(line))
   }
 
   start + line.size + 1
+}
+
+fn Screener.add_sample(edit self, sample: Sample) {
+  @tracks.advance_to(sample.time, step => @finder.add(step))
+  @tracks.add(sample.name, sample.position)
 }
 
 pub fn Screener.finish(take self) -> Findings {
@@ -71,28 +59,6 @@ pub fn Screener.finish(take self) -> Findings {
     fail BadInput { line: 1, message: BadLine.no_header.message() }
   }
 
-  @tracks.finish(edit @pending)
-  @screen_pending()
-  Findings { tracks: @tracks, rows: @rows, unsettled: @encounters, opening: @opening else 0 }
-}
-
-fn Screener.screen_pending(edit self) {
-  current = @pending.pop() else return
-  @encounters.add_step(passes_in(current, @settings, edit @table))
-  opening = @opening else @encounters.closest.size
-  @opening = opening
-  for pass in @encounters.take_finished(opening) { @rows.push(Row.of(pass)) }
-}
-
-fn passes_in(current: Step, settings: Settings, edit table: CellTable) -> List<Pass> {
-  step.find_hits(current.segments, settings, edit table).map(hit => {
-    (a, b) = (current.objects[hit.first], current.objects[hit.second])
-    (end_a, end_b) = (current.segments[hit.first].to, current.segments[hit.second].to)
-    Pass {
-      pair: Pair.of(a, b),
-      time: hit.approach.at.time(current.start, current.end),
-      approach: hit.approach,
-      ends_in_range: approach.is_within(end_a, end_b, settings.distance),
-    }
-  })
+  roster = (take @tracks).finish(step => @finder.add(step))
+  Findings { roster, found: @finder.found }
 }

@@ -1,23 +1,45 @@
 // Turns samples, which come in order of time, into the segments of each time step.
-import ./samples { Sample }
+import ./names { Names }
+import ./positions { Positions }
 import ./space { Point, Segment, Time }
 
-// The time between two samples. `objects[i]` is the number of the object that follows
-// `segments[i]`.
-pub data Step { start: Time, end: Time, objects: List<u32> = [], segments: List<Segment> = [] }
+// The time between two samples. Object `objects[i]` moves from point `i` of `from` to that of `to`.
+pub data Step { start: Time, end: Time, objects: [u32], from: read Positions, to: read Positions }
 
-// An object's latest sample, the time of its first, and the object that last came after it.
-data Track { first_time: Time, time: Time, position: Point, follower: u32 = 0 }
-
-// Objects are numbered as they appear. `step` ends at the latest time, and is still being filled.
-// Until there's been a second time, it starts then too.
-pub type Tracks {
-  pub readonly names: List<Text> = [],
-  numbers: Map<List<u8>, u32> = Map(),
-  tracks: List<Track> = [],
-  latest_object: u32 = 0,
-  step: Step? = none,
+pub inline fn Step.segment(self, at: Int) -> Segment {
+  Segment { from: @from.point(at), to: @to.point(at) }
 }
+
+// The samples at one time, in the order that they came. Objects from number `first_new` on have no
+// earlier sample.
+data Frame {
+  time: Time? = none,
+  first_new: Size = 0,
+  objects: List<u32> = [],
+  positions: Positions = Positions {},
+}
+
+// `current` is still being filled. `places` has each object's index in the latest frame that it's
+// in, so there's nothing to update for as long as the objects keep their order.
+//
+// The first `in_order` samples of `current` are in the same places as in `previous`. For each of
+// the others, `sources` has its object's place in `previous`, or none if it's new. `expected` is
+// the place there of the object that's likely to come next.
+pub type Tracks {
+  names: Names,
+  places: List<u32> = [],
+  first_count: Size? = none,
+  has_path: List<Bool> = [],
+  previous: Frame = Frame {},
+  current: Frame = Frame {},
+  in_order: Size = 0,
+  sources: List<u32?> = [],
+  expected: Size = 0,
+}
+
+// The objects that were seen. The first `first_count` were there at the first time. One that has
+// only one sample has no path, so it can't be screened.
+pub data Roster { names: Names, first_count: Size, has_path: List<Bool> }
 
 pub type BadSample = bad_name | out_of_order | repeated(name: Text) | gap(name: Text, missing: Time)
 
@@ -30,63 +52,101 @@ pub fn BadSample.message(self) -> Text {
   }
 }
 
-pub fn Tracks.new() -> Tracks { Tracks {} }
+pub fn Tracks.new() -> Tracks { Tracks { names: Names.new() } }
 
-// If the sample is the first at its time, this pushes the step that's now complete.
-pub fn Tracks.add(edit self, sample: Sample, edit complete: List<Step>) {
-  @advance_to(sample.time, edit complete)
-  object = @look_up(sample.name) else return @start_track(sample)
+// Sets the time of the samples that follow. If that completes a step, `screen` gets it.
+pub inline fn Tracks.advance_to(edit self, time: Time, screen: fn(Step)) {
+  if @current.time == time { return }
+  if @current.time is some(latest) {
+    if time < latest { fail BadSample.out_of_order }
+    @close_frame(screen)
+  }
 
-  edit step = @step else panic("advance_to began a step")
-  edit track = @tracks[object]
-  if track.time == sample.time { fail BadSample.repeated(@names[object]) }
-  if track.time != step.start { fail BadSample.gap(@names[object], step.start) }
-
-  step.objects.push(object)
-  step.segments.push(Segment { from: track.position, to: sample.position })
-  track.time = sample.time
-  track.position = sample.position
+  @current.time = time
 }
 
-// Pushes the last step, once there are no more samples.
-pub fn Tracks.finish(edit self, edit complete: List<Step>) {
-  if @step.take() is some(step) and step.start < step.end { complete.push(step) }
+pub fn Tracks.add(edit self, name: [u8], position: Point) {
+  @add_object(name)
+  @current.positions.push(position)
 }
 
-// An object with only one sample has none, so it can't be screened.
-pub fn Tracks.has_path(self, object: Int) -> Bool {
-  @tracks[object].first_time < @tracks[object].time
+// `screen` gets the last step, once there are no more samples.
+pub fn Tracks.finish(take self, screen: fn(Step)) -> Roster {
+  @close_frame(screen)
+  Roster { names: @names, first_count: @first_count else 0, has_path: @has_path }
 }
 
-// Whether the object was missing at the first time.
-pub fn Tracks.appears_late(self, object: Int) -> Bool {
-  @tracks[0].first_time < @tracks[object].first_time
+fn Tracks.add_object(edit self, name: [u8]) {
+  object = @look_up(name) else return @start_track(name)
+  place = @places[object]
+  if @current.objects.get(place) == object { fail BadSample.repeated(@names.text(object)) }
+  if @previous.objects.get(place) != object {
+    fail BadSample.gap(@names.text(object), @previous.time else panic("it had an earlier sample"))
+  }
+
+  if @sources.is_empty() and place == @in_order { @in_order += 1 } else { @sources.push(place) }
+  @expected = Int(place) + 1
+  @places[object] = u32(@current.objects.size)
+  @current.objects.push(object)
 }
 
-// Objects usually come in the same order each time, so a guess saves most lookups in the Map.
-inline fn Tracks.look_up(edit self, name: [u8]) -> u32? {
-  edit latest = try @tracks.get(@latest_object)
-  if @names[latest.follower].bytes != name { latest.follower = try @numbers.get(name) }
-  @latest_object = latest.follower
-  latest.follower
+// Objects usually come in the same order each time, so a guess saves most searches.
+inline fn Tracks.look_up(self, name: [u8]) -> u32? {
+  if @previous.objects.get(@expected) is some(guess) and @names.name(guess) == name { return guess }
+  @names.find(name)
 }
 
-fn Tracks.advance_to(edit self, time: Time, edit complete: List<Step>) {
-  if @step?.end == time { return }
-
-  latest = @step?.end else time
-  if time < latest { fail BadSample.out_of_order }
-  @finish(edit complete)
-  @step = Step { start: latest, end: time }
-}
-
-fn Tracks.start_track(edit self, sample: Sample) {
-  name = sample.name.utf8() else fail BadSample.bad_name
-  if name.is_empty() or name.chars.any(c => c == '"' or c.is_unsafe_to_print()) {
+fn Tracks.start_track(edit self, name: [u8]) {
+  text = name.utf8() else fail BadSample.bad_name
+  if text.is_empty() or text.chars.any(c => c == '"' or c.is_unsafe_to_print()) {
     fail BadSample.bad_name
   }
 
-  @numbers[sample.name] = u32(@tracks.size)
-  @names.push(name)
-  @tracks.push(Track { first_time: sample.time, time: sample.time, position: sample.position })
+  @sources.push(none)
+  @has_path.push(false)
+  @places.push(u32(@current.objects.size))
+  @current.objects.push(@names.add(text))
+}
+
+fn Tracks.close_frame(edit self, screen: fn(Step)) {
+  if @previous.time is some(start) and @current.time is some(end) {
+    @pass_on_step(start, end, screen)
+  }
+
+  // Objects are numbered as they appear, so those that were new in `previous` are a range.
+  for object in @previous.first_new..@current.first_new {
+    @has_path[object] = @current.objects.get(@places[object]) == u32(object)
+  }
+
+  @first_count = @first_count else @names.count()
+  swap(edit @previous, edit @current)
+  @current.first_new = @names.count()
+  @current.objects.clear()
+  @current.positions.clear()
+  @sources.clear()
+  (@in_order, @expected) = (0, 0)
+}
+
+fn Tracks.pass_on_step(self, start: Time, end: Time, screen: fn(Step)) {
+  if @sources.is_empty() {
+    screen(Step {
+      start,
+      end,
+      objects: @current.objects,
+      from: @previous.positions,
+      to: @current.positions,
+    })
+
+    return
+  }
+
+  var before = List.filled_by(@in_order, place => u32(place)), after = copy before
+  for at, source in @sources {
+    before.push(source else continue)
+    after.push(u32(@in_order + at))
+  }
+
+  objects = after.map(place => @current.objects[place])
+  (from, to) = (@previous.positions.select(before), @current.positions.select(after))
+  screen(Step { start, end, objects, from, to })
 }
