@@ -7,42 +7,46 @@ import ./space { Coordinate, Distance, Segment }
 // Whatever size is asked for, a step's segments are cut into about this many pieces each at most.
 const max_mean_pieces = 32
 
-// Adding this to any padded coordinate makes it positive.
-const origin = 2 * space.limit
-
-// A cell's number along each axis.
+// A cell's number along each axis. Cell 0 starts at the origin.
 pub data Cell { x: Int, y: Int, z: Int }
 
-// `reach` is the longest piece of a path that's no wider than a cell once it's padded, and `scale`
-// is 2^64 over the cell size, which saves a division for each coordinate.
-pub type Grid { padding: Distance, reach: Int where it > 0, scale: u64 }
+// The hash is linear, so a neighbor's is this cell's plus a constant. No two cells in a cube of
+// this width have the same low 14 bits.
+pub const hash_width = 25
+pub const hash_strides: [u32; 3] = [1, hash_width, hash_width * hash_width]
+
+pub inline fn Cell.hash(self) -> u32 {
+  u32.wrap(@x) +% u32.wrap(@y) *% hash_strides[1] +% u32.wrap(@z) *% hash_strides[2]
+}
+
+// One of the eight cells in a block of 2 by 2 by 2, relative to the lowest.
+pub inline fn corner(bit: Int) -> Cell { Cell { x: bit % 2, y: bit / 2 % 2, z: bit / 4 } }
+
+// `reach` is the longest piece of a path that's no wider than a cell once it's padded.
+pub type Grid { pub readonly size: Int where it > 0, padding: Distance, reach: Int where it > 0 }
 
 // Chooses the cells for one step. They have the wanted size, unless that's under twice the distance
 // or would cut the segments into too many pieces. With none, the size suits the objects' speed.
-pub fn Grid.for_step(segments: [Segment], distance: Distance, wanted_size: Distance?) -> Grid {
-  var total_span: i128 = 0
-  for segment in segments { total_span += span(segment) }
-  mean_span = Int(total_span / max(segments.size, 1))
-
+pub fn Grid.new(mean_length: Int, distance: Distance, wanted_size: Distance?) -> Grid {
   padding = distance.ceil_div(2)
-  min_reach = max(distance, mean_span / max_mean_pieces + 1)
-  size = max(wanted_size else mean_span * 3 / 2, min_reach + 2 * padding)
-  Grid { padding, reach: size - 2 * padding, scale: u64.max_value() / u64(size) }
+  min_reach = max(distance, mean_length / max_mean_pieces + 1)
+  size = max(wanted_size else mean_length, min_reach + 2 * padding)
+  Grid { size, padding, reach: size - 2 * padding }
 }
 
 // How far the segment goes along the axis on which it goes farthest.
-fn span(segment: Segment) -> Int {
+pub fn span(segment: Segment) -> Int {
   Segment { from, to } = segment
   max((to.x - from.x).abs(), max((to.y - from.y).abs(), (to.z - from.z).abs()))
 }
 
-fn Grid.cell_number(self, coordinate: Int) -> Int { Int(u64(coordinate + origin).mul_high(@scale)) }
+fn Grid.cell_number(self, coordinate: Int) -> Int { coordinate.floor_div(@size) }
 
 pub fn Grid.piece_count(self, segment: Segment) -> Int { span(segment) / @reach + 1 }
 
 // Cuts the segment into pieces, each of which fits in a block of 2 by 2 by 2 cells when it's
 // padded. `visit` gets the block's lowest cell, and a mask of the block's cells that this piece is
-// the first to touch. Bit `dx + 2 * dy + 4 * dz` is the cell that's `(dx, dy, dz)` from the lowest.
+// the first to touch. It has a bit for each `corner`.
 pub inline fn Grid.each_block(self, segment: Segment, visit: fn(Cell, Int)) {
   pieces = @piece_count(segment)
   var x = Walk.new(segment.from.x, segment.to.x, pieces)

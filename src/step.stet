@@ -12,7 +12,8 @@ pub data Hit { first: u32, second: u32, approach: Approach }
 
 // Returns each close pair once, in order. The table is only working space.
 pub fn find_hits(segments: [Segment], settings: Settings, edit table: CellTable) -> List<Hit> {
-  table.fill(Grid.for_step(segments, settings.distance, settings.cell_size), segments)
+  mean_span = Int(segments.sum(segment => i128(grid.span(segment))) / max(segments.size, 1))
+  table.fill(Grid.new(mean_span * 3 / 2, settings.distance, settings.cell_size), segments)
 
   // A pair turns up once for each cell that it shares.
   var suspects = sieve.suspects(table, segments, settings.distance)

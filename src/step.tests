@@ -83,7 +83,7 @@ test "only objects that share a cell are compared" {
 
   segments.push(segments[7])
   var table = CellTable.new(), compared = Set<List<u32>>()
-  table.fill(Grid.for_step(segments, 10, 100), segments)
+  table.fill(Grid.new(300, 10, 100), segments)
   table.each_shared_cell(entries => compared.add(entries.map(entry => entry.segment())))
   expect compared.keys() == [[7, 1000]]
 }

@@ -1,0 +1,26 @@
+// Helpers that several modules' tests share.
+import ./positions { Positions }
+import ./space { Segment }
+import ./tracks { Step }
+
+// What a Step borrows, for objects that are numbered as their segments are.
+pub data Scene {
+  objects: List<u32> = [],
+  from: Positions = Positions {},
+  to: Positions = Positions {},
+}
+
+pub fn Scene.of(segments: [Segment]) -> Scene {
+  var scene = Scene {}
+  for object, segment in segments {
+    scene.objects.push(u32(object))
+    scene.from.push(segment.from)
+    scene.to.push(segment.to)
+  }
+
+  scene
+}
+
+pub fn Scene.step(self) -> Step {
+  Step { start: 0, end: 1, objects: @objects, from: @from, to: @to }
+}

@@ -1,0 +1,242 @@
+// Reduces each of a step's segments to 20 bytes, which say where to file it and roughly where it
+// goes. This works in floats, 16 segments at a time, and every rounding errs toward keeping a pair.
+import ./grid { Grid }
+import ./positions { Positions }
+import ./space { Distance }
+import ./tracks { Step }
+
+const lanes = 16
+
+// What's allowed for rounding, as a part of a segment's greatest distance from the origin, or of
+// its square. It's 64 roundings' worth, and no result here has more than 20.
+const allowance: F32 = 1.0 / 262_144.0
+
+// Two tame segments that come within range are never more units apart than this, so their offset
+// fits in 16 bits.
+const most_units_apart: F32 = 32_000.0
+
+// A tame segment is within this many units of the origin, so its coordinates are off by under 2.5
+// units and an offset by under `offset_error`.
+const most_units_out: F32 = 4_000_000.0
+const offset_error: F32 = 10.0
+
+// Nor is it more than this many times as long as the mean.
+const most_mean_lengths: F32 = 16.0
+
+// A segment's start and end on each axis, in units and modulo 2^16, and then its lowest and highest
+// level. A level is a range of distances from the origin, and the highest is that of the padding.
+//
+// A segment that isn't tame has no use for the first six, and its lowest level is `wild`.
+pub type Sketch = [i16; 8]
+
+pub const end_field = 3
+pub const lowest_field = 6
+pub const highest_field = 7
+pub const wild = 0
+
+// Where to file a segment whose padded box fits in a block of 2 by 2 by 2 cells.
+pub type Place { bits: u32 }
+
+pub const nowhere = Place { bits: 0 }
+pub const most_levels = 4096
+
+pub inline fn Place.level(self) -> Int { Int(@bits >> 20) }
+pub inline fn Place.lowest_hash(self) -> u32 { @bits & 0xffff }
+
+// A bit for each axis on which the box is in two cells, or `too_long` or more if it doesn't fit.
+pub inline fn Place.shape(self) -> Int { Int((@bits >> 16) & 15) }
+
+pub const too_long = 8
+
+// How one step is measured. `range` is in units, and two tame sketches come that close if their
+// segments come within the distance.
+pub data Scale {
+  grid: Grid,
+  levels: Int where 2 <= it <= most_levels,
+  range: F32,
+  distance: F32,
+  tame_length: F32,
+  per_unit: F32,
+  per_level: F32,
+}
+
+pub fn Scale.of(step: Step, distance: Distance, cell_size: Distance?) -> Scale {
+  require step.objects.size > 0
+
+  (mean, longest) = lengths(step)
+  radius = typical_radius(step)
+  tame_length = min(longest, mean * most_mean_lengths)
+  unit = max((2.0 * tame_length + F32(distance)) / most_units_apart, 8.0 * radius / most_units_out)
+  levels = min(step.objects.size + 1, most_levels)
+  Scale {
+    grid: Grid.new(mean.to_int() else panic("it's a length"), distance, cell_size),
+    levels,
+    range: F32(distance) / unit + offset_error,
+    distance: F32(distance),
+    tame_length,
+    per_unit: 1.0 / unit,
+    per_level: F32(levels) / (2.0 * radius),
+  }
+}
+
+// The median distance from the origin of a few of the objects.
+fn typical_radius(step: Step) -> F32 {
+  count = min(step.objects.size / 16 + 1, 15)
+  var squares = [F32(0); 15]
+  for k in 0..count {
+    for axis in step.from.axes {
+      squares[k] += axis.rough[k * step.objects.size / count].powi(2)
+    }
+  }
+
+  squares[..count].sort_by(square => square)
+  squares[count / 2].sqrt() + 1.0
+}
+
+// The mean and the greatest length of the segments, where a length is the sum over the three axes.
+simd fn lengths(step: Step) -> (F32, F32) {
+  var total = zeros, longest = zeros
+  each_group(step, (_, from, to) => {
+    var length = zeros
+    for axis in 0..3 {
+      for k in 0..lanes {
+        length[k] += (to[axis][k] - from[axis][k]).abs() + to[axis][k].abs() * allowance
+      }
+    }
+
+    for k in 0..lanes {
+      total[k] += length[k]
+      longest[k] = larger(longest[k], length[k])
+    }
+  })
+
+  var sum = F32(0), most = F32(0)
+  for k in 0..lanes { (sum, most) = (sum + total[k], larger(most, longest[k])) }
+  (sum / F32(step.objects.size), most)
+}
+
+// Writes each segment's sketch and place at its index. Returns the greatest length of a tame
+// segment, in units.
+pub simd fn draw(
+  step: Step,
+  scale: Scale,
+  edit sketches: List<Sketch>,
+  edit places: List<Place>,
+) -> F32 {
+  sketches.grow_to(step.objects.size + lanes, [0; 8])
+  places.grow_to(step.objects.size + lanes, nowhere)
+  tame_square = scale.tame_length.powi(2)
+  tame_radius_square = (most_units_out / scale.per_unit).powi(2)
+
+  var longest_square = zeros
+  each_group(step, (at, from, to) => {
+    var fields = [[i16(0); lanes]; 8], bits = [u32(0); lanes], padding = zeros
+    for k in 0..lanes {
+      start = square(from[0][k], from[1][k], from[2][k])
+      end = square(to[0][k], to[1][k], to[2][k])
+      length = square(to[0][k] - from[0][k], to[1][k] - from[1][k], to[2][k] - from[2][k])
+
+      // A chord is nearer to the origin in its middle than at its ends.
+      outer = larger(start, end)
+      inner = smaller(start, end) - 0.25 * length - allowance * outer
+      radius = outer.sqrt()
+      is_tame = (length <= tame_square) & (outer <= tame_radius_square)
+      tame_lowest = scale.level(larger(inner, 0.0).sqrt())
+      lowest = if is_tame { tame_lowest } else { wild }
+      fields[lowest_field][k] = i16.wrap(lowest)
+      fields[highest_field][k] =
+        i16.wrap(scale.level((radius + scale.distance) * (1.0 + allowance)))
+      bits[k] = lowest <<% 20
+      padding[k] = scale.distance * (0.5 + allowance) + radius * allowance
+      longest_square[k] = larger(longest_square[k], if is_tame { length } else { 0.0 })
+    }
+
+    for axis in 0..3 {
+      for k in 0..lanes {
+        fields[axis][k] = scale.units(from[axis][k])
+        fields[end_field + axis][k] = scale.units(to[axis][k])
+      }
+    }
+
+    cells = cell_bits(from, to, padding, 1.0 / F32(scale.grid.size))
+    edit group = sketches[at..at + lanes]
+    for k in 0..lanes {
+      for field in 0..8 { group[k][field] = fields[field][k] }
+    }
+
+    edit placed = places[at..at + lanes]
+    for k in 0..lanes { placed[k] = Place { bits: bits[k] | cells[k] } }
+  })
+
+  longest_square.max_by(square => square)?.sqrt() else panic("there are lanes")
+}
+
+// The low 20 bits of each segment's Place.
+inline fn cell_bits(from: Points, to: Points, padding: Row, per_cell: F32) -> [u32; lanes] {
+  var hash = [u32(0); lanes], shape = [u32(0); lanes]
+  for axis in 0..3 {
+    for k in 0..lanes {
+      low = ((smaller(from[axis][k], to[axis][k]) - padding[k]) * per_cell).floor()
+      reach = (larger(from[axis][k], to[axis][k]) + padding[k]) * per_cell - low
+      shape[k] |= if reach >= 1.0 { u32(1) << (16 + axis) } else { 0 }
+      shape[k] |= if reach >= 2.0 { u32(too_long) << 16 } else { 0 }
+
+      // Any farther out, the allowance alone is too long for two cells.
+      hash[k] =
+        hash[k] +% u32.wrap(low.to_int_clamped(-(1 << 24), 1 << 24)) *% grid.hash_strides[axis]
+    }
+  }
+
+  for k in 0..lanes { shape[k] |= hash[k] & 0xffff }
+  shape
+}
+
+// The top level takes all that's beyond twice the typical radius.
+inline fn Scale.level(self, radius: F32) -> u32 {
+  u32(smaller(radius * @per_level, F32(@levels - 1)).to_int_clamped(wild + 1, most_levels))
+}
+
+// Only a wild segment reaches these bounds.
+inline fn Scale.units(self, coordinate: F32) -> i16 {
+  i16.wrap((coordinate * @per_unit).to_int_clamped(-(1 << 24), 1 << 24))
+}
+
+type Row = [F32; lanes]
+type Points = [Row; 3]
+
+const zeros = [F32(0); lanes]
+
+// `visit` gets the index of each group's first segment. The last group is filled up with zeros.
+inline fn each_group(step: Step, visit: fn(Int, Points, Points)) {
+  count = step.objects.size
+  for at in 0..count by lanes {
+    visit(at, points(step.from, at, count), points(step.to, at, count))
+  }
+}
+
+inline fn points(positions: Positions, at: Int, count: Int) -> Points {
+  var rows = [zeros; 3]
+  for axis in 0..3 {
+    column = positions.axes[axis].rough[at..count]
+    if column.size >= lanes {
+      for k in 0..lanes { rows[axis][k] = column[k] }
+    } else {
+      var last = zeros
+      for k, coordinate in column { last[k] = coordinate }
+      rows[axis] = last
+    }
+  }
+
+  rows
+}
+
+inline fn square(x: F32, y: F32, z: F32) -> F32 { x.mul_add(x, y.mul_add(y, z * z)) }
+
+// These take one instruction, where `min` and `max` take three to allow for a NaN.
+inline fn smaller(a: F32, b: F32) -> F32 {
+  if a < b { a } else { b }
+}
+
+inline fn larger(a: F32, b: F32) -> F32 {
+  if a > b { a } else { b }
+}
