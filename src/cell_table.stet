@@ -1,110 +1,151 @@
-// A flat hash table of the segments in each cell. It's rebuilt in place at every step, by a
-// counting sort that puts each bucket's entries side by side, so it allocates only when it has to
-// grow.
-import ./grid { Cell, Grid }
-import ./space { Segment }
+// A flat hash table of the segments in each cell. It's rebuilt in place at every step, by two
+// counting sorts, so it allocates only when it has to grow. Each bucket's entries end up side by
+// side, in order of their lowest level. Two cells in one bucket act as one, which can't lose a
+// pair.
+import arrays
+import hint
+import ./grid { Grid }
+import ./sketch { Place, Scale }
+import ./tracks { Step }
 
-// The high half is the hash of a cell, and the low half is the index of a segment. Two cells with
-// the same hash act as one, which costs a few comparisons and can't lose a pair.
-pub type Entry { bits: u64 }
+// More buckets than this wouldn't stay in the nearest cache.
+const most_bucket_bits = 14
 
-pub inline fn Entry.segment(self) -> u32 { u32.wrap(@bits) }
+// The high bits are a bucket, which is the low bits of a cell's hash. The rest are a segment's
+// index.
+pub type Entry = u32
 
-const unused = Entry { bits: 0 }
-
-const hash_bits: u64 = 0xffff_ffff_0000_0000
+type IndexBits = Int where 32 - most_bucket_bits <= it < 32
 
 // Only the first `size` items of `filed` and `sorted` belong to the current step.
 pub type CellTable {
+  pub readonly index_bits: IndexBits = 31,
   size: Size = 0,
   filed: List<Entry> = [],
   sorted: List<Entry> = [],
-  cursors: List<u32> = [],
+  cursors: List<u32> = List.filled(1 << most_bucket_bits, 0),
 }
 
 pub fn CellTable.new() -> CellTable { CellTable {} }
 
-// Replaces the table's contents with these segments.
-pub fn CellTable.fill(edit self, grid: Grid, segments: [Segment]) {
-  @size = file_all(grid, segments, edit @filed)
-  bucket_bits = max(@size.bit_width() - 1, 1)
-  @cursors.clear()
-  @cursors.grow_to(1 << bucket_bits, 0)
-  @sorted.grow_to(@size, unused)
-  sort_by_bucket(@filed[..@size], 64 - bucket_bits, edit @cursors, edit @sorted)
-  separate_cells(edit @sorted[..@size])
+pub fn CellTable.entries(self) -> [Entry] { @sorted[..@size] }
+
+// The index in `entries` at which this entry's bucket ends.
+pub fn CellTable.bucket_end(self, entry: Entry) -> Size { @cursors[entry >> @index_bits] }
+
+// Replaces the table's contents with the step's segments, which have these places.
+pub fn CellTable.fill(edit self, step: Step, scale: Scale, places: [Place]) {
+  @sorted.grow_to(places.size, 0)
+  sort_by_level(places, scale.levels, edit @cursors[..sketch.most_levels], edit @sorted)
+
+  // A few segments get a few buckets, as each has to be cleared.
+  count_bits = places.size.bit_width()
+  @index_bits = max(32 - min(count_bits + 2, most_bucket_bits), count_bits)
+  @size = file_all(step, scale.grid, places, @sorted[..places.size], @index_bits, edit @filed)
+  @sorted.grow_to(@size, 0)
+  sort_by_bucket(@filed[..@size], @index_bits, edit @cursors, edit @sorted)
 }
 
-// Calls `visit` with the entries of each cell that has two or more, in order of segment.
-pub inline fn CellTable.each_shared_cell(self, visit: fn([Entry])) {
-  entries = @sorted[..@size]
-  var start = 0
-  while start < entries.size {
-    var end = start + 1
-    while end < entries.size and (entries[end].bits ^ entries[start].bits) & hash_bits == 0 {
-      end += 1
-    }
+// Writes the segments' indexes to `order`.
+fn sort_by_level(places: [Place], levels: Size, edit cursors: [u32], edit order: [u32]) {
+  require cursors.size == sketch.most_levels, places.size < 1 << 31
 
-    if end - start > 1 { visit(entries[start..end]) }
-    start = end
+  cursors[..levels].fill(0)
+  for place in places { cursors[place.level()] += 1 }
+  counts_to_starts(edit cursors[..levels])
+  for index, place in places {
+    at = cursors[place.level()]
+    order[at] = u32(index)
+    cursors[place.level()] = at + 1
   }
 }
 
-// The hash is linear, so a neighbor's is this cell's plus a constant.
-inline fn hash(cell: Cell) -> u64 {
-  u64.wrap(cell.x) *% 0x9e37_79b9_7f4a_7c15
-    +% u64.wrap(cell.y) *% 0xc2b2_ae3d_27d4_eb4f
-    +% u64.wrap(cell.z) *% 0x1656_67b1_9e37_79f9
-}
-
-const corner_hashes =
-  List.filled_by(8, bit => hash(Cell { x: bit % 2, y: bit / 2 % 2, z: bit / 4 }))
-
 // Writes an entry for each cell of each segment, and returns how many there are.
-fn file_all(grid: Grid, segments: [Segment], edit entries: List<Entry>) -> Size {
-  var size = 0
-  for index, segment in segments {
-    owner = u64(u32(index))
-    grid.each_block(segment, (low, fresh) => {
-      if entries.size < size + 8 { entries.grow_by(size + 8, unused) }
+simd fn file_all(
+  step: Step,
+  cells: Grid,
+  places: [Place],
+  order: [u32],
+  index_bits: IndexBits,
+  edit entries: List<Entry>,
+) -> Size {
+  var offsets = corner_hashes
+  for edit row in offsets {
+    for k in 0..8 { row[k] = row[k] <<% index_bits }
+  }
 
-      // All eight are written, and the unwanted ones overwritten, as a branch would be
-      // mispredicted.
-      base = hash(low)
-      for bit in 0..8 {
-        entries[size] = Entry { bits: ((base +% corner_hashes[bit]) & hash_bits) | owner }
-        size += (fresh >> bit) & 1
-      }
-    })
+  var size = 0
+  for index in order {
+    place = places[index]
+    shape = place.shape()
+    if shape >= sketch.too_long {
+      size = file_pieces(step, cells, index, index_bits, edit entries, size)
+      continue
+    }
+
+    // All eight are written, and the unwanted ones overwritten, as a branch would be mispredicted.
+    if entries.size - 8 < size { entries.grow_by(size / 8 + 8, 0) }
+    lowest = (place.lowest_hash() <<% index_bits) | index
+    edit block = entries[size..size + 8]
+    for k in 0..8 { block[k] = lowest +% offsets[shape][k] }
+    size += 1 << shape.count_ones()
   }
 
   size
 }
 
-// The sort is stable, so each bucket's segments stay in order. `cursors` has to be all zeros.
-fn sort_by_bucket(entries: [Entry], shift: Int, edit cursors: [u32], edit sorted: [Entry]) {
-  require 32 <= shift < 64
+const eight = [0, 1, 2, 3, 4, 5, 6, 7]
 
-  for entry in entries { cursors[Int(entry.bits >> shift)] += 1 }
+// For each shape, what the hashes of its cells add to that of the lowest.
+const corner_hashes = arrays.map(eight, shape => {
+  corners = eight.filter(bit => bit & shape == bit)
+  arrays.map(eight, k => grid.corner(corners[k % corners.size]).hash())
+})
 
-  var start: u32 = 0
-  for edit cursor in cursors { (cursor, start) = (start, start + cursor) }
+// Files a segment that's too long for one block of cells, and returns the new number of entries.
+fn file_pieces(
+  step: Step,
+  cells: Grid,
+  index: u32,
+  index_bits: IndexBits,
+  edit entries: List<Entry>,
+  start: Size,
+) -> Size {
+  hint.no_inline()
 
+  var size = start
+  cells.each_block(step.segment(index), (low, fresh) => {
+    if entries.size - 8 < size { entries.grow_by(size / 8 + 8, 0) }
+    for bit in 0..8 {
+      entries[size] = ((low.hash() +% grid.corner(bit).hash()) <<% index_bits) | index
+      size += (fresh >> bit) & 1
+    }
+  })
+
+  size
+}
+
+// The sort is stable, and leaves each bucket's end in `cursors`.
+fn sort_by_bucket(
+  entries: [Entry],
+  index_bits: IndexBits,
+  edit cursors: [u32],
+  edit sorted: [Entry],
+) {
+  require cursors.size == 1 << most_bucket_bits
+
+  buckets = 1 << (32 - index_bits)
+  cursors[..buckets].fill(0)
+  for entry in entries { cursors[entry >> index_bits] += 1 }
+  counts_to_starts(edit cursors[..buckets])
   for entry in entries {
-    edit cursor = cursors[Int(entry.bits >> shift)]
-    sorted[cursor] = entry
-    cursor += 1
+    at = cursors[entry >> index_bits]
+    sorted[at] = entry
+    cursors[entry >> index_bits] = at + 1
   }
 }
 
-// Brings each cell's entries together where two cells have one bucket. That's rare, so an insertion
-// sort has little to move.
-fn separate_cells(edit entries: [Entry]) {
-  for next in 1..entries.size {
-    var at = next
-    while at > 0 and entries[at].bits < entries[at - 1].bits {
-      entries.swap(at - 1, at)
-      at -= 1
-    }
-  }
+fn counts_to_starts(edit counts: [u32]) {
+  var start: u32 = 0
+  for edit count in counts { (count, start) = (start, start + count) }
 }

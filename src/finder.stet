@@ -1,9 +1,8 @@
 // Finds the encounters in a run of steps.
 import ./approach
-import ./cell_table { CellTable }
 import ./encounters { Encounters, Pair, Pass }
 import ./rows { Row }
-import ./step { Settings, find_hits }
+import ./step { Search, Settings }
 import ./tracks { Step }
 
 // `unsettled` has the encounters that may reach beyond these steps, beginning with the `opening`
@@ -14,26 +13,21 @@ pub data Found {
   opening: Size? = none,
 }
 
-pub type Finder {
-  settings: Settings,
-  table: CellTable = CellTable.new(),
-  pub found: Found = Found {},
-}
+pub type Finder { settings: Settings, search: Search = Search.new(), pub found: Found = Found {} }
 
 pub fn Finder.new(settings: Settings) -> Finder { Finder { settings } }
 
 // Takes every step in order.
 pub fn Finder.add(edit self, step: Step) {
-  segments = List.filled_by(step.objects.size, at => step.segment(at))
-  passes = find_hits(segments, @settings, edit @table).map(hit => Pass {
-    pair: Pair.of(step.objects[hit.first], step.objects[hit.second]),
-    time: hit.approach.at.time(step.start, step.end),
-    approach: hit.approach,
-    ends_in_range: approach.is_within(
-      segments[hit.first].to,
-      segments[hit.second].to,
-      @settings.distance,
-    ),
+  passes = @search.suspects(step, @settings).filter_map(suspect => {
+    (a, b) = (step.segment(suspect.first), step.segment(suspect.second))
+    closest = try approach.close_pass(a, b, @settings.distance)
+    Pass {
+      pair: Pair.of(step.objects[suspect.first], step.objects[suspect.second]),
+      time: closest.at.time(step.start, step.end),
+      approach: closest,
+      ends_in_range: approach.is_within(a.to, b.to, @settings.distance),
+    }
   })
 
   @found.add_step(passes)

@@ -30,12 +30,12 @@ pub type Grid { pub readonly size: Int where it > 0, padding: Distance, reach: I
 pub fn Grid.new(mean_length: Int, distance: Distance, wanted_size: Distance?) -> Grid {
   padding = distance.ceil_div(2)
   min_reach = max(distance, mean_length / max_mean_pieces + 1)
-  size = max(wanted_size else mean_length, min_reach + 2 * padding)
+  size = max(wanted_size else (mean_length * 7 / 4 + 3 * distance), min_reach + 2 * padding)
   Grid { size, padding, reach: size - 2 * padding }
 }
 
 // How far the segment goes along the axis on which it goes farthest.
-pub fn span(segment: Segment) -> Int {
+fn span(segment: Segment) -> Int {
   Segment { from, to } = segment
   max((to.x - from.x).abs(), max((to.y - from.y).abs(), (to.z - from.z).abs()))
 }

@@ -1,101 +1,303 @@
-// A quick estimate that spares most pairs in a cell the exact test. It works in 32-bit floats, on
-// eight pairs at once, and errs only by keeping a pair that's slightly out of range.
-import ./cell_table { CellTable }
-import ./space { Distance, Segment }
+// Two quick estimates that spare most pairs in a cell the exact test. Both work on sketches, and
+// err only by keeping a pair that's out of range.
+import masks
+import ./cell_table { CellTable, Entry }
+import ./grid { hash_width }
+import ./sketch { Sketch, end_field, highest_field, lowest_field, wild }
 
-const lanes = 8
+const lanes = 32
 
-// Let M be the sum of two segments' largest coordinates. All the roundings here together move their
-// miss distance by less than 50 M / 2^24, and this allows for 128 M / 2^24.
-const rounding_allowance: F32 = 1.0 / 131_072.0
+// About this many entries are worked on together, so that they stay in the nearest cache.
+const run_size = 512
 
-// A segment's start, its motion, and its half of the distance with the allowance for rounding.
-data Rough { x: F32, y: F32, z: F32, dx: F32, dy: F32, dz: F32, radius: F32 }
+// Two segments that may come within range, by their indexes.
+pub data Suspect { first: u32, second: u32 }
 
-// The same for eight segments, a field to a vector.
-type Row = [F32; lanes]
-data Group { x: Row, y: Row, z: Row, dx: Row, dy: Row, dz: Row, radius: Row }
-
-const zeros = [F32(0); lanes]
-
-const empty_group = Group {
-  x: zeros,
-  y: zeros,
-  z: zeros,
-  dx: zeros,
-  dy: zeros,
-  dz: zeros,
-  radius: zeros,
+// A run of whole buckets, a field to a list. Each cell is seen along the axis that points most
+// nearly at the origin, since levels already tell objects apart that way. `u` and `v` are the other
+// two axes.
+data Run {
+  start_u: List<i16> = [],
+  start_v: List<i16> = [],
+  end_u: List<i16> = [],
+  end_v: List<i16> = [],
+  lowest: List<i16> = [],
+  highest: List<i16> = [],
+  bucket: List<i16> = [],
 }
 
-// Returns the pairs that share a cell and may come within `distance`, once for each cell that they
-// share. The lower index is in the high half of each number, and the higher one in the low half.
-pub simd fn suspects(table: CellTable, segments: [Segment], distance: Distance) -> List<u64> {
-  roughs = segments.map(segment => Rough.of(segment, distance))
-  var found = List<u64>(), groups = List<Group>()
-  table.each_shared_cell(entries => {
-    groups.grow_to(entries.size.ceil_div(lanes), empty_group)
-    for at, entry in entries { groups[at / lanes].set(at % lanes, roughs[entry.segment()]) }
+// For each bit k of `mask`, the run's entries `first + k` and `first + gap + k` passed the first
+// estimate.
+data Matches { first: u32, gap: u32, mask: u32 }
 
-    // Each segment is compared with those before it in the cell.
-    for at in 1..entries.size {
-      later = entries[at].segment()
-      for start in 0..at by lanes {
-        var mask = groups[start / lanes].near(roughs[later]) & ((1 << min(at - start, lanes)) - 1)
-        while mask != 0 {
-          earlier = entries[start + mask.trailing_zeros()].segment()
+// This is only working space.
+pub type Sieve { run: Run = Run {}, matches: List<Matches> = [], pairs: List<Suspect> = [] }
 
-          // One segment can be here twice, if two of its cells have the same hash.
-          if earlier != later { found.push((u64(earlier) << 32) | later) }
-          mask &= mask - 1
-        }
-      }
+pub fn Sieve.new() -> Sieve { Sieve {} }
+
+// Pushes the pairs whose sketches may come within `range`, once for each cell that they share, and
+// always the same way round. `longest` is the greatest length of a tame segment.
+pub fn Sieve.sift(
+  edit self,
+  table: CellTable,
+  sketches: [Sketch],
+  range: F32,
+  longest: F32,
+  edit suspects: List<Suspect>,
+) {
+  limit = product_limit(range, longest)
+  all = table.entries()
+  var start = 0
+  while start < all.size {
+    entries = all[start..table.bucket_end(all[min(start + run_size, all.size - 1)])]
+    @run.gather(entries, table.index_bits, sketches)
+
+    // One bucket may be huge, so its matches are dealt with in parts.
+    for from in 0..entries.size by 2 * run_size {
+      match_count = @run.sweep(from, min(from + 2 * run_size, entries.size), limit, edit @matches)
+      count = list_pairs(@matches[..match_count], entries, table.index_bits, edit @pairs)
+      keep_near(@pairs, count, sketches, range, edit suspects)
     }
+
+    start += entries.size
+  }
+}
+
+// Let A and B be a pair's offsets at the start and the end. If the line between them comes within r
+// of zero, then neither their cross product nor their dot product is over r (r + |B - A|). This is
+// that bound over 2^16, with 2 added for the products' low halves, which are dropped.
+fn product_limit(range: F32, longest: F32) -> i16 {
+  motion = 2.0 * (longest + sketch.offset_error)
+  i16((range * (range + motion) / 65_536.0).to_int() else panic("it's finite")) + 2
+}
+
+simd fn Run.gather(edit self, entries: [Entry], index_bits: Int, sketches: [Sketch]) {
+  require 16 < index_bits < 32
+
+  padded = entries.size + 2 * lanes
+  if @bucket.size < padded {
+    column = List.filled(padded, i16(0))
+    self = Run {
+      start_u: column,
+      start_v: column,
+      end_u: column,
+      end_v: column,
+      lowest: column,
+      highest: column,
+      bucket: column,
+    }
+  }
+
+  index_mask = (u32(1) << index_bits) - 1
+  var last = [Entry(0); lanes]
+  last[..entries.size % lanes].copy_from(entries[entries.size.round_down(lanes)..])
+  for at in 0..entries.size by lanes {
+    group = if at + lanes <= entries.size { entries[at..at + lanes] } else { last[..] }
+    fields = columns_of(sketches, k => group[k] & index_mask)
+    var bucket = zeros, start_u = zeros, start_v = zeros, end_u = zeros, end_v = zeros
+    for k in 0..lanes { bucket[k] = i16.wrap(group[k] >> index_bits) }
+    for k in 0..lanes {
+      (along_x, along_y) = line_of_sight(bucket[k])
+      start_u[k] = if along_x { fields[2][k] } else { fields[0][k] }
+      start_v[k] = if along_y { fields[2][k] } else { fields[1][k] }
+      end_u[k] = if along_x { fields[end_field + 2][k] } else { fields[end_field][k] }
+      end_v[k] = if along_y { fields[end_field + 2][k] } else { fields[end_field + 1][k] }
+    }
+
+    store(edit @start_u, at, start_u)
+    store(edit @start_v, at, start_v)
+    store(edit @end_u, at, end_u)
+    store(edit @end_v, at, end_v)
+    store(edit @lowest, at, fields[lowest_field])
+    store(edit @highest, at, fields[highest_field])
+    store(edit @bucket, at, bucket)
+  }
+
+  // No lane past the end shares a bucket with any other.
+  for k, edit bucket in @bucket[entries.size..][..2 * lanes] { bucket = i16(-1 - k) }
+}
+
+// Whether to look along x, and whether along y, for a bucket's cell that's nearest to the origin.
+// Any answer would be safe, as two objects that are close look close from every side.
+inline fn line_of_sight(bucket: i16) -> (Bool, Bool) {
+  hash = (bucket <<% 2) >> 2
+  z = nearest_quotient(hash, hash_width * hash_width)
+  in_layer = hash -% z *% (hash_width * hash_width)
+  y = nearest_quotient(in_layer, hash_width)
+  x = in_layer -% y *% hash_width
+
+  // Doubling a cell's number and adding one gives its center.
+  (far_x, far_y, far_z) = ((x +% x +% 1).abs(), (y +% y +% 1).abs(), (z +% z +% 1).abs())
+  (far_x >= max(far_y, far_z), far_y > max(far_x, far_z))
+}
+
+inline fn nearest_quotient(n: i16, divisor: i16) -> i16 {
+  high_half(n +% divisor / 2, i16(65_536 / Int(divisor)))
+}
+
+// The first estimate. It compares each entry from `from` up to `to` with those that follow it in
+// its bucket, until they're above its highest level. Returns the number of matches that it wrote.
+simd fn Run.sweep(self, from: Size, to: Size, limit: i16, edit matches: List<Matches>) -> Size {
+  require @bucket.size < 1 << 32
+
+  size = @bucket.size
+  (start_u, start_v, end_u, end_v) =
+    (@start_u[..size], @start_v[..size], @end_u[..size], @end_v[..size])
+  lowest = @lowest[..size]
+
+  var count = 0
+  for at in from..to by lanes {
+    (own_start_u, own_start_v) = (load(start_u, at), load(start_v, at))
+    (own_end_u, own_end_v) = (load(end_u, at), load(end_v, at))
+    (own_lowest, own_highest, own_bucket) =
+      (load(lowest, at), load(@highest, at), load(@bucket, at))
+
+    // A bucket's wild segments come first, and match all that they're compared with.
+    var limits = zeros
+    for k in 0..lanes {
+      limits[k] = if own_lowest[k] == wild { i16.max_value() } else { limit }
+    }
+
+    matches.grow_to(count + size - at, Matches { first: 0, gap: 0, mask: 0 })
+    for other in at + 1..=size - lanes {
+      (other_bucket, other_lowest) = (load(@bucket, other), load(lowest, other))
+      neighbors = masks.bitmask_x32(
+        k => (other_bucket[k] == own_bucket[k]) & (other_lowest[k] <= own_highest[k])
+      )
+      if neighbors == 0 { break }
+
+      products = greater_products(
+        difference(load(start_u, other), own_start_u),
+        difference(load(start_v, other), own_start_v),
+        difference(load(end_u, other), own_end_u),
+        difference(load(end_v, other), own_end_v),
+      )
+
+      mask = neighbors & masks.bitmask_x32(k => products[k] <= limits[k])
+      matches[count] = Matches { first: u32(at), gap: u32(other - at), mask }
+      count += Int(mask != 0)
+    }
+  }
+
+  count
+}
+
+// The greater of the cross product's size and the dot product, over 2^16.
+inline fn greater_products(a_u: Row, a_v: Row, b_u: Row, b_v: Row) -> Row {
+  var products = zeros
+  for k in 0..lanes {
+    cross = high_half(a_u[k], b_v[k]) -% high_half(a_v[k], b_u[k])
+    dot = high_half(a_u[k], b_u[k]) +% high_half(a_v[k], b_v[k])
+    products[k] = max(i16.wrap(cross.abs()), dot)
+  }
+
+  products
+}
+
+// Writes the pairs that matched, and returns how many there are. There's room for a row after them.
+simd fn list_pairs(
+  all: [Matches],
+  entries: [Entry],
+  index_bits: Int,
+  edit pairs: List<Suspect>,
+) -> Size {
+  require 0 <= index_bits < 32
+
+  pairs.grow_to(all.sum(matches => matches.mask.count_ones()) + lanes, Suspect {
+    first: 0,
+    second: 0,
   })
 
-  found
+  index_mask = (u32(1) << index_bits) - 1
+  var count = 0
+  for matches in all {
+    var mask = matches.mask
+    while mask != 0 {
+      at = Int(matches.first) + mask.trailing_zeros()
+      pairs[count] = Suspect {
+        first: entries[at] & index_mask,
+        second: entries[at + matches.gap] & index_mask,
+      }
+
+      count += 1
+      mask &= mask - 1
+    }
+  }
+
+  count
 }
 
-inline fn Rough.of(segment: Segment, distance: Distance) -> Rough {
-  Segment { from, to } = segment
-  largest_from = max(from.x.abs(), max(from.y.abs(), from.z.abs()))
-  largest_to = max(to.x.abs(), max(to.y.abs(), to.z.abs()))
-  Rough {
-    x: F32(from.x),
-    y: F32(from.y),
-    z: F32(from.z),
-    dx: F32(to.x - from.x),
-    dy: F32(to.y - from.y),
-    dz: F32(to.z - from.z),
-    radius: F32(distance) * 0.5 + F32(max(largest_from, largest_to)) * rounding_allowance,
+// The second estimate, which finds the sketches' miss distance for the first `count` pairs.
+simd fn keep_near(
+  pairs: [Suspect],
+  count: Size,
+  sketches: [Sketch],
+  range: F32,
+  edit suspects: List<Suspect>,
+) {
+  for at in 0..count by lanes {
+    group = pairs[at..at + lanes]
+    first = columns_of(sketches, k => group[k].first)
+    second = columns_of(sketches, k => group[k].second)
+    var misses = [F32(0); lanes]
+    for k in 0..lanes {
+      misses[k] = squared_miss(field => F32(first[field][k] -% second[field][k]))
+    }
+
+    var mask = masks.bitmask_x32(k => misses[k] <= range * range)
+      | masks.bitmask_x32(k => first[lowest_field][k] == wild)
+    mask &= u32.max_value() >> max(at + lanes - count, 0)
+    while mask != 0 {
+      pair = group[mask.trailing_zeros()]
+
+      // One segment can be in a bucket twice, if two of its cells are.
+      if pair.first != pair.second { suspects.push(pair) }
+      mask &= mask - 1
+    }
   }
 }
 
-inline fn Group.set(edit self, lane: Int, rough: Rough) {
-  @x[lane] = rough.x
-  @y[lane] = rough.y
-  @z[lane] = rough.z
-  @dx[lane] = rough.dx
-  @dy[lane] = rough.dy
-  @dz[lane] = rough.dz
-  @radius[lane] = rough.radius
+inline fn squared_miss(offset: fn(Int) -> F32) -> F32 {
+  (x, y, z) = (offset(0), offset(1), offset(2))
+  (dx, dy, dz) = (x - offset(end_field), y - offset(end_field + 1), z - offset(end_field + 2))
+
+  // Motion is a whole number of units, so the 1 only matters when there's none.
+  speed_squared = sketch.larger(sketch.square(dx, dy, dz), 1.0)
+  moment = sketch.smaller(sketch.larger((x * dx + y * dy + z * dz) / speed_squared, 0.0), 1.0)
+  sketch.square(x - dx * moment, y - dy * moment, z - dz * moment)
 }
 
-// Returns a bit for each of the group's segments that may come close to `other`.
-inline fn Group.near(self, other: Rough) -> u32 {
-  var mask: u32 = 0
-  for k in 0..lanes {
-    (x, y, z) = (@x[k] - other.x, @y[k] - other.y, @z[k] - other.z)
-    (dx, dy, dz) = (@dx[k] - other.dx, @dy[k] - other.dy, @dz[k] - other.dz)
+type Row = [i16; lanes]
 
-    // Motion is a whole number of millimetres, so this `max` only matters when there's none.
-    speed_squared = max(dx * dx + dy * dy + dz * dz, 1.0)
-    moment = min(max(-(x * dx + y * dy + z * dz) / speed_squared, 0.0), 1.0)
-    (miss_x, miss_y, miss_z) = (x + dx * moment, y + dy * moment, z + dz * moment)
-    reach = @radius[k] + other.radius
-    is_near = miss_x * miss_x + miss_y * miss_y + miss_z * miss_z <= reach * reach
-    mask |= if is_near { u32(1) << k } else { 0 }
+const zeros = [i16(0); lanes]
+
+// A row for each field of the sketches at these indexes.
+inline fn columns_of(sketches: [Sketch], index: fn(Int) -> u32) -> [Row; 8] {
+  var chosen = [[i16(0); 8]; lanes], fields = [zeros; 8]
+  for k in 0..lanes { chosen[k] = sketches[index(k)] }
+  for field in 0..8 {
+    for k in 0..lanes { fields[field][k] = chosen[k][field] }
   }
 
-  mask
+  fields
 }
+
+inline fn load(column: [i16], at: Int) -> Row {
+  items = column[at..at + lanes]
+  var row = zeros
+  for k in 0..lanes { row[k] = items[k] }
+  row
+}
+
+inline fn store(edit column: [i16], at: Int, row: Row) {
+  edit items = column[at..at + lanes]
+  for k in 0..lanes { items[k] = row[k] }
+}
+
+inline fn difference(a: Row, b: Row) -> Row {
+  var row = zeros
+  for k in 0..lanes { row[k] = a[k] -% b[k] }
+  row
+}
+
+inline fn high_half(a: i16, b: i16) -> i16 { i16((i32(a) * i32(b)) >> 16) }

@@ -18,7 +18,7 @@ const most_units_apart: F32 = 32_000.0
 // A tame segment is within this many units of the origin, so its coordinates are off by under 2.5
 // units and an offset by under `offset_error`.
 const most_units_out: F32 = 4_000_000.0
-const offset_error: F32 = 10.0
+pub const offset_error: F32 = 10.0
 
 // Nor is it more than this many times as long as the mean.
 const most_mean_lengths: F32 = 16.0
@@ -110,9 +110,7 @@ simd fn lengths(step: Step) -> (F32, F32) {
     }
   })
 
-  var sum = F32(0), most = F32(0)
-  for k in 0..lanes { (sum, most) = (sum + total[k], larger(most, longest[k])) }
-  (sum / F32(step.objects.size), most)
+  (total.sum() / F32(step.objects.size), greatest(longest))
 }
 
 // Writes each segment's sketch and place at its index. Returns the greatest length of a tame
@@ -168,7 +166,7 @@ pub simd fn draw(
     for k in 0..lanes { placed[k] = Place { bits: bits[k] | cells[k] } }
   })
 
-  longest_square.max_by(square => square)?.sqrt() else panic("there are lanes")
+  greatest(longest_square).sqrt() * scale.per_unit
 }
 
 // The low 20 bits of each segment's Place.
@@ -230,13 +228,19 @@ inline fn points(positions: Positions, at: Int, count: Int) -> Points {
   rows
 }
 
-inline fn square(x: F32, y: F32, z: F32) -> F32 { x.mul_add(x, y.mul_add(y, z * z)) }
+inline fn greatest(row: Row) -> F32 {
+  var most = row[0]
+  for k in 1..lanes { most = larger(most, row[k]) }
+  most
+}
+
+pub inline fn square(x: F32, y: F32, z: F32) -> F32 { x.mul_add(x, y.mul_add(y, z * z)) }
 
 // These take one instruction, where `min` and `max` take three to allow for a NaN.
-inline fn smaller(a: F32, b: F32) -> F32 {
+pub inline fn smaller(a: F32, b: F32) -> F32 {
   if a < b { a } else { b }
 }
 
-inline fn larger(a: F32, b: F32) -> F32 {
+pub inline fn larger(a: F32, b: F32) -> F32 {
   if a > b { a } else { b }
 }

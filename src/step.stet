@@ -1,27 +1,35 @@
-// Finds the close passes in one time step.
-import ./approach { Approach }
+// Finds the pairs in one time step that need the exact test.
 import ./cell_table { CellTable }
-import ./grid { Grid }
-import ./sieve
-import ./space { Distance, Segment }
+import ./sieve { Sieve, Suspect }
+import ./sketch { Place, Scale, Sketch }
+import ./space { Distance }
+import ./tracks { Step }
 
 pub data Settings { distance: Distance, cell_size: Distance? }
 
-// Two segments that come within range, by their indexes. `first` is the lower.
-pub data Hit { first: u32, second: u32, approach: Approach }
+// Working space, which one thread uses for step after step.
+pub type Search {
+  sketches: List<Sketch> = [],
+  places: List<Place> = [],
+  table: CellTable = CellTable.new(),
+  sieve: Sieve = Sieve.new(),
+  seen: Set<u64> = Set(),
+}
 
-// Returns each close pair once, in order. The table is only working space.
-pub fn find_hits(segments: [Segment], settings: Settings, edit table: CellTable) -> List<Hit> {
-  mean_span = Int(segments.sum(segment => i128(grid.span(segment))) / max(segments.size, 1))
-  table.fill(Grid.new(mean_span * 3 / 2, settings.distance, settings.cell_size), segments)
+pub fn Search.new() -> Search { Search {} }
+
+// Returns each close pair once, and a few that are nearly close.
+pub fn Search.suspects(edit self, step: Step, settings: Settings) -> List<Suspect> {
+  var found = List<Suspect>()
+  if step.objects.size < 2 { return found }
+
+  scale = Scale.of(step, settings.distance, settings.cell_size)
+  longest = sketch.draw(step, scale, edit @sketches, edit @places)
+  @table.fill(step, scale, @places[..step.objects.size])
+  @sieve.sift(@table, @sketches, scale.range, longest, edit found)
 
   // A pair turns up once for each cell that it shares.
-  var suspects = sieve.suspects(table, segments, settings.distance)
-  suspects.sort()
-  suspects.dedup()
-  suspects.filter_map(pair => {
-    (first, second) = (u32(pair >> 32), u32.wrap(pair))
-    found = try approach.close_pass(segments[first], segments[second], settings.distance)
-    Hit { first, second, approach: found }
-  })
+  @seen.clear()
+  found.retain(pair => @seen.add((u64(pair.first) << 32) | pair.second))
+  found
 }

@@ -1,5 +1,21 @@
 import random
-import ./space { Point }
+import ./approach { Approach }
+import ./examples { Scene }
+import ./space { Point, Segment }
+
+// Two segments that come within range, by their indexes. `first` is the lower.
+data Hit { first: u32, second: u32, approach: Approach }
+
+fn find_hits(segments: [Segment], settings: Settings, edit search: Search) -> List<Hit> {
+  scene = Scene.of(segments)
+  hits = search.suspects(scene.step(), settings).filter_map(pair => {
+    (first, second) = (min(pair.first, pair.second), max(pair.first, pair.second))
+    found = try approach.close_pass(segments[first], segments[second], settings.distance)
+    Hit { first, second, approach: found }
+  })
+
+  hits.sorted_by(hit => (hit.first, hit.second))
+}
 
 // The plain version, with no cells and no estimate.
 fn compare_every_pair(segments: [Segment], distance: Distance) -> List<Hit> {
@@ -23,7 +39,7 @@ fn lattice_point(edit rng: random.Rng, unit: Int) -> Point {
   Point { x, y, z }
 }
 
-table Scale   | unit: Int {
+table Extent  | unit: Int {
   millimetres | 1
   kilometres  | 1_000_000
   all_space   | 499_999_999_999_999
@@ -31,30 +47,30 @@ table Scale   | unit: Int {
 
 test "the hits are those of comparing every pair, whatever the cell size" (
   seed: u32,
-  scale: Scale,
+  extent: Extent,
   range: u8,
   cell: u8?,
 ) {
-  var rng = random.new(seed), table = CellTable.new()
-  distance = Int(range) % 12 * scale.unit
-  settings = Settings { distance, cell_size: cell.map(n => Distance(Int(n) * scale.unit / 13)) }
+  var rng = random.new(seed), search = Search.new()
+  distance = Int(range) % 12 * extent.unit
+  settings = Settings { distance, cell_size: cell.map(n => Distance(Int(n) * extent.unit / 13)) }
 
   // One table serves steps of different sizes, so anything left over from the last would show.
   for _ in 0..3 {
     var segments = List<Segment>()
     for _ in 0..rng.below(20) {
-      from = lattice_point(edit rng, scale.unit)
-      to = if rng.chance(0.2) { from } else { lattice_point(edit rng, scale.unit) }
+      from = lattice_point(edit rng, extent.unit)
+      to = if rng.chance(0.2) { from } else { lattice_point(edit rng, extent.unit) }
       segments.push(Segment { from, to })
     }
 
-    expect find_hits(segments, settings, edit table) == compare_every_pair(segments, distance)
+    expect find_hits(segments, settings, edit search) == compare_every_pair(segments, distance)
   }
 }
 
 test "the same holds for any segments and settings" (segments: [Segment; 4], settings: Settings) {
-  var table = CellTable.new()
-  expect find_hits(segments, settings, edit table)
+  var search = Search.new()
+  expect find_hits(segments, settings, edit search)
     == compare_every_pair(segments, settings.distance)
 }
 
@@ -70,20 +86,61 @@ test "the estimate keeps a collision between the longest paths" (seed: u32) {
   // Both pass through the origin, a third of the way through the step.
   a = Segment { from: Point { x, y, z }, to: Point { x: -2 * x, y: -2 * y, z: -2 * z } }
   b = Segment { from: Point { x: u, y: v, z: w }, to: Point { x: -2 * u, y: -2 * v, z: -2 * w } }
-  var table = CellTable.new()
-  expect find_hits([a, b], Settings { distance: 0, cell_size: none }, edit table).size == 1
+  var search = Search.new()
+  expect find_hits([a, b], Settings { distance: 0, cell_size: none }, edit search).size == 1
+}
+
+// Two segments that come exactly `7 * unit` apart, at a sample or between. Their offset then is
+// along (2, 3, 6), and their relative motion is at right angles to that.
+fn grazing_pair(far: Int, long: Int, unit: Int, edit rng: random.Rng) -> List<Segment> {
+  at = List.filled_by(3, _ => rng.between(-far, far))
+  drift = List.filled_by(3, _ => rng.between(-long, long))
+  (p, q) = (rng.between(-long, long), rng.between(-long, long))
+  (offset, motion) = ([2 * unit, 3 * unit, 6 * unit], [3 * p, 2 * q - 2 * p, -q])
+  (turn, moment) = (rng.below(3), rng.below(5))
+  [0, 1].map(side => {
+    ends = [-moment, 4 - moment].map(t => {
+      c = [0, 1, 2].map(k => at[k] + side * offset[k] + t * (drift[k] + (2 * side - 1) * motion[k]))
+      Point { x: c[turn], y: c[(turn + 1) % 3], z: c[(turn + 2) % 3] }
+    })
+
+    Segment { from: ends[0], to: ends[1] }
+  })
+}
+
+test "pairs that just reach the range are kept, in a crowd with far and fast strays" (seed: u32) {
+  var rng = random.new(seed), segments = List<Segment>(), search = Search.new()
+  far_bits = 1 + rng.below(50)
+  (long, unit) =
+    (1 << rng.below(min(far_bits, 47)), rng.below(1 << rng.below(max(far_bits - 4, 1))))
+  count = 1 + rng.below(1 << rng.below(9))
+  for _ in 0..count {
+    own_far = 1 << (if rng.chance(0.03) { rng.below(51) } else { far_bits })
+    own_long = if rng.chance(0.02) { 1 << rng.below(47) } else { long }
+    segments.append(grazing_pair(own_far, own_long, unit, edit rng))
+  }
+
+  scene = Scene.of(segments)
+  cell_size = if rng.chance(0.5) { none } else { Distance(1 << rng.below(53)) }
+  found = search.suspects(scene.step(), Settings { distance: 7 * unit, cell_size })
+  expect found.count(pair => pair.first / 2 == pair.second / 2) == count
 }
 
 test "only objects that share a cell are compared" {
   var segments = List<Segment>()
   for i in 0..1000 {
-    from = Point { x: i % 10 * 1000, y: i / 10 % 10 * 1000, z: i / 100 * 1000 }
+    from = Point { x: i % 25 * 1000 + 100, y: i / 25 % 20 * 1000 + 100, z: i / 500 * 1000 + 100 }
     segments.push(Segment { from, to: Point { ..from, x: from.x + 300 } })
   }
 
   segments.push(segments[7])
-  var table = CellTable.new(), compared = Set<List<u32>>()
-  table.fill(Grid.new(300, 10, 100), segments)
-  table.each_shared_cell(entries => compared.add(entries.map(entry => entry.segment())))
+  scene = Scene.of(segments)
+  var search = Search.new(), compared = Set<List<u32>>()
+  _ = search.suspects(scene.step(), Settings { distance: 10, cell_size: 1000 })
+  indexes = u32(1) << search.table.index_bits
+  for entries in search.table.entries().chunks_by(entry => entry / indexes) {
+    if entries.size > 1 { compared.add(entries.map(entry => entry % indexes)) }
+  }
+
   expect compared.keys() == [[7, 1000]]
 }
