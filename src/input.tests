@@ -70,6 +70,13 @@ test "the first mistake is reported, wherever the file is cut" {
   for offset in 0..contents.size { expect mistake_in(contents, [offset]) == mistake }
 }
 
+test "a repeated sample is found in a run of expected lines" {
+  order = [0, 1, 2, 3, 4, 5, 3, 1, 2, 3, 4, 5, 0, 0, 0, 0]
+  rows = List.filled_by(order.size, at => "{Int(at >= 6)},n{order[at]},1.000000,2.000000,3.000000")
+  expect mistake_in(csv_of(rows.join(" ")), [])
+    == BadInput { line: 11, message: "n3 already has a sample at this time" }
+}
+
 test "an object with one sample is named once, though two shares have it" {
   contents = csv_of("0,a,0,0,0 0,b,0,0,0 1,b,0,0,0 1,c,0,0,0 1,d,0,0,0 2,d,0,0,0 2,e,0,0,0")
   expect report_on(contents, everywhere(contents), five_km).sampled_once() == ["a", "c", "e"]
@@ -156,7 +163,7 @@ fn random_object(name: Str, frames: Int, edit rng: random.Rng) -> Object {
   Object { name, first, positions }
 }
 
-// Each time's objects are in a random order, with some blank lines among them.
+// Half of the times have their objects in a random order, and there are some blank lines.
 fn contents_for(objects: [Object], times: [Int], edit rng: random.Rng) -> Text {
   var contents = "time,object,x,y,z\n"
   for frame, time in times {
@@ -165,7 +172,7 @@ fn contents_for(objects: [Object], times: [Int], edit rng: random.Rng) -> Text {
       "{millionths(time)},{object.name},{p.map(n => millionths(n)).join(",")}\n"
     })
 
-    rng.shuffle(edit lines)
+    if rng.chance(0.5) { rng.shuffle(edit lines) }
     for line in lines {
       if rng.chance(0.1) { contents.add("\n") }
       contents.add(line)

@@ -1,7 +1,11 @@
 // The objects' names, numbered as they appear. They're kept end to end, so that going through them
 // in order reads little memory.
 import arrays
+import masks
 import siphash
+
+// Most names can be compared as one vector of this many bytes.
+pub const window_size = 32
 
 // Name `n` runs from `starts[n]` to `starts[n + 1]`. `slots` is a hash table that's at most half
 // full, where each slot holds a name's number plus one, or zero.
@@ -25,6 +29,21 @@ pub inline fn Names.name(self, number: u32) -> [u8] {
 
 pub fn Names.text(self, number: u32) -> Str {
   @name(number).utf8() else panic("it was added as text")
+}
+
+// `window` has to start where `name` does.
+pub inline fn Names.is_name_of(self, number: u32, name: [u8], window: [u8]) -> Bool {
+  require window.size == window_size
+
+  end = @starts[Int(number) + 1]
+  start = @starts[number]
+  if end - start != name.size { return false }
+  if name.size > window_size or start + window_size > @bytes.size {
+    return @bytes[start..end] == name
+  }
+
+  own = @bytes[start..start + window_size]
+  (~masks.bitmask_x32(k => own[k] == window[k])).trailing_zeros() >= name.size
 }
 
 pub fn Names.find(self, name: [u8]) -> u32? { @slots[@slot_for(name)].checked_sub(1) }

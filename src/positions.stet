@@ -29,6 +29,14 @@ pub fn Positions.push(edit self, point: Point) {
   @axes[2].push(point.z)
 }
 
+// Adds `count` of the other's points, from index `first` on.
+pub fn Positions.extend(edit self, other: Positions, first: Size, count: Size) {
+  for k, edit axis in @axes {
+    axis.rough.extend(other.axes[k].rough[first..first + count])
+    axis.low_bits.extend(other.axes[k].low_bits[first..first + count])
+  }
+}
+
 pub fn Positions.clear(edit self) {
   for edit axis in @axes {
     axis.rough.clear()

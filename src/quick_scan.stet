@@ -1,7 +1,7 @@
 // Reads the usual kind of line eight bytes at a time: plain decimals, with no spaces around them.
 // It gives up on anything else, and on the end of a block, which `samples.read_sample` then reads.
 import ./samples { Sample }
-import ./space { Coordinate, Point }
+import ./space { Coordinate, Point, Time }
 
 const name_ends = ascii_set(",\n")
 const powers_of_ten = [1, 10, 100]
@@ -24,6 +24,14 @@ pub inline fn sample(block: [u8], start: Int) -> (Sample, Int)? {
   if block.get(at) == '\r' { at += 1 }
   if block.get(at) != '\n' { return none }
   (Sample { time, name: name.trim(), position: Point { x, y, z } }, at + 1)
+}
+
+// Returns the time on the line that starts at `start`, and its size with the comma after it.
+pub inline fn time_prefix(block: [u8], start: Int) -> (Time, Int)? {
+  var at = start
+  time = try number(block, edit at)
+  try skip_comma(block, edit at)
+  (time, at - start)
 }
 
 inline fn skip_comma(block: [u8], edit at: Int) -> ()? {

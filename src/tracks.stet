@@ -26,7 +26,7 @@ data Frame {
 // the others, `sources` has its object's place in `previous`, or none if it's new. `expected` is
 // the place there of the object that's likely to come next.
 pub type Tracks {
-  names: Names,
+  pub readonly names: Names,
   places: List<u32> = [],
   first_count: Size? = none,
   has_path: List<Bool> = [],
@@ -70,6 +70,27 @@ pub fn Tracks.add(edit self, name: [u8], position: Point) {
   @current.positions.push(position)
 }
 
+// The objects that are likely to come next, in order.
+pub fn Tracks.expected_objects(self) -> [u32] { @previous.objects[@expected..] }
+
+// Adds samples of the first `count` expected objects, whose points start at index `first`. It stops
+// before one that `add` would refuse, and returns how many it added.
+pub fn Tracks.add_expected(edit self, count: Size, positions: Positions, first: Size) -> Size {
+  var added = 0
+  if @sources.is_empty() {
+    @current.objects.extend(@previous.objects[@expected..][..count])
+    (added, @in_order, @expected) = (count, @in_order + count, @expected + count)
+  }
+
+  while added < count and not @has_sample(@previous.objects[@expected]) {
+    @continue_track(@previous.objects[@expected])
+    added += 1
+  }
+
+  @current.positions.extend(positions, first, added)
+  added
+}
+
 // `screen` gets the last step, once there are no more samples.
 pub fn Tracks.finish(take self, screen: fn(Step)) -> Roster {
   @close_frame(screen)
@@ -78,12 +99,21 @@ pub fn Tracks.finish(take self, screen: fn(Step)) -> Roster {
 
 fn Tracks.add_object(edit self, name: [u8]) {
   object = @look_up(name) else return @start_track(name)
-  place = @places[object]
-  if @current.objects.get(place) == object { fail BadSample.repeated(@names.text(object)) }
-  if @previous.objects.get(place) != object {
+  if @has_sample(object) { fail BadSample.repeated(@names.text(object)) }
+  if @previous.objects.get(@places[object]) != object {
     fail BadSample.gap(@names.text(object), @previous.time else panic("it had an earlier sample"))
   }
 
+  @continue_track(object)
+}
+
+// Whether the object has a sample at the current time.
+inline fn Tracks.has_sample(self, object: u32) -> Bool {
+  @current.objects.get(@places[object]) == object
+}
+
+inline fn Tracks.continue_track(edit self, object: u32) {
+  place = @places[object]
   if @sources.is_empty() and place == @in_order { @in_order += 1 } else { @sources.push(place) }
   @expected = Int(place) + 1
   @places[object] = u32(@current.objects.size)
@@ -115,7 +145,7 @@ fn Tracks.close_frame(edit self, screen: fn(Step)) {
 
   // Objects are numbered as they appear, so those that were new in `previous` are a range.
   for object in @previous.first_new..@current.first_new {
-    @has_path[object] = @current.objects.get(@places[object]) == u32(object)
+    @has_path[object] = @has_sample(u32(object))
   }
 
   @first_count = @first_count else @names.count()
