@@ -135,9 +135,9 @@ pub fn Instant.time(self, start: Time, end: Time) -> Time {
   start + Int(passed)
 }
 
-type Component = Int where -4 * space.limit < it < 4 * space.limit
-data Vector { x: Component, y: Component, z: Component }
+pub type Component = Int where -4 * space.limit < it < 4 * space.limit
+pub data Vector { x: Component, y: Component, z: Component }
 
-fn offset(a: Point, b: Point) -> Vector { Vector { x: a.x - b.x, y: a.y - b.y, z: a.z - b.z } }
+pub fn offset(a: Point, b: Point) -> Vector { Vector { x: a.x - b.x, y: a.y - b.y, z: a.z - b.z } }
 
-fn dot(a: Vector, b: Vector) -> i128 { i128(a.x) * b.x + i128(a.y) * b.y + i128(a.z) * b.z }
+pub fn dot(a: Vector, b: Vector) -> i128 { i128(a.x) * b.x + i128(a.y) * b.y + i128(a.z) * b.z }

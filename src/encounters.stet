@@ -3,15 +3,21 @@
 // Within a step, two objects are in range for one unbroken stretch at most, as both move straight.
 // So an encounter goes on into the next step exactly when they're in range at the sample between.
 import ./approach { Approach }
-import ./space { Time }
+import ./space { Distance, Time }
 
 // Two objects, by their numbers.
 pub data Pair { lower: u32, higher: u32 } where lower < higher
 
 pub fn Pair.of(a: u32, b: u32) -> Pair { Pair { lower: min(a, b), higher: max(a, b) } }
 
-// The part of an encounter that lies in one step. `time` is that of the approach.
-pub data Pass { pair: Pair, time: Time, approach: Approach, ends_in_range: Bool }
+// The part of an encounter that lies in one step. `time` and `miss` are those of the approach,
+// rounded.
+pub data Pass { pair: Pair, time: Time, miss: Distance, approach: Approach, ends_in_range: Bool }
+
+// Rounding keeps distances in order, so only a tie needs the exact ones.
+fn Pass.is_nearer_than(self, other: Pass) -> Bool {
+  if @miss == other.miss { @approach.is_nearer_than(other.approach) } else { @miss < other.miss }
+}
 
 // `closest` has the nearest pass of each encounter so far. `ongoing` gives the place there of each
 // encounter that was still going on when the last step ended.
@@ -39,7 +45,7 @@ pub fn Encounters.add_step(edit self, passes: [Pass]) {
     at = @ongoing.get(pass.pair) else @closest.size
     if at == @closest.size {
       @closest.push(pass)
-    } else if pass.approach.is_nearer_than(@closest[at].approach) {
+    } else if pass.is_nearer_than(@closest[at]) {
       @closest[at] = pass
     }
 

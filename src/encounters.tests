@@ -4,7 +4,13 @@ import ./approach { Instant }
 // A pass of object 0 and another, whose squared miss is `square / 7`.
 fn pass_by(other: u32, time: Time, square: Int, ends_in_range: Bool) -> Pass {
   found = Approach { at: Instant { elapsed: 0, whole: 7 }, scaled_square: Integer.from_int(square) }
-  Pass { pair: Pair { lower: 0, higher: other }, time, approach: found, ends_in_range }
+  Pass {
+    pair: Pair { lower: 0, higher: other },
+    time,
+    miss: found.miss(),
+    approach: found,
+    ends_in_range,
+  }
 }
 
 fn times(steps: [List<Pass>]) -> List<Time> {

@@ -1,6 +1,7 @@
 // Finds the encounters in a run of steps.
 import ./approach
 import ./encounters { Encounters, Pair, Pass }
+import ./quick_approach
 import ./rows { Row }
 import ./step { Search, Settings }
 import ./tracks { Step }
@@ -19,16 +20,27 @@ pub fn Finder.new(settings: Settings) -> Finder { Finder { settings } }
 
 // Takes every step in order.
 pub fn Finder.add(edit self, step: Step) {
-  passes = @search.suspects(step, @settings).filter_map(suspect => {
+  distance = @settings.distance
+  var passes = List<Pass>()
+  for suspect in @search.suspects(step, @settings) {
     (a, b) = (step.segment(suspect.first), step.segment(suspect.second))
-    closest = try approach.close_pass(a, b, @settings.distance)
-    Pass {
-      pair: Pair.of(step.objects[suspect.first], step.objects[suspect.second]),
-      time: closest.at.time(step.start, step.end),
-      approach: closest,
-      ends_in_range: approach.is_within(a.to, b.to, @settings.distance),
+    pair = Pair.of(step.objects[suspect.first], step.objects[suspect.second])
+    ends_in_range = approach.is_within(a.to, b.to, distance)
+    if quick_approach.closest(a, b) is some(quick) {
+      if not quick.is_within(distance) { continue }
+
+      // A pass that's out of range at both samples is a whole encounter.
+      (time, miss) = (quick.time(step.start, step.end), quick.miss())
+      if ends_in_range or approach.is_within(a.from, b.from, distance) {
+        passes.push(Pass { pair, time, miss, approach: quick.widen(), ends_in_range })
+      } else {
+        @found.rows.push(Row { time, a: pair.lower, b: pair.higher, miss })
+      }
+    } else if approach.close_pass(a, b, distance) is some(plain) {
+      (time, miss) = (plain.at.time(step.start, step.end), plain.miss())
+      passes.push(Pass { pair, time, miss, approach: plain, ends_in_range })
     }
-  })
+  }
 
   @found.add_step(passes)
 }

@@ -6,5 +6,5 @@ import ./space { Distance, Time }
 pub data Row { time: Time, a: u32, b: u32, miss: Distance }
 
 pub fn Row.of(pass: Pass) -> Row {
-  Row { time: pass.time, a: pass.pair.lower, b: pass.pair.higher, miss: pass.approach.miss() }
+  Row { time: pass.time, a: pass.pair.lower, b: pass.pair.higher, miss: pass.miss }
 }
