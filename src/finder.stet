@@ -2,21 +2,19 @@
 import ./approach
 import ./encounters { Encounters, Pair, Pass }
 import ./quick_approach
-import ./rows { Row }
+import ./rows { Ledger, Row }
 import ./step { Search, Settings }
 import ./tracks { Step }
 
 // `unsettled` has the encounters that may reach beyond these steps, beginning with the `opening`
 // ones of the first step, if there's been one. `rows` has all the others.
-pub data Found {
-  rows: List<Row> = [],
-  unsettled: Encounters = Encounters.new(),
-  opening: Size? = none,
+pub data Found { rows: Ledger, unsettled: Encounters = Encounters.new(), opening: Size? = none }
+
+pub type Finder { settings: Settings, search: Search = Search.new(), pub found: Found }
+
+pub fn Finder.new(settings: Settings) -> Finder {
+  Finder { settings, found: Found { rows: Ledger.new(settings.page_rows) } }
 }
-
-pub type Finder { settings: Settings, search: Search = Search.new(), pub found: Found = Found {} }
-
-pub fn Finder.new(settings: Settings) -> Finder { Finder { settings } }
 
 // Takes every step in order.
 pub fn Finder.add(edit self, step: Step) {
@@ -34,7 +32,7 @@ pub fn Finder.add(edit self, step: Step) {
       if ends_in_range or approach.is_within(a.from, b.from, distance) {
         passes.push(Pass { pair, time, miss, approach: quick.widen(), ends_in_range })
       } else {
-        @found.rows.push(Row { time, a: pair.lower, b: pair.higher, miss })
+        @found.rows.add(Row { time, a: pair.lower, b: pair.higher, miss })
       }
     } else if approach.close_pass(a, b, distance) is some(plain) {
       (time, miss) = (plain.at.time(step.start, step.end), plain.miss())
@@ -43,11 +41,14 @@ pub fn Finder.add(edit self, step: Step) {
   }
 
   @found.add_step(passes)
+
+  // This step's rows wait, as most of the encounters that are going on will end in the next.
+  @found.rows.pack_before(step.start)
 }
 
 fn Found.add_step(edit self, passes: [Pass]) {
   @unsettled.add_step(passes)
   opening = @opening else @unsettled.closest.size
   @opening = opening
-  for pass in @unsettled.take_finished(opening) { @rows.push(Row.of(pass)) }
+  for pass in @unsettled.take_finished(opening) { @rows.add(Row.of(pass)) }
 }

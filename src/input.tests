@@ -9,6 +9,11 @@ fn report_on(contents: Str, offsets: [Size], settings: Settings) -> Report {
   screen_file(io.open("in"), contents.size, offsets, settings)
 }
 
+fn printed(take report: Report) -> Text {
+  listing = report.finish()
+  List.filled_by(listing.piece_count(), index => listing.piece(index).utf8_lossy()).join("")
+}
+
 const five_km = Settings { distance: 5_000_000, cell_size: none }
 
 // Takes samples that are separated by spaces.
@@ -21,7 +26,7 @@ fn listed(rows: Str) -> List<Text> {
   contents = csv_of(rows)
   settings = Settings { ..five_km, cell_size: each(none, 1, 20_000_000, 1 << 50) }
   offsets = each(List<Size>(), everywhere(contents))
-  report_on(contents, offsets, settings).csv().lines()[1..].map(line => "{line}")
+  printed(report_on(contents, offsets, settings)).lines()[1..].map(line => "{line}")
 }
 
 test "fast objects that pass between two samples are caught" {
@@ -86,8 +91,8 @@ test "a line may be longer than a block" {
   name = "n".repeat(2 * block_bytes)
   contents = csv_of("0,a,0,0,0 0,{name},1,0,0 1,a,0,0,0 1,{name},2,0,0")
   expected = "time,first,second,miss_km\n0.000000,a,{name},1.000000\n"
-  expect report_on(contents, [], five_km).csv() == expected
-  expect screen_stream(io.reader("in"), five_km).csv() == expected
+  expect printed(report_on(contents, [], five_km)) == expected
+  expect printed(screen_stream(io.reader("in"), five_km)) == expected
 }
 
 // A model, written from the spec, that calls nothing of the program's. Its worlds are small enough
@@ -192,11 +197,16 @@ test "the report is the model's, whatever the cells and shares" (
   for name in ["d", "a", "e", "c", "b"] { objects.push(random_object(name, times.size, edit rng)) }
 
   distance = Int(range) % 8
-  settings = Settings { distance, cell_size: cell_size.map(n => Int(n) % 32) }
+  settings = Settings {
+    distance,
+    cell_size: cell_size.map(n => Int(n) % 32),
+    page_rows: rng.below(6),
+  }
+
   contents = contents_for(objects, times, edit rng)
   offsets = List.filled_by(rng.below(5), _ => Size(rng.below(contents.size))).sorted()
   Fs.files["in"] = contents.bytes
   file = io.open("in")
-  expect screen_shares(file, shares.cut(file, contents.size, offsets), settings).csv()
+  expect printed(screen_shares(file, shares.cut(file, contents.size, offsets), settings))
     == model(objects, times, distance)
 }

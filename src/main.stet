@@ -3,9 +3,11 @@
 // Exits with 1 for a mistake in the input, 2 for a wrong option or input that can't be read, and 3
 // if output was lost.
 import cli
+import cores
 import io
 import system
 import ./input
+import ./listing { Listing }
 import ./screener { BadInput }
 import ./space { SixPlaces }
 import ./step { Settings }
@@ -24,6 +26,17 @@ Options is cli.Cli {
   file as "FILE", distance as "-d --distance KM", cell as "--cell KM"
 }
 
+fn print(listing: Listing) {
+  indexes = List.filled_by(listing.piece_count(), index => Size(index))
+  cores.fold(
+    indexes,
+    :in_order,
+    (),
+    index => listing.piece(index),
+    (edit _, take csv) => io.write_stdout(csv),
+  )
+}
+
 fn main() -> u8 {
   options = cli.read<Options>("close-pass") catch e { return cli.report(e) }
   settings = Settings { distance: options.distance.units, cell_size: options.cell?.units }
@@ -39,7 +52,7 @@ fn main() -> u8 {
     Log.line("close-pass: warning: {name} has only one sample, so it wasn't screened")
   }
 
-  io.write_stdout(report.csv()) catch e { return io.report(3, "close-pass: output was lost: {e}") }
+  print(report.finish()) catch e { return io.report(3, "close-pass: output was lost: {e}") }
 
   0
 }

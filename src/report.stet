@@ -1,22 +1,21 @@
-// Joins the findings from each share of the input, and lists the encounters.
+// Joins the findings from each share of the input.
 import ./encounters { Encounters }
+import ./listing { Listing, SharePage }
 import ./names { Names }
 import ./rows { Row }
 import ./screener { Findings }
-import ./space
 
 // Each share has its own numbers for the objects, and they're numbered again here.
 pub type Report {
-  names: Names,
+  listing: Listing,
   has_path: List<Bool> = [],
   encounters: Encounters = Encounters.new(),
-  rows: List<Row> = [],
 }
 
 // An object stopped in one share and came back in a later one, which neither could see.
 pub data BrokenTrack {}
 
-pub fn Report.new() -> Report { Report { names: Names.new() } }
+pub fn Report.new() -> Report { Report { listing: Listing { names: Names.new() } } }
 
 // The report on an input that was screened in one piece.
 pub fn Report.of(take findings: Findings) -> Report {
@@ -31,45 +30,40 @@ pub fn Report.add(edit self, take findings: Findings) {
   roster = findings.roster
   for object, has_path in roster.has_path {
     name = roster.names.text(u32(object))
-    known = @names.find(name)
+    known = @listing.names.find(name)
     if known is not none and object >= roster.first_count { fail BrokenTrack {} }
 
-    number = known else @names.add(name)
-    @has_path.grow_to(@names.count(), false)
+    number = known else @listing.names.add(name)
+    @has_path.grow_to(@listing.names.count(), false)
     if has_path { @has_path[number] = true }
     numbers.push(number)
   }
 
   @encounters.append(findings.found.unsettled, findings.found.opening else 0, numbers)
-  for pass in @encounters.take_finished(kept: 0) { @rows.push(Row.of(pass)) }
-  for row in findings.found.rows {
-    @rows.push(Row { ..row, a: numbers[row.a], b: numbers[row.b] })
+  for pass in @encounters.take_finished(kept: 0) { @listing.loose.push(Row.of(pass)) }
+
+  (pages, loose) = (take findings.found.rows).finish()
+  for page in take pages {
+    @listing.pages.push(SharePage { share: @listing.numbers.size, page })
   }
+
+  for row in loose { @listing.loose.push(row.renumbered(numbers)) }
+  @listing.numbers.push(numbers)
 }
 
 // These objects have no path, so they couldn't be screened.
 pub fn Report.sampled_once(self) -> List<Text> {
   var names = List<Text>()
   for object, has_path in @has_path {
-    if not has_path { names.push(@names.text(u32(object))) }
+    if not has_path { names.push(@listing.names.text(u32(object))) }
   }
 
   names
 }
 
-// The rows are sorted by time and then by name, so the order of the input's objects doesn't show.
-pub fn Report.csv(self) -> Text {
-  var rows = (@rows + @encounters.closest.map(Row.of)).map(row => {
-    (a, b) = (@names.text(row.a), @names.text(row.b))
-    (row.time, if a < b { (a, b) } else { (b, a) }, row.miss)
-  })
-
-  rows.sort()
-
-  var csv = "time,first,second,miss_km\n"
-  for (time, (first, second), miss) in rows {
-    csv.add("{space.format(time)},{first},{second},{space.format(miss)}\n")
-  }
-
-  csv
+// Ends the encounters that are still going on, once there are no more shares.
+pub fn Report.finish(take self) -> Listing {
+  for pass in @encounters.closest { @listing.loose.push(Row.of(pass)) }
+  @listing.loose.sort_by_int(row => row.time)
+  @listing
 }

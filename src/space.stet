@@ -25,3 +25,20 @@ test format {
   -500       => "-0.000500"
   61_250_000 => "61.250000"
 }
+
+// Adds the same text as `format` gives, but more quickly.
+pub inline fn write(millionths: Time, edit text: List<u8>) {
+  if millionths < 0 { text.push('-') }
+  size = u64(millionths.abs())
+  text.extend_number(Int(size / 1_000_000), 10)
+
+  // The leading 1 keeps the zeros after it, and then gives way to the point.
+  text.extend_number(Int(size % 1_000_000) + 1_000_000, 10)
+  text[text.size - 7] = '.'
+}
+
+test "writing a number is the same as formatting it" (millionths: Time) {
+  var text = List<u8>()
+  write(millionths, edit text)
+  expect text == format(millionths).bytes
+}

@@ -5,7 +5,8 @@ import ./sketch { Place, Scale, Sketch }
 import ./space { Distance }
 import ./tracks { Step }
 
-pub data Settings { distance: Distance, cell_size: Distance? }
+// Only the distance affects the answer. `page_rows` is how many rows gather before they're packed.
+pub data Settings { distance: Distance, cell_size: Distance?, page_rows: Size = 2048 }
 
 // Working space, which one thread uses for step after step.
 pub type Search {
