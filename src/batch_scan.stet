@@ -1,6 +1,6 @@
-// Reads the coordinates of many lines side by side, if they're the usual kind: a sign and digits
-// that take up to eight bytes, a point, and up to eight more digits. Other lines are left to
-// `quick_scan`.
+// Reads a batch of lines that have the same time. Their coordinates are read side by side, if
+// they're the usual kind: a sign and digits that take up to eight bytes, a point, and up to eight
+// more digits.
 import masks
 import ./names { Names, window_size }
 import ./positions { Axis, Positions }
@@ -8,21 +8,23 @@ import ./positions { Axis, Positions }
 const lanes = 16
 const most_lines = 128
 
-// A line's coordinates are looked for in its last 64 bytes, and these many around them are read
-// too.
-const margin_before = 16
-const margin_after = 8
+const longest_prefix = 32
+
+// A line is only taken if the block has this many bytes from its start, as that many may be read:
+// its time, its name, its coordinates, and a word that starts after their window.
+const lookahead = longest_prefix + 2 * window_size + 9
 
 // For each line, `words` has eight bytes that start with x's whole part, eight that end with its
-// fraction, and the same for y and z. `marks` has eight bytes too. The first six say how many bytes
-// follow the comma or point that comes before each of those parts.
+// fraction, and the same for y and z. `marks` has eight bytes too, of which the first six say where
+// each of those parts ends. `unread` has a bit for each line whose coordinates aren't the usual
+// kind.
 pub type Batch {
   pub readonly count: Int where 0 <= it <= most_lines = 0,
   pub readonly positions: Positions,
-  starts: [Int; most_lines + 66] = [0; most_lines + 66],
-  name_ends: [Int; most_lines] = [0; most_lines],
+  starts: [Size; most_lines + 1] = [0; most_lines + 1],
   words: [[u64; most_lines]; 6] = [[0; most_lines]; 6],
   marks: [u8; 8 * most_lines] = [0; 8 * most_lines],
+  unread: [u16; most_lines / lanes] = [0; most_lines / lanes],
 }
 
 pub fn Batch.new() -> Batch {
@@ -30,118 +32,119 @@ pub fn Batch.new() -> Batch {
   Batch { positions: Positions { axes: [axis, axis, axis] } }
 }
 
-// Reads the next lines, from `start` on. It leaves any that end near the end of the block.
-pub fn Batch.scan(edit self, block: [u8], start: Size) {
-  @find_lines(block, start)
-  @cut_numbers(block)
+// Where a line starts in the block. Line `count` is the first that wasn't taken.
+pub fn Batch.start(self, line: Int) -> Size { @starts[line] }
+
+// The first line from `from` on whose coordinates aren't in `positions`, or else `count`.
+pub fn Batch.next_unread(self, from: Size) -> Size {
+  var line = from
+  while line < @count {
+    later = @unread[line / lanes] >> (line % lanes)
+    if later != 0 { return min(line + later.trailing_zeros(), @count) }
+    line = (line + 1).round_up(lanes)
+  }
+
+  @count
+}
+
+// Takes lines from `start` on, for as long as each has the first one's prefix, which is its time
+// and a comma, and then the name of the next of these objects.
+pub simd fn Batch.scan_expected(
+  edit self,
+  block: [u8],
+  start: Size,
+  prefix_size: Size,
+  names: Names,
+  objects: [u32],
+) {
+  lookup = names.lookup()
+  @cut_lines(
+    block,
+    start,
+    prefix_size,
+    objects.size,
+    (line, text) => lookup.field_size(objects[line], text),
+  )
   @read_numbers()
 }
 
-// Where a line starts in the block. Line `count` is the first that wasn't read.
-pub fn Batch.start(self, line: Int) -> Size { @starts[line] }
+// The same, for lines with any names.
+pub simd fn Batch.scan_any(edit self, block: [u8], start: Size, prefix_size: Size) {
+  @cut_lines(block, start, prefix_size, most_lines, (_, text) => {
+    comma = bytes_that_are(',', text).trailing_zeros()
+    if comma < bytes_that_are('\n', text).trailing_zeros() { comma + 1 } else { none }
+  })
 
-// All that comes before a line's coordinates and their comma, if they were read.
-pub fn Batch.head(self, block: [u8], line: Int) -> [u8]? {
-  from block
-
-  block.slice(@starts[line], @name_ends[line])
+  @read_numbers()
 }
 
-// Counts the lines from `first` on that were read, and whose heads are `prefix` and then the name
-// of each of these objects in turn.
-pub simd fn Batch.count_expected(
-  self,
+// `name_field` gets a line's number and the window after its prefix. It returns the size of the
+// name and its comma, or none to stop before that line.
+inline fn Batch.cut_lines(
+  edit self,
   block: [u8],
   first: Size,
-  prefix: [u8],
-  names: Names,
-  objects: [u32],
-) -> Size {
-  if prefix.size > window_size { return 0 }
+  prefix_size: Size,
+  most: Size,
+  name_field: fn(Int, [u8]) -> names.FieldSize?,
+) {
+  var line = 0, start = first
+  last_start = block.size - lookahead
+  if prefix_size <= longest_prefix and 9 <= first <= last_start {
+    var prefix = [u8(0); longest_prefix]
+    for k in 0..longest_prefix { prefix[k] = block[first + k] }
+    in_prefix = u32((1 << prefix_size) - 1)
 
-  var padded = [u8(0); window_size]
-  padded[..prefix.size].copy_from(prefix)
-  wanted = padded
-  ignored = u32.wrap(u64.max_value() <<% prefix.size)
-  count = min(@count - first, objects.size)
-  for at in 0..count {
-    start = @starts[first + at]
-    text = block.slice(start, start +% 2 * window_size) else return at
-    name = block.slice(start + prefix.size, @name_ends[first + at]) else return at
-    if masks.bitmask_x32(k => text[k] == wanted[k]) | ignored != u32.max_value() { return at }
-    if not names.is_name_of(objects[at], name, text[prefix.size..][..window_size]) { return at }
+    count = min(most, most_lines)
+    while line < count and start <= last_start {
+      invariant start >= 9
+
+      block.prefetch(start + 512)
+      text = block[start..start + longest_prefix]
+      if masks.bitmask_x32(k => text[k] != prefix[k]) & in_prefix != 0 { break }
+
+      name_at = start + prefix_size
+      numbers_at = name_at + (name_field(line, block[name_at..name_at + window_size]) else break)
+      newlines = bytes_that_are('\n', block[numbers_at..numbers_at + window_size])
+      if newlines == 0 { break }
+
+      @starts[line] = start
+      start = numbers_at + newlines.trailing_zeros() + 1
+      @cut_numbers(
+        line,
+        block[numbers_at - 9..numbers_at + window_size + 9],
+        newlines.trailing_zeros(),
+      )
+      line += 1
+    }
   }
 
-  count
+  @count = line
+  @starts[line] = start
 }
 
-simd fn Batch.find_lines(edit self, block: [u8], start: Size) {
-  @starts[0] = start
-  var found: Size = 0, at = start
-  while found < most_lines and at <= block.size - (64 + margin_after) {
-    var ends = bytes_that_are('\n', block[at..at + 64])
-    more = ends.count_ones()
+// The coordinates start 9 bytes into `text`, and take `size` bytes with any carriage return.
+inline fn Batch.cut_numbers(edit self, line: Int, text: [u8], size: Int) {
+  var commas = bytes_that_are(',', text[9..9 + window_size])
+  var points = bytes_that_are('.', text[9..9 + window_size])
+  var start = 0
+  for axis in 0..3 {
+    end = if axis < 2 { commas.trailing_zeros() } else { size - Int(text[size + 8] == '\r') }
 
-    // There are seldom more than two, and it's quicker to write both than to ask.
-    for k in 1..=2 {
-      @starts[found + k] = at + 1 + ends.trailing_zeros()
-      ends &= ends -% 1
-    }
-
-    if more > 2 {
-      for k in 3..=more {
-        @starts[found + k] = at + 1 + ends.trailing_zeros()
-        ends &= ends -% 1
-      }
-    }
-
-    found += more
-    at += 64
+    @marks[8 * line + 2 * axis] = u8(points.trailing_zeros())
+    @words[2 * axis][line] = text.load_le64(start + 9)
+    @marks[8 * line + 2 * axis + 1] = u8(end)
+    @words[2 * axis + 1][line] = text.load_le64(end + 1)
+    (commas, points) = (masks.clear_first_set_bit(commas), masks.clear_first_set_bit(points))
+    start = end + 1
   }
-
-  @count = min(found, most_lines)
-}
-
-simd fn Batch.cut_numbers(edit self, block: [u8]) {
-  for line in 0..@count {
-    next = @starts[line + 1]
-    if next < margin_before + 66 {
-      @marks.store_le64(8 * line, 0)
-      continue
-    }
-
-    near_end = block[next - (margin_before + 66)..next + (margin_after - 1)]
-    has_no_cr = Int(near_end[margin_before + 64] != '\r')
-    text = near_end[has_no_cr..][..margin_before + 64 + margin_after]
-    end = margin_before + 64
-    var commas = bytes_that_are(',', text[margin_before..end])
-    var points = bytes_that_are('.', text[margin_before..end])
-    var field_end = end
-    for axis in reverse 0..3 {
-      (after_comma, after_point) = (take_last(edit commas), take_last(edit points))
-      @marks[8 * line + 2 * axis] = u8(after_comma)
-      @marks[8 * line + 2 * axis + 1] = u8(after_point)
-      @words[2 * axis][line] = text.load_le64(end - after_comma)
-      @words[2 * axis + 1][line] = text.load_le64(field_end - 8)
-      field_end = end - after_comma - 1
-    }
-
-    @name_ends[line] = next - (margin_before + 66) + has_no_cr + field_end
-  }
-}
-
-// Clears the highest bit that's set, and returns the number of bits above it.
-inline fn take_last(edit mask: u64) -> Int {
-  above = mask.leading_zeros()
-  mask &= (u64.max_value() >> 1) >> (above & 63)
-  above
 }
 
 inline fn bytes_that_are(wanted: u8, text: [u8]) -> u64 {
-  require text.size == 64
+  require text.size == window_size
 
-  var row = [u8(0); 64]
-  for k in 0..64 { row[k] = text[k] }
+  var row = [u8(0); window_size]
+  for k in 0..window_size { row[k] = text[k] }
   masks.bitmask_x64(k => row[k] == wanted)
 }
 
@@ -156,7 +159,7 @@ simd fn Batch.read_numbers(edit self) {
     var spare = [u64(0); lanes], faults = [u64(0); lanes]
     for k in 0..lanes {
       marks = @marks.load_le64(8 * (at + k))
-      spare_bytes = (marks >> 8) +% 0x0809_0909_0909 -% marks
+      spare_bytes = ((marks <<% 8) +% 0x0909_0909_0908 -% marks) & 0xffff_ffff_ffff
       faults[k] = spare_bytes | (spare_bytes +% (0x80 - 8) * each_byte)
       spare[k] = spare_bytes <<% 3
     }
@@ -184,9 +187,7 @@ simd fn Batch.read_numbers(edit self) {
       )
     }
 
-    for k in 0..lanes {
-      @name_ends[at + k] = if faults[k] & (0x80 * each_byte) == 0 { @name_ends[at + k] } else { -1 }
-    }
+    @unread[group] = masks.bitmask_x16(k => faults[k] & (0x80 * each_byte) != 0)
   }
 }
 

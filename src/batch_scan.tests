@@ -1,27 +1,32 @@
 import random
+import ./quick_scan
 import ./samples
 
-const filler = " ".repeat(99) + "\n"
+const filler = " ".repeat(lookahead) + "\n"
 
 // Returns how many lines were read. Each has to agree with the plain reader.
 fn count_read(lines: [u8]) -> Int {
   block = concat([filler, lines, filler])
   var batch = Batch.new(), start = filler.size, count = 0
-  loop {
-    batch.scan(block, start)
-    if batch.count == 0 { return count }
+  while start < block.size {
+    (_, prefix_size) = quick_scan.time_prefix(block, start) else {
+      start += block[start..].find_or_end('\n') + 1
+      continue
+    }
 
-    for line in 0..batch.count {
+    batch.scan_any(block, start, prefix_size)
+    for line in 0..max(batch.count, 1) {
       (text, _) = block[start..].cut('\n')
       start += text.size + 1
-      expect batch.start(line + 1) == start
-
-      head = batch.head(block, line) else continue
-      plain = concat(["0,a", text[head.size..]])
-      expect batch.positions.point(line) == samples.read_sample(plain).position
-      count += 1
+      if batch.count > 0 { expect batch.start(line + 1) == start }
+      if batch.next_unread(line) > line {
+        expect batch.positions.point(line) == samples.read_sample(text).position
+        count += 1
+      }
     }
   }
+
+  count
 }
 
 fn random_digits(most: Int, edit rng: random.Rng) -> Text {
@@ -34,7 +39,7 @@ fn random_line(edit rng: random.Rng) -> Text {
     "{sign}{random_digits(8 - sign.size, edit rng)}.{random_digits(8, edit rng)}"
   })
 
-  "1.5,No. {random_digits(40, edit rng)},{numbers.join(",")}{if rng.chance(0.2) { "\r" } else { "" }}\n"
+  "1,No. {random_digits(40, edit rng)},{numbers.join(",")}{if rng.chance(0.2) { "\r" } else { "" }}\n"
 }
 
 test "usual lines are all read, as the plain reader does" (seed: u32, count: u8) {
@@ -65,7 +70,7 @@ test "the edges of rounding and of the usual form" {
 
 test "a run of expected lines ends at another time or name" {
   var names = Names.new(), batch = Batch.new()
-  name = "n".repeat(each(2, 31, 32, 33, 70))
+  name = "n".repeat(each(2, 32, 63))
   objects = [names.add("a"), names.add(name)]
   heads = [
     "60,{name}",
@@ -77,7 +82,7 @@ test "a run of expected lines ends at another time or name" {
   ]
   for at, head in heads {
     block = "{filler}60,a,1.0,2.0,3.0\n{head},1.0,2.0,3.0\n{filler}"
-    batch.scan(block, filler.size)
-    expect batch.count_expected(block, 0, "60,", names, objects) == 1 + Int(at == 0)
+    batch.scan_expected(block, filler.size, "60,".size, names, objects)
+    expect batch.count == 1 + Int(at == 0)
   }
 }

@@ -5,12 +5,16 @@ import masks
 import siphash
 
 // Most names can be compared as one vector of this many bytes.
-pub const window_size = 32
+pub const window_size = 64
 
-// Name `n` runs from `starts[n]` to `starts[n + 1]`. `slots` is a hash table that's at most half
-// full, where each slot holds a name's number plus one, or zero.
+// The size of a name and the comma after it.
+pub type FieldSize = Int where 0 <= it <= window_size
+
+// Name `n` and a comma run from `starts[n]` to `starts[n + 1]`, and a window of zeros follows the
+// last. `slots` is a hash table that's at most half full, where each slot holds a name's number
+// plus one, or zero.
 pub type Names {
-  bytes: List<u8> = [],
+  bytes: List<u8> = List.filled(window_size, 0),
   starts: List<Size> = [0],
   slots: List<u32> = [0, 0],
   key: [u8; 16],
@@ -24,26 +28,28 @@ pub fn Names.new() -> Names {
 pub fn Names.count(self) -> Size { @starts.size - 1 }
 
 pub inline fn Names.name(self, number: u32) -> [u8] {
-  @bytes[@starts[number]..@starts[Int(number) + 1]]
+  @bytes[@starts[number]..@starts[Int(number) + 1] - 1]
 }
 
 pub fn Names.text(self, number: u32) -> Str {
   @name(number).utf8() else panic("it was added as text")
 }
 
-// `window` has to start where `name` does.
-pub inline fn Names.is_name_of(self, number: u32, name: [u8], window: [u8]) -> Bool {
-  require window.size == window_size
+// The names, borrowed in a form that a loop can keep in registers.
+pub type Lookup { bytes: [u8], starts: [Size] }
+
+pub inline fn Names.lookup(self) -> Lookup { Lookup { bytes: @bytes, starts: @starts } }
+
+// Returns none unless `text` starts with this name and a comma.
+pub inline fn Lookup.field_size(self, number: u32, text: [u8]) -> FieldSize? {
+  require text.size == window_size
 
   end = @starts[Int(number) + 1]
   start = @starts[number]
-  if end - start != name.size { return false }
-  if name.size > window_size or start + window_size > @bytes.size {
-    return @bytes[start..end] == name
-  }
-
+  @bytes.prefetch(start + 1024)
   own = @bytes[start..start + window_size]
-  (~masks.bitmask_x32(k => own[k] == window[k])).trailing_zeros() >= name.size
+  same = masks.bitmask_x64(k => own[k] != text[k]).trailing_zeros()
+  if 0 <= end - start <= same { end - start } else { none }
 }
 
 pub fn Names.find(self, name: [u8]) -> u32? { @slots[@slot_for(name)].checked_sub(1) }
@@ -57,8 +63,11 @@ pub fn Names.add(edit self, name: Str) -> u32 {
   }
 
   @slots[@slot_for(name)] = number + 1
+  @bytes.truncate(@bytes.size - window_size)
   @bytes.extend(name)
+  @bytes.push(',')
   @starts.push(@bytes.size)
+  @bytes.grow_by(window_size, 0)
   number
 }
 

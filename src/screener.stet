@@ -3,6 +3,7 @@ import ./batch_scan { Batch }
 import ./finder { Finder }
 import ./quick_scan
 import ./samples { BadLine, Sample }
+import ./space { Time }
 import ./step { Settings }
 import ./tracks { BadSample, Roster, Tracks }
 
@@ -35,51 +36,63 @@ pub fn Screener.add(edit self, block: [u8]) {
 }
 
 fn Screener.add_lines(edit self, block: [u8]) {
-  var at = 0
+  var at = 0, was_expected = true
   while at < block.size {
-    @batch.scan(block, at)
-    var line = 0
-    while line < @batch.count {
-      count = @add_run(block, line)
-      line += count
-      @lines_read += count
+    prefix = if @needs_header { none } else { quick_scan.time_prefix(block, at) }
+    (time, size) = prefix else {
+      at = @add_line(block, at)
+      continue
     }
 
-    at = @batch.start(line)
-    if line == 0 {
-      at = @add_line(block, at)
-      @lines_read += 1
+    // One surprise is usually an object that has come or gone, but two mean that the order is new.
+    @batch.scan_expected(block, at, size, @tracks.names, @tracks.expected_objects(time))
+    is_expected = @batch.count > 0
+    if not is_expected and not was_expected { @batch.scan_any(block, at, size) }
+    was_expected = is_expected
+    at = if @batch.count == 0 {
+      @add_line(block, at)
+    } else {
+      @add_batch(block, time, size, is_expected)
     }
   }
 }
 
-// Adds one of the batch's lines, and any after it that have the same time and the expected objects.
-// Returns how many it added.
-fn Screener.add_run(edit self, block: [u8], line: Size) -> Size {
-  start = @batch.start(line)
-  if not @needs_header
-      and @batch.head(block, line) is some(head)
-      and quick_scan.time_prefix(block, start) is some((time, size))
-      and head.slice(size, head.size) is some(name)
-      and not name.has(',') {
-    @tracks.advance_to(time, step => @finder.add(step))
-    count =
-      @batch.count_expected(block, line, head[..size], @tracks.names, @tracks.expected_objects())
-    added = if count > 0 { @tracks.add_expected(count, @batch.positions, line) } else { 0 }
-    if added > 0 { return added }
+// Returns where the line after the batch starts.
+fn Screener.add_batch(
+  edit self,
+  block: [u8],
+  time: Time,
+  prefix_size: Size,
+  is_expected: Bool,
+) -> Size {
+  var line = 0
+  while line < @batch.count {
+    end = @batch.next_unread(line)
+    if line < end { @tracks.advance_to(time, step => @finder.add(step)) }
+    if line < end and is_expected {
+      added = @tracks.add_expected(end - line, @batch.positions, line)
+      @lines_read += added
+      line += added
+    }
 
-    @tracks.add(name.trim(), @batch.positions.point(line))
-  } else {
-    _ = @add_line(block, start)
+    for other in line..end {
+      (name, _) = block[@batch.start(other) + prefix_size..].cut(',')
+      @tracks.add(name.trim(), @batch.positions.point(other))
+      @lines_read += 1
+    }
+
+    if end < @batch.count { _ = @add_line(block, @batch.start(end)) }
+    line = end + 1
   }
 
-  1
+  @batch.start(@batch.count)
 }
 
 // Returns where the next line starts.
 fn Screener.add_line(edit self, block: [u8], start: Int) -> Int {
   if not @needs_header and quick_scan.sample(block, start) is some((sample, next)) {
     @add_sample(sample)
+    @lines_read += 1
     return next
   }
 
@@ -91,6 +104,7 @@ fn Screener.add_line(edit self, block: [u8], start: Int) -> Int {
     @add_sample(samples.read_sample(line))
   }
 
+  @lines_read += 1
   start + line.size + 1
 }
 

@@ -70,8 +70,10 @@ pub fn Tracks.add(edit self, name: [u8], position: Point) {
   @current.positions.push(position)
 }
 
-// The objects that are likely to come next, in order.
-pub fn Tracks.expected_objects(self) -> [u32] { @previous.objects[@expected..] }
+// The objects that are likely to come next, in order, if the next sample has this time.
+pub fn Tracks.expected_objects(self, time: Time) -> [u32] {
+  if @current.time == time { @previous.objects[@expected..] } else { @current.objects[..] }
+}
 
 // Adds samples of the first `count` expected objects, whose points start at index `first`. It stops
 // before one that `add` would refuse, and returns how many it added.
