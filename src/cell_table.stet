@@ -47,21 +47,19 @@ pub fn CellTable.fill(edit self, step: Step, scale: Scale, places: [Place]) {
 }
 
 // Writes the segments' indexes to `order`.
-fn sort_by_level(places: [Place], levels: Size, edit cursors: [u32], edit order: [u32]) {
+simd fn sort_by_level(places: [Place], levels: Size, edit cursors: [u32], edit order: [u32]) {
   require cursors.size == sketch.most_levels, places.size < 1 << 31
 
   cursors[..levels].fill(0)
-  for place in places { cursors[place.level()] += 1 }
+  unrolled(places.size, index => { cursors[places[index].level()] += 1 })
   counts_to_starts(edit cursors[..levels])
-  for index, place in places {
-    at = cursors[place.level()]
-    order[at] = u32(index)
-    cursors[place.level()] = at + 1
-  }
+  unrolled(places.size, index => {
+    order[advance(edit cursors[places[index].level()])] = u32(index)
+  })
 }
 
 // Writes an entry for each cell of each segment, and returns how many there are.
-simd fn file_all(
+fn file_all(
   step: Step,
   cells: Grid,
   places: [Place],
@@ -74,24 +72,48 @@ simd fn file_all(
     for k in 0..8 { row[k] = row[k] <<% index_bits }
   }
 
-  var size = 0
-  for index in order {
-    place = places[index]
-    shape = place.shape()
-    if shape >= sketch.too_long {
-      size = file_pieces(step, cells, index, index_bits, edit entries, size)
-      continue
-    }
-
-    // All eight are written, and the unwanted ones overwritten, as a branch would be mispredicted.
+  var size: Size = 0, done: Size = 0
+  while done < order.size {
     if entries.size - 8 < size { entries.grow_by(size / 8 + 8, 0) }
-    lowest = (place.lowest_hash() <<% index_bits) | index
-    edit block = entries[size..size + 8]
-    for k in 0..8 { block[k] = lowest +% offsets[shape][k] }
-    size += 1 << shape.count_ones()
+    done += file_blocks(places, order[done..], offsets, index_bits, edit entries, edit size)
+    if order.get(done) is some(index) and places[index].shape() >= sketch.too_long {
+      size = file_pieces(step, cells, index, index_bits, edit entries, size)
+      done += 1
+    }
   }
 
   size
+}
+
+// Files segments until one is too long or `entries` is nearly full, and returns how many it filed.
+simd fn file_blocks(
+  places: [Place],
+  order: [u32],
+  offsets: [[u32; 8]; 8],
+  index_bits: IndexBits,
+  edit entries: [Entry],
+  edit size: Size,
+) -> Size {
+  hint.no_inline()
+
+  var end = size, done = 0
+  last = entries.size - 8
+  while done < order.size and end <= last {
+    index = order[done]
+    place = places[index]
+    shape = place.shape()
+    if shape >= sketch.too_long { break }
+
+    // All eight are written, and the unwanted ones overwritten, as a branch would be mispredicted.
+    lowest = (place.lowest_hash() <<% index_bits) | index
+    edit block = entries[end..end + 8]
+    for k in 0..8 { block[k] = lowest +% offsets[shape][k] }
+    end += 1 << shape.count_ones()
+    done += 1
+  }
+
+  size = end
+  done
 }
 
 const eight = [0, 1, 2, 3, 4, 5, 6, 7]
@@ -111,8 +133,6 @@ fn file_pieces(
   edit entries: List<Entry>,
   start: Size,
 ) -> Size {
-  hint.no_inline()
-
   var size = start
   cells.each_block(step.segment(index), (low, fresh) => {
     if entries.size - 8 < size { entries.grow_by(size / 8 + 8, 0) }
@@ -126,7 +146,7 @@ fn file_pieces(
 }
 
 // The sort is stable, and leaves each bucket's end in `cursors`.
-fn sort_by_bucket(
+simd fn sort_by_bucket(
   entries: [Entry],
   index_bits: IndexBits,
   edit cursors: [u32],
@@ -136,16 +156,31 @@ fn sort_by_bucket(
 
   buckets = 1 << (32 - index_bits)
   cursors[..buckets].fill(0)
-  for entry in entries { cursors[entry >> index_bits] += 1 }
+  unrolled(entries.size, at => { cursors[entries[at] >> index_bits] += 1 })
   counts_to_starts(edit cursors[..buckets])
-  for entry in entries {
-    at = cursors[entry >> index_bits]
-    sorted[at] = entry
-    cursors[entry >> index_bits] = at + 1
-  }
+  unrolled(entries.size, at => {
+    entry = entries[at]
+    sorted[advance(edit cursors[entry >> index_bits])] = entry
+  })
 }
 
 fn counts_to_starts(edit counts: [u32]) {
   var start: u32 = 0
   for edit count in counts { (count, start) = (start, start + count) }
+}
+
+inline fn advance(edit cursor: u32) -> u32 { replace(edit cursor, cursor + 1) }
+
+// A loop over `0..count`, for a body so short that the loop's own test would be much of its cost.
+inline fn unrolled(count: Size, body: fn(Int)) {
+  var at = 0
+  while at + 4 <= count {
+    body(at)
+    body(at + 1)
+    body(at + 2)
+    body(at + 3)
+    at += 4
+  }
+
+  for rest in at..count { body(rest) }
 }

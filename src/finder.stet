@@ -17,10 +17,16 @@ pub fn Finder.new(settings: Settings) -> Finder {
 }
 
 // Takes every step in order.
-pub fn Finder.add(edit self, step: Step) {
+pub simd fn Finder.add(edit self, step: Step) {
   distance = @settings.distance
   var passes = List<Pass>()
-  for suspect in @search.suspects(step, @settings) {
+  suspects = @search.suspects(step, @settings)
+  for at, suspect in suspects {
+    if suspects.get(at + 2) is some(soon) {
+      step.prefetch(soon.first)
+      step.prefetch(soon.second)
+    }
+
     (a, b) = (step.segment(suspect.first), step.segment(suspect.second))
     pair = Pair.of(step.objects[suspect.first], step.objects[suspect.second])
     ends_in_range = approach.is_within(a.to, b.to, distance)

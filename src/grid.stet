@@ -30,7 +30,7 @@ pub type Grid { pub readonly size: Int where it > 0, padding: Distance, reach: I
 pub fn Grid.new(mean_length: Int, distance: Distance, wanted_size: Distance?) -> Grid {
   padding = distance.ceil_div(2)
   min_reach = max(distance, mean_length / max_mean_pieces + 1)
-  size = max(wanted_size else (mean_length * 7 / 4 + 3 * distance), min_reach + 2 * padding)
+  size = max(wanted_size else (mean_length * 5 / 2 + 3 * distance), min_reach + 2 * padding)
   Grid { size, padding, reach: size - 2 * padding }
 }
 

@@ -23,6 +23,13 @@ pub inline fn Positions.point(self, at: Int) -> Point {
   Point { x: @axes[0].exact(at), y: @axes[1].exact(at), z: @axes[2].exact(at) }
 }
 
+pub inline fn Positions.prefetch(self, at: Int) {
+  for k in 0..3 {
+    @axes[k].rough.prefetch(at)
+    @axes[k].low_bits.prefetch(at)
+  }
+}
+
 pub fn Positions.push(edit self, point: Point) {
   @axes[0].push(point.x)
   @axes[1].push(point.y)

@@ -55,7 +55,7 @@ pub fn Sieve.sift(
     // One bucket may be huge, so its matches are dealt with in parts.
     for from in 0..entries.size by 2 * run_size {
       match_count = @run.sweep(from, min(from + 2 * run_size, entries.size), limit, edit @matches)
-      count = list_pairs(@matches[..match_count], entries, table.index_bits, edit @pairs)
+      count = list_pairs(edit @matches[..match_count], entries, table.index_bits, edit @pairs)
       keep_near(@pairs, count, sketches, range, edit suspects)
     }
 
@@ -72,7 +72,7 @@ fn product_limit(range: F32, longest: F32) -> i16 {
 }
 
 simd fn Run.gather(edit self, entries: [Entry], index_bits: Int, sketches: [Sketch]) {
-  require 16 < index_bits < 32
+  require 16 < index_bits < 32, sketches.size.is_power_of_two()
 
   padded = entries.size + 2 * lanes
   if @bucket.size < padded {
@@ -88,7 +88,9 @@ simd fn Run.gather(edit self, entries: [Entry], index_bits: Int, sketches: [Sket
     }
   }
 
-  index_mask = (u32(1) << index_bits) - 1
+  // There are a power of two sketches, so this mask both drops the bucket and keeps an index in
+  // range.
+  index_mask = u32(min(1 << index_bits, sketches.size) - 1)
   var last = [Entry(0); lanes]
   last[..entries.size % lanes].copy_from(entries[entries.size.round_down(lanes)..])
   for at in 0..entries.size by lanes {
@@ -196,7 +198,7 @@ inline fn greater_products(a_u: Row, a_v: Row, b_u: Row, b_v: Row) -> Row {
 
 // Writes the pairs that matched, and returns how many there are. There's room for a row after them.
 simd fn list_pairs(
-  all: [Matches],
+  edit all: [Matches],
   entries: [Entry],
   index_bits: Int,
   edit pairs: List<Suspect>,
@@ -209,19 +211,23 @@ simd fn list_pairs(
   })
 
   index_mask = (u32(1) << index_bits) - 1
-  var count = 0
-  for matches in all {
-    var mask = matches.mask
-    while mask != 0 {
-      at = Int(matches.first) + mask.trailing_zeros()
-      pairs[count] = Suspect {
-        first: entries[at] & index_mask,
-        second: entries[at + matches.gap] & index_mask,
-      }
 
-      count += 1
-      mask &= mask - 1
+  // Each round takes one bit from every mask that has any left, so no branch depends on a mask.
+  var count = 0, left = all.size
+  while left > 0 {
+    edit round = pairs[count..count + left]
+    var kept = 0
+    for k in 0..left {
+      Matches { first, gap, mask } = all[k]
+      at = Int(first) + mask.trailing_zeros()
+      round[k] = Suspect { first: entries[at] & index_mask, second: entries[at + gap] & index_mask }
+      rest = mask & (mask -% 1)
+      all[kept] = Matches { first, gap, mask: rest }
+      kept += Int(rest != 0)
     }
+
+    count += left
+    left = kept
   }
 
   count

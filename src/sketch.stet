@@ -40,11 +40,13 @@ pub type Place { bits: u32 }
 pub const nowhere = Place { bits: 0 }
 pub const most_levels = 4096
 
-pub inline fn Place.level(self) -> Int { Int(@bits >> 20) }
-pub inline fn Place.lowest_hash(self) -> u32 { @bits & 0xffff }
+pub inline fn Place.level(self) -> Int { Int(@bits & 0xfff) }
+
+// Only the low 16 bits are the hash's.
+pub inline fn Place.lowest_hash(self) -> u32 { @bits >> 12 }
 
 // A bit for each axis on which the box is in two cells, or `too_long` or more if it doesn't fit.
-pub inline fn Place.shape(self) -> Int { Int((@bits >> 16) & 15) }
+pub inline fn Place.shape(self) -> Int { Int(@bits >> 28) }
 
 pub const too_long = 8
 
@@ -121,7 +123,7 @@ pub simd fn draw(
   edit sketches: List<Sketch>,
   edit places: List<Place>,
 ) -> F32 {
-  sketches.grow_to(step.objects.size + lanes, [0; 8])
+  sketches.grow_to(1 << (step.objects.size + lanes).bit_width(), [0; 8])
   places.grow_to(step.objects.size + lanes, nowhere)
   tame_square = scale.tame_length.powi(2)
   tame_radius_square = (most_units_out / scale.per_unit).powi(2)
@@ -144,7 +146,7 @@ pub simd fn draw(
       fields[lowest_field][k] = i16.wrap(lowest)
       fields[highest_field][k] =
         i16.wrap(scale.level((radius + scale.distance) * (1.0 + allowance)))
-      bits[k] = lowest <<% 20
+      bits[k] = lowest
       padding[k] = scale.distance * (0.5 + allowance) + radius * allowance
       longest_square[k] = larger(longest_square[k], if is_tame { length } else { 0.0 })
     }
@@ -157,6 +159,7 @@ pub simd fn draw(
     }
 
     cells = cell_bits(from, to, padding, 1.0 / F32(scale.grid.size))
+    for k in 0..4 { sketches.prefetch(at + 8 * lanes + 4 * k) }
     edit group = sketches[at..at + lanes]
     for k in 0..lanes {
       for field in 0..8 { group[k][field] = fields[field][k] }
@@ -169,15 +172,15 @@ pub simd fn draw(
   greatest(longest_square).sqrt() * scale.per_unit
 }
 
-// The low 20 bits of each segment's Place.
+// The bits of each segment's Place, apart from its level.
 inline fn cell_bits(from: Points, to: Points, padding: Row, per_cell: F32) -> [u32; lanes] {
   var hash = [u32(0); lanes], shape = [u32(0); lanes]
   for axis in 0..3 {
     for k in 0..lanes {
       low = ((smaller(from[axis][k], to[axis][k]) - padding[k]) * per_cell).floor()
       reach = (larger(from[axis][k], to[axis][k]) + padding[k]) * per_cell - low
-      shape[k] |= if reach >= 1.0 { u32(1) << (16 + axis) } else { 0 }
-      shape[k] |= if reach >= 2.0 { u32(too_long) << 16 } else { 0 }
+      shape[k] |= if reach >= 1.0 { u32(1) << (28 + axis) } else { 0 }
+      shape[k] |= if reach >= 2.0 { u32(too_long) << 28 } else { 0 }
 
       // Any farther out, the allowance alone is too long for two cells.
       hash[k] =
@@ -185,7 +188,7 @@ inline fn cell_bits(from: Points, to: Points, padding: Row, per_cell: F32) -> [u
     }
   }
 
-  for k in 0..lanes { shape[k] |= hash[k] & 0xffff }
+  for k in 0..lanes { shape[k] |= (hash[k] & 0xffff) << 12 }
   shape
 }
 
@@ -207,25 +210,35 @@ const zeros = [F32(0); lanes]
 // `visit` gets the index of each group's first segment. The last group is filled up with zeros.
 inline fn each_group(step: Step, visit: fn(Int, Points, Points)) {
   count = step.objects.size
-  for at in 0..count by lanes {
-    visit(at, points(step.from, at, count), points(step.to, at, count))
+  (from, to) = (Columns.of(step.from, count), Columns.of(step.to, count))
+  var at = 0
+  while at + lanes <= count {
+    visit(at, from.points(at, lanes), to.points(at, lanes))
+    at += lanes
+  }
+
+  visit(at, from.points(at, count - at), to.points(at, count - at))
+}
+
+data Columns { x: [F32], y: [F32], z: [F32] }
+
+inline fn Columns.of(positions: Positions, count: Size) -> Columns {
+  Columns {
+    x: positions.axes[0].rough[..count],
+    y: positions.axes[1].rough[..count],
+    z: positions.axes[2].rough[..count],
   }
 }
 
-inline fn points(positions: Positions, at: Int, count: Int) -> Points {
-  var rows = [zeros; 3]
-  for axis in 0..3 {
-    column = positions.axes[axis].rough[at..count]
-    if column.size >= lanes {
-      for k in 0..lanes { rows[axis][k] = column[k] }
-    } else {
-      var last = zeros
-      for k, coordinate in column { last[k] = coordinate }
-      rows[axis] = last
-    }
-  }
+inline fn Columns.points(self, at: Int, count: Int) -> Points {
+  [row_of(@x, at, count), row_of(@y, at, count), row_of(@z, at, count)]
+}
 
-  rows
+inline fn row_of(column: [F32], at: Int, count: Int) -> Row {
+  column.prefetch(at + 16 * lanes)
+  var row = zeros
+  for k in 0..count { row[k] = column[at + k] }
+  row
 }
 
 inline fn greatest(row: Row) -> F32 {

@@ -10,6 +10,12 @@ pub inline fn Step.segment(self, at: Int) -> Segment {
   Segment { from: @from.point(at), to: @to.point(at) }
 }
 
+pub inline fn Step.prefetch(self, at: Int) {
+  @objects.prefetch(at)
+  @from.prefetch(at)
+  @to.prefetch(at)
+}
+
 // The samples at one time, in the order that they came. Objects from number `first_new` on have no
 // earlier sample.
 data Frame {
