@@ -3,6 +3,7 @@ import cores
 import io
 import ./report { BrokenTrack, Report }
 import ./samples { BadLine }
+import ./schedule { Board, Schedule }
 import ./screener { BadInput, Findings, Screener }
 import ./shares { Share }
 import ./step { Settings }
@@ -13,6 +14,15 @@ const block_bytes = 128 << 10
 // A smaller share isn't worth a thread.
 const min_share_bytes = 1 << 20
 
+// How to share out a file, which only affects speed. It's first cut near `offsets`, and a share is
+// divided again if it has more than `divisible_bytes` left. That has to outweigh starting a share,
+// which means learning the names again.
+data Plan {
+  offsets: List<Size> = [],
+  block_bytes: Size = block_bytes,
+  divisible_bytes: Size = 16 << 20,
+}
+
 // Reads standard input if there's no path.
 pub fn screen(path: Path?, settings: Settings) -> Report {
   opened = if path is some(named) { io.open(named) } else { io.open_stdin() }
@@ -21,52 +31,82 @@ pub fn screen(path: Path?, settings: Settings) -> Report {
   count = min(cores.count(), stat.size / min_share_bytes)
   if stat.kind is not :file or count == 0 { return screen_stream(file.into_reader(), settings) }
 
-  screen_file(
-    file,
-    stat.size,
-    List.filled_by(count - 1, k => stat.size / count * (k + 1)),
-    settings,
-  )
+  offsets = List.filled_by(count - 1, k => Size(stat.size / count * (k + 1)))
+  screen_file(file, stat.size, Plan { offsets }, settings)
 }
 
-// Cuts the file into shares near the offsets.
-fn screen_file(file: io.File, size: Size, offsets: [Size], settings: Settings) -> Report {
-  screen_shares(file, shares.cut(file, size, offsets), settings) catch e {
+fn screen_file(file: io.File, size: Size, plan: Plan, settings: Settings) -> Report {
+  screen_shares(file, shares.cut(file, size, plan.offsets), plan, settings) catch e {
     match e {
       io.Error(error) => fail error
 
       // Only reading from the start tells which mistake comes first, and on what line.
       BadInput(_) | BadLine(_) | BrokenTrack(_) =>
-        Report.of(screen_share(file, Share { start: 0, end: size }, settings))
+        screen_stream(file.reader(max_bytes: size), settings)
     }
   }
 }
 
-fn screen_shares(file: io.File, parts: [Share], settings: Settings) -> Report {
-  cores.fold(
-    parts,
-    :in_order,
-    Report.new(),
-    share => screen_share(file, share, settings),
-    Report.add,
-  )
+fn screen_shares(file: io.File, first: [Share], plan: Plan, settings: Settings) -> Report {
+  indexes = List.filled_by(first.size, index => Size(index))
+  by_core = with Schedule = Board.new(first) {
+    cores.map(indexes, index => work(file, index, first[index].start, plan, settings))
+  }
+
+  var all = List<(Size, Findings)>(), report = Report.new()
+  for done in take by_core { all.append(done) }
+  all.sort_by(((start, _)) => start)
+  for (_, findings) in take all { report.add(findings) }
+  report
 }
 
-fn screen_share(file: io.File, share: Share, settings: Settings) -> Findings {
-  var screener = Screener.new(settings, has_header: share.start == 0)
-  var buffer = List.filled(block_bytes, u8(0)), at = share.start
-  while at < share.end {
-    size = min(buffer.size, share.end - at)
+// One core's work: its own share, and then parts of the others'. Returns each with where it starts.
+fn work(
+  file: io.File,
+  index: Size,
+  start: Size,
+  plan: Plan,
+  settings: Settings,
+) -> List<(Size, Findings)> {
+  var done: List<(Size, Findings)> = [(start, screen_share(file, index, start, plan, settings))]
+  while Schedule.furthest_behind(plan.divisible_bytes) is some((slowest, progress)) {
+    middle = (progress.claimed + progress.share.end + plan.divisible_bytes / 2) / 2
+    overlap = shares.overlap_near(file, progress.share, middle) else {
+      Schedule.keep_whole(slowest)
+      continue
+    }
+
+    taken = Schedule.divide(slowest, overlap) else continue
+    done.push((overlap.start, screen_share(file, taken, overlap.start, plan, settings)))
+  }
+
+  done
+}
+
+fn screen_share(
+  file: io.File,
+  index: Size,
+  start: Size,
+  plan: Plan,
+  settings: Settings,
+) -> Findings {
+  var screener = Screener.new(settings, has_header: start == 0)
+  var buffer = List.filled(plan.block_bytes, u8(0)), at = start
+  loop {
+    end = Schedule.claim_bytes(index, at + buffer.size)
+    size = min(buffer.size, end - at)
     if file.read_at(at, edit buffer[..size]) < size { fail file.error(:busy) }
+    if at + size == end {
+      screener.add(buffer[..size])
+      return screener.finish()
+    }
 
     // A line that's cut off is read again with the next block.
-    whole = if at + size == share.end { size } else { whole_lines_size(buffer[..size]) }
+    whole = whole_lines_size(buffer)
     screener.add(buffer[..whole])
     at += whole
     if whole == 0 { buffer.grow_by(size, 0) }
   }
-
-  screener.finish()
 }
 
 fn screen_stream(take reader: io.Reader, settings: Settings) -> Report {

@@ -6,7 +6,7 @@ with Fs, Disk, FileInfo, FileControl = FakeDisk.new()
 // Screens a file with these contents, in shares that are cut near the offsets.
 fn report_on(contents: Str, offsets: [Size], settings: Settings) -> Report {
   Fs.files["in"] = contents.bytes
-  screen_file(io.open("in"), contents.size, offsets, settings)
+  screen_file(io.open("in"), contents.size, Plan { offsets }, settings)
 }
 
 fn printed(take report: Report) -> Text {
@@ -187,26 +187,53 @@ fn contents_for(objects: [Object], times: [Int], edit rng: random.Rng) -> Text {
   contents
 }
 
+// Returns an input, and the model's report on it.
+fn random_case(distance: Int, edit rng: random.Rng) -> (Text, Text) {
+  var times: List<Int> = [0], objects = List<Object>()
+  for _ in 0..rng.below(7) { times.push(times[times.size - 1] + 1 + rng.below(3_000_000)) }
+  for name in ["d", "a", "e", "c", "b"] { objects.push(random_object(name, times.size, edit rng)) }
+  (contents_for(objects, times, edit rng), model(objects, times, distance))
+}
+
+// Unlike `screen_file`, this fails if a share wrongly finds a mistake.
+fn printed_in_shares(contents: Str, plan: Plan, settings: Settings) -> Text {
+  Fs.files["in"] = contents.bytes
+  file = io.open("in")
+  printed(screen_shares(file, shares.cut(file, contents.size, plan.offsets), plan, settings))
+}
+
 test "the report is the model's, whatever the cells and shares" (
   seed: u32,
   range: u8,
   cell_size: u8?,
 ) {
-  var rng = random.new(seed), times: List<Int> = [0], objects = List<Object>()
-  for _ in 0..rng.below(7) { times.push(times[times.size - 1] + 1 + rng.below(3_000_000)) }
-  for name in ["d", "a", "e", "c", "b"] { objects.push(random_object(name, times.size, edit rng)) }
-
+  var rng = random.new(seed)
   distance = Int(range) % 8
+  (contents, expected) = random_case(distance, edit rng)
   settings = Settings {
     distance,
     cell_size: cell_size.map(n => Int(n) % 32),
     page_rows: rng.below(6),
   }
 
-  contents = contents_for(objects, times, edit rng)
-  offsets = List.filled_by(rng.below(5), _ => Size(rng.below(contents.size))).sorted()
-  Fs.files["in"] = contents.bytes
-  file = io.open("in")
-  expect printed(screen_shares(file, shares.cut(file, contents.size, offsets), settings))
-    == model(objects, times, distance)
+  plan = Plan {
+    offsets: List.filled_by(rng.below(5), _ => Size(rng.below(contents.size))).sorted(),
+    block_bytes: 1 + rng.below(2000),
+    divisible_bytes: rng.below(1000),
+  }
+
+  expect printed_in_shares(contents, plan, settings) == expected
+}
+
+test "so it is when three cores take work from each other, in any order" (seed: u32) {
+  var rng = random.new(seed)
+  (contents, expected) = random_case(5, edit rng)
+  plan = Plan { offsets: [1, contents.size / 4], block_bytes: 64, divisible_bytes: 0 }
+  settings = Settings { distance: 5, cell_size: none }
+  expect simulate(only: [], () => printed_in_shares(contents, plan, settings)) == expected
+}
+
+test "a file that has become shorter is refused" {
+  Fs.files["in"] = csv_of("0,a,0,0,0").bytes
+  expect screen_file(io.open("in"), 99, Plan {}, five_km) fails io.Error { reason: :busy, .. }
 }

@@ -4,6 +4,7 @@ import ./listing { Listing, SharePage }
 import ./names { Names }
 import ./rows { Row }
 import ./screener { Findings }
+import ./tracks { Roster }
 
 // Each share has its own numbers for the objects, and they're numbered again here.
 pub type Report {
@@ -26,19 +27,7 @@ pub fn Report.of(take findings: Findings) -> Report {
 
 // Takes the shares in order. Each has to begin with the samples that the last one ended with.
 pub fn Report.add(edit self, take findings: Findings) {
-  var numbers = List<u32>()
-  roster = findings.roster
-  for object, has_path in roster.has_path {
-    name = roster.names.text(u32(object))
-    known = @listing.names.find(name)
-    if known is not none and object >= roster.first_count { fail BrokenTrack {} }
-
-    number = known else @listing.names.add(name)
-    @has_path.grow_to(@listing.names.count(), false)
-    if has_path { @has_path[number] = true }
-    numbers.push(number)
-  }
-
+  numbers = @enroll(take findings.roster)
   @encounters.append(findings.found.unsettled, findings.found.opening else 0, numbers)
   for pass in @encounters.take_finished(kept: 0) { @listing.loose.push(Row.of(pass)) }
 
@@ -49,6 +38,35 @@ pub fn Report.add(edit self, take findings: Findings) {
 
   for row in loose { @listing.loose.push(row.renumbered(numbers)) }
   @listing.numbers.push(numbers)
+}
+
+// Returns the number here of each of a share's objects.
+fn Report.enroll(edit self, take roster: Roster) -> List<u32> {
+  if @has_path.is_empty() {
+    (@listing.names, @has_path) = (roster.names, roster.has_path)
+    return List.filled_by(@has_path.size, object => u32(object))
+  }
+
+  edit names = @listing.names
+  var numbers = List<u32>(), guess: u32 = 0
+  for object, has_path in roster.has_path {
+    name = roster.names.name(u32(object))
+    known = if guess < names.count() and names.name(guess) == name {
+      guess
+    } else {
+      names.find(name)
+    }
+
+    if known is not none and object >= roster.first_count { fail BrokenTrack {} }
+
+    number = known else names.add(roster.names.text(u32(object)))
+    @has_path.grow_to(names.count(), false)
+    if has_path { @has_path[number] = true }
+    numbers.push(number)
+    guess = number + 1
+  }
+
+  numbers
 }
 
 // These objects have no path, so they couldn't be screened.

@@ -7,24 +7,31 @@ import ./space { Time }
 // A range of the file's bytes, which holds whole lines.
 pub data Share { start: Size, end: Size }
 
-// Cuts the file near each of these offsets, apart from any that would leave a share with no step.
-//
-// If the file isn't sorted by time, then neither is one of the shares, since any two neighboring
-// samples are together in some share.
+// Cuts the file near each of these offsets where that's possible.
 pub fn cut(file: io.File, size: Size, offsets: [Size]) -> List<Share> {
-  var shares = List<Share>(), start: Size = 0, overlap_end: Size = 1
+  var shares = List<Share>(), rest = Share { start: 0, end: size }
   for offset in offsets {
-    if offset < overlap_end { continue }
-
-    time = time_from(file, offset).1 else break
-    next_start = first_line_from(file, time, overlap_end, offset)
-    overlap_end = first_line_from(file, time + 1, offset, size)
-    shares.push(Share { start, end: overlap_end })
-    start = next_start
+    overlap = overlap_near(file, rest, offset) else continue
+    shares.push(Share { start: rest.start, end: overlap.end })
+    rest.start = overlap.start
   }
 
-  shares.push(Share { start, end: size })
+  shares.push(rest)
   shares
+}
+
+// The lines that have the same time as the first sample from `offset` on, unless they're at either
+// end of the share.
+//
+// This search only works if the file is sorted by time. But if it isn't, then neither is one of the
+// shares, since any two neighboring samples are still together in some share.
+pub fn overlap_near(file: io.File, share: Share, offset: Size) -> Share? {
+  if not share.start < offset < share.end { return none }
+
+  time = try time_from(file, offset).1
+  start = first_line_from(file, time, max(share.start, 1), offset)
+  end = first_line_from(file, time + 1, offset, share.end)
+  if share.start < start and end < share.end { Share { start, end } } else { none }
 }
 
 // Searches between two offsets for the line where the samples reach `time`.
