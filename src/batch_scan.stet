@@ -15,15 +15,14 @@ const longest_prefix = 32
 const lookahead = longest_prefix + 2 * window_size + 9
 
 // For each line, `words` has eight bytes that start with x's whole part, eight that end with its
-// fraction, and the same for y and z. `marks` has eight bytes too, of which the first six say where
-// each of those parts ends. `unread` has a bit for each line whose coordinates aren't the usual
-// kind.
+// fraction, and the same for y and z. `marks` says where each of those parts ends. `unread` has a
+// bit for each line whose coordinates aren't the usual kind.
 pub type Batch {
   pub readonly count: Int where 0 <= it <= most_lines = 0,
   pub readonly positions: Positions,
   starts: [Size; most_lines + 1] = [0; most_lines + 1],
   words: [[u64; most_lines]; 6] = [[0; most_lines]; 6],
-  marks: [u8; 8 * most_lines] = [0; 8 * most_lines],
+  marks: [[u8; most_lines]; 6] = [[0; most_lines]; 6],
   unread: [u16; most_lines / lanes] = [0; most_lines / lanes],
 }
 
@@ -101,7 +100,7 @@ inline fn Batch.cut_lines(
 
       block.prefetch(start + 512)
       text = block[start..start + longest_prefix]
-      if masks.bitmask_x32(k => text[k] != prefix[k]) & in_prefix != 0 { break }
+      if ~masks.bitmask_x32(k => text[k] == prefix[k]) & in_prefix != 0 { break }
 
       name_at = start + prefix_size
       numbers_at = name_at + (name_field(line, block[name_at..name_at + window_size]) else break)
@@ -131,9 +130,9 @@ inline fn Batch.cut_numbers(edit self, line: Int, text: [u8], size: Int) {
   for axis in 0..3 {
     end = if axis < 2 { commas.trailing_zeros() } else { size - Int(text[size + 8] == '\r') }
 
-    @marks[8 * line + 2 * axis] = u8(points.trailing_zeros())
+    @marks[2 * axis][line] = u8(points.trailing_zeros())
     @words[2 * axis][line] = text.load_le64(start + 9)
-    @marks[8 * line + 2 * axis + 1] = u8(end)
+    @marks[2 * axis + 1][line] = u8(end)
     @words[2 * axis + 1][line] = text.load_le64(end + 1)
     (commas, points) = (masks.clear_first_set_bit(commas), masks.clear_first_set_bit(points))
     start = end + 1
@@ -154,24 +153,25 @@ simd fn Batch.read_numbers(edit self) {
   for group in 0..@count.ceil_div(lanes) {
     at = group * lanes
 
-    // Each byte of `spare` is the number of bits in a word that aren't its part's. The top bit of a
-    // byte of `faults` is set if a part has the wrong size, or has something other than a digit.
-    var spare = [u64(0); lanes], faults = [u64(0); lanes]
-    for k in 0..lanes {
-      marks = @marks.load_le64(8 * (at + k))
-      spare_bytes = ((marks <<% 8) +% 0x0909_0909_0908 -% marks) & 0xffff_ffff_ffff
-      faults[k] = spare_bytes | (spare_bytes +% (0x80 - 8) * each_byte)
-      spare[k] = spare_bytes <<% 3
+    // `spare` is the number of bytes in a word that aren't its part's.
+    var spare = [[u8(0); lanes]; 6], most_spare = [u8(0); lanes]
+    for part in 0..6 {
+      for k in 0..lanes {
+        start = if part == 0 { 0 } else { @marks[part - 1][at + k] +% 1 }
+        spare[part][k] = start +% 8 -% @marks[part][at + k]
+        most_spare[k] = max(most_spare[k], spare[part][k])
+      }
     }
 
+    var faults = [u64(0); lanes]
     for axis in 0..3 {
       var wholes = [u8(0); 8 * lanes], fractions = [u8(0); 8 * lanes], signs = [u32(0); lanes]
       for k in 0..lanes {
         first = @words[2 * axis][at + k]
         unsigned = if first & 0xff == '-' { first +% ('0' - '-') } else { first }
-        whole = (unsigned ^ ('0' * each_byte)) <<% Int((spare[k] >> (16 * axis)) & 63)
+        whole = (unsigned ^ ('0' * each_byte)) <<% Int((u64(spare[2 * axis][k]) << 3) & 63)
         fraction = (@words[2 * axis + 1][at + k] ^ ('0' * each_byte))
-          >> Int((spare[k] >> (16 * axis + 8)) & 63)
+          >> Int((u64(spare[2 * axis + 1][k]) << 3) & 63)
         faults[k] |= over_nine(whole) | over_nine(fraction)
         wholes.store_le64(8 * k, whole)
         fractions.store_le64(8 * k, fraction)
@@ -188,6 +188,7 @@ simd fn Batch.read_numbers(edit self) {
     }
 
     @unread[group] = masks.bitmask_x16(k => faults[k] & (0x80 * each_byte) != 0)
+      | masks.bitmask_x16(k => most_spare[k] > 7)
   }
 }
 

@@ -28,9 +28,9 @@ data Frame {
 // `current` is still being filled. `places` has each object's index in the latest frame that it's
 // in, so there's nothing to update for as long as the objects keep their order.
 //
-// The first `in_order` samples of `current` are in the same places as in `previous`. For each of
-// the others, `sources` has its object's place in `previous`, or none if it's new. `expected` is
-// the place there of the object that's likely to come next.
+// The first `in_order` samples of `current` are in the same places as in `previous`. `moves` has
+// the places of the other objects that are in both. `expected` is the place in `previous` of the
+// object that's likely to come next.
 pub type Tracks {
   pub readonly names: Names,
   places: List<u32> = [],
@@ -39,9 +39,11 @@ pub type Tracks {
   previous: Frame = Frame {},
   current: Frame = Frame {},
   in_order: Size = 0,
-  sources: List<u32?> = [],
+  moves: List<Move> = [],
   expected: Size = 0,
 }
+
+data Move { before: u32, after: u32 }
 
 // The objects that were seen. The first `first_count` were there at the first time. One that has
 // only one sample has no path, so it can't be screened.
@@ -85,7 +87,7 @@ pub fn Tracks.expected_objects(self, time: Time) -> [u32] {
 // before one that `add` would refuse, and returns how many it added.
 pub fn Tracks.add_expected(edit self, count: Size, positions: Positions, first: Size) -> Size {
   var added = 0
-  if @sources.is_empty() {
+  if @is_in_order() {
     @current.objects.extend(@previous.objects[@expected..][..count])
     (added, @in_order, @expected) = (count, @in_order + count, @expected + count)
   }
@@ -115,6 +117,8 @@ fn Tracks.add_object(edit self, name: [u8]) {
   @continue_track(object)
 }
 
+inline fn Tracks.is_in_order(self) -> Bool { @in_order == @current.objects.size }
+
 // Whether the object has a sample at the current time.
 inline fn Tracks.has_sample(self, object: u32) -> Bool {
   @current.objects.get(@places[object]) == object
@@ -122,7 +126,12 @@ inline fn Tracks.has_sample(self, object: u32) -> Bool {
 
 inline fn Tracks.continue_track(edit self, object: u32) {
   place = @places[object]
-  if @sources.is_empty() and place == @in_order { @in_order += 1 } else { @sources.push(place) }
+  if @is_in_order() and place == @in_order {
+    @in_order += 1
+  } else {
+    @moves.push(Move { before: place, after: u32(@current.objects.size) })
+  }
+
   @expected = Int(place) + 1
   @places[object] = u32(@current.objects.size)
   @current.objects.push(object)
@@ -140,7 +149,6 @@ fn Tracks.start_track(edit self, name: [u8]) {
     fail BadSample.bad_name
   }
 
-  @sources.push(none)
   @has_path.push(false)
   @places.push(u32(@current.objects.size))
   @current.objects.push(@names.add(text))
@@ -161,12 +169,12 @@ fn Tracks.close_frame(edit self, screen: fn(Step)) {
   @current.first_new = @names.count()
   @current.objects.clear()
   @current.positions.clear()
-  @sources.clear()
+  @moves.clear()
   (@in_order, @expected) = (0, 0)
 }
 
 fn Tracks.pass_on_step(self, start: Time, end: Time, screen: fn(Step)) {
-  if @sources.is_empty() {
+  if @is_in_order() {
     screen(Step {
       start,
       end,
@@ -179,9 +187,9 @@ fn Tracks.pass_on_step(self, start: Time, end: Time, screen: fn(Step)) {
   }
 
   var before = List.filled_by(@in_order, place => u32(place)), after = copy before
-  for at, source in @sources {
-    before.push(source else continue)
-    after.push(u32(@in_order + at))
+  for move in @moves {
+    before.push(move.before)
+    after.push(move.after)
   }
 
   objects = after.map(place => @current.objects[place])
