@@ -8,8 +8,8 @@ import ./tracks { Step }
 const lanes = 16
 
 // What's allowed for rounding, as a part of a segment's greatest distance from the origin, or of
-// its square. It's 64 roundings' worth, and no result here has more than 20.
-const allowance: F32 = 1.0 / 262_144.0
+// its square. It's 32 roundings' worth, and no result here has more than 20.
+const allowance: F32 = 1.0 / 524_288.0
 
 // Two tame segments that come within range are never more units apart than this, so their offset
 // fits in 16 bits.
@@ -68,7 +68,7 @@ pub fn Scale.of(step: Step, distance: Distance, cell_size: Distance?) -> Scale {
   (mean, longest) = lengths(step)
   radius = typical_radius(step)
   tame_length = min(longest, mean * most_mean_lengths)
-  unit = max((2.0 * tame_length + F32(distance)) / most_units_apart, 8.0 * radius / most_units_out)
+  unit = max((2.0 * tame_length + F32(distance)) / most_units_apart, 2.0 * radius / most_units_out)
   levels = min(step.objects.size + 1, most_levels)
   Scale {
     grid: Grid.new(mean.to_int() else panic("it's a length"), distance, cell_size),
