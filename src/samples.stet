@@ -7,6 +7,7 @@ const header = "time,object,x,y,z"
 type Millionths = Int where -space.limit < it < space.limit
 
 const places = 6
+const exponent_marks = ascii_set("eE")
 
 pub data Sample { time: Time, name: [u8], position: Point }
 
@@ -28,7 +29,7 @@ pub fn is_header(line: [u8]) -> Bool {
 }
 
 pub fn read_sample(line: [u8]) -> Sample {
-  [time, name, x, y, z] = line.split(',').list() else fail BadLine.wrong_field_count
+  (time, name, x, y, z) = five_fields(line) else fail BadLine.wrong_field_count
   Sample {
     time: read_number(time, :time),
     name: name.trim(),
@@ -36,18 +37,27 @@ pub fn read_sample(line: [u8]) -> Sample {
   }
 }
 
+fn five_fields(line: [u8]) -> ([u8], [u8], [u8], [u8], [u8])? {
+  (time, after_time) = line.cut(',')
+  (name, after_name) = (try after_time).cut(',')
+  (x, after_x) = (try after_name).cut(',')
+  (y, after_y) = (try after_x).cut(',')
+  z = try after_y
+  if z.has(',') { none } else { (time, name, x, y, z) }
+}
+
 // Reads a number such as -12.5 or 1.25e+03, to the nearest millionth. A half rounds away from zero.
 fn read_number(field: [u8], column: Column) -> Millionths {
-  text = field.trim().lower_ascii()
+  text = field.trim()
   is_negative = text.starts_with("-")
-  (mantissa, exponent_text) = text[Int(is_negative or text.starts_with("+"))..].cut('e')
+  (mantissa, exponent_text) =
+    text[Int(is_negative or text.starts_with("+"))..].cut_in(exponent_marks)
   exponent = (exponent_text else "0".bytes).to_int() else fail BadLine.not_a_number(column)
-  (whole, fraction) = mantissa.cut('.')
-  digits = concat([whole, fraction else "".bytes])
-  if digits.is_empty() or not digits.all(c => c.is_digit()) { fail BadLine.not_a_number(column) }
+  (whole, after_point) = mantissa.cut('.')
+  digits = Digits { whole, fraction: after_point else "".bytes }
+  if not digits.are_valid() { fail BadLine.not_a_number(column) }
 
-  first = digits.find_where(c => c != '0') else return 0
-  significant = digits[first..]
+  first = digits.first_significant() else return 0
 
   // This is how many digits the count of millionths has.
   width = i128(exponent) + whole.size - first + places
@@ -55,12 +65,26 @@ fn read_number(field: [u8], column: Column) -> Millionths {
   if width > space.limit.ilog10() { fail BadLine.too_large(column) }
 
   var size = 0
-  for at in 0..Int(width) { size = size * 10 + digit_at(significant, at) }
-  if digit_at(significant, Int(width)) >= 5 { size += 1 }
+  for at in 0..Int(width) { size = size * 10 + digits.at(first + at) }
+  if digits.at(first + Int(width)) >= 5 { size += 1 }
   Millionths.of(if is_negative { -size } else { size }) else fail BadLine.too_large(column)
 }
 
+// The digits on both sides of a point, which are counted as one run.
+data Digits { whole: [u8], fraction: [u8] }
+
+fn Digits.are_valid(self) -> Bool {
+  @whole.size + @fraction.size > 0
+    and @whole.all(c => c.is_digit())
+    and @fraction.all(c => c.is_digit())
+}
+
+fn Digits.first_significant(self) -> Int? {
+  @whole.find_where(c => c != '0')
+    else @fraction.find_where(c => c != '0').map(at => @whole.size + at)
+}
+
 // The digits go on with zeros.
-fn digit_at(digits: [u8], at: Int) -> Int {
-  if at < digits.size { Int(digits[at] - '0') } else { 0 }
+fn Digits.at(self, index: Int) -> Int {
+  Int((@whole.get(index) else @fraction.get(index - @whole.size) else '0') - '0')
 }
