@@ -73,19 +73,24 @@ pub fn Encounters.append(edit self, later: Encounters, opening: Size, numbers: [
 }
 
 // Removes the encounters that are over, apart from the first `kept`, and returns their closest
-// passes.
+// passes, latest first.
 pub fn Encounters.take_finished(edit self, kept: Size) -> List<Pass> {
   require kept <= @closest.size
 
+  // Each pass that's over swaps places with the last, and is then taken off the end.
   var finished = List<Pass>()
-  others = @closest.split_off(kept)
-  for at, pass in take others {
-    if @ongoing.get(pass.pair) == kept + at {
-      @ongoing[pass.pair] = @closest.size
-      @closest.push(pass)
-    } else {
-      finished.push(pass)
+  for at in reverse kept..@closest.size {
+    invariant at <= @closest.size
+    invariant every pair, place in @ongoing {
+      place < @closest.size and @closest[place].pair == pair
     }
+
+    if @ongoing.get(@closest[at].pair) == at { continue }
+
+    last = @closest.size - 1
+    moved = @closest[last].pair
+    if @ongoing.get(moved) == last { @ongoing[moved] = at }
+    finished.push(@closest.swap_remove(at))
   }
 
   finished

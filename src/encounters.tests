@@ -42,5 +42,5 @@ test "encounters that are over are taken out, and the others go on" {
   encounters.add_step([pass_by(1, 10, 9, false), pass_by(2, 11, 9, false), pass_by(3, 12, 9, true)])
   expect encounters.take_finished(kept: 1).map(pass => pass.time) == [11]
   encounters.add_step([pass_by(3, 20, 8, false)])
-  expect encounters.take_finished(kept: 0).map(pass => pass.time) == [10, 20]
+  expect encounters.take_finished(kept: 0).map(pass => pass.time) == [20, 10]
 }
