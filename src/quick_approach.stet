@@ -1,7 +1,7 @@
 // The same exact answers as `approach` gives, without its big numbers. It serves a pair that starts
 // within 2,147 km, and whose relative motion in the step is no longer than that.
 import big { Integer }
-import ./approach { Approach, Instant, Vector, dot, offset }
+import ./approach { AnyInstant, Approach, Instant, Vector, dot, offset, separation }
 import ./space { Distance, Segment, Time }
 
 const longest = 1 << 31
@@ -11,16 +11,28 @@ type Square = Int where 0 <= it < longest * longest
 // The objects are closest after `elapsed / whole` of the step, at a squared distance of
 // `scaled_square / whole`.
 pub type QuickApproach { elapsed: Square, whole: Square, scaled_square: i128 }
-  where elapsed <= whole and whole > 0
+  where elapsed <= whole and whole > 0 and scaled_square <= i128(longest * longest) * whole
+
+// This is the true distance at its instant, and the objects are never closer.
+pub spec fn QuickApproach.is_closest(self, a: Segment, b: Segment) -> Bool {
+  separation(a, b, @elapsed, @whole) == @scaled_square * @whole and every t: AnyInstant {
+    if t.is_in_step() {
+      @scaled_square * t.whole * t.whole <= separation(a, b, t.elapsed, t.whole) * @whole
+    }
+  }
+}
 
 // Returns none if the numbers are too large.
 pub inline fn closest(a: Segment, b: Segment) -> QuickApproach? {
+  claim if result is some(quick) { quick.is_closest(a, b) }
+
   start = offset(a.from, b.from)
   end = offset(a.to, b.to)
   motion = Vector { x: end.x - start.x, y: end.y - start.y, z: end.z - start.z }
   start_square = try Square.of(dot(start, start))
   speed_squared = try Square.of(dot(motion, motion))
   closing = -dot(start, motion)
+  proof approach.lowest_points(a, b, start_square, closing, speed_squared)
   if closing <= 0 {
     return QuickApproach { elapsed: 0, whole: 1, scaled_square: start_square }
   }
@@ -31,7 +43,13 @@ pub inline fn closest(a: Segment, b: Segment) -> QuickApproach? {
 
   elapsed = Square(closing)
   scaled_square = i128(start_square) * speed_squared - i128(elapsed) * elapsed
+  proof separation_at_vertex(a, b, start_square, elapsed, speed_squared)
   QuickApproach { elapsed, whole: speed_squared, scaled_square }
+}
+
+proof fn separation_at_vertex(a: Segment, b: Segment, start: Int, elapsed: Int, whole: Int) {
+  require approach.is_parabola(a, b, start, elapsed, whole)
+  claim separation(a, b, elapsed, whole) == (start * whole - elapsed * elapsed) * whole
 }
 
 pub fn QuickApproach.widen(self) -> Approach {
@@ -42,6 +60,8 @@ pub fn QuickApproach.widen(self) -> Approach {
 }
 
 pub fn QuickApproach.is_within(self, distance: Distance) -> Bool {
+  claim result == (@scaled_square <= distance * distance * @whole)
+
   distance >= longest or @scaled_square <= i128(distance * distance) * @whole
 }
 

@@ -1,12 +1,18 @@
 part of approach
 
 // The squared distance is a parabola in time. `start` is its value when the step begins.
-spec fn parabola(start: Int, closing: Int, speed_squared: Int, elapsed: Int, whole: Int) -> Int {
+pub spec fn parabola(
+  start: Int,
+  closing: Int,
+  speed_squared: Int,
+  elapsed: Int,
+  whole: Int,
+) -> Int {
   start * whole * whole - 2 * closing * elapsed * whole + speed_squared * elapsed * elapsed
 }
 
 // Where the separation is lowest, in each of the three cases that `closest` tells apart.
-proof fn lowest_points(a: Segment, b: Segment, start: Int, closing: Int, speed_squared: Int) {
+pub proof fn lowest_points(a: Segment, b: Segment, start: Int, closing: Int, speed_squared: Int) {
   require is_parabola(a, b, start, closing, speed_squared), speed_squared >= 0
   claim every t: AnyInstant {
     if t.is_in_step() {
@@ -33,7 +39,13 @@ proof fn vertex_is_closest(a: Segment, b: Segment, start: Int, pass: Approach) {
   lowest_points(a, b, start, pass.at.elapsed, pass.at.whole)
 }
 
-spec fn is_parabola(a: Segment, b: Segment, start: Int, closing: Int, speed_squared: Int) -> Bool {
+pub spec fn is_parabola(
+  a: Segment,
+  b: Segment,
+  start: Int,
+  closing: Int,
+  speed_squared: Int,
+) -> Bool {
   every t: AnyInstant {
     separation(a, b, t.elapsed, t.whole)
       == parabola(start, closing, speed_squared, t.elapsed, t.whole)
