@@ -32,3 +32,4 @@
 - Blank lines, spaces around a field, CR LF and a byte-order mark are accepted, but the header has to
   be the first line.
 - A cell is never smaller than twice the distance, or than about 1/32 of the step's mean segment.
+  Nor is it under about a 16-millionth of the objects' mean distance from the origin.

@@ -33,6 +33,14 @@ for k in range(PLANTED):
         f"{meeting_time(k)}.000000,east{k},west{k},1.000000"
     ], k
 
-# The largest size puts every object in one cell, so that every pair is compared.
 for cell in ["0.000001", "77", "9000000000"]:
     assert orbits.screen("tracks.csv", "--cell", cell) == rows, cell
+
+# Moving the origin changes every cell and height, and exponents keep the lines from the quick readers.
+with open("moved.csv", "w") as file:
+    file.write(orbits.HEADER)
+    for line in open("tracks.csv").readlines()[1:]:
+        time, name, x, rest = line.split(",", 3)
+        file.write(f"{time},{name},{round(float(x) * 1e6) + 12_345_678_901}e-6,{rest}")
+
+assert orbits.screen("moved.csv", "-d", "25") == orbits.screen("tracks.csv", "-d", "25")
