@@ -96,6 +96,7 @@ inline fn Batch.cut_lines(
 
     count = min(most, most_lines)
     while line < count and start <= last_start {
+      // The bytes just before the coordinates are read too, and this shows that they exist.
       invariant start >= 9
 
       block.prefetch(start + 512)

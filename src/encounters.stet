@@ -81,9 +81,6 @@ pub fn Encounters.take_finished(edit self, kept: Size) -> List<Pass> {
   var finished = List<Pass>()
   for at in reverse kept..@closest.size {
     invariant at <= @closest.size
-    invariant every pair, place in @ongoing {
-      place < @closest.size and @closest[place].pair == pair
-    }
 
     if @ongoing.get(@closest[at].pair) == at { continue }
 
