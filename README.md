@@ -46,11 +46,12 @@ the coordinates have a point and no more than eight places. The input is streame
 with the objects, the cores and the encounters.
 
 ## What's proved
-- When two segments get the exact test, it reports a pass if and only if the objects are in range at
-  some moment of the step, however briefly. It finds their closest moment and its exact distance.
-- Of the passes that are sent to be joined, each step's at a time, a pass starts a new encounter
-  unless its pair's pass in the step before was marked as ending in range. Every pair with a pass
-  keeps an encounter.
+- The exact test of two segments finds their closest moment and its exact distance, and calls it a
+  pass if and only if they're in range at some moment of the step, however briefly. That holds for
+  both its forms, in 128 bits and in big numbers.
+- When a step's passes are joined, each starts a new encounter unless its pair's pass in the step
+  before was marked as ending in range, and every pair with a pass then has an encounter. Moving
+  finished encounters on to the list is only tested.
 
 ## What's only tested
 - That the cells, the heights and the estimates after them send every close pair to the exact test.

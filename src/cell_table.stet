@@ -2,8 +2,6 @@
 // counting sorts, so it allocates only when it has to grow. Each bucket's entries end up side by
 // side, in order of their lowest level. Two cells in one bucket act as one, which can't lose a
 // pair.
-import arrays
-import hint
 import ./grid { Grid }
 import ./sketch { Place, Scale }
 import ./tracks { Step }
@@ -94,8 +92,6 @@ simd fn file_blocks(
   edit entries: [Entry],
   edit size: Size,
 ) -> Size {
-  hint.no_inline()
-
   var end = size, done = 0
   last = entries.size - 8
   while done < order.size and end <= last {
@@ -116,13 +112,18 @@ simd fn file_blocks(
   done
 }
 
-const eight = [0, 1, 2, 3, 4, 5, 6, 7]
+const corner_hashes = hashes_by_shape()
 
 // For each shape, what the hashes of its cells add to that of the lowest.
-const corner_hashes = arrays.map(eight, shape => {
-  corners = eight.filter(bit => bit & shape == bit)
-  arrays.map(eight, k => grid.corner(corners[k % corners.size]).hash())
-})
+fn hashes_by_shape() -> [[u32; 8]; 8] {
+  var hashes = [[u32(0); 8]; 8]
+  for shape in 0..8 {
+    corners = List.filled_by(8, bit => bit).filter(bit => bit & shape == bit)
+    for k, bit in corners { hashes[shape][k] = grid.corner(bit).hash() }
+  }
+
+  hashes
+}
 
 // Files a segment that's too long for one block of cells, and returns the new number of entries.
 fn file_pieces(

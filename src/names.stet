@@ -1,6 +1,5 @@
 // The objects' names, numbered as they appear. They're kept end to end, so that going through them
 // in order reads little memory.
-import arrays
 import masks
 import siphash
 
@@ -22,7 +21,9 @@ pub type Names {
 
 // The key is random, so that nobody can choose names that collide.
 pub fn Names.new() -> Names {
-  Names { key: arrays.map([0; 16], _ => u8(Random.below(256))) }
+  var key = [u8(0); 16]
+  for edit byte in key { byte = u8(Random.below(256)) }
+  Names { key }
 }
 
 pub fn Names.count(self) -> Size { @starts.size - 1 }

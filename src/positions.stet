@@ -1,5 +1,4 @@
 // A list of points, stored for vector code.
-import arrays
 import ./space { Coordinate, Point }
 
 // A coordinate is kept as a float, which is all that most of the work needs, and as its low 32
@@ -53,10 +52,13 @@ pub fn Positions.clear(edit self) {
 
 // The points at these indexes.
 pub fn Positions.select(self, indexes: [u32]) -> Positions {
-  Positions {
-    axes: arrays.map(@axes, axis => Axis {
+  var chosen = Positions {}
+  for k, axis in @axes {
+    chosen.axes[k] = Axis {
       rough: indexes.map(at => axis.rough[at]),
       low_bits: indexes.map(at => axis.low_bits[at]),
-    }),
+    }
   }
+
+  chosen
 }

@@ -1,6 +1,5 @@
 // The encounters that are over. None may be printed until the whole input has been read, so they're
 // packed into pages, at about ten bytes each.
-import arrays
 import ./encounters { Pass }
 import ./space { Distance, Time }
 
@@ -70,7 +69,9 @@ fn Page.of(rows: [Row], end: Time) -> Page {
     for k, field in row.fields(start) { used_bits[k] |= field }
   }
 
-  widths = arrays.map(used_bits, bits => Width(bits.bit_width()))
+  var widths = [Width(0); 4]
+  for k, bits in used_bits { widths[k] = bits.bit_width() }
+
   var bytes = List.filled(rows.size * widths.sum(width => Int(width)) / 8 + 8, u8(0))
   var word: u64 = 0
   var at = 0
