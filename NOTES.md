@@ -26,7 +26,8 @@
 - An encounter is cut off where either track starts or ends. Two objects are only compared in steps
   where both have a segment, so a track that ends at the moment when another begins doesn't meet it.
 - An object with only one sample has no path. It gets a warning, and the exit code stays 0.
-- In a row, the two names are in byte order. Rows with the same time are sorted by those names.
+- In a row, the two names are in byte order. Rows with the same time are sorted by those names, and
+  then by the miss distance, smallest first.
 - A name is any UTF-8 text with no commas, double quotes or control characters.
 - A second sample of an object at the same time is refused, even if it's the same.
 - Blank lines, spaces around a field, CR LF and a byte-order mark are accepted, but the header has to

@@ -48,6 +48,18 @@ test "objects that part by a millimetre too much and return meet twice" {
   expect listed(rows) == ["0.000000,a,b,1.000000", "2.000000,a,b,2.000000"]
 }
 
+test "rows with the same time and names come with the smaller miss first" {
+  first = each("-6,1,0", "-8,-2,0")
+  last = if first == "-6,1,0" { "-8,-2,0" } else { "-6,1,0" }
+  contents = csv_of(
+    "0,A,0,0,0 0,B,{first} 0.000001,A,0,0,0 0.000001,B,4,1,0 0.000002,A,0,0,0 0.000002,B,{last}"
+  )
+
+  settings = Settings { distance: 1_000_000, cell_size: none, page_rows: each(0, 2048) }
+  expect printed(report_on(contents, each(List<Size>(), everywhere(contents)), settings))
+    == "time,first,second,miss_km\n0.000001,A,B,0.000000\n0.000001,A,B,1.000000\n"
+}
+
 fn mistake_in(contents: Str, offsets: [Size]) -> BadInput? {
   _ = report_on(contents, offsets, five_km) catch BadInput(mistake) { return mistake }
   none
@@ -190,7 +202,13 @@ fn contents_for(objects: [Object], times: [Int], edit rng: random.Rng) -> Text {
 // Returns an input, and the model's report on it.
 fn random_case(distance: Int, edit rng: random.Rng) -> (Text, Text) {
   var times: List<Int> = [0], objects = List<Object>()
-  for _ in 0..rng.below(7) { times.push(times[times.size - 1] + 1 + rng.below(3_000_000)) }
+
+  // In steps of a microsecond or two, separate encounters often round to the same time.
+  longest_step = if rng.chance(0.5) { 2 } else { 3_000_000 }
+  for _ in 0..rng.below(7) {
+    times.push(times[times.size - 1] + 1 + rng.below(longest_step))
+  }
+
   for name in ["d", "a", "e", "c", "b"] { objects.push(random_object(name, times.size, edit rng)) }
   (contents_for(objects, times, edit rng), model(objects, times, distance))
 }

@@ -17,7 +17,8 @@ pub data Listing {
 
 pub fn Listing.piece_count(self) -> Size { @pages.size + 1 }
 
-// The rows are sorted by time and then by name, so the order of the input's objects doesn't show.
+// The rows are sorted by time, then by name and then by miss, so nothing shows of the order in
+// which they were found.
 pub fn Listing.piece(self, index: Size) -> List<u8> {
   var rows = List<Row>()
   if @pages.get(index) is some(SharePage { share, page }) {
@@ -56,7 +57,7 @@ fn Listing.sort_ties(self, edit rows: [Row]) {
   var start = 0
   for end in 1..=rows.size {
     if end < rows.size and rows[end].time == rows[start].time { continue }
-    if end - start > 1 { rows[start..end].sort_by(row => @names_in(row)) }
+    if end - start > 1 { rows[start..end].sort_by(row => (@names_in(row), row.miss)) }
     start = end
   }
 }
