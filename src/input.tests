@@ -33,6 +33,11 @@ test "fast objects that pass between two samples are caught" {
   expect listed("0,a,-200,0,0 0,b,250,3,0 60,a,250,0,0 60,b,-200,3,0") == ["30.000000,a,b,3.000000"]
 }
 
+test "so is a head-on pass near the end of a step, when the two start far apart" {
+  expect listed("0,A,7000,-420,0 0,B,7001,420,0 60,A,7000,30,0 60,B,7001,-30,0")
+    == ["56.000000,A,B,1.000000"]
+}
+
 test "an encounter over several steps is listed once" {
   rows = "0,a,0,0,0 0,b,-9,1,0 1,a,0,0,0 1,b,-3,1,0 2,a,0,0,0 2,b,1,1,0 3,a,0,0,0 3,b,9,1,0"
   expect listed(rows) == ["1.750000,a,b,1.000000"]

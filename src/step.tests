@@ -126,6 +126,49 @@ test "pairs that just reach the range are kept, in a crowd with far and fast str
   expect found.count(pair => pair.first / 2 == pair.second / 2) == count
 }
 
+// Two objects fly straight at each other along an axis, and stop `gap` apart. If that's negative,
+// they've passed. No pair with paths this long can start farther apart and still meet.
+fn head_on(stop: [Int; 3], axis: Int, length: Int, gap: Int) -> List<Segment> {
+  [(-length, 0), (gap + length, gap)].map(((from, to)) => {
+    ends = [from, to].map(along => {
+      c = [0, 1, 2].map(k => stop[k] + Int(k == axis) * along)
+      Point { x: c[0], y: c[1], z: c[2] }
+    })
+
+    Segment { from: ends[0], to: ends[1] }
+  })
+}
+
+test "the fastest pair is kept, though its offset is the largest that a sketch holds" (seed: u32) {
+  var rng = random.new(seed), search = Search.new()
+  for _ in 0..50 {
+    bits = 1 + rng.below(51)
+    (length, distance) = (rng.below(1 << bits), rng.below(1 << rng.below(bits + 1)))
+    far = 1 << rng.below(min(bits + 10, 52))
+    stop = [rng.between(-far, far), rng.between(-far, far), rng.between(-far, far)]
+    gap = if rng.chance(0.3) { distance } else { -(length >> rng.below(10)) }
+    var segments = head_on(stop, rng.below(3), length, gap)
+    if rng.chance(0.5) {
+      segments = segments.map(path => Segment { from: path.to, to: path.from })
+    }
+
+    expect find_hits(segments, Settings { distance, cell_size: none }, edit search).size == 1
+  }
+}
+
+test "every pair is kept in a bucket that's too large to sweep at once" {
+  // They all have one cell and one level, and each is only near the one that's 700 places on.
+  segments = List.filled_by(1400, i => {
+    from = Point { x: 1_000_000_000, y: i % 700 * 1000, z: i / 700 * 10 }
+    Segment { from, to: Point { ..from, x: from.x + 500 } }
+  })
+
+  var search = Search.new()
+  hits = find_hits(segments, Settings { distance: 10, cell_size: 1 << 40 }, edit search)
+  expect hits.map(hit => (Int(hit.first), Int(hit.second)))
+    == List.filled_by(700, i => (i, i + 700))
+}
+
 test "only objects that share a cell are compared" {
   var segments = List<Segment>()
   for i in 0..1000 {
