@@ -61,15 +61,22 @@ pub fn close_pass(a: Segment, b: Segment, distance: Distance) -> Approach? {
   if pass.scaled_square.compare(allowed) <= 0 { pass } else { none }
 }
 
-// The approach has the true distance at its instant, and the objects are never closer than that.
 pub spec fn is_closest(a: Segment, b: Segment, pass: Approach) -> Bool {
-  square = pass.scaled_square.value()
-  separation(a, b, pass.at.elapsed, pass.at.whole) == square * pass.at.whole
-    and every t: AnyInstant {
-      if t.is_in_step() {
-        square * t.whole * t.whole <= separation(a, b, t.elapsed, t.whole) * pass.at.whole
-      }
+  is_closest_at(a, b, pass.at.elapsed, pass.at.whole, pass.scaled_square.value())
+}
+
+// After `elapsed / whole` of the step, the squared distance is `square / whole`. The objects are
+// never closer than that, and until then they're farther apart.
+pub spec fn is_closest_at(a: Segment, b: Segment, elapsed: Int, whole: Int, square: Int) -> Bool {
+  opaque
+
+  separation(a, b, elapsed, whole) == square * whole and square >= 0 and every t: AnyInstant {
+    if t.is_in_step() {
+      least = square * t.whole * t.whole
+      now = separation(a, b, t.elapsed, t.whole) * whole
+      least <= now and (t.elapsed * whole >= elapsed * t.whole or least < now)
     }
+  }
 }
 
 // Objects that keep the same distance are closest at the start.
@@ -95,9 +102,9 @@ fn closest(a: Segment, b: Segment) -> Approach {
   big_closing = Integer.from_i128(closing)
   scaled_square =
     start_square.mul(Integer.from_i128(speed_squared)).sub(big_closing.mul(big_closing))
-  pass = Approach { at: Instant { elapsed: closing, whole: speed_squared }, scaled_square }
-  proof vertex_is_closest(a, b, start_square.value(), pass)
-  pass
+  prove scaled_square.value() == start_square.value() * speed_squared - closing * closing
+  prove is_closest_at(a, b, closing, speed_squared, scaled_square.value())
+  Approach { at: Instant { elapsed: closing, whole: speed_squared }, scaled_square }
 }
 
 // Whether two objects are within `distance` of each other at a sample.
@@ -118,17 +125,52 @@ pub fn Approach.is_nearer_than(self, other: Approach) -> Bool {
   own.compare(other.scaled_square.mul(Integer.from_i128(@at.whole))) < 0
 }
 
-// The distance, to the nearest millimetre. A half rounds up.
-pub fn Approach.miss(self) -> Int {
-  doubled_square = @scaled_square.mul_int(4).div_rounded(Integer.from_i128(@at.whole), :down)
-    else panic("`whole` is positive")
-  doubled = doubled_square.magnitude.sqrt().to_u64() else panic("a distance fits in 64 bits")
-  (Int(doubled) + 1) / 2
+// `miss` is the square root of `square / scale`, to the nearest whole number. A half rounds up.
+pub spec fn is_nearest_root(miss: Int, square: Int, scale: Int) -> Bool {
+  miss >= 0
+    and (miss == 0 or (2 * miss - 1) * (2 * miss - 1) * scale <= 4 * square)
+    and 4 * square < (2 * miss + 1) * (2 * miss + 1) * scale
 }
 
-// The time in a step from `start` to `end`, to the nearest microsecond. A half rounds up.
+// `time` is `elapsed / whole` of the way from `start` to `end`, to the nearest whole number. A half
+// rounds up.
+pub spec fn is_nearest_time(time: Int, start: Int, end: Int, elapsed: Int, whole: Int) -> Bool {
+  (2 * time - 1) * whole <= 2 * between(start, end, elapsed, whole) < (2 * time + 1) * whole
+}
+
+// The distance, in millimetres.
+pub fn Approach.miss(self) -> Int {
+  claim is_nearest_root(result, @scaled_square.value(), @at.whole)
+
+  quotient = @scaled_square.mul_int(4).div_rounded(Integer.from_i128(@at.whole), :floor)
+    else panic("`whole` is positive")
+  doubled_square = quotient.to_i128() else panic("a distance's square fits in 128 bits")
+  doubled = root(doubled_square)
+  proof halved_root(@scaled_square.value(), @at.whole, doubled_square, doubled)
+  (doubled + 1) / 2
+}
+
+// The square root, rounded down. The one for big numbers isn't proved, so this is a binary search.
+fn root(square: i128) -> Int {
+  require 0 <= square < i128(1) << 120
+  claim result >= 0 and result * result <= square < (result + 1) * (result + 1)
+
+  var low = 0, high = 1 << 60
+  while high - low > 1 {
+    invariant 0 <= low < high <= 1 << 60 and low * low <= square < high * high
+
+    middle = (low + high) / 2
+    if i128(middle) * middle <= square { low = middle } else { high = middle }
+  }
+
+  low
+}
+
+// The time in a step from `start` to `end`, in microseconds.
 pub fn Instant.time(self, start: Time, end: Time) -> Time {
   require start < end
+  claim is_nearest_time(result, start, end, @elapsed, @whole)
+  claim start <= result <= end
 
   passed = i128(end - start).mul_div(@elapsed, @whole, :half_up)
     else panic("it's no more than the step's length")

@@ -1,7 +1,7 @@
 // The same exact answers as `approach` gives, without its big numbers. It serves a pair that starts
 // within 2,147 km, and whose relative motion in the step is no longer than that.
 import big { Integer }
-import ./approach { AnyInstant, Approach, Instant, Vector, dot, offset, separation }
+import ./approach { Approach, Instant, Vector, dot, offset }
 import ./space { Distance, Segment, Time }
 
 const longest = 1 << 31
@@ -10,16 +10,14 @@ type Square = Int where 0 <= it < longest * longest
 
 // The objects are closest after `elapsed / whole` of the step, at a squared distance of
 // `scaled_square / whole`.
-pub type QuickApproach { elapsed: Square, whole: Square, scaled_square: i128 }
-  where elapsed <= whole and whole > 0 and scaled_square <= i128(longest * longest) * whole
+pub type QuickApproach {
+  pub readonly elapsed: Square,
+  pub readonly whole: Square,
+  pub readonly scaled_square: i128,
+} where elapsed <= whole and whole > 0 and scaled_square <= i128(longest * longest) * whole
 
-// This is the true distance at its instant, and the objects are never closer.
 pub spec fn QuickApproach.is_closest(self, a: Segment, b: Segment) -> Bool {
-  separation(a, b, @elapsed, @whole) == @scaled_square * @whole and every t: AnyInstant {
-    if t.is_in_step() {
-      @scaled_square * t.whole * t.whole <= separation(a, b, t.elapsed, t.whole) * @whole
-    }
-  }
+  approach.is_closest_at(a, b, @elapsed, @whole, @scaled_square)
 }
 
 // Returns none if the numbers are too large.
@@ -43,13 +41,7 @@ pub inline fn closest(a: Segment, b: Segment) -> QuickApproach? {
 
   elapsed = Square(closing)
   scaled_square = i128(start_square) * speed_squared - i128(elapsed) * elapsed
-  proof separation_at_vertex(a, b, start_square, elapsed, speed_squared)
   QuickApproach { elapsed, whole: speed_squared, scaled_square }
-}
-
-proof fn separation_at_vertex(a: Segment, b: Segment, start: Int, elapsed: Int, whole: Int) {
-  require approach.is_parabola(a, b, start, elapsed, whole)
-  claim separation(a, b, elapsed, whole) == (start * whole - elapsed * elapsed) * whole
 }
 
 pub fn QuickApproach.widen(self) -> Approach {
@@ -65,19 +57,28 @@ pub fn QuickApproach.is_within(self, distance: Distance) -> Bool {
   distance >= longest or @scaled_square <= i128(distance * distance) * @whole
 }
 
-// The distance, to the nearest millimetre. A half rounds up.
+// The distance, in millimetres.
 pub fn QuickApproach.miss(self) -> Distance {
-  (Int(quotient(4 * @scaled_square, @whole).isqrt()) + 1) / 2
+  claim approach.is_nearest_root(result, @scaled_square, @whole)
+
+  doubled_square = quotient(4 * @scaled_square, @whole)
+  doubled = Int(doubled_square.isqrt())
+  proof approach.halved_root(@scaled_square, @whole, doubled_square, doubled)
+  (doubled + 1) / 2
 }
 
-// The time in a step from `start` to `end`, to the nearest microsecond. A half rounds up.
+// The time in a step from `start` to `end`, in microseconds.
 pub fn QuickApproach.time(self, start: Time, end: Time) -> Time {
   require start < end
+  claim approach.is_nearest_time(result, start, end, @elapsed, @whole)
+  claim start <= result <= end
 
   start + (Int(quotient(i128(2 * (end - start)) * @elapsed, @whole)) + 1) / 2
 }
 
 // This takes one instruction, as the answer fits in 64 bits.
 inline fn quotient(dividend: i128, divisor: Square) -> u64 {
+  claim result * divisor <= dividend < (result + 1) * divisor
+
   u64(dividend >> 64).div_wide(u64.wrap(dividend), u64(divisor)).0
 }

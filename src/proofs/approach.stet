@@ -14,29 +14,76 @@ pub spec fn parabola(
 // Where the separation is lowest, in each of the three cases that `closest` tells apart.
 pub proof fn lowest_points(a: Segment, b: Segment, start: Int, closing: Int, speed_squared: Int) {
   require is_parabola(a, b, start, closing, speed_squared), speed_squared >= 0
-  claim every t: AnyInstant {
+  claim if closing <= 0 { is_closest_at(a, b, 0, 1, start) }
+  claim if closing > 0 and closing >= speed_squared {
+    is_closest_at(a, b, 1, 1, start - 2 * closing + speed_squared)
+  }
+
+  claim if 0 < closing < speed_squared {
+    is_closest_at(a, b, closing, speed_squared, start * speed_squared - closing * closing)
+  }
+
+  if closing <= 0 {
+    closest_at_start(a, b, start, closing, speed_squared)
+  } else if closing >= speed_squared {
+    closest_at_end(a, b, start, closing, speed_squared)
+  } else {
+    closest_at_vertex(a, b, start, closing, speed_squared)
+  }
+}
+
+proof fn closest_at_start(a: Segment, b: Segment, start: Int, closing: Int, speed_squared: Int) {
+  require is_parabola(a, b, start, closing, speed_squared), closing <= 0 <= speed_squared
+  claim is_closest_at(a, b, 0, 1, start)
+
+  on_parabola(a, b, start, closing, speed_squared, 0, 1)
+}
+
+proof fn closest_at_end(a: Segment, b: Segment, start: Int, closing: Int, speed_squared: Int) {
+  require is_parabola(a, b, start, closing, speed_squared)
+  require 0 <= speed_squared <= closing, closing > 0
+  claim is_closest_at(a, b, 1, 1, start - 2 * closing + speed_squared)
+
+  on_parabola(a, b, start, closing, speed_squared, 1, 1)
+  prove every t: AnyInstant {
     if t.is_in_step() {
+      least = (start - 2 * closing + speed_squared) * t.whole * t.whole
       now = separation(a, b, t.elapsed, t.whole)
-      (closing > 0 or start * t.whole * t.whole <= now)
-        and (closing < speed_squared
-          or (start - 2 * closing + speed_squared) * t.whole * t.whole <= now)
-        and (start * speed_squared - closing * closing) * t.whole * t.whole <= now * speed_squared
+      least <= now and (t.elapsed >= t.whole or least < now)
     }
   } by {
-    if closing >= speed_squared {
-      lowest_at_end(start, closing, speed_squared, t.elapsed, t.whole)
-    }
+    lowest_at_end(start, closing, speed_squared, t.elapsed, t.whole)
+  }
+}
 
+proof fn closest_at_vertex(a: Segment, b: Segment, start: Int, closing: Int, speed_squared: Int) {
+  require is_parabola(a, b, start, closing, speed_squared), 0 < closing < speed_squared
+  claim is_closest_at(a, b, closing, speed_squared, start * speed_squared - closing * closing)
+
+  on_parabola(a, b, start, closing, speed_squared, closing, speed_squared)
+  prove every t: AnyInstant {
+    if t.is_in_step() {
+      least = (start * speed_squared - closing * closing) * t.whole * t.whole
+      now = separation(a, b, t.elapsed, t.whole) * speed_squared
+      least <= now and (t.elapsed * speed_squared >= closing * t.whole or least < now)
+    }
+  } by {
     lowest_at_vertex(start, closing, speed_squared, t.elapsed, t.whole)
   }
 }
 
-proof fn vertex_is_closest(a: Segment, b: Segment, start: Int, pass: Approach) {
-  require is_parabola(a, b, start, pass.at.elapsed, pass.at.whole)
-  require pass.scaled_square.value() == start * pass.at.whole - pass.at.elapsed * pass.at.elapsed
-  claim is_closest(a, b, pass)
-
-  lowest_points(a, b, start, pass.at.elapsed, pass.at.whole)
+proof fn on_parabola(
+  a: Segment,
+  b: Segment,
+  start: Int,
+  closing: Int,
+  speed_squared: Int,
+  elapsed: Int,
+  whole: Int,
+) {
+  require is_parabola(a, b, start, closing, speed_squared)
+  claim separation(a, b, elapsed, whole) == parabola(start, closing, speed_squared, elapsed, whole)
+  claim separation(a, b, elapsed, whole) >= 0
 }
 
 pub spec fn is_parabola(
@@ -53,15 +100,23 @@ pub spec fn is_parabola(
 }
 
 proof fn lowest_at_end(start: Int, closing: Int, speed_squared: Int, elapsed: Int, whole: Int) {
-  require 0 <= speed_squared <= closing, 0 <= elapsed <= whole
-  claim (start - 2 * closing + speed_squared) * whole * whole
-    <= parabola(start, closing, speed_squared, elapsed, whole)
+  require 0 <= speed_squared <= closing, closing > 0, 0 <= elapsed <= whole
+
+  spec least = (start - 2 * closing + speed_squared) * whole * whole
+  spec now = parabola(start, closing, speed_squared, elapsed, whole)
+  claim least <= now and (elapsed == whole or least < now)
+
+  prove now - least == (whole - elapsed) * (2 * closing * whole - speed_squared * (whole + elapsed))
+  prove elapsed == whole or 2 * closing * whole > speed_squared * (whole + elapsed)
 }
 
-// The two sides differ by the square of `speed_squared * elapsed - closing * whole`.
 proof fn lowest_at_vertex(start: Int, closing: Int, speed_squared: Int, elapsed: Int, whole: Int) {
-  claim (start * speed_squared - closing * closing) * whole * whole
-    <= parabola(start, closing, speed_squared, elapsed, whole) * speed_squared
+  spec least = (start * speed_squared - closing * closing) * whole * whole
+  spec now = parabola(start, closing, speed_squared, elapsed, whole) * speed_squared
+  spec lead = speed_squared * elapsed - closing * whole
+  claim least <= now and (lead == 0 or least < now)
+
+  prove now - least == lead * lead
 }
 
 // If any instant is in range, so is the closest one.
@@ -71,4 +126,15 @@ proof fn closest_is_in_range(square: Int, scale: Int, other: Int, whole: Int, di
       and other <= distance * distance * whole * whole {
     square <= scale * distance * distance
   }
+}
+
+// Twice the root is rounded down, so half of one more is the nearest.
+pub proof fn halved_root(square: Int, scale: Int, quotient: Int, doubled: Int) {
+  require scale > 0, quotient * scale <= 4 * square < (quotient + 1) * scale
+  require doubled >= 0, doubled * doubled <= quotient < (doubled + 1) * (doubled + 1)
+  claim is_nearest_root((doubled + 1) / 2, square, scale)
+
+  miss = (doubled + 1) / 2
+  prove miss == 0 or (2 * miss - 1) * (2 * miss - 1) <= quotient
+  prove quotient + 1 <= (2 * miss + 1) * (2 * miss + 1)
 }
