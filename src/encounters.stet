@@ -5,6 +5,8 @@
 import ./approach { Approach }
 import ./space { Distance, Time }
 
+part proofs/encounters
+
 // Two objects, by their numbers.
 pub data Pair { lower: u32, higher: u32 } where lower < higher
 
@@ -12,10 +14,45 @@ pub fn Pair.of(a: u32, b: u32) -> Pair { Pair { lower: min(a, b), higher: max(a,
 
 // The part of an encounter that lies in one step. `time` and `miss` are those of the approach,
 // rounded.
-pub data Pass { pair: Pair, time: Time, miss: Distance, approach: Approach, ends_in_range: Bool }
+pub type Pass {
+  pub readonly pair: Pair,
+  pub readonly time: Time,
+  pub readonly miss: Distance,
+  pub readonly approach: Approach,
+  pub readonly ends_in_range: Bool,
+}
+  claim is_rounded(@miss, @approach)
+
+pub spec fn is_rounded(miss: Distance, exact: Approach) -> Bool {
+  approach.is_nearest_root(miss, exact.scaled_square.value(), exact.at.whole)
+}
+
+pub inline fn Pass.new(
+  pair: Pair,
+  time: Time,
+  miss: Distance,
+  take exact: Approach,
+  ends_in_range: Bool,
+) -> Pass {
+  proved require is_rounded(miss, exact)
+
+  Pass { pair, time, miss, approach: exact, ends_in_range }
+}
+
+// Compares the exact distances.
+pub spec fn is_nearer(a: Pass, b: Pass) -> Bool {
+  opaque
+
+  a.approach.scaled_square.value() * b.approach.at.whole
+    < b.approach.scaled_square.value() * a.approach.at.whole
+}
 
 // Rounding keeps distances in order, so only a tie needs the exact ones.
 fn Pass.is_nearer_than(self, other: Pass) -> Bool {
+  claim result == is_nearer(self, other)
+
+  proof rounding_keeps_order(self, other)
+  proof rounding_keeps_order(other, self)
   if @miss == other.miss { @approach.is_nearer_than(other.approach) } else { @miss < other.miss }
 }
 
@@ -26,8 +63,14 @@ pub type Encounters { pub readonly closest: List<Pass>, pub readonly ongoing: Ma
 
 pub fn Encounters.new() -> Encounters { Encounters { closest: [], ongoing: Map() } }
 
+pub spec fn Encounters.is_ongoing(self, at: Int) -> Bool {
+  0 <= at < @closest.size and @ongoing.get(@closest[at].pair) == at
+}
+
 // Takes every step in order, even one with no passes.
 pub fn Encounters.add_step(edit self, passes: [Pass]) {
+  claim is_joined(old self, passes, passes.size, self)
+
   // A pass starts an encounter unless it continues one.
   claim @closest.size == old @closest.size + passes.count(pass => not (old @ongoing).has(pass.pair))
   claim every pair: Pair {
@@ -40,9 +83,119 @@ pub fn Encounters.add_step(edit self, passes: [Pass]) {
     any listed in @closest { listed.pair == pass.pair }
   }
 
+  // Nor does one ever understate the danger.
+  claim every at, earlier in old @closest { not is_nearer(earlier, @closest[at]) }
+  claim every pass in passes {
+    any listed in @closest { listed.pair == pass.pair and not is_nearer(pass, listed) }
+  }
+
+  @join(passes, passes.size)
+}
+
+// Takes the encounters of the steps that follow, which were joined separately. The first `opening`
+// of them began in the first of those steps, so they may continue one that's ongoing here.
+// `numbers` turns the numbers of their objects into the ones that are used here.
+pub fn Encounters.append(edit self, later: Encounters, opening: Size, numbers: [u32]) {
+  require opening <= later.closest.size
+  claim is_joined(old self, later.as_passes(numbers), opening, self)
+
+  @join(later.as_passes(numbers), opening)
+}
+
+// Sums up each encounter as one pass, as if all of the steps were one.
+pub fn Encounters.as_passes(self, numbers: [u32]) -> List<Pass> {
+  claim result.size == @closest.size
+  claim every at, pass in @closest {
+    result[at].pair == Pair.of(numbers[pass.pair.lower], numbers[pass.pair.higher])
+      and result[at].time == pass.time
+      and result[at].miss == pass.miss
+      and result[at].approach == pass.approach
+      and result[at].ends_in_range == @is_ongoing(at)
+  }
+
+  var passes = List<Pass>()
+  for at, pass in @closest {
+    pair = Pair.of(numbers[pass.pair.lower], numbers[pass.pair.higher])
+    passes.push(Pass { ..pass, pair, ends_in_range: @ongoing.get(pass.pair) == at })
+  }
+
+  passes
+}
+
+// How passes are joined to the encounters so far. Only the first `opening` of them can continue
+// one.
+pub spec fn is_joined(before: Encounters, passes: [Pass], opening: Int, after: Encounters) -> Bool {
+  0 <= opening <= passes.size
+    and is_listed(before, passes[..opening], passes[opening..], after.closest)
+    and is_marked(before, passes, opening, after.closest, after.ongoing)
+}
+
+// Each pass that doesn't continue an encounter starts exactly one.
+pub spec fn is_listed(
+  before: Encounters,
+  openers: [Pass],
+  others: [Pass],
+  closest: [Pass],
+) -> Bool {
+  count = before.closest.size
+  count <= closest.size
+    and closest[count..] == openers.filter(pass => not before.ongoing.has(pass.pair)) + others
+    and every at in 0..count { is_updated(before, at, openers, closest[at]) }
+}
+
+// What goes on is the encounter that a pass continued or started, if that pass ends in range.
+pub spec fn is_marked(
+  before: Encounters,
+  passes: [Pass],
+  opening: Int,
+  closest: [Pass],
+  ongoing: Map<Pair, Size>,
+) -> Bool {
+  (every pass in passes { not pass.ends_in_range or ongoing.has(pass.pair) })
+    and every pair, at in ongoing {
+      any index, pass in passes {
+        pass.pair == pair
+          and pass.ends_in_range
+          and if index < opening and before.ongoing.has(pair) {
+            before.ongoing.get(pair) == at
+          } else {
+            before.closest.size <= at < closest.size and closest[at] == pass
+          }
+      }
+    }
+}
+
+// An encounter keeps its pass, unless it's continued by one that's strictly nearer. So of equals,
+// it has the earliest.
+pub spec fn is_updated(before: Encounters, at: Int, passes: [Pass], kept: Pass) -> Bool {
+  earlier = before.closest[at]
+  kept.pair == earlier.pair
+    and (kept == earlier
+      or (before.is_ongoing(at) and passes.has(kept) and is_nearer(kept, earlier)))
+    and every pass in passes {
+      if before.ongoing.get(pass.pair) == at { not is_nearer(pass, kept) }
+    }
+}
+
+fn Encounters.join(edit self, passes: [Pass], opening: Size) {
+  require opening <= passes.size
+  claim is_joined(old self, passes, opening, self)
+
   var still_ongoing = Map<Pair, Size>()
-  for pass in passes {
-    at = @ongoing.get(pass.pair) else @closest.size
+  spec before = self
+  for index, pass in passes {
+    invariant is_listed(
+      before,
+      passes[..min(index, opening)],
+      passes[min(index, opening)..index],
+      @closest,
+    )
+    invariant is_marked(before, passes[..index], opening, @closest, still_ongoing)
+    invariant every pair, place in still_ongoing {
+      place < @closest.size and @closest[place].pair == pair
+    }
+
+    at = (if index < opening { @ongoing.get(pass.pair) } else { none }) else @closest.size
     if at == @closest.size {
       @closest.push(pass)
     } else if pass.is_nearer_than(@closest[at]) {
@@ -55,32 +208,36 @@ pub fn Encounters.add_step(edit self, passes: [Pass]) {
   @ongoing = still_ongoing
 }
 
-// Takes the encounters of the steps that follow, which were joined separately. The first `opening`
-// of them began in the first of those steps, so they may continue one that's ongoing here.
-// `numbers` turns the numbers of their objects into the ones that are used here.
-pub fn Encounters.append(edit self, later: Encounters, opening: Size, numbers: [u32]) {
-  var first = List<Pass>(), rest = List<Pass>()
-  for at, closest in later.closest {
-    pair = Pair.of(numbers[closest.pair.lower], numbers[closest.pair.higher])
-    pass = Pass { ..closest, pair, ends_in_range: later.ongoing.get(closest.pair) == at }
-    if at < opening { first.push(pass) }
-    if at >= opening or pass.ends_in_range { rest.push(pass) }
-  }
-
-  // The steps after the first act as one long step.
-  @add_step(first)
-  @add_step(rest)
-}
-
 // Removes the encounters that are over, apart from the first `kept`, and returns their closest
 // passes, latest first.
 pub fn Encounters.take_finished(edit self, kept: Size) -> List<Pass> {
   require kept <= @closest.size
 
+  // Each encounter is either returned or left here, and never both.
+  claim is_permutation(@closest + result, old @closest)
+  claim kept <= @closest.size and @closest[..kept] == (old @closest)[..kept]
+
+  // Just those that are going on are left, and they go on as they were.
+  claim every at in kept..@closest.size { @is_ongoing(at) }
+  claim every pair: Pair { @ongoing.has(pair) == (old @ongoing).has(pair) }
+  claim every pair, at in @ongoing { @closest[at] == (old @closest)[(old @ongoing)[pair]] }
+  claim every pair, at in old @ongoing { at >= kept or @ongoing.get(pair) == at }
+
   // Each pass that's over swaps places with the last, and is then taken off the end.
   var finished = List<Pass>()
   for at in reverse kept..@closest.size {
     invariant at <= @closest.size
+    invariant is_permutation(@closest + finished, old @closest)
+    invariant @closest[..at] == (old @closest)[..at]
+    invariant every later in at..@closest.size { @ongoing.get(@closest[later].pair) == later }
+    invariant every pair: Pair { @ongoing.has(pair) == (old @ongoing).has(pair) }
+    invariant every pair, place in @ongoing {
+      place < @closest.size
+        and @closest[place].pair == pair
+        and @closest[place] == (old @closest)[(old @ongoing)[pair]]
+    }
+
+    invariant every pair, place in old @ongoing { place >= at or @ongoing.get(pair) == place }
 
     if @ongoing.get(@closest[at].pair) == at { continue }
 

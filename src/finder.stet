@@ -36,13 +36,13 @@ pub simd fn Finder.add(edit self, step: Step) {
       // A pass that's out of range at both samples is a whole encounter.
       (time, miss) = (quick.time(step.start, step.end), quick.miss())
       if ends_in_range or approach.is_within(a.from, b.from, distance) {
-        passes.push(Pass { pair, time, miss, approach: quick.widen(), ends_in_range })
+        passes.push(Pass(pair, time, miss, quick.widen(), ends_in_range))
       } else {
         @found.rows.add(Row { time, a: pair.lower, b: pair.higher, miss })
       }
     } else if approach.close_pass(a, b, distance) is some(plain) {
       (time, miss) = (plain.at.time(step.start, step.end), plain.miss())
-      passes.push(Pass { pair, time, miss, approach: plain, ends_in_range })
+      passes.push(Pass(pair, time, miss, plain, ends_in_range))
     }
   }
 
