@@ -1,7 +1,10 @@
 // The encounters that are over. None may be printed until the whole input has been read, so they're
 // packed into pages, at about ten bytes each.
+import lemmas
 import ./encounters { Pass }
 import ./space { Distance, Time }
+
+part proofs/rows
 
 // `a` and `b` are the numbers of the two objects, in either order.
 pub data Row { time: Time, a: u32, b: u32, miss: Distance }
@@ -48,14 +51,16 @@ pub fn Ledger.pack_before(edit self, end: Time) {
 pub fn Ledger.finish(take self) -> (List<Page>, List<Row>) { (@pages, @late + @recent) }
 
 // Rows from `start` up to `end`, in no order. Each field takes as many bits as its largest value
-// needs.
+// needs. `held` is what was packed, which only proofs can see.
 pub type Page {
   start: Time,
   pub readonly end: Time,
   count: Size,
   widths: [Width; 4],
   bytes: List<u8>,
+  pub readonly held: ProofOnly<List<Row>>,
 }
+  claim @count == @held.size and is_packed(@bytes, @widths, @start, @held)
 
 // A field and the bits before it in its first byte fit in one word.
 type Width = Int where 0 <= it <= 56
@@ -63,44 +68,115 @@ type Width = Int where 0 <= it <= 56
 inline fn Row.fields(self, start: Time) -> [u64; 4] { [u64(@time - start), @a, @b, u64(@miss)] }
 
 fn Page.of(rows: [Row], end: Time) -> Page {
-  var start = end, used_bits = [u64(0); 4]
+  claim result.held == rows and result.end == end
+
+  var start = end
   for row in rows { start = min(start, row.time) }
-  for row in rows {
-    for k, field in row.fields(start) { used_bits[k] |= field }
-  }
 
-  var widths = [Width(0); 4]
-  for k, bits in used_bits { widths[k] = bits.bit_width() }
-
+  widths = widths_for(rows, start)
   var bytes = List.filled(rows.size * widths.sum(width => Int(width)) / 8 + 8, u8(0))
   var word: u64 = 0
   var at = 0
-  for row in rows {
-    for k, field in row.fields(start) {
-      word |= field << (at & 7)
-      bytes.store_le64(at >> 3, word)
-      word >>= ((at & 7) + widths[k]) & ~7
-      at += widths[k]
-    }
+  for index, row in rows {
+    invariant at == row_start(widths, index) and is_pending(bytes, at, word)
+    invariant is_packed(bytes, widths, start, rows[..index])
+
+    spec before = bytes
+    put_row(edit bytes, edit at, edit word, widths, row.fields(start))
+    proof still_packed(before, bytes, widths, start, rows[..index])
   }
 
-  Page { start, end, count: rows.size, widths, bytes }
+  Page { start, end, count: rows.size, widths, bytes, held: proof_only(rows) }
+}
+
+inline fn widths_for(rows: [Row], start: Time) -> [Width; 4] {
+  proved require every row in rows { start <= row.time }
+  claim every row in rows {
+    every k in 0..4 { field_of(row, start, k) < 1 << result[k] }
+  }
+
+  var largest = [u64(0); 4]
+  for index, row in rows {
+    invariant every done in rows[..index] {
+      every k in 0..4 { field_of(done, start, k) <= largest[k] }
+    }
+
+    for k, field in row.fields(start) { largest[k] = max(largest[k], field) }
+  }
+
+  var widths = [Width(0); 4]
+  for k, field in largest { widths[k] = field.bit_width() }
+  widths
+}
+
+inline fn put_row(
+  edit bytes: [u8],
+  edit at: Int,
+  edit word: u64,
+  widths: [Width; 4],
+  fields: [u64; 4],
+) {
+  proved require is_pending(bytes, at, word), every k in 0..4 { fields[k] < 1 << widths[k] }
+  claim at == old at + field_start(widths, 4) and is_pending(bytes, at, word)
+  claim agree_below(bytes, old bytes, old at)
+  claim every k in 0..4 {
+    has_field(bytes, old at + field_start(widths, k), widths[k], fields[k])
+  }
+
+  for k, field in fields {
+    invariant at == old at + field_start(widths, k) and is_pending(bytes, at, word)
+    invariant agree_below(bytes, old bytes, old at)
+    invariant every done in 0..k {
+      has_field(bytes, old at + field_start(widths, done), widths[done], fields[done])
+    }
+
+    put_field(edit bytes, at, edit word, widths[k], field)
+    at += widths[k]
+  }
+}
+
+// `word` has the bits that come before bit `at` in its byte.
+inline fn put_field(edit bytes: [u8], at: Int, edit word: u64, width: Width, field: u64) {
+  proved require is_pending(bytes, at, word), field < 1 << width
+  claim has_field(bytes, at, width, field) and agree_below(bytes, old bytes, at)
+  claim is_pending(bytes, at + width, word)
+
+  word |= field << (at & 7)
+  bytes.store_le64(at >> 3, word)
+  word >>= ((at & 7) + width) & ~7
+}
+
+inline fn field_at(bytes: [u8], at: Int, width: Width) -> u64 {
+  claim has_field(bytes, at, width, result)
+
+  word = bytes.load_le64(at >> 3)
+  field = (word >> (at & 7)) & ((u64(1) << width) - 1)
+  prove every place in at..at + width {
+    bit(bytes, place) == ((field >> (place - at)) & 1 == 1)
+  } by {
+    bit_of_word(bytes, at >> 3, (at & 7) + place - at)
+    bit_of_field(word, at & 7, width, place - at)
+  }
+
+  field
 }
 
 pub fn Page.rows(self) -> List<Row> {
-  var at = 0
-  List.filled_by(@count, _ => {
-    var fields = [u64(0); 4]
-    for k in 0..4 {
-      fields[k] = (@bytes.load_le64(at >> 3) >> (at & 7)) & ((u64(1) << @widths[k]) - 1)
-      at += @widths[k]
-    }
+  claim result == @held
 
-    Row {
-      time: @start + Int(fields[0]),
-      a: u32(fields[1]),
-      b: u32(fields[2]),
-      miss: Int(fields[3]),
-    }
-  })
+  stride = @widths.sum(width => Int(width))
+  List.filled_by(@count, index => @row(index, index * stride))
+}
+
+inline fn Page.row(self, index: Int, at: Int) -> Row {
+  proved require 0 <= index < @count, at == row_start(@widths, index)
+  claim result == @held[index]
+
+  [time, a, b, miss] = @widths
+  Row {
+    time: @start + Int(field_at(@bytes, at, time)),
+    a: u32(field_at(@bytes, at + time, a)),
+    b: u32(field_at(@bytes, at + time + a, b)),
+    miss: Int(field_at(@bytes, at + time + a + b, miss)),
+  }
 }
