@@ -28,6 +28,14 @@ pub spec fn between(from: Int, to: Int, elapsed: Int, whole: Int) -> Int {
   from * (whole - elapsed) + to * elapsed
 }
 
+// Whether the objects are within `distance` of each other at any moment of the step.
+pub spec fn come_within(a: Segment, b: Segment, distance: Int) -> Bool {
+  any t: AnyInstant {
+    t.is_in_step()
+      and separation(a, b, t.elapsed, t.whole) <= distance * distance * t.whole * t.whole
+  }
+}
+
 // Returns the closest approach, if the objects come within `distance` of each other.
 pub fn close_pass(a: Segment, b: Segment, distance: Distance) -> Approach? {
   // No pass is missed, however briefly the objects are in range.
@@ -45,6 +53,7 @@ pub fn close_pass(a: Segment, b: Segment, distance: Distance) -> Approach? {
   }
 
   claim if result is some(pass) { is_closest(a, b, pass) }
+  claim (result is not none) == come_within(a, b, distance)
 
   pass = closest(a, b)
   allowed = Integer.from_i128(pass.at.whole).mul_int(distance).mul_int(distance)

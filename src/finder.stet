@@ -1,7 +1,6 @@
 // Finds the encounters in a run of steps.
-import ./approach
 import ./encounters { Encounters, Pair, Pass }
-import ./quick_approach
+import ./passes { Flight }
 import ./rows { Ledger, Row }
 import ./step { Search, Settings }
 import ./tracks { Step }
@@ -18,8 +17,7 @@ pub fn Finder.new(settings: Settings) -> Finder {
 
 // Takes every step in order.
 pub simd fn Finder.add(edit self, step: Step) {
-  distance = @settings.distance
-  var passes = List<Pass>()
+  var joinable = List<Pass>()
   suspects = @search.suspects(step, @settings)
   for at, suspect in suspects {
     if suspects.get(at + 2) is some(soon) {
@@ -27,33 +25,29 @@ pub simd fn Finder.add(edit self, step: Step) {
       step.prefetch(soon.second)
     }
 
-    (a, b) = (step.segment(suspect.first), step.segment(suspect.second))
-    pair = Pair.of(step.objects[suspect.first], step.objects[suspect.second])
-    ends_in_range = approach.is_within(a.to, b.to, distance)
-    if quick_approach.closest(a, b) is some(quick) {
-      if not quick.is_within(distance) { continue }
+    flight = Flight {
+      pair: Pair.of(step.objects[suspect.first], step.objects[suspect.second]),
+      a: step.segment(suspect.first),
+      b: step.segment(suspect.second),
+      start: step.start,
+      end: step.end,
+    }
 
-      // A pass that's out of range at both samples is a whole encounter.
-      (time, miss) = (quick.time(step.start, step.end), quick.miss())
-      if ends_in_range or approach.is_within(a.from, b.from, distance) {
-        passes.push(Pass(pair, time, miss, quick.widen(), ends_in_range))
-      } else {
-        @found.rows.add(Row { time, a: pair.lower, b: pair.higher, miss })
-      }
-    } else if approach.close_pass(a, b, distance) is some(plain) {
-      (time, miss) = (plain.at.time(step.start, step.end), plain.miss())
-      passes.push(Pass(pair, time, miss, plain, ends_in_range))
+    match take flight.outcome(@settings.distance) {
+      :apart => {}
+      :whole(row) => @found.rows.add(row)
+      :joinable(pass) => joinable.push(pass)
     }
   }
 
-  @found.add_step(passes)
+  @found.add_step(joinable)
 
   // This step's rows wait, as most of the encounters that are going on will end in the next.
   @found.rows.pack_before(step.start)
 }
 
-fn Found.add_step(edit self, passes: [Pass]) {
-  @unsettled.add_step(passes)
+fn Found.add_step(edit self, joinable: [Pass]) {
+  @unsettled.add_step(joinable)
   opening = @opening else @unsettled.closest.size
   @opening = opening
   for pass in @unsettled.take_finished(opening) { @rows.add(Row.of(pass)) }

@@ -28,7 +28,16 @@ pub type Ledger {
 
 pub fn Ledger.new(page_rows: Size) -> Ledger { Ledger { page_rows } }
 
+// How many times the ledger has this row.
+pub spec fn Ledger.count_of(self, row: Row) -> Int {
+  @pages.sum(page => page.held.count_of(row)) + @late.count_of(row) + @recent.count_of(row)
+}
+
 pub fn Ledger.add(edit self, row: Row) {
+  claim every other: Row {
+    @count_of(other) == (old self).count_of(other) + Int(other == row)
+  }
+
   if @pages.last() is some(page) and row.time < page.end {
     @late.push(row)
   } else {
@@ -38,6 +47,8 @@ pub fn Ledger.add(edit self, row: Row) {
 
 // Packs the rows before `end`, if there are enough for a page.
 pub fn Ledger.pack_before(edit self, end: Time) {
+  claim every row: Row { @count_of(row) == (old self).count_of(row) }
+
   if @recent.size < @page_rows { return }
 
   earlier = @recent.filter(row => row.time < end)
@@ -48,7 +59,14 @@ pub fn Ledger.pack_before(edit self, end: Time) {
 }
 
 // Returns the pages, and the rows that aren't in any.
-pub fn Ledger.finish(take self) -> (List<Page>, List<Row>) { (@pages, @late + @recent) }
+pub fn Ledger.finish(take self) -> (List<Page>, List<Row>) {
+  claim every row: Row {
+    result.0.sum(page => page.held.count_of(row)) + result.1.count_of(row)
+      == (old self).count_of(row)
+  }
+
+  (@pages, @late + @recent)
+}
 
 // Rows from `start` up to `end`, in no order. Each field takes as many bits as its largest value
 // needs. `held` is what was packed, which only proofs can see.

@@ -138,3 +138,32 @@ pub proof fn halved_root(square: Int, scale: Int, quotient: Int, doubled: Int) {
   prove miss == 0 or (2 * miss - 1) * (2 * miss - 1) <= quotient
   prove quotient + 1 <= (2 * miss + 1) * (2 * miss + 1)
 }
+
+// The closest instant decides whether any is in range.
+pub proof fn closest_decides(
+  a: Segment,
+  b: Segment,
+  elapsed: Int,
+  whole: Int,
+  square: Int,
+  distance: Int,
+) {
+  require is_closest_at(a, b, elapsed, whole, square), 0 <= elapsed <= whole, whole > 0
+  claim come_within(a, b, distance) == (square <= distance * distance * whole)
+
+  closest = AnyInstant { elapsed, whole }
+  prove if square <= distance * distance * whole {
+    closest.is_in_step()
+      and separation(a, b, closest.elapsed, closest.whole)
+        <= distance * distance * closest.whole * closest.whole
+  }
+
+  prove every t: AnyInstant {
+    if t.is_in_step()
+        and separation(a, b, t.elapsed, t.whole) <= distance * distance * t.whole * t.whole {
+      square <= distance * distance * whole
+    }
+  } by {
+    closest_is_in_range(square, whole, separation(a, b, t.elapsed, t.whole), t.whole, distance)
+  }
+}
