@@ -3,9 +3,9 @@
 // more digits.
 import masks
 import ./names { Names, window_size }
-import ./positions { Axis, Positions }
+import ./positions { Decimals, Positions, lanes }
+import ./space { Point }
 
-const lanes = 16
 const most_lines = 128
 
 const longest_prefix = 32
@@ -27,8 +27,9 @@ pub type Batch {
 }
 
 pub fn Batch.new() -> Batch {
-  axis = Axis { rough: List.filled(most_lines, 0.0), low_bits: List.filled(most_lines, 0) }
-  Batch { positions: Positions { axes: [axis, axis, axis] } }
+  var batch = Batch { positions: Positions.new() }
+  for _ in 0..most_lines { batch.positions.push(Point { x: 0, y: 0, z: 0 }) }
+  batch
 }
 
 // Where a line starts in the block. Line `count` is the first that wasn't taken.
@@ -179,13 +180,8 @@ simd fn Batch.read_numbers(edit self) {
       }
 
       for k in 0..lanes { signs[k] = u32.wrap(@words[2 * axis][at + k]) & 0xff }
-      store_coordinates(
-        signs,
-        values_of(wholes),
-        values_of(fractions),
-        edit @positions.axes[axis],
-        at,
-      )
+      decimals = Decimals { signs, wholes: values_of(wholes), fractions: values_of(fractions) }
+      @positions.store(axis, at, decimals)
     }
 
     @unread[group] = masks.bitmask_x16(k => faults[k] & (0x80 * each_byte) != 0)
@@ -200,6 +196,8 @@ type Row = [u32; lanes]
 
 // The number that each eight digits spell, found by joining neighbors three times.
 inline fn values_of(digits: [u8; 8 * lanes]) -> Row {
+  claim every value in result { value <= positions.most_spelled }
+
   var pairs = [i16(0); 4 * lanes], fours = [i32(0); 2 * lanes]
   var narrow = [i16(0); 2 * lanes], values = [u32(0); lanes]
   for k in 0..4 * lanes {
@@ -213,19 +211,4 @@ inline fn values_of(digits: [u8; 8 * lanes]) -> Row {
   }
 
   values
-}
-
-// `signs` has each number's first byte, and `fractions` have eight places.
-inline fn store_coordinates(signs: Row, wholes: Row, fractions: Row, edit axis: Axis, at: Size) {
-  var rough = [F32(0); lanes], low_bits = [u32(0); lanes]
-  for k in 0..lanes {
-    millionths = (fractions[k] +% 50) / 100
-    size = F32(i32.wrap(wholes[k])).mul_add(1e6, F32(i32.wrap(millionths)))
-    bits = wholes[k] *% 1_000_000 +% millionths
-    rough[k] = if signs[k] == '-' { -size } else { size }
-    low_bits[k] = if signs[k] == '-' { 0 -% bits } else { bits }
-  }
-
-  axis.rough[at..at + lanes].copy_from(rough)
-  axis.low_bits[at..at + lanes].copy_from(low_bits)
 }

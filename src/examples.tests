@@ -6,8 +6,8 @@ import ./tracks { Step }
 // What a Step borrows, for objects that are numbered as their segments are.
 pub data Scene {
   objects: List<u32> = [],
-  from: Positions = Positions {},
-  to: Positions = Positions {},
+  from: Positions = Positions.new(),
+  to: Positions = Positions.new(),
 }
 
 pub fn Scene.of(segments: [Segment]) -> Scene {

@@ -22,7 +22,7 @@ data Frame {
   time: Time? = none,
   first_new: Size = 0,
   objects: List<u32> = [],
-  positions: Positions = Positions {},
+  positions: Positions = Positions.new(),
 }
 
 // `current` is still being filled. `places` has each object's index in the latest frame that it's
