@@ -21,6 +21,4 @@ pub fn Scene.of(segments: [Segment]) -> Scene {
   scene
 }
 
-pub fn Scene.step(self) -> Step {
-  Step { start: 0, end: 1, objects: @objects, from: @from, to: @to }
-}
+pub fn Scene.step(self) -> Step { Step(0, 1, @objects, @from, @to) }
