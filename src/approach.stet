@@ -30,6 +30,8 @@ pub spec fn between(from: Int, to: Int, elapsed: Int, whole: Int) -> Int {
 
 // Whether the objects are within `distance` of each other at any moment of the step.
 pub spec fn come_within(a: Segment, b: Segment, distance: Int) -> Bool {
+  opaque
+
   any t: AnyInstant {
     t.is_in_step()
       and separation(a, b, t.elapsed, t.whole) <= distance * distance * t.whole * t.whole

@@ -208,6 +208,17 @@ fn Encounters.join(edit self, passes: [Pass], opening: Size) {
   @ongoing = still_ongoing
 }
 
+// `after` has the first `kept` of these encounters, and of the others just those that are going on.
+// Those go on as they were.
+pub spec fn Encounters.is_kept_in(self, after: Encounters, kept: Size) -> Bool {
+  kept <= @closest.size
+    and @closest[..kept].is_prefix_of(after.closest)
+    and (every at in kept..after.closest.size { after.is_ongoing(at) })
+    and (every pair: Pair { after.ongoing.has(pair) == @ongoing.has(pair) })
+    and (every pair, at in after.ongoing { after.closest[at] == @closest[@ongoing[pair]] })
+    and every pair, at in @ongoing { at >= kept or after.ongoing.get(pair) == at }
+}
+
 // Removes the encounters that are over, apart from the first `kept`, and returns their closest
 // passes, latest first.
 pub fn Encounters.take_finished(edit self, kept: Size) -> List<Pass> {
@@ -215,13 +226,7 @@ pub fn Encounters.take_finished(edit self, kept: Size) -> List<Pass> {
 
   // Each encounter is either returned or left here, and never both.
   claim is_permutation(@closest + result, old @closest)
-  claim kept <= @closest.size and @closest[..kept] == (old @closest)[..kept]
-
-  // Just those that are going on are left, and they go on as they were.
-  claim every at in kept..@closest.size { @is_ongoing(at) }
-  claim every pair: Pair { @ongoing.has(pair) == (old @ongoing).has(pair) }
-  claim every pair, at in @ongoing { @closest[at] == (old @closest)[(old @ongoing)[pair]] }
-  claim every pair, at in old @ongoing { at >= kept or @ongoing.get(pair) == at }
+  claim (old self).is_kept_in(self, kept)
 
   // Each pass that's over swaps places with the last, and is then taken off the end.
   var finished = List<Pass>()

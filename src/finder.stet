@@ -1,6 +1,6 @@
 // Finds the encounters in a run of steps.
-import ./encounters { Encounters, Pair, Pass }
-import ./passes { Flight }
+import ./encounters { Encounters }
+import ./passes { Passes }
 import ./rows { Ledger, Row }
 import ./step { Search, Settings }
 import ./tracks { Step }
@@ -16,39 +16,39 @@ pub fn Finder.new(settings: Settings) -> Finder {
 }
 
 // Takes every step in order.
-pub simd fn Finder.add(edit self, step: Step) {
-  var joinable = List<Pass>()
-  suspects = @search.suspects(step, @settings)
-  for at, suspect in suspects {
-    if suspects.get(at + 2) is some(soon) {
-      step.prefetch(soon.first)
-      step.prefetch(soon.second)
-    }
-
-    flight = Flight {
-      pair: Pair.of(step.objects[suspect.first], step.objects[suspect.second]),
-      a: step.segment(suspect.first),
-      b: step.segment(suspect.second),
-      start: step.start,
-      end: step.end,
-    }
-
-    match take flight.outcome(@settings.distance) {
-      :apart => {}
-      :whole(row) => @found.rows.add(row)
-      :joinable(pass) => joinable.push(pass)
-    }
-  }
-
-  @found.add_step(joinable)
+pub fn Finder.add(edit self, step: Step) {
+  passes = Passes.of(step, @search.suspects(step, @settings), @settings.distance)
+  @found.add_step(passes)
 
   // This step's rows wait, as most of the encounters that are going on will end in the next.
   @found.rows.pack_before(step.start)
 }
 
-fn Found.add_step(edit self, joinable: [Pass]) {
-  @unsettled.add_step(joinable)
+// How many of the encounters so far would have this row, if they all ended now.
+pub spec fn Found.count_of(self, row: Row) -> Int {
+  @rows.count_of(row) + rows.count_among(@unsettled.closest, row)
+}
+
+fn Found.add_step(edit self, passes: Passes) {
+  claim any joined: Encounters {
+    encounters.is_joined(old @unsettled, passes.joinable, passes.joinable.size, joined)
+      and joined.is_kept_in(@unsettled, @opening else 0)
+      and every row: Row {
+        @count_of(row)
+          == (old @rows).count_of(row)
+            + passes.whole.count_of(row)
+            + rows.count_among(joined.closest, row)
+      }
+  }
+
+  claim @opening
+    == (old @opening
+      else old @unsettled.closest.size
+        + passes.joinable.count(pass => not (old @unsettled).ongoing.has(pass.pair)))
+
+  @rows.extend(passes.whole)
+  @unsettled.add_step(passes.joinable)
   opening = @opening else @unsettled.closest.size
   @opening = opening
-  for pass in @unsettled.take_finished(opening) { @rows.add(Row.of(pass)) }
+  @rows.extend(rows.take_finished(edit @unsettled, opening))
 }

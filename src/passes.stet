@@ -3,13 +3,120 @@ import ./approach { AnyInstant, come_within, is_closest_at, is_nearest_time, sep
 import ./encounters { Pair, Pass }
 import ./quick_approach
 import ./rows { Row }
+import ./sieve { Suspect }
 import ./space { Distance, Segment, Time }
+import ./tracks { Step }
+
+// One step's passes. One that's out of range at both samples is a whole encounter, so it needs no
+// joining.
+pub data Passes { whole: List<Row> = [], joinable: List<Pass> = [] }
+
+// How many of the passes are those of these two objects.
+pub spec fn Passes.count_for(self, a: u32, b: u32) -> Int {
+  @whole.count(row => row.a == min(a, b) and row.b == max(a, b))
+    + @joinable.count(pass => pass.pair.lower == min(a, b) and pass.pair.higher == max(a, b))
+}
+
+// Each pass is that of two of the step's objects.
+pub spec fn Passes.are_true(self, step: Step, distance: Distance) -> Bool {
+  (every row in @whole {
+    any suspect: Suspect {
+      is_in(step, suspect) and flight_of(step, suspect).has_encounter(row, distance)
+    }
+  })
+    and every pass in @joinable {
+      any suspect: Suspect {
+        is_in(step, suspect) and flight_of(step, suspect).has_pass(pass, distance)
+      }
+    }
+}
+
+pub simd fn Passes.of(step: Step, suspects: [Suspect], distance: Distance) -> Passes {
+  claim result.are_true(step, distance)
+
+  // A suspect has one pass if it comes within range, and otherwise none.
+  claim every j in 0..step.objects.size {
+    every i in 0..j {
+      result.count_for(step.objects[i], step.objects[j])
+        == expected_count(step, suspects, i, j, distance)
+    }
+  }
+
+  var passes = Passes {}
+  for at, suspect in suspects {
+    invariant passes.are_true(step, distance)
+    invariant every j in 0..step.objects.size {
+      every i in 0..j {
+        passes.count_for(step.objects[i], step.objects[j])
+          == expected_count(step, suspects[..at], i, j, distance)
+      }
+    }
+
+    if suspects.get(at + 2) is some(soon) {
+      step.prefetch(soon.first)
+      step.prefetch(soon.second)
+    }
+
+    proof approach.either_way_round(step.path(suspect.first), step.path(suspect.second), distance)
+    match take Flight.of(step, suspect).outcome(distance) {
+      :apart => {}
+      :whole(row) => passes.whole.push(row)
+      :joinable(pass) => passes.joinable.push(pass)
+    }
+  }
+
+  passes
+}
+
+pub spec fn expected_count(
+  step: Step,
+  suspects: [Suspect],
+  i: Int,
+  j: Int,
+  distance: Distance,
+) -> Int {
+  if come_within(step.path(i), step.path(j), distance) {
+    suspects.count(suspect => suspect.is_of(i, j))
+  } else {
+    0
+  }
+}
 
 // Two objects during a step.
 pub data Flight { pair: Pair, a: Segment, b: Segment, start: Time, end: Time }
 
-// A pass that's out of range at both samples is a whole encounter, so it needs no joining.
-pub type Outcome = apart | whole(Row) | joinable(Pass)
+pub spec fn is_in(step: Step, suspect: Suspect) -> Bool {
+  suspect.first < step.objects.size
+    and suspect.second < step.objects.size
+    and suspect.first != suspect.second
+}
+
+pub spec fn flight_of(step: Step, suspect: Suspect) -> Flight {
+  require is_in(step, suspect)
+
+  (a, b) = (step.objects[suspect.first], step.objects[suspect.second])
+  Flight {
+    pair: Pair { lower: min(a, b), higher: max(a, b) },
+    a: step.path(suspect.first),
+    b: step.path(suspect.second),
+    start: step.start,
+    end: step.end,
+  }
+}
+
+inline fn Flight.of(step: Step, suspect: Suspect) -> Flight {
+  claim is_in(step, suspect) and result == flight_of(step, suspect)
+
+  Flight {
+    pair: Pair.of(step.objects[suspect.first], step.objects[suspect.second]),
+    a: step.segment(suspect.first),
+    b: step.segment(suspect.second),
+    start: step.start,
+    end: step.end,
+  }
+}
+
+type Outcome = apart | whole(Row) | joinable(Pass)
 
 pub spec fn Flight.starts_in_range(self, distance: Distance) -> Bool {
   separation(@a, @b, 0, 1) <= distance * distance
@@ -51,7 +158,7 @@ spec fn Flight.is_rounded_to(self, closest: Closest, row: Row) -> Bool {
     and approach.is_nearest_root(row.miss, closest.square, closest.at.whole)
 }
 
-pub inline fn Flight.outcome(self, distance: Distance) -> Outcome {
+inline fn Flight.outcome(self, distance: Distance) -> Outcome {
   claim (result is :apart) == (not come_within(@a, @b, distance))
   claim if result is :whole(row) { @has_encounter(row, distance) }
   claim if result is :joinable(pass) { @has_pass(pass, distance) }

@@ -1,7 +1,7 @@
 // The encounters that are over. None may be printed until the whole input has been read, so they're
 // packed into pages, at about ten bytes each.
 import lemmas
-import ./encounters { Pass }
+import ./encounters { Encounters, Pass }
 import ./space { Distance, Time }
 
 part proofs/rows
@@ -11,6 +11,32 @@ pub data Row { time: Time, a: u32, b: u32, miss: Distance }
 
 pub fn Row.of(pass: Pass) -> Row {
   Row { time: pass.time, a: pass.pair.lower, b: pass.pair.higher, miss: pass.miss }
+}
+
+// How many of the passes have this row.
+pub spec fn count_among(passes: [Pass], row: Row) -> Int {
+  passes.count(
+    pass => pass.time == row.time
+      and pass.miss == row.miss
+      and pass.pair.lower == row.a
+      and pass.pair.higher == row.b
+  )
+}
+
+pub fn rows_of(passes: [Pass]) -> List<Row> {
+  claim every row: Row { result.count_of(row) == count_among(passes, row) }
+
+  passes.map(Row.of)
+}
+
+// Removes the encounters that are over, apart from the first `kept`, and returns their rows.
+pub fn take_finished(edit all: Encounters, kept: Size) -> List<Row> {
+  claim (old all).is_kept_in(all, kept)
+  claim every row: Row {
+    result.count_of(row) + count_among(all.closest, row) == count_among(old all.closest, row)
+  }
+
+  rows_of(all.take_finished(kept))
 }
 
 pub fn Row.renumbered(self, numbers: [u32]) -> Row {
@@ -33,7 +59,7 @@ pub spec fn Ledger.count_of(self, row: Row) -> Int {
   @pages.sum(page => page.held.count_of(row)) + @late.count_of(row) + @recent.count_of(row)
 }
 
-pub fn Ledger.add(edit self, row: Row) {
+fn Ledger.add(edit self, row: Row) {
   claim every other: Row {
     @count_of(other) == (old self).count_of(other) + Int(other == row)
   }
@@ -43,6 +69,14 @@ pub fn Ledger.add(edit self, row: Row) {
   } else {
     @recent.push(row)
   }
+}
+
+pub fn Ledger.extend(edit self, rows: [Row]) {
+  claim every row: Row {
+    @count_of(row) == (old self).count_of(row) + rows.count_of(row)
+  }
+
+  for row in rows { @add(row) }
 }
 
 // Packs the rows before `end`, if there are enough for a page.

@@ -13,6 +13,10 @@ const run_size = 512
 // Two segments that may come within range, by their indexes.
 pub data Suspect { first: u32, second: u32 }
 
+pub spec fn Suspect.is_of(self, i: Int, j: Int) -> Bool {
+  (@first == i and @second == j) or (@first == j and @second == i)
+}
+
 // A run of whole buckets, a field to a list. Each cell is seen along the axis that points most
 // nearly at the origin, since levels already tell objects apart that way. `u` and `v` are the other
 // two axes.

@@ -21,6 +21,10 @@ pub fn Search.new() -> Search { Search {} }
 
 // Returns each close pair once, and a few that are nearly close.
 pub fn Search.suspects(edit self, step: Step, settings: Settings) -> List<Suspect> {
+  claim every i: u32 {
+    every j: u32 { result.count(suspect => suspect.is_of(i, j)) <= 1 }
+  }
+
   var found = List<Suspect>()
   if step.objects.size < 2 { return found }
 
@@ -29,8 +33,31 @@ pub fn Search.suspects(edit self, step: Step, settings: Settings) -> List<Suspec
   @table.fill(step, scale, @places[..step.objects.size])
   @sieve.sift(@table, @sketches, scale.range, longest, edit found)
 
-  // A pair turns up once for each cell that it shares.
-  @seen.clear()
-  found.retain(pair => @seen.add((u64(pair.first) << 32) | pair.second))
-  found
+  once_each(found, edit @seen)
 }
+
+// A pair turns up once for each cell that it shares. `seen` is only working space.
+fn once_each(found: [Suspect], edit seen: Set<u64>) -> List<Suspect> {
+  claim every i: u32 {
+    every j: u32 {
+      result.count(suspect => suspect.is_of(i, j)) == Int(found.any(suspect => suspect.is_of(i, j)))
+    }
+  }
+
+  var kept = List<Suspect>()
+  seen.clear()
+  for at, suspect in found {
+    invariant every i: u32 {
+      every j: u32 {
+        seen.has(key(i, j)) == found[..at].any(earlier => earlier.is_of(i, j))
+          and kept.count(earlier => earlier.is_of(i, j)) == Int(seen.has(key(i, j)))
+      }
+    }
+
+    if seen.add(key(suspect.first, suspect.second)) { kept.push(suspect) }
+  }
+
+  kept
+}
+
+inline fn key(a: u32, b: u32) -> u64 { u64(min(a, b)) * (1 << 32) + max(a, b) }

@@ -167,3 +167,11 @@ pub proof fn closest_decides(
     closest_is_in_range(square, whole, separation(a, b, t.elapsed, t.whole), t.whole, distance)
   }
 }
+
+pub proof fn either_way_round(a: Segment, b: Segment, distance: Int) {
+  claim come_within(a, b, distance) == come_within(b, a, distance)
+
+  prove every t: AnyInstant {
+    separation(a, b, t.elapsed, t.whole) == separation(b, a, t.elapsed, t.whole)
+  }
+}
