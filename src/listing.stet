@@ -1,38 +1,128 @@
 // Writes the encounters as CSV, in pieces that can be made side by side.
 import ./names { Names }
-import ./rows { Page, Row }
+import ./rows { Ledger, Page, Row, renumbered }
 import ./space
 
 // A page from one share of the input, which has its own numbers for the objects.
-pub data SharePage { share: Size, page: Page }
+data SharePage { share: Size, page: Page }
 
 // `numbers` turns each share's numbers into those of `names`. `loose` has the rows that aren't in a
-// page, in order of time.
-pub data Listing {
-  names: Names,
+// page.
+pub type Listing {
+  pub names: Names,
   numbers: List<List<u32>> = [],
   pages: List<SharePage> = [],
   loose: List<Row> = [],
 }
+  claim every page in @pages { page.share < @numbers.size }
+
+pub fn Listing.new() -> Listing {
+  claim every row: Row { result.count_of(row) == 0 }
+
+  Listing { names: Names.new() }
+}
+
+// How many times the listing has this row.
+pub spec fn Listing.count_of(self, row: Row) -> Int {
+  @pages.sum(page => page.rows(@numbers).count_of(row)) + @loose.count_of(row)
+}
+
+spec fn SharePage.rows(self, numbers: [List<u32>]) -> List<Row> {
+  if numbers.get(@share) is some(own) { renumbered(@page.held, own) } else { [] }
+}
+
+pub fn Listing.add_rows(edit self, added: [Row]) {
+  claim every row: Row {
+    @count_of(row) == (old self).count_of(row) + added.count_of(row)
+  }
+
+  @loose.extend(added)
+}
+
+// Takes the shares in order.
+pub fn Listing.add_share(edit self, take ledger: Ledger, numbers: [u32]) {
+  claim every row: Row {
+    @count_of(row)
+      == (old self).count_of(row) + renumbered((old ledger).rows(), numbers).count_of(row)
+  }
+
+  (pages, loose) = ledger.finish()
+  share = @numbers.size
+  @numbers.push(copy numbers)
+  prove every row: Row { @count_of(row) == (old self).count_of(row) }
+  spec all = pages
+  for at, page in take pages {
+    invariant every row: Row {
+      @count_of(row)
+        == (old self).count_of(row) + renumbered(rows.held_in(all[..at]), numbers).count_of(row)
+    }
+
+    @pages.push(SharePage { share, page })
+  }
+
+  prove all[..all.size] == all
+  prove renumbered((old ledger).rows(), numbers)
+    == renumbered(rows.held_in(all), numbers) + renumbered(loose, numbers)
+  @add_rows(rows.renumber(loose, numbers))
+}
+
+// This has to come between the last row and the first piece.
+pub fn Listing.sort(edit self) {
+  claim every row: Row { @count_of(row) == (old self).count_of(row) }
+
+  @loose.sort_by_int(row => row.time)
+}
 
 pub fn Listing.piece_count(self) -> Size { @pages.size + 1 }
 
+// A piece has a page, and the loose rows that come before that page's end.
+spec fn Listing.count_in_piece(self, index: Size, row: Row) -> Int {
+  (if @pages.get(index) is some(page) { page.rows(@numbers).count_of(row) } else { 0 })
+    + @loose[..@loose_start(index + 1)].count_of(row)
+    - @loose[..@loose_start(index)].count_of(row)
+}
+
+// Each row is in exactly one piece.
+pub proof fn pieces_have_every_row(listing: Listing, row: Row) {
+  claim range_list(0, listing.pages.size + 1).sum(index => listing.count_in_piece(index, row))
+    == listing.count_of(row)
+
+  prove every count in 0..=listing.pages.size {
+    range_list(0, count).sum(index => listing.count_in_piece(index, row))
+      == listing.pages[..count].sum(page => page.rows(listing.numbers).count_of(row))
+        + listing.loose[..listing.loose_start(count)].count_of(row)
+  }
+}
+
 // The rows are sorted by time, then by name and then by miss, so nothing shows of the order in
 // which they were found.
-pub fn Listing.piece(self, index: Size) -> List<u8> {
-  var rows = List<Row>()
-  if @pages.get(index) is some(SharePage { share, page }) {
-    rows = page.rows()
-    for edit row in rows { row = row.renumbered(@numbers[share]) }
+fn Listing.rows_in_piece(self, index: Size) -> List<Row> {
+  claim every row: Row { result.count_of(row) == @count_in_piece(index, row) }
+  claim every j in 0..result.size {
+    every i in 0..j {
+      result[i].time < result[j].time
+        or (result[i].time == result[j].time and not (@tie_key(result[j]) < @tie_key(result[i])))
+    }
   }
 
-  rows.extend(@loose[(if index == 0 { 0 } else { @loose_end(index - 1) })..@loose_end(index)])
-  rows.sort_by_int(row => row.time)
-  @sort_ties(edit rows)
+  var piece = List<Row>()
+  if @pages.get(index) is some(SharePage { share, page }) {
+    piece = rows.renumber(page.rows(), @numbers[share])
+  }
 
+  (start, end) = (@loose_start(index), @loose_start(index + 1))
+  piece.extend(@loose[start..end])
+  prove @loose[..end] == @loose[..start] + @loose[start..end]
+  prove every row: Row { piece.count_of(row) == @count_in_piece(index, row) }
+  piece.sort_by_int(row => row.time)
+  @sort_ties(edit piece)
+  piece
+}
+
+pub fn Listing.piece(self, index: Size) -> List<u8> {
   var csv = List<u8>()
   if index == 0 { csv.extend("time,first,second,miss_km\n") }
-  for row in rows {
+  for row in @rows_in_piece(index) {
     (first, second) = @names_in(row)
     space.write(row.time, edit csv)
     csv.push(',')
@@ -47,20 +137,46 @@ pub fn Listing.piece(self, index: Size) -> List<u8> {
   csv
 }
 
-// How many loose rows belong to this piece or an earlier one.
-fn Listing.loose_end(self, index: Size) -> Size {
-  end = @pages.get(index)?.page.end else return @loose.size
+// How many loose rows belong to earlier pieces.
+fn Listing.loose_start(self, index: Int) -> Size {
+  claim result <= @loose.size
+
+  if index <= 0 { return 0 }
+
+  end = @pages.get(index - 1)?.page.end else return @loose.size
   @loose.partition_point(row => row.time < end)
 }
 
-fn Listing.sort_ties(self, edit rows: [Row]) {
+fn Listing.sort_ties(self, edit piece: [Row]) {
+  proved require piece.sorted((a, b) => a.time < b.time)
+  claim is_permutation(piece, old piece)
+  claim every j in 0..piece.size {
+    every i in 0..j {
+      piece[i].time < piece[j].time
+        or (piece[i].time == piece[j].time and not (@tie_key(piece[j]) < @tie_key(piece[i])))
+    }
+  }
+
   var start = 0
-  for end in 1..=rows.size {
-    if end < rows.size and rows[end].time == rows[start].time { continue }
-    if end - start > 1 { rows[start..end].sort_by(row => (@names_in(row), row.miss)) }
+  for end in 1..piece.size + 1 {
+    invariant 0 <= start < end and is_permutation(piece, old piece)
+    invariant every at, row in piece { row.time == (old piece)[at].time }
+    invariant start == 0 or start == piece.size or piece[start - 1].time < piece[start].time
+    invariant every at in start..min(end, piece.size) { piece[at].time == piece[start].time }
+    invariant end <= piece.size or start == piece.size
+    invariant every j in 0..start {
+      every i in 0..j {
+        piece[i].time < piece[j].time or not (@tie_key(piece[j]) < @tie_key(piece[i]))
+      }
+    }
+
+    if end < piece.size and piece[end].time == piece[start].time { continue }
+    if end - start > 1 { piece[start..end].sort_by(row => @tie_key(row)) }
     start = end
   }
 }
+
+inline fn Listing.tie_key(self, row: Row) -> (([u8], [u8]), Int) { (@names_in(row), row.miss) }
 
 inline fn Listing.names_in(self, row: Row) -> ([u8], [u8]) {
   (a, b) = (@names.name(row.a), @names.name(row.b))

@@ -1,7 +1,7 @@
 // Joins the findings from each share of the input.
 import ./encounters { Encounters }
-import ./listing { Listing, SharePage }
-import ./names { Names }
+import ./finder { Found }
+import ./listing { Listing }
 import ./rows { Row }
 import ./screener { Findings }
 import ./tracks { Roster }
@@ -16,7 +16,7 @@ pub type Report {
 // An object stopped in one share and came back in a later one, which neither could see.
 pub data BrokenTrack {}
 
-pub fn Report.new() -> Report { Report { listing: Listing { names: Names.new() } } }
+pub fn Report.new() -> Report { Report { listing: Listing.new() } }
 
 // The report on an input that was screened in one piece.
 pub fn Report.of(take findings: Findings) -> Report {
@@ -28,20 +28,37 @@ pub fn Report.of(take findings: Findings) -> Report {
 // Takes the shares in order. Each has to begin with the samples that the last one ended with.
 pub fn Report.add(edit self, take findings: Findings) {
   numbers = @enroll(take findings.roster)
-  @encounters.append(findings.found.unsettled, findings.found.opening else 0, numbers)
-  for pass in @encounters.take_finished(kept: 0) { @listing.loose.push(Row.of(pass)) }
+  @add_found(take findings.found, numbers)
+}
 
-  (pages, loose) = (take findings.found.rows).finish()
-  for page in take pages {
-    @listing.pages.push(SharePage { share: @listing.numbers.size, page })
+// How many of the encounters so far would have this row, if they all ended now.
+pub spec fn Report.count_of(self, row: Row) -> Int {
+  @listing.count_of(row) + rows.count_among(@encounters.closest, row)
+}
+
+fn Report.add_found(edit self, take found: Found, numbers: [u32]) {
+  claim if (old found).unsettled.as_passes(numbers) returns later {
+    any joined: Encounters {
+      encounters.is_joined(old @encounters, later, (old found).opening else 0, joined)
+        and joined.is_kept_in(@encounters, 0)
+        and every row: Row {
+          @count_of(row)
+            == (old @listing).count_of(row)
+              + rows.renumbered((old found).rows.rows(), numbers).count_of(row)
+              + rows.count_among(joined.closest, row)
+        }
+    }
   }
 
-  for row in loose { @listing.loose.push(row.renumbered(numbers)) }
-  @listing.numbers.push(numbers)
+  @encounters.append(found.unsettled, found.opening else 0, numbers)
+  @listing.add_rows(rows.take_finished(edit @encounters, kept: 0))
+  @listing.add_share(take found.rows, numbers)
 }
 
 // Returns the number here of each of a share's objects.
 fn Report.enroll(edit self, take roster: Roster) -> List<u32> {
+  claim every row: Row { @count_of(row) == (old self).count_of(row) }
+
   if @has_path.is_empty() {
     (@listing.names, @has_path) = (roster.names, roster.has_path)
     return List.filled_by(@has_path.size, object => u32(object))
@@ -81,7 +98,9 @@ pub fn Report.sampled_once(self) -> List<Text> {
 
 // Ends the encounters that are still going on, once there are no more shares.
 pub fn Report.finish(take self) -> Listing {
-  for pass in @encounters.closest { @listing.loose.push(Row.of(pass)) }
-  @listing.loose.sort_by_int(row => row.time)
+  claim every row: Row { result.count_of(row) == (old self).count_of(row) }
+
+  @listing.add_rows(rows.rows_of(@encounters.closest))
+  @listing.sort()
   @listing
 }

@@ -39,8 +39,15 @@ pub fn take_finished(edit all: Encounters, kept: Size) -> List<Row> {
   rows_of(all.take_finished(kept))
 }
 
-pub fn Row.renumbered(self, numbers: [u32]) -> Row {
-  Row { ..self, a: numbers[@a], b: numbers[@b] }
+pub fn renumber(rows: [Row], numbers: [u32]) -> List<Row> {
+  claim result == renumbered(rows, numbers)
+
+  rows.map(row => Row { ..row, a: numbers[row.a], b: numbers[row.b] })
+}
+
+// The code would panic where this gives 0.
+pub spec fn renumbered(rows: [Row], numbers: [u32]) -> List<Row> {
+  rows.map(row => Row { ..row, a: numbers.get(row.a) else 0, b: numbers.get(row.b) else 0 })
 }
 
 // Each page's rows are later than all those of the page before. A long encounter may only be over
@@ -54,10 +61,11 @@ pub type Ledger {
 
 pub fn Ledger.new(page_rows: Size) -> Ledger { Ledger { page_rows } }
 
-// How many times the ledger has this row.
-pub spec fn Ledger.count_of(self, row: Row) -> Int {
-  @pages.sum(page => page.held.count_of(row)) + @late.count_of(row) + @recent.count_of(row)
-}
+pub spec fn Ledger.rows(self) -> List<Row> { held_in(@pages) + @late + @recent }
+
+pub spec fn held_in(pages: [Page]) -> List<Row> { pages.flat_map(page => page.held) }
+
+pub spec fn Ledger.count_of(self, row: Row) -> Int { @rows().count_of(row) }
 
 fn Ledger.add(edit self, row: Row) {
   claim every other: Row {
@@ -94,10 +102,7 @@ pub fn Ledger.pack_before(edit self, end: Time) {
 
 // Returns the pages, and the rows that aren't in any.
 pub fn Ledger.finish(take self) -> (List<Page>, List<Row>) {
-  claim every row: Row {
-    result.0.sum(page => page.held.count_of(row)) + result.1.count_of(row)
-      == (old self).count_of(row)
-  }
+  claim held_in(result.0) + result.1 == (old self).rows()
 
   (@pages, @late + @recent)
 }

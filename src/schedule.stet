@@ -16,6 +16,9 @@ pub fn Board.new(shares: [Share]) -> Board {
 
 // Lets a share's owner read up to the offset `wanted`, or to the share's end, which this returns.
 pub fn Board.claim_bytes(edit self, index: Size, wanted: Size) -> Size {
+  claim result == @shares[index].share.end and @shares[index].claimed == min(wanted, result)
+  claim every at, progress in old @shares { @shares[at].share == progress.share }
+
   edit progress = @shares[index]
   progress.claimed = min(wanted, progress.share.end)
   progress.share.end
@@ -35,6 +38,20 @@ fn Progress.spare_bytes(self) -> Int {
 // them. Returns none if it's too late, as the owner has got that far or another core has taken
 // those lines.
 pub fn Board.divide(edit self, index: Size, overlap: Share) -> Size? {
+  // The two parts reach as far as the whole did, and have just those lines in common. The owner
+  // keeps all that it was promised.
+  claim if result is some(new) {
+    whole = (old @shares)[index]
+    new == old @shares.size
+      and @shares.size == new + 1
+      and @shares[index].share == Share { start: whole.share.start, end: overlap.end }
+      and @shares[new].share == Share { start: overlap.start, end: whole.share.end }
+      and whole.claimed < overlap.end < whole.share.end
+      and every at, other in old @shares { at == index or @shares[at] == other }
+  } else {
+    @shares == old @shares
+  }
+
   Progress { share, claimed, .. } = @shares[index]
   if not claimed < overlap.end < share.end { return none }
 
