@@ -2,6 +2,7 @@
 // err only by keeping a pair that's out of range.
 import masks
 import ./cell_table { CellTable, Entry }
+import ./estimates { Limits, high_half }
 import ./grid { hash_width }
 import ./sketch { Sketch, end_field, highest_field, lowest_field, wild }
 
@@ -39,17 +40,15 @@ pub type Sieve { run: Run = Run {}, matches: List<Matches> = [], pairs: List<Sus
 
 pub fn Sieve.new() -> Sieve { Sieve {} }
 
-// Pushes the pairs whose sketches may come within `range`, once for each cell that they share, and
-// always the same way round. `longest` is the greatest length of a tame segment.
+// Pushes the pairs whose sketches may meet the limits, once for each cell that they share.
 pub fn Sieve.sift(
   edit self,
   table: CellTable,
   sketches: [Sketch],
-  range: F32,
-  longest: F32,
+  limits: Limits,
   edit suspects: List<Suspect>,
 ) {
-  limit = product_limit(range, longest)
+  limit = limits.product()
   all = table.entries()
   var start = 0
   while start < all.size {
@@ -60,19 +59,11 @@ pub fn Sieve.sift(
     for from in 0..entries.size by 2 * run_size {
       match_count = @run.sweep(from, min(from + 2 * run_size, entries.size), limit, edit @matches)
       count = list_pairs(edit @matches[..match_count], entries, table.index_bits, edit @pairs)
-      keep_near(@pairs, count, sketches, range, edit suspects)
+      keep_near(@pairs, count, sketches, limits, edit suspects)
     }
 
     start += entries.size
   }
-}
-
-// Let A and B be a pair's offsets at the start and the end. If the line between them comes within r
-// of zero, then neither their cross product nor their dot product is over r (r + |B - A|). This is
-// that bound over 2^16, with 2 added for the products' low halves, which are dropped.
-fn product_limit(range: F32, longest: F32) -> i16 {
-  motion = 2.0 * (longest + sketch.offset_error)
-  i16((range * (range + motion) / 65_536.0).to_int() else panic("it's finite")) + 2
 }
 
 simd fn Run.gather(edit self, entries: [Entry], index_bits: Int, sketches: [Sketch]) {
@@ -188,13 +179,10 @@ simd fn Run.sweep(self, from: Size, to: Size, limit: i16, edit matches: List<Mat
   count
 }
 
-// The greater of the cross product's size and the dot product, over 2^16.
 inline fn greater_products(a_u: Row, a_v: Row, b_u: Row, b_v: Row) -> Row {
   var products = zeros
   for k in 0..lanes {
-    cross = high_half(a_u[k], b_v[k]) -% high_half(a_v[k], b_u[k])
-    dot = high_half(a_u[k], b_u[k]) +% high_half(a_v[k], b_v[k])
-    products[k] = max(i16.wrap(cross.abs()), dot)
+    products[k] = estimates.greater_product(a_u[k], a_v[k], b_u[k], b_v[k])
   }
 
   products
@@ -242,7 +230,7 @@ simd fn keep_near(
   pairs: [Suspect],
   count: Size,
   sketches: [Sketch],
-  range: F32,
+  limits: Limits,
   edit suspects: List<Suspect>,
 ) {
   for at in 0..count by lanes {
@@ -251,10 +239,13 @@ simd fn keep_near(
     second = columns_of(sketches, k => group[k].second)
     var misses = [F32(0); lanes]
     for k in 0..lanes {
-      misses[k] = squared_miss(field => F32(first[field][k] -% second[field][k]))
+      misses[k] = estimates.squared_miss(
+        offset_in(first, second, 0, k),
+        offset_in(first, second, end_field, k),
+      )
     }
 
-    var mask = masks.bitmask_x32(k => misses[k] <= range * range)
+    var mask = masks.bitmask_x32(k => misses[k] <= limits.squared_miss())
       | masks.bitmask_x32(k => first[lowest_field][k] == wild)
     mask &= u32.max_value() >> max(at + lanes - count, 0)
     while mask != 0 {
@@ -267,14 +258,12 @@ simd fn keep_near(
   }
 }
 
-inline fn squared_miss(offset: fn(Int) -> F32) -> F32 {
-  (x, y, z) = (offset(0), offset(1), offset(2))
-  (dx, dy, dz) = (x - offset(end_field), y - offset(end_field + 1), z - offset(end_field + 2))
-
-  // Motion is a whole number of units, so the 1 only matters when there's none.
-  speed_squared = sketch.larger(sketch.square(dx, dy, dz), 1.0)
-  moment = sketch.smaller(sketch.larger((x * dx + y * dy + z * dz) / speed_squared, 0.0), 1.0)
-  sketch.square(x - dx * moment, y - dy * moment, z - dz * moment)
+inline fn offset_in(a: [Row; 8], b: [Row; 8], field: Int, k: Int) -> estimates.Offset {
+  [
+    b[field][k] -% a[field][k],
+    b[field + 1][k] -% a[field + 1][k],
+    b[field + 2][k] -% a[field + 2][k],
+  ]
 }
 
 type Row = [i16; lanes]
@@ -309,5 +298,3 @@ inline fn difference(a: Row, b: Row) -> Row {
   for k in 0..lanes { row[k] = a[k] -% b[k] }
   row
 }
-
-inline fn high_half(a: i16, b: i16) -> i16 { i16((i32(a) * i32(b)) >> 16) }

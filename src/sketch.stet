@@ -1,5 +1,6 @@
 // Reduces each of a step's segments to 20 bytes, which say where to file it and roughly where it
 // goes. This works in floats, 16 segments at a time, and every rounding errs toward keeping a pair.
+import ./estimates { Limits }
 import ./grid { Grid }
 import ./positions { Positions }
 import ./space { Distance }
@@ -13,12 +14,12 @@ const allowance: F32 = 1.0 / 524_288.0
 
 // Two tame segments that come within range are never more units apart than this, so their offset
 // fits in 16 bits.
-const most_units_apart: F32 = 32_000.0
+const most_units_apart = 32_000
 
 // A tame segment is within this many units of the origin, so its coordinates are off by under 2.5
 // units and an offset by under `offset_error`.
 const most_units_out: F32 = 4_000_000.0
-pub const offset_error: F32 = 10.0
+const offset_error = 9
 
 // Nor is it more than this many times as long as the mean.
 const most_mean_lengths: F32 = 16.0
@@ -50,35 +51,44 @@ pub inline fn Place.shape(self) -> Int { Int(@bits >> 28) }
 
 pub const too_long = 8
 
-// How one step is measured. `range` is in units, and two tame sketches come that close if their
-// segments come within the distance.
-pub data Scale {
-  grid: Grid,
-  levels: Int where 2 <= it <= most_levels,
-  range: F32,
-  distance: F32,
-  tame_length: F32,
-  per_unit: F32,
-  per_level: F32,
+type Length = Int where 0 <= it <= 10 * space.limit
+
+// How one step is measured. The unit and the lengths are in millimetres.
+pub type Scale {
+  pub readonly grid: Grid,
+  pub readonly levels: Int where 2 <= it <= most_levels,
+  distance: Distance,
+  tame_length: Length,
+  unit: Int where 1 <= it <= 10_000_000_000_000,
+  per_level: F32 where 0.0 <= it <= 4096.0,
 }
+  claim 2 * @tame_length + @distance <= 32_000 * @unit
 
 pub fn Scale.of(step: Step, distance: Distance, cell_size: Distance?) -> Scale {
   require step.objects.size > 0
 
   (mean, longest) = lengths(step)
   radius = typical_radius(step)
-  tame_length = min(longest, mean * most_mean_lengths)
-  unit = max((2.0 * tame_length + F32(distance)) / most_units_apart, 2.0 * radius / most_units_out)
+  tame_length = whole(min(longest, mean * most_mean_lengths)) + 1
   levels = min(step.objects.size + 1, most_levels)
   Scale {
-    grid: Grid.new(mean.to_int() else panic("it's a length"), distance, cell_size),
+    grid: Grid.new(whole(mean), distance, cell_size),
     levels,
-    range: F32(distance) / unit + offset_error,
-    distance: F32(distance),
+    distance,
     tame_length,
-    per_unit: 1.0 / unit,
+    unit: max((2 * tame_length + distance) / most_units_apart, whole(2.0 * radius / most_units_out))
+      + 1,
     per_level: F32(levels) / (2.0 * radius),
   }
+}
+
+fn whole(length: F32) -> Length { length.to_int() else panic("it's a length") }
+
+inline fn Scale.per_unit(self) -> F32 { 1.0 / F32(@unit) }
+
+// `longest` is the greatest length of a tame segment, in units.
+pub fn Scale.limits(self, longest: Int) -> Limits {
+  Limits { range: @distance.ceil_div(@unit) + offset_error, motion: 2 * (longest + offset_error) }
 }
 
 // The median distance from the origin of a few of the objects.
@@ -122,11 +132,11 @@ pub simd fn draw(
   scale: Scale,
   edit sketches: List<Sketch>,
   edit places: List<Place>,
-) -> F32 {
+) -> Int {
   sketches.grow_to(1 << (step.objects.size + lanes).bit_width(), [0; 8])
   places.grow_to(step.objects.size + lanes, nowhere)
-  tame_square = scale.tame_length.powi(2)
-  tame_radius_square = (most_units_out / scale.per_unit).powi(2)
+  tame_square = F32(scale.tame_length).powi(2)
+  tame_radius_square = (most_units_out * F32(scale.unit)).powi(2)
 
   var longest_square = zeros
   each_group(step, (at, from, to) => {
@@ -145,9 +155,9 @@ pub simd fn draw(
       lowest = if is_tame { tame_lowest } else { wild }
       fields[lowest_field][k] = i16.wrap(lowest)
       fields[highest_field][k] =
-        i16.wrap(scale.level((radius + scale.distance) * (1.0 + allowance)))
+        i16.wrap(scale.level((radius + F32(scale.distance)) * (1.0 + allowance)))
       bits[k] = lowest
-      padding[k] = scale.distance * (0.5 + allowance) + radius * allowance
+      padding[k] = F32(scale.distance) * (0.5 + allowance) + radius * allowance
       longest_square[k] = larger(longest_square[k], if is_tame { length } else { 0.0 })
     }
 
@@ -169,7 +179,7 @@ pub simd fn draw(
     for k in 0..lanes { placed[k] = Place { bits: bits[k] | cells[k] } }
   })
 
-  greatest(longest_square).sqrt() * scale.per_unit
+  whole(greatest(longest_square).sqrt() * scale.per_unit()) + 1
 }
 
 // The bits of each segment's Place, apart from its level.
@@ -199,7 +209,7 @@ inline fn Scale.level(self, radius: F32) -> u32 {
 
 // Only a wild segment reaches these bounds.
 inline fn Scale.units(self, coordinate: F32) -> i16 {
-  i16.wrap((coordinate * @per_unit).to_int_clamped(-(1 << 24), 1 << 24))
+  i16.wrap((coordinate * @per_unit()).to_int_clamped(-(1 << 24), 1 << 24))
 }
 
 type Row = [F32; lanes]

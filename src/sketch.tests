@@ -31,7 +31,7 @@ fn expect_faithful(
 
   if place.level() != wild {
     for field, exact in from.list() + to.list() {
-      units = (F64(exact) * F64(scale.per_unit)).round().to_int() else panic("it fits")
+      units = (F64(exact) / F64(scale.unit)).round().to_int() else panic("it fits")
       expect (sketch[field] -% i16.wrap(units)).abs() <= 2
     }
   }

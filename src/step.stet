@@ -31,7 +31,7 @@ pub fn Search.suspects(edit self, step: Step, settings: Settings) -> List<Suspec
   scale = Scale.of(step, settings.distance, settings.cell_size)
   longest = sketch.draw(step, scale, edit @sketches, edit @places)
   @table.fill(step, scale, @places[..step.objects.size])
-  @sieve.sift(@table, @sketches, scale.range, longest, edit found)
+  @sieve.sift(@table, @sketches, scale.limits(longest), edit found)
 
   once_each(found, edit @seen)
 }

@@ -1,0 +1,144 @@
+// Facts about vectors, for the proofs that the estimates keep every close pair. Nothing here runs.
+// There are no roots or fractions, so lengths are compared by their squares, and a point between
+// two others is multiplied by the instant's `whole`.
+import ./approach { AnyInstant }
+
+pub spec data Vec { x: Int, y: Int, z: Int }
+
+pub spec fn Vec.plus(self, other: Vec) -> Vec {
+  Vec { x: @x + other.x, y: @y + other.y, z: @z + other.z }
+}
+
+pub spec fn Vec.minus(self, other: Vec) -> Vec {
+  Vec { x: @x - other.x, y: @y - other.y, z: @z - other.z }
+}
+
+pub spec fn Vec.times(self, factor: Int) -> Vec {
+  Vec { x: @x * factor, y: @y * factor, z: @z * factor }
+}
+
+pub spec fn Vec.dot(self, other: Vec) -> Int { @x * other.x + @y * other.y + @z * other.z }
+
+pub spec fn Vec.along(self, axis: Int) -> Int {
+  if axis == 0 { @x } else if axis == 1 { @y } else { @z }
+}
+
+// Whether the vector is no longer than `length`.
+pub spec fn Vec.is_within(self, length: Int) -> Bool {
+  opaque
+
+  length >= 0 and @dot(self) <= length * length
+}
+
+// Whether it goes no farther than `most` along any axis.
+pub spec fn Vec.is_boxed(self, most: Int) -> Bool {
+  -most <= @x <= most and -most <= @y <= most and -most <= @z <= most
+}
+
+pub spec fn mix(from: Vec, to: Vec, t: AnyInstant) -> Vec {
+  from.times(t.whole - t.elapsed).plus(to.times(t.elapsed))
+}
+
+// Whether the line from `from` to `to` is within `range` of zero at this instant.
+pub spec fn is_near_at(from: Vec, to: Vec, t: AnyInstant, range: Int) -> Bool {
+  t.is_in_step() and range >= 0 and mix(from, to, t).is_within(range * t.whole)
+}
+
+pub proof fn smaller_root(a: Int, b: Int) {
+  require b >= 0, a * a <= b * b
+  claim -b <= a <= b
+}
+
+pub proof fn dot_is_bounded(a: Vec, a_length: Int, b: Vec, b_length: Int) {
+  require a.is_within(a_length), b.is_within(b_length)
+  claim -a_length * b_length <= a.dot(b) <= a_length * b_length
+
+  cross = Vec { x: a.y * b.z - a.z * b.y, y: a.z * b.x - a.x * b.z, z: a.x * b.y - a.y * b.x }
+  prove a.dot(b) * a.dot(b) + cross.dot(cross) == a.dot(a) * b.dot(b)
+  square_is_positive(cross)
+  square_is_positive(a)
+  square_is_positive(b)
+  product_is_bounded(a.dot(a), a_length * a_length, b.dot(b), b_length * b_length)
+  smaller_root(a.dot(b), a_length * b_length)
+}
+
+pub proof fn square_is_positive(a: Vec) { claim a.dot(a) >= 0 }
+
+pub proof fn product_is_bounded(a: Int, most_a: Int, b: Int, most_b: Int) {
+  require -most_a <= a <= most_a, -most_b <= b <= most_b
+  claim -most_a * most_b <= a * b <= most_a * most_b
+}
+
+pub proof fn triangle(a: Vec, a_length: Int, b: Vec, b_length: Int) {
+  require a.is_within(a_length), b.is_within(b_length)
+  claim a.plus(b).is_within(a_length + b_length), a.minus(b).is_within(a_length + b_length)
+
+  dot_is_bounded(a, a_length, b, b_length)
+}
+
+pub proof fn scaled(a: Vec, length: Int, factor: Int) {
+  require factor >= 0
+  claim if a.is_within(length) { a.times(factor).is_within(length * factor) }
+  claim if factor > 0 and a.times(factor).is_within(length * factor) { a.is_within(length) }
+
+  prove a.times(factor).dot(a.times(factor)) == a.dot(a) * (factor * factor)
+}
+
+pub proof fn widened(a: Vec, length: Int, longer: Int) {
+  require a.is_within(length), length <= longer
+  claim a.is_within(longer)
+}
+
+pub proof fn in_box(a: Vec, length: Int) {
+  require a.is_within(length)
+  claim a.is_boxed(length)
+
+  smaller_root(a.x, length)
+  smaller_root(a.y, length)
+  smaller_root(a.z, length)
+}
+
+// A cube's diagonal is under 9/5 of its side.
+pub proof fn box_is_within(a: Vec, fifths: Int) {
+  require a.is_boxed(5 * fifths)
+  claim a.is_within(9 * fifths)
+
+  product_is_bounded(a.x, 5 * fifths, a.x, 5 * fifths)
+  product_is_bounded(a.y, 5 * fifths, a.y, 5 * fifths)
+  product_is_bounded(a.z, 5 * fifths, a.z, 5 * fifths)
+}
+
+// A line stays in any ball that has both of its ends.
+pub proof fn mix_is_within(from: Vec, to: Vec, t: AnyInstant, length: Int) {
+  require t.is_in_step(), from.is_within(length), to.is_within(length)
+  claim is_near_at(from, to, t, length)
+
+  scaled(from, length, t.whole - t.elapsed)
+  scaled(to, length, t.elapsed)
+  triangle(
+    from.times(t.whole - t.elapsed),
+    length * (t.whole - t.elapsed),
+    to.times(t.elapsed),
+    length * t.elapsed,
+  )
+}
+
+// The ends of a line are no farther from any of its points than its length.
+pub proof fn ends_are_within(from: Vec, to: Vec, t: AnyInstant, range: Int, length: Int) {
+  require is_near_at(from, to, t, range), to.minus(from).is_within(length)
+  claim from.is_within(range + length), to.is_within(range + length)
+
+  (near, motion, left) = (mix(from, to, t), to.minus(from), t.whole - t.elapsed)
+  prove length >= 0
+  scaled(motion, length, t.elapsed)
+  widened(motion.times(t.elapsed), length * t.elapsed, length * t.whole)
+  triangle(near, range * t.whole, motion.times(t.elapsed), length * t.whole)
+  prove near.minus(motion.times(t.elapsed)) == from.times(t.whole)
+  scaled(from, range + length, t.whole)
+
+  scaled(motion, length, left)
+  widened(motion.times(left), length * left, length * t.whole)
+  triangle(near, range * t.whole, motion.times(left), length * t.whole)
+  prove near.plus(motion.times(left)) == to.times(t.whole)
+  scaled(to, range + length, t.whole)
+}
