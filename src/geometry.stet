@@ -1,9 +1,12 @@
 // Facts about vectors, for the proofs that the estimates keep every close pair. Nothing here runs.
 // There are no roots or fractions, so lengths are compared by their squares, and a point between
 // two others is multiplied by the instant's `whole`.
-import ./approach { AnyInstant }
+import ./approach { AnyInstant, separation }
+import ./space { Point, Segment }
 
 pub spec data Vec { x: Int, y: Int, z: Int }
+
+pub spec fn place_of(point: Point) -> Vec { Vec { x: point.x, y: point.y, z: point.z } }
 
 pub spec fn Vec.plus(self, other: Vec) -> Vec {
   Vec { x: @x + other.x, y: @y + other.y, z: @z + other.z }
@@ -42,6 +45,27 @@ pub spec fn mix(from: Vec, to: Vec, t: AnyInstant) -> Vec {
 // Whether the line from `from` to `to` is within `range` of zero at this instant.
 pub spec fn is_near_at(from: Vec, to: Vec, t: AnyInstant, range: Int) -> Bool {
   t.is_in_step() and range >= 0 and mix(from, to, t).is_within(range * t.whole)
+}
+
+pub spec fn meet_at(a: Segment, b: Segment, t: AnyInstant, distance: Int) -> Bool {
+  is_near_at(
+    place_of(b.from).minus(place_of(a.from)),
+    place_of(b.to).minus(place_of(a.to)),
+    t,
+    distance,
+  )
+}
+
+pub proof fn meeting(a: Segment, b: Segment, distance: Int) {
+  require approach.come_within(a, b, distance), distance >= 0
+  claim any t: AnyInstant { meet_at(a, b, t, distance) }
+
+  prove every t: AnyInstant {
+    if t.is_in_step()
+        and separation(a, b, t.elapsed, t.whole) <= distance * distance * t.whole * t.whole {
+      meet_at(a, b, t, distance)
+    }
+  }
 }
 
 pub proof fn smaller_root(a: Int, b: Int) {

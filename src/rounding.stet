@@ -106,3 +106,8 @@ pub proof fn from_floats(v: Vec, length: Int) {
   prove squared(length) >= 0.999
   if v.dot(v) > length * length { wide_order(length * length, v.dot(v)) }
 }
+
+pub proof fn under_root(x: F32, total: F32) {
+  require x.abs() <= 4e16, 0.0 <= total <= 1e34, F64(x) * F64(x) <= F64(total) * 1.000001 + 1e-8
+  claim F64(x).abs() <= F64(total.sqrt()) * 1.000001 + 0.001, 0.0 <= total.sqrt() <= 2e17
+}

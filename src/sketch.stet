@@ -1,10 +1,15 @@
 // Reduces each of a step's segments to 20 bytes, which say where to file it and roughly where it
 // goes. This works in floats, 16 segments at a time, and every rounding errs toward keeping a pair.
+import ./approach { AnyInstant, come_within }
 import ./estimates { Limits }
+import ./geometry { Vec, is_near_at, mix, place_of }
 import ./grid { Grid }
-import ./positions { Positions }
-import ./space { Distance }
+import ./positions { Positions, is_near }
+import ./rounding { norm, squared }
+import ./space { Coordinate, Distance, Point, Segment }
 import ./tracks { Step }
+
+part proofs/sketch_ends
 
 const lanes = 16
 
@@ -53,13 +58,16 @@ pub const too_long = 8
 
 type Length = Int where 0 <= it <= 10 * space.limit
 
+// The longest segments and the greatest distance need a little over half of this.
+type Unit = Int where 1 <= it <= 8_000_000_000_000
+
 // How one step is measured. The unit and the lengths are in millimetres.
 pub type Scale {
   pub readonly grid: Grid,
   pub readonly levels: Int where 2 <= it <= most_levels,
   distance: Distance,
   tame_length: Length,
-  unit: Int where 1 <= it <= 10_000_000_000_000,
+  unit: Unit,
   per_level: F32 where 0.0 <= it <= 4096.0,
 }
   claim 2 * @tame_length + @distance <= 32_000 * @unit
@@ -86,8 +94,16 @@ fn whole(length: F32) -> Length { length.to_int() else panic("it's a length") }
 
 inline fn Scale.per_unit(self) -> F32 { 1.0 / F32(@unit) }
 
+// A pair of segments that are this many units long can't overflow 16 bits.
+pub fn Scale.fits(self, longest: Int) -> Bool {
+  0 <= longest <= 20_000 and 2 * longest * @unit + @distance <= 32_020 * @unit
+}
+
 // `longest` is the greatest length of a tame segment, in units.
 pub fn Scale.limits(self, longest: Int) -> Limits {
+  require @fits(longest)
+  claim never panics
+
   Limits { range: @distance.ceil_div(@unit) + offset_error, motion: 2 * (longest + offset_error) }
 }
 
@@ -135,30 +151,19 @@ pub simd fn draw(
 ) -> Int {
   sketches.grow_to(1 << (step.objects.size + lanes).bit_width(), [0; 8])
   places.grow_to(step.objects.size + lanes, nowhere)
-  tame_square = F32(scale.tame_length).powi(2)
-  tame_radius_square = (most_units_out * F32(scale.unit)).powi(2)
 
   var longest_square = zeros
   each_group(step, (at, from, to) => {
     var fields = [[i16(0); lanes]; 8], bits = [u32(0); lanes], padding = zeros
     for k in 0..lanes {
-      start = square(from[0][k], from[1][k], from[2][k])
-      end = square(to[0][k], to[1][k], to[2][k])
-      length = square(to[0][k] - from[0][k], to[1][k] - from[1][k], to[2][k] - from[2][k])
-
-      // A chord is nearer to the origin in its middle than at its ends.
-      outer = larger(start, end)
-      inner = smaller(start, end) - 0.25 * length - allowance * outer
-      radius = outer.sqrt()
-      is_tame = (length <= tame_square) & (outer <= tame_radius_square)
-      tame_lowest = scale.level(larger(inner, 0.0).sqrt())
-      lowest = if is_tame { tame_lowest } else { wild }
+      chord = Chord.in_lane(from, to, k)
+      lowest = scale.lowest_level(chord)
       fields[lowest_field][k] = i16.wrap(lowest)
-      fields[highest_field][k] =
-        i16.wrap(scale.level((radius + F32(scale.distance)) * (1.0 + allowance)))
+      fields[highest_field][k] = i16.wrap(scale.highest_level(chord))
       bits[k] = lowest
-      padding[k] = F32(scale.distance) * (0.5 + allowance) + radius * allowance
-      longest_square[k] = larger(longest_square[k], if is_tame { length } else { 0.0 })
+      padding[k] = scale.padding(chord)
+      longest_square[k] =
+        larger(longest_square[k], if scale.is_tame(chord) { chord.length_square() } else { 0.0 })
     }
 
     for axis in 0..3 {
@@ -179,7 +184,53 @@ pub simd fn draw(
     for k in 0..lanes { placed[k] = Place { bits: bits[k] | cells[k] } }
   })
 
-  whole(greatest(longest_square).sqrt() * scale.per_unit()) + 1
+  scale.length_in_units(greatest(longest_square))
+}
+
+// A segment, in floats.
+data Chord { from: [F32; 3], to: [F32; 3] }
+
+inline fn Chord.in_lane(from: Points, to: Points, k: Int) -> Chord {
+  Chord { from: [from[0][k], from[1][k], from[2][k]], to: [to[0][k], to[1][k], to[2][k]] }
+}
+
+inline fn Chord.length_square(self) -> F32 {
+  square(@to[0] - @from[0], @to[1] - @from[1], @to[2] - @from[2])
+}
+
+inline fn radius_square(point: [F32; 3]) -> F32 { square(point[0], point[1], point[2]) }
+
+inline fn Chord.outer_square(self) -> F32 { larger(radius_square(@from), radius_square(@to)) }
+
+// A chord is nearer to the origin in its middle than at its ends.
+inline fn Chord.inner_square(self) -> F32 {
+  smaller(radius_square(@from), radius_square(@to))
+    - 0.25 * @length_square()
+    - allowance * @outer_square()
+}
+
+inline fn Scale.is_tame(self, chord: Chord) -> Bool {
+  (length, radius) = (F32(@tame_length), most_units_out * F32(@unit))
+  (chord.length_square() <= length * length) & (chord.outer_square().sqrt() <= radius)
+}
+
+inline fn Scale.lowest_level(self, chord: Chord) -> u32 {
+  level = @level(larger(chord.inner_square(), 0.0).sqrt())
+  if @is_tame(chord) { level } else { wild }
+}
+
+inline fn Scale.highest_level(self, chord: Chord) -> u32 {
+  @level((chord.outer_square().sqrt() + F32(@distance)) * (1.0 + allowance))
+}
+
+inline fn Scale.padding(self, chord: Chord) -> F32 {
+  F32(@distance) * (0.5 + allowance) + chord.outer_square().sqrt() * allowance
+}
+
+// No tame segment is longer than this, if none of their chords is. The ends' rounding accounts for
+// four of the extra units.
+inline fn Scale.length_in_units(self, length_square: F32) -> Int {
+  (length_square.sqrt() * @per_unit()).to_int_clamped(0, 1 << 24) + 6
 }
 
 // The bits of each segment's Place, apart from its level.

@@ -1,7 +1,6 @@
 import random
 import ./examples { Scene }
 import ./grid { Cell }
-import ./space { Point, Segment }
 
 fn coordinates(point: Point) -> [Int; 3] { [point.x, point.y, point.z] }
 
