@@ -166,3 +166,26 @@ pub proof fn ends_are_within(from: Vec, to: Vec, t: AnyInstant, range: Int, leng
   prove near.plus(motion.times(left)) == to.times(t.whole)
   scaled(to, range + length, t.whole)
 }
+
+// The middle of a line is nearer to zero than its ends, but only by so much.
+pub proof fn sag(from: Vec, to: Vec, t: AnyInstant, radius: Int) {
+  require is_near_at(from, to, t, radius)
+
+  spec motion = to.minus(from)
+  claim 4 * min(from.dot(from), to.dot(to)) <= 4 * radius * radius + motion.dot(motion)
+
+  (near, left, least) = (mix(from, to, t), t.whole - t.elapsed, min(from.dot(from), to.dot(to)))
+  ends = left * from.dot(from) + t.elapsed * to.dot(to)
+  prove near.dot(near) == t.whole * ends - t.elapsed * left * motion.dot(motion)
+  sag_in_numbers(ends, least, motion.dot(motion), t.elapsed, t.whole, radius)
+}
+
+proof fn sag_in_numbers(ends: Int, least: Int, motion: Int, elapsed: Int, whole: Int, radius: Int) {
+  require whole > 0, motion >= 0, ends >= whole * least
+  require whole * ends - elapsed * (whole - elapsed) * motion <= radius * whole * radius * whole
+  claim 4 * least <= 4 * radius * radius + motion
+
+  prove 4 * elapsed * (whole - elapsed) <= whole * whole
+  prove 4 * elapsed * (whole - elapsed) * motion <= whole * whole * motion
+  prove 4 * least * (whole * whole) <= (4 * radius * radius + motion) * (whole * whole)
+}

@@ -9,7 +9,7 @@ import ./rounding { norm, squared }
 import ./space { Coordinate, Distance, Point, Segment }
 import ./tracks { Step }
 
-part proofs/sketch_ends
+part proofs/sketch_ends, proofs/sketch_levels
 
 const lanes = 16
 
@@ -220,7 +220,12 @@ inline fn Scale.lowest_level(self, chord: Chord) -> u32 {
 }
 
 inline fn Scale.highest_level(self, chord: Chord) -> u32 {
-  @level((chord.outer_square().sqrt() + F32(@distance)) * (1.0 + allowance))
+  @level(widened_radius(chord.outer_square().sqrt(), @distance))
+}
+
+// The proofs measure radii in whole millimetres, which the extra three allow for.
+inline fn widened_radius(radius: F32, distance: Distance) -> F32 {
+  (radius + F32(distance + 3)) * (1.0 + allowance)
 }
 
 inline fn Scale.padding(self, chord: Chord) -> F32 {
