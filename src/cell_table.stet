@@ -135,13 +135,14 @@ fn file_pieces(
   start: Size,
 ) -> Size {
   var size = start
-  cells.each_block(step.segment(index), (low, fresh) => {
+  var blocks = cells.blocks(step.segment(index))
+  while blocks.next() is some(grid.Block { low, fresh }) {
     if entries.size - 8 < size { entries.grow_by(size / 8 + 8, 0) }
     for bit in 0..8 {
       entries[size] = ((low.hash() +% grid.corner(bit).hash()) <<% index_bits) | index
       size += (fresh >> bit) & 1
     }
-  })
+  }
 
   size
 }

@@ -2,13 +2,14 @@ import ./space { Point }
 
 fn Grid.cells(self, segment: Segment) -> List<Cell> {
   var cells = List<Cell>()
-  @each_block(segment, (low, fresh) => {
+  var blocks = @blocks(segment)
+  while blocks.next() is some(Block { low, fresh }) {
     for bit in 0..8 {
       if (fresh >> bit) & 1 == 1 {
         cells.push(Cell { x: low.x + bit % 2, y: low.y + bit / 2 % 2, z: low.z + bit / 4 })
       }
     }
-  })
+  }
 
   cells
 }
