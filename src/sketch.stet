@@ -3,13 +3,13 @@
 import ./approach { AnyInstant, come_within }
 import ./estimates { Limits }
 import ./geometry { Vec, is_near_at, mix, place_of }
-import ./grid { Grid }
+import ./grid { Cell, Grid }
 import ./positions { Positions, is_near }
 import ./rounding { norm, squared }
 import ./space { Coordinate, Distance, Point, Segment }
 import ./tracks { Step }
 
-part proofs/sketch_ends, proofs/sketch_levels
+part proofs/sketch_ends, proofs/sketch_levels, proofs/sketch_cells
 
 const lanes = 16
 
@@ -56,6 +56,20 @@ pub inline fn Place.shape(self) -> Int { Int(@bits >> 28) }
 
 pub const too_long = 8
 
+pub spec fn Place.has_cell(self, cell: Cell) -> Bool {
+  any bit in 0..8 {
+    bit & @shape() == bit
+      and u16.wrap(@lowest_hash() +% grid.corner(bit).hash()) == u16.wrap(cell.hash())
+  }
+}
+
+// Unless it's too long, the place has every cell that the segment sweeps.
+pub spec fn Place.covers(self, cells: Grid, segment: Segment) -> Bool {
+  opaque
+
+  @shape() >= too_long or every cell: Cell { not cells.sweeps(segment, cell) or @has_cell(cell) }
+}
+
 type Length = Int where 0 <= it <= 10 * space.limit
 
 // The longest segments and the greatest distance need a little over half of this.
@@ -65,15 +79,17 @@ type Unit = Int where 1 <= it <= 8_000_000_000_000
 pub type Scale {
   pub readonly grid: Grid,
   pub readonly levels: Int where 2 <= it <= most_levels,
-  distance: Distance,
+  pub readonly distance: Distance,
   tame_length: Length,
   unit: Unit,
   per_level: F32 where 0.0 <= it <= 4096.0,
 }
   claim 2 * @tame_length + @distance <= 32_000 * @unit
+  claim @distance <= 2 * @grid.padding <= @distance + 1
 
 pub fn Scale.of(step: Step, distance: Distance, cell_size: Distance?) -> Scale {
   require step.objects.size > 0
+  claim result.distance == distance
 
   (mean, longest) = lengths(step)
   radius = typical_radius(step)
@@ -154,26 +170,16 @@ pub simd fn draw(
 
   var longest_square = zeros
   each_group(step, (at, from, to) => {
-    var fields = [[i16(0); lanes]; 8], bits = [u32(0); lanes], padding = zeros
+    var fields = [[i16(0); lanes]; 8], lane_places = [nowhere; lanes]
     for k in 0..lanes {
       chord = Chord.in_lane(from, to, k)
-      lowest = scale.lowest_level(chord)
-      fields[lowest_field][k] = i16.wrap(lowest)
-      fields[highest_field][k] = i16.wrap(scale.highest_level(chord))
-      bits[k] = lowest
-      padding[k] = scale.padding(chord)
+      sketch = scale.sketch(chord)
+      for field in 0..8 { fields[field][k] = sketch[field] }
+      lane_places[k] = scale.place(chord)
       longest_square[k] =
         larger(longest_square[k], if scale.is_tame(chord) { chord.length_square() } else { 0.0 })
     }
 
-    for axis in 0..3 {
-      for k in 0..lanes {
-        fields[axis][k] = scale.units(from[axis][k])
-        fields[end_field + axis][k] = scale.units(to[axis][k])
-      }
-    }
-
-    cells = cell_bits(from, to, padding, 1.0 / F32(scale.grid.size))
     for k in 0..4 { sketches.prefetch(at + 8 * lanes + 4 * k) }
     edit group = sketches[at..at + lanes]
     for k in 0..lanes {
@@ -181,7 +187,7 @@ pub simd fn draw(
     }
 
     edit placed = places[at..at + lanes]
-    for k in 0..lanes { placed[k] = Place { bits: bits[k] | cells[k] } }
+    for k in 0..lanes { placed[k] = lane_places[k] }
   })
 
   scale.length_in_units(greatest(longest_square))
@@ -209,6 +215,19 @@ inline fn Chord.inner_square(self) -> F32 {
     - allowance * @outer_square()
 }
 
+inline fn Scale.sketch(self, chord: Chord) -> Sketch {
+  [
+    @units(chord.from[0]),
+    @units(chord.from[1]),
+    @units(chord.from[2]),
+    @units(chord.to[0]),
+    @units(chord.to[1]),
+    @units(chord.to[2]),
+    i16.wrap(@lowest_level(chord)),
+    i16.wrap(@highest_level(chord)),
+  ]
+}
+
 inline fn Scale.is_tame(self, chord: Chord) -> Bool {
   (length, radius) = (F32(@tame_length), most_units_out * F32(@unit))
   (chord.length_square() <= length * length) & (chord.outer_square().sqrt() <= radius)
@@ -228,39 +247,61 @@ inline fn widened_radius(radius: F32, distance: Distance) -> F32 {
   (radius + F32(distance + 3)) * (1.0 + allowance)
 }
 
-inline fn Scale.padding(self, chord: Chord) -> F32 {
-  F32(@distance) * (0.5 + allowance) + chord.outer_square().sqrt() * allowance
-}
-
 // No tame segment is longer than this, if none of their chords is. The ends' rounding accounts for
 // four of the extra units.
 inline fn Scale.length_in_units(self, length_square: F32) -> Int {
   (length_square.sqrt() * @per_unit()).to_int_clamped(0, 1 << 24) + 6
 }
 
-// The bits of each segment's Place, apart from its level.
-inline fn cell_bits(from: Points, to: Points, padding: Row, per_cell: F32) -> [u32; lanes] {
-  var hash = [u32(0); lanes], shape = [u32(0); lanes]
-  for axis in 0..3 {
-    for k in 0..lanes {
-      low = ((smaller(from[axis][k], to[axis][k]) - padding[k]) * per_cell).floor()
-      reach = (larger(from[axis][k], to[axis][k]) + padding[k]) * per_cell - low
-      shape[k] |= if reach >= 1.0 { u32(1) << (28 + axis) } else { 0 }
-      shape[k] |= if reach >= 2.0 { u32(too_long) << 28 } else { 0 }
+inline fn Scale.place(self, chord: Chord) -> Place {
+  (padding, per_cell) = (padding_for(chord.outer_square().sqrt(), @distance), 1.0 / F32(@grid.size))
+  Place.of(
+    @lowest_level(chord),
+    Span.of(chord.from[0], chord.to[0], padding, per_cell),
+    Span.of(chord.from[1], chord.to[1], padding, per_cell),
+    Span.of(chord.from[2], chord.to[2], padding, per_cell),
+  )
+}
 
-      // Any farther out, the allowance alone is too long for two cells.
-      hash[k] =
-        hash[k] +% u32.wrap(low.to_int_clamped(-(1 << 24), 1 << 24)) *% grid.hash_strides[axis]
-    }
+// It's more than the grid's padding, which is half the distance rounded up.
+inline fn padding_for(radius: F32, distance: Distance) -> F32 {
+  F32(distance + 2) * (0.5 + allowance) + radius * allowance
+}
+
+// The cells that a padded chord's box takes along one axis.
+data Span { low: i32, high: i32 }
+
+// A float can't tell cells apart beyond this one.
+const farthest_cell = 1 << 24
+
+// The bounds are staggered, so that a span that's cut off at either of them is too long.
+inline fn Span.of(from: F32, to: F32, padding: F32, per_cell: F32) -> Span {
+  Span {
+    low: i32(
+      ((smaller(from, to) - padding) * per_cell).floor()
+        .to_int_clamped(-farthest_cell, farthest_cell - 2)
+    ),
+    high: i32(
+      ((larger(from, to) + padding) * per_cell).ceil()
+          .to_int_clamped(3 - farthest_cell, farthest_cell + 1)
+        - 1
+    ),
   }
+}
 
-  for k in 0..lanes { shape[k] |= (hash[k] & 0xffff) << 12 }
-  shape
+inline fn Span.shape(self, axis: Int) -> u32 {
+  (if @high > @low { u32(1) << axis } else { 0 })
+    | (if @high -% @low >= 2 { u32(too_long) } else { 0 })
+}
+
+inline fn Place.of(level: u32, x: Span, y: Span, z: Span) -> Place {
+  hash = Cell { x: x.low, y: y.low, z: z.low }.hash()
+  Place { bits: level | ((hash & 0xffff) << 12) | ((x.shape(0) | y.shape(1) | z.shape(2)) << 28) }
 }
 
 // The top level takes all that's beyond twice the typical radius.
 inline fn Scale.level(self, radius: F32) -> u32 {
-  u32(smaller(radius * @per_level, F32(@levels - 1)).to_int_clamped(wild + 1, most_levels))
+  min(u32((radius * @per_level).to_int_clamped(wild + 1, most_levels)), u32(@levels - 1))
 }
 
 // Only a wild segment reaches these bounds.

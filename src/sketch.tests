@@ -1,6 +1,5 @@
 import random
 import ./examples { Scene }
-import ./grid { Cell }
 
 fn coordinates(point: Point) -> [Int; 3] { [point.x, point.y, point.z] }
 

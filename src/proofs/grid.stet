@@ -169,3 +169,8 @@ proof fn both_touch(
   prove -space.limit * (2 * t.whole) <= sum <= space.limit * (2 * t.whole)
   prove cell * grid.size <= space.limit and (cell + 1) * grid.size > -space.limit
 }
+
+pub proof fn hash_is_linear(low: Cell, bit: Int, cell: Cell) {
+  require 0 <= bit < 8, is_corner(low, bit, cell)
+  claim low.hash() +% corner(bit).hash() == cell.hash()
+}
