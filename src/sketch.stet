@@ -9,7 +9,7 @@ import ./rounding { norm, squared }
 import ./space { Coordinate, Distance, Point, Segment }
 import ./tracks { Step }
 
-part proofs/sketch_ends, proofs/sketch_levels, proofs/sketch_cells
+part proofs/sketch_ends, proofs/sketch_levels, proofs/sketch_cells, proofs/sketch_step
 
 const lanes = 16
 
@@ -111,12 +111,12 @@ fn whole(length: F32) -> Length { length.to_int() else panic("it's a length") }
 inline fn Scale.per_unit(self) -> F32 { 1.0 / F32(@unit) }
 
 // A pair of segments that are this many units long can't overflow 16 bits.
-pub fn Scale.fits(self, longest: Int) -> Bool {
+fn Scale.fits(self, longest: Int) -> Bool {
   0 <= longest <= 20_000 and 2 * longest * @unit + @distance <= 32_020 * @unit
 }
 
 // `longest` is the greatest length of a tame segment, in units.
-pub fn Scale.limits(self, longest: Int) -> Limits {
+fn Scale.limits(self, longest: Int) -> Limits {
   require @fits(longest)
   claim never panics
 
@@ -140,7 +140,9 @@ fn typical_radius(step: Step) -> F32 {
 // The mean and the greatest length of the segments, where a length is the sum over the three axes.
 simd fn lengths(step: Step) -> (F32, F32) {
   var total = zeros, longest = zeros
-  each_group(step, (_, from, to) => {
+  columns = Columns.of(step)
+  for at in 0..columns.count by lanes {
+    Group { from, to } = columns.group(at)
     var length = zeros
     for axis in 0..3 {
       for k in 0..lanes {
@@ -152,53 +154,137 @@ simd fn lengths(step: Step) -> (F32, F32) {
       total[k] += length[k]
       longest[k] = larger(longest[k], length[k])
     }
-  })
+  }
 
   (total.sum() / F32(step.objects.size), greatest(longest))
 }
 
-// Writes each segment's sketch and place at its index. Returns the greatest length of a tame
-// segment, in units.
+// All that the table and the sieve rely on, to keep every close pair.
+pub spec fn is_drawn(
+  step: Step,
+  scale: Scale,
+  sketches: [Sketch],
+  places: [Place],
+  limits: Limits,
+) -> Bool {
+  count = step.objects.size
+  count <= sketches.size
+    and count <= places.size
+    and (every at in 0..count {
+      places[at].level() == sketches[at][lowest_field]
+        and places[at].level() < scale.levels
+        and places[at].covers(scale.grid, step.path(at))
+    })
+    and every i in 0..count {
+      every j in 0..count {
+        if come_within(step.path(i), step.path(j), scale.distance) {
+          may_meet(sketches[i], sketches[j], limits)
+        }
+      }
+    }
+}
+
+pub spec fn may_meet(a: Sketch, b: Sketch, limits: Limits) -> Bool {
+  b[lowest_field] <= a[highest_field]
+    and (a[lowest_field] == wild or b[lowest_field] == wild or limits.are_met(a, b))
+}
+
+// Writes each segment's sketch and place at its index, and returns the limits for the sieve.
 pub simd fn draw(
   step: Step,
   scale: Scale,
   edit sketches: List<Sketch>,
   edit places: List<Place>,
-) -> Int {
-  sketches.grow_to(1 << (step.objects.size + lanes).bit_width(), [0; 8])
-  places.grow_to(step.objects.size + lanes, nowhere)
+) -> Limits {
+  claim is_drawn(step, scale, sketches, places, result)
 
-  var longest_square = zeros
-  each_group(step, (at, from, to) => {
-    var fields = [[i16(0); lanes]; 8], lane_places = [nowhere; lanes]
-    for k in 0..lanes {
-      chord = Chord.in_lane(from, to, k)
-      sketch = scale.sketch(chord)
-      for field in 0..8 { fields[field][k] = sketch[field] }
-      lane_places[k] = scale.place(chord)
-      longest_square[k] =
-        larger(longest_square[k], if scale.is_tame(chord) { chord.length_square() } else { 0.0 })
+  count = step.objects.size
+  sketches.grow_to(1 << (count + lanes).bit_width(), [0; 8])
+  places.grow_to(count + lanes, nowhere)
+  columns = Columns.of(step)
+  var longest = zeros
+  for group in 0..count.ceil_div(lanes) {
+    invariant every k in 0..lanes { scale.is_tame_square(longest[k]) }
+    invariant every at in 0..min(group * lanes, count) {
+      scale.has_drawn(columns.chord(at), sketches[at], places[at], longest[at % lanes])
     }
 
+    at = group * lanes
     for k in 0..4 { sketches.prefetch(at + 8 * lanes + 4 * k) }
-    edit group = sketches[at..at + lanes]
-    for k in 0..lanes {
-      for field in 0..8 { group[k][field] = fields[field][k] }
+    spec before = longest
+    scale.draw_group(
+      columns.group(at),
+      edit sketches[at..at + lanes],
+      edit places[at..at + lanes],
+      edit longest,
+    )
+  }
+
+  longest_square = greatest(longest)
+  proof length_is_bounded(scale, longest_square)
+  proof all_are_drawn(step, scale, columns, sketches, places, longest_square)
+  scale.limits(scale.length_in_units(longest_square))
+}
+
+// `longest` keeps the squared length of the longest tame chord in each lane.
+inline fn Scale.draw_group(
+  self,
+  group: Group,
+  edit sketches: [Sketch],
+  edit places: [Place],
+  edit longest: Row,
+) {
+  require sketches.size == lanes, places.size == lanes
+  proved require every k in 0..lanes { @is_tame_square(longest[k]) }
+  claim every k in 0..lanes {
+    @is_tame_square(longest[k])
+      and (old longest)[k] <= longest[k]
+      and @has_drawn(group.chord(k), sketches[k], places[k], longest[k])
+  }
+
+  var fields = [[i16(0); lanes]; 8], lane_places = [nowhere; lanes]
+  for k in 0..lanes {
+    invariant every later in k..lanes { identical(longest[later], (old longest)[later]) }
+    invariant every done in 0..k {
+      @is_tame_square(longest[done])
+        and (old longest)[done] <= longest[done]
+        and @has_drawn(group.chord(done), column(fields, done), lane_places[done], longest[done])
     }
 
-    edit placed = places[at..at + lanes]
-    for k in 0..lanes { placed[k] = lane_places[k] }
-  })
+    chord = group.chord(k)
+    sketch = @sketch(chord)
+    for field in 0..8 { fields[field][k] = sketch[field] }
+    lane_places[k] = @place(chord)
+    longest[k] = @longer(longest[k], chord)
+  }
 
-  scale.length_in_units(greatest(longest_square))
+  for k in 0..lanes { sketches[k] = column(fields, k) }
+  for k in 0..lanes { places[k] = lane_places[k] }
+}
+
+inline fn column(fields: [[i16; lanes]; 8], k: Int) -> Sketch {
+  [
+    fields[0][k],
+    fields[1][k],
+    fields[2][k],
+    fields[3][k],
+    fields[4][k],
+    fields[5][k],
+    fields[6][k],
+    fields[7][k],
+  ]
+}
+
+inline fn Scale.longer(self, longest: F32, chord: Chord) -> F32 {
+  proved require @is_tame_square(longest)
+  claim @is_tame_square(result) and longest <= result
+  claim if @is_tame(chord) { chord.length_square() <= result }
+
+  larger(if @is_tame(chord) { chord.length_square() } else { 0.0 }, longest)
 }
 
 // A segment, in floats.
 data Chord { from: [F32; 3], to: [F32; 3] }
-
-inline fn Chord.in_lane(from: Points, to: Points, k: Int) -> Chord {
-  Chord { from: [from[0][k], from[1][k], from[2][k]], to: [to[0][k], to[1][k], to[2][k]] }
-}
 
 inline fn Chord.length_square(self) -> F32 {
   square(@to[0] - @from[0], @to[1] - @from[1], @to[2] - @from[2])
@@ -314,43 +400,76 @@ type Points = [Row; 3]
 
 const zeros = [F32(0); lanes]
 
-// `visit` gets the index of each group's first segment. The last group is filled up with zeros.
-inline fn each_group(step: Step, visit: fn(Int, Points, Points)) {
-  count = step.objects.size
-  (from, to) = (Columns.of(step.from, count), Columns.of(step.to, count))
-  var at = 0
-  while at + lanes <= count {
-    visit(at, from.points(at, lanes), to.points(at, lanes))
-    at += lanes
-  }
+// Sixteen chords.
+data Group { from: Points, to: Points }
 
-  visit(at, from.points(at, count - at), to.points(at, count - at))
+inline fn Group.chord(self, k: Int) -> Chord {
+  Chord { from: [@from[0][k], @from[1][k], @from[2][k]], to: [@to[0][k], @to[1][k], @to[2][k]] }
 }
 
-data Columns { x: [F32], y: [F32], z: [F32] }
+// The floats of a step's segments.
+data Columns { count: Size, from: Floats, to: Floats }
+data Floats { x: [F32], y: [F32], z: [F32] }
 
-inline fn Columns.of(positions: Positions, count: Size) -> Columns {
-  Columns {
+inline fn Columns.of(step: Step) -> Columns {
+  claim result.count == step.objects.size and result.stand_for(step)
+
+  count = step.objects.size
+  Columns { count, from: Floats.of(step.from, count), to: Floats.of(step.to, count) }
+}
+
+inline fn Floats.of(positions: Positions, count: Size) -> Floats {
+  claim every at in 0..count { is_rough(result.spot(at), positions.stored(at)) }
+
+  Floats {
     x: positions.axes[0].rough[..count],
     y: positions.axes[1].rough[..count],
     z: positions.axes[2].rough[..count],
   }
 }
 
-inline fn Columns.points(self, at: Int, count: Int) -> Points {
+// The chords from index `at` on. The last group is filled up with zeros.
+inline fn Columns.group(self, at: Size) -> Group {
+  claim every k in 0..min(lanes, @count - at) { identical(result.chord(k), @chord(at + k)) }
+
+  if at + lanes <= @count { @first_of(at, lanes) } else { @first_of(at, @count - at) }
+}
+
+inline fn Columns.first_of(self, at: Size, count: Int) -> Group {
+  Group { from: @from.points(at, count), to: @to.points(at, count) }
+}
+
+inline fn Floats.points(self, at: Size, count: Int) -> Points {
   [row_of(@x, at, count), row_of(@y, at, count), row_of(@z, at, count)]
 }
 
-inline fn row_of(column: [F32], at: Int, count: Int) -> Row {
-  column.prefetch(at + 16 * lanes)
+inline fn row_of(floats: [F32], at: Size, count: Int) -> Row {
+  claim every k in 0..count {
+    k < lanes and at + k < floats.size and identical(result[k], floats[at + k])
+  }
+
+  floats.prefetch(at + 16 * lanes)
   var row = zeros
-  for k in 0..count { row[k] = column[at + k] }
+  for k in 0..count { row[k] = floats[at + k] }
   row
 }
 
 inline fn greatest(row: Row) -> F32 {
+  claim any k in 0..lanes { identical(result, row[k]) }
+  claim if every k in 0..lanes { 0.0 <= row[k] } {
+    every k in 0..lanes { row[k] <= result }
+  }
+
   var most = row[0]
-  for k in 1..lanes { most = larger(most, row[k]) }
+  for k in 1..lanes {
+    invariant any done in 0..k { identical(most, row[done]) }
+    invariant if every lane in 0..lanes { 0.0 <= row[lane] } {
+      every done in 0..k { row[done] <= most }
+    }
+
+    most = larger(most, row[k])
+  }
+
   most
 }
 

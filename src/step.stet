@@ -29,9 +29,9 @@ pub fn Search.suspects(edit self, step: Step, settings: Settings) -> List<Suspec
   if step.objects.size < 2 { return found }
 
   scale = Scale.of(step, settings.distance, settings.cell_size)
-  longest = sketch.draw(step, scale, edit @sketches, edit @places)
+  limits = sketch.draw(step, scale, edit @sketches, edit @places)
   @table.fill(step, scale, @places[..step.objects.size])
-  @sieve.sift(@table, @sketches, scale.limits(longest), edit found)
+  @sieve.sift(@table, @sketches, limits, edit found)
 
   once_each(found, edit @seen)
 }

@@ -1,7 +1,7 @@
 // A place has every cell that its segment sweeps, unless it's too long.
 part of sketch
 
-pub proof fn place_covers(scale: Scale, chord: Chord, segment: Segment) {
+proof fn place_covers(scale: Scale, chord: Chord, segment: Segment) {
   require chord.stands_for(segment)
   claim scale.place(chord).covers(scale.grid, segment)
   claim scale.place(chord).level() == scale.lowest_level(chord)

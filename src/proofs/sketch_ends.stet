@@ -32,7 +32,7 @@ spec fn Scale.has_ends(self, sketch: Sketch, segment: Segment, longest: Int) -> 
     and motion_of(segment).is_within(longest * @unit)
 }
 
-pub proof fn limits_are_met(
+proof fn limits_are_met(
   scale: Scale,
   longest: Int,
   a: Segment,
@@ -355,7 +355,7 @@ proof fn above_root(length_square: F32, length: Int) {
 }
 
 // `longest_square` is that of the step's longest tame chord.
-pub proof fn ends_are_drawn(
+proof fn ends_are_drawn(
   scale: Scale,
   chord: Chord,
   segment: Segment,

@@ -2,7 +2,7 @@
 // highest.
 part of sketch
 
-pub proof fn levels_overlap(
+proof fn levels_overlap(
   scale: Scale,
   a: Segment,
   b: Segment,
