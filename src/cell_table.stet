@@ -2,6 +2,7 @@
 // counting sorts, so it allocates only when it has to grow. Each bucket's entries end up side by
 // side, in order of their lowest level. Two cells in one bucket act as one, which can't lose a
 // pair.
+import ./counting_sort { rank }
 import ./grid { Grid }
 import ./sketch { Place, Scale }
 import ./tracks { Step }
@@ -33,6 +34,8 @@ pub fn CellTable.bucket_end(self, entry: Entry) -> Size { @cursors[entry >> @ind
 
 // Replaces the table's contents with the step's segments, which have these places.
 pub fn CellTable.fill(edit self, step: Step, scale: Scale, places: [Place]) {
+  proved require every place in places { place.level() < scale.levels }
+
   @sorted.grow_to(places.size, 0)
   sort_by_level(places, scale.levels, edit @cursors[..sketch.most_levels], edit @sorted)
 
@@ -47,13 +50,17 @@ pub fn CellTable.fill(edit self, step: Step, scale: Scale, places: [Place]) {
 // Writes the segments' indexes to `order`.
 simd fn sort_by_level(places: [Place], levels: Size, edit cursors: [u32], edit order: [u32]) {
   require cursors.size == sketch.most_levels, places.size < 1 << 31
+  proved require every place in places { place.level() < levels }
 
-  cursors[..levels].fill(0)
-  unrolled(places.size, index => { cursors[places[index].level()] += 1 })
-  counts_to_starts(edit cursors[..levels])
-  unrolled(places.size, index => {
-    order[advance(edit cursors[places[index].level()])] = u32(index)
-  })
+  counting_sort.sort(
+    places,
+    place => place.level(),
+    proof_only(levels_of(places)),
+    (index, _) => u32.wrap(index),
+    levels,
+    edit cursors,
+    edit order,
+  )
 }
 
 // Writes an entry for each cell of each segment, and returns how many there are.
@@ -157,32 +164,19 @@ simd fn sort_by_bucket(
   require cursors.size == 1 << most_bucket_bits
 
   buckets = 1 << (32 - index_bits)
-  cursors[..buckets].fill(0)
-  unrolled(entries.size, at => { cursors[entries[at] >> index_bits] += 1 })
-  counts_to_starts(edit cursors[..buckets])
-  unrolled(entries.size, at => {
-    entry = entries[at]
-    sorted[advance(edit cursors[entry >> index_bits])] = entry
-  })
+  counting_sort.sort(
+    entries,
+    entry => Int(entry >> index_bits),
+    proof_only(buckets_of(entries, index_bits)),
+    (_, entry) => entry,
+    buckets,
+    edit cursors,
+    edit sorted,
+  )
 }
 
-fn counts_to_starts(edit counts: [u32]) {
-  var start: u32 = 0
-  for edit count in counts { (count, start) = (start, start + count) }
-}
+spec fn levels_of(places: [Place]) -> List<Int> { places.map(place => place.level()) }
 
-inline fn advance(edit cursor: u32) -> u32 { replace(edit cursor, cursor + 1) }
-
-// A loop over `0..count`, for a body so short that the loop's own test would be much of its cost.
-inline fn unrolled(count: Size, body: fn(Int)) {
-  var at = 0
-  while at + 4 <= count {
-    body(at)
-    body(at + 1)
-    body(at + 2)
-    body(at + 3)
-    at += 4
-  }
-
-  for rest in at..count { body(rest) }
+spec fn buckets_of(entries: [Entry], index_bits: IndexBits) -> List<Int> {
+  entries.map(entry => Int(entry >> index_bits))
 }
