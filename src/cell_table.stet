@@ -3,9 +3,12 @@
 // side, in order of their lowest level. Two cells in one bucket act as one, which can't lose a
 // pair.
 import ./counting_sort { rank }
-import ./grid { Grid }
+import ./grid { Cell, Grid }
 import ./sketch { Place, Scale }
+import ./space { Segment }
 import ./tracks { Step }
+
+part proofs/cell_table
 
 // More buckets than this wouldn't stay in the nearest cache.
 const most_bucket_bits = 14
@@ -14,7 +17,40 @@ const most_bucket_bits = 14
 // index.
 pub type Entry = u32
 
-type IndexBits = Int where 32 - most_bucket_bits <= it < 32
+pub type IndexBits = Int where 32 - most_bucket_bits <= it < 32
+
+pub spec fn bucket_of(entry: Entry, index_bits: IndexBits) -> Int { entry >> index_bits }
+
+pub spec fn index_of(entry: Entry, index_bits: IndexBits) -> Int {
+  entry & ((u32(1) << index_bits) - 1)
+}
+
+// The entries have the segment with this index in the cell's bucket.
+pub spec fn has_entry(entries: [Entry], index_bits: IndexBits, cell: Cell, index: Int) -> Bool {
+  any entry in entries { is_entry(entry, index_bits, cell.hash(), index) }
+}
+
+pub spec fn is_entry(entry: Entry, index_bits: IndexBits, hash: u32, index: Int) -> Bool {
+  bucket_of(entry, index_bits) == bucket_of(hash <<% index_bits, index_bits)
+    and index_of(entry, index_bits) == index
+}
+
+// The entries are in order of bucket, and then of level.
+pub spec fn are_in_order(entries: [Entry], index_bits: IndexBits, places: [Place]) -> Bool {
+  (every entry in entries { index_of(entry, index_bits) < places.size })
+    and every j in 0..entries.size {
+      every i in 0..j {
+        bucket_of(entries[i], index_bits) < bucket_of(entries[j], index_bits)
+          or (bucket_of(entries[i], index_bits) == bucket_of(entries[j], index_bits)
+            and level_of(entries[i], index_bits, places)
+              <= level_of(entries[j], index_bits, places))
+      }
+    }
+}
+
+pub spec fn level_of(entry: Entry, index_bits: IndexBits, places: [Place]) -> Int {
+  if places.get(index_of(entry, index_bits)) is some(place) { place.level() } else { 0 }
+}
 
 // Only the first `size` items of `filed` and `sorted` belong to the current step.
 pub type CellTable {
@@ -24,17 +60,45 @@ pub type CellTable {
   sorted: List<Entry> = [],
   cursors: List<u32> = List.filled(1 << most_bucket_bits, 0),
 }
+  claim @size <= @sorted.size and are_ends(@cursors, @sorted[..@size], @index_bits)
+
+// Each bucket that has an entry ends where its cursor says.
+spec fn are_ends(cursors: [u32], entries: [Entry], index_bits: IndexBits) -> Bool {
+  every entry in entries {
+    cursors.get(bucket_of(entry, index_bits)) is some(end)
+      and is_end(entries, index_bits, bucket_of(entry, index_bits), end)
+  }
+}
+
+pub spec fn is_end(entries: [Entry], index_bits: IndexBits, bucket: Int, end: Int) -> Bool {
+  every at, entry in entries { (at < end) == (bucket_of(entry, index_bits) <= bucket) }
+}
 
 pub fn CellTable.new() -> CellTable { CellTable {} }
 
 pub fn CellTable.entries(self) -> [Entry] { @sorted[..@size] }
 
-// The index in `entries` at which this entry's bucket ends.
-pub fn CellTable.bucket_end(self, entry: Entry) -> Size { @cursors[entry >> @index_bits] }
+// The index in `entries` at which the bucket of the one at this index ends.
+pub fn CellTable.bucket_end(self, at: Size) -> Size {
+  claim is_end(@entries(), @index_bits, bucket_of(@entries()[at], @index_bits), result)
+
+  @cursors[@entries()[at] >> @index_bits]
+}
 
 // Replaces the table's contents with the step's segments, which have these places.
 pub fn CellTable.fill(edit self, step: Step, scale: Scale, places: [Place]) {
-  proved require every place in places { place.level() < scale.levels }
+  proved require every at, place in places {
+    place.level() < scale.levels and place.covers(scale.grid, step.path(at))
+  }
+
+  claim are_in_order(@entries(), @index_bits, places)
+
+  // Each segment is filed under every cell that it sweeps.
+  claim every at in 0..places.size {
+    every cell: Cell {
+      not scale.grid.sweeps(step.path(at), cell) or has_entry(@entries(), @index_bits, cell, at)
+    }
+  }
 
   @sorted.grow_to(places.size, 0)
   sort_by_level(places, scale.levels, edit @cursors[..sketch.most_levels], edit @sorted)
@@ -42,15 +106,19 @@ pub fn CellTable.fill(edit self, step: Step, scale: Scale, places: [Place]) {
   // A few segments get a few buckets, as each has to be cleared.
   count_bits = places.size.bit_width()
   @index_bits = max(32 - min(count_bits + 2, most_bucket_bits), count_bits)
-  @size = file_all(step, scale.grid, places, @sorted[..places.size], @index_bits, edit @filed)
+  order = @sorted[..places.size]
+  spec job = job_for(step, scale.grid, places, order, @index_bits)
+  @size = file_all(proof_only(job), step, scale.grid, places, order, @index_bits, edit @filed)
   @sorted.grow_to(@size, 0)
   sort_by_bucket(@filed[..@size], @index_bits, edit @cursors, edit @sorted)
+  proof still_filed(job, @filed[..@size], @sorted[..@size])
 }
 
 // Writes the segments' indexes to `order`.
 simd fn sort_by_level(places: [Place], levels: Size, edit cursors: [u32], edit order: [u32]) {
   require cursors.size == sketch.most_levels, places.size < 1 << 31
   proved require every place in places { place.level() < levels }
+  claim places.size <= order.size and is_by_level(places, order[..places.size])
 
   counting_sort.sort(
     places,
@@ -61,10 +129,12 @@ simd fn sort_by_level(places: [Place], levels: Size, edit cursors: [u32], edit o
     edit cursors,
     edit order,
   )
+  proof sorted_by_level(places, order[..places.size])
 }
 
 // Writes an entry for each cell of each segment, and returns how many there are.
 fn file_all(
+  job: ProofOnly<Job>,
   step: Step,
   cells: Grid,
   places: [Place],
@@ -72,17 +142,25 @@ fn file_all(
   index_bits: IndexBits,
   edit entries: List<Entry>,
 ) -> Size {
+  proved require job == job_for(step, cells, places, order, index_bits), job.is_sound()
+  claim result <= entries.size and job.is_filed(entries[..result], order.size)
+
   var offsets = corner_hashes
   for edit row in offsets {
     for k in 0..8 { row[k] = row[k] <<% index_bits }
   }
 
+  prove are_offsets(offsets, index_bits)
   var size: Size = 0, done: Size = 0
   while done < order.size {
+    invariant done <= order.size and size <= entries.size and job.is_filed(entries[..size], done)
+
     if entries.size - 8 < size { entries.grow_by(size / 8 + 8, 0) }
-    done += file_blocks(places, order[done..], offsets, index_bits, edit entries, edit size)
+    done = file_blocks(job, places, order, done, offsets, index_bits, edit entries, edit size)
     if order.get(done) is some(index) and places[index].shape() >= sketch.too_long {
-      size = file_pieces(step, cells, index, index_bits, edit entries, size)
+      spec before = entries[..size]
+      size = file_pieces(step.segment(index), cells, index, index_bits, edit entries, size)
+      proof one_more_filed(job, before, entries[..size], done)
       done += 1
     }
   }
@@ -90,33 +168,83 @@ fn file_all(
   size
 }
 
-// Files segments until one is too long or `entries` is nearly full, and returns how many it filed.
+// Files segments from `order[first]` on, until one is too long or `entries` is nearly full. Returns
+// where it stopped.
 simd fn file_blocks(
+  job: ProofOnly<Job>,
   places: [Place],
   order: [u32],
+  first: Size,
   offsets: [[u32; 8]; 8],
   index_bits: IndexBits,
   edit entries: [Entry],
   edit size: Size,
 ) -> Size {
-  var end = size, done = 0
+  proved require job.is_sound(),
+    job.places == places,
+    job.order == order,
+    job.index_bits == index_bits
+  proved require are_offsets(offsets, index_bits), first <= order.size
+  proved require size <= entries.size and job.is_filed(entries[..size], first)
+  claim result <= order.size and size <= entries.size and job.is_filed(entries[..size], result)
+
+  var end = size, done = first
   last = entries.size - 8
   while done < order.size and end <= last {
+    invariant done <= order.size and end <= entries.size and job.is_filed(entries[..end], done)
+
     index = order[done]
     place = places[index]
-    shape = place.shape()
-    if shape >= sketch.too_long { break }
+    if place.shape() >= sketch.too_long { break }
 
-    // All eight are written, and the unwanted ones overwritten, as a branch would be mispredicted.
-    lowest = (place.lowest_hash() <<% index_bits) | index
-    edit block = entries[end..end + 8]
-    for k in 0..8 { block[k] = lowest +% offsets[shape][k] }
-    end += 1 << shape.count_ones()
+    spec before = entries[..end]
+    end = file_block(place, index, offsets, index_bits, edit entries, end)
+    proof one_more_filed(job, before, entries[..end], done)
     done += 1
   }
 
   size = end
   done
+}
+
+// Returns the new number of entries.
+inline fn file_block(
+  place: Place,
+  index: u32,
+  offsets: [[u32; 8]; 8],
+  index_bits: IndexBits,
+  edit entries: [Entry],
+  start: Size,
+) -> Size {
+  proved require are_offsets(offsets, index_bits),
+    index < 1 << index_bits,
+    place.shape() < sketch.too_long
+  claim result <= entries.size
+    and start <= result
+    and adds_to(entries[..result], (old entries)[..start], index_bits, index)
+  claim every cell: Cell {
+    not place.has_cell(cell) or has_entry(entries[..result], index_bits, cell, index)
+  }
+
+  // All eight are written, and the unwanted ones overwritten, as a branch would be mispredicted.
+  shape = place.shape()
+  lowest = (place.lowest_hash() <<% index_bits) | index
+  edit block = entries[start..start + 8]
+  for k in 0..8 { block[k] = lowest +% offsets[shape][k] }
+  end = start + (1 << shape.count_ones())
+  prove every at in start..end {
+    is_entry(
+      entries[at],
+      index_bits,
+      place.lowest_hash() +% corner_hashes[shape][at - start],
+      index,
+    )
+  } by {
+    entry_is_offset(place.lowest_hash(), corner_hashes[shape][at - start], index, index_bits)
+  }
+
+  proof block_has_cells(place, index, index_bits, entries[..end], start)
+  end
 }
 
 const corner_hashes = hashes_by_shape()
@@ -134,21 +262,74 @@ fn hashes_by_shape() -> [[u32; 8]; 8] {
 
 // Files a segment that's too long for one block of cells, and returns the new number of entries.
 fn file_pieces(
-  step: Step,
+  segment: Segment,
   cells: Grid,
   index: u32,
   index_bits: IndexBits,
   edit entries: List<Entry>,
   start: Size,
 ) -> Size {
-  var size = start
-  var blocks = cells.blocks(step.segment(index))
-  while blocks.next() is some(grid.Block { low, fresh }) {
-    if entries.size - 8 < size { entries.grow_by(size / 8 + 8, 0) }
-    for bit in 0..8 {
-      entries[size] = ((low.hash() +% grid.corner(bit).hash()) <<% index_bits) | index
-      size += (fresh >> bit) & 1
+  proved require index < 1 << index_bits, start <= entries.size
+  claim result <= entries.size
+    and adds_to(entries[..result], (old entries)[..start], index_bits, index)
+  claim every cell: Cell {
+    not cells.sweeps(segment, cell) or has_entry(entries[..result], index_bits, cell, index)
+  }
+
+  var size = start, blocks = cells.blocks(segment)
+  while blocks.next() is some(block) {
+    invariant blocks.grid == cells and blocks.segment == segment
+    invariant size <= entries.size
+      and adds_to(entries[..size], (old entries)[..start], index_bits, index)
+    invariant every cell: Cell {
+      not blocks.has_given(cell) or has_entry(entries[..size], index_bits, cell, index)
     }
+
+    if entries.size - 8 < size { entries.grow_by(size / 8 + 8, 0) }
+    size = file_piece(block, index, index_bits, edit entries, size)
+  }
+
+  size
+}
+
+inline fn file_piece(
+  block: grid.Block,
+  index: u32,
+  index_bits: IndexBits,
+  edit entries: [Entry],
+  start: Size,
+) -> Size {
+  proved require index < 1 << index_bits, start <= entries.size
+  claim result <= entries.size
+    and adds_to(entries[..result], (old entries)[..start], index_bits, index)
+  claim every cell: Cell {
+    not block.has(cell) or has_entry(entries[..result], index_bits, cell, index)
+  }
+
+  var size = start
+  for bit in 0..8 {
+    invariant start <= size <= entries.size
+      and adds_to(entries[..size], (old entries)[..start], index_bits, index)
+    invariant every done in 0..bit {
+      (block.fresh >> done) & 1 == 0 or any at in start..size {
+        is_entry(entries[at], index_bits, block.low.hash() +% grid.corner(done).hash(), index)
+      }
+    }
+
+    hash = block.low.hash() +% grid.corner(bit).hash()
+    entries[size] = (hash <<% index_bits) | index
+    proof entry_is_packed(hash, index, index_bits)
+    size += (block.fresh >> bit) & 1
+  }
+
+  prove every cell: Cell {
+    every bit in 0..8 {
+      if grid.is_corner(block.low, bit, cell) {
+        block.low.hash() +% grid.corner(bit).hash() == cell.hash()
+      }
+    }
+  } by {
+    grid.hash_is_linear(block.low, bit, cell)
   }
 
   size
@@ -162,6 +343,8 @@ simd fn sort_by_bucket(
   edit sorted: [Entry],
 ) {
   require cursors.size == 1 << most_bucket_bits
+  claim entries.size <= sorted.size and is_by_bucket(entries, index_bits, sorted[..entries.size])
+  claim are_ends(cursors, sorted[..entries.size], index_bits)
 
   buckets = 1 << (32 - index_bits)
   counting_sort.sort(
@@ -173,10 +356,5 @@ simd fn sort_by_bucket(
     edit cursors,
     edit sorted,
   )
-}
-
-spec fn levels_of(places: [Place]) -> List<Int> { places.map(place => place.level()) }
-
-spec fn buckets_of(entries: [Entry], index_bits: IndexBits) -> List<Int> {
-  entries.map(entry => Int(entry >> index_bits))
+  proof sorted_by_bucket(entries, index_bits, sorted[..entries.size], cursors)
 }

@@ -52,7 +52,7 @@ pub fn Sieve.sift(
   all = table.entries()
   var start = 0
   while start < all.size {
-    entries = all[start..table.bucket_end(all[min(start + run_size, all.size - 1)])]
+    entries = all[start..table.bucket_end(min(start + run_size, all.size - 1))]
     @run.gather(entries, table.index_bits, sketches)
 
     // One bucket may be huge, so its matches are dealt with in parts.
