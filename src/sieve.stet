@@ -1,10 +1,12 @@
 // Two quick estimates that spare most pairs in a cell the exact test. Both work on sketches, and
 // err only by keeping a pair that's out of range.
 import masks
-import ./cell_table { CellTable, Entry }
+import ./cell_table { CellTable, Entry, IndexBits, bucket_of, index_of }
 import ./estimates { Limits, high_half }
 import ./grid { hash_width }
 import ./sketch { Sketch, end_field, highest_field, lowest_field, wild }
+
+part proofs/sieve
 
 const lanes = 32
 
@@ -21,7 +23,7 @@ pub spec fn Suspect.is_of(self, i: Int, j: Int) -> Bool {
 // A run of whole buckets, a field to a list. Each cell is seen along the axis that points most
 // nearly at the origin, since levels already tell objects apart that way. `u` and `v` are the other
 // two axes.
-data Run {
+type Run {
   start_u: List<i16> = [],
   start_v: List<i16> = [],
   end_u: List<i16> = [],
@@ -30,6 +32,9 @@ data Run {
   highest: List<i16> = [],
   bucket: List<i16> = [],
 }
+  claim @start_u.size == @bucket.size and @start_v.size == @bucket.size
+  claim @end_u.size == @bucket.size and @end_v.size == @bucket.size
+  claim @lowest.size == @bucket.size and @highest.size == @bucket.size
 
 // For each bit k of `mask`, the run's entries `first + k` and `first + gap + k` passed the first
 // estimate.
@@ -48,6 +53,10 @@ pub fn Sieve.sift(
   limits: Limits,
   edit suspects: List<Suspect>,
 ) {
+  proved require every entry in table.entries() {
+    index_of(entry, table.index_bits) < sketches.size
+  }
+
   limit = limits.product()
   all = table.entries()
   var start = 0
@@ -66,8 +75,10 @@ pub fn Sieve.sift(
   }
 }
 
-simd fn Run.gather(edit self, entries: [Entry], index_bits: Int, sketches: [Sketch]) {
-  require 16 < index_bits < 32, sketches.size.is_power_of_two()
+simd fn Run.gather(edit self, entries: [Entry], index_bits: IndexBits, sketches: [Sketch]) {
+  require sketches.size.is_power_of_two()
+  proved require every entry in entries { index_of(entry, index_bits) < sketches.size }
+  claim @has_all(entries, index_bits, sketches)
 
   padded = entries.size + 2 * lanes
   if @bucket.size < padded {
@@ -86,37 +97,107 @@ simd fn Run.gather(edit self, entries: [Entry], index_bits: Int, sketches: [Sket
   // There are a power of two sketches, so this mask both drops the bucket and keeps an index in
   // range.
   index_mask = u32(min(1 << index_bits, sketches.size) - 1)
+  prove every entry in entries { entry & index_mask == index_of(entry, index_bits) } by {
+    either_mask(entry, index_bits, sketches.size)
+  }
+
   var last = [Entry(0); lanes]
   last[..entries.size % lanes].copy_from(entries[entries.size.round_down(lanes)..])
-  for at in 0..entries.size by lanes {
-    group = if at + lanes <= entries.size { entries[at..at + lanes] } else { last[..] }
-    fields = columns_of(sketches, k => group[k] & index_mask)
-    var bucket = zeros, start_u = zeros, start_v = zeros, end_u = zeros, end_v = zeros
-    for k in 0..lanes { bucket[k] = i16.wrap(group[k] >> index_bits) }
-    for k in 0..lanes {
-      (along_x, along_y) = line_of_sight(bucket[k])
-      start_u[k] = if along_x { fields[2][k] } else { fields[0][k] }
-      start_v[k] = if along_y { fields[2][k] } else { fields[1][k] }
-      end_u[k] = if along_x { fields[end_field + 2][k] } else { fields[end_field][k] }
-      end_v[k] = if along_y { fields[end_field + 2][k] } else { fields[end_field + 1][k] }
+  for number in 0..entries.size.ceil_div(lanes) {
+    invariant @bucket.size >= padded
+    invariant every done in 0..min(number * lanes, entries.size) {
+      @lane(done) == lane_for(entries[done], index_bits, sketches)
     }
 
-    store(edit @start_u, at, start_u)
-    store(edit @start_v, at, start_v)
-    store(edit @end_u, at, end_u)
-    store(edit @end_v, at, end_v)
-    store(edit @lowest, at, fields[lowest_field])
-    store(edit @highest, at, fields[highest_field])
-    store(edit @bucket, at, bucket)
+    at = number * lanes
+    group = if at + lanes <= entries.size { entries[at..at + lanes] } else { last[..] }
+    prove every k in 0..min(lanes, entries.size - at) { group[k] == entries[at + k] }
+    @store(at, Rows.of(group, index_bits, index_mask, sketches))
   }
 
   // No lane past the end shares a bucket with any other.
   for k, edit bucket in @bucket[entries.size..][..2 * lanes] { bucket = i16(-1 - k) }
 }
 
+// Thirty-two entries of a run.
+data Rows {
+  start_u: Row,
+  start_v: Row,
+  end_u: Row,
+  end_v: Row,
+  lowest: Row,
+  highest: Row,
+  bucket: Row,
+}
+
+inline fn Rows.of(
+  group: [Entry],
+  index_bits: IndexBits,
+  index_mask: u32,
+  sketches: [Sketch],
+) -> Rows {
+  require group.size == lanes
+  claim every k in 0..lanes {
+    group[k] & index_mask != index_of(group[k], index_bits)
+      or result.lane(k) == lane_for(group[k], index_bits, sketches)
+  }
+
+  fields = columns_of(sketches, k => group[k] & index_mask)
+  var bucket = zeros
+  for k in 0..lanes { bucket[k] = i16.wrap(group[k] >> index_bits) }
+  prove every k in 0..lanes { bucket[k] == i16.wrap(group[k] >> index_bits) }
+  (start_u, start_v) = seen_by(bucket, fields[0], fields[1], fields[2])
+  (end_u, end_v) = seen_by(bucket, fields[end_field], fields[end_field + 1], fields[end_field + 2])
+  Rows {
+    start_u,
+    start_v,
+    end_u,
+    end_v,
+    lowest: fields[lowest_field],
+    highest: fields[highest_field],
+    bucket,
+  }
+}
+
+// The coordinates on the two axes that each bucket is seen by.
+inline fn seen_by(bucket: Row, x: Row, y: Row, z: Row) -> (Row, Row) {
+  claim every k in 0..lanes {
+    is_seen(bucket[k], x[k], y[k], z[k], result.0[k], result.1[k])
+  }
+
+  var u = zeros, v = zeros
+  for k in 0..lanes {
+    invariant every done in 0..k {
+      is_seen(bucket[done], x[done], y[done], z[done], u[done], v[done])
+    }
+
+    (along_x, along_y) = line_of_sight(bucket[k])
+    u[k] = if along_x { z[k] } else { x[k] }
+    v[k] = if along_y { z[k] } else { y[k] }
+  }
+
+  (u, v)
+}
+
+inline fn Run.store(edit self, at: Size, rows: Rows) {
+  claim @bucket.size == old @bucket.size and at + lanes <= @bucket.size
+  claim every done in 0..at { @lane(done) == (old self).lane(done) }
+  claim every here in at..at + lanes { @lane(here) == rows.lane(here - at) }
+
+  store(edit @start_u, at, rows.start_u)
+  store(edit @start_v, at, rows.start_v)
+  store(edit @end_u, at, rows.end_u)
+  store(edit @end_v, at, rows.end_v)
+  store(edit @lowest, at, rows.lowest)
+  store(edit @highest, at, rows.highest)
+  store(edit @bucket, at, rows.bucket)
+}
+
 // Whether to look along x, and whether along y, for a bucket's cell that's nearest to the origin.
 // Any answer would be safe, as two objects that are close look close from every side.
 inline fn line_of_sight(bucket: i16) -> (Bool, Bool) {
+  claim not (result.0 and result.1)
+
   hash = (bucket <<% 2) >> 2
   z = nearest_quotient(hash, hash_width * hash_width)
   in_layer = hash -% z *% (hash_width * hash_width)
@@ -272,6 +353,11 @@ const zeros = [i16(0); lanes]
 
 // A row for each field of the sketches at these indexes.
 inline fn columns_of(sketches: [Sketch], index: fn(Int) -> u32) -> [Row; 8] {
+  claim every k in 0..lanes {
+    index(k) < sketches.size
+      and every field in 0..8 { result[field][k] == sketches[index(k)][field] }
+  }
+
   var chosen = [[i16(0); 8]; lanes], fields = [zeros; 8]
   for k in 0..lanes { chosen[k] = sketches[index(k)] }
   for field in 0..8 {
@@ -282,6 +368,8 @@ inline fn columns_of(sketches: [Sketch], index: fn(Int) -> u32) -> [Row; 8] {
 }
 
 inline fn load(column: [i16], at: Int) -> Row {
+  claim 0 <= at <= column.size - lanes and every k in 0..lanes { result[k] == column[at + k] }
+
   items = column[at..at + lanes]
   var row = zeros
   for k in 0..lanes { row[k] = items[k] }
@@ -289,6 +377,10 @@ inline fn load(column: [i16], at: Int) -> Row {
 }
 
 inline fn store(edit column: [i16], at: Int, row: Row) {
+  claim 0 <= at <= column.size - lanes
+  claim every done in 0..at { column[done] == (old column)[done] }
+  claim every here in at..at + lanes { column[here] == row[here - at] }
+
   edit items = column[at..at + lanes]
   for k in 0..lanes { items[k] = row[k] }
 }
