@@ -217,94 +217,206 @@ inline fn nearest_quotient(n: i16, divisor: i16) -> i16 {
 // its bucket, until they're above its highest level. Returns the number of matches that it wrote.
 simd fn Run.sweep(self, from: Size, to: Size, limit: i16, edit matches: List<Matches>) -> Size {
   require @bucket.size < 1 << 32
+  claim result <= matches.size and @is_swept(from, to, limit, matches[..result])
 
-  size = @bucket.size
-  (start_u, start_v, end_u, end_v) =
-    (@start_u[..size], @start_v[..size], @end_u[..size], @end_v[..size])
-  lowest = @lowest[..size]
+  var count: Size = 0
+  for number in 0..Size(to - from).ceil_div(lanes) {
+    invariant count <= matches.size
+      and @is_swept(from, from + number * lanes, limit, matches[..count])
 
-  var count = 0
-  for at in from..to by lanes {
-    (own_start_u, own_start_v) = (load(start_u, at), load(start_v, at))
-    (own_end_u, own_end_v) = (load(end_u, at), load(end_v, at))
-    (own_lowest, own_highest, own_bucket) =
-      (load(lowest, at), load(@highest, at), load(@bucket, at))
-
-    // A bucket's wild segments come first, and match all that they're compared with.
-    var limits = zeros
-    for k in 0..lanes {
-      limits[k] = if own_lowest[k] == wild { i16.max_value() } else { limit }
-    }
-
-    matches.grow_to(count + size - at, Matches { first: 0, gap: 0, mask: 0 })
-    for other in at + 1..=size - lanes {
-      (other_bucket, other_lowest) = (load(@bucket, other), load(lowest, other))
-      neighbors = masks.bitmask_x32(
-        k => (other_bucket[k] == own_bucket[k]) & (other_lowest[k] <= own_highest[k])
-      )
-      if neighbors == 0 { break }
-
-      products = greater_products(
-        difference(load(start_u, other), own_start_u),
-        difference(load(start_v, other), own_start_v),
-        difference(load(end_u, other), own_end_u),
-        difference(load(end_v, other), own_end_v),
-      )
-
-      mask = neighbors & masks.bitmask_x32(k => products[k] <= limits[k])
-      matches[count] = Matches { first: u32(at), gap: u32(other - at), mask }
-      count += Int(mask != 0)
-    }
+    at = from + number * lanes
+    spec before = matches[..count]
+    matches.grow_to(count + @bucket.size - at, Matches { first: 0, gap: 0, mask: 0 })
+    count = @sweep_row(at, limit, edit matches, count)
+    prove every earlier in before { matches[..count].has(earlier) }
   }
 
   count
 }
 
-inline fn greater_products(a_u: Row, a_v: Row, b_u: Row, b_v: Row) -> Row {
-  var products = zeros
+// Sweeps the entries of one row, and returns the new number of matches.
+inline fn Run.sweep_row(self, at: Size, limit: i16, edit matches: [Matches], start: Size) -> Size {
+  proved require @bucket.size < 1 << 32, start <= matches.size
+  claim start <= result <= matches.size and matches[..start] == (old matches)[..start]
+  claim @is_swept(at, at + lanes, limit, matches[..result])
+
+  own = @rows(at)
+
+  // A bucket's wild segments come first, and match all that they're compared with.
+  var limits = zeros
   for k in 0..lanes {
-    products[k] = estimates.greater_product(a_u[k], a_v[k], b_u[k], b_v[k])
+    limits[k] = if own.lowest[k] == wild { i16.max_value() } else { limit }
   }
 
-  products
+  var count = start
+  for other in at + 1..@bucket.size - lanes + 1 {
+    invariant start <= count <= matches.size and matches[..start] == (old matches)[..start]
+    invariant every i in at..at + lanes {
+      every j in i + 1..i + other - at {
+        not @is_match(i, j, limit) or is_listed(matches[..count], i, j)
+      }
+    }
+
+    others = @rows(other)
+    neighbors = neighbors_in(own, others)
+    if neighbors == 0 {
+      prove every i in at..at + lanes { not are_neighbors(@lane(i), @lane(i + other - at)) }
+      break
+    }
+
+    mask = neighbors & near_in(own, others, limits)
+    spec before = matches[..count]
+    found = Matches { first: u32(at), gap: u32(other - at), mask }
+    matches[count] = found
+    count += Int(mask != 0)
+    prove every i in at..at + lanes {
+      not @is_match(i, i + other - at, limit) or (mask != 0 and found.has(i, i + other - at))
+    }
+
+    prove every earlier in before { matches[..count].has(earlier) }
+    prove mask == 0 or matches[..count].has(found)
+  }
+
+  count
+}
+
+inline fn Run.rows(self, at: Size) -> Rows {
+  claim at + lanes <= @bucket.size and every k in 0..lanes { result.lane(k) == @lane(at + k) }
+
+  size = @bucket.size
+  Rows {
+    start_u: load(@start_u[..size], at),
+    start_v: load(@start_v[..size], at),
+    end_u: load(@end_u[..size], at),
+    end_v: load(@end_v[..size], at),
+    lowest: load(@lowest[..size], at),
+    highest: load(@highest[..size], at),
+    bucket: load(@bucket, at),
+  }
+}
+
+inline fn neighbors_in(own: Rows, other: Rows) -> u32 {
+  claim every k in 0..lanes {
+    has_bit(result, k) == are_neighbors(own.lane(k), other.lane(k))
+  }
+
+  masks.bitmask_x32(k => (other.bucket[k] == own.bucket[k]) & (other.lowest[k] <= own.highest[k]))
+}
+
+inline fn near_in(own: Rows, other: Rows, limits: Row) -> u32 {
+  claim every k in 0..lanes {
+    has_bit(result, k) == (product_of(own.lane(k), other.lane(k)) <= limits[k])
+  }
+
+  var products = zeros
+  for k in 0..lanes {
+    invariant every done in 0..k {
+      products[done] == product_of(own.lane(done), other.lane(done))
+    }
+
+    products[k] = estimates.greater_product(
+      other.start_u[k] -% own.start_u[k],
+      other.start_v[k] -% own.start_v[k],
+      other.end_u[k] -% own.end_u[k],
+      other.end_v[k] -% own.end_v[k],
+    )
+  }
+
+  masks.bitmask_x32(k => products[k] <= limits[k])
 }
 
 // Writes the pairs that matched, and returns how many there are. There's room for a row after them.
 simd fn list_pairs(
   edit all: [Matches],
   entries: [Entry],
-  index_bits: Int,
+  index_bits: IndexBits,
   edit pairs: List<Suspect>,
 ) -> Size {
-  require 0 <= index_bits < 32
+  claim result <= pairs.size and is_split(old all, [], pairs[..result], entries, index_bits)
 
   pairs.grow_to(all.sum(matches => matches.mask.count_ones()) + lanes, Suspect {
     first: 0,
     second: 0,
   })
 
-  index_mask = (u32(1) << index_bits) - 1
-
   // Each round takes one bit from every mask that has any left, so no branch depends on a mask.
-  var count = 0, left = all.size
+  var count: Size = 0, left = all.size
   while left > 0 {
-    edit round = pairs[count..count + left]
-    var kept = 0
-    for k in 0..left {
-      Matches { first, gap, mask } = all[k]
-      at = Int(first) + mask.trailing_zeros()
-      round[k] = Suspect { first: entries[at] & index_mask, second: entries[at + gap] & index_mask }
-      rest = mask & (mask -% 1)
-      all[kept] = Matches { first, gap, mask: rest }
-      kept += Int(rest != 0)
-    }
+    invariant count <= pairs.size and left <= all.size
+    invariant is_split(old all, all[..left], pairs[..count], entries, index_bits)
 
+    spec waiting = all[..left]
+    spec before = pairs[..count]
+    kept = list_round(edit all[..left], entries, index_bits, edit pairs[count..count + left])
+    prove pairs[..count + left] == before + pairs[count..count + left]
+    proof split_again(
+      old all,
+      waiting,
+      all[..kept],
+      before,
+      pairs[count..count + left],
+      entries,
+      index_bits,
+    )
     count += left
     left = kept
   }
 
   count
 }
+
+// Moves the first pair of each mask to `round`, and returns how many masks have any left.
+inline fn list_round(
+  edit all: [Matches],
+  entries: [Entry],
+  index_bits: IndexBits,
+  edit round: [Suspect],
+) -> Size {
+  require round.size == all.size
+  claim result <= all.size and is_split(old all, all[..result], round, entries, index_bits)
+
+  index_mask = (u32(1) << index_bits) - 1
+  var kept: Size = 0
+  for k in 0..all.size {
+    invariant kept <= k and every later in k..all.size { all[later] == (old all)[later] }
+    invariant every done in 0..k {
+      taken = (old all)[done]
+      (taken.rest().mask == 0 or any place in 0..kept { all[place] == taken.rest() })
+        and taken.first_at() + taken.gap < entries.size
+        and round[done]
+          == pair_of(entries[taken.first_at()], entries[taken.first_at() + taken.gap], index_bits)
+    }
+
+    matches = all[k]
+    (at, rest) = (matches.first_at(), matches.rest())
+    round[k] = Suspect {
+      first: entries[at] & index_mask,
+      second: entries[at + matches.gap] & index_mask,
+    }
+
+    all[kept] = rest
+    kept += Int(rest.mask != 0)
+  }
+
+  prove every matches in old all {
+    every i in 0..entries.size {
+      every j in i + 1..entries.size {
+        if matches.has(i, j) {
+          (i == matches.first_at() and j == i + matches.gap)
+            or (matches.rest().mask != 0 and matches.rest().has(i, j))
+        }
+      }
+    }
+  } by {
+    first_or_rest(matches, i, j)
+  }
+
+  kept
+}
+
+inline fn Matches.first_at(self) -> Size { Int(@first) + @mask.trailing_zeros() }
+
+inline fn Matches.rest(self) -> Matches { Matches { ..self, mask: @mask & (@mask -% 1) } }
 
 // The second estimate, which finds the sketches' miss distance for the first `count` pairs.
 simd fn keep_near(
@@ -314,28 +426,77 @@ simd fn keep_near(
   limits: Limits,
   edit suspects: List<Suspect>,
 ) {
-  for at in 0..count by lanes {
+  proved require count <= pairs.size
+  claim (old suspects).is_prefix_of(suspects)
+  claim every pair in pairs[..count] { not is_near(pair, sketches, limits) or suspects.has(pair) }
+
+  for number in 0..count.ceil_div(lanes) {
+    invariant (old suspects).is_prefix_of(suspects)
+    invariant every done in 0..min(number * lanes, count) {
+      not is_near(pairs[done], sketches, limits) or suspects.has(pairs[done])
+    }
+
+    at = number * lanes
     group = pairs[at..at + lanes]
-    first = columns_of(sketches, k => group[k].first)
-    second = columns_of(sketches, k => group[k].second)
-    var misses = [F32(0); lanes]
-    for k in 0..lanes {
-      misses[k] = estimates.squared_miss(
-        offset_in(first, second, 0, k),
-        offset_in(first, second, end_field, k),
-      )
+    wanted = u32.max_value() >> max(at + lanes - count, 0)
+    mask = near_pairs(group, sketches, limits) & wanted
+    prove every done in at..min(at + lanes, count) {
+      not is_near(pairs[done], sketches, limits) or has_bit(mask, done - at)
     }
 
-    var mask = masks.bitmask_x32(k => misses[k] <= limits.squared_miss())
-      | masks.bitmask_x32(k => first[lowest_field][k] == wild)
-    mask &= u32.max_value() >> max(at + lanes - count, 0)
-    while mask != 0 {
-      pair = group[mask.trailing_zeros()]
+    push_pairs(group, mask, edit suspects)
+  }
+}
 
-      // One segment can be in a bucket twice, if two of its cells are.
-      if pair.first != pair.second { suspects.push(pair) }
-      mask &= mask - 1
+inline fn near_pairs(group: [Suspect], sketches: [Sketch], limits: Limits) -> u32 {
+  require group.size == lanes
+  claim every k, pair in group { not is_near(pair, sketches, limits) or has_bit(result, k) }
+
+  first = columns_of(sketches, k => group[k].first)
+  second = columns_of(sketches, k => group[k].second)
+  var misses = [F32(0); lanes]
+  for k in 0..lanes {
+    invariant every done in 0..k {
+      not limits.are_met(sketches[group[done].first], sketches[group[done].second])
+        or misses[done] <= limits.squared_miss()
     }
+
+    (start, end) = (offset_in(first, second, 0, k), offset_in(first, second, end_field, k))
+    misses[k] = estimates.squared_miss(start, end)
+    spec a = sketches[group[k].first]
+    spec b = sketches[group[k].second]
+    prove start == estimates.offset(a, b, 0) and end == estimates.offset(a, b, end_field)
+    prove if limits.are_met(a, b) { misses[k] <= limits.squared_miss() } by {
+      estimates.second_keeps_the_pair(a, b, limits)
+    }
+  }
+
+  masks.bitmask_x32(k => misses[k] <= limits.squared_miss())
+    | masks.bitmask_x32(k => first[lowest_field][k] == wild)
+}
+
+inline fn push_pairs(group: [Suspect], mask: u32, edit suspects: List<Suspect>) {
+  require group.size == lanes
+  claim (old suspects).is_prefix_of(suspects)
+  claim every k, pair in group {
+    not has_bit(mask, k) or pair.first == pair.second or suspects.has(pair)
+  }
+
+  var left = mask
+  while left != 0 {
+    invariant (old suspects).is_prefix_of(suspects)
+    invariant every k, pair in group {
+      not has_bit(mask, k) or has_bit(left, k) or pair.first == pair.second or suspects.has(pair)
+    }
+
+    // One segment can be in a bucket twice, if two of its cells are.
+    pair = group[left.trailing_zeros()]
+    if pair.first != pair.second { suspects.push(pair) }
+    prove every k in 0..lanes {
+      not has_bit(left, k) or k == left.trailing_zeros() or has_bit(left & (left - 1), k)
+    }
+
+    left &= left - 1
   }
 }
 
@@ -383,10 +544,4 @@ inline fn store(edit column: [i16], at: Int, row: Row) {
 
   edit items = column[at..at + lanes]
   for k in 0..lanes { items[k] = row[k] }
-}
-
-inline fn difference(a: Row, b: Row) -> Row {
-  var row = zeros
-  for k in 0..lanes { row[k] = a[k] -% b[k] }
-  row
 }

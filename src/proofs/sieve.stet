@@ -85,3 +85,89 @@ proof fn either_mask(entry: Entry, index_bits: IndexBits, size: Size) {
     cases index_bits
   }
 }
+
+spec fn has_bit(mask: u32, k: Int) -> Bool { 0 <= k < lanes and (mask >> k) & 1 == 1 }
+
+spec fn Matches.has(self, i: Int, j: Int) -> Bool { j == i + @gap and has_bit(@mask, i - @first) }
+
+spec fn is_listed(all: [Matches], i: Int, j: Int) -> Bool {
+  any matches in all { matches.has(i, j) }
+}
+
+spec fn are_neighbors(own: Lane, other: Lane) -> Bool {
+  other.bucket == own.bucket and other.lowest <= own.highest
+}
+
+spec fn product_of(own: Lane, other: Lane) -> i16 {
+  opaque
+
+  estimates.greater_product(
+    other.start_u -% own.start_u,
+    other.start_v -% own.start_v,
+    other.end_u -% own.end_u,
+    other.end_v -% own.end_v,
+  )
+}
+
+// The sweep gets from entry `i` as far as entry `j`, and they pass the first estimate.
+spec fn Run.is_match(self, i: Int, j: Int, limit: i16) -> Bool {
+  0 <= i < j <= @bucket.size - lanes
+    and (every between in i + 1..j + 1 { are_neighbors(@lane(i), @lane(between)) })
+    and (@lane(i).lowest == wild or product_of(@lane(i), @lane(j)) <= limit)
+}
+
+spec fn Run.is_swept(self, from: Int, to: Int, limit: i16, all: [Matches]) -> Bool {
+  every i in from..to {
+    every j in i + 1..@bucket.size { not @is_match(i, j, limit) or is_listed(all, i, j) }
+  }
+}
+
+spec fn pair_of(a: Entry, b: Entry, index_bits: IndexBits) -> Suspect {
+  Suspect { first: u32(index_of(a, index_bits)), second: u32(index_of(b, index_bits)) }
+}
+
+proof fn first_or_rest(matches: Matches, i: Int, j: Int) {
+  require matches.has(i, j)
+  claim i == matches.first_at() or (matches.rest().mask != 0 and matches.rest().has(i, j))
+}
+
+// The pair has to pass the second estimate.
+spec fn is_near(pair: Suspect, sketches: [Sketch], limits: Limits) -> Bool {
+  pair.first != pair.second
+    and sketches.get(pair.first) is some(a)
+    and sketches.get(pair.second) is some(b)
+    and (a[lowest_field] == wild or limits.are_met(a, b))
+}
+
+// Each pair of `all` is either still in `left`, or else in `pairs`.
+spec fn is_split(
+  all: [Matches],
+  left: [Matches],
+  pairs: [Suspect],
+  entries: [Entry],
+  index_bits: IndexBits,
+) -> Bool {
+  opaque
+
+  every i in 0..entries.size {
+    every j in i + 1..entries.size {
+      not is_listed(all, i, j)
+        or is_listed(left, i, j)
+        or pairs.has(pair_of(entries[i], entries[j], index_bits))
+    }
+  }
+}
+
+proof fn split_again(
+  all: [Matches],
+  waiting: [Matches],
+  left: [Matches],
+  before: [Suspect],
+  round: [Suspect],
+  entries: [Entry],
+  index_bits: IndexBits,
+) {
+  require is_split(all, waiting, before, entries, index_bits),
+    is_split(waiting, left, round, entries, index_bits)
+  claim is_split(all, left, before + round, entries, index_bits)
+}
