@@ -2,6 +2,7 @@
 import ./encounters { Encounters }
 import ./passes { Passes }
 import ./rows { Ledger, Row }
+import ./space { Time }
 import ./step { Search, Settings }
 import ./tracks { Step }
 
@@ -17,11 +18,12 @@ pub fn Finder.new(settings: Settings) -> Finder {
 
 // Takes every step in order.
 pub fn Finder.add(edit self, step: Step) {
-  passes = Passes.of(step, @search.suspects(step, @settings), @settings.distance)
-  @found.add_step(passes)
+  claim any passes: Passes {
+    passes.are_those_of(step, @settings.distance) and @found.follows(old @found, passes)
+  }
 
-  // This step's rows wait, as most of the encounters that are going on will end in the next.
-  @found.rows.pack_before(step.start)
+  passes = @search.passes(step, @settings)
+  @found.add_step(passes, step.start)
 }
 
 // How many of the encounters so far would have this row, if they all ended now.
@@ -29,26 +31,38 @@ pub spec fn Found.count_of(self, row: Row) -> Int {
   @rows.count_of(row) + rows.count_among(@unsettled.closest, row)
 }
 
-fn Found.add_step(edit self, passes: Passes) {
-  claim any joined: Encounters {
-    encounters.is_joined(old @unsettled, passes.joinable, passes.joinable.size, joined)
+// These are the earlier findings, with one more step's passes.
+pub spec fn Found.follows(self, earlier: Found, passes: Passes) -> Bool {
+  opaque
+
+  any joined: Encounters {
+    encounters.is_joined(earlier.unsettled, passes.joinable, passes.joinable.size, joined)
       and joined.is_kept_in(@unsettled, @opening else 0)
       and every row: Row {
         @count_of(row)
-          == (old @rows).count_of(row)
+          == earlier.rows.count_of(row)
             + passes.whole.count_of(row)
             + rows.count_among(joined.closest, row)
       }
   }
+}
 
-  claim @opening
-    == (old @opening
-      else old @unsettled.closest.size
-        + passes.joinable.count(pass => not (old @unsettled).ongoing.has(pass.pair)))
+fn Found.add_step(edit self, passes: Passes, start: Time) {
+  claim @follows(old self, passes)
+
+  // The first step's encounters stay in their places, for the share before this one to continue.
+  claim if old @opening is none and (old @unsettled).closest.is_empty() {
+    @opening == passes.joinable.size and @unsettled.closest == passes.joinable
+  }
+
+  claim old @opening is none or @opening == old @opening
 
   @rows.extend(passes.whole)
   @unsettled.add_step(passes.joinable)
   opening = @opening else @unsettled.closest.size
   @opening = opening
   @rows.extend(rows.take_finished(edit @unsettled, opening))
+
+  // This step's rows wait, as most of the encounters that are going on will end in the next.
+  @rows.pack_before(start)
 }

@@ -11,6 +11,18 @@ import ./tracks { Step }
 // joining.
 pub data Passes { whole: List<Row> = [], joinable: List<Pass> = [] }
 
+// These are the passes that comparing every pair of the step's segments would find, once each.
+pub spec fn Passes.are_those_of(self, step: Step, distance: Distance) -> Bool {
+  opaque
+
+  @are_true(step, distance) and every j in 0..step.objects.size {
+    every i in 0..j {
+      @count_for(step.objects[i], step.objects[j])
+        == Int(come_within(step.path(i), step.path(j), distance))
+    }
+  }
+}
+
 // How many of the passes are those of these two objects.
 pub spec fn Passes.count_for(self, a: u32, b: u32) -> Int {
   @whole.count(row => row.a == min(a, b) and row.b == max(a, b))

@@ -53,25 +53,119 @@ pub fn Sieve.sift(
   limits: Limits,
   edit suspects: List<Suspect>,
 ) {
-  proved require every entry in table.entries() {
-    index_of(entry, table.index_bits) < sketches.size
-  }
+  proved require is_ready(table.entries(), table.index_bits, sketches)
+  claim has_pairs(
+    suspects,
+    table.entries(),
+    table.entries().size,
+    table.index_bits,
+    sketches,
+    limits,
+  )
 
-  limit = limits.product()
   all = table.entries()
-  var start = 0
+  var start: Size = 0
   while start < all.size {
-    entries = all[start..table.bucket_end(min(start + run_size, all.size - 1))]
-    @run.gather(entries, table.index_bits, sketches)
+    invariant has_pairs(suspects, all, start, table.index_bits, sketches, limits)
 
-    // One bucket may be huge, so its matches are dealt with in parts.
-    for from in 0..entries.size by 2 * run_size {
-      match_count = @run.sweep(from, min(from + 2 * run_size, entries.size), limit, edit @matches)
-      count = list_pairs(edit @matches[..match_count], entries, table.index_bits, edit @pairs)
-      keep_near(@pairs, count, sketches, limits, edit suspects)
+    end = table.bucket_end(min(start + run_size, all.size - 1))
+    spec before = suspects
+    @sift_run(all[start..end], table.index_bits, sketches, limits, edit suspects)
+    proof one_more_run(before, suspects, all, start, end, table.index_bits, sketches, limits)
+    start = end
+  }
+}
+
+// Each entry has a sketch, and they're in order of bucket and then of lowest level.
+pub spec fn is_ready(entries: [Entry], index_bits: IndexBits, sketches: [Sketch]) -> Bool {
+  (every entry in entries {
+    index_of(entry, index_bits) < sketches.size
+      and sketch_of(entry, index_bits, sketches)[lowest_field] >= wild
+  })
+    and every j in 0..entries.size {
+      every i in 0..j {
+        bucket_of(entries[i], index_bits) < bucket_of(entries[j], index_bits)
+          or (bucket_of(entries[i], index_bits) == bucket_of(entries[j], index_bits)
+            and sketch_of(entries[i], index_bits, sketches)[lowest_field]
+              <= sketch_of(entries[j], index_bits, sketches)[lowest_field])
+      }
+    }
+}
+
+// The suspects have every due pair that starts with one of the first `done` entries.
+pub spec fn has_pairs(
+  suspects: [Suspect],
+  entries: [Entry],
+  done: Int,
+  index_bits: IndexBits,
+  sketches: [Sketch],
+  limits: Limits,
+) -> Bool {
+  every i in 0..min(done, entries.size) {
+    every j in i + 1..entries.size {
+      not is_due(entries[i], entries[j], index_bits, sketches, limits)
+        or suspects.has(pair_of(entries[i], entries[j], index_bits))
+    }
+  }
+}
+
+// Two segments share a bucket, and their sketches may meet.
+pub spec fn is_due(
+  a: Entry,
+  b: Entry,
+  index_bits: IndexBits,
+  sketches: [Sketch],
+  limits: Limits,
+) -> Bool {
+  bucket_of(a, index_bits) == bucket_of(b, index_bits)
+    and index_of(a, index_bits) != index_of(b, index_bits)
+    and sketch.may_meet(
+      sketch_of(a, index_bits, sketches),
+      sketch_of(b, index_bits, sketches),
+      limits,
+    )
+}
+
+inline fn Sieve.sift_run(
+  edit self,
+  entries: [Entry],
+  index_bits: IndexBits,
+  sketches: [Sketch],
+  limits: Limits,
+  edit suspects: List<Suspect>,
+) {
+  proved require is_ready(entries, index_bits, sketches)
+  claim (old suspects).is_prefix_of(suspects)
+  claim has_pairs(suspects, entries, entries.size, index_bits, sketches, limits)
+
+  @run.gather(entries, index_bits, sketches)
+
+  // One bucket may be huge, so its matches are dealt with in parts.
+  var from: Size = 0
+  while from < entries.size {
+    invariant (old suspects).is_prefix_of(suspects)
+    invariant has_pairs(suspects, entries, from, index_bits, sketches, limits)
+
+    to = min(from + 2 * run_size, entries.size)
+    match_count = @run.sweep(from, to, limits.product(), edit @matches)
+    spec matches = @matches[..match_count]
+    count = list_pairs(edit @matches[..match_count], entries, index_bits, edit @pairs)
+    spec before = suspects
+    keep_near(@pairs, count, sketches, limits, edit suspects)
+    prove every i in from..to {
+      every j in i + 1..entries.size {
+        if is_due(entries[i], entries[j], index_bits, sketches, limits) {
+          suspects.has(pair_of(entries[i], entries[j], index_bits))
+        }
+      }
+    } by {
+      passes_both(@run, entries, index_bits, sketches, limits, i, j)
+      prove is_listed(matches, i, j)
+      prove @pairs[..count].has(pair_of(entries[i], entries[j], index_bits))
     }
 
-    start += entries.size
+    prove every suspect in before { suspects.has(suspect) }
+    from = to
   }
 }
 

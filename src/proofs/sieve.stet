@@ -37,7 +37,7 @@ spec fn Rows.lane(self, k: Int) -> Lane {
   }
 }
 
-spec fn sketch_of(entry: Entry, index_bits: IndexBits, sketches: [Sketch]) -> Sketch {
+pub spec fn sketch_of(entry: Entry, index_bits: IndexBits, sketches: [Sketch]) -> Sketch {
   sketches.get(index_of(entry, index_bits)) else [0; 8]
 }
 
@@ -122,7 +122,7 @@ spec fn Run.is_swept(self, from: Int, to: Int, limit: i16, all: [Matches]) -> Bo
   }
 }
 
-spec fn pair_of(a: Entry, b: Entry, index_bits: IndexBits) -> Suspect {
+pub spec fn pair_of(a: Entry, b: Entry, index_bits: IndexBits) -> Suspect {
   Suspect { first: u32(index_of(a, index_bits)), second: u32(index_of(b, index_bits)) }
 }
 
@@ -170,4 +170,59 @@ proof fn split_again(
   require is_split(all, waiting, before, entries, index_bits),
     is_split(waiting, left, round, entries, index_bits)
   claim is_split(all, left, before + round, entries, index_bits)
+}
+
+proof fn passes_both(
+  run: Run,
+  entries: [Entry],
+  index_bits: IndexBits,
+  sketches: [Sketch],
+  limits: Limits,
+  i: Int,
+  j: Int,
+) {
+  require is_ready(entries, index_bits, sketches), run.has_all(entries, index_bits, sketches)
+  require 0 <= i < j < entries.size, is_due(entries[i], entries[j], index_bits, sketches, limits)
+  claim run.is_match(i, j, limits.product())
+  claim is_near(pair_of(entries[i], entries[j], index_bits), sketches, limits)
+
+  (a, b) =
+    (sketch_of(entries[i], index_bits, sketches), sketch_of(entries[j], index_bits, sketches))
+  prove every between in i + 1..j + 1 { are_neighbors(run.lane(i), run.lane(between)) } by {
+    prove bucket_of(entries[between], index_bits) == bucket_of(entries[i], index_bits)
+    prove sketch_of(entries[between], index_bits, sketches)[lowest_field] <= b[lowest_field]
+  }
+
+  if a[lowest_field] != wild {
+    (u, v) = axes_of(i16.wrap(entries[i] >> index_bits))
+    estimates.first_keeps_the_pair(a, b, u, v, limits)
+  }
+}
+
+// No bucket has entries on both sides of this index.
+spec fn is_cut(entries: [Entry], at: Size, index_bits: IndexBits) -> Bool {
+  every i in 0..min(at, entries.size) {
+    every j in at..entries.size {
+      bucket_of(entries[i], index_bits) < bucket_of(entries[j], index_bits)
+    }
+  }
+}
+
+proof fn one_more_run(
+  before: [Suspect],
+  after: [Suspect],
+  all: [Entry],
+  start: Size,
+  end: Size,
+  index_bits: IndexBits,
+  sketches: [Sketch],
+  limits: Limits,
+) {
+  require start <= end <= all.size, is_cut(all, end, index_bits), before.is_prefix_of(after)
+  require has_pairs(before, all, start, index_bits, sketches, limits)
+  require has_pairs(after, all[start..end], end - start, index_bits, sketches, limits)
+  claim has_pairs(after, all, end, index_bits, sketches, limits)
+
+  prove every suspect in before { after.has(suspect) }
+  prove every i in start..end { all[i] == all[start..end][i - start] }
 }

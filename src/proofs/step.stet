@@ -1,0 +1,58 @@
+part of step
+
+// Two close segments sweep a cell together, so both are in its bucket, and the sieve keeps them.
+proof fn is_found(
+  step: Step,
+  scale: Scale,
+  entries: [Entry],
+  index_bits: IndexBits,
+  sketches: [Sketch],
+  limits: Limits,
+  found: [Suspect],
+  i: Int,
+  j: Int,
+) {
+  require 0 <= i < j < sketches.size, come_within(step.path(i), step.path(j), scale.distance)
+  require every cell: Cell {
+    not scale.grid.sweeps(step.path(i), cell) or has_entry(entries, index_bits, cell, i)
+  }
+
+  require every cell: Cell {
+    not scale.grid.sweeps(step.path(j), cell) or has_entry(entries, index_bits, cell, j)
+  }
+
+  require sketch.may_meet(sketches[i], sketches[j], limits)
+  require if come_within(step.path(j), step.path(i), scale.distance) {
+    sketch.may_meet(sketches[j], sketches[i], limits)
+  }
+
+  require sieve.has_pairs(found, entries, entries.size, index_bits, sketches, limits)
+  claim found.any(suspect => suspect.is_of(i, j))
+
+  (a, b) = (step.path(i), step.path(j))
+  approach.either_way_round(a, b, scale.distance)
+  geometry.meeting(a, b, scale.distance)
+  prove every t: AnyInstant {
+    if geometry.meet_at(a, b, t, scale.distance) {
+      any cell: Cell { scale.grid.sweeps(a, cell) and scale.grid.sweeps(b, cell) }
+    }
+  } by {
+    grid.share_a_cell(scale.grid, a, b, t, scale.distance)
+  }
+
+  prove every first, own in entries {
+    every second, other in entries {
+      if cell_table.bucket_of(own, index_bits) == cell_table.bucket_of(other, index_bits)
+          and cell_table.index_of(own, index_bits) == i
+          and cell_table.index_of(other, index_bits) == j {
+        found.any(suspect => suspect.is_of(i, j))
+      }
+    }
+  } by {
+    if first < second {
+      prove found.has(sieve.pair_of(own, other, index_bits))
+    } else {
+      prove found.has(sieve.pair_of(other, own, index_bits))
+    }
+  }
+}
