@@ -14,7 +14,7 @@ part proofs/sketch_ends, proofs/sketch_levels, proofs/sketch_cells, proofs/sketc
 const lanes = 16
 
 // What's allowed for rounding, as a part of a segment's greatest distance from the origin, or of
-// its square. It's 32 roundings' worth, and no result here has more than 20.
+// its square. It's 32 roundings' worth, and the proofs need most of that.
 const allowance: F32 = 1.0 / 524_288.0
 
 // Two tame segments that come within range are never more units apart than this, so their offset
@@ -211,7 +211,6 @@ pub simd fn draw(
 
     at = group * lanes
     for k in 0..4 { sketches.prefetch(at + 8 * lanes + 4 * k) }
-    spec before = longest
     scale.draw_group(
       columns.group(at),
       edit sketches[at..at + lanes],
@@ -242,24 +241,23 @@ inline fn Scale.draw_group(
       and @has_drawn(group.chord(k), sketches[k], places[k], longest[k])
   }
 
-  var fields = [[i16(0); lanes]; 8], lane_places = [nowhere; lanes]
+  var fields = [[i16(0); lanes]; 8]
   for k in 0..lanes {
     invariant every later in k..lanes { identical(longest[later], (old longest)[later]) }
     invariant every done in 0..k {
       @is_tame_square(longest[done])
         and (old longest)[done] <= longest[done]
-        and @has_drawn(group.chord(done), column(fields, done), lane_places[done], longest[done])
+        and @has_drawn(group.chord(done), column(fields, done), places[done], longest[done])
     }
 
     chord = group.chord(k)
+    places[k] = @place(chord)
     sketch = @sketch(chord)
     for field in 0..8 { fields[field][k] = sketch[field] }
-    lane_places[k] = @place(chord)
     longest[k] = @longer(longest[k], chord)
   }
 
   for k in 0..lanes { sketches[k] = column(fields, k) }
-  for k in 0..lanes { places[k] = lane_places[k] }
 }
 
 inline fn column(fields: [[i16; lanes]; 8], k: Int) -> Sketch {
@@ -357,8 +355,8 @@ inline fn padding_for(radius: F32, distance: Distance) -> F32 {
 // The cells that a padded chord's box takes along one axis.
 data Span { low: i32, high: i32 }
 
-// A float can't tell cells apart beyond this one.
-const farthest_cell = 1 << 24
+// The bounds below have to be exact as floats, or the vector code would use doubles.
+const farthest_cell = 1 << 23
 
 // The bounds are staggered, so that a span that's cut off at either of them is too long.
 inline fn Span.of(from: F32, to: F32, padding: F32, per_cell: F32) -> Span {
