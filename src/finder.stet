@@ -1,6 +1,7 @@
 // Finds the encounters in a run of steps.
-import ./encounters { Encounters }
-import ./passes { Passes }
+import ./approach
+import ./encounters { Encounters, Pair }
+import ./passes { Passes, ends_are_marked, pair_of }
 import ./rows { Ledger, Row }
 import ./space { Time }
 import ./step { Search, Settings }
@@ -22,8 +23,27 @@ pub fn Finder.add(edit self, step: Step) {
     passes.are_those_of(step, @settings.distance) and @found.follows(old @found, passes)
   }
 
+  // An encounter is left open just if its objects are in range at the step's end. So a continuous
+  // one isn't split there, and one that's over can't be merged with the pair's next.
+  claim every j in 0..step.objects.size {
+    every i in 0..j {
+      @found.unsettled.ongoing.has(pair_of(step, i, j))
+        == (approach.separation(step.path(i), step.path(j), 1, 1)
+          <= @settings.distance * @settings.distance)
+    }
+  }
+
   passes = @search.passes(step, @settings)
   @found.add_step(passes, step.start)
+  prove every j in 0..step.objects.size {
+    every i in 0..j {
+      @found.unsettled.ongoing.has(pair_of(step, i, j))
+        == (approach.separation(step.path(i), step.path(j), 1, 1)
+          <= @settings.distance * @settings.distance)
+    }
+  } by {
+    ends_are_marked(passes, step, @settings.distance, i, j)
+  }
 }
 
 // How many of the encounters so far would have this row, if they all ended now.
@@ -49,6 +69,7 @@ pub spec fn Found.follows(self, earlier: Found, passes: Passes) -> Bool {
 
 fn Found.add_step(edit self, passes: Passes, start: Time) {
   claim @follows(old self, passes)
+  claim every pair: Pair { @unsettled.ongoing.has(pair) == passes.goes_on(pair) }
 
   // The first step's encounters stay in their places, for the share before this one to continue.
   claim if old @opening is none and (old @unsettled).closest.is_empty() {

@@ -101,7 +101,8 @@ fn Listing.rows_in_piece(self, index: Size) -> List<Row> {
   claim every j in 0..result.size {
     every i in 0..j {
       result[i].time < result[j].time
-        or (result[i].time == result[j].time and not (@tie_key(result[j]) < @tie_key(result[i])))
+        or (result[i].time == result[j].time
+          and not ((@names_in(result[j]), result[j].miss) < (@names_in(result[i]), result[i].miss)))
     }
   }
 
@@ -153,7 +154,8 @@ fn Listing.sort_ties(self, edit piece: [Row]) {
   claim every j in 0..piece.size {
     every i in 0..j {
       piece[i].time < piece[j].time
-        or (piece[i].time == piece[j].time and not (@tie_key(piece[j]) < @tie_key(piece[i])))
+        or (piece[i].time == piece[j].time
+          and not ((@names_in(piece[j]), piece[j].miss) < (@names_in(piece[i]), piece[i].miss)))
     }
   }
 
@@ -166,17 +168,16 @@ fn Listing.sort_ties(self, edit piece: [Row]) {
     invariant end <= piece.size or start == piece.size
     invariant every j in 0..start {
       every i in 0..j {
-        piece[i].time < piece[j].time or not (@tie_key(piece[j]) < @tie_key(piece[i]))
+        piece[i].time < piece[j].time
+          or not ((@names_in(piece[j]), piece[j].miss) < (@names_in(piece[i]), piece[i].miss))
       }
     }
 
     if end < piece.size and piece[end].time == piece[start].time { continue }
-    if end - start > 1 { piece[start..end].sort_by(row => @tie_key(row)) }
+    if end - start > 1 { piece[start..end].sort_by(row => (@names_in(row), row.miss)) }
     start = end
   }
 }
-
-inline fn Listing.tie_key(self, row: Row) -> (([u8], [u8]), Int) { (@names_in(row), row.miss) }
 
 inline fn Listing.names_in(self, row: Row) -> ([u8], [u8]) {
   (a, b) = (@names.name(row.a), @names.name(row.b))

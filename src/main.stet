@@ -38,6 +38,11 @@ fn print(listing: Listing) {
 }
 
 fn main() -> u8 {
+  // No row is printed until all of the input has been screened, and a list that's cut short never
+  // comes with exit code 0.
+  claim before io.write_stdout(_) { input.screen returned _ }
+  claim if input.screen failed _ or print failed _ { result != 0 }
+
   options = cli.read<Options>("close-pass") catch e { return cli.report(e) }
   settings = Settings { distance: options.distance.units, cell_size: options.cell?.units }
   report = input.screen(options.file?.path(), settings) catch e {

@@ -7,6 +7,8 @@ import ./sieve { Suspect }
 import ./space { Distance, Segment, Time }
 import ./tracks { Step }
 
+part proofs/passes
+
 // One step's passes. One that's out of range at both samples is a whole encounter, so it needs no
 // joining.
 pub data Passes { whole: List<Row> = [], joinable: List<Pass> = [] }
@@ -27,6 +29,10 @@ pub spec fn Passes.are_those_of(self, step: Step, distance: Distance) -> Bool {
 pub spec fn Passes.count_for(self, a: u32, b: u32) -> Int {
   @whole.count(row => row.a == min(a, b) and row.b == max(a, b))
     + @joinable.count(pass => pass.pair.lower == min(a, b) and pass.pair.higher == max(a, b))
+}
+
+pub spec fn Passes.goes_on(self, pair: Pair) -> Bool {
+  any pass in @joinable { pass.pair == pair and pass.ends_in_range }
 }
 
 // Each pass is that of two of the step's objects.
@@ -103,12 +109,20 @@ pub spec fn is_in(step: Step, suspect: Suspect) -> Bool {
     and suspect.first != suspect.second
 }
 
+pub spec fn pair_of(step: Step, i: Int, j: Int) -> Pair {
+  require 0 <= i < step.objects.size, 0 <= j < step.objects.size, i != j
+
+  Pair {
+    lower: min(step.objects[i], step.objects[j]),
+    higher: max(step.objects[i], step.objects[j]),
+  }
+}
+
 pub spec fn flight_of(step: Step, suspect: Suspect) -> Flight {
   require is_in(step, suspect)
 
-  (a, b) = (step.objects[suspect.first], step.objects[suspect.second])
   Flight {
-    pair: Pair { lower: min(a, b), higher: max(a, b) },
+    pair: pair_of(step, suspect.first, suspect.second),
     a: step.path(suspect.first),
     b: step.path(suspect.second),
     start: step.start,

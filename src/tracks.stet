@@ -143,7 +143,13 @@ pub fn Tracks.add(edit self, name: [u8], position: Point) {
       and @current.positions.stored(old @lineup.current.size) == position
   }
 
-  // Nor is the time between two of an object's samples.
+  // A known object's sample is taken just if it continues its track.
+  claim if (old self).look_up(name) is some(known) {
+    succeeds == (@lineup.previous.has(known) and not (old @lineup.current).has(known))
+      and (fails or @lineup.current.last() == known)
+  }
+
+  // No track has a gap, in which an encounter could hide.
   claim if succeeds and @lineup.current.last() is some(object) {
     @lineup.previous.has(object) or object == (old @lineup).object_count()
   }
