@@ -1,0 +1,44 @@
+"""A check of every pair in exact fractions. Lengths are in millimetres, and times in microseconds."""
+
+import itertools
+import math
+from fractions import Fraction
+
+MILLION = 10**6
+
+
+def dot(p, q):
+    return sum(a * b for a, b in zip(p, q))
+
+
+def encounters(track_a, track_b, times, distance):
+    """The squared miss and the time of each."""
+    limit = distance**2
+    gaps = [[a - b for a, b in zip(p, q)] for p, q in zip(track_a, track_b)]
+    found = []
+    for start, end, gap, next_gap in zip(times, times[1:], gaps, gaps[1:]):
+        motion = [b - a for a, b in zip(gap, next_gap)]
+        part = min(max(Fraction(-dot(gap, motion), dot(motion, motion) or 1), 0), 1)
+        nearest = [p + v * part for p, v in zip(gap, motion)]
+        closest = (dot(nearest, nearest), start + part * (end - start))
+        if closest[0] > limit:
+            continue
+        if found and dot(gap, gap) <= limit:
+            found[-1] = min(found[-1], closest)
+        else:
+            found.append(closest)
+    return found
+
+
+def decimal(millionths):
+    return "-" * (millionths < 0) + "%d.%06d" % divmod(abs(millionths), MILLION)
+
+
+def report(tracks, times, distance):
+    """The rows for these tracks, each of which has a name and a position at every time."""
+    rows = sorted(
+        (math.floor(time + Fraction(1, 2)), a, b, (math.isqrt(math.floor(4 * square)) + 1) // 2)
+        for a, b in itertools.combinations(sorted(tracks), 2)
+        for square, time in encounters(tracks[a], tracks[b], times, distance)
+    )
+    return [f"{decimal(time)},{a},{b},{decimal(miss)}" for time, a, b, miss in rows]
