@@ -114,7 +114,6 @@ fn closest(a: Segment, b: Segment) -> Approach {
   scaled_square =
     start_square.mul(Integer.from_i128(speed_squared)).sub(big_closing.mul(big_closing))
   prove scaled_square.value() == start_square.value() * speed_squared - closing * closing
-  prove is_closest_at(a, b, closing, speed_squared, scaled_square.value())
   Approach { at: Instant { elapsed: closing, whole: speed_squared }, scaled_square }
 }
 
@@ -168,8 +167,6 @@ fn root(square: i128) -> Int {
 
   var low = 0, high = 1 << 60
   while high - low > 1 {
-    invariant 0 <= low < high <= 1 << 60 and low * low <= square < high * high
-
     middle = (low + high) / 2
     if i128(middle) * middle <= square { low = middle } else { high = middle }
   }

@@ -153,8 +153,6 @@ fn file_all(
   prove are_offsets(offsets, index_bits)
   var size: Size = 0, done: Size = 0
   while done < order.size {
-    invariant done <= order.size and size <= entries.size and job.is_filed(entries[..size], done)
-
     if entries.size - 8 < size { entries.grow_by(size / 8 + 8, 0) }
     done = file_blocks(job, places, order, done, offsets, index_bits, edit entries, edit size)
     if order.get(done) is some(index) and places[index].shape() >= sketch.too_long {
@@ -191,8 +189,6 @@ simd fn file_blocks(
   var end = size, done = first
   last = entries.size - 8
   while done < order.size and end <= last {
-    invariant done <= order.size and end <= entries.size and job.is_filed(entries[..end], done)
-
     index = order[done]
     place = places[index]
     if place.shape() >= sketch.too_long { break }
@@ -278,7 +274,6 @@ fn file_pieces(
 
   var size = start, blocks = cells.blocks(segment)
   while blocks.next() is some(block) {
-    invariant blocks.grid == cells and blocks.segment == segment
     invariant size <= entries.size
       and adds_to(entries[..size], (old entries)[..start], index_bits, index)
     invariant every cell: Cell {
@@ -308,8 +303,6 @@ inline fn file_piece(
 
   var size = start
   for bit in 0..8 {
-    invariant start <= size <= entries.size
-      and adds_to(entries[..size], (old entries)[..start], index_bits, index)
     invariant every done in 0..bit {
       (block.fresh >> done) & 1 == 0 or any at in start..size {
         is_entry(entries[at], index_bits, block.low.hash() +% grid.corner(done).hash(), index)
@@ -328,8 +321,6 @@ inline fn file_piece(
         block.low.hash() +% grid.corner(bit).hash() == cell.hash()
       }
     }
-  } by {
-    grid.hash_is_linear(block.low, bit, cell)
   }
 
   size

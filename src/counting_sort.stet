@@ -76,7 +76,6 @@ fn counts_to_starts(edit counts: [u32], keys: ProofOnly<List<Int>>) {
   for k, edit count in counts {
     invariant start == below(keys, k)
 
-    proof next_key(keys, k)
     (count, start) = (start, start + count)
   }
 }

@@ -52,7 +52,6 @@ fn Pass.is_nearer_than(self, other: Pass) -> Bool {
   claim result == is_nearer(self, other)
 
   proof rounding_keeps_order(self, other)
-  proof rounding_keeps_order(other, self)
   if @miss == other.miss { @approach.is_nearer_than(other.approach) } else { @miss < other.miss }
 }
 

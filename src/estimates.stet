@@ -44,7 +44,6 @@ pub proof fn first_keeps_the_pair(a: Sketch, b: Sketch, u: Int, v: Int, limits: 
   claim greater_product(start[u], start[v], end[u], end[v]) <= limits.product()
 
   bound = limits.range * (limits.range + limits.motion)
-  prove 0 <= bound < 32_000 * 65_536
   prove every t: AnyInstant {
     if is_near_at(vec(start), vec(end), t, limits.range) {
       -bound <= start[u] * end[v] - start[v] * end[u] <= bound

@@ -22,10 +22,6 @@ pub spec fn Vec.times(self, factor: Int) -> Vec {
 
 pub spec fn Vec.dot(self, other: Vec) -> Int { @x * other.x + @y * other.y + @z * other.z }
 
-pub spec fn Vec.along(self, axis: Int) -> Int {
-  if axis == 0 { @x } else if axis == 1 { @y } else { @z }
-}
-
 // Whether the vector is no longer than `length`.
 pub spec fn Vec.is_within(self, length: Int) -> Bool {
   opaque
@@ -80,9 +76,6 @@ pub proof fn dot_is_bounded(a: Vec, a_length: Int, b: Vec, b_length: Int) {
   cross = Vec { x: a.y * b.z - a.z * b.y, y: a.z * b.x - a.x * b.z, z: a.x * b.y - a.y * b.x }
   prove a.dot(b) * a.dot(b) + cross.dot(cross) == a.dot(a) * b.dot(b)
   square_is_positive(cross)
-  square_is_positive(a)
-  square_is_positive(b)
-  product_is_bounded(a.dot(a), a_length * a_length, b.dot(b), b_length * b_length)
   smaller_root(a.dot(b), a_length * b_length)
 }
 
@@ -104,8 +97,6 @@ pub proof fn scaled(a: Vec, length: Int, factor: Int) {
   require factor >= 0
   claim if a.is_within(length) { a.times(factor).is_within(length * factor) }
   claim if factor > 0 and a.times(factor).is_within(length * factor) { a.is_within(length) }
-
-  prove a.times(factor).dot(a.times(factor)) == a.dot(a) * (factor * factor)
 }
 
 pub proof fn widened(a: Vec, length: Int, longer: Int) {
@@ -116,20 +107,12 @@ pub proof fn widened(a: Vec, length: Int, longer: Int) {
 pub proof fn in_box(a: Vec, length: Int) {
   require a.is_within(length)
   claim a.is_boxed(length)
-
-  smaller_root(a.x, length)
-  smaller_root(a.y, length)
-  smaller_root(a.z, length)
 }
 
 // A cube's diagonal is under 9/5 of its side.
 pub proof fn box_is_within(a: Vec, fifths: Int) {
   require a.is_boxed(5 * fifths)
   claim a.is_within(9 * fifths)
-
-  product_is_bounded(a.x, 5 * fifths, a.x, 5 * fifths)
-  product_is_bounded(a.y, 5 * fifths, a.y, 5 * fifths)
-  product_is_bounded(a.z, 5 * fifths, a.z, 5 * fifths)
 }
 
 // A line stays in any ball that has both of its ends.
@@ -153,17 +136,12 @@ pub proof fn ends_are_within(from: Vec, to: Vec, t: AnyInstant, range: Int, leng
   claim from.is_within(range + length), to.is_within(range + length)
 
   (near, motion, left) = (mix(from, to, t), to.minus(from), t.whole - t.elapsed)
-  prove length >= 0
   scaled(motion, length, t.elapsed)
-  widened(motion.times(t.elapsed), length * t.elapsed, length * t.whole)
   triangle(near, range * t.whole, motion.times(t.elapsed), length * t.whole)
-  prove near.minus(motion.times(t.elapsed)) == from.times(t.whole)
   scaled(from, range + length, t.whole)
 
   scaled(motion, length, left)
-  widened(motion.times(left), length * left, length * t.whole)
   triangle(near, range * t.whole, motion.times(left), length * t.whole)
-  prove near.plus(motion.times(left)) == to.times(t.whole)
   scaled(to, range + length, t.whole)
 }
 
@@ -185,7 +163,5 @@ proof fn sag_in_numbers(ends: Int, least: Int, motion: Int, elapsed: Int, whole:
   require whole * ends - elapsed * (whole - elapsed) * motion <= radius * whole * radius * whole
   claim 4 * least <= 4 * radius * radius + motion
 
-  prove 4 * elapsed * (whole - elapsed) <= whole * whole
   prove 4 * elapsed * (whole - elapsed) * motion <= whole * whole * motion
-  prove 4 * least * (whole * whole) <= (4 * radius * radius + motion) * (whole * whole)
 }

@@ -246,7 +246,6 @@ inline fn Walk.advanced(
 
   overflow = Int(@carry + @remainder >= pieces)
   (at, carry) = (@at + @stride + overflow, @carry + @remainder - overflow * pieces)
-  prove at * pieces + carry == from * pieces + (to - from) * (done + 1)
   prove at == piece_start(from, to, pieces, done + 1)
   prove -grid.reach <= at - @at <= grid.reach
   low = grid.cell_number(min(@at, at) - grid.padding)

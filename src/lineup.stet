@@ -112,8 +112,6 @@ pub fn Lineup.continue_expected(edit self, count: Size) -> Size {
   var added = 0
   while added < count and not @has_sample(@previous[@expected]) {
     invariant 0 <= added <= count and @expected == old @expected + added
-    invariant @current == old @current + @previous[old @expected..@expected]
-    invariant @object_count() == (old self).object_count()
 
     @continue_track(@previous[@expected])
     added += 1

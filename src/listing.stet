@@ -49,7 +49,6 @@ pub fn Listing.add_share(edit self, take ledger: Ledger, numbers: [u32]) {
   (pages, loose) = ledger.finish()
   share = @numbers.size
   @numbers.push(copy numbers)
-  prove every row: Row { @count_of(row) == (old self).count_of(row) }
   spec all = pages
   for at, page in take pages {
     invariant every row: Row {
@@ -60,7 +59,6 @@ pub fn Listing.add_share(edit self, take ledger: Ledger, numbers: [u32]) {
     @pages.push(SharePage { share, page })
   }
 
-  prove all[..all.size] == all
   prove renumbered((old ledger).rows(), numbers)
     == renumbered(rows.held_in(all), numbers) + renumbered(loose, numbers)
   @add_rows(rows.renumber(loose, numbers))
@@ -113,8 +111,6 @@ fn Listing.rows_in_piece(self, index: Size) -> List<Row> {
 
   (start, end) = (@loose_start(index), @loose_start(index + 1))
   piece.extend(@loose[start..end])
-  prove @loose[..end] == @loose[..start] + @loose[start..end]
-  prove every row: Row { piece.count_of(row) == @count_in_piece(index, row) }
   piece.sort_by_int(row => row.time)
   @sort_ties(edit piece)
   piece

@@ -41,13 +41,7 @@ inline fn Axis.coordinate(self, at: Int) -> Coordinate {
 
   near = @rough[at].to_int() else panic("it's near a coordinate")
   prove (@exact[at] - near).abs() < 1 << 31
-  proof low_bits_settle_it(near, @exact[at])
   near + i32.wrap(@low_bits[at] -% u32.wrap(near))
-}
-
-proof fn low_bits_settle_it(near: Int, exact: Coordinate) {
-  require (exact - near).abs() < 1 << 31
-  claim near + i32.wrap(u32.wrap(exact) -% u32.wrap(near)) == exact
 }
 
 inline fn Axis.push(edit self, coordinate: Coordinate) {

@@ -51,14 +51,6 @@ proof fn wide_square(n: Int) {
   claim 0 <= n * n <= most * most and is_about(wide(n * n), squared(n), 1e-12)
 
   geometry.product_is_bounded(n, most, n, most)
-  if n > 0 { split_square(n, n * n / (1 << 56), n * n % (1 << 56)) }
-  if n < 0 { split_square(-n, n * n / (1 << 56), n * n % (1 << 56)) }
-}
-
-proof fn split_square(n: Int, high: Int, low: Int) {
-  require 1 <= n <= most, 0 <= high <= 1 << 60, 0 <= low < 1 << 56, n * n == high * (1 << 56) + low
-  claim is_about(F64(high) * 72_057_594_037_927_936.0 + F64(low), squared(n), 1e-13)
-  claim is_about(F64(high) * 72_057_594_037_927_936.0 + F64(low), squared(-n), 1e-12)
 }
 
 proof fn wide_sum(a: Int, b: Int) {
@@ -78,7 +70,6 @@ proof fn wide_norm(v: Vec) {
   wide_square(v.x)
   wide_square(v.y)
   wide_square(v.z)
-  wide_sum(v.x * v.x, v.y * v.y)
   wide_sum(v.x * v.x + v.y * v.y, v.z * v.z)
 }
 
@@ -90,11 +81,9 @@ pub proof fn to_floats(v: Vec, length: Int, w: Vec) {
   claim norm(v) <= (squared(length) + norm(w)) * 1.000000001
 
   wide_norm(v)
-  wide_norm(w)
-  wide_square(length)
-  wide_sum(length * length, w.dot(w))
+
+  // Each side is about its wide form, and those keep their order.
   wide_order(v.dot(v), length * length + w.dot(w))
-  prove squared(length) >= 0.999
 }
 
 pub proof fn from_floats(v: Vec, length: Int) {

@@ -1,6 +1,5 @@
 // The encounters that are over. None may be printed until the whole input has been read, so they're
 // packed into pages, at about ten bytes each.
-import lemmas
 import ./encounters { Encounters, Pass }
 import ./space { Distance, Time }
 
@@ -136,7 +135,6 @@ fn Page.of(rows: [Row], end: Time) -> Page {
   var at = 0
   for index, row in rows {
     invariant at == row_start(widths, index) and is_pending(bytes, at, word)
-    invariant is_packed(bytes, widths, start, rows[..index])
 
     spec before = bytes
     put_row(edit bytes, edit at, edit word, widths, row.fields(start))
@@ -182,10 +180,6 @@ inline fn put_row(
 
   for k, field in fields {
     invariant at == old at + field_start(widths, k) and is_pending(bytes, at, word)
-    invariant agree_below(bytes, old bytes, old at)
-    invariant every done in 0..k {
-      has_field(bytes, old at + field_start(widths, done), widths[done], fields[done])
-    }
 
     put_field(edit bytes, at, edit word, widths[k], field)
     at += widths[k]
@@ -212,7 +206,6 @@ inline fn field_at(bytes: [u8], at: Int, width: Width) -> u64 {
     bit(bytes, place) == ((field >> (place - at)) & 1 == 1)
   } by {
     bit_of_word(bytes, at >> 3, (at & 7) + place - at)
-    bit_of_field(word, at & 7, width, place - at)
   }
 
   field

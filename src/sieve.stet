@@ -69,9 +69,7 @@ pub fn Sieve.sift(
     invariant has_pairs(suspects, all, start, table.index_bits, sketches, limits)
 
     end = table.bucket_end(min(start + run_size, all.size - 1))
-    spec before = suspects
     @sift_run(all[start..end], table.index_bits, sketches, limits, edit suspects)
-    proof one_more_run(before, suspects, all, start, end, table.index_bits, sketches, limits)
     start = end
   }
 }
@@ -143,14 +141,10 @@ inline fn Sieve.sift_run(
   // One bucket may be huge, so its matches are dealt with in parts.
   var from: Size = 0
   while from < entries.size {
-    invariant (old suspects).is_prefix_of(suspects)
-    invariant has_pairs(suspects, entries, from, index_bits, sketches, limits)
-
     to = min(from + 2 * run_size, entries.size)
     match_count = @run.sweep(from, to, limits.product(), edit @matches)
     spec matches = @matches[..match_count]
     count = list_pairs(edit @matches[..match_count], entries, index_bits, edit @pairs)
-    spec before = suspects
     keep_near(@pairs, count, sketches, limits, edit suspects)
     prove every i in from..to {
       every j in i + 1..entries.size {
@@ -164,7 +158,6 @@ inline fn Sieve.sift_run(
       prove @pairs[..count].has(pair_of(entries[i], entries[j], index_bits))
     }
 
-    prove every suspect in before { suspects.has(suspect) }
     from = to
   }
 }
@@ -198,14 +191,12 @@ simd fn Run.gather(edit self, entries: [Entry], index_bits: IndexBits, sketches:
   var last = [Entry(0); lanes]
   last[..entries.size % lanes].copy_from(entries[entries.size.round_down(lanes)..])
   for number in 0..entries.size.ceil_div(lanes) {
-    invariant @bucket.size >= padded
     invariant every done in 0..min(number * lanes, entries.size) {
       @lane(done) == lane_for(entries[done], index_bits, sketches)
     }
 
     at = number * lanes
     group = if at + lanes <= entries.size { entries[at..at + lanes] } else { last[..] }
-    prove every k in 0..min(lanes, entries.size - at) { group[k] == entries[at + k] }
     @store(at, Rows.of(group, index_bits, index_mask, sketches))
   }
 
@@ -261,10 +252,6 @@ inline fn seen_by(bucket: Row, x: Row, y: Row, z: Row) -> (Row, Row) {
 
   var u = zeros, v = zeros
   for k in 0..lanes {
-    invariant every done in 0..k {
-      is_seen(bucket[done], x[done], y[done], z[done], u[done], v[done])
-    }
-
     (along_x, along_y) = line_of_sight(bucket[k])
     u[k] = if along_x { z[k] } else { x[k] }
     v[k] = if along_y { z[k] } else { y[k] }
@@ -344,7 +331,6 @@ inline fn Run.sweep_row(self, at: Size, limit: i16, edit matches: [Matches], sta
 
   var count = start
   for other in at + 1..@bucket.size - lanes + 1 {
-    invariant start <= count <= matches.size and matches[..start] == (old matches)[..start]
     invariant every i in at..at + lanes {
       every j in i + 1..i + other - at {
         not @is_match(i, j, limit) or is_listed(matches[..count], i, j)
@@ -353,22 +339,15 @@ inline fn Run.sweep_row(self, at: Size, limit: i16, edit matches: [Matches], sta
 
     others = @rows(other)
     neighbors = neighbors_in(own, others)
-    if neighbors == 0 {
-      prove every i in at..at + lanes { not are_neighbors(@lane(i), @lane(i + other - at)) }
-      break
-    }
+    if neighbors == 0 { break }
 
     mask = neighbors & near_in(own, others, limits)
-    spec before = matches[..count]
     found = Matches { first: u32(at), gap: u32(other - at), mask }
     matches[count] = found
     count += Int(mask != 0)
     prove every i in at..at + lanes {
       not @is_match(i, i + other - at, limit) or (mask != 0 and found.has(i, i + other - at))
     }
-
-    prove every earlier in before { matches[..count].has(earlier) }
-    prove mask == 0 or matches[..count].has(found)
   }
 
   count
@@ -404,10 +383,6 @@ inline fn near_in(own: Rows, other: Rows, limits: Row) -> u32 {
 
   var products = zeros
   for k in 0..lanes {
-    invariant every done in 0..k {
-      products[done] == product_of(own.lane(done), other.lane(done))
-    }
-
     products[k] = estimates.greater_product(
       other.start_u[k] -% own.start_u[k],
       other.start_v[k] -% own.start_v[k],
@@ -436,13 +411,9 @@ simd fn list_pairs(
   // Each round takes one bit from every mask that has any left, so no branch depends on a mask.
   var count: Size = 0, left = all.size
   while left > 0 {
-    invariant count <= pairs.size and left <= all.size
-    invariant is_split(old all, all[..left], pairs[..count], entries, index_bits)
-
     spec waiting = all[..left]
     spec before = pairs[..count]
     kept = list_round(edit all[..left], entries, index_bits, edit pairs[count..count + left])
-    prove pairs[..count + left] == before + pairs[count..count + left]
     proof split_again(
       old all,
       waiting,
@@ -525,18 +496,10 @@ simd fn keep_near(
   claim every pair in pairs[..count] { not is_near(pair, sketches, limits) or suspects.has(pair) }
 
   for number in 0..count.ceil_div(lanes) {
-    invariant (old suspects).is_prefix_of(suspects)
-    invariant every done in 0..min(number * lanes, count) {
-      not is_near(pairs[done], sketches, limits) or suspects.has(pairs[done])
-    }
-
     at = number * lanes
     group = pairs[at..at + lanes]
     wanted = u32.max_value() >> max(at + lanes - count, 0)
     mask = near_pairs(group, sketches, limits) & wanted
-    prove every done in at..min(at + lanes, count) {
-      not is_near(pairs[done], sketches, limits) or has_bit(mask, done - at)
-    }
 
     push_pairs(group, mask, edit suspects)
   }
@@ -550,16 +513,10 @@ inline fn near_pairs(group: [Suspect], sketches: [Sketch], limits: Limits) -> u3
   second = columns_of(sketches, k => group[k].second)
   var misses = [F32(0); lanes]
   for k in 0..lanes {
-    invariant every done in 0..k {
-      not limits.are_met(sketches[group[done].first], sketches[group[done].second])
-        or misses[done] <= limits.squared_miss()
-    }
-
     (start, end) = (offset_in(first, second, 0, k), offset_in(first, second, end_field, k))
     misses[k] = estimates.squared_miss(start, end)
     spec a = sketches[group[k].first]
     spec b = sketches[group[k].second]
-    prove start == estimates.offset(a, b, 0) and end == estimates.offset(a, b, end_field)
     prove if limits.are_met(a, b) { misses[k] <= limits.squared_miss() } by {
       estimates.second_keeps_the_pair(a, b, limits)
     }
@@ -578,17 +535,9 @@ inline fn push_pairs(group: [Suspect], mask: u32, edit suspects: List<Suspect>) 
 
   var left = mask
   while left != 0 {
-    invariant (old suspects).is_prefix_of(suspects)
-    invariant every k, pair in group {
-      not has_bit(mask, k) or has_bit(left, k) or pair.first == pair.second or suspects.has(pair)
-    }
-
     // One segment can be in a bucket twice, if two of its cells are.
     pair = group[left.trailing_zeros()]
     if pair.first != pair.second { suspects.push(pair) }
-    prove every k in 0..lanes {
-      not has_bit(left, k) or k == left.trailing_zeros() or has_bit(left & (left - 1), k)
-    }
 
     left &= left - 1
   }

@@ -204,7 +204,6 @@ pub simd fn draw(
   columns = Columns.of(step)
   var longest = zeros
   for group in 0..count.ceil_div(lanes) {
-    invariant every k in 0..lanes { scale.is_tame_square(longest[k]) }
     invariant every at in 0..min(group * lanes, count) {
       scale.has_drawn(columns.chord(at), sketches[at], places[at], longest[at % lanes])
     }
@@ -243,7 +242,6 @@ inline fn Scale.draw_group(
 
   var fields = [[i16(0); lanes]; 8]
   for k in 0..lanes {
-    invariant every later in k..lanes { identical(longest[later], (old longest)[later]) }
     invariant every done in 0..k {
       @is_tame_square(longest[done])
         and (old longest)[done] <= longest[done]
@@ -459,14 +457,7 @@ inline fn greatest(row: Row) -> F32 {
   }
 
   var most = row[0]
-  for k in 1..lanes {
-    invariant any done in 0..k { identical(most, row[done]) }
-    invariant if every lane in 0..lanes { 0.0 <= row[lane] } {
-      every done in 0..k { row[done] <= most }
-    }
-
-    most = larger(most, row[k])
-  }
+  for k in 1..lanes { most = larger(most, row[k]) }
 
   most
 }

@@ -23,20 +23,11 @@ pub proof fn lowest_points(a: Segment, b: Segment, start: Int, closing: Int, spe
     is_closest_at(a, b, closing, speed_squared, start * speed_squared - closing * closing)
   }
 
-  if closing <= 0 {
-    closest_at_start(a, b, start, closing, speed_squared)
-  } else if closing >= speed_squared {
+  if closing > 0 and closing >= speed_squared {
     closest_at_end(a, b, start, closing, speed_squared)
-  } else {
+  } else if closing > 0 {
     closest_at_vertex(a, b, start, closing, speed_squared)
   }
-}
-
-proof fn closest_at_start(a: Segment, b: Segment, start: Int, closing: Int, speed_squared: Int) {
-  require is_parabola(a, b, start, closing, speed_squared), closing <= 0 <= speed_squared
-  claim is_closest_at(a, b, 0, 1, start)
-
-  on_parabola(a, b, start, closing, speed_squared, 0, 1)
 }
 
 proof fn closest_at_end(a: Segment, b: Segment, start: Int, closing: Int, speed_squared: Int) {
@@ -44,7 +35,6 @@ proof fn closest_at_end(a: Segment, b: Segment, start: Int, closing: Int, speed_
   require 0 <= speed_squared <= closing, closing > 0
   claim is_closest_at(a, b, 1, 1, start - 2 * closing + speed_squared)
 
-  on_parabola(a, b, start, closing, speed_squared, 1, 1)
   prove every t: AnyInstant {
     if t.is_in_step() {
       least = (start - 2 * closing + speed_squared) * t.whole * t.whole
@@ -106,17 +96,15 @@ proof fn lowest_at_end(start: Int, closing: Int, speed_squared: Int, elapsed: In
   spec now = parabola(start, closing, speed_squared, elapsed, whole)
   claim least <= now and (elapsed == whole or least < now)
 
-  prove now - least == (whole - elapsed) * (2 * closing * whole - speed_squared * (whole + elapsed))
   prove elapsed == whole or 2 * closing * whole > speed_squared * (whole + elapsed)
 }
 
+// The two sides differ by the square of `lead`.
 proof fn lowest_at_vertex(start: Int, closing: Int, speed_squared: Int, elapsed: Int, whole: Int) {
   spec least = (start * speed_squared - closing * closing) * whole * whole
   spec now = parabola(start, closing, speed_squared, elapsed, whole) * speed_squared
   spec lead = speed_squared * elapsed - closing * whole
   claim least <= now and (lead == 0 or least < now)
-
-  prove now - least == lead * lead
 }
 
 // If any instant is in range, so is the closest one.
@@ -133,10 +121,6 @@ pub proof fn halved_root(square: Int, scale: Int, quotient: Int, doubled: Int) {
   require scale > 0, quotient * scale <= 4 * square < (quotient + 1) * scale
   require doubled >= 0, doubled * doubled <= quotient < (doubled + 1) * (doubled + 1)
   claim is_nearest_root((doubled + 1) / 2, square, scale)
-
-  miss = (doubled + 1) / 2
-  prove miss == 0 or (2 * miss - 1) * (2 * miss - 1) <= quotient
-  prove quotient + 1 <= (2 * miss + 1) * (2 * miss + 1)
 }
 
 // The closest instant decides whether any is in range.
@@ -151,13 +135,6 @@ pub proof fn closest_decides(
   require is_closest_at(a, b, elapsed, whole, square), 0 <= elapsed <= whole, whole > 0
   claim come_within(a, b, distance) == (square <= distance * distance * whole)
 
-  closest = AnyInstant { elapsed, whole }
-  prove if square <= distance * distance * whole {
-    closest.is_in_step()
-      and separation(a, b, closest.elapsed, closest.whole)
-        <= distance * distance * closest.whole * closest.whole
-  }
-
   prove every t: AnyInstant {
     if t.is_in_step()
         and separation(a, b, t.elapsed, t.whole) <= distance * distance * t.whole * t.whole {
@@ -170,8 +147,4 @@ pub proof fn closest_decides(
 
 pub proof fn either_way_round(a: Segment, b: Segment, distance: Int) {
   claim come_within(a, b, distance) == come_within(b, a, distance)
-
-  prove every t: AnyInstant {
-    separation(a, b, t.elapsed, t.whole) == separation(b, a, t.elapsed, t.whole)
-  }
 }

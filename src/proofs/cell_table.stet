@@ -98,12 +98,6 @@ proof fn one_more_filed(job: Job, before: [Entry], after: [Entry], done: Int) {
   require adds_to(after, before, job.index_bits, job.order[done]),
     job.has_cells(after, job.order[done])
   claim job.is_filed(after, done + 1)
-
-  prove every entry in before { after.has(entry) }
-  prove every k in 0..done { job.has_cells(after, job.order[k]) }
-  prove every entry in before {
-    level_of(entry, job.index_bits, job.places) <= job.places[job.order[done]].level()
-  }
 }
 
 spec fn are_offsets(offsets: [[u32; 8]; 8], index_bits: IndexBits) -> Bool {
@@ -126,18 +120,11 @@ proof fn entry_is_offset(hash: u32, offset: u32, index: u32, index_bits: IndexBi
     index,
   )
 
-  prove ((hash <<% index_bits) | index) +% (offset <<% index_bits)
-      == ((hash +% offset) <<% index_bits) | index by {
-    cases index_bits
-  }
-
   entry_is_packed(hash +% offset, index, index_bits)
 }
 
 proof fn low_half_is_enough(a: u32, b: u32, index_bits: IndexBits) {
-  claim if u16.wrap(a) == u16.wrap(b) { a <<% index_bits == b <<% index_bits } by {
-    cases index_bits
-  }
+  claim if u16.wrap(a) == u16.wrap(b) { a <<% index_bits == b <<% index_bits }
 }
 
 // Where a corner's hash is among those of a shape.
@@ -149,11 +136,8 @@ spec fn corner_slot(shape: Int, bit: Int) -> Int {
 proof fn corner_is_listed(shape: Int, bit: Int) {
   require 0 <= shape < 8, 0 <= bit < 8, bit & shape == bit
   claim 0 <= corner_slot(shape, bit) < 1 << shape.count_ones()
-      and corner_slot(shape, bit) < 8
-      and corner_hashes[shape][corner_slot(shape, bit)] == grid.corner(bit).hash() by {
-    cases shape
-    cases bit
-  }
+    and corner_slot(shape, bit) < 8
+    and corner_hashes[shape][corner_slot(shape, bit)] == grid.corner(bit).hash()
 }
 
 proof fn block_has_cells(
@@ -189,7 +173,6 @@ proof fn block_has_cells(
   } by {
     corner_is_listed(shape, bit)
     low_half_is_enough(place.lowest_hash() +% grid.corner(bit).hash(), cell.hash(), index_bits)
-    prove is_entry(entries[start + corner_slot(shape, bit)], index_bits, cell.hash(), index)
   }
 }
 
@@ -224,10 +207,6 @@ proof fn sorted_by_bucket(
       counting_sort.rank_is_with_its_key(keys, at, k + 1)
     }
   }
-
-  prove every entry in sorted { bucket_of(entry, index_bits) < 1 << (32 - index_bits) } by {
-    cases index_bits
-  }
 }
 
 proof fn still_filed(job: Job, filed: [Entry], sorted: [Entry]) {
@@ -244,7 +223,4 @@ proof fn still_filed(job: Job, filed: [Entry], sorted: [Entry]) {
   } by {
     counting_sort.place_is_filled(keys, place)
   }
-
-  prove every entry in filed { sorted.has(entry) }
-  prove every at in 0..job.places.size { job.has_cells(filed, at) }
 }

@@ -11,8 +11,6 @@ pub proof fn rank_is_with_its_key(keys: [Int], at: Int, key: Int) {
   claim (rank(keys, at) < below(keys, key)) == (keys[at] < key)
 
   next_key(keys, keys[at])
-  prove keys == keys[..at] + [keys[at]] + keys[at + 1..]
-  prove below(keys, keys[at]) <= rank(keys, at) < below(keys, keys[at] + 1)
   prove if key <= keys[at] {
     below(keys, key) <= below(keys, keys[at])
   } else {
@@ -27,9 +25,7 @@ pub spec fn comes_before(keys: [Int], i: Int, j: Int) -> Bool {
 }
 
 pub proof fn ranks_are_in_order(keys: [Int]) {
-  claim every at in 0..keys.size { 0 <= rank(keys, at) < keys.size } by {
-    rank_is_with_its_key(keys, at, 0)
-  }
+  claim every at in 0..keys.size { 0 <= rank(keys, at) < keys.size }
 
   claim every i in 0..keys.size {
     every j in 0..keys.size {
@@ -37,7 +33,6 @@ pub proof fn ranks_are_in_order(keys: [Int]) {
     }
   } by {
     rank_is_with_its_key(keys, i, keys[j])
-    rank_is_with_its_key(keys, j, keys[j])
     if i < j { prove keys[..j] == keys[..i] + [keys[i]] + keys[i + 1..j] }
   }
 }

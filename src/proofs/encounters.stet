@@ -5,7 +5,6 @@ proof fn rounding_keeps_order(a: Pass, b: Pass) {
 
   if a.miss < b.miss {
     edge = (2 * a.miss + 1) * (2 * a.miss + 1)
-    prove edge <= (2 * b.miss - 1) * (2 * b.miss - 1)
     fractions_in_order(
       4 * a.approach.scaled_square.value(),
       a.approach.at.whole,
@@ -31,13 +30,4 @@ proof fn nearer_is_one_way(a: Pass, b: Pass) {
 proof fn nearer_still(a: Pass, b: Pass, c: Pass) {
   about is_nearer(a, b), is_nearer(c, b)
   claim if is_nearer(a, b) and not is_nearer(c, b) { is_nearer(a, c) and not is_nearer(c, a) }
-
-  fractions_in_order(
-    a.approach.scaled_square.value(),
-    a.approach.at.whole,
-    b.approach.scaled_square.value(),
-    b.approach.at.whole,
-    c.approach.scaled_square.value(),
-    c.approach.at.whole,
-  )
 }

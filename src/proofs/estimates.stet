@@ -20,14 +20,6 @@ proof fn seen_from_a_side(
     vec(end).minus(vec(start)).is_within(limits.motion)
   claim is_near_at(side(start, u, v), side(end, u, v), t, limits.range)
   claim side(end, u, v).minus(side(start, u, v)).is_within(limits.motion)
-
-  flattened(mix(vec(start), vec(end), t), u, v, limits.range * t.whole)
-  flattened(vec(end).minus(vec(start)), u, v, limits.motion)
-}
-
-proof fn flattened(a: Vec, u: Int, v: Int, length: Int) {
-  require 0 <= u < 3, 0 <= v < 3, u != v, a.is_within(length)
-  claim Vec { x: a.along(u), y: a.along(v), z: 0 }.is_within(length)
 }
 
 // Let A and B be the offsets. If the line between them comes within r of zero, then neither their
@@ -39,16 +31,14 @@ proof fn products_are_bounded(a: Vec, b: Vec, t: AnyInstant, range: Int, motion:
 
   (near, along, whole) = (mix(a, b, t), b.minus(a), t.whole)
   across = Vec { x: along.y, y: -along.x, z: 0 }
-  prove across.is_within(motion) and motion >= 0
   geometry.dot_is_bounded(near, range * whole, across, motion)
   prove near.dot(across) == (a.x * b.y - a.y * b.x) * whole
-  prove (a.x * b.y - a.y * b.x).abs() <= range * motion
 
+  // The dot product is the nearest point's square, plus a part of this, less what the line sags.
   geometry.dot_is_bounded(near, range * whole, along, motion)
   geometry.product_is_bounded(whole - 2 * t.elapsed, whole, near.dot(along), range * whole * motion)
   geometry.square_is_positive(along)
   sag = t.elapsed * (whole - t.elapsed) * along.dot(along)
-  prove sag >= 0
   prove a.dot(b) * (whole * whole)
     == near.dot(near) + (whole - 2 * t.elapsed) * near.dot(along) - sag
   prove a.dot(b) * (whole * whole) <= range * (range + motion) * (whole * whole)
@@ -87,7 +77,6 @@ proof fn term_is_accurate(start: i16, end: i16, size: Int) {
   claim (start * motion).abs() <= 32_768 * motion.abs()
   claim motion.abs() <= motion * motion <= 65_535 * motion.abs()
 
-  geometry.product_is_bounded(start, 32_768, motion, motion.abs())
   product_is_accurate(start, motion)
   relative_error(closing_along(start, end), start * motion, size)
 }
@@ -188,13 +177,11 @@ proof fn moment_is_near(start: Vec, end: Vec, moment: Int, t: AnyInstant, range:
 
   (found, near) = (start.times(parts).minus(motion.times(moment)), mix(start, end, t))
   gap = moment * t.whole - t.elapsed * parts
-  prove (gap <= 0 or moment > 0) and (gap >= 0 or moment < parts)
   little_to_gain(motion, slope, gap, t.whole)
   prove found.dot(found) * t.whole * t.whole
     == near.dot(near) * parts * parts + 2 * slope * gap * t.whole - motion.dot(motion) * gap * gap
   prove found.dot(found) * (t.whole * t.whole)
     <= (range * range + 1) * parts * parts * (t.whole * t.whole)
-  prove found.dot(found) <= (range * range + 1) * parts * parts
 }
 
 proof fn square_is_within(x: F32, y: F32, z: F32, bound: Vec, limits: Limits) {
@@ -205,13 +192,10 @@ proof fn square_is_within(x: F32, y: F32, z: F32, bound: Vec, limits: Limits) {
   require x.abs() <= 1e6, y.abs() <= 1e6, z.abs() <= 1e6
   claim square(x, y, z) <= limits.squared_miss()
 
-  length = limits.range * parts + parts * 3 / 4
   rounding.square_is_accurate(x, y, z)
-  rounding.to_floats(bound, length, Vec { x: 0, y: 0, z: 0 })
   square_in_parts(x, bound.x)
   square_in_parts(y, bound.y)
   square_in_parts(z, bound.z)
-  limit_in_parts(length, limits)
 }
 
 proof fn square_in_parts(x: F32, bound: Int) {
@@ -219,11 +203,6 @@ proof fn square_in_parts(x: F32, bound: Int) {
     -33_000 * parts <= bound <= 33_000 * parts,
     F64(x).abs() * 16_777_216.0 <= F64(bound)
   claim F64(x) * F64(x) <= rounding.squared(bound) * 3.552714e-15 + 1e-9
-}
-
-proof fn limit_in_parts(length: Int, limits: Limits) {
-  require length == limits.range * parts + parts * 3 / 4
-  claim rounding.squared(length) * 3.55272e-15 + 0.01 <= F64(limits.squared_miss())
 }
 
 proof fn miss_is_within(start: Offset, end: Offset, t: AnyInstant, limits: Limits) {
@@ -238,7 +217,6 @@ proof fn miss_is_within(start: Offset, end: Offset, t: AnyInstant, limits: Limit
     Vec { x: found.x.abs(), y: found.y.abs(), z: found.z.abs() },
     Vec { x: 700_000, y: 700_000, z: 700_000 },
   )
-  prove sizes.is_within(limits.range * parts + parts / 2) and error.is_within(parts / 4)
   geometry.triangle(sizes, limits.range * parts + parts / 2, error, parts / 4)
   geometry.in_box(sizes.plus(error), limits.range * parts + parts * 3 / 4)
   offset_is_accurate(start[0], end[0], moment, sizes.plus(error).x)

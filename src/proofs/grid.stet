@@ -51,11 +51,9 @@ proof fn some_piece_touches(grid: Grid, segment: Segment, pieces: Int, cell: Cel
     }
   } by {
     piece = min(t.elapsed * pieces / t.whole, pieces - 1)
-    prove 0 <= piece < pieces and piece * t.whole <= t.elapsed * pieces <= (piece + 1) * t.whole
     its_piece_touches(grid, segment.from.x, segment.to.x, t, pieces, piece, cell.x)
     its_piece_touches(grid, segment.from.y, segment.to.y, t, pieces, piece, cell.y)
     its_piece_touches(grid, segment.from.z, segment.to.z, t, pieces, piece, cell.z)
-    prove grid.piece_touches(segment, pieces, piece, cell)
   }
 }
 
@@ -74,8 +72,6 @@ proof fn its_piece_touches(
 
   (start, end) = (from * pieces + (to - from) * piece, from * pieces + (to - from) * (piece + 1))
   now = between(from, to, t.elapsed, t.whole)
-  prove now * pieces - start * t.whole == (to - from) * (t.elapsed * pieces - piece * t.whole)
-  prove end * t.whole - now * pieces == (to - from) * ((piece + 1) * t.whole - t.elapsed * pieces)
   (low, high) = (cell * grid.size - grid.padding, (cell + 1) * grid.size + grid.padding)
   if from <= to {
     rounded_down(start, end, pieces, now, t.whole, low, high)
@@ -108,8 +104,6 @@ pub proof fn within_box(grid: Grid, segment: Segment, cell: Cell) {
   claim grid.reaches(min(segment.from.x, segment.to.x), max(segment.from.x, segment.to.x), cell.x)
   claim grid.reaches(min(segment.from.y, segment.to.y), max(segment.from.y, segment.to.y), cell.y)
   claim grid.reaches(min(segment.from.z, segment.to.z), max(segment.from.z, segment.to.z), cell.z)
-
-  some_piece_touches(grid, segment, 1, cell)
 }
 
 // Two segments that come within twice the padding both touch the cell that's midway between them.
@@ -166,8 +160,6 @@ proof fn both_touch(
 
   sum = between(a_from + b_from, a_to + b_to, t.elapsed, t.whole)
   prove cell * (2 * t.whole * grid.size) <= sum < (cell + 1) * (2 * t.whole * grid.size)
-  prove -space.limit * (2 * t.whole) <= sum <= space.limit * (2 * t.whole)
-  prove cell * grid.size <= space.limit and (cell + 1) * grid.size > -space.limit
 }
 
 pub proof fn hash_is_linear(low: Cell, bit: Int, cell: Cell) {

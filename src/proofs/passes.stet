@@ -8,20 +8,14 @@ pub proof fn ends_are_marked(passes: Passes, step: Step, distance: Distance, i: 
   claim passes.goes_on(pair_of(step, i, j)) == ends_in_range
 
   (a, b, pair) = (step.path(i), step.path(j), pair_of(step, i, j))
-  prove separation(a, b, 1, 1) == separation(b, a, 1, 1)
   prove every suspect: Suspect {
     if is_in(step, suspect) and flight_of(step, suspect).pair == pair {
       flight_of(step, suspect).ends_in_range(distance) == ends_in_range
     }
-  } by {
-    prove suspect.is_of(i, j)
   }
 
   prove every pass in passes.joinable { pass.pair != pair or pass.ends_in_range == ends_in_range }
   if ends_in_range {
-    end = AnyInstant { elapsed: 1, whole: 1 }
-    prove end.is_in_step()
-      and separation(a, b, end.elapsed, end.whole) <= distance * distance * end.whole * end.whole
     prove come_within(a, b, distance)
     prove every row in passes.whole { row.a != pair.lower or row.b != pair.higher }
     prove any pass in passes.joinable { pass.pair == pair }

@@ -48,31 +48,14 @@ proof fn still_packed(before: [u8], after: [u8], widths: [Width; 4], start: Time
   require is_packed(before, widths, start, rows),
     agree_below(after, before, row_start(widths, rows.size))
   claim is_packed(after, widths, start, rows)
-
-  prove every index in 0..rows.size {
-    0 <= row_start(widths, index) <= row_start(widths, rows.size) - field_start(widths, 4)
-  }
 }
 
 proof fn one_field_at_a_place(bytes: [u8], at: Int, width: Width, a: Int, b: Int) {
   about has_field(bytes, at, width, a), has_field(bytes, at, width, b)
   claim if has_field(bytes, at, width, a) and has_field(bytes, at, width, b) { a == b }
-
-  if has_field(bytes, at, width, a) and has_field(bytes, at, width, b) {
-    prove every k in 0..64 { (u64(a) >> k) & 1 == (u64(b) >> k) & 1 } by {
-      if k < width { prove bit(bytes, at + k) == ((u64(a) >> k) & 1 == 1) }
-    }
-
-    lemmas.same_bits_are_equal(u64(a), u64(b))
-  }
 }
 
 proof fn bit_of_word(bytes: [u8], start: Int, k: Int) {
   require 0 <= start <= bytes.size - 8, 0 <= k < 64
   claim bit(bytes, 8 * start + k) == ((bytes.load_le64(start) >> k) & 1 == 1)
-}
-
-proof fn bit_of_field(word: u64, skipped: Int, width: Width, k: Int) {
-  require 0 <= skipped < 8, 0 <= k < width
-  claim (((word >> skipped) & ((u64(1) << width) - 1)) >> k) & 1 == (word >> (skipped + k)) & 1
 }

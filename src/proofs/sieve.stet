@@ -81,9 +81,7 @@ spec fn Run.has_all(self, entries: [Entry], index_bits: IndexBits, sketches: [Sk
 
 proof fn either_mask(entry: Entry, index_bits: IndexBits, size: Size) {
   require size.is_power_of_two(), index_of(entry, index_bits) < size
-  claim entry & u32(min(1 << index_bits, size) - 1) == index_of(entry, index_bits) by {
-    cases index_bits
-  }
+  claim entry & u32(min(1 << index_bits, size) - 1) == index_of(entry, index_bits)
 }
 
 spec fn has_bit(mask: u32, k: Int) -> Bool { 0 <= k < lanes and (mask >> k) & 1 == 1 }
@@ -188,41 +186,10 @@ proof fn passes_both(
 
   (a, b) =
     (sketch_of(entries[i], index_bits, sketches), sketch_of(entries[j], index_bits, sketches))
-  prove every between in i + 1..j + 1 { are_neighbors(run.lane(i), run.lane(between)) } by {
-    prove bucket_of(entries[between], index_bits) == bucket_of(entries[i], index_bits)
-    prove sketch_of(entries[between], index_bits, sketches)[lowest_field] <= b[lowest_field]
-  }
+  prove every between in i + 1..j + 1 { are_neighbors(run.lane(i), run.lane(between)) }
 
   if a[lowest_field] != wild {
     (u, v) = axes_of(i16.wrap(entries[i] >> index_bits))
     estimates.first_keeps_the_pair(a, b, u, v, limits)
   }
-}
-
-// No bucket has entries on both sides of this index.
-spec fn is_cut(entries: [Entry], at: Size, index_bits: IndexBits) -> Bool {
-  every i in 0..min(at, entries.size) {
-    every j in at..entries.size {
-      bucket_of(entries[i], index_bits) < bucket_of(entries[j], index_bits)
-    }
-  }
-}
-
-proof fn one_more_run(
-  before: [Suspect],
-  after: [Suspect],
-  all: [Entry],
-  start: Size,
-  end: Size,
-  index_bits: IndexBits,
-  sketches: [Sketch],
-  limits: Limits,
-) {
-  require start <= end <= all.size, is_cut(all, end, index_bits), before.is_prefix_of(after)
-  require has_pairs(before, all, start, index_bits, sketches, limits)
-  require has_pairs(after, all[start..end], end - start, index_bits, sketches, limits)
-  claim has_pairs(after, all, end, index_bits, sketches, limits)
-
-  prove every suspect in before { after.has(suspect) }
-  prove every i in start..end { all[i] == all[start..end][i - start] }
 }

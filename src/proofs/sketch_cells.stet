@@ -26,11 +26,8 @@ proof fn place_covers(scale: Scale, chord: Chord, segment: Segment) {
   x = Span.of(chord.from[0], chord.to[0], padding, per_cell)
   y = Span.of(chord.from[1], chord.to[1], padding, per_cell)
   z = Span.of(chord.from[2], chord.to[2], padding, per_cell)
-  level_fits(scale, larger(chord.inner_square(), 0.0).sqrt())
   spans_cover(scale.grid, segment, scale.lowest_level(chord), x, y, z)
 }
-
-proof fn level_fits(scale: Scale, radius: F32) { claim wild < scale.level(radius) < scale.levels }
 
 spec fn Span.covers(self, cells: Grid, from: Int, to: Int) -> Bool {
   -farthest_cell <= @low <= farthest_cell

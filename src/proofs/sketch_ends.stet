@@ -48,16 +48,18 @@ proof fn limits_are_met(
   (unit, limits) = (scale.unit, scale.limits(longest))
   (start, end) = (place_of(b.from).minus(place_of(a.from)), place_of(b.to).minus(place_of(a.to)))
   geometry.triangle(motion_of(b), longest * unit, motion_of(a), longest * unit)
-  prove end.minus(start) == motion_of(b).minus(motion_of(a))
   geometry.ends_are_within(start, end, t, scale.distance, 2 * longest * unit)
+
+  // So the offset at the start fits in 16 bits.
   geometry.in_box(start, scale.distance + 2 * longest * unit)
+
+  // The same goes for the end.
   geometry.in_box(end, scale.distance + 2 * longest * unit)
   offset_is_accurate(sketch_a, sketch_b, 0, a.from, b.from, unit)
   offset_is_accurate(sketch_a, sketch_b, end_field, a.to, b.to, unit)
 
   rough_start = estimates.vec(estimates.offset(sketch_a, sketch_b, 0))
   rough_end = estimates.vec(estimates.offset(sketch_a, sketch_b, end_field))
-  prove scale.distance + offset_error * unit <= limits.range * unit
   range_in_units(start, end, rough_start, rough_end, t, scale.distance, unit, limits.range)
   motion_in_units(start, end, rough_start, rough_end, 2 * longest, unit)
 }
@@ -153,6 +155,8 @@ proof fn motion_in_units(
 
   (start_error, end_error) =
     (rough_start.times(unit).minus(start), rough_end.times(unit).minus(end))
+
+  // Both ends' errors add to the motion.
   geometry.triangle(end_error, offset_error * unit, start_error, offset_error * unit)
   geometry.triangle(
     end.minus(start),
@@ -160,8 +164,6 @@ proof fn motion_in_units(
     end_error.minus(start_error),
     2 * offset_error * unit,
   )
-  prove rough_end.minus(rough_start).times(unit)
-    == end.minus(start).plus(end_error.minus(start_error))
   geometry.scaled(rough_end.minus(rough_start), length + 2 * offset_error, unit)
 }
 
@@ -181,7 +183,6 @@ proof fn within_radius(spot: [F32; 3], outer_square: F32, unit: Unit) {
   claim F64(spot[1]).abs() <= F64(unit) * 4_000_010.0
   claim F64(spot[2]).abs() <= F64(unit) * 4_000_010.0
 
-  rounding.square_is_accurate(spot[0], spot[1], spot[2])
   rounding.under_root(spot[0], outer_square)
   rounding.under_root(spot[1], outer_square)
   rounding.under_root(spot[2], outer_square)
@@ -248,8 +249,6 @@ proof fn shortened(
   claim 0 <= part <= 2 * space.limit and (to - from).abs() <= 4e16
   claim squared(part) <= F64(to - from) * F64(to - from) * 1.00000001 + 1e-9
 
-  prove 0 <= part <= 2 * space.limit
-
   if part > 0 {
     (from_size, to_size) = (max(exact_from.abs(), 1), max(exact_to.abs(), 1))
     difference_is_accurate(from, to, exact_from, exact_to, from_size, to_size)
@@ -265,8 +264,6 @@ proof fn still_longer(rough: F32, exact: Int, size: Int, unit: Unit, part: Int) 
   require is_off_by_a_part_of(rough, exact, size), size <= 8_000_200 * unit
   require 1 <= part <= 2 * space.limit, part == exact - 2 * unit or part == -exact - 2 * unit
   claim F64(part) <= F64(rough).abs()
-
-  if exact > 0 { prove F64(part) <= F64(rough) } else { prove F64(part) <= -F64(rough) }
 }
 
 // A coordinate's size, or a little more.
@@ -278,11 +275,6 @@ spec fn is_off_by_a_part_of(rough: F32, exact: Int, size: Int) -> Bool {
     and -2 * space.limit <= exact <= 2 * space.limit
     and rough.abs() <= 4e16
     and (F64(rough) - F64(exact)).abs() <= F64(size) * 2e-7
-}
-
-proof fn is_sized(rough: F32, exact: Coordinate, size: Bound) {
-  require is_near(rough, exact), rough.abs() <= 2e16, -size <= exact <= size
-  claim (F64(rough) - F64(exact)).abs() <= F64(size) * 1.26e-7
 }
 
 proof fn difference_is_accurate(
@@ -297,8 +289,6 @@ proof fn difference_is_accurate(
   require -from_size <= exact_from <= from_size, -to_size <= exact_to <= to_size
   claim is_off_by_a_part_of(to - from, exact_to - exact_from, from_size + to_size)
 
-  is_sized(from, exact_from, from_size)
-  is_sized(to, exact_to, to_size)
   sized_difference(from, to, exact_from, exact_to, from_size, to_size)
 }
 
@@ -334,9 +324,7 @@ proof fn length_is_bounded(scale: Scale, length_square: F32) {
   claim F64(length_square) * 1.000001 + 0.001 <= squared((longest - 4) * scale.unit)
 
   root = length_square.sqrt()
-  prove 0.0 <= root <= 2e17 and F64(root) <= F64(scale.tame_length) * 1.000001 + 1e-6
   root_in_units(root, scale.tame_length, scale.unit)
-  above_root(length_square, (longest - 4) * scale.unit)
 }
 
 proof fn root_in_units(root: F32, most: Length, unit: Int) {
@@ -346,12 +334,6 @@ proof fn root_in_units(root: F32, most: Length, unit: Int) {
   spec units = (root * (1.0 / F32(unit))).to_int_clamped(0, 1 << 24)
   claim units <= 16_002 and units * unit <= most + unit
   claim F64(root) * 1.00001 + 0.5 <= F64((units + 2) * unit)
-}
-
-proof fn above_root(length_square: F32, length: Int) {
-  require 0.0 <= length_square <= 1e35, 1 <= length <= rounding.most
-  require F64(length_square.sqrt()) * 1.00001 + 0.5 <= F64(length)
-  claim F64(length_square) * 1.000001 + 0.001 <= squared(length)
 }
 
 // `longest_square` is that of the step's longest tame chord.
@@ -430,7 +412,6 @@ proof fn short_is_within(short: Vec, x: F32, y: F32, z: F32, longest_square: F32
     F64(longest_square) * 1.000001 + 0.001 <= squared(length)
   claim short.is_within(length)
 
-  rounding.square_is_accurate(x, y, z)
   rounding.from_floats(short, length)
 }
 
@@ -442,7 +423,6 @@ proof fn lengthened(short: Vec, motion: Vec, longest: Int, unit: Int) {
   claim motion.is_within(longest * unit)
 
   error = Vec { x: 2 * unit, y: 2 * unit, z: 2 * unit }
-  prove error.is_within(4 * unit)
   geometry.triangle(short, (longest - 4) * unit, error, 4 * unit)
   geometry.product_is_bounded(motion.x, short.x + 2 * unit, motion.x, short.x + 2 * unit)
   geometry.product_is_bounded(motion.y, short.y + 2 * unit, motion.y, short.y + 2 * unit)

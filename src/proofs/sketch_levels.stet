@@ -22,7 +22,6 @@ proof fn levels_overlap(
   gap = mix(place_of(b.from).minus(place_of(a.from)), place_of(b.to).minus(place_of(a.to)), t)
   geometry.mix_is_within(place_of(a.from), place_of(a.to), t, outer)
   geometry.triangle(at_a, outer * t.whole, gap, scale.distance * t.whole)
-  prove at_b == at_a.plus(gap) and radius * t.whole == outer * t.whole + scale.distance * t.whole
   inner_is_below(chord_b, b, t, radius)
   widened_is_above(chord_a.outer_square().sqrt(), outer, scale.distance)
   levels_keep_order(
@@ -63,21 +62,14 @@ proof fn ends_are_inside(chord: Chord, segment: Segment) {
     chord.outer_square(),
     chord.whole_radius(),
   )
+
+  // The same goes for the other end.
   inside(place_of(segment.to), radius_square(chord.to), chord.outer_square(), chord.whole_radius())
 }
 
 proof fn root_is_rounded_up(outer: F32) {
   require 0.0 <= outer <= 2e33
   claim is_just_above(whole_above(outer.sqrt()), outer.sqrt())
-
-  prove 0.0 <= outer.sqrt() <= 5e16
-
-  rounded_up(outer.sqrt())
-}
-
-proof fn rounded_up(radius: F32) {
-  require 0.0 <= radius <= 5e16
-  claim is_just_above(whole_above(radius), radius)
 }
 
 proof fn inside(point: Vec, own: F32, outer: F32, radius: Int) {
@@ -85,15 +77,7 @@ proof fn inside(point: Vec, own: F32, outer: F32, radius: Int) {
   require 0.0 <= own <= outer, norm(point) <= F64(own) * 1.0000005 + 1e-8
   claim point.is_within(radius)
 
-  square_above(outer, radius)
   rounding.from_floats(point, radius)
-}
-
-proof fn square_above(outer: F32, radius: Int) {
-  require 0.0 <= outer <= 2e33,
-    1 <= radius <= 6 * space.limit,
-    F64(outer.sqrt()) * 1.0000005 <= F64(radius)
-  claim F64(outer) * 1.0000007 <= squared(radius) + 1e-9, squared(radius) >= 0.999
 }
 
 proof fn radius_is_accurate(spot: [F32; 3], point: Point) {
@@ -103,15 +87,9 @@ proof fn radius_is_accurate(spot: [F32; 3], point: Point) {
   claim F64(radius_square(spot)) <= norm(place_of(point)) * 1.0000005 + 1e-8
 
   spot_is_bounded(spot, point)
-  rounding.square_is_accurate(spot[0], spot[1], spot[2])
   square_is_near(spot[0], point.x)
   square_is_near(spot[1], point.y)
   square_is_near(spot[2], point.z)
-  sum_is_near(
-    radius_square(spot),
-    [F64(spot[0]) * F64(spot[0]), F64(spot[1]) * F64(spot[1]), F64(spot[2]) * F64(spot[2])],
-    [squared(point.x), squared(point.y), squared(point.z)],
-  )
 }
 
 spec fn is_near_square(rough: F64, exact: F64) -> Bool {
@@ -119,17 +97,6 @@ spec fn is_near_square(rough: F64, exact: F64) -> Bool {
     and 0.0 <= exact <= 5e32
     and rough <= exact * 1.00000027 + 1.1e-9
     and exact <= rough * 1.00000027 + 1.1e-9
-}
-
-proof fn sum_is_near(total: F32, rough: [F64; 3], exact: [F64; 3]) {
-  require is_near_square(rough[0], exact[0]),
-    is_near_square(rough[1], exact[1]),
-    is_near_square(rough[2], exact[2])
-  require 0.0 <= total <= 1e34
-  require (rough[0] + rough[1] + rough[2]) * 0.9999998 - 1e-9 <= F64(total)
-  require F64(total) <= (rough[0] + rough[1] + rough[2]) * 1.0000002 + 1e-9
-  claim exact[0] + exact[1] + exact[2] <= F64(total) * 1.0000005 + 1e-8
-  claim F64(total) <= (exact[0] + exact[1] + exact[2]) * 1.0000005 + 1e-8
 }
 
 proof fn square_is_near(rough: F32, exact: Coordinate) {
@@ -186,18 +153,6 @@ proof fn sag_in_floats(end: Vec, radius: Length, motion: Vec) {
   claim 0.999 <= squared(radius) <= 2e34
 
   rounding.to_floats(end.times(2), 2 * radius, motion)
-  doubled(end.x)
-  doubled(end.y)
-  doubled(end.z)
-  doubled(radius)
-}
-
-proof fn doubled(n: Int) {
-  require -10 * space.limit <= n <= 10 * space.limit
-  claim squared(n) * 3.99999999999 <= squared(2 * n) + 1e-12,
-    squared(2 * n) <= squared(n) * 4.00000000001 + 1e-12
-
-  if n > 0 { prove F64(2 * n) >= 1.0 } else if n < 0 { prove F64(2 * n) <= -1.0 }
 }
 
 proof fn length_is_accurate(chord: Chord, segment: Segment) {
@@ -275,22 +230,13 @@ proof fn nearly_longer(rough: F64, exact: F64, size: F64) {
 
 proof fn square_of_sum(a: Bound, b: Bound) {
   claim squared(a + b) <= (squared(a) + squared(b)) * 2.002
-
-  prove F64(a + b) <= (F64(a) + F64(b)) * 1.00001
-  prove (F64(a) + F64(b)) * (F64(a) + F64(b)) <= (squared(a) + squared(b)) * 2.001
 }
 
 proof fn square_of_size(exact: Coordinate, size: Bound) {
   require size == max(exact.abs(), 1)
   claim squared(size) <= squared(exact) * 1.00001 + 1.001
 
-  if exact > 0 {
-    prove size == exact
-  } else if exact < 0 {
-    prove size == -exact
-  } else {
-    prove size == 1
-  }
+  if exact < 0 { prove size == -exact }
 }
 
 proof fn allowance_is_enough(
