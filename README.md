@@ -46,25 +46,42 @@ the coordinates have a point and no more than eight places. The input is streame
 with the objects, the cores and the encounters.
 
 ## What's proved
-- The exact test of two segments finds their closest moment and its exact distance, and calls it a
-  pass if and only if they're in range at some moment of the step, however briefly. That holds for
-  both its forms, in 128 bits and in big numbers.
-- When a step's passes are joined, each starts a new encounter unless its pair's pass in the step
-  before was marked as ending in range, and every pair with a pass then has an encounter. Moving
-  finished encounters on to the list is only tested.
+The proofs run from the samples, once they've been read, to the rows, before they're written as text.
+
+- **No close pair is missed.** A step's passes are exactly those that comparing every pair of its
+  segments would find, each once, whatever the cell size and however briefly a pair is in range. That
+  covers the cells, the table, the heights and both estimates, with every rounding of their floats.
+- **A pass is at its closest moment,** or the earliest of equals. Its time and miss distance are
+  rounded to the nearest, and a half rounds up.
+- **An encounter stays open just if its objects are in range at the end of the step.** A pass
+  continues its pair's open encounter, or else starts exactly one. It only skips that joining if it's
+  out of range at both samples. An encounter keeps its closest pass by the exact distances, and the
+  earliest of equals. One core's encounters are joined to the next one's by the same rule.
+- **No encounter is lost or repeated** as it's finished, packed into a page, merged with the other
+  cores' or dealt out to the pieces of the output. Within a piece, rows are in order of time, names
+  and miss distance.
+- **Each two successive samples of an object become one segment,** and there are no others. A stored
+  position reads back exactly. A sample is stored or refused, and never dropped. A known object's is
+  refused just if it's a repeat or follows a gap, and so is a time that goes backward.
+- **No row is printed until the screening has succeeded.** If that or the printing fails, the exit
+  code isn't 0.
+
+These are claims on each stage, and they say nothing of a run that panics. Indexes and sums that the
+compiler can't prove safe are checked as the program runs, and a panic exits with 101.
 
 ## What's only tested
-- That the cells, the heights and the estimates after them send every close pair to the exact test.
-  They're compared with a check of every pair, and tried on pairs that only just reach the range, at
-  scales from millimetres to billions of kilometres, and with cells of many sizes.
-- Reading the input and storing its positions. The two quick readers are compared with the plain
-  one.
-- Sharing a file among the cores, and joining what they find.
-- Marking the passes that end in range, listing at once one that's out of range at both samples,
-  choosing an encounter's closest pass, rounding and printing. Whole reports are compared with a
-  separate model's, and with exact fractions in Python.
+- Reading lines and numbers, and noticing every mistake in them. The two quick readers are compared
+  with the plain one.
+- Finding an object by its name, and the warning for one that has a single sample.
+- That every line reaches the tracks, and every step is screened, in order.
+- Where a file is cut among the cores, putting their shares in order, and matching up their objects.
+  It's only proved that dividing a share again leaves none of its bytes out.
+- That the pieces of the output are all printed and follow each other in time, which of a row's names
+  comes first, and the text of a row.
+- That good input is accepted without a panic, and that the cells and the estimates save any work.
 
-Indexes and sums that the compiler can't prove safe are checked as the program runs.
+Whole reports are compared with a separate model's, with several cores at once, and with exact
+fractions in Python at scales from millimetres to billions of kilometres.
 
 ## The code
 | In src/ | What it does |
@@ -73,10 +90,14 @@ Indexes and sums that the compiler can't prove safe are checked as the program r
 | shares, schedule | Divide a file among the cores, and again when one finishes early |
 | screener | Screens one share, a block of lines at a time |
 | batch_scan, quick_scan, samples | Read lines: many at once, one quickly, and one plainly |
-| tracks, names, positions | Turn samples into steps |
+| tracks, lineup, names, positions | Turn samples into steps |
 | sketch | Reduces each segment to a few small numbers |
-| grid, cell_table | File the segments under their cells, in a flat table that's reused at each step |
-| sieve, step | Pick the pairs in each cell that are at the same height and may be close |
-| approach, quick_approach | The exact test, in big numbers and in 128 bits |
-| finder, encounters | Find each step's passes, and join them across steps |
+| grid, cell_table, counting_sort | File the segments under their cells, in a flat table that's reused at each step |
+| sieve, estimates | Pick the pairs in each cell that are at the same height and may be close |
+| passes, approach, quick_approach | The exact test, in big numbers and in 128 bits |
+| step | Finds one step's passes. `Search.passes` claims that they're those of every pair |
+| finder, encounters | Join the passes across steps |
 | rows, report, listing | Pack the encounters, join the shares, and write the CSV |
+| geometry, rounding, proofs/ | Lemmas, which never run |
+
+`stet doc src/sieve.stet --code` prints a module without its proofs.

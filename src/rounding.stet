@@ -1,4 +1,7 @@
 // Facts about floats, which tie their sums of squares to exact ones. Nothing here runs.
+//
+// The prover does best with floats in small lemmas, where each number has a range, an error is
+// written as `(a - b).abs() <= …`, and a sum of unknown sign is split by `cases`.
 import ./geometry { Vec }
 import ./sketch { square }
 
