@@ -61,8 +61,8 @@ The proofs run from the samples, once they've been read, to the rows, before the
   cores' or dealt out to the pieces of the output. Within a piece, rows are in order of time, names
   and miss distance.
 - **Each two successive samples of an object become one segment,** and there are no others. A stored
-  position reads back exactly. A sample is stored or refused, and never dropped. A known object's is
-  refused just if it's a repeat or follows a gap, and so is a time that goes backward.
+  position reads back exactly. A sample is stored or refused, and never dropped. It's refused if its
+  time goes backward, and otherwise a known object's is refused just if it's a repeat or follows a gap.
 - **No row is printed until the screening has succeeded.** If that or the printing fails, the exit
   code isn't 0.
 
