@@ -1,5 +1,6 @@
 // These tests run the real main on a simulated machine.
-import server/scenarios { CommandResult, run_command, start_command }
+import sim
+import server/scenarios { CommandResult, run_command, start_command, write_file }
 
 const tracks = """
   time,object,x,y,z
@@ -78,5 +79,31 @@ test "a reader that goes away means that output was lost" with scenarios {
     process = start_command("in")
     process.close_output()
     expect process.wait_for_exit(1m) == 3
+  })
+}
+
+test "a file that's written to while it's read gives no partial list" with scenarios {
+  with_tool(() => {
+    // The spaces make it large enough to be read in shares.
+    whole = tracks.replace("60,ISS", " ".repeat(each(0, 2 << 20)) + "60,ISS")
+    unfinished = each(whole[..whole.size - 2], whole.replace(",225\n", ",000\n"))
+    var results = List<CommandResult>()
+    for operation in 1..=12 {
+      write_file("in", unfinished)
+      (result, written) = sim.pause_at_file_operation(
+        operation,
+        1m,
+        () => run_command("in"),
+        _ => write_file("in", whole),
+      )
+
+      if written is not none { results.push(result) }
+    }
+
+    // The last operation may be the one that closes the file, when it's too late to notice.
+    expect results[..results.size - 1].chunks_by(result => result).map(same => same[0]) == [
+      CommandResult { stdout: one_encounter },
+      refusal(2, "\"in\": it has changed since it was read"),
+    ]
   })
 }
