@@ -30,6 +30,7 @@
   then by the miss distance, smallest first.
 - A name is any UTF-8 text with no commas, double quotes or control characters.
 - A second sample of an object at the same time is refused, even if it's the same.
+- A file whose size or modification time changes while it's read is refused, with exit code 2.
 - Blank lines, spaces around a field, CR LF and a byte-order mark are accepted, but the header has to
   be the first line.
 - A cell is never smaller than twice the distance, or than about 1/32 of the step's mean segment.

@@ -27,12 +27,17 @@ data Plan {
 pub fn screen(path: Path?, settings: Settings) -> Report {
   opened = if path is some(named) { io.open(named) } else { io.open_stdin() }
   file = take opened else return screen_stream(io.stdin(), settings)
-  stat = file.stat()
-  count = min(cores.count(), stat.size / min_share_bytes)
-  if stat.kind is not :file or count == 0 { return screen_stream(file.into_reader(), settings) }
+  if file.stat().kind is not :file { return screen_stream(file.into_reader(), settings) }
 
-  offsets = List.filled_by(count - 1, k => Size(stat.size / count * (k + 1)))
-  screen_file(file, stat.size, Plan { offsets }, settings)
+  // A file that's still being written would give a partial list that looks complete.
+  file.fail_if_changed(() => {
+    size = file.size()
+    count = min(cores.count(), size / min_share_bytes)
+    if count == 0 { return screen_stream(file.reader(), settings) }
+
+    offsets = List.filled_by(count - 1, k => Size(size / count * (k + 1)))
+    screen_file(file, size, Plan { offsets }, settings)
+  })
 }
 
 fn screen_file(file: io.File, size: Size, plan: Plan, settings: Settings) -> Report {
