@@ -1,4 +1,5 @@
 import random
+import tasks
 import ./approach { Approach }
 import ./examples { Scene }
 import ./space { Point, Segment }
@@ -186,4 +187,32 @@ test "only objects that share a cell are compared" {
   }
 
   expect compared.keys() == [[7, 1000]]
+}
+
+// Objects that fly side by side, `gap` apart, with the first at `corner`. The last flies with the
+// first, and they're the only two that meet within a distance under `gap`.
+fn formation(count: Int, corner: Int, gap: Int, length: Int) -> List<Segment> {
+  List.filled_by(count, i => {
+    place = i % (count - 1)
+    from = Point { x: corner + place % 12 * gap, y: place / 12 % 12 * gap, z: place / 144 * gap }
+    Segment { from, to: Point { ..from, y: from.y + length } }
+  })
+}
+
+// That's under 15 bytes for each pair of 1,500 objects.
+const little_memory = tasks.Limits { memory: 16 << 20 }
+
+fn count_in_little_memory(segments: [Segment], settings: Settings) -> Int {
+  tasks.isolated(limits: little_memory, () => {
+    var search = Search.new()
+    passes = search.passes(Scene.of(segments).step(), settings)
+    passes.whole.size + passes.joinable.size
+  })
+}
+
+test "a crowd takes little memory, if it's far from the origin or one sample is far out" {
+  far = each(0, 5_000_000_000_000_000)
+  var segments = formation(1500, 7_000_000_000 + far, 10_000_000, 400_000_000)
+  if far == 0 { segments[7].to.x = -9_999_999_999_000_000 }
+  expect count_in_little_memory(segments, Settings { distance: 1_000_000, cell_size: none }) == 1
 }
