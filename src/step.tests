@@ -213,6 +213,25 @@ fn count_in_little_memory(segments: [Segment], settings: Settings) -> Int {
 test "a crowd takes little memory, if it's far from the origin or one sample is far out" {
   far = each(0, 5_000_000_000_000_000)
   var segments = formation(1500, 7_000_000_000 + far, 10_000_000, 400_000_000)
-  if far == 0 { segments[7].to.x = -9_999_999_999_000_000 }
+  if far == 0 { segments[0].to.x = -9_999_999_999_000_000 }
   expect count_in_little_memory(segments, Settings { distance: 1_000_000, cell_size: none }) == 1
+}
+
+fn any_size(bits: Int, edit rng: random.Rng) -> Int { rng.below(1 << rng.below(bits + 1)) }
+
+test "so does any crowd with few passes, whatever its scales and cells" (seed: u32) {
+  var rng = random.new(seed)
+  (distance, length) = (any_size(30, edit rng), any_size(40, edit rng))
+  gap = distance + 1 + any_size(30, edit rng)
+
+  // Two formations are any way apart. Below them are a few strays, which go any way along x.
+  var segments = formation(750, any_size(53, edit rng), gap, length)
+    + formation(750, -12 * gap - any_size(53, edit rng), gap, length)
+  for stray in 0..rng.below(4) {
+    from = Point { x: 0, y: 0, z: -(stray + 1) * gap }
+    segments.push(Segment { from, to: Point { ..from, x: any_size(53, edit rng) } })
+  }
+
+  cell_size = if rng.chance(0.5) { none } else { Distance(any_size(53, edit rng)) }
+  expect count_in_little_memory(segments, Settings { distance, cell_size }) == 2
 }
