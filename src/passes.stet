@@ -86,6 +86,12 @@ pub simd fn Passes.of(step: Step, suspects: [Suspect], distance: Distance) -> Pa
   passes
 }
 
+pub fn is_close(step: Step, suspect: Suspect, distance: Distance) -> Bool {
+  claim result == come_within(step.path(suspect.first), step.path(suspect.second), distance)
+
+  Flight.of(step, suspect).outcome(distance) is not :apart
+}
+
 pub spec fn expected_count(
   step: Step,
   suspects: [Suspect],

@@ -13,6 +13,13 @@ const lanes = 32
 // About this many entries are worked on together, so that they stay in the nearest cache.
 const run_size = 512
 
+// One bucket may be huge, so a sweep stops to list its pairs once it has more matches than this.
+const most_matches = 1024
+
+// The estimates may keep nearly every pair, as they do if one segment is a million times as long as
+// the rest. So the sieve stops to hand over its suspects once it has more than this.
+const most_suspects = 1 << 16
+
 // Two segments that may come within range, by their indexes.
 pub data Suspect { first: u32, second: u32 }
 
@@ -45,33 +52,28 @@ pub type Sieve { run: Run = Run {}, matches: List<Matches> = [], pairs: List<Sus
 
 pub fn Sieve.new() -> Sieve { Sieve {} }
 
-// Pushes the pairs whose sketches may meet the limits, once for each cell that they share.
+// Finds the pairs whose sketches may meet the limits, once for each cell that they share. It starts
+// at entry `first`, and returns where it stopped as well.
 pub fn Sieve.sift(
   edit self,
   table: CellTable,
+  first: Size,
   sketches: [Sketch],
   limits: Limits,
-  edit suspects: List<Suspect>,
-) {
+) -> (List<Suspect>, Size) {
   proved require is_ready(table.entries(), table.index_bits, sketches)
-  claim has_pairs(
-    suspects,
-    table.entries(),
-    table.entries().size,
-    table.index_bits,
-    sketches,
-    limits,
-  )
+  claim has_pairs(result.0, table.entries(), first, result.1, table.index_bits, sketches, limits)
 
   all = table.entries()
-  var start: Size = 0
-  while start < all.size {
-    invariant has_pairs(suspects, all, start, table.index_bits, sketches, limits)
+  var suspects = List<Suspect>(), start = first
+  while start < all.size and suspects.size <= most_suspects {
+    invariant has_pairs(suspects, all, first, start, table.index_bits, sketches, limits)
 
     end = table.bucket_end(min(start + run_size, all.size - 1))
-    @sift_run(all[start..end], table.index_bits, sketches, limits, edit suspects)
-    start = end
+    start += @sift_run(all[start..end], table.index_bits, sketches, limits, edit suspects)
   }
+
+  (suspects, start)
 }
 
 // Each entry has a sketch, and they're in order of bucket and then of lowest level.
@@ -90,16 +92,17 @@ pub spec fn is_ready(entries: [Entry], index_bits: IndexBits, sketches: [Sketch]
     }
 }
 
-// The suspects have every due pair that starts with one of the first `done` entries.
+// The suspects have every due pair that starts with one of the entries from `from` up to `to`.
 pub spec fn has_pairs(
   suspects: [Suspect],
   entries: [Entry],
-  done: Int,
+  from: Size,
+  to: Int,
   index_bits: IndexBits,
   sketches: [Sketch],
   limits: Limits,
 ) -> Bool {
-  every i in 0..min(done, entries.size) {
+  every i in from..min(to, entries.size) {
     every j in i + 1..entries.size {
       not is_due(entries[i], entries[j], index_bits, sketches, limits)
         or suspects.has(pair_of(entries[i], entries[j], index_bits))
@@ -124,6 +127,7 @@ pub spec fn is_due(
     )
 }
 
+// Returns how many of the entries it dealt with.
 inline fn Sieve.sift_run(
   edit self,
   entries: [Entry],
@@ -131,18 +135,17 @@ inline fn Sieve.sift_run(
   sketches: [Sketch],
   limits: Limits,
   edit suspects: List<Suspect>,
-) {
+) -> Size {
   proved require is_ready(entries, index_bits, sketches)
   claim (old suspects).is_prefix_of(suspects)
-  claim has_pairs(suspects, entries, entries.size, index_bits, sketches, limits)
+  claim result <= entries.size
+    and has_pairs(suspects, entries, 0, result, index_bits, sketches, limits)
 
   @run.gather(entries, index_bits, sketches)
 
-  // One bucket may be huge, so its matches are dealt with in parts.
   var from: Size = 0
-  while from < entries.size {
-    to = min(from + 2 * run_size, entries.size)
-    match_count = @run.sweep(from, to, limits.product(), edit @matches)
+  while from < entries.size and suspects.size <= most_suspects {
+    (to, match_count) = @run.sweep(from, entries.size, limits.product(), edit @matches)
     spec matches = @matches[..match_count]
     count = list_pairs(edit @matches[..match_count], entries, index_bits, edit @pairs)
     keep_near(@pairs, count, sketches, limits, edit suspects)
@@ -160,6 +163,8 @@ inline fn Sieve.sift_run(
 
     from = to
   }
+
+  from
 }
 
 simd fn Run.gather(edit self, entries: [Entry], index_bits: IndexBits, sketches: [Sketch]) {
@@ -295,24 +300,32 @@ inline fn nearest_quotient(n: i16, divisor: i16) -> i16 {
 }
 
 // The first estimate. It compares each entry from `from` up to `to` with those that follow it in
-// its bucket, until they're above its highest level. Returns the number of matches that it wrote.
-simd fn Run.sweep(self, from: Size, to: Size, limit: i16, edit matches: List<Matches>) -> Size {
+// its bucket, until they're above its highest level. Returns where it stopped, and the number of
+// matches that it wrote.
+simd fn Run.sweep(
+  self,
+  from: Size,
+  to: Size,
+  limit: i16,
+  edit matches: List<Matches>,
+) -> (Size, Size) {
   require @bucket.size < 1 << 32
-  claim result <= matches.size and @is_swept(from, to, limit, matches[..result])
+  claim result.0 <= to
+    and result.1 <= matches.size
+    and @is_swept(from, result.0, limit, matches[..result.1])
 
-  var count: Size = 0
-  for number in 0..Size(to - from).ceil_div(lanes) {
-    invariant count <= matches.size
-      and @is_swept(from, from + number * lanes, limit, matches[..count])
+  var at = from, count: Size = 0
+  while at < to and count <= most_matches {
+    invariant count <= matches.size and @is_swept(from, at, limit, matches[..count])
 
-    at = from + number * lanes
     spec before = matches[..count]
     matches.grow_to(count + @bucket.size - at, Matches { first: 0, gap: 0, mask: 0 })
     count = @sweep_row(at, limit, edit matches, count)
     prove every earlier in before { matches[..count].has(earlier) }
+    at += lanes
   }
 
-  count
+  (min(at, to), count)
 }
 
 // Sweeps the entries of one row, and returns the new number of matches.

@@ -4,7 +4,7 @@ import ./cell_table { CellTable, Entry, IndexBits, has_entry }
 import ./estimates { Limits }
 import ./geometry
 import ./grid { Cell }
-import ./passes { Passes }
+import ./passes { Passes, is_close }
 import ./sieve { Sieve, Suspect }
 import ./sketch { Place, Scale, Sketch }
 import ./space { Distance }
@@ -33,7 +33,7 @@ pub fn Search.passes(edit self, step: Step, settings: Settings) -> Passes {
   Passes.of(step, @suspects(step, settings), settings.distance)
 }
 
-// Returns each close pair once, and a few that are nearly close.
+// Returns each close pair once, and some others.
 fn Search.suspects(edit self, step: Step, settings: Settings) -> List<Suspect> {
   claim every j in 0..step.objects.size {
     every i in 0..j {
@@ -43,48 +43,86 @@ fn Search.suspects(edit self, step: Step, settings: Settings) -> List<Suspect> {
     }
   }
 
-  var found = List<Suspect>()
-  if step.objects.size < 2 { return found }
+  if step.objects.size < 2 { return [] }
 
   scale = Scale.of(step, settings.distance, settings.cell_size)
   limits = sketch.draw(step, scale, edit @sketches, edit @places)
   @table.fill(step, scale, @places[..step.objects.size])
-  @sieve.sift(@table, @sketches, limits, edit found)
+  var kept = List<Suspect>(), done: Size = 0
+  @seen.clear()
+  while done < @table.entries().size {
+    invariant is_index(@seen, kept)
+    invariant has_close_pairs(
+      kept,
+      step,
+      settings.distance,
+      @table.entries(),
+      done,
+      @table.index_bits,
+      @sketches,
+      limits,
+    )
+
+    (found, end) = @sieve.sift(@table, done, @sketches, limits)
+    done = end
+    add_new(found, step, settings.distance, done == @table.entries().size, edit kept, edit @seen)
+  }
+
   prove every j in 0..step.objects.size {
     every i in 0..j {
       if come_within(step.path(i), step.path(j), settings.distance) {
-        found.any(suspect => suspect.is_of(i, j))
+        kept.any(suspect => suspect.is_of(i, j))
       }
     }
   } by {
-    is_found(step, scale, @table.entries(), @table.index_bits, @sketches, limits, found, i, j)
-  }
-
-  once_each(found, edit @seen)
-}
-
-// A pair turns up once for each cell that it shares. `seen` is only working space.
-fn once_each(found: [Suspect], edit seen: Set<u64>) -> List<Suspect> {
-  claim every i: u32 {
-    every j: u32 {
-      result.count(suspect => suspect.is_of(i, j)) == Int(found.any(suspect => suspect.is_of(i, j)))
-    }
-  }
-
-  var kept = List<Suspect>()
-  seen.clear()
-  for at, suspect in found {
-    invariant every i: u32 {
-      every j: u32 {
-        seen.has(key(i, j)) == found[..at].any(earlier => earlier.is_of(i, j))
-          and kept.count(earlier => earlier.is_of(i, j)) == Int(seen.has(key(i, j)))
-      }
-    }
-
-    if seen.add(key(suspect.first, suspect.second)) { kept.push(suspect) }
+    is_found(step, scale, @table.entries(), @table.index_bits, @sketches, limits, kept, i, j)
   }
 
   kept
+}
+
+// `kept` has each pair once at most, and `seen` has their keys.
+spec fn is_index(seen: Set<u64>, kept: [Suspect]) -> Bool {
+  every i: u32 {
+    every j: u32 {
+      kept.count(suspect => suspect.is_of(i, j)) == Int(seen.has(key(i, j)))
+    }
+  }
+}
+
+// A pair turns up once for each cell that it shares. Pairs that aren't close mustn't pile up, so
+// they're dropped from all but the last lot, which is usually the only one.
+fn add_new(
+  found: [Suspect],
+  step: Step,
+  distance: Distance,
+  is_last: Bool,
+  edit kept: List<Suspect>,
+  edit seen: Set<u64>,
+) {
+  proved require is_index(seen, kept)
+  claim is_index(seen, kept) and (old kept).is_prefix_of(kept)
+  claim every pair in found {
+    not come_within(step.path(pair.first), step.path(pair.second), distance)
+      or kept.any(suspect => suspect.is_of(pair.first, pair.second))
+  }
+
+  for at, pair in found {
+    invariant is_index(seen, kept)
+    invariant every done in found[..at] {
+      not come_within(step.path(done.first), step.path(done.second), distance)
+        or seen.has(key(done.first, done.second))
+    }
+
+    own = key(pair.first, pair.second)
+    if not is_last and (seen.has(own) or not is_close(step, pair, distance)) { continue }
+    if seen.add(own) { kept.push(pair) }
+  }
+
+  prove every pair in found {
+    kept.count(suspect => suspect.is_of(pair.first, pair.second))
+      == Int(seen.has(key(pair.first, pair.second)))
+  }
 }
 
 inline fn key(a: u32, b: u32) -> u64 { u64(min(a, b)) * (1 << 32) + max(a, b) }

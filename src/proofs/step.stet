@@ -1,5 +1,27 @@
 part of step
 
+// Of the due pairs that start with one of the first `done` entries, `found` has those that are
+// close.
+spec fn has_close_pairs(
+  found: [Suspect],
+  step: Step,
+  distance: Distance,
+  entries: [Entry],
+  done: Int,
+  index_bits: IndexBits,
+  sketches: [Sketch],
+  limits: Limits,
+) -> Bool {
+  every i in 0..min(done, entries.size) {
+    every j in i + 1..entries.size {
+      pair = sieve.pair_of(entries[i], entries[j], index_bits)
+      not sieve.is_due(entries[i], entries[j], index_bits, sketches, limits)
+        or not come_within(step.path(pair.first), step.path(pair.second), distance)
+        or found.any(suspect => suspect.is_of(pair.first, pair.second))
+    }
+  }
+}
+
 // Two close segments sweep a cell together, so both are in its bucket, and the sieve keeps them.
 proof fn is_found(
   step: Step,
@@ -26,7 +48,9 @@ proof fn is_found(
     sketch.may_meet(sketches[j], sketches[i], limits)
   }
 
-  require sieve.has_pairs(found, entries, entries.size, index_bits, sketches, limits)
+  require has_close_pairs(
+    found, step, scale.distance, entries, entries.size, index_bits, sketches, limits,
+  )
   claim found.any(suspect => suspect.is_of(i, j))
 
   (a, b) = (step.path(i), step.path(j))
@@ -50,9 +74,9 @@ proof fn is_found(
     }
   } by {
     if first < second {
-      prove found.has(sieve.pair_of(own, other, index_bits))
+      prove sieve.pair_of(own, other, index_bits) == Suspect { first: u32(i), second: u32(j) }
     } else {
-      prove found.has(sieve.pair_of(other, own, index_bits))
+      prove sieve.pair_of(other, own, index_bits) == Suspect { first: u32(j), second: u32(i) }
     }
   }
 }
