@@ -235,3 +235,18 @@ test "so does any crowd with few passes, whatever its scales and cells" (seed: u
   cell_size = if rng.chance(0.5) { none } else { Distance(any_size(53, edit rng)) }
   expect count_in_little_memory(segments, Settings { distance, cell_size }) == 2
 }
+
+// The most times that one segment is in one bucket. It's compared with the others there that often.
+fn most_repeats(segments: [Segment], settings: Settings) -> Int {
+  var search = Search.new()
+  _ = search.suspects(Scene.of(segments).step(), settings)
+  search.table.entries().sorted().chunks_by(entry => entry).map(same => same.size).max() else 0
+}
+
+test "a segment that crosses a great many cells isn't in a bucket over and over" {
+  var segments = formation(1500, 7_000_000_000, 10_000_000, 400_000_000)
+
+  // Along this line, the cells' hashes keep coming back to the same few.
+  segments[0].to = Point { x: -9_000_000_000_000_000, y: 360_000_000_000_000, z: 0 }
+  expect most_repeats(segments, Settings { distance: 1_000_000, cell_size: 500_000_000 }) == 1
+}
