@@ -250,3 +250,15 @@ test "a segment that crosses a great many cells isn't in a bucket over and over"
   segments[0].to = Point { x: -9_000_000_000_000_000, y: 360_000_000_000_000, z: 0 }
   expect most_repeats(segments, Settings { distance: 1_000_000, cell_size: 500_000_000 }) == 1
 }
+
+test "nor is any segment, whatever its length and the cells" (seed: u32) {
+  var rng = random.new(seed)
+  segments = List.filled_by(2 + rng.below(40), _ => {
+    from = lattice_point(edit rng, any_size(48, edit rng))
+    Segment { from, to: lattice_point(edit rng, any_size(48, edit rng)) }
+  })
+
+  // A small table may have several of one block's eight cells in a bucket.
+  settings = Settings { distance: any_size(53, edit rng), cell_size: any_size(53, edit rng) }
+  expect most_repeats(segments, settings) <= 8
+}
