@@ -52,13 +52,15 @@ pub spec fn level_of(entry: Entry, index_bits: IndexBits, places: [Place]) -> In
   if places.get(index_of(entry, index_bits)) is some(place) { place.level() } else { 0 }
 }
 
-// Only the first `size` items of `filed` and `sorted` belong to the current step.
+// Only the first `size` items of `filed` and `sorted` belong to the current step. `latest` says
+// where in `filed` a long segment was last put for each bucket, and may be out of date.
 pub type CellTable {
   pub readonly index_bits: IndexBits = 31,
   size: Size = 0,
   filed: List<Entry> = [],
   sorted: List<Entry> = [],
   cursors: List<u32> = List.filled(1 << most_bucket_bits, 0),
+  latest: List<u32> = List.filled(1 << most_bucket_bits, 0),
 }
   claim @size <= @sorted.size and are_ends(@cursors, @sorted[..@size], @index_bits)
 
@@ -108,7 +110,16 @@ pub fn CellTable.fill(edit self, step: Step, scale: Scale, places: [Place]) {
   @index_bits = max(32 - min(count_bits + 2, most_bucket_bits), count_bits)
   order = @sorted[..places.size]
   spec job = job_for(step, scale.grid, places, order, @index_bits)
-  @size = file_all(proof_only(job), step, scale.grid, places, order, @index_bits, edit @filed)
+  @size = file_all(
+    proof_only(job),
+    step,
+    scale.grid,
+    places,
+    order,
+    @index_bits,
+    edit @latest,
+    edit @filed,
+  )
   @sorted.grow_to(@size, 0)
   sort_by_bucket(@filed[..@size], @index_bits, edit @cursors, edit @sorted)
   proof still_filed(job, @filed[..@size], @sorted[..@size])
@@ -140,6 +151,7 @@ fn file_all(
   places: [Place],
   order: [u32],
   index_bits: IndexBits,
+  edit latest: [u32],
   edit entries: List<Entry>,
 ) -> Size {
   proved require job == job_for(step, cells, places, order, index_bits), job.is_sound()
@@ -157,7 +169,8 @@ fn file_all(
     done = file_blocks(job, places, order, done, offsets, index_bits, edit entries, edit size)
     if order.get(done) is some(index) and places[index].shape() >= sketch.too_long {
       spec before = entries[..size]
-      size = file_pieces(step.segment(index), cells, index, index_bits, edit entries, size)
+      size =
+        file_pieces(step.segment(index), cells, index, index_bits, edit latest, edit entries, size)
       proof one_more_filed(job, before, entries[..size], done)
       done += 1
     }
@@ -256,12 +269,14 @@ fn hashes_by_shape() -> [[u32; 8]; 8] {
   hashes
 }
 
-// Files a segment that's too long for one block of cells, and returns the new number of entries.
+// Files a segment that's too long for one block of cells, and returns the new number of entries. It
+// may cross far more cells than there are buckets, so it's only put in each bucket once.
 fn file_pieces(
   segment: Segment,
   cells: Grid,
   index: u32,
   index_bits: IndexBits,
+  edit latest: [u32],
   edit entries: List<Entry>,
   start: Size,
 ) -> Size {
@@ -281,7 +296,7 @@ fn file_pieces(
     }
 
     if entries.size - 8 < size { entries.grow_by(size / 8 + 8, 0) }
-    size = file_piece(block, index, index_bits, edit entries, size)
+    size = file_piece(block, index, index_bits, edit latest, edit entries, size)
   }
 
   size
@@ -291,6 +306,7 @@ inline fn file_piece(
   block: grid.Block,
   index: u32,
   index_bits: IndexBits,
+  edit latest: [u32],
   edit entries: [Entry],
   start: Size,
 ) -> Size {
@@ -304,15 +320,21 @@ inline fn file_piece(
   var size = start
   for bit in 0..8 {
     invariant every done in 0..bit {
-      (block.fresh >> done) & 1 == 0 or any at in start..size {
+      (block.fresh >> done) & 1 == 0 or any at in 0..size {
         is_entry(entries[at], index_bits, block.low.hash() +% grid.corner(done).hash(), index)
       }
     }
 
+    if (block.fresh >> bit) & 1 == 0 { continue }
+
     hash = block.low.hash() +% grid.corner(bit).hash()
-    entries[size] = (hash <<% index_bits) | index
+    entry = (hash <<% index_bits) | index
     proof entry_is_packed(hash, index, index_bits)
-    size += (block.fresh >> bit) & 1
+    edit last = latest[entry >> index_bits]
+    if entries[..size].get(last) == entry { continue }
+
+    (entries[size], last) = (entry, u32(size))
+    size += 1
   }
 
   prove every cell: Cell {
