@@ -262,3 +262,29 @@ test "nor is any segment, whatever its length and the cells" (seed: u32) {
   settings = Settings { distance: any_size(53, edit rng), cell_size: any_size(53, edit rng) }
   expect most_repeats(segments, settings) <= 8
 }
+
+// How many pairs of entries share a bucket, when a step has been screened.
+fn pairs_in_buckets(segments: [Segment], distance: Distance) -> Int {
+  var search = Search.new()
+  _ = search.passes(Scene.of(segments).step(), Settings { distance, cell_size: none })
+  buckets = search.table.entries().chunks_by(entry => entry >> search.table.index_bits)
+  buckets.sum(bucket => bucket.size * (bucket.size - 1) / 2)
+}
+
+// A thousand objects in a box of this width, each of which crosses up to a fiftieth of it.
+fn swarm(corner: [Int; 3], width: Int, edit rng: random.Rng) -> List<Segment> {
+  List.filled_by(1000, _ => {
+    from = corner.map(low => low + rng.below(width))
+    to = from.map(start => start + rng.below(width / 50))
+    Segment {
+      from: Point { x: from[0], y: from[1], z: from[2] },
+      to: Point { x: to[0], y: to[1], z: to[2] },
+    }
+  })
+}
+
+test "the cells spare most pairs of a catalog that's far from the origin" {
+  var rng = random.new(1)
+  segments = swarm([5_000_000_000_000_000, 0, 0], 14_000_000_000, edit rng)
+  expect pairs_in_buckets(segments, 5_000_000) < 20_000
+}
