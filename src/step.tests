@@ -272,7 +272,7 @@ fn pairs_in_buckets(segments: [Segment], distance: Distance) -> Int {
 }
 
 // A thousand objects in a box of this width, each of which crosses up to a fiftieth of it.
-fn swarm(corner: [Int; 3], width: Int, edit rng: random.Rng) -> List<Segment> {
+fn swarm(corner: [Int], width: Int, edit rng: random.Rng) -> List<Segment> {
   List.filled_by(1000, _ => {
     from = corner.map(low => low + rng.below(width))
     to = from.map(start => start + rng.below(width / 50))
@@ -287,4 +287,11 @@ test "the cells spare most pairs of a catalog that's far from the origin" {
   var rng = random.new(1)
   segments = swarm([5_000_000_000_000_000, 0, 0], 14_000_000_000, edit rng)
   expect pairs_in_buckets(segments, 5_000_000) < 20_000
+}
+
+test "so they do for a swarm of any size, wherever it is" (seed: u32) {
+  var rng = random.new(seed)
+  width = (1 << 16) + any_size(50, edit rng)
+  corner = [0, 1, 2].map(_ => any_size(52, edit rng) * (2 * rng.below(2) - 1))
+  expect pairs_in_buckets(swarm(corner, width, edit rng), rng.below(width / 200)) < 20_000
 }
