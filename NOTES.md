@@ -34,4 +34,5 @@
 - Blank lines, spaces around a field, CR LF and a byte-order mark are accepted, but the header has to
   be the first line.
 - A cell is never smaller than twice the distance, or than about 1/32 of the step's mean segment.
-  Nor is it under about a 16-millionth of the objects' mean distance from the origin.
+  Nor is it under about a 16-millionth of the objects' mean distance from the origin. If
+  they're all far from the origin, the cells are measured from their middle instead.

@@ -91,6 +91,7 @@ fractions in Python at scales from millimetres to billions of kilometres.
 | screener | Screens one share, a block of lines at a time |
 | batch_scan, quick_scan, samples | Read lines: many at once, one quickly, and one plainly |
 | tracks, lineup, names, positions | Turn samples into steps |
+| origin | Moves the origin into a step's objects, if they're far from it |
 | sketch | Reduces each segment to a few small numbers |
 | grid, cell_table, counting_sort | File the segments under their cells, in a flat table that's reused at each step |
 | sieve, estimates | Pick the pairs in each cell that are at the same height and may be close |

@@ -4,6 +4,7 @@ import ./cell_table { CellTable, Entry, IndexBits, has_entry }
 import ./estimates { Limits }
 import ./geometry
 import ./grid { Cell }
+import ./origin
 import ./passes { Passes, is_close }
 import ./sieve { Sieve, Suspect }
 import ./sketch { Place, Scale, Sketch }
@@ -30,7 +31,13 @@ pub fn Search.new() -> Search { Search {} }
 pub fn Search.passes(edit self, step: Step, settings: Settings) -> Passes {
   claim result.are_those_of(step, settings.distance)
 
-  Passes.of(step, @suspects(step, settings), settings.distance)
+  suspects = if origin.recenter(step, proof_only(settings.distance)) is some(moved) {
+    @suspects(Step(step.start, step.end, step.objects, moved.from, moved.to), settings)
+  } else {
+    @suspects(step, settings)
+  }
+
+  Passes.of(step, suspects, settings.distance)
 }
 
 // Returns each close pair once, and some others.

@@ -295,3 +295,9 @@ test "so they do for a swarm of any size, wherever it is" (seed: u32) {
   corner = [0, 1, 2].map(_ => any_size(52, edit rng) * (2 * rng.below(2) - 1))
   expect pairs_in_buckets(swarm(corner, width, edit rng), rng.below(width / 200)) < 20_000
 }
+
+test "the origin stays if a point would be out of range from the new one" {
+  var segments = formation(100, 9_000_000_000_000_000, 10_000_000, 400_000_000)
+  segments[0].to.x = -9_000_000_000_000_000
+  expect count_in_little_memory(segments, Settings { distance: 1_000_000, cell_size: none }) == 1
+}

@@ -37,10 +37,12 @@ for cell in ["0.000001", "77", "9000000000"]:
     assert orbits.screen("tracks.csv", "--cell", cell) == rows, cell
 
 # Moving the origin changes every cell and height, and exponents keep the lines from the quick readers.
-with open("moved.csv", "w") as file:
-    file.write(orbits.HEADER)
-    for line in open("tracks.csv").readlines()[1:]:
-        time, name, x, rest = line.split(",", 3)
-        file.write(f"{time},{name},{round(float(x) * 1e6) + 12_345_678_901}e-6,{rest}")
+# The second origin is five billion km away, and moves at 30 km/s.
+for shift, speed in [(12_345_678_901, 0), (5 * 10**15, 30_000_000)]:
+    with open("moved.csv", "w") as file:
+        file.write(orbits.HEADER)
+        for line in open("tracks.csv").readlines()[1:]:
+            time, name, x, rest = line.split(",", 3)
+            file.write(f"{time},{name},{round(float(x) * 1e6) + shift + speed * int(time)}e-6,{rest}")
 
-assert orbits.screen("moved.csv", "-d", "25") == orbits.screen("tracks.csv", "-d", "25")
+    assert orbits.screen("moved.csv", "-d", "25") == orbits.screen("tracks.csv", "-d", "25"), shift
