@@ -52,6 +52,14 @@ pub fn Board.divide(edit self, index: Size, overlap: Share) -> Size? {
     @shares == old @shares
   }
 
+  // No byte is left out.
+  claim if result is some(new) {
+    whole = (old @shares)[index].share
+    every at in whole.start..whole.end {
+      @shares[index].share.has(at) or @shares[new].share.has(at)
+    }
+  }
+
   Progress { share, claimed, .. } = @shares[index]
   if not claimed < overlap.end < share.end { return none }
 

@@ -5,7 +5,9 @@ import ./samples
 import ./space { Time }
 
 // A range of the file's bytes, which holds whole lines.
-pub data Share { start: Size, end: Size }
+pub data Share { start: Size, end: Size } where start <= end
+
+pub spec fn Share.has(self, offset: Int) -> Bool { @start <= offset < @end }
 
 // Cuts the file near each of these offsets where that's possible.
 pub fn cut(file: io.File, size: Size, offsets: [Size]) -> List<Share> {
@@ -31,7 +33,7 @@ pub fn overlap_near(file: io.File, share: Share, offset: Size) -> Share? {
   time = try time_from(file, offset).1
   start = first_line_from(file, time, max(share.start, 1), offset)
   end = first_line_from(file, time + 1, offset, share.end)
-  if share.start < start and end < share.end { Share { start, end } } else { none }
+  if share.start < start < end < share.end { Share { start, end } } else { none }
 }
 
 // Searches between two offsets for the line where the samples reach `time`.
