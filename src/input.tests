@@ -185,19 +185,21 @@ fn random_object(name: Str, frames: Int, edit rng: random.Rng) -> Object {
   Object { name, first, positions }
 }
 
-// Half of the times have their objects in a random order, and there are some blank lines.
+// Half of the times have their objects in a random order. There are some blank lines, and some
+// fields with spaces around them.
 fn contents_for(objects: [Object], times: [Int], edit rng: random.Rng) -> Text {
   var contents = "time,object,x,y,z\n"
   for frame, time in times {
     var lines = objects.filter_map(object => {
       p = try object.positions.get(frame - object.first)
-      "{millionths(time)},{object.name},{p.map(n => millionths(n)).join(",")}\n"
+      "{millionths(time)},{object.name},{p.map(n => millionths(n)).join(",")}"
     })
 
     if rng.chance(0.5) { rng.shuffle(edit lines) }
     for line in lines {
       if rng.chance(0.1) { contents.add("\n") }
-      contents.add(line)
+      fields = line.split(',').map(field => if rng.chance(0.05) { " {field} " } else { "{field}" })
+      contents.add(fields.join(",") + "\n")
     }
   }
 
