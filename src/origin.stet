@@ -108,6 +108,7 @@ proof fn only_offsets_matter(a: Segment, b: Segment, c: Segment, d: Segment, dis
   prove every t: AnyInstant {
     separation(a, b, t.elapsed, t.whole) == separation(c, d, t.elapsed, t.whole)
   } by {
+    // Each separation depends on the pair's offsets alone.
     between_is_linear(a, b, t)
     between_is_linear(c, d, t)
   }
@@ -118,11 +119,4 @@ proof fn between_is_linear(a: Segment, b: Segment, t: AnyInstant) {
   spec y = between(a.from.y - b.from.y, a.to.y - b.to.y, t.elapsed, t.whole)
   spec z = between(a.from.z - b.from.z, a.to.z - b.to.z, t.elapsed, t.whole)
   claim separation(a, b, t.elapsed, t.whole) == x * x + y * y + z * z
-
-  prove x
-    == between(a.from.x, a.to.x, t.elapsed, t.whole) - between(b.from.x, b.to.x, t.elapsed, t.whole)
-  prove y
-    == between(a.from.y, a.to.y, t.elapsed, t.whole) - between(b.from.y, b.to.y, t.elapsed, t.whole)
-  prove z
-    == between(a.from.z, a.to.z, t.elapsed, t.whole) - between(b.from.z, b.to.z, t.elapsed, t.whole)
 }

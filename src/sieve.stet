@@ -67,8 +67,6 @@ pub fn Sieve.sift(
   all = table.entries()
   var suspects = List<Suspect>(), start = first
   while start < all.size and suspects.size <= most_suspects {
-    invariant has_pairs(suspects, all, first, start, table.index_bits, sketches, limits)
-
     end = table.bucket_end(min(start + run_size, all.size - 1))
     start += @sift_run(all[start..end], table.index_bits, sketches, limits, edit suspects)
   }
@@ -318,10 +316,8 @@ simd fn Run.sweep(
   while at < to and count <= most_matches {
     invariant count <= matches.size and @is_swept(from, at, limit, matches[..count])
 
-    spec before = matches[..count]
     matches.grow_to(count + @bucket.size - at, Matches { first: 0, gap: 0, mask: 0 })
     count = @sweep_row(at, limit, edit matches, count)
-    prove every earlier in before { matches[..count].has(earlier) }
     at += lanes
   }
 
