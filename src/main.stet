@@ -27,6 +27,8 @@ Options is cli.Cli {
 }
 
 fn print(listing: Listing) {
+  claim if io.write_stdout failed _ { fails }
+
   indexes = List.filled_by(listing.piece_count(), index => Size(index))
   cores.fold(
     indexes,
@@ -41,6 +43,7 @@ fn main() -> u8 {
   // No row is printed until all of the input has been screened, and a list that's cut short never
   // comes with exit code 0.
   claim before io.write_stdout(_) { input.screen returned _ }
+  claim never uses Stdout except [io.write_stdout, cli.read, cli.report]
   claim if input.screen failed _ or print failed _ { result != 0 }
 
   options = cli.read<Options>("close-pass") catch e { return cli.report(e) }
