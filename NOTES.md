@@ -9,6 +9,10 @@
   the two objects first come within range.
 - **Is the cell size a demand or a hint?** Cells of a millimetre would take terabytes, and the
   answer can't depend on the size. So a size that's too small for a step is raised for that step.
+- **Should input that may have been cut short be refused?** Nothing marks its end. So if it was cut
+  before the run, or a pipe's writer dies, the tracks just seem to stop early and the exit code is 0.
+  A last line with no line ending is accepted, as CSV allows, even if its last number was cut.
+  Refusing that line would catch most such cuts, and an end marker would catch them all.
 
 ## Rules that must always hold
 1. I'm warned of exactly the encounters that comparing every pair of segments would find, whatever
@@ -21,6 +25,7 @@
 ## Other rules
 - Numbers may have an exponent, and have to be below 1e10 in size. They're rounded to six places (a
   millimetre or a microsecond) as they're read, and every decision after that is exact.
+  `--distance` and `--cell` are refused if they have more places.
 - Times and miss distances are printed to six places, rounded to the nearest.
 - If an encounter is equally close at several moments, the earliest is listed.
 - An encounter is cut off where either track starts or ends. Two objects are only compared in steps
@@ -28,7 +33,8 @@
 - An object with only one sample has no path. It gets a warning, and the exit code stays 0.
 - In a row, the two names are in byte order. Rows with the same time are sorted by those names, and
   then by the miss distance, smallest first.
-- A name is any UTF-8 text with no commas, double quotes or control characters.
+- A name is any UTF-8 text with no commas, double quotes or control characters. Line and paragraph
+  separators and marks that change the text's direction count as those.
 - A second sample of an object at the same time is refused, even if it's the same.
 - A file whose size or modification time changes while it's read is refused, with exit code 2.
 - Blank lines, spaces around a field, CR LF and a byte-order mark are accepted, but the header has to

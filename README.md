@@ -29,8 +29,9 @@ The two are 318 km apart at both samples, but it prints:
   apart, 5 km by default. It gets one row, with its closest moment. Rows are sorted by time.
 - **`--cell`** is the size of a cell, which only affects speed. By default it suits the objects'
   speed.
-- **The exit code** is 1 for a mistake in the input, 2 for a wrong option or an unreadable file, and
-  3 if output was lost. No rows are printed unless the whole input was good.
+- **The exit code** is 1 for a mistake in the input, 2 for a wrong option or a file that's unreadable
+  or changes as it's read, and 3 if output was lost. No rows are printed unless the whole input was
+  good.
 
 A day of 30,000 objects sampled every minute (2.4 GB of CSV) takes this long on four cores with
 AVX-512, and about a quarter longer with AVX2. `slow/whole_day.py` times it.
@@ -43,14 +44,20 @@ AVX-512, and about a quarter longer with AVX2. `slow/whole_day.py` times it.
 Each core screens its own part of a file, so name the file or redirect it with `<`. A pipe gets one
 core, and the same day then takes 3 to 4 seconds. It's quickest if the objects keep their order, and
 the coordinates have a point and no more than eight places. The input is streamed, so memory grows
-with the objects, the cores and the encounters.
+with the objects, the cores and the encounters. One that's still going on takes about 300 bytes on
+each core.
+
+A step is slower, with the same answer, if its scales differ hugely. With 30,000 objects, a segment
+of billions of kilometres makes it take half a second. If crowds are billions of kilometres apart,
+every pair in all but one of them may be compared.
 
 ## What's proved
 The proofs run from the samples, once they've been read, to the rows, before they're written as text.
 
 - **No close pair is missed.** A step's passes are exactly those that comparing every pair of its
   segments would find, each once, whatever the cell size and however briefly a pair is in range. That
-  covers the cells, the table, the heights and both estimates, with every rounding of their floats.
+  covers moving the origin, the cells, the table, the heights and both estimates, with every rounding
+  of their floats.
 - **A pass is at its closest moment,** or the earliest of equals. Its time and miss distance are
   rounded to the nearest, and a half rounds up.
 - **An encounter stays open just if its objects are in range at the end of the step.** A pass
@@ -70,15 +77,16 @@ These are claims on each stage, and they say nothing of a run that panics. Index
 compiler can't prove safe are checked as the program runs, and a panic exits with 101.
 
 ## What's only tested
-- Reading lines and numbers, and noticing every mistake in them. The two quick readers are compared
-  with the plain one.
+- Reading the options, lines and numbers, and noticing every mistake in them, or a file that changes.
+  The two quick readers are compared with the plain one.
 - Finding an object by its name, and the warning for one that has a single sample.
 - That every line reaches the tracks, and every step is screened, in order.
 - Where a file is cut among the cores, putting their shares in order, and matching up their objects.
   It's only proved that dividing a share again leaves none of its bytes out.
 - That the pieces of the output are all printed and follow each other in time, which of a row's names
   comes first, and the text of a row.
-- That good input is accepted without a panic, and that the cells and the estimates save any work.
+- That good input is accepted without a panic, that the cells and the estimates save any work, and
+  how much memory a step takes.
 
 Whole reports are compared with a separate model's, with several cores at once, and with exact
 fractions in Python at scales from millimetres to billions of kilometres.
