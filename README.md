@@ -48,7 +48,7 @@ with the objects, the cores and the encounters. One that's still going on takes 
 each core.
 
 A step is slower, with the same answer, if its scales differ hugely. With 30,000 objects, a segment
-of billions of kilometres makes it take half a second. If crowds are billions of kilometres apart,
+of billions of kilometres makes it take up to half a second. If crowds are that far apart,
 every pair in all but one of them may be compared.
 
 ## What's proved
