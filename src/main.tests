@@ -56,6 +56,49 @@ test "a mistake in the input gives its line, and no list" with scenarios {
   })
 }
 
+// The result is the same from a named file and from a pipe.
+fn result_for(contents: Str) -> CommandResult {
+  write_file("in", contents)
+  named = run_command("in")
+  expect run_command("", input: contents) == named
+  named
+}
+
+test "input that stops in the middle of a line is refused, whatever that line holds"
+    with scenarios {
+  with_tool(() => {
+    (contents, line) = each(
+      (tracks.trim_suffix("5\n"), 5),
+      (tracks.trim_suffix("\n"), 5),
+      (tracks.replace("\n", "\r\n").trim_suffix("\n"), 5),
+      (tracks + "\n120,DEB", 7),
+      (tracks + "0,ISS,1,2,3", 6),
+      (tracks + "  ", 6),
+      (tracks + "\r", 6),
+      ("time,object,x,y,z", 1),
+      ("time,obj", 1),
+      ("\u{feff}", 1),
+    )
+
+    expect result_for(contents)
+      == refusal(1, "line {line}: no line ending, so the input may have been cut short")
+  })
+}
+
+test "a mistake before an unfinished line is the one that's reported" with scenarios {
+  with_tool(() => {
+    expect result_for("time,object,x,y,z\n0,ISS,6778,-225,0\n0,ISS,6778,-225,0\n60,ISS,6778,22")
+      == refusal(1, "line 3: ISS already has a sample at this time")
+  })
+}
+
+test "the last line may be blank, if it has its ending" with scenarios {
+  with_tool(() => {
+    expect result_for(tracks.replace("\n", "\r\n") + "  \r\n")
+      == CommandResult { stdout: one_encounter }
+  })
+}
+
 test "an object that can't be screened gets a warning" with scenarios {
   with_tool(() => {
     expect run_command("", input: tracks + "60,NEW,6778,225,0\n") == CommandResult {
