@@ -220,6 +220,14 @@ fn random_case(distance: Int, edit rng: random.Rng) -> (Text, Text) {
   (contents_for(objects, times, edit rng), model(objects, times, distance))
 }
 
+fn random_plan(size: Size, edit rng: random.Rng) -> Plan {
+  Plan {
+    offsets: List.filled_by(rng.below(5), _ => Size(rng.below(size))).sorted(),
+    block_bytes: 1 + rng.below(2000),
+    divisible_bytes: rng.below(1000),
+  }
+}
+
 // Unlike `screen_file`, this fails if a share wrongly finds a mistake.
 fn printed_in_shares(contents: Str, plan: Plan, settings: Settings) -> Text {
   Fs.files["in"] = contents.bytes
@@ -241,13 +249,7 @@ test "the report is the model's, whatever the cells and shares" (
     page_rows: rng.below(6),
   }
 
-  plan = Plan {
-    offsets: List.filled_by(rng.below(5), _ => Size(rng.below(contents.size))).sorted(),
-    block_bytes: 1 + rng.below(2000),
-    divisible_bytes: rng.below(1000),
-  }
-
-  expect printed_in_shares(contents, plan, settings) == expected
+  expect printed_in_shares(contents, random_plan(contents.size, edit rng), settings) == expected
 }
 
 test "so it is when three cores take work from each other, in any order" (seed: u32) {
@@ -256,6 +258,36 @@ test "so it is when three cores take work from each other, in any order" (seed: 
   plan = Plan { offsets: [1, contents.size / 4], block_bytes: 64, divisible_bytes: 0 }
   settings = Settings { distance: 5, cell_size: none }
   expect simulate(only: [], () => printed_in_shares(contents, plan, settings)) == expected
+}
+
+fn complaint_of(run: fn() -> Report fails BadInput | io.Error) -> Text? {
+  _ = run() catch BadInput(mistake) { return "{mistake.line}: {mistake.message}" }
+  none
+}
+
+test "good input that's cut anywhere is refused, unless that's just after a line feed" (
+  seed: u32,
+  has_cr: Bool,
+) {
+  var rng = random.new(seed)
+  whole = random_case(5, edit rng).0.replace("\n", if has_cr { "\r\n" } else { "\n" })
+
+  // This takes some lines whole, and then tries every cut in the next one.
+  start = whole_lines_size(whole[..rng.below(whole.size)])
+  line = whole[..start].count("\n") + 1
+  end = start + whole[start..].find_or_end('\n') + 1
+  for size in start + 1..=end {
+    Fs.files["in"] = whole[..size].bytes
+    expected: Text? = if size == end {
+      none
+    } else {
+      "{line}: no line ending, so the input may have been cut short"
+    }
+
+    plan = random_plan(size, edit rng)
+    expect complaint_of(() => screen_file(io.open("in"), size, plan, five_km)) == expected
+    expect complaint_of(() => screen_stream(io.reader("in"), five_km)) == expected
+  }
 }
 
 test "a file that has become shorter is refused" {

@@ -25,6 +25,9 @@ pub fn Screener.new(settings: Settings, has_header: Bool) -> Screener {
 
 // Takes the next block of the input, which has to be whole lines.
 pub fn Screener.add(edit self, block: [u8]) {
+  // A line that may have been cut short is never accepted.
+  claim if succeeds { block.is_empty() or block.last() == '\n' }
+
   @add_lines(block) catch e {
     message = match e {
       BadLine(problem) => problem.message()
