@@ -4,7 +4,7 @@ import io
 import ./report { BrokenTrack, Report }
 import ./samples { BadLine }
 import ./schedule { Board, Schedule }
-import ./screener { BadInput, Findings, Screener }
+import ./screener { BadInput, Findings, Screener, whole_lines_size }
 import ./shares { Share }
 import ./step { Settings }
 
@@ -27,7 +27,8 @@ data Plan {
 pub fn screen(path: Path?, settings: Settings) -> Report {
   opened = if path is some(named) { io.open(named) } else { io.open_stdin() }
   file = take opened else return screen_stream(io.stdin(), settings)
-  if file.stat().kind is not :file { return screen_stream(file.into_reader(), settings) }
+  at_first = file.stat()
+  if at_first.kind is not :file { return screen_stream(file.into_reader(), settings) }
 
   // A file that's still being written would give a partial list that looks complete.
   file.fail_if_changed(() => {
@@ -37,7 +38,12 @@ pub fn screen(path: Path?, settings: Settings) -> Report {
 
     offsets = List.filled_by(count - 1, k => Size(size / count * (k + 1)))
     screen_file(file, size, Plan { offsets }, settings)
-  })
+  }) catch BadInput(mistake) {
+    // Such a file usually stops in the middle of a line, and `fail_if_changed` doesn't look for a
+    // change after a failure.
+    if mistake.is_cut_short and file.stat() != at_first { fail file.error(:changed) }
+    fail mistake
+  }
 }
 
 fn screen_file(file: io.File, size: Size, plan: Plan, settings: Settings) -> Report {
@@ -126,5 +132,3 @@ fn screen_stream(take reader: io.Reader, settings: Settings) -> Report {
   screener.add(reader.buffered())
   Report.of(screener.finish())
 }
-
-fn whole_lines_size(bytes: [u8]) -> Size { (bytes.find_last('\n') else -1) + 1 }

@@ -17,7 +17,7 @@ fn printed(take report: Report) -> Text {
 const five_km = Settings { distance: 5_000_000, cell_size: none }
 
 // Takes samples that are separated by spaces.
-fn csv_of(rows: Str) -> Text { "time,object,x,y,z\n" + rows.replace(" ", "\n") }
+fn csv_of(rows: Str) -> Text { "time,object,x,y,z\n" + rows.replace(" ", "\n") + "\n" }
 
 fn everywhere(contents: Str) -> List<Size> { List.filled_by(contents.size, at => at) }
 

@@ -27,9 +27,9 @@ test "it reads a file or standard input" with scenarios {
     found = CommandResult { stdout: one_encounter }
     expect run_command("in") == found
     expect run_command("", input: tracks) == found
-    expect run_command("-", input: tracks.trim()) == found
+    expect run_command("-", input: tracks) == found
     expect run_command("", input: "\u{feff}" + tracks.replace("\n", "\r\n\r\n")) == found
-    expect run_command("", input: "time,object,x,y,z") == CommandResult { stdout: no_encounters }
+    expect run_command("", input: "time,object,x,y,z\n") == CommandResult { stdout: no_encounters }
   })
 }
 

@@ -15,7 +15,7 @@ pub type Screener {
   finder: Finder,
 }
 
-pub data BadInput { line: Int, message: Text }
+pub data BadInput { line: Int, message: Text, is_cut_short: Bool = false }
 
 pub data Findings { roster: Roster, found: finder.Found }
 
@@ -23,18 +23,26 @@ pub fn Screener.new(settings: Settings, has_header: Bool) -> Screener {
   Screener { needs_header: has_header, tracks: Tracks.new(), finder: Finder.new(settings) }
 }
 
-// Takes the next block of the input, which has to be whole lines.
+pub fn whole_lines_size(bytes: [u8]) -> Size { (bytes.find_last('\n') else -1) + 1 }
+
+// Takes the next block of the input, and refuses it unless it's whole lines.
 pub fn Screener.add(edit self, block: [u8]) {
   // A line that may have been cut short is never accepted.
   claim if succeeds { block.is_empty() or block.last() == '\n' }
 
-  @add_lines(block) catch e {
+  whole = whole_lines_size(block)
+  @add_lines(block[..whole]) catch e {
     message = match e {
       BadLine(problem) => problem.message()
       BadSample(problem) => problem.message()
     }
 
     fail BadInput { line: @lines_read + 1, message }
+  }
+
+  if whole < block.size {
+    message = "no line ending, so the input may have been cut short"
+    fail BadInput { line: @lines_read + 1, message, is_cut_short: true }
   }
 }
 
