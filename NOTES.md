@@ -9,10 +9,6 @@
   the two objects first come within range.
 - **Is the cell size a demand or a hint?** Cells of a millimetre would take terabytes, and the
   answer can't depend on the size. So a size that's too small for a step is raised for that step.
-- **Should input that may have been cut short be refused?** Nothing marks its end. So if it was cut
-  before the run, or a pipe's writer dies, the tracks just seem to stop early and the exit code is 0.
-  A last line with no line ending is accepted, as CSV allows, even if its last number was cut.
-  Refusing that line would catch most such cuts, and an end marker would catch them all.
 
 ## Rules that must always hold
 1. I'm warned of exactly the encounters that comparing every pair of segments would find, whatever
@@ -20,7 +16,9 @@
 2. Two fast objects that pass each other between two samples are still caught.
 3. One continuous encounter is listed exactly once, and two separate ones are never merged.
 4. The time and the miss distance are those of the encounter's closest moment.
-5. If some of my input can't be used, I'm told. I never get a partial list that looks complete.
+5. If some of my input can't be used, I'm told. I never get a partial list that looks complete,
+   unless the input was cut exactly at the end of a line, which can't be seen.
+6. If I cut good input anywhere but just after a line feed, I get exit code 1 and no rows.
 
 ## Other rules
 - Numbers may have an exponent, and have to be below 1e10 in size. They're rounded to six places (a
@@ -36,7 +34,10 @@
 - A name is any UTF-8 text with no commas, double quotes or control characters. Line and paragraph
   separators and marks that change the text's direction count as those.
 - A second sample of an object at the same time is refused, even if it's the same.
-- A file whose size or modification time changes while it's read is refused, with exit code 2.
+- A last line with no line feed gets only the complaint about its ending, whatever it holds. A
+  mistake on an earlier line is reported instead. Empty input is refused for having no header.
+- A file whose size or modification time changes while it's read is refused, with exit code 2, even
+  if it stopped in the middle of a line. If another mistake was found in it, that's reported instead.
 - Blank lines, spaces around a field, CR LF and a byte-order mark are accepted, but the header has to
   be the first line.
 - A cell is never smaller than twice the distance, or than about 1/32 of the step's mean segment.

@@ -25,6 +25,9 @@ The two are 318 km apart at both samples, but it prints:
 - **The input** is CSV with that header and no quoting, in seconds and kilometres, sorted by time.
   Objects share their sample times, which needn't be evenly spaced. An object may appear late or
   stop early, but it can't skip a time.
+- **Every line has to end with a line feed,** even the last. Otherwise the input may have been cut
+  short, so it's refused as a mistake. A cut that falls exactly at the end of a line can't be seen,
+  so if you use a pipe, check its writer's exit code too, as `set -o pipefail` does.
 - **An encounter** is an unbroken stretch of time in which two objects are no more than `--distance`
   apart, 5 km by default. It gets one row, with its closest moment. Rows are sorted by time.
 - **`--cell`** is the size of a cell, which only affects speed. By default it suits the objects'
@@ -52,7 +55,8 @@ of billions of kilometres makes it take up to half a second. If crowds are that 
 every pair in all but one of them may be compared.
 
 ## What's proved
-The proofs run from the samples, once they've been read, to the rows, before they're written as text.
+Apart from the last, the proofs run from the samples, once they've been read, to the rows, before
+they're written as text.
 
 - **No close pair is missed.** A step's passes are exactly those that comparing every pair of its
   segments would find, each once, whatever the cell size and however briefly a pair is in range. That
@@ -72,6 +76,8 @@ The proofs run from the samples, once they've been read, to the rows, before the
   time goes backward, and otherwise a known object's is refused just if it's a repeat or follows a gap.
 - **No row is printed until the screening has succeeded.** If that or the printing fails, the exit
   code isn't 0.
+- **A block of the input is only accepted if it's empty or ends with a line feed.** That the input's
+  last bytes reach that check is only tested, as are the message and its line number.
 
 These are claims on each stage, and they say nothing of a run that panics. Indexes and sums that the
 compiler can't prove safe are checked as the program runs, and a panic exits with 101.
