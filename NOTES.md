@@ -1,15 +1,5 @@
 # Notes
 
-## Open questions about the spec
-- **May objects be sampled at different times?** The spec speaks of time steps, so I took them to be
-  shared. An object may appear late or stop early, but one that skips a time and comes back is
-  refused. A straight line across the gap would cut the corner of its orbit, and leaving the gap
-  out would hide encounters.
-- **What is an encounter's time?** I took the moment of closest approach, and not the moment when
-  the two objects first come within range.
-- **Is the cell size a demand or a hint?** Cells of a millimetre would take terabytes, and the
-  answer can't depend on the size. So a size that's too small for a step is raised for that step.
-
 ## Rules that must always hold
 1. I'm warned of exactly the encounters that comparing every pair of segments would find, whatever
    the cell size.
@@ -21,6 +11,10 @@
 6. If I cut good input anywhere but just after a line feed, I get exit code 1 and no rows.
 
 ## Other rules
+- Objects share their sample times. One may appear late or stop early, but one that skips a time and
+  comes back is refused. A straight line across the gap would cut the corner of its orbit, and
+  leaving the gap out would hide encounters.
+- An encounter's time is its closest moment, and not the moment when the two first come within range.
 - Numbers may have an exponent, and have to be below 1e10 in size. They're rounded to six places (a
   millimetre or a microsecond) as they're read, and every decision after that is exact.
   `--distance` and `--cell` are refused if they have more places.
@@ -29,6 +23,7 @@
 - An encounter is cut off where either track starts or ends. Two objects are only compared in steps
   where both have a segment, so a track that ends at the moment when another begins doesn't meet it.
 - An object with only one sample has no path. It gets a warning, and the exit code stays 0.
+- A warning that can't be written to standard error doesn't change the exit code.
 - In a row, the two names are in byte order. Rows with the same time are sorted by those names, and
   then by the miss distance, smallest first.
 - A name is any UTF-8 text with no commas, double quotes or control characters. Line and paragraph
@@ -40,6 +35,7 @@
   if it stopped in the middle of a line. If another mistake was found in it, that's reported instead.
 - Blank lines, spaces around a field, CR LF and a byte-order mark are accepted, but the header has to
   be the first line.
+- `--cell` is a hint, so a size that's too small for a step is raised for that step.
 - A cell is never smaller than twice the distance, or than about 1/32 of the step's mean segment.
   Nor is it under about a 16-millionth of the objects' mean distance from the origin. If
   they're all far from the origin, the cells are measured from their middle instead.

@@ -34,7 +34,7 @@ The two are 318 km apart at both samples, but it prints:
   speed.
 - **The exit code** is 1 for a mistake in the input, 2 for a wrong option or a file that's unreadable
   or changes as it's read, and 3 if output was lost. No rows are printed unless the whole input was
-  good.
+  good. A warning that can't be written to standard error is lost, and doesn't change the exit code.
 
 A day of 30,000 objects sampled every minute (2.4 GB of CSV) takes this long on four cores with
 AVX-512, and about a quarter longer with AVX2. `slow/whole_day.py` times it.
@@ -85,7 +85,7 @@ compiler can't prove safe are checked as the program runs, and a panic exits wit
 ## What's only tested
 - Reading the options, lines and numbers, and noticing every mistake in them, or a file that changes.
   The two quick readers are compared with the plain one.
-- Finding an object by its name, and the warning for one that has a single sample.
+- Finding an object by its name, and the warning for one that has a single sample, written or lost.
 - That every line reaches the tracks, and every step is screened, in order.
 - Where a file is cut among the cores, putting their shares in order, and matching up their objects.
   It's only proved that dividing a share again leaves none of its bytes out.
