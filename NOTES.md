@@ -1,5 +1,10 @@
 # Notes
 
+## Open questions
+- Does a fitted position that's too large go before every mistake in the catalog, as a fleet line's
+  mistake does? It depends on the catalog's times, so for now it counts as a mistake on the
+  catalog's first line with that time, and one on an earlier line is reported instead.
+
 ## Rules that must always hold
 1. I'm warned of exactly the encounters that comparing every pair of segments would find, whatever
    the cell size.
@@ -9,11 +14,15 @@
 5. If some of my input can't be used, I'm told. I never get a partial list that looks complete,
    unless the input was cut exactly at the end of a line, which can't be seen.
 6. If I cut good input anywhere but just after a line feed, I get exit code 1 and no rows.
+7. With `--fleet`, I get exactly the fleet's rows that I'd get by putting the fitted positions into
+   the catalog by hand, in place of the replaced objects.
+8. If a fleet object isn't screened over all of the catalog's times, I'm told.
+9. Without `--fleet`, every answer is as it was before there was such an option, and as quick.
 
 ## Other rules
-- Objects share their sample times. One may appear late or stop early, but one that skips a time and
-  comes back is refused. A straight line across the gap would cut the corner of its orbit, and
-  leaving the gap out would hide encounters.
+- The catalog's objects share their sample times. One may appear late or stop early, but one that
+  skips a time and comes back is refused, even if the fleet replaces it. A straight line across the
+  gap would cut the corner of its orbit, and leaving the gap out would hide encounters.
 - An encounter's time is its closest moment, and not the moment when the two first come within range.
 - Numbers may have an exponent, and have to be below 1e10 in size. They're rounded to six places (a
   millimetre or a microsecond) as they're read, and every decision after that is exact.
@@ -22,7 +31,9 @@
 - If an encounter is equally close at several moments, the earliest is listed.
 - An encounter is cut off where either track starts or ends. Two objects are only compared in steps
   where both have a segment, so a track that ends at the moment when another begins doesn't meet it.
-- An object with only one sample has no path. It gets a warning, and the exit code stays 0.
+- A catalog object with only one sample has no path. It gets a warning, unless the fleet replaces it,
+  and the exit code stays 0. A fleet object with one sample gets only the warning that it covers no
+  step.
 - A warning that can't be written to standard error doesn't change the exit code.
 - In a row, the two names are in byte order. Rows with the same time are sorted by those names, and
   then by the miss distance, smallest first.
@@ -39,3 +50,9 @@
 - A cell is never smaller than twice the distance, or than about 1/32 of the step's mean segment.
   Nor is it under about a 16-millionth of the objects' mean distance from the origin. If
   they're all far from the origin, the cells are measured from their middle instead.
+- The fleet is read in full before the catalog is opened, so a mistake in it also goes before a
+  catalog that can't be read.
+- A fit that's too large names the object and the time, and no line. Of several at one time, it's the
+  one that comes first in the fleet file.
+- That no fleet object covers a step is only reported if both inputs are good, and it comes with no
+  warnings.
