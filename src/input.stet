@@ -1,10 +1,11 @@
 // Reads the input and screens it: a large file on every core, and anything else on one.
 import cores
 import io
+import ./lines { BadInput, whole_lines_size }
 import ./report { BrokenTrack, Report }
 import ./samples { BadLine }
 import ./schedule { Board, Schedule }
-import ./screener { BadInput, Findings, Screener, whole_lines_size }
+import ./screener { Findings, Screener }
 import ./shares { Share }
 import ./step { Settings }
 
@@ -27,18 +28,25 @@ data Plan {
 pub fn screen(path: Path?, settings: Settings) -> Report {
   opened = if path is some(named) { io.open(named) } else { io.open_stdin() }
   file = take opened else return screen_stream(io.stdin(), settings)
-  at_first = file.stat()
-  if at_first.kind is not :file { return screen_stream(file.into_reader(), settings) }
+  if file.stat().kind is not :file { return screen_stream(file.into_reader(), settings) }
 
-  // A file that's still being written would give a partial list that looks complete.
-  file.fail_if_changed(() => {
+  read_unchanged(file, () => {
     size = file.size()
     count = min(cores.count(), size / min_share_bytes)
     if count == 0 { return screen_stream(file.reader(), settings) }
 
     offsets = List.filled_by(count - 1, k => Size(size / count * (k + 1)))
     screen_file(file, size, Plan { offsets }, settings)
-  }) catch BadInput(mistake) {
+  })
+}
+
+// A file that's still being written would give a partial list that looks complete.
+fn read_unchanged<T: Owned, E>(
+  file: io.File,
+  read_all: fn() -> T fails E | BadInput | io.Error,
+) -> T {
+  at_first = file.stat()
+  file.fail_if_changed(read_all) catch BadInput(mistake) {
     // Such a file usually stops in the middle of a line, and `fail_if_changed` doesn't look for a
     // change after a failure.
     if mistake.is_cut_short and file.stat() != at_first { fail file.error(:changed) }
@@ -121,14 +129,20 @@ fn screen_share(
 }
 
 fn screen_stream(take reader: io.Reader, settings: Settings) -> Report {
-  var screener = Screener.new(settings, has_header: true), wanted = block_bytes
+  var screener = Screener.new(settings, has_header: true)
+  each_block(reader, block => screener.add(block))
+  Report.of(screener.finish())
+}
+
+// Every block but the last is whole lines.
+fn each_block<E>(take reader: io.Reader, add: fn([u8]) fails E) {
+  var wanted = block_bytes
   while reader.fill(wanted) >= wanted {
     whole = whole_lines_size(reader.buffered())
-    screener.add(reader.buffered()[..whole])
+    add(reader.buffered()[..whole])
     reader.skip(whole)
     if whole == 0 { wanted *= 2 }
   }
 
-  screener.add(reader.buffered())
-  Report.of(screener.finish())
+  add(reader.buffered())
 }

@@ -7,8 +7,8 @@ import cores
 import io
 import system
 import ./input
+import ./lines { BadInput }
 import ./listing { Listing }
-import ./screener { BadInput }
 import ./space { SixPlaces }
 import ./step { Settings }
 

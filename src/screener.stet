@@ -1,6 +1,7 @@
 // Screens a run of the input's lines, on one thread. It holds only the latest step in memory.
 import ./batch_scan { Batch }
 import ./finder { Finder }
+import ./lines { BadInput, whole_lines_size }
 import ./quick_scan
 import ./samples { BadLine, Sample }
 import ./space { Time }
@@ -15,15 +16,11 @@ pub type Screener {
   finder: Finder,
 }
 
-pub data BadInput { line: Int, message: Text, is_cut_short: Bool = false }
-
 pub data Findings { roster: Roster, found: finder.Found }
 
 pub fn Screener.new(settings: Settings, has_header: Bool) -> Screener {
   Screener { needs_header: has_header, tracks: Tracks.new(), finder: Finder.new(settings) }
 }
-
-pub fn whole_lines_size(bytes: [u8]) -> Size { (bytes.find_last('\n') else -1) + 1 }
 
 // Takes the next block of the input, and refuses it unless it's whole lines.
 pub fn Screener.add(edit self, block: [u8]) {
@@ -40,10 +37,7 @@ pub fn Screener.add(edit self, block: [u8]) {
     fail BadInput { line: @lines_read + 1, message }
   }
 
-  if whole < block.size {
-    message = "no line ending, so the input may have been cut short"
-    fail BadInput { line: @lines_read + 1, message, is_cut_short: true }
-  }
+  if whole < block.size { fail BadInput.cut_short(@lines_read + 1) }
 }
 
 fn Screener.add_lines(edit self, block: [u8]) {
@@ -101,22 +95,10 @@ fn Screener.add_batch(
 
 // Returns where the next line starts.
 fn Screener.add_line(edit self, block: [u8], start: Int) -> Int {
-  if not @needs_header and quick_scan.sample(block, start) is some((sample, next)) {
-    @add_sample(sample)
-    @lines_read += 1
-    return next
-  }
-
-  (line, _) = block[start..].cut('\n')
-  if @needs_header {
-    if not samples.is_header(line) { fail BadLine.no_header }
-    @needs_header = false
-  } else if not line.trim().is_empty() {
-    @add_sample(samples.read_sample(line))
-  }
-
+  (found, next) = lines.read_line(block, start, edit @needs_header)
+  if found is some(sample) { @add_sample(sample) }
   @lines_read += 1
-  start + line.size + 1
+  next
 }
 
 fn Screener.add_sample(edit self, sample: Sample) {
@@ -125,9 +107,7 @@ fn Screener.add_sample(edit self, sample: Sample) {
 }
 
 pub fn Screener.finish(take self) -> Findings {
-  if @needs_header {
-    fail BadInput { line: 1, message: BadLine.no_header.message() }
-  }
+  if @needs_header { fail BadInput.empty() }
 
   roster = (take @tracks).finish(step => @finder.add(step))
   Findings { roster, found: @finder.found }
