@@ -209,7 +209,7 @@ inline fn Tracks.look_up(self, name: [u8]) -> u32? {
   @names.find(name)
 }
 
-fn checked_name(name: [u8]) -> Str {
+pub fn checked_name(name: [u8]) -> Str {
   text = name.utf8() else fail BadSample.bad_name
   if text.is_empty() or text.chars.any(c => c == '"' or c.is_unsafe_to_print()) {
     fail BadSample.bad_name

@@ -1,0 +1,81 @@
+// Reads the fleet's file, where each object has its own sample times. It's all kept in memory.
+import ./fit { Knot, Track }
+import ./lines { BadInput, whole_lines_size }
+import ./names { Names }
+import ./samples { BadLine, Sample }
+import ./space { Time }
+import ./tracks { BadSample, checked_name }
+
+const longest_gap = 600_000_000
+
+// Objects are numbered as they appear.
+pub type Fleet {
+  pub readonly names: Names,
+  pub readonly tracks: List<Track> = [],
+  latest: Time? = none,
+}
+  // No fit has to bridge more than 600 s.
+  claim every track in @tracks {
+    every at in 1..track.knots.size {
+      track.knots[at].time - track.knots[at - 1].time <= 600 * 1_000_000
+    }
+  }
+
+data LongGap { name: Text }
+
+pub fn Fleet.new() -> Fleet { Fleet { names: Names.new() } }
+
+fn Fleet.add(edit self, sample: Sample) {
+  if @latest is some(latest) and sample.time < latest { fail BadSample.out_of_order }
+  @latest = sample.time
+
+  object = @names.find(sample.name) else @start_track(checked_name(sample.name))
+  if @tracks[object].knots.last()?.time is some(previous) {
+    if sample.time == previous { fail BadSample.repeated(@names.text(object)) }
+    if sample.time - previous > longest_gap { fail LongGap { name: @names.text(object) } }
+  }
+
+  @tracks[object].push(Knot { time: sample.time, position: sample.position })
+}
+
+fn Fleet.start_track(edit self, name: Str) -> u32 {
+  @tracks.push(Track.new())
+  @names.add(name)
+}
+
+pub type Reader { fleet: Fleet, needs_header: Bool = true, lines_read: Int = 0 }
+
+pub fn Reader.new() -> Reader { Reader { fleet: Fleet.new() } }
+
+// Takes the next block of the file, and refuses it unless it's whole lines.
+pub fn Reader.add(edit self, block: [u8]) {
+  claim if succeeds { block.is_empty() or block.last() == '\n' }
+
+  whole = whole_lines_size(block)
+  @add_lines(block[..whole]) catch e {
+    message = match e {
+      BadLine(problem) => problem.message()
+      BadSample(problem) => problem.message()
+      LongGap(gap) => "this sample of {gap.name} is more than 600 s after its previous one"
+    }
+
+    fail BadInput { line: @lines_read + 1, message }
+  }
+
+  if whole < block.size { fail BadInput.cut_short(@lines_read + 1) }
+}
+
+fn Reader.add_lines(edit self, block: [u8]) {
+  var at = 0
+  while at < block.size {
+    (found, next) = lines.read_line(block, at, edit @needs_header)
+    if found is some(sample) { @fleet.add(sample) }
+    @lines_read += 1
+    at = next
+  }
+}
+
+pub fn Reader.finish(take self) -> Fleet {
+  if @needs_header { fail BadInput.empty() }
+  @fleet
+}
