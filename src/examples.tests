@@ -1,4 +1,5 @@
 // Helpers that several modules' tests share.
+import ./fleet { Fleet }
 import ./positions { Positions }
 import ./space { Segment }
 import ./tracks { Step }
@@ -22,3 +23,9 @@ pub fn Scene.of(segments: [Segment]) -> Scene {
 }
 
 pub fn Scene.step(self) -> Step { Step(0, 1, @objects, @from, @to) }
+
+pub fn fleet_in(contents: Str) -> Fleet {
+  var reader = fleet.Reader.new()
+  reader.add(contents)
+  reader.finish()
+}

@@ -1,7 +1,7 @@
 // Finds the encounters in a run of steps.
 import ./approach
 import ./encounters { Encounters, Pair }
-import ./passes { Passes, ends_are_marked, pair_of }
+import ./passes { Passes, ends_are_marked, is_wanted, pair_of }
 import ./rows { Ledger, Row }
 import ./space { Time }
 import ./step { Search, Settings }
@@ -20,16 +20,18 @@ pub fn Finder.new(settings: Settings) -> Finder {
 // Takes every step in order.
 pub fn Finder.add(edit self, step: Step) {
   claim any passes: Passes {
-    passes.are_those_of(step, @settings.distance) and @found.follows(old @found, passes)
+    passes.are_those_of(step, @settings.distance, @settings.fleet_size())
+      and @found.follows(old @found, passes)
   }
 
-  // An encounter is left open just if its objects are in range at the step's end. So a continuous
-  // one isn't split there, and one that's over can't be merged with the pair's next.
+  // A wanted encounter is left open just if its objects are in range at the step's end. So a
+  // continuous one isn't split there, and one that's over can't be merged with the pair's next.
   claim every j in 0..step.objects.size {
     every i in 0..j {
       @found.unsettled.ongoing.has(pair_of(step, i, j))
-        == (approach.separation(step.path(i), step.path(j), 1, 1)
-          <= @settings.distance * @settings.distance)
+        == (is_wanted(step.objects[i], step.objects[j], @settings.fleet_size())
+          and approach.separation(step.path(i), step.path(j), 1, 1)
+            <= @settings.distance * @settings.distance)
     }
   }
 
@@ -38,11 +40,12 @@ pub fn Finder.add(edit self, step: Step) {
   prove every j in 0..step.objects.size {
     every i in 0..j {
       @found.unsettled.ongoing.has(pair_of(step, i, j))
-        == (approach.separation(step.path(i), step.path(j), 1, 1)
-          <= @settings.distance * @settings.distance)
+        == (is_wanted(step.objects[i], step.objects[j], @settings.fleet_size())
+          and approach.separation(step.path(i), step.path(j), 1, 1)
+            <= @settings.distance * @settings.distance)
     }
   } by {
-    ends_are_marked(passes, step, @settings.distance, i, j)
+    ends_are_marked(passes, step, @settings.distance, @settings.fleet_size(), i, j)
   }
 }
 

@@ -1,8 +1,4 @@
-fn fleet_in(contents: Str) -> Fleet {
-  var reader = Reader.new()
-  reader.add(contents)
-  reader.finish()
-}
+import ./examples { fleet_in }
 
 const header = "time,object,x,y,z\n"
 

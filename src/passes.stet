@@ -13,14 +13,22 @@ part proofs/passes
 // joining.
 pub data Passes { whole: List<Row> = [], joinable: List<Pass> = [] }
 
-// These are the passes that comparing every pair of the step's segments would find, once each.
-pub spec fn Passes.are_those_of(self, step: Step, distance: Distance) -> Bool {
+// With a fleet, a pair is only wanted if at least one of its objects is the fleet's.
+pub inline fn is_wanted(a: u32, b: u32, fleet_size: Size?) -> Bool {
+  if fleet_size is some(size) { a < size or b < size } else { true }
+}
+
+// These are the passes that comparing every wanted pair of the step's segments would find, once
+// each.
+pub spec fn Passes.are_those_of(self, step: Step, distance: Distance, fleet_size: Size?) -> Bool {
   opaque
 
   @are_true(step, distance) and every j in 0..step.objects.size {
     every i in 0..j {
-      @count_for(step.objects[i], step.objects[j])
-        == Int(come_within(step.path(i), step.path(j), distance))
+      @count_for(step.objects[i], step.objects[j]) == Int(
+        is_wanted(step.objects[i], step.objects[j], fleet_size)
+          and come_within(step.path(i), step.path(j), distance)
+      )
     }
   }
 }

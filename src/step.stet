@@ -2,10 +2,11 @@
 import ./approach { AnyInstant, come_within }
 import ./cell_table { CellTable, Entry, IndexBits, has_entry }
 import ./estimates { Limits }
+import ./fleet { Fleet }
 import ./geometry
 import ./grid { Cell }
 import ./origin
-import ./passes { Passes, is_close }
+import ./passes { Passes, is_close, is_wanted }
 import ./sieve { Sieve, Suspect }
 import ./sketch { Place, Scale, Sketch }
 import ./space { Distance }
@@ -13,8 +14,17 @@ import ./tracks { Step }
 
 part proofs/step
 
-// Only the distance affects the answer. `page_rows` is how many rows gather before they're packed.
-pub data Settings { distance: Distance, cell_size: Distance?, page_rows: Size = 2048 }
+// Only the distance and the fleet affect the answer. `page_rows` is how many rows gather before
+// they're packed.
+pub data Settings {
+  distance: Distance,
+  cell_size: Distance?,
+  page_rows: Size = 2048,
+  fleet: Frozen<Fleet>? = none,
+}
+
+// In a step, the fleet's objects have the lowest numbers.
+pub fn Settings.fleet_size(self) -> Size? { @fleet?.tracks.size }
 
 // Working space, which one thread uses for step after step.
 pub type Search {
@@ -27,16 +37,20 @@ pub type Search {
 
 pub fn Search.new() -> Search { Search {} }
 
-// No setting but the distance affects the answer.
+// No setting but the distance and the fleet's size affects the answer.
 pub fn Search.passes(edit self, step: Step, settings: Settings) -> Passes {
-  claim result.are_those_of(step, settings.distance)
+  claim result.are_those_of(step, settings.distance, settings.fleet_size())
 
-  suspects = if origin.recenter(step, proof_only(settings.distance)) is some(moved) {
+  var suspects = if origin.recenter(step, proof_only(settings.distance)) is some(moved) {
     @suspects(Step(step.start, step.end, step.objects, moved.from, moved.to), settings)
   } else {
     @suspects(step, settings)
   }
 
+  fleet_size = settings.fleet_size()
+  suspects.retain(
+    pair => is_wanted(step.objects[pair.first], step.objects[pair.second], fleet_size)
+  )
   Passes.of(step, suspects, settings.distance)
 }
 

@@ -1,7 +1,7 @@
 import random
 import tasks
 import ./approach { Approach }
-import ./examples { Scene }
+import ./examples { Scene, fleet_in }
 import ./space { Point, Segment }
 
 // Two segments that come within range, by their indexes. `first` is the lower.
@@ -300,4 +300,15 @@ test "the origin stays if a point would be out of range from the new one" {
   var segments = formation(100, 9_000_000_000_000_000, 10_000_000, 400_000_000)
   segments[0].to.x = -9_000_000_000_000_000
   expect count_in_little_memory(segments, Settings { distance: 1_000_000, cell_size: none }) == 1
+}
+
+test "with a fleet, only the pairs with one of its objects have passes" {
+  here = Point { x: 0, y: 0, z: 0 }
+  scene = Scene.of(List.filled(4, Segment { from: here, to: here }))
+  two = fleet_in("time,object,x,y,z\n0,a,0,0,0\n0,b,0,0,0\n")
+  var search = Search.new()
+  found =
+    search.passes(scene.step(), Settings { distance: 1, cell_size: none, fleet: Frozen.of(two) })
+  expect found.joinable.map(pass => (pass.pair.lower, pass.pair.higher)).sorted()
+    == [(0, 1), (0, 2), (0, 3), (1, 2), (1, 3)]
 }

@@ -1,11 +1,19 @@
 part of passes
 
-// A pair that's in range at the step's end has a pass that says so, and no other pair has.
-pub proof fn ends_are_marked(passes: Passes, step: Step, distance: Distance, i: Int, j: Int) {
-  require passes.are_those_of(step, distance), 0 <= i < j < step.objects.size
+// A wanted pair that's in range at the step's end has a pass that says so, and no other pair has.
+pub proof fn ends_are_marked(
+  passes: Passes,
+  step: Step,
+  distance: Distance,
+  fleet_size: Size?,
+  i: Int,
+  j: Int,
+) {
+  require passes.are_those_of(step, distance, fleet_size), 0 <= i < j < step.objects.size
 
   spec ends_in_range = separation(step.path(i), step.path(j), 1, 1) <= distance * distance
-  claim passes.goes_on(pair_of(step, i, j)) == ends_in_range
+  spec wanted = is_wanted(step.objects[i], step.objects[j], fleet_size)
+  claim passes.goes_on(pair_of(step, i, j)) == (wanted and ends_in_range)
 
   (a, b, pair) = (step.path(i), step.path(j), pair_of(step, i, j))
   prove every suspect: Suspect {
@@ -15,7 +23,7 @@ pub proof fn ends_are_marked(passes: Passes, step: Step, distance: Distance, i: 
   }
 
   prove every pass in passes.joinable { pass.pair != pair or pass.ends_in_range == ends_in_range }
-  if ends_in_range {
+  if wanted and ends_in_range {
     prove come_within(a, b, distance)
     prove every row in passes.whole { row.a != pair.lower or row.b != pair.higher }
     prove any pass in passes.joinable { pass.pair == pair }
