@@ -2,6 +2,7 @@
 import cores
 import io
 import ./lines { BadInput, whole_lines_size }
+import ./overlay { BadFit }
 import ./report { BrokenTrack, Report }
 import ./samples { BadLine }
 import ./schedule { Board, Schedule }
@@ -60,7 +61,7 @@ fn screen_file(file: io.File, size: Size, plan: Plan, settings: Settings) -> Rep
       io.Error(error) => fail error
 
       // Only reading from the start tells which mistake comes first, and on what line.
-      BadInput(_) | BadLine(_) | BrokenTrack(_) =>
+      BadInput(_) | BadFit(_) | BadLine(_) | BrokenTrack(_) =>
         screen_stream(file.reader(max_bytes: size), settings)
     }
   }
@@ -72,7 +73,7 @@ fn screen_shares(file: io.File, first: [Share], plan: Plan, settings: Settings) 
     cores.map(indexes, index => work(file, index, first[index].start, plan, settings))
   }
 
-  var all = List<(Size, Findings)>(), report = Report.new()
+  var all = List<(Size, Findings)>(), report = Report.new(settings.fleet)
   for done in take by_core { all.append(done) }
   all.sort_by(((start, _)) => start)
   for (_, findings) in take all { report.add(findings) }
@@ -131,7 +132,7 @@ fn screen_share(
 fn screen_stream(take reader: io.Reader, settings: Settings) -> Report {
   var screener = Screener.new(settings, has_header: true)
   each_block(reader, block => screener.add(block))
-  Report.of(screener.finish())
+  Report.of(screener.finish(), settings.fleet)
 }
 
 // Every block but the last is whole lines.

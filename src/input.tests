@@ -1,5 +1,7 @@
+import arrays
 import random
 import system { FakeDisk }
+import ./examples { fleet_in }
 
 with Fs, Disk, FileInfo, FileControl = FakeDisk.new()
 
@@ -157,11 +159,13 @@ fn model_encounters(a: Object, b: Object, times: [Int], distance: Int) -> List<C
 
 fn millionths(n: Int) -> Text { "{n / 1_000_000}.{(n % 1_000_000).zero_pad(6)}" }
 
-fn model(objects: [Object], times: [Int], distance: Int) -> Text {
+// With a fleet, `listed` has its names.
+fn model(objects: [Object], times: [Int], distance: Int, listed: List<Text>? = none) -> Text {
   var rows = List<(Int, Text)>()
   for a in objects {
     for b in objects {
       if a.name >= b.name { continue }
+      if listed is some(names) and not names.has(a.name) and not names.has(b.name) { continue }
       for found in model_encounters(a, b, times, distance) {
         var miss = 0
         while (2 * miss + 1).pow(2) * found.scale <= 4 * found.square { miss += 1 }
@@ -260,7 +264,7 @@ test "so it is when three cores take work from each other, in any order" (seed: 
   expect simulate(only: [], () => printed_in_shares(contents, plan, settings)) == expected
 }
 
-fn complaint_of(run: fn() -> Report fails BadInput | io.Error) -> Text? {
+fn complaint_of(run: fn() -> Report fails BadInput | BadFit | io.Error) -> Text? {
   _ = run() catch BadInput(mistake) { return "{mistake.line}: {mistake.message}" }
   none
 }
@@ -293,4 +297,142 @@ test "good input that's cut anywhere is refused, unless that's just after a line
 test "a file that has become shorter is refused" {
   Fs.files["in"] = csv_of("0,a,0,0,0").bytes
   expect screen_file(io.open("in"), 99, Plan {}, five_km) fails io.Error { reason: :busy, .. }
+}
+
+// The model's fleet. Its fit is by Neville's rule, in fractions.
+
+data Flier { name: Text, times: List<Int>, positions: List<[Int; 3]> }
+
+fn neville(times: [Int], values: [Int], time: Int) -> (Int, Int) {
+  if times.size == 1 { return (values[0], 1) }
+
+  last = times.size - 1
+  (a, b) = neville(times[..last], values[..last], time)
+  (c, d) = neville(times[1..], values[1..], time)
+  common = b / b.gcd(d) * d
+  above = (times[last] - time) * a * (common / b) + (time - times[0]) * c * (common / d)
+  below = common * (times[last] - times[0])
+  (above / above.gcd(below), below / above.gcd(below))
+}
+
+fn model_fit(flier: Flier, time: Int) -> [Int; 3] {
+  var from = 0, to = flier.times.size
+  while to - from > 8 {
+    if flier.times[from + 4] < time { from += 1 } else { to -= 1 }
+  }
+
+  arrays.map([0, 1, 2], axis => {
+    values = flier.positions[from..to].map(position => position[axis])
+    (above, below) = neville(flier.times[from..to], values, time)
+    above.sign() * ((2 * above.abs() + below) / (2 * below))
+  })
+}
+
+// The object that would be put into the catalog by hand.
+fn by_hand(flier: Flier, times: [Int]) -> Object {
+  (first, last) = (flier.times[0], flier.times[flier.times.size - 1])
+  Object {
+    name: flier.name,
+    first: times.count(time => time < first),
+    positions: times.filter(time => first <= time <= last).map(time => model_fit(flier, time)),
+  }
+}
+
+fn random_flier(name: Str, edit rng: random.Rng) -> Flier {
+  var times: List<Int> = [rng.below(14)]
+  for _ in 0..rng.below(12) { times.push(times[times.size - 1] + 2 + rng.below(2)) }
+  positions = times.map(_ => [3 + rng.below(6), 3 + rng.below(6), rng.below(3)])
+  Flier { name, times, positions }
+}
+
+fn fleet_of(fliers: [Flier]) -> Text {
+  var rows = List<(Int, Text)>()
+  for flier in fliers {
+    for at, time in flier.times {
+      position = flier.positions[at].map(n => millionths(n)).join(",")
+      rows.push((time, "{millionths(time)},{flier.name},{position}\n"))
+    }
+  }
+
+  "time,object,x,y,z\n" + rows.sorted().map(row => row.1).join("")
+}
+
+// `expected` is the model's report.
+data FleetCase { catalog: Text, settings: Settings, expected: Text }
+
+// Two of the fleet's names are also the catalog's.
+fn random_fleet_case(edit rng: random.Rng) -> FleetCase {
+  var frames: List<Int> = [5]
+  for _ in 0..rng.below(8) { frames.push(frames[frames.size - 1] + 1 + rng.below(4)) }
+  objects = ["d", "a", "e", "c", "b"].map(name => random_object(name, frames.size, edit rng))
+  fliers = ["e", "f", "B", "a"].map(name => random_flier(name, edit rng))
+
+  // The catalog only has the times at which something is sampled. Where there's nothing, no track
+  // goes on, so it doesn't matter to the model that later ones are numbered lower.
+  var times = List<Int>(), all = copy objects
+  for frame, time in frames {
+    if objects.any(object => 0 <= frame - object.first < object.positions.size) {
+      times.push(time)
+    } else {
+      for edit object in all {
+        if object.first > times.size { object.first -= 1 }
+      }
+    }
+  }
+
+  names = fliers.map(flier => flier.name)
+  all.retain(object => not names.has(object.name))
+  all.extend(fliers.map(flier => by_hand(flier, times)))
+  distance = rng.below(8)
+  FleetCase {
+    catalog: contents_for(objects, frames, edit rng),
+    settings: Settings {
+      distance,
+      cell_size: none,
+      page_rows: rng.below(6),
+      fleet: Frozen.of(fleet_in(fleet_of(fliers))),
+    },
+    expected: model(all, times, distance, names),
+  }
+}
+
+test "with a fleet, the rows are the model's for its positions put in by hand" (seed: u32) {
+  var rng = random.new(seed)
+  FleetCase { catalog, settings, expected } = random_fleet_case(edit rng)
+  expect printed_in_shares(catalog, random_plan(catalog.size, edit rng), settings) == expected
+  expect printed(screen_stream(io.reader("in"), settings)) == expected
+}
+
+test "so they are when three cores share the fleet and take work from each other" (seed: u32) {
+  var rng = random.new(seed)
+  FleetCase { catalog, settings, expected } = random_fleet_case(edit rng)
+  plan = Plan { offsets: [1, catalog.size / 4], block_bytes: 64, divisible_bytes: 0 }
+  expect simulate(only: [], () => printed_in_shares(catalog, plan, settings)) == expected
+}
+
+fn with_fleet(rows: Str) -> Settings {
+  Settings { ..five_km, fleet: Frozen.of(fleet_in(csv_of(rows))) }
+}
+
+test "a replaced object's lines are still checked, wherever the file is cut" {
+  contents = csv_of("0,a,0,0,0 0,b,0,0,0 1,a,0,0,0 2,a,0,0,0 3,a,0,0,0 4,a,0,0,0 4,b,0,0,0")
+  offsets = each(List<Size>(), everywhere(contents))
+  expect complaint_of(() => report_on(contents, offsets, with_fleet("0,b,0,0,0 4,b,0,0,0")))
+    == "8: b has no sample at time 3.000000, as others do"
+}
+
+test "a replaced object gets no warning for having only one sample" {
+  contents = csv_of("0,a,0,0,0 0,b,0,0,0 1,b,0,0,0 1,c,0,0,0 1,d,0,0,0 2,d,0,0,0 2,e,0,0,0")
+  offsets = each(List<Size>(), everywhere(contents))
+  expect report_on(contents, offsets, with_fleet("0,c,0,0,0 0,f,0,0,0")).sampled_once()
+    == ["a", "e"]
+}
+
+test "the earliest fit that's too large is reported, wherever the file is cut" {
+  contents = csv_of("0,a,0,0,0 1,a,0,0,0 2,a,0,0,0 3,a,0,0,0 4,a,0,0,0 5,a,0,0,0 6,a,oops")
+  settings = with_fleet("0,b,0,0,0 1,b,0,0,0 2,b,0,0,0 2.000001,b,0,0,9999 9,b,0,0,0")
+  expect report_on(contents, each(List<Size>(), everywhere(contents)), settings) fails BadFit {
+    name: "b",
+    time: 3_000_000,
+  }
 }

@@ -9,6 +9,7 @@ import system
 import ./input
 import ./lines { BadInput }
 import ./listing { Listing }
+import ./overlay { BadFit }
 import ./space { SixPlaces }
 import ./step { Settings }
 
@@ -52,6 +53,7 @@ fn main() -> u8 {
     return match e {
       BadInput(bad) =>
         io.report(1, "close-pass: line {bad.line}: {system.unquoted_line(bad.message)}")
+      BadFit(bad) => io.report(1, "close-pass: {system.unquoted_line(bad.message())}")
       io.Error(reason) => io.report(2, "close-pass: {reason}")
     }
   }

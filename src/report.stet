@@ -1,14 +1,19 @@
 // Joins the findings from each share of the input.
 import ./encounters { Encounters }
 import ./finder { Found }
+import ./fleet { Fleet }
 import ./listing { Listing }
 import ./rows { Row }
 import ./screener { Findings }
 import ./tracks { Roster }
 
-// Each share has its own numbers for the objects, and they're numbered again here.
+// Each share has its own numbers for the objects, and they're numbered again here. The fleet's come
+// first, and an object that one replaces gets the same number. `unmet` has those of the fleet's
+// names that the catalog hasn't had so far.
 pub type Report {
   listing: Listing,
+  fleet_size: Size = 0,
+  unmet: Set<u32> = Set(),
   has_path: List<Bool> = [],
   encounters: Encounters = Encounters.new(),
 }
@@ -16,11 +21,25 @@ pub type Report {
 // An object stopped in one share and came back in a later one, which neither could see.
 pub data BrokenTrack {}
 
-pub fn Report.new() -> Report { Report { listing: Listing.new() } }
+pub fn Report.new(fleet: Frozen<Fleet>?) -> Report {
+  var report = Report { listing: Listing.new() }
+  if fleet is some(own) {
+    report.listing.names = own.names
+    report.fleet_size = own.tracks.size
+    report.unmet = Set.of(first_numbers(own.tracks.size))
+
+    // A replaced object gets no warning for having only one sample.
+    report.has_path = List.filled(own.tracks.size, true)
+  }
+
+  report
+}
+
+fn first_numbers(count: Size) -> List<u32> { List.filled_by(count, object => u32(object)) }
 
 // The report on an input that was screened in one piece.
-pub fn Report.of(take findings: Findings) -> Report {
-  var report = Report.new()
+pub fn Report.of(take findings: Findings, fleet: Frozen<Fleet>?) -> Report {
+  var report = Report.new(fleet)
   report.add(findings) catch _ { panic("there's no earlier share") }
   report
 }
@@ -61,11 +80,11 @@ fn Report.enroll(edit self, take roster: Roster) -> List<u32> {
 
   if @has_path.is_empty() {
     (@listing.names, @has_path) = (roster.names, roster.has_path)
-    return List.filled_by(@has_path.size, object => u32(object))
+    return first_numbers(@has_path.size)
   }
 
   edit names = @listing.names
-  var numbers = List<u32>(), guess: u32 = 0
+  var numbers = first_numbers(@fleet_size), guess: u32 = 0
   for object, has_path in roster.has_path {
     name = roster.names.name(u32(object))
     known = if guess < names.count() and names.name(guess) == name {
@@ -74,7 +93,8 @@ fn Report.enroll(edit self, take roster: Roster) -> List<u32> {
       names.find(name)
     }
 
-    if known is not none and object >= roster.first_count { fail BrokenTrack {} }
+    was_met = known is some(earlier) and not @unmet.swap_remove(earlier)
+    if was_met and object >= roster.first_count { fail BrokenTrack {} }
 
     number = known else names.add(roster.names.text(u32(object)))
     @has_path.grow_to(names.count(), false)

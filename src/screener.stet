@@ -2,24 +2,31 @@
 import ./batch_scan { Batch }
 import ./finder { Finder }
 import ./lines { BadInput, whole_lines_size }
+import ./overlay { BadFit, Overlay }
 import ./quick_scan
 import ./samples { BadLine, Sample }
 import ./space { Time }
 import ./step { Settings }
-import ./tracks { BadSample, Roster, Tracks }
+import ./tracks { BadSample, Roster, Step, Tracks }
 
 pub type Screener {
   needs_header: Bool,
   lines_read: Int = 0,
   batch: Batch = Batch.new(),
   tracks: Tracks,
+  overlay: Overlay?,
   finder: Finder,
 }
 
 pub data Findings { roster: Roster, found: finder.Found }
 
 pub fn Screener.new(settings: Settings, has_header: Bool) -> Screener {
-  Screener { needs_header: has_header, tracks: Tracks.new(), finder: Finder.new(settings) }
+  Screener {
+    needs_header: has_header,
+    tracks: Tracks.new(),
+    overlay: settings.fleet.map(fleet => Overlay.new(fleet)),
+    finder: Finder.new(settings),
+  }
 }
 
 // Takes the next block of the input, and refuses it unless it's whole lines.
@@ -32,6 +39,7 @@ pub fn Screener.add(edit self, block: [u8]) {
     message = match e {
       BadLine(problem) => problem.message()
       BadSample(problem) => problem.message()
+      BadFit(bad) => fail bad
     }
 
     fail BadInput { line: @lines_read + 1, message }
@@ -73,7 +81,7 @@ fn Screener.add_batch(
   var line = 0
   while line < @batch.count {
     end = @batch.next_unread(line)
-    if line < end { @tracks.advance_to(time, step => @finder.add(step)) }
+    if line < end { @advance_to(time) }
     if line < end and is_expected {
       added = @tracks.add_expected(end - line, @batch.positions, line)
       @lines_read += added
@@ -102,13 +110,28 @@ fn Screener.add_line(edit self, block: [u8], start: Int) -> Int {
 }
 
 fn Screener.add_sample(edit self, sample: Sample) {
-  @tracks.advance_to(sample.time, step => @finder.add(step))
+  @advance_to(sample.time)
   @tracks.add(sample.name, sample.position)
+}
+
+inline fn Screener.advance_to(edit self, time: Time) {
+  if edit @overlay is some(fleet) { fleet.learn(@tracks.names) }
+  @tracks.advance_to(time, step => screen(step, edit @overlay, edit @finder))
+  if edit @overlay is some(fleet) { fleet.advance_to(time) }
+}
+
+fn screen(step: Step, edit overlay: Overlay?, edit finder: Finder) {
+  if edit overlay is some(fleet) {
+    fleet.add_to(step, whole => finder.add(whole))
+  } else {
+    finder.add(step)
+  }
 }
 
 pub fn Screener.finish(take self) -> Findings {
   if @needs_header { fail BadInput.empty() }
 
-  roster = (take @tracks).finish(step => @finder.add(step))
+  if edit @overlay is some(fleet) { fleet.learn(@tracks.names) }
+  roster = (take @tracks).finish(step => screen(step, edit @overlay, edit @finder))
   Findings { roster, found: @finder.found }
 }
