@@ -1,6 +1,7 @@
 // Reads the input and screens it: a large file on every core, and anything else on one.
 import cores
 import io
+import ./fleet { Fleet }
 import ./lines { BadInput, whole_lines_size }
 import ./overlay { BadFit }
 import ./report { BrokenTrack, Report }
@@ -39,6 +40,19 @@ pub fn screen(path: Path?, settings: Settings) -> Report {
     offsets = List.filled_by(count - 1, k => Size(size / count * (k + 1)))
     screen_file(file, size, Plan { offsets }, settings)
   })
+}
+
+pub fn read_fleet(path: Path) -> Fleet {
+  file = io.open(path)
+  if file.stat().kind is not :file { return fleet_from(file.into_reader()) }
+
+  read_unchanged(file, () => fleet_from(file.reader()))
+}
+
+fn fleet_from(take source: io.Reader) -> Fleet {
+  var reader = fleet.Reader.new()
+  each_block(source, block => reader.add(block))
+  reader.finish()
 }
 
 // A file that's still being written would give a partial list that looks complete.

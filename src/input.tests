@@ -1,6 +1,7 @@
 import arrays
 import random
 import system { FakeDisk }
+import ./coverage
 import ./examples { fleet_in }
 
 with Fs, Disk, FileInfo, FileControl = FakeDisk.new()
@@ -357,8 +358,20 @@ fn fleet_of(fliers: [Flier]) -> Text {
   "time,object,x,y,z\n" + rows.sorted().map(row => row.1).join("")
 }
 
-// `expected` is the model's report.
-data FleetCase { catalog: Text, settings: Settings, expected: Text }
+fn model_warning(object: Object, times: [Int]) -> Text? {
+  count = object.positions.size
+  if count < 2 {
+    return "{object.name} covers no step of the catalog, so it wasn't screened"
+  }
+
+  if count == times.size { return none }
+
+  (from, to) = (millionths(times[object.first]), millionths(times[object.first + count - 1]))
+  "{object.name} was only screened from {from} to {to}"
+}
+
+// `expected` is the model's report. There are no `warnings` if no fleet object covers a step.
+data FleetCase { catalog: Text, settings: Settings, expected: Text, warnings: List<Text>? }
 
 // Two of the fleet's names are also the catalog's.
 fn random_fleet_case(edit rng: random.Rng) -> FleetCase {
@@ -382,7 +395,8 @@ fn random_fleet_case(edit rng: random.Rng) -> FleetCase {
 
   names = fliers.map(flier => flier.name)
   all.retain(object => not names.has(object.name))
-  all.extend(fliers.map(flier => by_hand(flier, times)))
+  fitted = fliers.map(flier => by_hand(flier, times)).sorted_by(object => object.name)
+  all.extend(fitted)
   distance = rng.below(8)
   FleetCase {
     catalog: contents_for(objects, frames, edit rng),
@@ -393,21 +407,38 @@ fn random_fleet_case(edit rng: random.Rng) -> FleetCase {
       fleet: Frozen.of(fleet_in(fleet_of(fliers))),
     },
     expected: model(all, times, distance, names),
+    warnings: if fitted.any(object => object.positions.size >= 2) {
+      fitted.filter_map(object => model_warning(object, times))
+    } else {
+      none
+    },
   }
 }
 
 test "with a fleet, the rows are the model's for its positions put in by hand" (seed: u32) {
   var rng = random.new(seed)
-  FleetCase { catalog, settings, expected } = random_fleet_case(edit rng)
+  FleetCase { catalog, settings, expected, .. } = random_fleet_case(edit rng)
   expect printed_in_shares(catalog, random_plan(catalog.size, edit rng), settings) == expected
   expect printed(screen_stream(io.reader("in"), settings)) == expected
 }
 
 test "so they are when three cores share the fleet and take work from each other" (seed: u32) {
   var rng = random.new(seed)
-  FleetCase { catalog, settings, expected } = random_fleet_case(edit rng)
+  FleetCase { catalog, settings, expected, .. } = random_fleet_case(edit rng)
   plan = Plan { offsets: [1, catalog.size / 4], block_bytes: 64, divisible_bytes: 0 }
   expect simulate(only: [], () => printed_in_shares(catalog, plan, settings)) == expected
+}
+
+test "the fleet's warnings are the model's, whatever the shares" (seed: u32) {
+  var rng = random.new(seed)
+  FleetCase { catalog, settings, warnings, .. } = random_fleet_case(edit rng)
+  Fs.files["in"] = catalog.bytes
+  report = screen_file(io.open("in"), catalog.size, random_plan(catalog.size, edit rng), settings)
+  if warnings is some(expected) {
+    expect report.fleet_warnings() == expected
+  } else {
+    expect report.fleet_warnings() fails coverage.NothingScreened {}
+  }
 }
 
 fn with_fleet(rows: Str) -> Settings {

@@ -1,4 +1,4 @@
-// close-pass [--distance KM] [--cell KM] [FILE]
+// close-pass [--distance KM] [--cell KM] [--fleet FILE] [FILE]
 //
 // Exits with 1 for a mistake in the input, 2 for a wrong option or input that can't be read, and 3
 // if output was lost.
@@ -6,10 +6,13 @@ import cli
 import cores
 import io
 import system
+import ./coverage { NothingScreened }
+import ./fleet { Fleet }
 import ./input
 import ./lines { BadInput }
 import ./listing { Listing }
 import ./overlay { BadFit }
+import ./report { Report }
 import ./space { SixPlaces }
 import ./step { Settings }
 
@@ -19,13 +22,16 @@ type CellSize = SixPlaces where 0 < it < 10_000_000_000, "has to be above 0, and
 // Lists the close approaches in satellite tracks, from CSV with the columns time,object,x,y,z.
 data Options {
   file: cli.FileOrDash?,  // samples in seconds and kilometres, sorted by time
-  distance: Range = 5,    // list objects that come this close
-  cell: CellSize?,        // the size of a cell, which only affects speed
+  distance: Range = 5,  // list objects that come this close
+  cell: CellSize?,  // the size of a cell, which only affects speed
+  fleet: cli.File?,  // list only these objects' encounters; they may have their own sample times
 }
 
 Options is cli.Cli {
-  file as "FILE", distance as "-d --distance KM", cell as "--cell KM"
+  file as "FILE", distance as "-d --distance KM", cell as "--cell KM", fleet as "--fleet FILE"
 }
+
+fn read_fleet(file: cli.File?) -> Frozen<Fleet>? { Frozen.of(input.read_fleet((try file).path())) }
 
 fn print(listing: Listing) {
   claim if io.write_stdout failed _ { fails }
@@ -47,8 +53,25 @@ fn main() -> u8 {
   claim never uses Stdout except [io.write_stdout, cli.read, cli.report]
   claim if input.screen failed _ or print failed _ { result != 0 }
 
+  // Nor is a list printed if the fleet couldn't be read, or if none of it was screened.
+  claim before io.write_stdout(_) { read_fleet returned _ and Report.fleet_warnings returned _ }
+  claim if read_fleet failed _ or Report.fleet_warnings failed _ { result != 0 }
+
   options = cli.read<Options>("close-pass") catch e { return cli.report(e) }
-  settings = Settings { distance: options.distance.units, cell_size: options.cell?.units }
+  own = read_fleet(options.fleet) catch e {
+    return match e {
+      BadInput(bad) =>
+        io.report(1, "close-pass: fleet line {bad.line}: {system.unquoted_line(bad.message)}")
+      io.Error(reason) => io.report(2, "close-pass: {reason}")
+    }
+  }
+
+  settings = Settings {
+    distance: options.distance.units,
+    cell_size: options.cell?.units,
+    fleet: own,
+  }
+
   report = input.screen(options.file?.path(), settings) catch e {
     return match e {
       BadInput(bad) =>
@@ -58,8 +81,16 @@ fn main() -> u8 {
     }
   }
 
+  fleet_warnings = report.fleet_warnings() catch NothingScreened(_) {
+    return io.report(1, "close-pass: no fleet object covers a step of the catalog")
+  }
+
   for name in report.sampled_once() {
     Log.line("close-pass: warning: {name} has only one sample, so it wasn't screened")
+  }
+
+  for warning in fleet_warnings {
+    Log.line("close-pass: warning: {system.unquoted_line(warning)}")
   }
 
   print(report.finish()) catch e { return io.report(3, "close-pass: output was lost: {e}") }

@@ -150,3 +150,177 @@ test "a file that's written to while it's read gives no partial list" with scena
     ]
   })
 }
+
+// Takes samples that are separated by spaces.
+fn csv_of(rows: Str) -> Text { "time,object,x,y,z\n" + rows.replace(" ", "\n") + "\n" }
+
+// The result is the same whether the catalog is named or piped.
+fn against(own: Str, catalog: Str, options: Str = "-d 5") -> CommandResult {
+  write_file("fleet", csv_of(own))
+  write_file("in", csv_of(catalog))
+  named = run_command("{options} --fleet fleet in")
+  expect run_command("{options} --fleet fleet", input: csv_of(catalog)) == named
+  named
+}
+
+test "only the fleet's encounters are listed, and it doesn't meet its own old tracks"
+    with scenarios {
+  with_tool(() => {
+    own = "-10,SAT,6778,-300,0 70,SAT,6778,300,0"
+    catalog = "0,DEBRIS,6779.2,0,-225 0,SAT,6778.5,-225,0 0,ROCK,8000,0,0 0,STONE,8001,0,0 "
+      + "60,DEBRIS,6779.2,0,225 60,SAT,6778.5,225,0 60,ROCK,8000,0,0 60,STONE,8001,0,0"
+    expect against(own, catalog)
+      == CommandResult { stdout: no_encounters + "30.000000,DEBRIS,SAT,1.200000\n" }
+  })
+}
+
+test "three samples are fitted with a parabola" with scenarios {
+  with_tool(() => {
+    own = "-30,SAT,9,0,0 20,SAT,4,0,0 90,SAT,81,0,0"
+    catalog = "0,A,-1,0,0 0,B,18,2,0 60,A,-1,0,0 60,B,18,2,0"
+    expect against(own, catalog) == CommandResult {
+      stdout: no_encounters + "0.000000,A,SAT,1.000000\n30.000000,B,SAT,2.000000\n",
+    }
+  })
+}
+
+test "a long track is fitted through its eight nearest samples" with scenarios {
+  with_tool(() => {
+    own = "0,SAT,2.048,0,0 10,SAT,2.048,0,0 20,SAT,0,0,0 30,SAT,0,0,0 40,SAT,0,0,0 50,SAT,0,0,0 "
+      + "60,SAT,0,0,0 70,SAT,2.048,0,0 80,SAT,0,0,0 90,SAT,2.048,0,0 100,SAT,2.048,0,0 "
+      + "110,SAT,0,0,0"
+    catalog = "5,P,0,0,0 5,Q,0,1000000,0 5,R,0,1000000,0 55,P,0,1000000,0 55,Q,0,0,0 "
+      + "55,R,0,1000000,0 105,P,0,1000000,0 105,Q,0,1000000,0 105,R,0,0,0"
+    expect against(own, catalog) == CommandResult {
+      stdout: no_encounters
+        + "5.000000,P,SAT,3.465000\n55.000000,Q,SAT,0.250000\n105.000000,R,SAT,2.145000\n",
+    }
+  })
+}
+
+test "two fleet objects meet, and one is only screened while it has samples" with scenarios {
+  with_tool(() => {
+    own = "0,ONE,7000,0,0 30,TWO,7000,-3,1 230,TWO,7000,3,1 600,ONE,7000,0,0"
+    catalog = "0,FAR,9000,0,0 0,TWO,7000,0,0.1 60,FAR,9000,0,0 60,TWO,7000,0,0.1 120,FAR,9000,0,0 "
+      + "120,TWO,7000,0,0.1 180,FAR,9000,0,0 180,TWO,7000,0,0.1 240,FAR,9000,0,0 "
+      + "240,TWO,7000,0,0.1"
+    expect against(own, catalog) == CommandResult {
+      stdout: no_encounters + "130.000000,ONE,TWO,1.000000\n",
+      stderr: "close-pass: warning: TWO was only screened from 60.000000 to 180.000000\n",
+    }
+  })
+}
+
+test "a fit's half goes away from zero, and one position isn't enough" with scenarios {
+  with_tool(() => {
+    own = "-60,DOWN,0,0,0 -60,UP,0,100,0 60,DOWN,-0.000001,0,0 60,UP,0.000001,100,0 "
+      + "60,LATE,1,0,0 100,LATE,1,0,0"
+    catalog = "0,A,1,0,0 0,B,-1,100,0 60,A,1,0,0 60,B,-1,100,0"
+    expect against(own, catalog, "-d 2") == CommandResult {
+      stdout: no_encounters + "0.000000,A,DOWN,1.000001\n0.000000,B,UP,1.000001\n",
+      stderr: "close-pass: warning: LATE covers no step of the catalog, so it wasn't screened\n",
+    }
+  })
+}
+
+test "a mistake in the fleet goes before one in the catalog" with scenarios {
+  with_tool(() => {
+    own = "0,SAT,7000,0,0 600,SAT,7000,0,0 900,OTHER,8000,0,0 1200.000001,SAT,7000,0,0"
+    catalog = "0,ROCK,oops,0,0"
+    expect against(own, catalog)
+      == refusal(1, "fleet line 5: this sample of SAT is more than 600 s after its previous one")
+  })
+}
+
+test "a fleet that covers no step gives no all-clear" with scenarios {
+  with_tool(() => {
+    own = "10,SAT,6778,-150,0 70,SAT,6778,300,0"
+    catalog = "0,DEBRIS,6779.2,0,-225 60,DEBRIS,6779.2,0,225"
+    expect against(own, catalog) == refusal(1, "no fleet object covers a step of the catalog")
+  })
+}
+
+test "nor does an empty fleet or catalog, though a mistake is reported first" with scenarios {
+  with_tool(() => {
+    (own, catalog) =
+      each(("", "0,a,0,0,0 1,a,0,0,0"), ("0,b,0,0,0 1,b,0,0,0", each("", "0,a,0,0,0")))
+    expect against(own, catalog) == refusal(1, "no fleet object covers a step of the catalog")
+    expect against("", "0,a,0,y,0") == refusal(1, "line 2: y isn't a number")
+  })
+}
+
+test "a fleet that stops in the middle of a line is refused" with scenarios {
+  with_tool(() => {
+    write_file("fleet", "time,object,x,y,z\n-10,SAT,6778,-300,0\n70,SAT,6778,30")
+    expect run_command(
+      "--fleet fleet",
+      input: csv_of("0,DEBRIS,6779.2,0,-225 60,DEBRIS,6779.2,0,225"),
+    ) == refusal(1, "fleet line 3: no line ending, so the input may have been cut short")
+  })
+}
+
+test "a fit that's too large names its object, even at the catalog's only time" with scenarios {
+  with_tool(() => {
+    expect against(
+      "0,SAT,0,0,0 0.000001,SAT,0,999,0 600,SAT,0,0,0",
+      each("60,a,0,0,0", "0,a,0,0,0 60,a,0,0,0"),
+    ) == refusal(1, "the fitted position of SAT at time 60.000000 isn't between -1e10 and 1e10")
+  })
+}
+
+test "the fleet's warnings follow the catalog's, in byte order" with scenarios {
+  with_tool(() => {
+    write_file(
+      "fleet",
+      "time,object,x,y,z\n-2,é,0,0,0\n-2,b,0,0,0\n-2,SAT 1,9,0,0\n-1,SAT 1,9,0,0\n",
+    )
+    warnings = [
+      "z has only one sample, so it wasn't screened",
+      "SAT 1 was only screened from -2.000000 to -1.000000",
+      "b covers no step of the catalog, so it wasn't screened",
+      "é covers no step of the catalog, so it wasn't screened",
+    ]
+
+    expect run_command(
+      "--fleet fleet",
+      input: csv_of("-2,b,0,0,0 -1,z,0,0,0 0,SAT,0,0,0 1,SAT,0,0,0"),
+    )
+      == CommandResult {
+        stdout: no_encounters,
+        stderr: warnings.map(warning => "close-pass: warning: {warning}\n").join(""),
+      }
+  })
+}
+
+test "a fleet that's missing or a dash exits with 2" with scenarios {
+  with_tool(() => {
+    expect run_command("in --fleet x") == refusal(2, "\"x\": no such file or folder")
+    for options in ["--fleet -", "--fleet=-", "--fleet"] {
+      result = run_command("in {options}", input: tracks)
+      expect result.exit_code == 2 and result.stdout == "" and result.stderr.contains("--fleet")
+    }
+  })
+}
+
+test "a fleet that's written to while it's read gives no list" with scenarios {
+  with_tool(() => {
+    unfinished = each(tracks[..tracks.size - 2], tracks.replace(",225\n", ",000\n"))
+    var results = List<CommandResult>()
+    for operation in 1..=12 {
+      write_file("fleet", unfinished)
+      (result, written) = sim.pause_at_file_operation(
+        operation,
+        1m,
+        () => run_command("--fleet fleet", input: tracks),
+        _ => write_file("fleet", tracks),
+      )
+
+      if written is not none { results.push(result) }
+    }
+
+    expect results[..results.size - 1].chunks_by(result => result).map(same => same[0]) == [
+      CommandResult { stdout: one_encounter },
+      refusal(2, "\"fleet\": it has changed since it was read"),
+    ]
+  })
+}

@@ -1,4 +1,5 @@
 // Puts the fleet's fitted positions into the catalog's steps, in place of the objects it replaces.
+import ./coverage { Coverage, Span }
 import ./fit
 import ./fleet { Fleet }
 import ./lineup { are_distinct }
@@ -15,6 +16,7 @@ pub type Overlay {
   previous: List<Point?> = [],
   current: List<Point?> = [],
   is_replaced: List<Bool> = [],
+  pub readonly coverage: Coverage,
 }
 
 pub data BadFit { name: Text, time: Time }
@@ -23,7 +25,9 @@ pub fn BadFit.message(self) -> Text {
   "the fitted position of {@name} at time {space.format(@time)} isn't between -1e10 and 1e10"
 }
 
-pub fn Overlay.new(fleet: Frozen<Fleet>) -> Overlay { Overlay { fleet } }
+pub fn Overlay.new(fleet: Frozen<Fleet>) -> Overlay {
+  Overlay { fleet, coverage: Coverage.new(fleet.tracks.size) }
+}
 
 // Takes the catalog's names so far, before a step that may have new ones.
 pub inline fn Overlay.learn(edit self, names: Names) {
@@ -52,11 +56,17 @@ fn positions_at(fleet: Fleet, time: Time) -> List<Point?> {
 }
 
 // Takes the catalog's step between the last two times. `screen` gets it with the fleet in it.
-pub fn Overlay.add_to(self, step: Step, screen: fn(Step)) {
+pub fn Overlay.add_to(edit self, step: Step, screen: fn(Step)) {
   require @time == step.end
 
   Scene { objects, from, to } = @scene(step)
   screen(Step(step.start, step.end, objects, from, to))
+
+  span = Span { start: step.start, end: step.end }
+  @coverage.add(Coverage {
+    catalog: span,
+    objects: List.filled_by(@fleet.tracks.size, object => @segment(u32(object)).map(_ => span)),
+  })
 }
 
 // What a Step borrows.

@@ -1,4 +1,5 @@
 // Joins the findings from each share of the input.
+import ./coverage { Coverage }
 import ./encounters { Encounters }
 import ./finder { Found }
 import ./fleet { Fleet }
@@ -12,7 +13,7 @@ import ./tracks { Roster }
 // names that the catalog hasn't had so far.
 pub type Report {
   listing: Listing,
-  fleet_size: Size = 0,
+  coverage: Coverage? = none,
   unmet: Set<u32> = Set(),
   has_path: List<Bool> = [],
   encounters: Encounters = Encounters.new(),
@@ -25,7 +26,7 @@ pub fn Report.new(fleet: Frozen<Fleet>?) -> Report {
   var report = Report { listing: Listing.new() }
   if fleet is some(own) {
     report.listing.names = own.names
-    report.fleet_size = own.tracks.size
+    report.coverage = Coverage.new(own.tracks.size)
     report.unmet = Set.of(first_numbers(own.tracks.size))
 
     // A replaced object gets no warning for having only one sample.
@@ -46,6 +47,10 @@ pub fn Report.of(take findings: Findings, fleet: Frozen<Fleet>?) -> Report {
 
 // Takes the shares in order. Each has to begin with the samples that the last one ended with.
 pub fn Report.add(edit self, take findings: Findings) {
+  if edit @coverage is some(so_far) {
+    so_far.add(findings.coverage else panic("every share has the fleet"))
+  }
+
   numbers = @enroll(take findings.roster)
   @add_found(take findings.found, numbers)
 }
@@ -84,7 +89,7 @@ fn Report.enroll(edit self, take roster: Roster) -> List<u32> {
   }
 
   edit names = @listing.names
-  var numbers = first_numbers(@fleet_size), guess: u32 = 0
+  var numbers = first_numbers(@coverage?.objects.size else 0), guess: u32 = 0
   for object, has_path in roster.has_path {
     name = roster.names.name(u32(object))
     known = if guess < names.count() and names.name(guess) == name {
@@ -114,6 +119,12 @@ pub fn Report.sampled_once(self) -> List<Text> {
   }
 
   names
+}
+
+// Says which fleet objects weren't screened throughout, and fails if none was screened at all.
+pub fn Report.fleet_warnings(self) -> List<Text> {
+  all = @coverage else return []
+  all.shortfalls(@listing.names).map(short => short.message(@listing.names.text(short.object)))
 }
 
 // Ends the encounters that are still going on, once there are no more shares.

@@ -1,5 +1,6 @@
 // Screens a run of the input's lines, on one thread. It holds only the latest step in memory.
 import ./batch_scan { Batch }
+import ./coverage { Coverage }
 import ./finder { Finder }
 import ./lines { BadInput, whole_lines_size }
 import ./overlay { BadFit, Overlay }
@@ -18,7 +19,7 @@ pub type Screener {
   finder: Finder,
 }
 
-pub data Findings { roster: Roster, found: finder.Found }
+pub data Findings { roster: Roster, found: finder.Found, coverage: Coverage? }
 
 pub fn Screener.new(settings: Settings, has_header: Bool) -> Screener {
   Screener {
@@ -133,5 +134,5 @@ pub fn Screener.finish(take self) -> Findings {
 
   if edit @overlay is some(fleet) { fleet.learn(@tracks.names) }
   roster = (take @tracks).finish(step => screen(step, edit @overlay, edit @finder))
-  Findings { roster, found: @finder.found }
+  Findings { roster, found: @finder.found, coverage: @overlay?.coverage }
 }
