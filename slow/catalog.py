@@ -47,18 +47,38 @@ RNG = random.Random(1)
 OBJECTS = [random_object(number, RNG) for number in range(30_000)]
 
 
+def position(orbit, time):
+    _, phase, rate, eccentricity, ux, uy, uz, vx, vy, vz = orbit
+    mean = phase + rate * time
+    angle = mean + eccentricity * math.sin(mean)
+    for _ in range(5 if eccentricity > 0.1 else 1):  # Newton's method, on Kepler's equation.
+        angle -= (angle - eccentricity * math.sin(angle) - mean) / (1 - eccentricity * math.cos(angle))
+    c, s = math.cos(angle) - eccentricity, math.sin(angle)
+    return ux * c + vx * s, uy * c + vy * s, uz * c + vz * s
+
+
 def samples_at(job):
     time, places = job
     line = f"{time},%s,%.{places}f,%.{places}f,%.{places}f\n"
-    lines = []
-    for name, phase, rate, eccentricity, ux, uy, uz, vx, vy, vz in OBJECTS:
-        mean = phase + rate * time
-        angle = mean + eccentricity * math.sin(mean)
-        for _ in range(5 if eccentricity > 0.1 else 1):  # Newton's method, on Kepler's equation.
-            angle -= (angle - eccentricity * math.sin(angle) - mean) / (1 - eccentricity * math.cos(angle))
-        c, s = math.cos(angle) - eccentricity, math.sin(angle)
-        lines.append(line % (name, ux * c + vx * s, uy * c + vy * s, uz * c + vz * s))
-    return "".join(lines).encode()
+    return "".join(line % (orbit[0], *position(orbit, time)) for orbit in OBJECTS).encode()
+
+
+def fleet_samples_in(job):
+    """Each object is sampled once in the minute, at a microsecond of its own."""
+    minute, count = job
+    rng = random.Random(minute)
+    timed = sorted((60 * minute + rng.randint(10**7, 5 * 10**7) / 1e6, orbit) for orbit in fleet(count))
+    return "".join("%.6f,%s,%.6f,%.6f,%.6f\n" % (time, orbit[0], *position(orbit, time)) for time, orbit in timed).encode()
+
+
+def fleet(count):
+    return OBJECTS[:: len(OBJECTS) // count]
+
+
+def write_fleet(path, count, minutes=1440):
+    with open(path, "wb") as file, multiprocessing.Pool() as pool:
+        file.write(b"time,object,x,y,z\n")
+        file.writelines(pool.imap(fleet_samples_in, [(minute, count) for minute in range(-4, minutes + 4)]))
 
 
 def write(path, minutes=1440, places=6):

@@ -42,3 +42,20 @@ def report(tracks, times, distance):
         for square, time in encounters(tracks[a], tracks[b], times, distance)
     )
     return [f"{decimal(time)},{a},{b},{decimal(miss)}" for time, a, b, miss in rows]
+
+
+def fit(samples, time):
+    """The position at a time, from a list of times and positions, by Newton's divided differences."""
+    if not samples[0][0] <= time <= samples[-1][0]:
+        return None
+    before = [sample for sample in samples if sample[0] < time]
+    after = samples[len(before):]
+    times, positions = zip(*before[-max(4, 8 - len(after)):], *after[:max(4, 8 - len(before))])
+    position = []
+    for column in zip(*positions):
+        value, factor = 0, 1
+        for order, start in enumerate(times, 1):
+            value, factor = value + column[0] * factor, factor * (time - start)
+            column = [Fraction(b - a, u - t) for a, b, t, u in zip(column, column[1:], times, times[order:])]
+        position.append(math.floor(abs(value) + Fraction(1, 2)) * (-1 if value < 0 else 1))
+    return position
