@@ -98,14 +98,21 @@ fn through(knots: [Knot], time: Time) -> Point? {
 fn offsets_product(knots: [Knot], left_out: Int, time: Time) -> Integer {
   claim result.value() == product_of(knots, left_out, time, knots.size)
 
-  var product = Integer.from_int(1)
+  // Factors gather in an Int for as long as they fit, which spares big numbers half of the work.
+  var product = Integer.from_int(1), gathered = 1
   for at, knot in knots {
-    invariant product.value() == product_of(knots, left_out, time, at)
+    invariant product.value() * gathered == product_of(knots, left_out, time, at)
 
-    if at != left_out { product = product.mul_int(time - knot.time) }
+    if at == left_out { continue }
+    offset = time - knot.time
+    if gathered.checked_mul(offset) is some(more) {
+      gathered = more
+    } else {
+      (product, gathered) = (product.mul_int(gathered), offset)
+    }
   }
 
-  product
+  product.mul_int(gathered)
 }
 
 fn rounded(numerator: Integer, denominator: Integer) -> Coordinate? {

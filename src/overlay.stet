@@ -2,7 +2,6 @@
 import ./coverage { Coverage, Span }
 import ./fit
 import ./fleet { Fleet }
-import ./lineup { are_distinct }
 import ./names { Names }
 import ./positions { Positions }
 import ./space { Point, Segment, Time }
@@ -16,6 +15,7 @@ pub type Overlay {
   previous: List<Point?> = [],
   current: List<Point?> = [],
   is_replaced: List<Bool> = [],
+  scene: Scene = Scene {},
   pub readonly coverage: Coverage,
 }
 
@@ -59,45 +59,56 @@ fn positions_at(fleet: Fleet, time: Time) -> List<Point?> {
 pub fn Overlay.add_to(edit self, step: Step, screen: fn(Step)) {
   require @time == step.end
 
-  Scene { objects, from, to } = @scene(step)
-  screen(Step(step.start, step.end, objects, from, to))
+  paths = List.filled_by(@current.size, object => between(@previous[object], @current[object]))
+  @scene.clear()
+  @scene.add_catalog(step, @is_replaced, u32(paths.size))
+  @scene.add_fleet(paths)
+  screen(Step(step.start, step.end, @scene.objects, @scene.from, @scene.to))
 
   span = Span { start: step.start, end: step.end }
-  @coverage.add(Coverage {
-    catalog: span,
-    objects: List.filled_by(@fleet.tracks.size, object => @segment(u32(object)).map(_ => span)),
-  })
+  @coverage.add(Coverage { catalog: span, objects: paths.map(path => path.map(_ => span)) })
 }
 
-// What a Step borrows.
-data Scene { objects: List<u32>, from: Positions, to: Positions }
+fn between(from: Point?, to: Point?) -> Segment? { Segment { from: try from, to: try to } }
 
-// The fleet's objects keep their numbers, and the catalog's are numbered after them.
-fn Overlay.scene(self, step: Step) -> Scene {
-  claim are_distinct(result.objects)
+// What a Step borrows. It's reused at each step.
+data Scene {
+  objects: List<u32> = [],
+  from: Positions = Positions.new(),
+  to: Positions = Positions.new(),
+}
 
-  var kept = List<u32>()
+fn Scene.clear(edit self) {
+  @objects.clear()
+  @from.clear()
+  @to.clear()
+}
+
+// The catalog's objects are numbered after the fleet's. They're copied in runs, between those that
+// are replaced.
+fn Scene.add_catalog(edit self, step: Step, is_replaced: [Bool], fleet_size: u32) {
+  var start: Size = 0
   for at, object in step.objects {
-    if not @is_replaced[object] { kept.push(u32(at)) }
+    if is_replaced[object] {
+      @add_run(step, start, at, fleet_size)
+      start = at + 1
+    }
   }
 
-  fleet_size = u32(@fleet.tracks.size)
-  var scene = Scene {
-    objects: kept.map(at => fleet_size + step.objects[at]),
-    from: step.from.select(kept),
-    to: step.to.select(kept),
-  }
-
-  for object in 0..fleet_size {
-    path = @segment(object) else continue
-    scene.objects.push(object)
-    scene.from.push(path.from)
-    scene.to.push(path.to)
-  }
-
-  scene
+  @add_run(step, start, step.objects.size, fleet_size)
 }
 
-fn Overlay.segment(self, object: u32) -> Segment? {
-  Segment { from: try @previous[object], to: try @current[object] }
+fn Scene.add_run(edit self, step: Step, start: Size, end: Size, fleet_size: u32) {
+  @objects.extend(step.objects[start..end].map(object => fleet_size + object))
+  @from.extend(step.from, start, end - start)
+  @to.extend(step.to, start, end - start)
+}
+
+fn Scene.add_fleet(edit self, paths: [Segment?]) {
+  for object, found in paths {
+    path = found else continue
+    @objects.push(u32(object))
+    @from.push(path.from)
+    @to.push(path.to)
+  }
 }
