@@ -55,6 +55,11 @@ pub fn Coverage.shortfalls(self, names: Names) -> List<Shortfall> {
 
   var found = List<Shortfall>()
   for object, screened in @objects {
+    invariant every other, span in @objects {
+      found.count(short => short.object == other and short.screened == span)
+        == Int(other < object and span != @catalog)
+    }
+
     if screened != @catalog { found.push(Shortfall { object: u32(object), screened }) }
   }
 

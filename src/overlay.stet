@@ -3,7 +3,7 @@ import ./coverage { Coverage, Span }
 import ./fit
 import ./fleet { Fleet }
 import ./names { Names }
-import ./positions { Positions }
+import ./scene { Scene }
 import ./space { Point, Segment, Time }
 import ./tracks { Step }
 
@@ -15,7 +15,7 @@ pub type Overlay {
   previous: List<Point?> = [],
   current: List<Point?> = [],
   is_replaced: List<Bool> = [],
-  scene: Scene = Scene {},
+  scene: Scene = Scene.new(),
   pub readonly coverage: Coverage,
 }
 
@@ -45,6 +45,11 @@ pub inline fn Overlay.advance_to(edit self, time: Time) {
 }
 
 fn positions_at(fleet: Fleet, time: Time) -> List<Point?> {
+  claim if succeeds {
+    result.size == fleet.tracks.size
+      and every object, track in fleet.tracks { (result[object] is not none) == track.spans(time) }
+  }
+
   var points = List<Point?>()
   for object, track in fleet.tracks {
     points.push(track.position_at(time) catch fit.TooLarge(_) {
@@ -60,9 +65,7 @@ pub fn Overlay.add_to(edit self, step: Step, screen: fn(Step)) {
   require @time == step.end
 
   paths = List.filled_by(@current.size, object => between(@previous[object], @current[object]))
-  @scene.clear()
-  @scene.add_catalog(step, @is_replaced, u32(paths.size))
-  @scene.add_fleet(paths)
+  @scene.fill(step, @is_replaced, paths)
   screen(Step(step.start, step.end, @scene.objects, @scene.from, @scene.to))
 
   span = Span { start: step.start, end: step.end }
@@ -70,45 +73,3 @@ pub fn Overlay.add_to(edit self, step: Step, screen: fn(Step)) {
 }
 
 fn between(from: Point?, to: Point?) -> Segment? { Segment { from: try from, to: try to } }
-
-// What a Step borrows. It's reused at each step.
-data Scene {
-  objects: List<u32> = [],
-  from: Positions = Positions.new(),
-  to: Positions = Positions.new(),
-}
-
-fn Scene.clear(edit self) {
-  @objects.clear()
-  @from.clear()
-  @to.clear()
-}
-
-// The catalog's objects are numbered after the fleet's. They're copied in runs, between those that
-// are replaced.
-fn Scene.add_catalog(edit self, step: Step, is_replaced: [Bool], fleet_size: u32) {
-  var start: Size = 0
-  for at, object in step.objects {
-    if is_replaced[object] {
-      @add_run(step, start, at, fleet_size)
-      start = at + 1
-    }
-  }
-
-  @add_run(step, start, step.objects.size, fleet_size)
-}
-
-fn Scene.add_run(edit self, step: Step, start: Size, end: Size, fleet_size: u32) {
-  @objects.extend(step.objects[start..end].map(object => fleet_size + object))
-  @from.extend(step.from, start, end - start)
-  @to.extend(step.to, start, end - start)
-}
-
-fn Scene.add_fleet(edit self, paths: [Segment?]) {
-  for object, found in paths {
-    path = found else continue
-    @objects.push(u32(object))
-    @from.push(path.from)
-    @to.push(path.to)
-  }
-}

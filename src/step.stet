@@ -47,11 +47,25 @@ pub fn Search.passes(edit self, step: Step, settings: Settings) -> Passes {
     @suspects(step, settings)
   }
 
-  fleet_size = settings.fleet_size()
+  keep_wanted(edit suspects, step, settings.fleet_size())
+  Passes.of(step, suspects, settings.distance)
+}
+
+fn keep_wanted(edit suspects: List<Suspect>, step: Step, fleet_size: Size?) {
+  claim every j in 0..step.objects.size {
+    every i in 0..j {
+      suspects.count(suspect => suspect.is_of(i, j))
+        == if is_wanted(step.objects[i], step.objects[j], fleet_size) {
+          (old suspects).count(suspect => suspect.is_of(i, j))
+        } else {
+          0
+        }
+    }
+  }
+
   suspects.retain(
     pair => is_wanted(step.objects[pair.first], step.objects[pair.second], fleet_size)
   )
-  Passes.of(step, suspects, settings.distance)
 }
 
 // Returns each close pair once, and some others.
