@@ -101,6 +101,7 @@ fn offsets_product(knots: [Knot], left_out: Int, time: Time) -> Integer {
   // Factors gather in an Int for as long as they fit, which spares big numbers half of the work.
   var product = Integer.from_int(1), gathered = 1
   for at, knot in knots {
+    // Between them, the two have every factor so far.
     invariant product.value() * gathered == product_of(knots, left_out, time, at)
 
     if at == left_out { continue }

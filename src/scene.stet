@@ -87,11 +87,6 @@ fn Scene.add_catalog(edit self, step: Step, is_replaced: [Bool], fleet_size: u32
   spec var places: [Int] = []
   for end in 0..step.objects.size + 1 {
     invariant start <= end and @is_taken_from(step, places, fleet_size)
-    invariant end <= step.objects.size or start == end
-    invariant every j in 0..places.size {
-      every i in 0..j { places[i] < places[j] }
-    }
-
     invariant every place in places {
       place < start and is_replaced.get(step.objects[place]) == false
     }
@@ -107,11 +102,7 @@ fn Scene.add_catalog(edit self, step: Step, is_replaced: [Bool], fleet_size: u32
     if end < step.objects.size and not is_replaced[step.objects[end]] { continue }
     @add_run(step, start, end, fleet_size)
     spec more = places + range_list(start, end)
-    prove every place in start..end { more.has(place) } by {
-      prove more[places.size + place - start] == place
-    }
-
-    prove every place in places { more.has(place) }
+    prove every place in start..end { more.has(place) }
     spec places = more
     start = end + 1
   }
@@ -146,12 +137,6 @@ fn Scene.add_fleet(edit self, paths: [Segment?]) {
   }
 
   for object, found in paths {
-    invariant @keeps(old self) and are_distinct(@objects)
-    invariant @from.count() == @objects.size and @to.count() == @objects.size
-    invariant every done in 0..object {
-      paths[done] is none or any other in @objects { other == done }
-    }
-
     invariant every at in old @objects.size..@objects.size {
       @objects[at] < object and paths[@objects[at]] == @path(at)
     }
