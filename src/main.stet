@@ -31,7 +31,11 @@ Options is cli.Cli {
   file as "FILE", distance as "-d --distance KM", cell as "--cell KM", fleet as "--fleet FILE"
 }
 
-fn read_fleet(file: cli.File?) -> Frozen<Fleet>? { Frozen.of(input.read_fleet((try file).path())) }
+fn read_fleet(file: cli.File?) -> Frozen<Fleet>? {
+  claim if input.read_fleet failed _ { fails }
+
+  Frozen.of(input.read_fleet((try file).path()))
+}
 
 fn print(listing: Listing) {
   claim if io.write_stdout failed _ { fails }

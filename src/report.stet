@@ -123,6 +123,8 @@ pub fn Report.sampled_once(self) -> List<Text> {
 
 // Says which fleet objects weren't screened throughout, and fails if none was screened at all.
 pub fn Report.fleet_warnings(self) -> List<Text> {
+  claim fails == (@coverage is some(own) and every span in own.objects { span is none })
+
   all = @coverage else return []
   all.shortfalls(@listing.names).map(short => short.message(@listing.names.text(short.object)))
 }
