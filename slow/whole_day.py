@@ -1,9 +1,11 @@
 #!/usr/bin/env python3
 """Times the program that PROGRAM names on a day of thirty thousand objects, sampled each minute.
 
-Writing the 2.4 GB of input takes most of the time.
+It does so without a fleet, and with two sizes of fleet. Writing the 2.4 GB of input
+takes most of the time.
 """
 
+import collections
 import os
 import subprocess
 import tempfile
@@ -16,6 +18,11 @@ def screen(*arguments):
     return subprocess.run([os.environ["PROGRAM"], *arguments], check=True, stdout=subprocess.PIPE).stdout
 
 
+def pairs(rows, distance):
+    fields = (row.split(",") for row in rows)
+    return collections.Counter((first, second) for _, first, second, miss in fields if float(miss) <= distance)
+
+
 if __name__ == "__main__":
     with tempfile.TemporaryDirectory() as folder:
         path = os.path.join(folder, "day.csv")
@@ -26,3 +33,16 @@ if __name__ == "__main__":
             seconds = time.monotonic() - start
             print(f"{len(report.splitlines()) - 1} encounters within {distance} km in {seconds:.2f} s")
             assert screen(path, "--distance", distance, "--cell", "150") == report
+
+        fleet_path = os.path.join(folder, "fleet.csv")
+        alone = screen(path).decode().splitlines()[1:]
+        for count in [100, 5000]:
+            catalog.write_fleet(fleet_path, count)
+            start = time.monotonic()
+            rows = screen(path, "--fleet", fleet_path).decode().splitlines()[1:]
+            print(f"{len(rows)} encounters for a fleet of {count} in {time.monotonic() - start:.2f} s")
+
+            # The fleet flies the same orbits as the objects that it replaces, so it meets the same others.
+            names = {orbit[0] for orbit in catalog.fleet(count)}
+            own = [row for row in alone if names.intersection(row.split(",")[1:3])]
+            assert not pairs(own, 4.99) - pairs(rows, 5) and not pairs(rows, 4.99) - pairs(own, 5)
