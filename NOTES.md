@@ -54,5 +54,7 @@
   catalog that can't be read.
 - A fit that's too large names the object and the time, and no line. Of several at one time, it's the
   one that comes first in the fleet file.
+- The warning for a single sample puts double quotes around a name that isn't one plain word. The
+  fleet's warnings give every name as it is.
 - That no fleet object covers a step is only reported if both inputs are good, and it comes with no
   warnings.

@@ -20,7 +20,8 @@ The two are 318 km apart at both samples, but it prints:
     30.000000,DEBRIS,ISS,1.200000
 
 ## Using it
-`close-pass [--distance KM] [--cell KM] [FILE]` reads standard input if there's no file.
+`close-pass [--distance KM] [--cell KM] [--fleet FILE] [FILE]` reads standard input if there's no
+file.
 
 - **The input** is CSV with that header and no quoting, in seconds and kilometres, sorted by time.
   Objects share their sample times, which needn't be evenly spaced. An object may appear late or
@@ -54,14 +55,69 @@ A step is slower, with the same answer, if its scales differ hugely. With 30,000
 of billions of kilometres makes it take up to half a second. If crowds are that far apart,
 every pair in all but one of them may be compared.
 
+## Screening your own fleet
+With `--fleet FILE`, the usual input is the catalog, and only encounters with at least one of FILE's
+objects are listed.
+
+    cat > fleet.csv <<END
+    time,object,x,y,z
+    -10,SAT,6778,-300,0
+    70,SAT,6778,300,0
+    END
+
+    tmp/close-pass --fleet fleet.csv <<END
+    time,object,x,y,z
+    0,DEBRIS,6779.2,0,-225
+    0,SAT,6778.5,-225,0
+    0,ROCK,8000,0,0
+    0,STONE,8001,0,0
+    60,DEBRIS,6779.2,0,225
+    60,SAT,6778.5,225,0
+    60,ROCK,8000,0,0
+    60,STONE,8001,0,0
+    END
+
+The fleet's SAT replaces the catalog's, and ROCK and STONE aren't yours, so it prints:
+
+    time,first,second,miss_km
+    30.000000,DEBRIS,SAT,1.200000
+
+- **The fleet file** has the catalog's form and rules, and may be a pipe, but not `-`. It's sorted
+  by time, but each object has its own sample times, no more than 600 s apart. A mistake in it is
+  reported as `fleet line N`, before any in the catalog.
+- **The fit** gives an object a position at each of the catalog's times from its first sample to its
+  last. That's its sample, if it has one then. Otherwise it's on the polynomial through four samples
+  before and four after, or the eight at that end of the track, or all of them if there are fewer.
+  The exact value is rounded to six places, with a half going away from zero, and it's a mistake if
+  that's 1e10 or more in size. Between those positions, the object moves straight.
+- **Coarse or very uneven samples make the fit less accurate,** and nothing warns of that. So does
+  having fewer than eight, or being near the end of a track, so let yours run four samples past the
+  catalog's times at each end.
+- **A fleet object replaces the catalog's object of the same name** for the whole run, even where it
+  has no samples itself. The replaced lines are still checked, and their times still count.
+- **You're warned of each fleet object that wasn't screened over all of the catalog's times:** it
+  `covers no step of the catalog`, or it `was only screened from T1 to T2`. If none covers a step,
+  there's no list, and the exit code is 1.
+
+The same day as above takes this long within 5 km, for a fleet that's sampled about once a minute at
+uneven times. These were timed together, on four cores. The fleet is kept in memory, at 32 to 64
+bytes a sample, and most of the extra time goes to the exact fits.
+
+| Fleet | Encounters | Time | Memory |
+|-|-|-|-|
+| None | 160,000 | 0.7 s | 26 MB |
+| 100 | 1,200 | 1.2 s | 40 MB |
+| 5,000 | 48,000 | 18 s | 320 MB |
+
 ## What's proved
-Apart from the last, the proofs run from the samples, once they've been read, to the rows, before
-they're written as text.
+Apart from the last of this list, the proofs run from the samples, once they've been read, to the
+rows, before they're written as text.
 
 - **No close pair is missed.** A step's passes are exactly those that comparing every pair of its
   segments would find, each once, whatever the cell size and however briefly a pair is in range. That
   covers moving the origin, the cells, the table, the heights and both estimates, with every rounding
-  of their floats.
+  of their floats. With a fleet, this and the rules below are for the pairs with one of its objects,
+  and no other pair has a pass.
 - **A pass is at its closest moment,** or the earliest of equals. Its time and miss distance are
   rounded to the nearest, and a half rounds up.
 - **An encounter stays open just if its objects are in range at the end of the step.** A pass
@@ -79,6 +135,19 @@ they're written as text.
 - **A block of the input is only accepted if it's empty or ends with a line feed.** That the input's
   last bytes reach that check is only tested, as are the message and its line number.
 
+With a fleet:
+
+- **The fit is exact.** A track has a position just from its first sample to its last. At a sample,
+  it's that sample. Between two, it's Lagrange's formula on the samples named above, rounded as
+  above, and it's refused just if that's too large. That formula goes through each of its samples.
+- **A step has the segments that it's given for the fleet, and those of the catalog's objects that
+  aren't marked as replaced,** each once, and no others.
+- **Each fleet object whose recorded stretch isn't the catalog's is picked for one warning,** and if
+  none has a stretch, no row is printed and the exit code isn't 0. The same goes for a fleet that
+  can't be read.
+- **No track of the fleet is out of order or has a gap of over 600 s,** and a block of its file is
+  only accepted if it's empty or ends with a line feed.
+
 These are claims on each stage, and they say nothing of a run that panics. Indexes and sums that the
 compiler can't prove safe are checked as the program runs, and a panic exits with 101.
 
@@ -91,11 +160,15 @@ compiler can't prove safe are checked as the program runs, and a panic exits wit
   It's only proved that dividing a share again leaves none of its bytes out.
 - That the pieces of the output are all printed and follow each other in time, which of a row's names
   comes first, and the text of a row.
+- That each of the fleet's lines reaches its track, that a step gets the fits for its own two times,
+  and marking the replaced objects. Recording when each fleet object was screened, and the warnings'
+  text and order.
 - That good input is accepted without a panic, that the cells and the estimates save any work, and
   how much memory a step takes.
 
 Whole reports are compared with a separate model's, with several cores at once, and with exact
-fractions in Python at scales from millimetres to billions of kilometres.
+fractions in Python at scales from millimetres to billions of kilometres. A fleet's rows and
+warnings are compared with those from fitting it separately and putting it into the catalog by hand.
 
 ## The code
 | In src/ | What it does |
@@ -104,7 +177,10 @@ fractions in Python at scales from millimetres to billions of kilometres.
 | shares, schedule | Divide a file among the cores, and again when one finishes early |
 | screener | Screens one share, a block of lines at a time |
 | batch_scan, quick_scan, samples | Read lines: many at once, one quickly, and one plainly |
+| lines | Reads one line of either file |
 | tracks, lineup, names, positions | Turn samples into steps |
+| fleet, fit | Read the fleet, and fit its positions |
+| overlay, scene, coverage | Put the fleet into each step, and keep track of when it was screened |
 | origin | Moves the origin into a step's objects, if they're far from it |
 | sketch | Reduces each segment to a few small numbers |
 | grid, cell_table, counting_sort | File the segments under their cells, in a flat table that's reused at each step |
