@@ -1,4 +1,3 @@
-import arrays
 import random
 import system { FakeDisk }
 import ./coverage
@@ -322,11 +321,13 @@ fn model_fit(flier: Flier, time: Int) -> [Int; 3] {
     if flier.times[from + 4] < time { from += 1 } else { to -= 1 }
   }
 
-  arrays.map([0, 1, 2], axis => {
+  fitted = List.filled_by(3, axis => {
     values = flier.positions[from..to].map(position => position[axis])
     (above, below) = neville(flier.times[from..to], values, time)
     above.sign() * ((2 * above.abs() + below) / (2 * below))
   })
+
+  [fitted[0], fitted[1], fitted[2]]
 }
 
 // The object that would be put into the catalog by hand.
