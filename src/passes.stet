@@ -15,6 +15,8 @@ pub data Passes { whole: List<Row> = [], joinable: List<Pass> = [] }
 
 // With a fleet, a pair is only wanted if at least one of its objects is the fleet's.
 pub inline fn is_wanted(a: u32, b: u32, fleet_size: Size?) -> Bool {
+  claim result == not (fleet_size is some(size) and min(a, b) >= size)
+
   if fleet_size is some(size) { a < size or b < size } else { true }
 }
 

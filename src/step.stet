@@ -24,7 +24,11 @@ pub data Settings {
 }
 
 // In a step, the fleet's objects have the lowest numbers.
-pub fn Settings.fleet_size(self) -> Size? { @fleet?.tracks.size }
+pub fn Settings.fleet_size(self) -> Size? {
+  claim if @fleet is some(own) { result == own.tracks.size } else { result is none }
+
+  @fleet?.tracks.size
+}
 
 // Working space, which one thread uses for step after step.
 pub type Search {
