@@ -1,9 +1,7 @@
 # Notes
 
 ## Open questions
-- Does a fitted position that's too large go before every mistake in the catalog, as a fleet line's
-  mistake does? It depends on the catalog's times, so for now it counts as a mistake on the
-  catalog's first line with that time, and one on an earlier line is reported instead.
+None.
 
 ## Rules that must always hold
 1. I'm warned of exactly the encounters that comparing every pair of segments would find, whatever
@@ -18,6 +16,9 @@
    the catalog by hand, in place of the replaced objects.
 8. If a fleet object isn't screened over all of the catalog's times, I'm told.
 9. Without `--fleet`, every answer is as it was before there was such an option, and as quick.
+10. If the input doesn't cover the span that I ask for, I get no list.
+11. Without `--from` and `--to`, every answer is as it was before there were such options, and as
+    quick.
 
 ## Other rules
 - The catalog's objects share their sample times. One may appear late or stop early, but one that
@@ -26,7 +27,7 @@
 - An encounter's time is its closest moment, and not the moment when the two first come within range.
 - Numbers may have an exponent, and have to be below 1e10 in size. They're rounded to six places (a
   millimetre or a microsecond) as they're read, and every decision after that is exact.
-  `--distance` and `--cell` are refused if they have more places.
+  `--distance`, `--cell`, `--from` and `--to` are refused if they have more places, other than zeros.
 - Times and miss distances are printed to six places, rounded to the nearest.
 - If an encounter is equally close at several moments, the earliest is listed.
 - An encounter is cut off where either track starts or ends. Two objects are only compared in steps
@@ -52,9 +53,22 @@
   they're all far from the origin, the cells are measured from their middle instead.
 - The fleet is read in full before the catalog is opened, so a mistake in it also goes before a
   catalog that can't be read.
+- A mistake on an earlier line of the catalog goes before a fit that's too large, which counts as a
+  mistake on the catalog's first line with that time.
 - A fit that's too large names the object and the time, and no line. Of several at one time, it's the
   one that comes first in the fleet file.
 - The warning for a single sample puts double quotes around a name that isn't one plain word. The
   fleet's warnings give every name as it is.
 - That no fleet object covers a step is only reported if both inputs are good, and it comes with no
   warnings.
+- With `--from` or `--to`, only the motion in that span counts, with both ends included, and the rules
+  above are about that motion. So an encounter is cut off at the span's ends, and its row has its
+  closest moment within the span. A position at an end that's between two samples isn't rounded.
+- A step that only touches the span counts for that one moment. So two objects that are in range as
+  their tracks end at `--from`, or begin at `--to`, are listed.
+- The input covers the times from its first sample to its last, even if those are the same, and
+  whichever objects they belong to. With `--fleet`, those are the catalog's samples.
+- That the input doesn't cover the span is only reported if nothing else is wrong, and it comes with
+  no warnings. So it goes after a fleet that covers no step.
+- The span changes no check, fit or warning. So a fleet that only covers steps outside the span gets
+  an empty list and exit code 0, with the warnings that say when it was screened.
