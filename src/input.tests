@@ -468,3 +468,14 @@ test "the earliest fit that's too large is reported, wherever the file is cut" {
     time: 3_000_000,
   }
 }
+
+test "a mistake on an earlier line goes before a fit that's too large, wherever the file is cut" {
+  (third, complaint) = each(
+    ("2,a,0,x,0", "4: y isn't a number"),
+    ("1,a,0,0,0", "4: a already has a sample at this time"),
+  )
+  contents = csv_of("0,a,0,0,0 1,a,0,0,0 {third} 3,a,0,0,0 4,a,0,0,0")
+  settings = with_fleet("0,b,0,0,0 1,b,0,0,0 2,b,0,0,0 2.000001,b,0,0,9999 9,b,0,0,0")
+  offsets = each(List<Size>(), everywhere(contents))
+  expect complaint_of(() => report_on(contents, offsets, settings)) == complaint
+}
