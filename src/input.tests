@@ -2,6 +2,7 @@ import random
 import system { FakeDisk }
 import ./coverage
 import ./examples { fleet_in }
+import ./window { Window }
 
 with Fs, Disk, FileInfo, FileControl = FakeDisk.new()
 
@@ -24,9 +25,9 @@ fn csv_of(rows: Str) -> Text { "time,object,x,y,z\n" + rows.replace(" ", "\n") +
 fn everywhere(contents: Str) -> List<Size> { List.filled_by(contents.size, at => at) }
 
 // The encounters within 5 km.
-fn listed(rows: Str) -> List<Text> {
+fn listed(rows: Str, window: Window = Window {}) -> List<Text> {
   contents = csv_of(rows)
-  settings = Settings { ..five_km, cell_size: each(none, 1, 20_000_000, 1 << 50) }
+  settings = Settings { ..five_km, window, cell_size: each(none, 1, 20_000_000, 1 << 50) }
   offsets = each(List<Size>(), everywhere(contents))
   printed(report_on(contents, offsets, settings)).lines()[1..].map(line => "{line}")
 }
@@ -65,6 +66,37 @@ test "rows with the same time and names come with the smaller miss first" {
   settings = Settings { distance: 1_000_000, cell_size: none, page_rows: each(0, 2048) }
   expect printed(report_on(contents, each(List<Size>(), everywhere(contents)), settings))
     == "time,first,second,miss_km\n0.000001,A,B,0.000000\n0.000001,A,B,1.000000\n"
+}
+
+fn seconds(from: Int, to: Int) -> Window { Window { from: from * 1_000_000, to: to * 1_000_000 } }
+
+test "an encounter is cut off at the window's ends, and listed once at its closest there" {
+  rows = "0,a,0,0,0 0,b,-8,3,0 4,a,0,0,0 4,b,-4,3,0 10,a,0,0,0 10,b,2,3,0 16,a,0,0,0 16,b,8,3,0"
+  (window, row) = each(
+    (seconds(1, 15), "8.000000,a,b,3.000000"),
+    (seconds(1, 7), "7.000000,a,b,3.162278"),
+    (seconds(9, 15), "9.000000,a,b,3.162278"),
+    (seconds(0, 4), "4.000000,a,b,5.000000"),
+    (seconds(12, 16), "12.000000,a,b,5.000000"),
+    (seconds(0, 3), ""),
+    (seconds(13, 16), ""),
+  )
+
+  expect listed(rows, window).join(" ") == row
+}
+
+test "a window of one moment lists the pairs in range then, even as their tracks end or begin" {
+  rows = "0,a,0,0,0 0,b,1,0,0 0,c,0,1,0 1,a,0,0,0 1,b,2,0,0 1,c,0,2,0 1,d,0,0,3 "
+    + "2,a,0,0,0 2,b,0,0,0 2,d,0,0,0"
+
+  // The tracks of c and d share no step.
+  expect listed(rows, seconds(1, 1)) == [
+    "1.000000,a,b,2.000000",
+    "1.000000,a,c,2.000000",
+    "1.000000,a,d,3.000000",
+    "1.000000,b,c,2.828427",
+    "1.000000,b,d,3.605551",
+  ]
 }
 
 fn mistake_in(contents: Str, offsets: [Size]) -> BadInput? {
@@ -115,13 +147,13 @@ test "a line may be longer than a block" {
 }
 
 // A model, written from the spec, that calls nothing of the program's. Its worlds are small enough
-// for an Int to hold every product. Lengths are in millimetres, and times in microseconds.
+// for an i128 to hold every product. Lengths are in millimetres, and times in microseconds.
 
 // An object has a position at each time from number `first` on.
 data Object { name: Text, first: Int, positions: List<[Int; 3]> }
 
 // The squared distance is `square / scale`.
-data Closest { time: Int, square: Int, scale: Int }
+data Closest { time: Int, square: i128, scale: i128 }
 
 fn offset_at(a: Object, b: Object, frame: Int) -> [Int; 3]? {
   p = try a.positions.get(frame - a.first)
@@ -131,20 +163,32 @@ fn offset_at(a: Object, b: Object, frame: Int) -> [Int; 3]? {
 
 fn dot(p: [Int; 3], q: [Int; 3]) -> Int { p[0] * q[0] + p[1] * q[1] + p[2] * q[2] }
 
-fn model_closest(p: [Int; 3], q: [Int; 3], start: Int, end: Int) -> Closest {
+// Only the step's motion between the times `from` and `to` counts.
+fn model_closest(p: [Int; 3], q: [Int; 3], start: Int, end: Int, from: Int, to: Int) -> Closest {
   v = [q[0] - p[0], q[1] - p[1], q[2] - p[2]]
-  d = max(dot(v, v), 1)
-  n = (-dot(p, v)).clamp(0, d)
+  var n = -dot(p, v), d = max(dot(v, v), 1)
+  if n * (end - start) < (from - start) * d { (n, d) = (from - start, end - start) }
+  if n * (end - start) > (to - start) * d { (n, d) = (to - start, end - start) }
   at = [p[0] * d + v[0] * n, p[1] * d + v[1] * n, p[2] * d + v[2] * n]
   Closest { time: start + (2 * (end - start) * n + d) / (2 * d), square: dot(at, at), scale: d * d }
 }
 
-fn model_encounters(a: Object, b: Object, times: [Int], distance: Int) -> List<Closest> {
+fn model_encounters(
+  a: Object,
+  b: Object,
+  times: [Int],
+  distance: Int,
+  window: Window,
+) -> List<Closest> {
   var found = List<Closest>()
   for frame in 1..times.size {
     p = offset_at(a, b, frame - 1) else continue
     q = offset_at(a, b, frame) else continue
-    now = model_closest(p, q, times[frame - 1], times[frame])
+    (start, end) = (times[frame - 1], times[frame])
+    (from, to) = (max(start, window.from else start), min(end, window.to else end))
+    if from > to { continue }
+
+    now = model_closest(p, q, start, end, from, to)
     if now.square > distance * distance * now.scale { continue }
 
     if dot(p, p) <= distance * distance and found.last() is some(before) {
@@ -160,13 +204,19 @@ fn model_encounters(a: Object, b: Object, times: [Int], distance: Int) -> List<C
 fn millionths(n: Int) -> Text { "{n / 1_000_000}.{(n % 1_000_000).zero_pad(6)}" }
 
 // With a fleet, `listed` has its names.
-fn model(objects: [Object], times: [Int], distance: Int, listed: List<Text>? = none) -> Text {
+fn model(
+  objects: [Object],
+  times: [Int],
+  distance: Int,
+  window: Window,
+  listed: List<Text>? = none,
+) -> Text {
   var rows = List<(Int, Text)>()
   for a in objects {
     for b in objects {
       if a.name >= b.name { continue }
       if listed is some(names) and not names.has(a.name) and not names.has(b.name) { continue }
-      for found in model_encounters(a, b, times, distance) {
+      for found in model_encounters(a, b, times, distance, window) {
         var miss = 0
         while (2 * miss + 1).pow(2) * found.scale <= 4 * found.square { miss += 1 }
         rows.push((found.time, "{millionths(found.time)},{a.name},{b.name},{millionths(miss)}\n"))
@@ -210,8 +260,25 @@ fn contents_for(objects: [Object], times: [Int], edit rng: random.Rng) -> Text {
   contents
 }
 
-// Returns an input, and the model's report on it.
-fn random_case(distance: Int, edit rng: random.Rng) -> (Text, Text) {
+// Each end may be left out, at a sample or between two.
+fn random_window(times: [Int], edit rng: random.Rng) -> Window {
+  ends = List
+    .filled_by(2, _ => {
+      at = rng.below(times.size)
+      if at == 0 or rng.chance(0.4) { times[at] } else { rng.between(times[at - 1], times[at]) }
+    })
+    .sorted()
+
+  Window {
+    from: if rng.chance(0.2) { none } else { ends[0] },
+    to: if rng.chance(0.2) { none } else { ends[Int(rng.chance(0.8))] },
+  }
+}
+
+// `expected` is the model's report on the input, and `in_window` its report for that window.
+data Case { contents: Text, expected: Text, window: Window, in_window: Text }
+
+fn random_case(distance: Int, edit rng: random.Rng) -> Case {
   var times: List<Int> = [0], objects = List<Object>()
 
   // In steps of a microsecond or two, separate encounters often round to the same time.
@@ -221,7 +288,13 @@ fn random_case(distance: Int, edit rng: random.Rng) -> (Text, Text) {
   }
 
   for name in ["d", "a", "e", "c", "b"] { objects.push(random_object(name, times.size, edit rng)) }
-  (contents_for(objects, times, edit rng), model(objects, times, distance))
+  window = random_window(times, edit rng)
+  Case {
+    contents: contents_for(objects, times, edit rng),
+    expected: model(objects, times, distance, Window {}),
+    window,
+    in_window: model(objects, times, distance, window),
+  }
 }
 
 fn random_plan(size: Size, edit rng: random.Rng) -> Plan {
@@ -239,29 +312,36 @@ fn printed_in_shares(contents: Str, plan: Plan, settings: Settings) -> Text {
   printed(screen_shares(file, shares.cut(file, contents.size, plan.offsets), plan, settings))
 }
 
-test "the report is the model's, whatever the cells and shares" (
+test "the report is the model's, whatever the cells, the shares and the window" (
   seed: u32,
   range: u8,
   cell_size: u8?,
 ) {
   var rng = random.new(seed)
   distance = Int(range) % 8
-  (contents, expected) = random_case(distance, edit rng)
+  Case { contents, expected, window, in_window } = random_case(distance, edit rng)
   settings = Settings {
     distance,
     cell_size: cell_size.map(n => Int(n) % 32),
     page_rows: rng.below(6),
   }
 
-  expect printed_in_shares(contents, random_plan(contents.size, edit rng), settings) == expected
+  plan = random_plan(contents.size, edit rng)
+  expect printed_in_shares(contents, plan, settings) == expected
+  expect printed_in_shares(contents, plan, Settings { ..settings, window }) == in_window
 }
 
 test "so it is when three cores take work from each other, in any order" (seed: u32) {
   var rng = random.new(seed)
-  (contents, expected) = random_case(5, edit rng)
+  Case { contents, expected, window, in_window } = random_case(5, edit rng)
   plan = Plan { offsets: [1, contents.size / 4], block_bytes: 64, divisible_bytes: 0 }
   settings = Settings { distance: 5, cell_size: none }
-  expect simulate(only: [], () => printed_in_shares(contents, plan, settings)) == expected
+  expect simulate(
+    only: [],
+    () => [settings, Settings { ..settings, window }].map(
+      own => printed_in_shares(contents, plan, own)
+    ),
+  ) == [expected, in_window]
 }
 
 fn complaint_of(run: fn() -> Report fails BadInput | BadFit | io.Error) -> Text? {
@@ -274,7 +354,7 @@ test "good input that's cut anywhere is refused, unless that's just after a line
   has_cr: Bool,
 ) {
   var rng = random.new(seed)
-  whole = random_case(5, edit rng).0.replace("\n", if has_cr { "\r\n" } else { "\n" })
+  whole = random_case(5, edit rng).contents.replace("\n", if has_cr { "\r\n" } else { "\n" })
 
   // This takes some lines whole, and then tries every cut in the next one.
   start = whole_lines_size(whole[..rng.below(whole.size)])
@@ -371,8 +451,16 @@ fn model_warning(object: Object, times: [Int]) -> Text? {
   "{object.name} was only screened from {from} to {to}"
 }
 
-// `expected` is the model's report. There are no `warnings` if no fleet object covers a step.
-data FleetCase { catalog: Text, settings: Settings, expected: Text, warnings: List<Text>? }
+// `expected` is the model's report, and `in_window` its report for that window. There are no
+// `warnings` if no fleet object covers a step.
+data FleetCase {
+  catalog: Text,
+  settings: Settings,
+  expected: Text,
+  window: Window,
+  in_window: Text,
+  warnings: List<Text>?,
+}
 
 // Two of the fleet's names are also the catalog's.
 fn random_fleet_case(edit rng: random.Rng) -> FleetCase {
@@ -398,7 +486,7 @@ fn random_fleet_case(edit rng: random.Rng) -> FleetCase {
   all.retain(object => not names.has(object.name))
   fitted = fliers.map(flier => by_hand(flier, times)).sorted_by(object => object.name)
   all.extend(fitted)
-  distance = rng.below(8)
+  (distance, window) = (rng.below(8), random_window(frames, edit rng))
   FleetCase {
     catalog: contents_for(objects, frames, edit rng),
     settings: Settings {
@@ -407,7 +495,9 @@ fn random_fleet_case(edit rng: random.Rng) -> FleetCase {
       page_rows: rng.below(6),
       fleet: Frozen.of(fleet_in(fleet_of(fliers))),
     },
-    expected: model(all, times, distance, names),
+    expected: model(all, times, distance, Window {}, names),
+    window,
+    in_window: model(all, times, distance, window, names),
     warnings: if fitted.any(object => object.positions.size >= 2) {
       fitted.filter_map(object => model_warning(object, times))
     } else {
@@ -418,9 +508,11 @@ fn random_fleet_case(edit rng: random.Rng) -> FleetCase {
 
 test "with a fleet, the rows are the model's for its positions put in by hand" (seed: u32) {
   var rng = random.new(seed)
-  FleetCase { catalog, settings, expected, .. } = random_fleet_case(edit rng)
-  expect printed_in_shares(catalog, random_plan(catalog.size, edit rng), settings) == expected
-  expect printed(screen_stream(io.reader("in"), settings)) == expected
+  FleetCase { catalog, settings, expected, window, in_window, .. } = random_fleet_case(edit rng)
+  for (own, rows) in [(settings, expected), (Settings { ..settings, window }, in_window)] {
+    expect printed_in_shares(catalog, random_plan(catalog.size, edit rng), own) == rows
+    expect printed(screen_stream(io.reader("in"), own)) == rows
+  }
 }
 
 test "so they are when three cores share the fleet and take work from each other" (seed: u32) {
@@ -430,11 +522,12 @@ test "so they are when three cores share the fleet and take work from each other
   expect simulate(only: [], () => printed_in_shares(catalog, plan, settings)) == expected
 }
 
-test "the fleet's warnings are the model's, whatever the shares" (seed: u32) {
+test "the fleet's warnings are the model's, whatever the shares and the window" (seed: u32) {
   var rng = random.new(seed)
-  FleetCase { catalog, settings, warnings, .. } = random_fleet_case(edit rng)
+  FleetCase { catalog, settings, window, warnings, .. } = random_fleet_case(edit rng)
   Fs.files["in"] = catalog.bytes
-  report = screen_file(io.open("in"), catalog.size, random_plan(catalog.size, edit rng), settings)
+  own = Settings { ..settings, window: each(Window {}, window) }
+  report = screen_file(io.open("in"), catalog.size, random_plan(catalog.size, edit rng), own)
   if warnings is some(expected) {
     expect report.fleet_warnings() == expected
   } else {

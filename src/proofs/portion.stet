@@ -177,3 +177,7 @@ proof fn closest_decides(
     approach.closest_is_in_range(square, at.whole, separation_at(a, b, t), t.whole, distance)
   }
 }
+
+pub proof fn Portion.either_way_round(self, a: Segment, b: Segment, distance: Int) {
+  claim @has_meeting(a, b, distance) == @has_meeting(b, a, distance)
+}
