@@ -1,9 +1,6 @@
 // Keeps track of when each fleet object was screened, so that the user can be told when it wasn't.
 import ./names { Names }
-import ./space { Time }
-
-// A run of one or more steps.
-pub data Span { start: Time, end: Time }
+import ./space { Span, joined }
 
 // `catalog` has all of the steps so far, and `objects` those that each fleet object was in.
 pub data Coverage { catalog: Span? = none, objects: List<Span?> }
@@ -15,18 +12,12 @@ pub fn Coverage.new(fleet_size: Size) -> Coverage {
   Coverage { objects: List.filled(fleet_size, none) }
 }
 
-// Takes the coverage of the steps that follow.
+// Takes the coverage of the steps that follow. No track has a gap, so there's nothing between.
 pub fn Coverage.add(edit self, later: Coverage) {
   require later.objects.size == @objects.size
 
   @catalog = joined(@catalog, later.catalog)
   for object, span in later.objects { @objects[object] = joined(@objects[object], span) }
-}
-
-// No track has a gap, so there's nothing between the two.
-fn joined(earlier: Span?, later: Span?) -> Span? {
-  first = earlier else return later
-  Span { start: first.start, end: later?.end else first.end }
 }
 
 // A fleet object that was left out of some of the steps, or of all.

@@ -2,6 +2,7 @@ import random
 import system { FakeDisk }
 import ./coverage
 import ./examples { fleet_in }
+import ./report { NotCovered }
 import ./window { Window }
 
 with Fs, Disk, FileInfo, FileControl = FakeDisk.new()
@@ -136,6 +137,18 @@ test "a repeated sample is found in a run of expected lines" {
 test "an object with one sample is named once, though two shares have it" {
   contents = csv_of("0,a,0,0,0 0,b,0,0,0 1,b,0,0,0 1,c,0,0,0 1,d,0,0,0 2,d,0,0,0 2,e,0,0,0")
   expect report_on(contents, everywhere(contents), five_km).sampled_once() == ["a", "c", "e"]
+}
+
+test "a window has to lie between the first sample and the last, wherever the file is cut" {
+  contents = csv_of("-1,a,0,0,0 0,b,0,0,0 1,b,0,0,0 2,b,0,0,0 3,c,0,0,0")
+  for offsets in [everywhere(contents)] + everywhere(contents).map(at => List.filled(1, at)) {
+    found = report_on(contents, offsets, five_km)
+    found.check_covers(seconds(-1, 3))
+    for time in [-1_000_001, 3_000_001] {
+      expect found.check_covers(Window { from: time }) fails NotCovered {}
+      expect found.check_covers(Window { to: time }) fails NotCovered {}
+    }
+  }
 }
 
 test "a line may be longer than a block" {

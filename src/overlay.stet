@@ -1,10 +1,10 @@
 // Puts the fleet's fitted positions into the catalog's steps, in place of the objects it replaces.
-import ./coverage { Coverage, Span }
+import ./coverage { Coverage }
 import ./fit
 import ./fleet { Fleet }
 import ./names { Names }
 import ./scene { Scene }
-import ./space { Point, Segment, Time }
+import ./space { Point, Segment, Span, Time }
 import ./tracks { Step }
 
 // `previous` and `current` have each fleet object's position at the catalog's last two times.

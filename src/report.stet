@@ -6,13 +6,16 @@ import ./fleet { Fleet }
 import ./listing { Listing }
 import ./rows { Row }
 import ./screener { Findings }
+import ./space { Span }
 import ./tracks { Roster }
+import ./window { Window }
 
 // Each share has its own numbers for the objects, and they're numbered again here. The fleet's come
 // first, and an object that one replaces gets the same number. `unmet` has those of the fleet's
-// names that the catalog hasn't had so far.
+// names that the catalog hasn't had so far. `times` runs from its first sample to its last.
 pub type Report {
   listing: Listing,
+  times: Span? = none,
   coverage: Coverage? = none,
   unmet: Set<u32> = Set(),
   has_path: List<Bool> = [],
@@ -21,6 +24,9 @@ pub type Report {
 
 // An object stopped in one share and came back in a later one, which neither could see.
 pub data BrokenTrack {}
+
+// A list for the rest of the window would look complete.
+pub data NotCovered {}
 
 pub fn Report.new(fleet: Frozen<Fleet>?) -> Report {
   var report = Report { listing: Listing.new() }
@@ -51,6 +57,7 @@ pub fn Report.add(edit self, take findings: Findings) {
     so_far.add(findings.coverage else panic("every share has the fleet"))
   }
 
+  @times = space.joined(@times, findings.roster.times)
   numbers = @enroll(take findings.roster)
   @add_found(take findings.found, numbers)
 }
@@ -127,6 +134,28 @@ pub fn Report.fleet_warnings(self) -> List<Text> {
 
   all = @coverage else return []
   all.shortfalls(@listing.names).map(short => short.message(@listing.names.text(short.object)))
+}
+
+// Fails unless each end that the window gives is within the input's times.
+pub fn Report.check_covers(self, window: Window) {
+  claim fails
+    == ((window.from is some(from) and not @covers(from))
+      or (window.to is some(to) and not @covers(to)))
+
+  // If both ends are given, no moment between them is beyond the input.
+  claim if succeeds and window.from is not none and window.to is not none {
+    every time: Int { not window.has(time) or @covers(time) }
+  }
+
+  for end in [window.from, window.to] {
+    time = end else continue
+    input = @times else fail NotCovered {}
+    if time < input.start or time > input.end { fail NotCovered {} }
+  }
+}
+
+spec fn Report.covers(self, time: Int) -> Bool {
+  @times is some(input) and input.start <= time <= input.end
 }
 
 // Ends the encounters that are still going on, once there are no more shares.

@@ -17,6 +17,14 @@ pub data Point { x: Coordinate, y: Coordinate, z: Coordinate }
 // An object's path during one time step, which it follows at a constant speed.
 pub data Segment { from: Point, to: Point }
 
+// The times from one sample to another, or to itself.
+pub data Span { start: Time, end: Time }
+
+pub fn joined(earlier: Span?, later: Span?) -> Span? {
+  first = earlier else return later
+  Span { start: first.start, end: later?.end else first.end }
+}
+
 // Writes millimetres as kilometres, or microseconds as seconds.
 pub fn format(millionths: Int) -> Text { SixPlaces.units(millionths).text() }
 

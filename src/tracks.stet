@@ -2,7 +2,7 @@
 import ./lineup { Lineup, are_distinct }
 import ./names { Names }
 import ./positions { Positions }
-import ./space { Point, Segment, Time }
+import ./space { Point, Segment, Span, Time }
 
 // The time between two samples. Object `objects[i]` moves from point `i` of `from` to that of `to`.
 pub type Step {
@@ -51,6 +51,7 @@ data Frame { time: Time? = none, first_new: Size = 0, positions: Positions = Pos
 pub type Tracks {
   pub readonly names: Names,
   lineup: Lineup = Lineup.new(),
+  times: Span? = none,
   first_count: Size? = none,
   has_path: List<Bool> = [],
   previous: Frame = Frame {},
@@ -60,8 +61,9 @@ pub type Tracks {
   claim @current.positions.count() == @lineup.current.size
 
 // The objects that were seen. The first `first_count` were there at the first time. One that has
-// only one sample has no path, so it can't be screened.
-pub data Roster { names: Names, first_count: Size, has_path: List<Bool> }
+// only one sample has no path, so it can't be screened. `times` runs from the first sample to the
+// last.
+pub data Roster { names: Names, first_count: Size, has_path: List<Bool>, times: Span? }
 
 pub type BadSample = bad_name | out_of_order | repeated(name: Text) | gap(name: Text, missing: Time)
 
@@ -132,6 +134,7 @@ pub inline fn Tracks.advance_to(edit self, time: Time, screen: fn(Step)) {
   }
 
   @current.time = time
+  @times = Span { start: @times?.start else time, end: time }
 }
 
 pub fn Tracks.add(edit self, name: [u8], position: Point) {
@@ -195,7 +198,7 @@ pub fn Tracks.finish(take self, screen: fn(Step)) -> Roster {
   claim hand_over.calls.size == Int((old self).has_step())
 
   @close_frame(screen)
-  Roster { names: @names, first_count: @first_count else 0, has_path: @has_path }
+  Roster { names: @names, first_count: @first_count else 0, has_path: @has_path, times: @times }
 }
 
 spec fn Tracks.has_step(self) -> Bool { @previous.time is not none and @current.time is not none }
