@@ -1,7 +1,7 @@
-// close-pass [--distance KM] [--cell KM] [--fleet FILE] [FILE]
+// close-pass [--distance KM] [--cell KM] [--fleet FILE] [--from T] [--to T] [FILE]
 //
-// Exits with 1 for a mistake in the input, 2 for a wrong option or input that can't be read, and 3
-// if output was lost.
+// Exits with 1 for a mistake in the input or a span that it doesn't cover, 2 for a wrong option or
+// input that can't be read, and 3 if output was lost.
 import cli
 import cores
 import io
@@ -12,12 +12,14 @@ import ./input
 import ./lines { BadInput }
 import ./listing { Listing }
 import ./overlay { BadFit }
-import ./report { Report }
+import ./report { NotCovered, Report }
 import ./space { SixPlaces }
 import ./step { Settings }
+import ./window { Window }
 
 type Range = SixPlaces where 0 <= it < 10_000_000_000, "has to be at least 0, and below 1e10"
 type CellSize = SixPlaces where 0 < it < 10_000_000_000, "has to be above 0, and below 1e10"
+type Seconds = SixPlaces where -10_000_000_000 < it < 10_000_000_000, "has to be below 1e10 in size"
 
 // Lists the close approaches in satellite tracks, from CSV with the columns time,object,x,y,z.
 data Options {
@@ -25,10 +27,21 @@ data Options {
   distance: Range = 5,  // list objects that come this close
   cell: CellSize?,  // the size of a cell, which only affects speed
   fleet: cli.File?,  // list only these objects' encounters; they may have their own sample times
+  from: Seconds?,  // count only the motion from this second on (the input's first by default)
+  to: Seconds?,  // count only the motion up to this second (the input's last by default)
+} where are_in_order(from, to), "--from is later than --to"
+
+fn are_in_order(from: Seconds?, to: Seconds?) -> Bool {
+  not (from is some(start) and to is some(end) and start > end)
 }
 
 Options is cli.Cli {
-  file as "FILE", distance as "-d --distance KM", cell as "--cell KM", fleet as "--fleet FILE"
+  file as "FILE",
+  distance as "-d --distance KM",
+  cell as "--cell KM",
+  fleet as "--fleet FILE",
+  from as "--from T",
+  to as "--to T"
 }
 
 fn read_fleet(file: cli.File?) -> Frozen<Fleet>? {
@@ -61,6 +74,10 @@ fn main() -> u8 {
   claim before io.write_stdout(_) { read_fleet returned _ and Report.fleet_warnings returned _ }
   claim if read_fleet failed _ or Report.fleet_warnings failed _ { result != 0 }
 
+  // Nor if the input doesn't cover the span that was asked for.
+  claim before io.write_stdout(_) { Report.check_covers returned _ }
+  claim if Report.check_covers failed _ { result == 1 }
+
   options = cli.read<Options>("close-pass") catch e { return cli.report(e) }
   own = read_fleet(options.fleet) catch e {
     return match e {
@@ -74,6 +91,7 @@ fn main() -> u8 {
     distance: options.distance.units,
     cell_size: options.cell?.units,
     fleet: own,
+    window: Window { from: options.from?.units, to: options.to?.units },
   }
 
   report = input.screen(options.file?.path(), settings) catch e {
@@ -87,6 +105,10 @@ fn main() -> u8 {
 
   fleet_warnings = report.fleet_warnings() catch NothingScreened(_) {
     return io.report(1, "close-pass: no fleet object covers a step of the catalog")
+  }
+
+  report.check_covers(settings.window) catch NotCovered(_) {
+    return io.report(1, "close-pass: the input doesn't cover that span")
   }
 
   for name in report.sampled_once() {

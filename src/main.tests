@@ -57,10 +57,10 @@ test "a mistake in the input gives its line, and no list" with scenarios {
 }
 
 // The result is the same from a named file and from a pipe.
-fn result_for(contents: Str) -> CommandResult {
+fn result_for(contents: Str, options: Str = "") -> CommandResult {
   write_file("in", contents)
-  named = run_command("in")
-  expect run_command("", input: contents) == named
+  named = run_command("in {options}".trim())
+  expect run_command(options, input: contents) == named
   named
 }
 
@@ -322,5 +322,128 @@ test "a fleet that's written to while it's read gives no list" with scenarios {
       CommandResult { stdout: one_encounter },
       refusal(2, "\"fleet\": it has changed since it was read"),
     ]
+  })
+}
+
+// A and B meet in the middle of each step, and A and C a quarter of the way into the second.
+fn three_steps(start: Int) -> Text {
+  steps = List.filled_by(4, k => {
+    (time, y, z) = (start + 60 * k, k % 2 * 450 - 225, 400 * k - 500)
+    "{time},A,7000,0,0 {time},B,7001.2,{y},0 {time},C,6997,0,{z}"
+  })
+
+  csv_of(steps.join(" "))
+}
+
+fn listing_of(rows: [Str]) -> CommandResult {
+  CommandResult { stdout: no_encounters + rows.map(row => "{row}\n").join("") }
+}
+
+fn not_covered() -> CommandResult { refusal(1, "the input doesn't cover that span") }
+
+test "only the encounters in the span are listed" with scenarios {
+  with_tool(() => {
+    day = three_steps(0)
+    expect result_for(day, "--from 60 --to 120")
+      == listing_of(["75.000000,A,C,3.000000", "90.000000,A,B,1.200000"])
+    expect result_for(day, "--from 80.5")
+      == listing_of(["90.000000,A,B,1.200000", "150.000000,A,B,1.200000"])
+    expect result_for(day, "--to 60") == listing_of(["30.000000,A,B,1.200000"])
+    expect result_for(day, "--from 0 --to 20") == listing_of([])
+    expect result_for(day, "--from 0 --to 180") == result_for(day)
+    expect result_for(three_steps(-180), "--from -150 --to -90") == listing_of([
+      "-150.000000,A,B,1.200000", "-105.000000,A,C,3.000000", "-90.000000,A,B,1.200000",
+    ])
+  })
+}
+
+test "an encounter that's closest outside the span is listed at the span's end" with scenarios {
+  with_tool(() => {
+    for (options, time) in [
+      ("--from 30.2", "30.2"),
+      ("--to 29.8", "29.8"),
+      ("--from 29.8 --to 29.8", "29.8"),
+    ] {
+      expect result_for(tracks, options) == listing_of(["{time}00000,DEBRIS,ISS,2.437212"])
+    }
+  })
+}
+
+test "a wrong span exits with 2, whatever the input" with scenarios {
+  with_tool(() => {
+    expect result_for(three_steps(0), "--from 120 --to 60")
+      == refusal(2, "--from is later than --to (see --help)")
+    for time in ["noon", "0.0000001", "1e-7", "10000000000", "-10000000000", "1e30", "nan"] {
+      for option in ["--from", "--to"] {
+        result = result_for("oops", "{option} {time}")
+        expect result.exit_code == 2 and result.stdout == "" and result.stderr.contains(option)
+      }
+    }
+  })
+}
+
+test "a span that the input doesn't cover gives no list and no warnings" with scenarios {
+  with_tool(() => {
+    options = each(
+      "--to 180.000001",
+      "--from 180.000001",
+      "--from -0.000001",
+      "--to -0.000001",
+      "--from -9999999999.999999",
+      "--from 60 --to 9999999999.999999",
+    )
+    expect result_for(three_steps(0) + "180,NEW,0,0,0\n", options) == not_covered()
+  })
+}
+
+test "no samples cover no span, and one covers just its own time" with scenarios {
+  with_tool(() => {
+    for options in ["--from 0", "--to 0", "--from 0 --to 0"] {
+      expect result_for(csv_of(""), options) == not_covered()
+      expect result_for(csv_of("1,a,0,0,0"), options) == not_covered()
+      expect result_for(csv_of("0,a,0,0,0"), options) == CommandResult {
+        stdout: no_encounters,
+        stderr: "close-pass: warning: a has only one sample, so it wasn't screened\n",
+      }
+    }
+  })
+}
+
+test "a mistake outside the span is reported, even if the span isn't covered" with scenarios {
+  with_tool(() => {
+    options = each("--to 60", "--from 999")
+    expect result_for(three_steps(0).replace(",700\n", ",x\n"), options)
+      == refusal(1, "line 13: z isn't a number")
+    expect against("0,b,0,0,0 1,b,0,0,0", "0,a,0,0,0 60,a,0,0,0", options)
+      == refusal(1, "no fleet object covers a step of the catalog")
+    expect against(
+      "0,SAT,0,0,0 60,SAT,0,0,0 60.000001,SAT,0,999,0 600,SAT,0,0,0",
+      "0,a,0,0,0 60,a,0,0,0 120,a,0,0,0",
+      options,
+    ) == refusal(1, "the fitted position of SAT at time 120.000000 isn't between -1e10 and 1e10")
+  })
+}
+
+test "a fleet's fit and warnings don't depend on the span, which the catalog has to cover"
+    with scenarios {
+  with_tool(() => {
+    own = "-10,S,7000,-590,0 50,S,7000,-350,0 130,S,7000,1090,0"
+    catalog =
+      [0, 60, 120, 180].map(t => "{t},D,7002,30,0 {t},E,7001,-420,0 {t},F,7003,30,0").join(" ")
+    stderr = "close-pass: warning: S was only screened from 0.000000 to 120.000000\n"
+    expect against(own, catalog, "--from 60 --to 100") == CommandResult {
+      stdout: no_encounters + "75.000000,D,S,2.000000\n75.000000,F,S,3.000000\n",
+      stderr,
+    }
+
+    expect against(own, catalog, "--from 150") == CommandResult { stdout: no_encounters, stderr }
+    expect against(own, catalog, "--from -10") == not_covered()
+  })
+}
+
+test "the help describes both ends of the span" with scenarios {
+  with_tool(() => {
+    help = run_command("--help").stdout
+    expect help.contains("--from T") and help.contains("--to T")
   })
 }
