@@ -1,7 +1,7 @@
 #!/usr/bin/env python3
 """Times the program that PROGRAM names on a day of thirty thousand objects, sampled each minute.
 
-It does so without a fleet, and with two sizes of fleet. Writing the 2.4 GB of input
+It does so without a fleet, for one shift, and with two sizes of fleet. Writing the 2.4 GB of input
 takes most of the time.
 """
 
@@ -34,8 +34,15 @@ if __name__ == "__main__":
             print(f"{len(report.splitlines()) - 1} encounters within {distance} km in {seconds:.2f} s")
             assert screen(path, "--distance", distance, "--cell", "150") == report
 
-        fleet_path = os.path.join(folder, "fleet.csv")
         alone = screen(path).decode().splitlines()[1:]
+        start = time.monotonic()
+        shift = screen(path, "--from", "28830.5", "--to", "57630.5").decode().splitlines()[1:]
+        print(f"{len(shift)} encounters in eight hours in {time.monotonic() - start:.2f} s")
+        times = {row: float(row.split(",")[0]) for row in alone + shift}
+        assert all(28830.5 <= times[row] <= 57630.5 for row in shift)
+        assert {row for row in alone if 28830.5 <= times[row] <= 57630.5} <= set(shift)
+
+        fleet_path = os.path.join(folder, "fleet.csv")
         for count in [100, 5000]:
             catalog.write_fleet(fleet_path, count)
             start = time.monotonic()

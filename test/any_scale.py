@@ -34,7 +34,14 @@ def random_case(rng):
     return tracks, times, width >> rng.randrange(3)
 
 
-count = 0
+def random_span(times, rng):
+    """Each end is at a sample, or any way from one. They may be the same."""
+    ends = [rng.choice(times) + rng.choice([-1, 0, 1]) * any_size(rng) for _ in range(2)]
+    ends = [end if times[0] <= end <= times[-1] else rng.randint(times[0], times[-1]) for end in ends]
+    return sorted(ends) if rng.random() < 0.8 else [ends[0]] * 2
+
+
+count = count_in_spans = 0
 for seed in range(500):
     rng = random.Random(seed)
     tracks, times, distance = random_case(rng)
@@ -46,7 +53,13 @@ for seed in range(500):
 
     expected = exact.report(tracks, times, distance)
     cell = rng.choice([[], ["--cell", exact.decimal(max(any_size(rng), 1))]])
-    assert orbits.screen("tracks.csv", "--distance", exact.decimal(distance), *cell) == expected, seed
+    arguments = ["tracks.csv", "--distance", exact.decimal(distance), *cell]
+    assert orbits.screen(*arguments) == expected, seed
     count += len(expected)
 
-assert count > 5000, count
+    span = random_span(times, rng)
+    expected = exact.report(tracks, times, distance, span)
+    assert orbits.screen(*arguments, *exact.span_options(span)) == expected, seed
+    count_in_spans += len(expected)
+
+assert count > 5000 and count_in_spans > 2500, (count, count_in_spans)
