@@ -66,7 +66,9 @@ pub fn Search.passes(edit self, step: Step, settings: Settings) -> Passes {
   }
 
   keep_wanted(edit suspects, step, settings.fleet_size())
-  Passes.of(step, portion, suspects, settings.distance)
+  found = Passes.of(step, portion, suspects, settings.distance)
+  proof passes.times_are_within(found, step, portion, settings.distance)
+  found
 }
 
 fn keep_wanted(edit suspects: List<Suspect>, step: Step, fleet_size: Size?) {

@@ -13,10 +13,9 @@ pub proof fn ends_are_marked(
 ) {
   require passes.are_those_of(step, portion, distance, fleet_size), 0 <= i < j < step.objects.size
 
-  spec ends_in_range = portion.first <= portion.whole
-    and portion.last == portion.whole
+  spec ends_in_range = portion.last == portion.whole
     and separation(step.path(i), step.path(j), 1, 1) <= distance * distance
-  spec wanted = is_wanted(step.objects[i], step.objects[j], fleet_size)
+  spec wanted = is_wanted(step.objects[i], step.objects[j], fleet_size) and not portion.is_empty()
   claim passes.goes_on(pair_of(step, i, j)) == (wanted and ends_in_range)
 
   (a, b, pair) = (step.path(i), step.path(j), pair_of(step, i, j))
@@ -32,4 +31,27 @@ pub proof fn ends_are_marked(
     prove every row in passes.whole { row.a != pair.lower or row.b != pair.higher }
     prove any pass in passes.joinable { pass.pair == pair }
   }
+}
+
+// A portion's ends are whole microseconds, so rounding never takes a time out of it.
+pub proof fn times_are_within(passes: Passes, step: Step, portion: Portion, distance: Distance) {
+  require passes.are_true(step, portion, distance), portion.whole == step.end - step.start
+  claim every row in passes.whole { portion.first <= row.time - step.start <= portion.last }
+  claim every pass in passes.joinable { portion.first <= pass.time - step.start <= portion.last }
+
+  prove every time: Int {
+    every at: AnyInstant {
+      if portion.has(at) and is_nearest_time(time, step.start, step.end, at.elapsed, at.whole) {
+        portion.first <= time - step.start <= portion.last
+      }
+    }
+  } by {
+    rounds_within(time, step.start, step.end, portion, at)
+  }
+}
+
+proof fn rounds_within(time: Int, start: Int, end: Int, portion: Portion, at: AnyInstant) {
+  require portion.has(at), portion.whole == end - start
+  require is_nearest_time(time, start, end, at.elapsed, at.whole)
+  claim portion.first <= time - start <= portion.last
 }
