@@ -45,13 +45,5 @@ pub proof fn times_are_within(passes: Passes, step: Step, portion: Portion, dist
         portion.first <= time - step.start <= portion.last
       }
     }
-  } by {
-    rounds_within(time, step.start, step.end, portion, at)
   }
-}
-
-proof fn rounds_within(time: Int, start: Int, end: Int, portion: Portion, at: AnyInstant) {
-  require portion.has(at), portion.whole == end - start
-  require is_nearest_time(time, start, end, at.elapsed, at.whole)
-  claim portion.first <= time - start <= portion.last
 }

@@ -15,7 +15,6 @@ proof fn closest_at_first(
   spec edge = AnyInstant { elapsed: portion.first, whole: portion.whole }
   claim portion.is_closest_at(a, b, squared(edge), separation_at(a, b, edge))
 
-  prove edge.is_in_step()
   compare_with_closest(a, b, nearest, square, edge)
   prove every t: AnyInstant {
     if portion.has(t) { is_no_farther(a, b, edge, t) }
@@ -41,7 +40,6 @@ proof fn closest_at_last(
   spec edge = AnyInstant { elapsed: portion.last, whole: portion.whole }
   claim portion.is_closest_at(a, b, squared(edge), separation_at(a, b, edge))
 
-  prove edge.is_in_step()
   compare_with_closest(a, b, nearest, square, edge)
   prove every t: AnyInstant {
     if portion.has(t) {
@@ -89,7 +87,6 @@ proof fn compare_with_closest(
   (least, now) = (square * t.whole * t.whole, separation_at(a, b, t) * nearest.whole)
   prove least <= now and (not is_before(t, nearest) or least < now)
   prove separation_at(a, b, nearest) == square * nearest.whole
-  keeps_sign(now - least, nearest.whole)
 }
 
 proof fn closest_at_edge(a: Segment, b: Segment, portion: Portion, edge: AnyInstant) {
@@ -105,9 +102,7 @@ proof fn closest_at_edge(a: Segment, b: Segment, portion: Portion, edge: AnyInst
   prove portion.has(squared(edge))
 
   in_larger_terms(a, b, edge.elapsed, edge.whole, edge.whole)
-  prove every t: AnyInstant { is_before(t, squared(edge)) == is_before(t, edge) } by {
-    keeps_sign(edge.elapsed * t.whole - t.elapsed * edge.whole, edge.whole)
-  }
+  prove every t: AnyInstant { is_before(t, squared(edge)) == is_before(t, edge) }
 }
 
 proof fn in_larger_terms(a: Segment, b: Segment, elapsed: Int, whole: Int, factor: Int) {
@@ -148,11 +143,9 @@ proof fn chord(start: Int, closing: Int, speed_squared: Int, t: AnyInstant, u: A
   run = u.elapsed * t.whole - t.elapsed * u.whole
   (at_t, at_u) =
     (speed_squared * t.elapsed - closing * t.whole, speed_squared * u.elapsed - closing * u.whole)
+
+  // The slope between them is the mean of the slopes at the two.
   prove rise == run * (at_t * u.whole + at_u * t.whole)
-  prove at_u * t.whole - at_t * u.whole == speed_squared * run
-  prove speed_squared * run >= 0
-  keeps_sign(at_t, u.whole)
-  keeps_sign(at_u, t.whole)
   if run > 0 { keeps_sign(at_t * u.whole + at_u * t.whole, run) }
 }
 
