@@ -20,8 +20,8 @@ The two are 318 km apart at both samples, but it prints:
     30.000000,DEBRIS,ISS,1.200000
 
 ## Using it
-`close-pass [--distance KM] [--cell KM] [--fleet FILE] [FILE]` reads standard input if there's no
-file.
+`close-pass [--distance KM] [--cell KM] [--fleet FILE] [--from T] [--to T] [FILE]` reads standard
+input if there's no file.
 
 - **The input** is CSV with that header and no quoting, in seconds and kilometres, sorted by time.
   Objects share their sample times, which needn't be evenly spaced. An object may appear late or
@@ -33,9 +33,10 @@ file.
   apart, 5 km by default. It gets one row, with its closest moment. Rows are sorted by time.
 - **`--cell`** is the size of a cell, which only affects speed. By default it suits the objects'
   speed.
-- **The exit code** is 1 for a mistake in the input, 2 for a wrong option or a file that's unreadable
-  or changes as it's read, and 3 if output was lost. No rows are printed unless the whole input was
-  good. A warning that can't be written to standard error is lost, and doesn't change the exit code.
+- **The exit code** is 1 for a mistake in the input or a span that it doesn't cover, 2 for a wrong
+  option or a file that's unreadable or changes as it's read, and 3 if output was lost. No rows are
+  printed unless the whole input was good. A warning that can't be written to standard error is
+  lost, and doesn't change the exit code.
 
 A day of 30,000 objects sampled every minute (2.4 GB of CSV) takes this long on four cores with
 AVX-512, and about a quarter longer with AVX2. `slow/whole_day.py` times it.
@@ -54,6 +55,34 @@ each core.
 A step is slower, with the same answer, if its scales differ hugely. With 30,000 objects, a segment
 of billions of kilometres makes it take up to half a second. If crowds are that far apart,
 every pair in all but one of them may be compared.
+
+## Listing one span of time
+With `--from T` and `--to T`, in the input's seconds, only the motion in that span counts, with both
+ends included. If you give just one, the other end is the input's first or last time.
+
+    tmp/close-pass --from 30.2 <<END
+    time,object,x,y,z
+    0,ISS,6778,-225,0
+    0,DEBRIS,6779.2,0,-225
+    60,ISS,6778,225,0
+    60,DEBRIS,6779.2,0,225
+    END
+
+The two were closest at 30 s, but they're still in range when the span begins, so it prints:
+
+    time,first,second,miss_km
+    30.200000,DEBRIS,ISS,2.437212
+
+- **An encounter is cut off at the span's ends,** and its row has its closest moment within the span.
+  So one that runs from one shift into the next is in both lists, and a row at either end may come
+  closer outside the span.
+- **T** may be negative or fall between two samples. It has to be below 1e10 in size, with six places
+  at most. `--from` may equal `--to`, but can't be later.
+- **The input has to cover the span.** If a T is before its first time or after its last, or it has
+  no samples, there's no list and no warning, and the exit code is 1. Any other failure is reported
+  first. With `--fleet`, it's the catalog's times that count.
+- **All of the input is still read and checked,** and the fleet's fit and the warnings are as they'd
+  be without a span. Eight hours of the day above take about two thirds as long as all of it.
 
 ## Screening your own fleet
 With `--fleet FILE`, the usual input is the catalog, and only encounters with at least one of FILE's
@@ -110,7 +139,7 @@ bytes a sample, and most of the extra time goes to the exact fits.
 | 5,000 | 48,000 | 18 s | 320 MB |
 
 ## What's proved
-Apart from the last of this list, the proofs run from the samples, once they've been read, to the
+Apart from the last of the first list, the proofs run from the samples, once they've been read, to the
 rows, before they're written as text.
 
 - **No close pair is missed.** A step's passes are exactly those that comparing every pair of its
@@ -148,6 +177,16 @@ With a fleet:
 - **No track of the fleet is out of order or has a gap of over 600 s,** and a block of its file is
   only accepted if it's empty or ends with a line feed.
 
+With `--from` or `--to`:
+
+- **Only the motion in the span counts.** A step's passes are those of its moments that are in the
+  span, with both ends included. Each is at the closest of those, worked out exactly, and an
+  encounter only stays open if the step's end is one of them.
+- **No pass's time is outside the span,** even after rounding.
+- **The span is refused just if a T that you gave is outside the times that were recorded for the
+  input,** or there are none. No row is printed until it has passed that check, and if it fails, the
+  exit code is 1.
+
 These are claims on each stage, and they say nothing of a run that panics. Indexes and sums that the
 compiler can't prove safe are checked as the program runs, and a panic exits with 101.
 
@@ -163,12 +202,16 @@ compiler can't prove safe are checked as the program runs, and a panic exits wit
 - That each of the fleet's lines reaches its track, that a step gets the fits for its own two times,
   and marking the replaced objects. Recording when each fleet object was screened, and the warnings'
   text and order.
+- That `--from` and `--to` reach both the screening and the check of the span, recording the input's
+  first and last times, and which failure is reported first.
 - That good input is accepted without a panic, that the cells and the estimates save any work, and
   how much memory a step takes.
 
 Whole reports are compared with a separate model's, with several cores at once, and with exact
 fractions in Python at scales from millimetres to billions of kilometres. A fleet's rows and
 warnings are compared with those from fitting it separately and putting it into the catalog by hand.
+Both comparisons of whole reports are also made with spans, and a span's rows are compared with those
+of a file that's cut by hand.
 
 ## The code
 | In src/ | What it does |
@@ -181,6 +224,7 @@ warnings are compared with those from fitting it separately and putting it into 
 | tracks, lineup, names, positions | Turn samples into steps |
 | fleet, fit | Read the fleet, and fit its positions |
 | overlay, scene, coverage | Put the fleet into each step, and keep track of when it was screened |
+| window, portion | Find the part of a step that's in the span, and the closest approach during it |
 | origin | Moves the origin into a step's objects, if they're far from it |
 | sketch | Reduces each segment to a few small numbers |
 | grid, cell_table, counting_sort | File the segments under their cells, in a flat table that's reused at each step |
