@@ -139,71 +139,71 @@ bytes a sample, and most of the extra time goes to the exact fits.
 | 5,000 | 48,000 | 18 s | 320 MB |
 
 ## What's proved
-Apart from the last of the first list, the proofs run from the samples, once they've been read, to the
-rows, before they're written as text.
+Each stage is proved by itself, from the samples that were read to the rows that are to be printed.
+That the stages add up to the right list for a whole run is only tested, and the next section names
+the gaps. The proofs say nothing of a run that panics, as it does, with exit code 101, if an index or
+a sum is out of range.
+
+A *step* runs from one sample time to the next, and a *segment* is an object's path during it. A
+*pass* is the part of an encounter that's in one step.
 
 - **No close pair is missed.** A step's passes are exactly those that comparing every pair of its
-  segments would find, each once, whatever the cell size and however briefly a pair is in range. That
-  covers moving the origin, the cells, the table, the heights and both estimates, with every rounding
-  of their floats. With a fleet, this and the rules below are for the pairs with one of its objects,
-  and no other pair has a pass.
+  segments would find, each once, whatever the cell size and however briefly a pair is in range. No
+  shortcut or rounding in the search can lose one.
 - **A pass is at its closest moment,** or the earliest of equals. Its time and miss distance are
   rounded to the nearest, and a half rounds up.
-- **An encounter stays open just if its objects are in range at the end of the step.** A pass
-  continues its pair's open encounter, or else starts exactly one. It only skips that joining if it's
-  out of range at both samples. An encounter keeps its closest pass by the exact distances, and the
-  earliest of equals. One core's encounters are joined to the next one's by the same rule.
-- **No encounter is lost or repeated** as it's finished, packed into a page, merged with the other
-  cores' or dealt out to the pieces of the output. Within a piece, rows are in order of time, names
-  and miss distance.
-- **Each two successive samples of an object become one segment,** and there are no others. A stored
-  position reads back exactly. A sample is stored or refused, and never dropped. It's refused if its
-  time goes backward, and otherwise a known object's is refused just if it's a repeat or follows a gap.
+- **An encounter goes on into the next step just if its objects are in range at the sample between.**
+  Any other pass starts exactly one new encounter. An encounter keeps its closest pass by the exact
+  distances, and the earliest of equals. One core's encounters are joined to the next one's by the
+  same rule.
+- **No encounter is lost or repeated** as it's stored, merged with the other cores' and put into a
+  piece of the output. Within a piece, rows are in order of time, names and miss distance.
+- **Each two successive samples of an object become one segment,** and there are no others. A sample
+  is stored exactly or refused, and never dropped. It's refused if its time goes backward. Otherwise,
+  a known object's sample is refused just if it's a repeat or follows a gap.
 - **No row is printed until the screening has succeeded.** If that or the printing fails, the exit
   code isn't 0.
-- **A block of the input is only accepted if it's empty or ends with a line feed.** That the input's
-  last bytes reach that check is only tested, as are the message and its line number.
+- **The check for a last line with no line feed never lets one through,** in the catalog or the fleet.
 
 With a fleet:
 
-- **The fit is exact.** A track has a position just from its first sample to its last. At a sample,
-  it's that sample. Between two, it's Lagrange's formula on the samples named above, rounded as
-  above, and it's refused just if that's too large. That formula goes through each of its samples.
-- **A step has the segments that it's given for the fleet, and those of the catalog's objects that
-  aren't marked as replaced,** each once, and no others.
-- **Each fleet object whose recorded stretch isn't the catalog's is picked for one warning,** and if
-  none has a stretch, no row is printed and the exit code isn't 0. The same goes for a fleet that
-  can't be read.
-- **No track of the fleet is out of order or has a gap of over 600 s,** and a block of its file is
-  only accepted if it's empty or ends with a line feed.
+- **Only pairs with one of your objects have passes,** and the rules above hold for those pairs.
+- **The fit is exact.** An object has a position just from its first sample to its last. At a sample,
+  it's that sample. Between two, it's on the polynomial described above, rounded as above, and it's
+  refused just if that's too large. This doesn't say how near it is to the real orbit.
+- **A step has each segment once:** those that it's given for the fleet, those of the catalog's
+  objects that aren't marked as replaced, and no others.
+- **Each fleet object that's recorded as missing some of the catalog's steps is picked for one
+  warning.** If all are recorded as missing every step, or reading the fleet fails, no row is printed
+  and the exit code isn't 0.
+- **No track of the fleet is out of order or has a gap of over 600 s.**
 
 With `--from` or `--to`:
 
-- **Only the motion in the span counts.** A step's passes are those of its moments that are in the
-  span, with both ends included. Each is at the closest of those, worked out exactly, and an
-  encounter only stays open if the step's end is one of them.
+- **Only the motion in the span counts,** with both ends included. The rules above hold for the part
+  of each step that's in the span, so a pass is at its closest moment there, worked out exactly.
 - **No pass's time is outside the span,** even after rounding.
 - **The span is refused just if a T that you gave is outside the times that were recorded for the
   input,** or there are none. No row is printed until it has passed that check, and if it fails, the
   exit code is 1.
 
-These are claims on each stage, and they say nothing of a run that panics. Indexes and sums that the
-compiler can't prove safe are checked as the program runs, and a panic exits with 101.
-
 ## What's only tested
-- Reading the options, lines and numbers, and noticing every mistake in them, or a file that changes.
-  The two quick readers are compared with the plain one.
-- Finding an object by its name, and the warning for one that has a single sample, written or lost.
-- That every line reaches the tracks, and every step is screened, in order.
+- Reading the options, and passing each one on to the screening and the checks.
+- Reading lines and numbers, and noticing every mistake in them, or a file that changes. The two quick
+  readers are compared with the plain one.
+- That every line of both files reaches its checks and its track, even an unfinished last one, and
+  that every step is screened, in order.
+- That a refused line, sample or fit makes the whole run fail, which failure is reported first, and
+  its message and line number.
+- Finding an object by its name, and noticing that it has a single sample.
 - Where a file is cut among the cores, putting their shares in order, and matching up their objects.
   It's only proved that dividing a share again leaves none of its bytes out.
-- That the pieces of the output are all printed and follow each other in time, which of a row's names
-  comes first, and the text of a row.
-- That each of the fleet's lines reaches its track, that a step gets the fits for its own two times,
-  and marking the replaced objects. Recording when each fleet object was screened, and the warnings'
-  text and order.
-- That `--from` and `--to` reach both the screening and the check of the span, recording the input's
-  first and last times, and which failure is reported first.
+- That every piece of the output is printed in full, that the pieces follow each other in time, which
+  of a row's names comes first, and the text of a row.
+- That a step gets the fits for its own two times, and marking the replaced objects.
+- Recording the input's first and last times, and when each fleet object was screened.
+- That the warnings are printed, their text and order, and that a lost one doesn't change the exit
+  code.
 - That good input is accepted without a panic, that the cells and the estimates save any work, and
   how much memory a step takes.
 
