@@ -357,15 +357,58 @@ test "only the encounters in the span are listed" with scenarios {
   })
 }
 
-test "an encounter that's closest outside the span is listed at the span's end" with scenarios {
+test "an encounter that's closest outside the span isn't listed" with scenarios {
   with_tool(() => {
-    for (options, time) in [
-      ("--from 30.2", "30.2"),
-      ("--to 29.8", "29.8"),
-      ("--from 29.8 --to 29.8", "29.8"),
-    ] {
-      expect result_for(tracks, options) == listing_of(["{time}00000,DEBRIS,ISS,2.437212"])
+    for options in ["--from 30.2", "--to 29.8", "--from 29.8 --to 29.8"] {
+      expect result_for(tracks, options) == listing_of([])
     }
+  })
+}
+
+test "nor is one that's in range throughout the span" with scenarios {
+  with_tool(() => {
+    slow = csv_of("0,A,7000,0,0 0,B,7000.1,-4,0 60,A,7000,0,0 60,B,7000.1,4,0")
+    expect result_for(slow, "--to 10") == listing_of([])
+    expect result_for(slow, "--from 10 --to 50") == listing_of(["30.000000,A,B,0.100000"])
+    expect result_for(slow, "--from 50") == listing_of([])
+  })
+}
+
+test "an encounter that began before the span is listed just if it's closest in it" with scenarios {
+  with_tool(() => {
+    // B is closest after the span, D in it, and F before it.
+    day = csv_of(
+      "0,A,7000,0,0 0,B,7004,0,0 0,C,8000,0,0 0,D,8001.5,-3,0 0,E,9000,0,0 0,F,9001,-2,0 "
+        + "60,A,7000,0,0 60,B,7003,0,0 60,C,8000,0,0 60,D,8001.5,-1,0 60,E,9000,0,0 60,F,9001,2,0 "
+        + "120,A,7000,0,0 120,B,7002,0,0 120,C,8000,0,0 120,D,8001.5,1,0 120,E,9000,0,0 "
+        + "120,F,9003,-2,0 180,A,7000,0,0 180,B,7001,0,0 180,C,8000,0,0 180,D,8001.5,3,0 "
+        + "180,E,9000,0,0 180,F,9003,-20,0"
+    )
+
+    expect result_for(day, "--from 60 --to 120") == listing_of(["90.000000,C,D,1.500000"])
+  })
+}
+
+test "it's the printed time that has to be in the span" with scenarios {
+  with_tool(() => {
+    // B is closest 0.4 microseconds before 30 s, D as long after, F twice as long, and H at 0 s.
+    day = csv_of(
+      "0,A,7000,0,0 0,B,7001,-224.999997,0 0,C,8000,0,0 0,D,8002,-225.000003,0 0,E,9000,0,0 "
+        + "0,F,9003,-225.000006,0 0,G,10000,0,0 0,H,10004,0,0 60,A,7000,0,0 60,B,7001,225.000003,0 "
+        + "60,C,8000,0,0 60,D,8002,224.999997,0 60,E,9000,0,0 60,F,9003,224.999994,0 "
+        + "60,G,10000,0,0 60,H,10004,0,0"
+    )
+
+    expect result_for(day, "--from 30 --to 30")
+      == listing_of(["30.000000,A,B,1.000000", "30.000000,C,D,2.000000"])
+  })
+}
+
+test "a fleet's encounter that's closest before the span isn't listed either" with scenarios {
+  with_tool(() => {
+    catalog = [0, 60, 120, 180].map(t => "{t},D,7001,0,0 {t},E,7002,-2,0").join(" ")
+    expect against("-20,SAT,7000,-3,0 230,SAT,7000,2,0", catalog, "--from 100")
+      == listing_of(["130.000000,D,SAT,1.000000"])
   })
 }
 
