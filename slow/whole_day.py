@@ -38,9 +38,7 @@ if __name__ == "__main__":
         start = time.monotonic()
         shift = screen(path, "--from", "28830.5", "--to", "57630.5").decode().splitlines()[1:]
         print(f"{len(shift)} encounters in eight hours in {time.monotonic() - start:.2f} s")
-        times = {row: float(row.split(",")[0]) for row in alone + shift}
-        assert all(28830.5 <= times[row] <= 57630.5 for row in shift)
-        assert {row for row in alone if 28830.5 <= times[row] <= 57630.5} <= set(shift)
+        assert shift == [row for row in alone if 28830.5 <= float(row.split(",")[0]) <= 57630.5]
 
         fleet_path = os.path.join(folder, "fleet.csv")
         for count in [100, 5000]:

@@ -28,14 +28,12 @@ pub fn Finder.add(edit self, step: Step) {
     ) and @found.follows(old @found, passes)
   }
 
-  // A wanted encounter is left open just if its objects are in range at the step's end, and that's
-  // in the window. So a continuous one isn't split there, and one that's over can't be merged with
-  // the pair's next.
+  // A wanted encounter is left open just if its objects are in range at the step's end. So a
+  // continuous one isn't split there, and one that's over can't be merged with the pair's next.
   claim every j in 0..step.objects.size {
     every i in 0..j {
       @found.unsettled.ongoing.has(pair_of(step, i, j))
         == (is_wanted(step.objects[i], step.objects[j], @settings.fleet_size())
-          and @settings.window.has(step.end)
           and approach.separation(step.path(i), step.path(j), 1, 1)
             <= @settings.distance * @settings.distance)
     }

@@ -71,14 +71,16 @@ test "rows with the same time and names come with the smaller miss first" {
 
 fn seconds(from: Int, to: Int) -> Window { Window { from: from * 1_000_000, to: to * 1_000_000 } }
 
-test "an encounter is cut off at the window's ends, and listed once at its closest there" {
+test "an encounter is listed just by a window that has its closest moment" {
   rows = "0,a,0,0,0 0,b,-8,3,0 4,a,0,0,0 4,b,-4,3,0 10,a,0,0,0 10,b,2,3,0 16,a,0,0,0 16,b,8,3,0"
   (window, row) = each(
     (seconds(1, 15), "8.000000,a,b,3.000000"),
-    (seconds(1, 7), "7.000000,a,b,3.162278"),
-    (seconds(9, 15), "9.000000,a,b,3.162278"),
-    (seconds(0, 4), "4.000000,a,b,5.000000"),
-    (seconds(12, 16), "12.000000,a,b,5.000000"),
+    (seconds(1, 8), "8.000000,a,b,3.000000"),
+    (seconds(8, 15), "8.000000,a,b,3.000000"),
+    (seconds(1, 7), ""),
+    (seconds(9, 15), ""),
+    (seconds(0, 4), ""),
+    (seconds(12, 16), ""),
     (seconds(0, 3), ""),
     (seconds(13, 16), ""),
   )
@@ -86,17 +88,15 @@ test "an encounter is cut off at the window's ends, and listed once at its close
   expect listed(rows, window).join(" ") == row
 }
 
-test "a window of one moment lists the pairs in range then, even as their tracks end or begin" {
-  rows = "0,a,0,0,0 0,b,1,0,0 0,c,0,1,0 1,a,0,0,0 1,b,2,0,0 1,c,0,2,0 1,d,0,0,3 "
-    + "2,a,0,0,0 2,b,0,0,0 2,d,0,0,0"
+test "a window of one moment lists the pairs that are closest then, even as their tracks end or begin" {
+  rows = "0,a,0,0,0 0,b,1,0,0 0,c,0,3,0 1,a,0,0,0 1,b,2,0,0 1,c,0,2,0 1,d,0,0,3 "
+    + "2,a,0,0,0 2,b,0,0,0 2,d,0,0,4"
 
-  // The tracks of c and d share no step.
+  // The tracks of c and d share no step, and a and b are closer later.
   expect listed(rows, seconds(1, 1)) == [
-    "1.000000,a,b,2.000000",
     "1.000000,a,c,2.000000",
     "1.000000,a,d,3.000000",
     "1.000000,b,c,2.828427",
-    "1.000000,b,d,3.605551",
   ]
 }
 
@@ -176,32 +176,20 @@ fn offset_at(a: Object, b: Object, frame: Int) -> [Int; 3]? {
 
 fn dot(p: [Int; 3], q: [Int; 3]) -> Int { p[0] * q[0] + p[1] * q[1] + p[2] * q[2] }
 
-// Only the step's motion between the times `from` and `to` counts.
-fn model_closest(p: [Int; 3], q: [Int; 3], start: Int, end: Int, from: Int, to: Int) -> Closest {
+fn model_closest(p: [Int; 3], q: [Int; 3], start: Int, end: Int) -> Closest {
   v = [q[0] - p[0], q[1] - p[1], q[2] - p[2]]
-  var n = -dot(p, v), d = max(dot(v, v), 1)
-  if n * (end - start) < (from - start) * d { (n, d) = (from - start, end - start) }
-  if n * (end - start) > (to - start) * d { (n, d) = (to - start, end - start) }
+  d = max(dot(v, v), 1)
+  n = (-dot(p, v)).clamp(0, d)
   at = [p[0] * d + v[0] * n, p[1] * d + v[1] * n, p[2] * d + v[2] * n]
   Closest { time: start + (2 * (end - start) * n + d) / (2 * d), square: dot(at, at), scale: d * d }
 }
 
-fn model_encounters(
-  a: Object,
-  b: Object,
-  times: [Int],
-  distance: Int,
-  window: Window,
-) -> List<Closest> {
+fn model_encounters(a: Object, b: Object, times: [Int], distance: Int) -> List<Closest> {
   var found = List<Closest>()
   for frame in 1..times.size {
     p = offset_at(a, b, frame - 1) else continue
     q = offset_at(a, b, frame) else continue
-    (start, end) = (times[frame - 1], times[frame])
-    (from, to) = (max(start, window.from else start), min(end, window.to else end))
-    if from > to { continue }
-
-    now = model_closest(p, q, start, end, from, to)
+    now = model_closest(p, q, times[frame - 1], times[frame])
     if now.square > distance * distance * now.scale { continue }
 
     if dot(p, p) <= distance * distance and found.last() is some(before) {
@@ -229,7 +217,11 @@ fn model(
     for b in objects {
       if a.name >= b.name { continue }
       if listed is some(names) and not names.has(a.name) and not names.has(b.name) { continue }
-      for found in model_encounters(a, b, times, distance, window) {
+      for found in model_encounters(a, b, times, distance) {
+        if not (window.from else found.time) <= found.time <= (window.to else found.time) {
+          continue
+        }
+
         var miss = 0
         while (2 * miss + 1).pow(2) * found.scale <= 4 * found.square { miss += 1 }
         rows.push((found.time, "{millionths(found.time)},{a.name},{b.name},{millionths(miss)}\n"))
@@ -355,6 +347,20 @@ test "so it is when three cores take work from each other, in any order" (seed: 
       own => printed_in_shares(contents, plan, own)
     ),
   ) == [expected, in_window]
+}
+
+test "windows that divide the time list each encounter once between them" (seed: u32) {
+  var rng = random.new(seed)
+  Case { contents, expected, window, .. } = random_case(5, edit rng)
+  (from, to) = (window.from else 0, window.to else window.from else 0)
+  shifts = [Window { to: from - 1 }, Window { from, to }, Window { from: to + 1 }]
+  lists = shifts.map(shift => {
+    settings = Settings { distance: 5, cell_size: none, page_rows: rng.below(6), window: shift }
+    csv = printed_in_shares(contents, random_plan(contents.size, edit rng), settings)
+    csv.replace("time,first,second,miss_km\n", "")
+  })
+
+  expect "time,first,second,miss_km\n" + lists.join("") == expected
 }
 
 fn complaint_of(run: fn() -> Report fails BadInput | BadFit | io.Error) -> Text? {

@@ -11,18 +11,14 @@ def dot(p, q):
     return sum(a * b for a, b in zip(p, q))
 
 
-def encounters(track_a, track_b, times, distance, span):
-    """The squared miss and the time of each, for the motion between the span's two times."""
+def encounters(track_a, track_b, times, distance):
+    """The squared miss and the time of each."""
     limit = distance**2
     gaps = [[a - b for a, b in zip(p, q)] for p, q in zip(track_a, track_b)]
     found = []
     for start, end, gap, next_gap in zip(times, times[1:], gaps, gaps[1:]):
-        first, last = max(start, span[0]), min(end, span[1])
-        if first > last:
-            continue
         motion = [b - a for a, b in zip(gap, next_gap)]
-        part = Fraction(-dot(gap, motion), dot(motion, motion) or 1)
-        part = min(max(part, Fraction(first - start, end - start)), Fraction(last - start, end - start))
+        part = min(max(Fraction(-dot(gap, motion), dot(motion, motion) or 1), 0), 1)
         nearest = [p + v * part for p, v in zip(gap, motion)]
         closest = (dot(nearest, nearest), start + part * (end - start))
         if closest[0] > limit:
@@ -47,9 +43,9 @@ def report(tracks, times, distance, span=(-math.inf, math.inf)):
     rows = sorted(
         (math.floor(time + Fraction(1, 2)), a, b, (math.isqrt(math.floor(4 * square)) + 1) // 2)
         for a, b in itertools.combinations(sorted(tracks), 2)
-        for square, time in encounters(tracks[a], tracks[b], times, distance, span)
+        for square, time in encounters(tracks[a], tracks[b], times, distance)
     )
-    return [f"{decimal(time)},{a},{b},{decimal(miss)}" for time, a, b, miss in rows]
+    return [f"{decimal(time)},{a},{b},{decimal(miss)}" for time, a, b, miss in rows if span[0] <= time <= span[1]]
 
 
 def fit(samples, time):

@@ -1,5 +1,5 @@
 #!/usr/bin/env python3
-"""Compares --from and --to with cutting thirty thousand objects' file by hand, on several cores."""
+"""Compares --from and --to with picking rows by hand from thirty thousand objects' list, on several cores."""
 
 import os
 import subprocess
@@ -7,18 +7,15 @@ import subprocess
 import orbits
 
 os.environ["STET_CORES"] = "3"
-catalog = orbits.catalog(30_000)
-orbits.write_tracks("whole.csv", catalog, range(0, 601, 60))
-orbits.write_tracks("cut.csv", catalog, range(180, 421, 60))
-by_hand = orbits.screen("cut.csv", "-d", "25")
-assert len(by_hand) > 1000, len(by_hand)
-assert orbits.screen("whole.csv", "-d", "25", "--from", "180", "--to", "420") == by_hand
+orbits.write_tracks("whole.csv", orbits.catalog(30_000), range(0, 601, 60))
+whole = orbits.screen("whole.csv", "-d", "25")
 
-# The rest of the file makes no difference to a span between samples either.
-span = ["-d", "25", "--from", "200.5", "--to", "399.999999"]
-rows = orbits.screen("whole.csv", *span)
-assert rows == orbits.screen("cut.csv", *span)
-assert rows[0].startswith("200.500000,") and rows[-1].startswith("399.999999,")
+# The ends are at samples, between them, and at the times of two rows.
+row_times = [whole[k].split(",")[0] for k in [len(whole) // 3, len(whole) // 2]]
+for start, end in [("180", "420"), ("200.5", "399.999999"), row_times]:
+    by_hand = [row for row in whole if float(start) <= float(row.split(",")[0]) <= float(end)]
+    assert len(by_hand) > 1000, len(by_hand)
+    assert orbits.screen("whole.csv", "-d", "25", "--from", start, "--to", end) == by_hand, (start, end)
 
 # Only the first core sees the input's first time, and only one sees its last.
 assert orbits.screen("whole.csv", "--from", "0", "--to", "600") == orbits.screen("whole.csv")
