@@ -19,6 +19,8 @@ None.
 10. If the input doesn't cover the span that I ask for, I get no list.
 11. Without `--from` and `--to`, every answer is as it was before there were such options, and as
     quick.
+12. With any span, each row is a whole encounter's closest moment, and spans that don't overlap never
+    list the same encounter.
 
 ## Other rules
 - The catalog's objects share their sample times. One may appear late or stop early, but one that
@@ -61,11 +63,6 @@ None.
   fleet's warnings give every name as it is.
 - That no fleet object covers a step is only reported if both inputs are good, and it comes with no
   warnings.
-- With `--from` or `--to`, only the motion in that span counts, with both ends included, and the rules
-  above are about that motion. So an encounter is cut off at the span's ends, and its row has its
-  closest moment within the span. A position at an end that's between two samples isn't rounded.
-- A step that only touches the span counts for that one moment. So two objects that are in range as
-  their tracks end at `--from`, or begin at `--to`, are listed.
 - The input covers the times from its first sample to its last, even if those are the same, and
   whichever objects they belong to. With `--fleet`, those are the catalog's samples.
 - That the input doesn't cover the span is only reported if nothing else is wrong, and it comes with

@@ -57,8 +57,9 @@ of billions of kilometres makes it take up to half a second. If crowds are that 
 every pair in all but one of them may be compared.
 
 ## Listing one span of time
-With `--from T` and `--to T`, in the input's seconds, only the motion in that span counts, with both
-ends included. If you give just one, the other end is the input's first or last time.
+With `--from T` and `--to T`, in the input's seconds, you get exactly those rows of the whole list
+whose printed time is in that span, with both ends included. If you give just one, the other end is
+the input's first or last time.
 
     tmp/close-pass --from 30.2 <<END
     time,object,x,y,z
@@ -68,21 +69,21 @@ ends included. If you give just one, the other end is the input's first or last 
     60,DEBRIS,6779.2,0,225
     END
 
-The two were closest at 30 s, but they're still in range when the span begins, so it prints:
+The two are still in range when the span begins, but they were closest at 30 s, so it prints only:
 
     time,first,second,miss_km
-    30.200000,DEBRIS,ISS,2.437212
 
-- **An encounter is cut off at the span's ends,** and its row has its closest moment within the span.
-  So one that runs from one shift into the next is in both lists, and a row at either end may come
-  closer outside the span.
+- **A pair that's in range throughout the span, but closest outside it, isn't listed.** Its encounter
+  belongs to the span that has its closest moment. So spans that don't overlap never list the same
+  encounter. Two that share an end both list a row at that very time, so end one shift a microsecond
+  before the next begins.
 - **T** may be negative or fall between two samples. It has to be below 1e10 in size, with six places
   at most. `--from` may equal `--to`, but can't be later.
 - **The input has to cover the span.** If a T is before its first time or after its last, or it has
   no samples, there's no list and no warning, and the exit code is 1. Any other failure is reported
   first. With `--fleet`, it's the catalog's times that count.
-- **All of the input is still read and checked,** and the fleet's fit and the warnings are as they'd
-  be without a span. Eight hours of the day above take about two thirds as long as all of it.
+- **All of the input is still checked and screened,** so a span takes about as long as the whole
+  input. The fleet's fit and the warnings are as they'd be without a span.
 
 ## Screening your own fleet
 With `--fleet FILE`, the usual input is the catalog, and only encounters with at least one of FILE's
@@ -180,9 +181,9 @@ With a fleet:
 
 With `--from` or `--to`:
 
-- **Only the motion in the span counts,** with both ends included. The rules above hold for the part
-  of each step that's in the span, so a pass is at its closest moment there, worked out exactly.
-- **No pass's time is outside the span,** even after rounding.
+- **The rules above hold for whole encounters,** since the screening isn't given the span.
+- **The pieces of the output have just those rows of the whole list whose time is in the span,** with
+  both ends included. So spans that don't overlap never list the same encounter.
 - **The span is refused just if a T that you gave is outside the times that were recorded for the
   input,** or there are none. No row is printed until it has passed that check, and if it fails, the
   exit code is 1.
@@ -211,7 +212,7 @@ Whole reports are compared with a separate model's, with several cores at once, 
 fractions in Python at scales from millimetres to billions of kilometres. A fleet's rows and
 warnings are compared with those from fitting it separately and putting it into the catalog by hand.
 Both comparisons of whole reports are also made with spans, and a span's rows are compared with those
-of a file that's cut by hand.
+picked by hand from the whole list.
 
 ## The code
 | In src/ | What it does |
@@ -224,7 +225,6 @@ of a file that's cut by hand.
 | tracks, lineup, names, positions | Turn samples into steps |
 | fleet, fit | Read the fleet, and fit its positions |
 | overlay, scene, coverage | Put the fleet into each step, and keep track of when it was screened |
-| window, portion | Find the part of a step that's in the span, and the closest approach during it |
 | origin | Moves the origin into a step's objects, if they're far from it |
 | sketch | Reduces each segment to a few small numbers |
 | grid, cell_table, counting_sort | File the segments under their cells, in a flat table that's reused at each step |
@@ -233,6 +233,7 @@ of a file that's cut by hand.
 | step | Finds one step's passes. `Search.passes` claims that they're those of every pair |
 | finder, encounters | Join the passes across steps |
 | rows, report, listing | Pack the encounters, join the shares, and write the CSV |
+| window | The span, which picks the rows to write |
 | geometry, rounding, proofs/ | Lemmas, which never run |
 
 `stet doc src/sieve.stet --code` prints a module without its proofs.

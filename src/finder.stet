@@ -20,12 +20,8 @@ pub fn Finder.new(settings: Settings) -> Finder {
 // Takes every step in order.
 pub fn Finder.add(edit self, step: Step) {
   claim any passes: Passes {
-    passes.are_those_of(
-      step,
-      @settings.window.portion_of(step.start, step.end),
-      @settings.distance,
-      @settings.fleet_size(),
-    ) and @found.follows(old @found, passes)
+    passes.are_those_of(step, @settings.distance, @settings.fleet_size())
+      and @found.follows(old @found, passes)
   }
 
   // A wanted encounter is left open just if its objects are in range at the step's end. So a
@@ -45,20 +41,11 @@ pub fn Finder.add(edit self, step: Step) {
     every i in 0..j {
       @found.unsettled.ongoing.has(pair_of(step, i, j))
         == (is_wanted(step.objects[i], step.objects[j], @settings.fleet_size())
-          and @settings.window.has(step.end)
           and approach.separation(step.path(i), step.path(j), 1, 1)
             <= @settings.distance * @settings.distance)
     }
   } by {
-    ends_are_marked(
-      passes,
-      step,
-      @settings.window.portion_of(step.start, step.end),
-      @settings.distance,
-      @settings.fleet_size(),
-      i,
-      j,
-    )
+    ends_are_marked(passes, step, @settings.distance, @settings.fleet_size(), i, j)
   }
 }
 

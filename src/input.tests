@@ -13,9 +13,9 @@ fn report_on(contents: Str, offsets: [Size], settings: Settings) -> Report {
   screen_file(io.open("in"), contents.size, Plan { offsets }, settings)
 }
 
-fn printed(take report: Report) -> Text {
+fn printed(take report: Report, window: Window = Window {}) -> Text {
   listing = report.finish()
-  List.filled_by(listing.piece_count(), index => listing.piece(index).utf8_lossy()).join("")
+  List.filled_by(listing.piece_count(), index => listing.piece(index, window).utf8_lossy()).join("")
 }
 
 const five_km = Settings { distance: 5_000_000, cell_size: none }
@@ -28,9 +28,9 @@ fn everywhere(contents: Str) -> List<Size> { List.filled_by(contents.size, at =>
 // The encounters within 5 km.
 fn listed(rows: Str, window: Window = Window {}) -> List<Text> {
   contents = csv_of(rows)
-  settings = Settings { ..five_km, window, cell_size: each(none, 1, 20_000_000, 1 << 50) }
+  settings = Settings { ..five_km, cell_size: each(none, 1, 20_000_000, 1 << 50) }
   offsets = each(List<Size>(), everywhere(contents))
-  printed(report_on(contents, offsets, settings)).lines()[1..].map(line => "{line}")
+  printed(report_on(contents, offsets, settings), window).lines()[1..].map(line => "{line}")
 }
 
 test "fast objects that pass between two samples are caught" {
@@ -311,10 +311,18 @@ fn random_plan(size: Size, edit rng: random.Rng) -> Plan {
 }
 
 // Unlike `screen_file`, this fails if a share wrongly finds a mistake.
-fn printed_in_shares(contents: Str, plan: Plan, settings: Settings) -> Text {
+fn printed_in_shares(
+  contents: Str,
+  plan: Plan,
+  settings: Settings,
+  window: Window = Window {},
+) -> Text {
   Fs.files["in"] = contents.bytes
   file = io.open("in")
-  printed(screen_shares(file, shares.cut(file, contents.size, plan.offsets), plan, settings))
+  printed(
+    screen_shares(file, shares.cut(file, contents.size, plan.offsets), plan, settings),
+    window,
+  )
 }
 
 test "the report is the model's, whatever the cells, the shares and the window" (
@@ -333,7 +341,7 @@ test "the report is the model's, whatever the cells, the shares and the window" 
 
   plan = random_plan(contents.size, edit rng)
   expect printed_in_shares(contents, plan, settings) == expected
-  expect printed_in_shares(contents, plan, Settings { ..settings, window }) == in_window
+  expect printed_in_shares(contents, plan, settings, window) == in_window
 }
 
 test "so it is when three cores take work from each other, in any order" (seed: u32) {
@@ -343,9 +351,7 @@ test "so it is when three cores take work from each other, in any order" (seed: 
   settings = Settings { distance: 5, cell_size: none }
   expect simulate(
     only: [],
-    () => [settings, Settings { ..settings, window }].map(
-      own => printed_in_shares(contents, plan, own)
-    ),
+    () => [Window {}, window].map(own => printed_in_shares(contents, plan, settings, own)),
   ) == [expected, in_window]
 }
 
@@ -355,8 +361,8 @@ test "windows that divide the time list each encounter once between them" (seed:
   (from, to) = (window.from else 0, window.to else window.from else 0)
   shifts = [Window { to: from - 1 }, Window { from, to }, Window { from: to + 1 }]
   lists = shifts.map(shift => {
-    settings = Settings { distance: 5, cell_size: none, page_rows: rng.below(6), window: shift }
-    csv = printed_in_shares(contents, random_plan(contents.size, edit rng), settings)
+    settings = Settings { distance: 5, cell_size: none, page_rows: rng.below(6) }
+    csv = printed_in_shares(contents, random_plan(contents.size, edit rng), settings, shift)
     csv.replace("time,first,second,miss_km\n", "")
   })
 
@@ -528,9 +534,9 @@ fn random_fleet_case(edit rng: random.Rng) -> FleetCase {
 test "with a fleet, the rows are the model's for its positions put in by hand" (seed: u32) {
   var rng = random.new(seed)
   FleetCase { catalog, settings, expected, window, in_window, .. } = random_fleet_case(edit rng)
-  for (own, rows) in [(settings, expected), (Settings { ..settings, window }, in_window)] {
-    expect printed_in_shares(catalog, random_plan(catalog.size, edit rng), own) == rows
-    expect printed(screen_stream(io.reader("in"), own)) == rows
+  for (own, rows) in [(Window {}, expected), (window, in_window)] {
+    expect printed_in_shares(catalog, random_plan(catalog.size, edit rng), settings, own) == rows
+    expect printed(screen_stream(io.reader("in"), settings), own) == rows
   }
 }
 
@@ -541,12 +547,11 @@ test "so they are when three cores share the fleet and take work from each other
   expect simulate(only: [], () => printed_in_shares(catalog, plan, settings)) == expected
 }
 
-test "the fleet's warnings are the model's, whatever the shares and the window" (seed: u32) {
+test "the fleet's warnings are the model's, whatever the shares" (seed: u32) {
   var rng = random.new(seed)
-  FleetCase { catalog, settings, window, warnings, .. } = random_fleet_case(edit rng)
+  FleetCase { catalog, settings, warnings, .. } = random_fleet_case(edit rng)
   Fs.files["in"] = catalog.bytes
-  own = Settings { ..settings, window: each(Window {}, window) }
-  report = screen_file(io.open("in"), catalog.size, random_plan(catalog.size, edit rng), own)
+  report = screen_file(io.open("in"), catalog.size, random_plan(catalog.size, edit rng), settings)
   if warnings is some(expected) {
     expect report.fleet_warnings() == expected
   } else {

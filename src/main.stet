@@ -27,8 +27,8 @@ data Options {
   distance: Range = 5,  // list objects that come this close
   cell: CellSize?,  // the size of a cell, which only affects speed
   fleet: cli.File?,  // list only these objects' encounters; they may have their own sample times
-  from: Seconds?,  // count only the motion from this second on (the input's first by default)
-  to: Seconds?,  // count only the motion up to this second (the input's last by default)
+  from: Seconds?,  // list only the encounters that are closest at this second or later
+  to: Seconds?,  // list only those that are closest at this second or earlier
 } where are_in_order(from, to), "--from is later than --to"
 
 fn are_in_order(from: Seconds?, to: Seconds?) -> Bool {
@@ -50,7 +50,7 @@ fn read_fleet(file: cli.File?) -> Frozen<Fleet>? {
   Frozen.of(input.read_fleet((try file).path()))
 }
 
-fn print(listing: Listing) {
+fn print(listing: Listing, window: Window) {
   claim if io.write_stdout failed _ { fails }
 
   indexes = List.filled_by(listing.piece_count(), index => Size(index))
@@ -58,7 +58,7 @@ fn print(listing: Listing) {
     indexes,
     :in_order,
     (),
-    index => listing.piece(index),
+    index => listing.piece(index, window),
     (edit _, take csv) => io.write_stdout(csv),
   )
 }
@@ -91,7 +91,6 @@ fn main() -> u8 {
     distance: options.distance.units,
     cell_size: options.cell?.units,
     fleet: own,
-    window: Window { from: options.from?.units, to: options.to?.units },
   }
 
   report = input.screen(options.file?.path(), settings) catch e {
@@ -107,7 +106,8 @@ fn main() -> u8 {
     return io.report(1, "close-pass: no fleet object covers a step of the catalog")
   }
 
-  report.check_covers(settings.window) catch NotCovered(_) {
+  window = Window { from: options.from?.units, to: options.to?.units }
+  report.check_covers(window) catch NotCovered(_) {
     return io.report(1, "close-pass: the input doesn't cover that span")
   }
 
@@ -119,7 +119,7 @@ fn main() -> u8 {
     Log.line("close-pass: warning: {system.unquoted_line(warning)}")
   }
 
-  print(report.finish()) catch e { return io.report(3, "close-pass: output was lost: {e}") }
+  print(report.finish(), window) catch e { return io.report(3, "close-pass: output was lost: {e}") }
 
   0
 }

@@ -1,7 +1,6 @@
 // Gives the exact test to the pairs of one step that may be close.
-import ./approach { AnyInstant, Approach, come_within, is_closest_at, is_nearest_time, separation }
+import ./approach { AnyInstant, come_within, is_closest_at, is_nearest_time, separation }
 import ./encounters { Pair, Pass }
-import ./portion { Portion, whole_step }
 import ./quick_approach
 import ./rows { Row }
 import ./sieve { Suspect }
@@ -21,22 +20,16 @@ pub inline fn is_wanted(a: u32, b: u32, fleet_size: Size?) -> Bool {
   if fleet_size is some(size) { a < size or b < size } else { true }
 }
 
-// These are the passes that comparing every wanted pair of the step's segments would find in this
-// portion of it, once each.
-pub spec fn Passes.are_those_of(
-  self,
-  step: Step,
-  portion: Portion,
-  distance: Distance,
-  fleet_size: Size?,
-) -> Bool {
+// These are the passes that comparing every wanted pair of the step's segments would find, once
+// each.
+pub spec fn Passes.are_those_of(self, step: Step, distance: Distance, fleet_size: Size?) -> Bool {
   opaque
 
-  @are_true(step, portion, distance) and every j in 0..step.objects.size {
+  @are_true(step, distance) and every j in 0..step.objects.size {
     every i in 0..j {
       @count_for(step.objects[i], step.objects[j]) == Int(
         is_wanted(step.objects[i], step.objects[j], fleet_size)
-          and portion.has_meeting(step.path(i), step.path(j), distance)
+          and come_within(step.path(i), step.path(j), distance)
       )
     }
   }
@@ -53,42 +46,37 @@ pub spec fn Passes.goes_on(self, pair: Pair) -> Bool {
 }
 
 // Each pass is that of two of the step's objects.
-pub spec fn Passes.are_true(self, step: Step, portion: Portion, distance: Distance) -> Bool {
+pub spec fn Passes.are_true(self, step: Step, distance: Distance) -> Bool {
   (every row in @whole {
     any suspect: Suspect {
-      is_in(step, suspect) and flight_of(step, portion, suspect).has_encounter(row, distance)
+      is_in(step, suspect) and flight_of(step, suspect).has_encounter(row, distance)
     }
   })
     and every pass in @joinable {
       any suspect: Suspect {
-        is_in(step, suspect) and flight_of(step, portion, suspect).has_pass(pass, distance)
+        is_in(step, suspect) and flight_of(step, suspect).has_pass(pass, distance)
       }
     }
 }
 
-pub simd fn Passes.of(
-  step: Step,
-  portion: Portion,
-  suspects: [Suspect],
-  distance: Distance,
-) -> Passes {
-  claim result.are_true(step, portion, distance)
+pub simd fn Passes.of(step: Step, suspects: [Suspect], distance: Distance) -> Passes {
+  claim result.are_true(step, distance)
 
   // A suspect has one pass if it comes within range, and otherwise none.
   claim every j in 0..step.objects.size {
     every i in 0..j {
       result.count_for(step.objects[i], step.objects[j])
-        == expected_count(step, portion, suspects, i, j, distance)
+        == expected_count(step, suspects, i, j, distance)
     }
   }
 
   var passes = Passes {}
   for at, suspect in suspects {
-    invariant passes.are_true(step, portion, distance)
+    invariant passes.are_true(step, distance)
     invariant every j in 0..step.objects.size {
       every i in 0..j {
         passes.count_for(step.objects[i], step.objects[j])
-          == expected_count(step, portion, suspects[..at], i, j, distance)
+          == expected_count(step, suspects[..at], i, j, distance)
       }
     }
 
@@ -97,8 +85,8 @@ pub simd fn Passes.of(
       step.prefetch(soon.second)
     }
 
-    proof portion.either_way_round(step.path(suspect.first), step.path(suspect.second), distance)
-    match take Flight.of(step, portion, suspect).outcome(distance) {
+    proof approach.either_way_round(step.path(suspect.first), step.path(suspect.second), distance)
+    match take Flight.of(step, suspect).outcome(distance) {
       :apart => {}
       :whole(row) => passes.whole.push(row)
       :joinable(pass) => passes.joinable.push(pass)
@@ -111,26 +99,25 @@ pub simd fn Passes.of(
 pub fn is_close(step: Step, suspect: Suspect, distance: Distance) -> Bool {
   claim result == come_within(step.path(suspect.first), step.path(suspect.second), distance)
 
-  Flight.of(step, whole_step, suspect).outcome(distance) is not :apart
+  Flight.of(step, suspect).outcome(distance) is not :apart
 }
 
 pub spec fn expected_count(
   step: Step,
-  portion: Portion,
   suspects: [Suspect],
   i: Int,
   j: Int,
   distance: Distance,
 ) -> Int {
-  if portion.has_meeting(step.path(i), step.path(j), distance) {
+  if come_within(step.path(i), step.path(j), distance) {
     suspects.count(suspect => suspect.is_of(i, j))
   } else {
     0
   }
 }
 
-// Two objects during a portion of the step from `start` to `end`.
-pub data Flight { pair: Pair, a: Segment, b: Segment, start: Time, end: Time, portion: Portion }
+// Two objects during a step.
+pub data Flight { pair: Pair, a: Segment, b: Segment, start: Time, end: Time }
 
 pub spec fn is_in(step: Step, suspect: Suspect) -> Bool {
   suspect.first < step.objects.size
@@ -147,7 +134,7 @@ pub spec fn pair_of(step: Step, i: Int, j: Int) -> Pair {
   }
 }
 
-pub spec fn flight_of(step: Step, portion: Portion, suspect: Suspect) -> Flight {
+pub spec fn flight_of(step: Step, suspect: Suspect) -> Flight {
   require is_in(step, suspect)
 
   Flight {
@@ -156,12 +143,11 @@ pub spec fn flight_of(step: Step, portion: Portion, suspect: Suspect) -> Flight 
     b: step.path(suspect.second),
     start: step.start,
     end: step.end,
-    portion,
   }
 }
 
-inline fn Flight.of(step: Step, portion: Portion, suspect: Suspect) -> Flight {
-  claim is_in(step, suspect) and result == flight_of(step, portion, suspect)
+inline fn Flight.of(step: Step, suspect: Suspect) -> Flight {
+  claim is_in(step, suspect) and result == flight_of(step, suspect)
 
   Flight {
     pair: Pair.of(step.objects[suspect.first], step.objects[suspect.second]),
@@ -169,7 +155,6 @@ inline fn Flight.of(step: Step, portion: Portion, suspect: Suspect) -> Flight {
     b: step.segment(suspect.second),
     start: step.start,
     end: step.end,
-    portion,
   }
 }
 
@@ -179,18 +164,17 @@ pub spec fn Flight.starts_in_range(self, distance: Distance) -> Bool {
   separation(@a, @b, 0, 1) <= distance * distance
 }
 
-// An encounter can't go on into the next step if the portion stops short of it.
 pub spec fn Flight.ends_in_range(self, distance: Distance) -> Bool {
-  @portion.last == @portion.whole and separation(@a, @b, 1, 1) <= distance * distance
+  separation(@a, @b, 1, 1) <= distance * distance
 }
 
 // The pass is at the first of the closest moments, and says rightly whether it ends in range.
 pub spec fn Flight.has_pass(self, pass: Pass, distance: Distance) -> Bool {
   opaque
 
-  @portion.has_meeting(@a, @b, distance)
+  come_within(@a, @b, distance)
     and pass.pair == @pair
-    and @portion.is_closest(@a, @b, pass.approach)
+    and approach.is_closest(@a, @b, pass.approach)
     and is_nearest_time(pass.time, @start, @end, pass.approach.at.elapsed, pass.approach.at.whole)
     and pass.ends_in_range == @ends_in_range(distance)
 }
@@ -201,8 +185,7 @@ spec data Closest { at: AnyInstant, square: Int }
 pub spec fn Flight.has_encounter(self, row: Row, distance: Distance) -> Bool {
   opaque
 
-  @portion.has_meeting(@a, @b, distance)
-    and @portion.is_whole()
+  come_within(@a, @b, distance)
     and not @starts_in_range(distance)
     and not @ends_in_range(distance)
     and row.a == @pair.lower
@@ -218,17 +201,15 @@ spec fn Flight.is_rounded_to(self, closest: Closest, row: Row) -> Bool {
 }
 
 inline fn Flight.outcome(self, distance: Distance) -> Outcome {
-  claim (result is :apart) == (not @portion.has_meeting(@a, @b, distance))
+  claim (result is :apart) == (not come_within(@a, @b, distance))
   claim if result is :whole(row) { @has_encounter(row, distance) }
   claim if result is :joinable(pass) { @has_pass(pass, distance) }
 
-  ends_in_range = @portion.last == @portion.whole and approach.is_within(@a.to, @b.to, distance)
-  if not @portion.is_whole() {
-    return @joinable(@portion.close_pass(@a, @b, distance), ends_in_range)
+  ends_in_range = approach.is_within(@a.to, @b.to, distance)
+  quick = quick_approach.closest(@a, @b) else {
+    plain = approach.close_pass(@a, @b, distance) else return :apart
+    return :joinable(Pass(@pair, plain.at.time(@start, @end), plain.miss(), plain, ends_in_range))
   }
-
-  quick = quick_approach.closest(@a, @b)
-    else return @joinable(approach.close_pass(@a, @b, distance), ends_in_range)
 
   proof approach.closest_decides(@a, @b, quick.elapsed, quick.whole, quick.scaled_square, distance)
   if not quick.is_within(distance) { return :apart }
@@ -242,9 +223,4 @@ inline fn Flight.outcome(self, distance: Distance) -> Outcome {
   spec at = AnyInstant { elapsed: quick.elapsed, whole: quick.whole }
   prove @is_rounded_to(Closest { at, square: quick.scaled_square }, row)
   :whole(row)
-}
-
-inline fn Flight.joinable(self, take found: Approach?, ends_in_range: Bool) -> Outcome {
-  plain = take found else return :apart
-  :joinable(Pass(@pair, plain.at.time(@start, @end), plain.miss(), plain, ends_in_range))
 }

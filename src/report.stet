@@ -6,7 +6,7 @@ import ./fleet { Fleet }
 import ./listing { Listing }
 import ./rows { Row }
 import ./screener { Findings }
-import ./space { Span }
+import ./space { Span, Time }
 import ./tracks { Roster }
 import ./window { Window }
 
@@ -144,7 +144,7 @@ pub fn Report.check_covers(self, window: Window) {
 
   // If both ends are given, no moment between them is beyond the input.
   claim if succeeds and window.from is not none and window.to is not none {
-    every time: Int { not window.has(time) or @covers(time) }
+    every time: Time { not window.has(time) or @covers(time) }
   }
 
   for end in [window.from, window.to] {

@@ -11,18 +11,16 @@ import ./sieve { Sieve, Suspect }
 import ./sketch { Place, Scale, Sketch }
 import ./space { Distance }
 import ./tracks { Step }
-import ./window { Window }
 
 part proofs/step
 
-// Only the distance, the fleet and the window affect the answer. `page_rows` is how many rows
-// gather before they're packed.
+// Only the distance and the fleet affect the answer. `page_rows` is how many rows gather before
+// they're packed.
 pub data Settings {
   distance: Distance,
   cell_size: Distance?,
   page_rows: Size = 2048,
   fleet: Frozen<Fleet>? = none,
-  window: Window = Window {},
 }
 
 // In a step, the fleet's objects have the lowest numbers.
@@ -43,21 +41,9 @@ pub type Search {
 
 pub fn Search.new() -> Search { Search {} }
 
-// No setting but the distance, the fleet's size and the window affects the answer.
+// No setting but the distance and the fleet's size affects the answer.
 pub fn Search.passes(edit self, step: Step, settings: Settings) -> Passes {
-  claim result.are_those_of(
-    step,
-    settings.window.portion_of(step.start, step.end),
-    settings.distance,
-    settings.fleet_size(),
-  )
-
-  // No time outside the window is ever listed, even after rounding.
-  claim every row in result.whole { settings.window.has(row.time) }
-  claim every pass in result.joinable { settings.window.has(pass.time) }
-
-  portion = settings.window.portion_of(step.start, step.end)
-  if portion.is_empty() { return Passes {} }
+  claim result.are_those_of(step, settings.distance, settings.fleet_size())
 
   var suspects = if origin.recenter(step, proof_only(settings.distance)) is some(moved) {
     @suspects(Step(step.start, step.end, step.objects, moved.from, moved.to), settings)
@@ -66,9 +52,7 @@ pub fn Search.passes(edit self, step: Step, settings: Settings) -> Passes {
   }
 
   keep_wanted(edit suspects, step, settings.fleet_size())
-  found = Passes.of(step, portion, suspects, settings.distance)
-  proof passes.times_are_within(found, step, portion, settings.distance)
-  found
+  Passes.of(step, suspects, settings.distance)
 }
 
 fn keep_wanted(edit suspects: List<Suspect>, step: Step, fleet_size: Size?) {

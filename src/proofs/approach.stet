@@ -108,7 +108,7 @@ proof fn lowest_at_vertex(start: Int, closing: Int, speed_squared: Int, elapsed:
 }
 
 // If any instant is in range, so is the closest one.
-pub proof fn closest_is_in_range(square: Int, scale: Int, other: Int, whole: Int, distance: Int) {
+proof fn closest_is_in_range(square: Int, scale: Int, other: Int, whole: Int, distance: Int) {
   require scale > 0, whole > 0
   claim if square * whole * whole <= other * scale
       and other <= distance * distance * whole * whole {
