@@ -490,3 +490,22 @@ test "the help describes both ends of the span" with scenarios {
     expect help.contains("--from T") and help.contains("--to T")
   })
 }
+
+fn warned(rows: [Str], warnings: [Text]) -> CommandResult {
+  stderr = warnings.map(warning => "close-pass: warning: {warning}\n").join("")
+  CommandResult { ..listing_of(rows), stderr }
+}
+
+test "a gap of over 600 s in the catalog gets a warning, even outside the span" with scenarios {
+  with_tool(() => {
+    day = csv_of(
+      "0,A,7000,0,0 0,B,7001.2,-225,0 60,A,7000,0,0 60,B,7001.2,225,0 660,A,7000,0,0 "
+        + "660,B,7001.2,4725,0 1260.000001,A,7000,0,0 1260.000001,B,7001.2,9225,0"
+    )
+
+    expect result_for(day, each("", "--to 60")) == warned(
+      ["30.000000,A,B,1.200000"],
+      ["no samples between 660.000000 and 1260.000001, so encounters may be missed"],
+    )
+  })
+}
