@@ -1,4 +1,5 @@
 // These tests run the real main on a simulated machine.
+import random
 import sim
 import server/scenarios { CommandResult, run_command, start_command, write_file }
 
@@ -507,5 +508,39 @@ test "a gap of over 600 s in the catalog gets a warning, even outside the span" 
       ["30.000000,A,B,1.200000"],
       ["no samples between 660.000000 and 1260.000001, so encounters may be missed"],
     )
+  })
+}
+
+fn seconds(micros: Int) -> Text {
+  sign = if micros < 0 { "-" } else { "" }
+  "{sign}{micros.abs() / 1_000_000}.{(micros.abs() % 1_000_000).zero_pad(6)}"
+}
+
+test "every long gap gets one warning, in order, even if no track crosses it" (seed: u32)
+    with scenarios {
+  var rng = random.new(seed), rows = List<Text>(), warnings = List<Text>()
+  var times: List<Int> = [-rng.below(2_000_000_000)]
+  for _ in 0..1 + 2 * rng.below(5) {
+    start = times[times.size - 1]
+    step = [1, 599_999_999, 600_000_000, 600_000_001, 1 + rng.below(1 << 48)][rng.below(5)]
+    times.push(start + step)
+    if step > 600_000_000 {
+      gap = "{seconds(start)} and {seconds(start + step)}"
+      warnings.push("no samples between {gap}, so encounters may be missed")
+    }
+  }
+
+  // After each second sample, one track may end and another begin.
+  var object = 0
+  for at, time in times {
+    if at % 2 == 0 and rng.chance(0.5) { object += 1 }
+    rows.push("{seconds(time)},n{object},0,0,0")
+  }
+
+  span = ["--from", "--to"][rng.below(2)] + " " + seconds(times[rng.below(times.size)])
+  with_tool(() => {
+    for options in ["", span] {
+      expect result_for(csv_of(rows.join(" ")), options) == warned([], warnings)
+    }
   })
 }
