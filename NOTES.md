@@ -21,6 +21,7 @@ None.
     quick.
 12. With any span, each row is a whole encounter's closest moment, and spans that don't overlap never
     list the same encounter.
+13. Sampling that's beyond the limits in README.md never gives a list without its warning.
 
 ## Other rules
 - The catalog's objects share their sample times. One may appear late or stop early, but one that
@@ -37,6 +38,7 @@ None.
 - A catalog object with only one sample has no path. It gets a warning, unless the fleet replaces it,
   and the exit code stays 0. A fleet object with one sample gets only the warning that it covers no
   step.
+- A gap of over 600 s between the catalog's times gets its warning even if no track crosses it.
 - A warning that can't be written to standard error doesn't change the exit code.
 - In a row, the two names are in byte order. Rows with the same time are sorted by those names, and
   then by the miss distance, smallest first.

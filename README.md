@@ -26,6 +26,9 @@ input if there's no file.
 - **The input** is CSV with that header and no quoting, in seconds and kilometres, sorted by time.
   Objects share their sample times, which needn't be evenly spaced. An object may appear late or
   stop early, but it can't skip a time.
+- **You're warned wherever two successive sample times are more than 600 s apart:** there are `no
+  samples between T1 and T2, so encounters may be missed`. Keeping within that limit is no promise of
+  accuracy, as a straight path cuts the corner of an orbit in any step.
 - **Every line has to end with a line feed,** even the last. Otherwise the input may have been cut
   short, so it's refused as a mistake. A cut that falls exactly at the end of a line can't be seen,
   so if you use a pipe, check its writer's exit code too, as `set -o pipefail` does.
@@ -162,6 +165,8 @@ A *step* runs from one sample time to the next, and a *segment* is an object's p
 - **Each two successive samples of an object become one segment,** and there are no others. A sample
   is stored exactly or refused, and never dropped. It's refused if its time goes backward. Otherwise,
   a known object's sample is refused just if it's a repeat or follows a gap.
+- **A step is recorded as a gap just if it's over 600 s long,** and no gap is lost as the cores'
+  findings are joined. No row is printed until a warning has been sent for each of those.
 - **No row is printed until the screening has succeeded.** If that or the printing fails, the exit
   code isn't 0.
 - **The check for a last line with no line feed never lets one through,** in the catalog or the fleet.

@@ -151,6 +151,27 @@ test "a window has to lie between the first sample and the last, wherever the fi
   }
 }
 
+test "each long gap is found once and in order, whatever the shares" (seed: u32) {
+  var rng = random.new(seed), times: List<Int> = [0], expected = List<Text>()
+  for _ in 0..rng.below(12) {
+    (start, step) = (times[times.size - 1], 599_999_999 + rng.below(4))
+    times.push(start + step)
+    if step > 600_000_000 {
+      gap = "{millionths(start)} and {millionths(start + step)}"
+      expected.push("no samples between {gap}, so encounters may be missed")
+    }
+  }
+
+  throughout = Object { name: "a", first: 0, positions: times.map(_ => [0, 0, 0]) }
+  contents = contents_for([throughout, random_object("b", times.size, edit rng)], times, edit rng)
+  expect report_on(contents, everywhere(contents), five_km).gap_warnings() == expected
+  plan = random_plan(contents.size, edit rng)
+  expect simulate(
+    only: [],
+    () => screen_file(io.open("in"), contents.size, plan, five_km).gap_warnings(),
+  ) == expected
+}
+
 test "a line may be longer than a block" {
   name = "n".repeat(2 * block_bytes)
   contents = csv_of("0,a,0,0,0 0,{name},1,0,0 1,a,0,0,0 1,{name},2,0,0")

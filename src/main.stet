@@ -50,6 +50,14 @@ fn read_fleet(file: cli.File?) -> Frozen<Fleet>? {
   Frozen.of(input.read_fleet((try file).path()))
 }
 
+fn warn(warnings: [Text]) {
+  claim Log.line.calls.size == warnings.size
+
+  for warning in warnings {
+    Log.line("close-pass: warning: {system.unquoted_line(warning)}")
+  }
+}
+
 fn print(listing: Listing, window: Window) {
   claim if io.write_stdout failed _ { fails }
 
@@ -77,6 +85,13 @@ fn main() -> u8 {
   // Nor if the input doesn't cover the span that was asked for.
   claim before io.write_stdout(_) { Report.check_covers returned _ }
   claim if Report.check_covers failed _ { result == 1 }
+
+  // A list never comes without the warnings about its sampling.
+  claim before io.write_stdout(_) {
+    any lines: List<Text> {
+      Report.gap_warnings returned lines and warn(lines) returned _
+    }
+  }
 
   options = cli.read<Options>("close-pass") catch e { return cli.report(e) }
   own = read_fleet(options.fleet) catch e {
@@ -115,10 +130,8 @@ fn main() -> u8 {
     Log.line("close-pass: warning: {name} has only one sample, so it wasn't screened")
   }
 
-  for warning in fleet_warnings {
-    Log.line("close-pass: warning: {system.unquoted_line(warning)}")
-  }
-
+  warn(fleet_warnings)
+  warn(report.gap_warnings())
   print(report.finish(), window) catch e { return io.report(3, "close-pass: output was lost: {e}") }
 
   0

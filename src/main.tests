@@ -544,3 +544,13 @@ test "every long gap gets one warning, in order, even if no track crosses it" (s
     }
   })
 }
+
+test "input that's refused gets no warning of its gap" with scenarios {
+  with_tool(() => {
+    day = csv_of("0,a,0,0,0 601,a,0,0,0")
+    expect result_for(day + "602,a,0,y,0\n") == refusal(1, "line 4: y isn't a number")
+    expect result_for(day, "--to 602") == not_covered()
+    expect against("0,b,0,0,0 600,b,0,0,0", "0,a,0,0,0 601,a,0,0,0")
+      == refusal(1, "no fleet object covers a step of the catalog")
+  })
+}

@@ -12,10 +12,12 @@ import ./window { Window }
 
 // Each share has its own numbers for the objects, and they're numbered again here. The fleet's come
 // first, and an object that one replaces gets the same number. `unmet` has those of the fleet's
-// names that the catalog hasn't had so far. `times` runs from its first sample to its last.
+// names that the catalog hasn't had so far. `times` runs from its first sample to its last,
+// and `gaps` has its steps that are too long.
 pub type Report {
   listing: Listing,
   times: Span? = none,
+  gaps: List<Span> = [],
   coverage: Coverage? = none,
   unmet: Set<u32> = Set(),
   has_path: List<Bool> = [],
@@ -53,11 +55,14 @@ pub fn Report.of(take findings: Findings, fleet: Frozen<Fleet>?) -> Report {
 
 // Takes the shares in order. Each has to begin with the samples that the last one ended with.
 pub fn Report.add(edit self, take findings: Findings) {
+  claim @gaps == old @gaps + (old findings).roster.gaps
+
   if edit @coverage is some(so_far) {
     so_far.add(findings.coverage else panic("every share has the fleet"))
   }
 
   @times = space.joined(@times, findings.roster.times)
+  @gaps.extend(findings.roster.gaps)
   numbers = @enroll(take findings.roster)
   @add_found(take findings.found, numbers)
 }
@@ -134,6 +139,16 @@ pub fn Report.fleet_warnings(self) -> List<Text> {
 
   all = @coverage else return []
   all.shortfalls(@listing.names).map(short => short.message(@listing.names.text(short.object)))
+}
+
+// They're in order of time.
+pub fn Report.gap_warnings(self) -> List<Text> {
+  claim result.size == @gaps.size
+
+  @gaps.map(gap => {
+    (start, end) = (space.format(gap.start), space.format(gap.end))
+    "no samples between {start} and {end}, so encounters may be missed"
+  })
 }
 
 // Fails unless each end that the window gives is within the input's times.

@@ -4,6 +4,9 @@ import ./names { Names }
 import ./positions { Positions }
 import ./space { Point, Segment, Span, Time }
 
+// Over a longer step, a straight path is too far from an orbit to go without a warning.
+const longest_step = 600_000_000
+
 // The time between two samples. Object `objects[i]` moves from point `i` of `from` to that of `to`.
 pub type Step {
   pub readonly start: Time,
@@ -52,6 +55,7 @@ pub type Tracks {
   pub readonly names: Names,
   lineup: Lineup = Lineup.new(),
   times: Span? = none,
+  gaps: List<Span> = [],
   first_count: Size? = none,
   has_path: List<Bool> = [],
   previous: Frame = Frame {},
@@ -62,8 +66,14 @@ pub type Tracks {
 
 // The objects that were seen. The first `first_count` were there at the first time. One that has
 // only one sample has no path, so it can't be screened. `times` runs from the first sample to the
-// last.
-pub data Roster { names: Names, first_count: Size, has_path: List<Bool>, times: Span? }
+// last, and `gaps` has the steps that are too long.
+pub data Roster {
+  names: Names,
+  first_count: Size,
+  has_path: List<Bool>,
+  times: Span?,
+  gaps: List<Span>,
+}
 
 pub type BadSample = bad_name | out_of_order | repeated(name: Text) | gap(name: Text, missing: Time)
 
@@ -100,6 +110,7 @@ spec fn Tracks.is_latest_step(self, step: Step) -> Bool {
 spec fn Tracks.has_samples_of(self, earlier: Tracks) -> Bool {
   identical(@previous, earlier.previous)
     and @current.time == earlier.current.time
+    and @gaps == earlier.gaps
     and @lineup.previous == earlier.lineup.previous
     and earlier.lineup.current.is_prefix_of(@lineup.current)
     and every at in 0..earlier.lineup.current.size {
@@ -127,9 +138,17 @@ pub inline fn Tracks.advance_to(edit self, time: Time, screen: fn(Step)) {
   claim if old @current.time == time { identical(self, old self) }
   claim if succeeds { @current.time == time }
 
+  // Each step of over 600 s is recorded once, even if no track crosses it.
+  claim if old @current.time is some(start) and time - start > 600 * 1_000_000 {
+    @gaps == old @gaps + [Span { start, end: time }]
+  } else {
+    @gaps == old @gaps
+  }
+
   if @current.time == time { return }
   if @current.time is some(latest) {
     if time < latest { fail BadSample.out_of_order }
+    if time - latest > longest_step { @gaps.push(Span { start: latest, end: time }) }
     @close_frame(screen)
   }
 
@@ -196,9 +215,16 @@ pub fn Tracks.add_expected(edit self, count: Size, points: Positions, first: Siz
 pub fn Tracks.finish(take self, screen: fn(Step)) -> Roster {
   claim before hand_over(step, _) { (old self).is_latest_step(step) }
   claim hand_over.calls.size == Int((old self).has_step())
+  claim result.gaps == old @gaps
 
   @close_frame(screen)
-  Roster { names: @names, first_count: @first_count else 0, has_path: @has_path, times: @times }
+  Roster {
+    names: @names,
+    first_count: @first_count else 0,
+    has_path: @has_path,
+    times: @times,
+    gaps: @gaps,
+  }
 }
 
 spec fn Tracks.has_step(self) -> Bool { @previous.time is not none and @current.time is not none }
