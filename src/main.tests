@@ -118,6 +118,17 @@ test "wrong options and missing files exit with 2" with scenarios {
   })
 }
 
+test "a second fleet is refused, and so is a second distance by its other name" with scenarios {
+  with_tool(() => {
+    write_file("a.csv", csv_of("0,A,1,0,0 120,A,1,0,0"))
+    write_file("b.csv", csv_of("0,B,100,0,0 120,B,100,0,0"))
+    expect result_for(csv_of("0,D,0,0,0 60,D,0,0,0 120,D,0,0,0"), "--fleet a.csv --fleet b.csv")
+      == refusal(2, "--fleet was given twice (see --help)")
+    expect result_for(tracks, "-d 5 --distance 5")
+      == refusal(2, "--distance was given twice (see --help)")
+  })
+}
+
 test "a reader that goes away means that output was lost" with scenarios {
   with_tool(() => {
     process = start_command("in")
