@@ -22,6 +22,7 @@ None.
 12. With any span, each row is a whole encounter's closest moment, and spans that don't overlap never
     list the same encounter.
 13. Sampling that's beyond the limits in README.md never gives a list without its warning.
+14. No option that I give is silently dropped.
 
 ## Other rules
 - The catalog's objects share their sample times. One may appear late or stop early, but one that

@@ -21,7 +21,7 @@ The two are 318 km apart at both samples, but it prints:
 
 ## Using it
 `close-pass [--distance KM] [--cell KM] [--fleet FILE] [--from T] [--to T] [FILE]` reads standard
-input if there's no file.
+input if there's no file. An option that's given twice is refused, even with the same value.
 
 - **The input** is CSV with that header and no quoting, in seconds and kilometres, sorted by time.
   Objects share their sample times, which needn't be evenly spaced. An object may appear late or

@@ -93,7 +93,7 @@ fn main() -> u8 {
     }
   }
 
-  options = cli.read<Options>("close-pass") catch e { return cli.report(e) }
+  options = cli.read<Options>("close-pass", reject_repeats: true) catch e { return cli.report(e) }
   own = read_fleet(options.fleet) catch e {
     return match e {
       BadInput(bad) =>

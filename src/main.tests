@@ -129,6 +129,17 @@ test "a second fleet is refused, and so is a second distance by its other name" 
   })
 }
 
+test "so is any option that's given twice, even with the same value" with scenarios {
+  with_tool(() => {
+    for name in ["--distance", "--cell", "--fleet", "--from", "--to"] {
+      expect run_command("{name} 5 in {name}=5")
+        == refusal(2, "{name} was given twice (see --help)")
+    }
+
+    expect run_command("in -d 5 -d6") == refusal(2, "--distance was given twice (see --help)")
+  })
+}
+
 test "a reader that goes away means that output was lost" with scenarios {
   with_tool(() => {
     process = start_command("in")
