@@ -576,3 +576,12 @@ test "input that's refused gets no warning of its gap" with scenarios {
       == refusal(1, "no fleet object covers a step of the catalog")
   })
 }
+
+test "a fleet sample that's very close to another gets a warning" with scenarios {
+  with_tool(() => {
+    // Without its third sample, SAT hits D at 10 s.
+    own = "-30,SAT,7000,-225,0 30,SAT,7000,225,0 30.001,SAT,7000.001,225.0075,0 90,SAT,7000,675,0"
+    expect against(own, "0,D,7000,75,0 60,D,7000,75,0")
+      == warned([], ["SAT has very uneven samples at 30.000000, so its fit may be far off"])
+  })
+}
