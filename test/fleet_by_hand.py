@@ -50,6 +50,11 @@ def by_hand(fleet, catalog, times, distance):
             first, last = exact.decimal(samples[0][0]), exact.decimal(samples[-1][0])
             warnings.append(f"close-pass: warning: {name} was only screened from {first} to {last}")
 
+    for start, end in zip(times, times[1:]):
+        if end - start > 600 * MILLION:
+            gap = f"{exact.decimal(start)} and {exact.decimal(end)}"
+            warnings.append(f"close-pass: warning: no samples between {gap}, so encounters may be missed")
+
     write("merged.csv", {**catalog, **fitted})
     code, rows, _ = run(f'"$PROGRAM" -d {distance} merged.csv')
     return code, [row for row in rows if fleet.keys() & row.split(",")[1:3]], warnings
