@@ -585,3 +585,69 @@ test "a fleet sample that's very close to another gets a warning" with scenarios
       == warned([], ["SAT has very uneven samples at 30.000000, so its fit may be far off"])
   })
 }
+
+// Each interval is about the last one, or about a hundred times as long or as short.
+fn ragged_times(edit rng: random.Rng) -> List<Int> {
+  var times: List<Int> = [-rng.below(1_000_000)], interval = 100 * (1 + rng.below(1 << 20))
+  for _ in 0..rng.below(7) {
+    times.push(times[times.size - 1] + interval)
+    near = [interval, interval, interval * 100, interval / 100][rng.below(4)]
+    interval = (near + rng.below(3) - 1).clamp(1, 600_000_000)
+  }
+
+  times
+}
+
+fn uneven_warning(name: Str, times: [Int]) -> Text? {
+  for at in 2..times.size {
+    intervals = [times[at - 1] - times[at - 2], times[at] - times[at - 1]].sorted()
+    if intervals[1] > 100 * intervals[0] {
+      return "{name} has very uneven samples at {seconds(times[at - 1])}, so its fit may be far off"
+    }
+  }
+
+  none
+}
+
+test "each fleet object with very uneven samples gets one warning, in byte order" (seed: u32)
+    with scenarios {
+  var rng = random.new(seed), warnings = List<Text>()
+  var samples: List<(Int, Text)> = [(0, "even"), (1, "even")]
+  for name in ["B", "a", "ab", "é"] {
+    times = ragged_times(edit rng)
+    for time in times { samples.push((time, name)) }
+    if uneven_warning(name, times) is some(warning) { warnings.push(warning) }
+  }
+
+  own = samples.sorted().map(((time, name)) => "{seconds(time)},{name},0,0,0").join(" ")
+  with_tool(() => {
+    for options in ["-d 5", "--to 0"] {
+      result = against(own, "0,far,99,0,0 0.000001,far,99,0,0", options)
+      expect result.exit_code == 0
+      expect result.stderr.lines().filter(line => not line.contains("screened")).join("\n")
+        == warned([], warnings).stderr.trim()
+    }
+  })
+}
+
+test "the sampling's warnings follow the others, and a refused input gets none" with scenarios {
+  with_tool(() => {
+    own = "0,b,9,0,0 0,a,0,0,0 1,b,9,0,0 101,a,0,0,0 102,a,0,0,0 102,b,9,0,0"
+    catalog = "0,x,99,0,0 60,x,99,0,0 661,x,99,0,0 661,z,0,0,0"
+    expect against(own, catalog) == warned(
+      [],
+      [
+        "z has only one sample, so it wasn't screened",
+        "a was only screened from 0.000000 to 60.000000",
+        "b was only screened from 0.000000 to 60.000000",
+        "no samples between 60.000000 and 661.000000, so encounters may be missed",
+        "a has very uneven samples at 101.000000, so its fit may be far off",
+        "b has very uneven samples at 1.000000, so its fit may be far off",
+      ],
+    )
+
+    expect against(own, catalog + " 662,x,y,0,0") == refusal(1, "line 6: x isn't a number")
+    expect against(own, catalog, "--from -1") == not_covered()
+    expect against(own, "0,x,0,0,0") == refusal(1, "no fleet object covers a step of the catalog")
+  })
+}
