@@ -40,6 +40,8 @@ None.
   and the exit code stays 0. A fleet object with one sample gets only the warning that it covers no
   step.
 - A gap of over 600 s between the catalog's times gets its warning even if no track crosses it.
+- All of a fleet object's samples count for the warning that they're uneven, even those that no fit
+  uses, and even if the object covers no step.
 - A warning that can't be written to standard error doesn't change the exit code.
 - In a row, the two names are in byte order. Rows with the same time are sorted by those names, and
   then by the miss distance, smallest first.

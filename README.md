@@ -36,6 +36,9 @@ input if there's no file. An option that's given twice is refused, even with the
   apart, 5 km by default. It gets one row, with its closest moment. Rows are sorted by time.
 - **`--cell`** is the size of a cell, which only affects speed. By default it suits the objects'
   speed.
+- **Warnings** go to standard error, and change no row or exit code. Those of single samples and of
+  when the fleet was screened come first, then the catalog's gaps in order of time, and then the
+  fleet's uneven samples by name, in byte order. Input that's refused gets none.
 - **The exit code** is 1 for a mistake in the input or a span that it doesn't cover, 2 for a wrong
   option or a file that's unreadable or changes as it's read, and 3 if output was lost. No rows are
   printed unless the whole input was good. A warning that can't be written to standard error is
@@ -123,9 +126,12 @@ The fleet's SAT replaces the catalog's, and ROCK and STONE aren't yours, so it p
   before and four after, or the eight at that end of the track, or all of them if there are fewer.
   The exact value is rounded to six places, with a half going away from zero, and it's a mistake if
   that's 1e10 or more in size. Between those positions, the object moves straight.
-- **Coarse or very uneven samples make the fit less accurate,** and nothing warns of that. So does
-  having fewer than eight, or being near the end of a track, so let yours run four samples past the
-  catalog's times at each end.
+- **You're warned if the intervals before and after a sample differ by a factor of more than 100,** as
+  they may where two files were joined. The object `has very uneven samples at T, so its fit may be
+  far off`, where T is the earliest such sample. Keeping within that limit is no promise of accuracy.
+  Coarse or less uneven samples make the fit worse too, with no warning. So does having fewer than
+  eight, or being near the end of a track, so let yours run four samples past the catalog's times at
+  each end.
 - **A fleet object replaces the catalog's object of the same name** for the whole run, even where it
   has no samples itself. The replaced lines are still checked, and their times still count.
 - **You're warned of each fleet object that wasn't screened over all of the catalog's times:** it
@@ -182,6 +188,8 @@ With a fleet:
 - **Each fleet object that's recorded as missing some of the catalog's steps is picked for one
   warning.** If all are recorded as missing every step, or reading the fleet fails, no row is printed
   and the exit code isn't 0.
+- **An object is picked for one warning of uneven samples just if it has them,** with its earliest. No
+  row is printed until a warning has been sent for each of those.
 - **No track of the fleet is out of order or has a gap of over 600 s.**
 
 With `--from` or `--to`:
@@ -208,8 +216,8 @@ With `--from` or `--to`:
   of a row's names comes first, and the text of a row.
 - That a step gets the fits for its own two times, and marking the replaced objects.
 - Recording the input's first and last times, and when each fleet object was screened.
-- That the warnings are printed, their text and order, and that a lost one doesn't change the exit
-  code.
+- That the warnings of single samples and of when the fleet was screened are printed. The text and
+  order of all the warnings, and that a lost one doesn't change the exit code.
 - That good input is accepted without a panic, that the cells and the estimates save any work, and
   how much memory a step takes.
 

@@ -93,6 +93,12 @@ fn main() -> u8 {
     }
   }
 
+  claim before io.write_stdout(_) {
+    read_fleet returned none or any lines: List<Text> {
+      Fleet.uneven_warnings returned lines and warn(lines) returned _
+    }
+  }
+
   options = cli.read<Options>("close-pass", reject_repeats: true) catch e { return cli.report(e) }
   own = read_fleet(options.fleet) catch e {
     return match e {
@@ -132,6 +138,7 @@ fn main() -> u8 {
 
   warn(fleet_warnings)
   warn(report.gap_warnings())
+  if own is some(whole) { warn(whole.uneven_warnings()) }
   print(report.finish(), window) catch e { return io.report(3, "close-pass: output was lost: {e}") }
 
   0

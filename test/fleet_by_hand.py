@@ -55,6 +55,13 @@ def by_hand(fleet, catalog, times, distance):
             gap = f"{exact.decimal(start)} and {exact.decimal(end)}"
             warnings.append(f"close-pass: warning: no samples between {gap}, so encounters may be missed")
 
+    for name, samples in sorted(fleet.items()):
+        own = [time for time, _ in samples]
+        uneven = [b for a, b, c in zip(own, own[1:], own[2:]) if not Fraction(1, 100) <= Fraction(b - a, c - b) <= 100]
+        if uneven:
+            where = f"{name} has very uneven samples at {exact.decimal(uneven[0])}"
+            warnings.append(f"close-pass: warning: {where}, so its fit may be far off")
+
     write("merged.csv", {**catalog, **fitted})
     code, rows, _ = run(f'"$PROGRAM" -d {distance} merged.csv')
     return code, [row for row in rows if fleet.keys() & row.split(",")[1:3]], warnings
