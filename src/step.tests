@@ -312,3 +312,16 @@ test "with a fleet, only the pairs with one of its objects have passes" {
   expect found.joinable.map(pass => (pass.pair.lower, pass.pair.higher)).sorted()
     == [(0, 1), (0, 2), (0, 3), (1, 2), (1, 3)]
 }
+
+// The step's first `size` objects are the fleet's.
+fn with_fleet(size: Int, distance: Distance, cell_size: Distance? = none) -> Settings {
+  samples = List.filled_by(size, object => "0,n{object},0,0,0\n").join("")
+  Settings { distance, cell_size, fleet: Frozen.of(fleet_in("time,object,x,y,z\n" + samples)) }
+}
+
+test "one fleet object takes little memory, though a crowd is parked at the origin" {
+  parked = Point { x: 0, y: 0, z: 0 }
+  var segments = formation(2, 7_000_000_000, 0, 400_000_000)
+  segments.grow_by(1500, Segment { from: parked, to: parked })
+  expect count_in_little_memory(segments, with_fleet(1, 5_000_000)) == 1
+}
