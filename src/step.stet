@@ -72,13 +72,22 @@ fn keep_wanted(edit suspects: List<Suspect>, step: Step, fleet_size: Size?) {
   )
 }
 
-// Returns each close pair once, and some others.
+// Returns each wanted pair that's close once, and some other wanted pairs.
 fn Search.suspects(edit self, step: Step, settings: Settings) -> List<Suspect> {
   claim every j in 0..step.objects.size {
     every i in 0..j {
-      if come_within(step.path(i), step.path(j), settings.distance) {
+      if is_wanted(step.objects[i], step.objects[j], settings.fleet_size())
+          and come_within(step.path(i), step.path(j), settings.distance) {
         result.count(suspect => suspect.is_of(i, j)) == 1
       }
+    }
+  }
+
+  // A crowd in the catalog has far too many pairs to gather them and drop them later.
+  claim every j in 0..step.objects.size {
+    every i in 0..j {
+      is_wanted(step.objects[i], step.objects[j], settings.fleet_size())
+        or not result.any(suspect => suspect.is_of(i, j))
     }
   }
 

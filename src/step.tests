@@ -325,3 +325,19 @@ test "one fleet object takes little memory, though a crowd is parked at the orig
   segments.grow_by(1500, Segment { from: parked, to: parked })
   expect count_in_little_memory(segments, with_fleet(1, 5_000_000)) == 1
 }
+
+test "so does a fleet of any size, however close the catalog's objects are to each other" (
+  seed: u32,
+) {
+  var rng = random.new(seed)
+  (distance, length) = (any_size(40, edit rng), any_size(40, edit rng))
+  (size, gap) = (2 + any_size(9, edit rng), distance + 1 + any_size(30, edit rng))
+
+  // The crowd is just out of the fleet's range, or any way from it.
+  crowd_gap = any_size(40, edit rng) % (distance + 1)
+  segments = formation(size, 0, gap, length)
+    + formation(1500, -12 * crowd_gap - gap - any_size(53, edit rng), crowd_gap, length)
+
+  cell_size = if rng.chance(0.5) { none } else { Distance(any_size(53, edit rng)) }
+  expect count_in_little_memory(segments, with_fleet(size, distance, cell_size)) == 1
+}
