@@ -148,6 +148,10 @@ bytes a sample, and most of the extra time goes to the exact fits.
 | 100 | 1,200 | 1.2 s | 40 MB |
 | 5,000 | 48,000 | 18 s | 320 MB |
 
+The catalog's own close pairs cost little or nothing. With one fleet object, that day takes under a
+second and 40 MB within 500 or 1,000 km, or with 1,000 more objects parked at one point. Ten minutes
+of a breakup into 20,000 fragments take 0.03 s.
+
 ## What's proved
 Each stage is proved by itself, from the samples that were read to the rows that are to be printed.
 That the stages add up to the right list for a whole run is only tested, and the next section names
@@ -219,7 +223,7 @@ With `--from` or `--to`:
 - That the warnings of single samples and of when the fleet was screened are printed. The text and
   order of all the warnings, and that a lost one doesn't change the exit code.
 - That good input is accepted without a panic, that the cells and the estimates save any work, and
-  how much memory a step takes.
+  how much time and memory a step takes.
 
 Whole reports are compared with a separate model's, with several cores at once, and with exact
 fractions in Python at scales from millimetres to billions of kilometres. A fleet's rows and
@@ -242,6 +246,7 @@ picked by hand from the whole list.
 | sketch | Reduces each segment to a few small numbers |
 | grid, cell_table, counting_sort | File the segments under their cells, in a flat table that's reused at each step |
 | sieve, estimates | Pick the pairs in each cell that are at the same height and may be close |
+| fleet_sieve | Picks just those with a fleet object, for a small fleet or a crowded catalog |
 | passes, approach, quick_approach | The exact test, in big numbers and in 128 bits |
 | step | Finds one step's passes. `Search.passes` claims that they're those of every pair |
 | finder, encounters | Join the passes across steps |

@@ -76,6 +76,19 @@ pub spec fn is_end(entries: [Entry], index_bits: IndexBits, bucket: Int, end: In
   every at, entry in entries { (at < end) == (bucket_of(entry, index_bits) <= bucket) }
 }
 
+// The bucket has just the entries from `start` up to `end`.
+pub spec fn is_bucket(
+  entries: [Entry],
+  index_bits: IndexBits,
+  bucket: Int,
+  start: Int,
+  end: Int,
+) -> Bool {
+  every at, entry in entries {
+    (start <= at < end) == (bucket_of(entry, index_bits) == bucket)
+  }
+}
+
 pub fn CellTable.new() -> CellTable { CellTable {} }
 
 pub fn CellTable.entries(self) -> [Entry] { @sorted[..@size] }
@@ -85,6 +98,21 @@ pub fn CellTable.bucket_end(self, at: Size) -> Size {
   claim is_end(@entries(), @index_bits, bucket_of(@entries()[at], @index_bits), result)
 
   @cursors[@entries()[at] >> @index_bits]
+}
+
+// The indexes at which that bucket starts and ends.
+pub fn CellTable.bucket_around(self, at: Size) -> (Size, Size) {
+  claim result.0 <= at < result.1
+  claim is_bucket(
+    @entries(),
+    @index_bits,
+    bucket_of(@entries()[at], @index_bits),
+    result.0,
+    result.1,
+  )
+
+  bucket = @entries()[at] >> @index_bits
+  (@entries()[..at].partition_point(entry => entry >> @index_bits < bucket), @bucket_end(at))
 }
 
 // Replaces the table's contents with the step's segments, which have these places.

@@ -539,6 +539,7 @@ fn random_fleet_case(edit rng: random.Rng) -> FleetCase {
       distance,
       cell_size: none,
       page_rows: rng.below(6),
+      small_fleet_ratio: u8(rng.below(3)),
       fleet: Frozen.of(fleet_in(fleet_of(fliers))),
     },
     expected: model(all, times, distance, Window {}, names),

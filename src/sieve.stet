@@ -6,7 +6,7 @@ import ./estimates { Limits, high_half }
 import ./grid { hash_width }
 import ./sketch { Sketch, end_field, highest_field, lowest_field, wild }
 
-part proofs/sieve
+part fleet_sieve, proofs/sieve, proofs/fleet_sieve
 
 const lanes = 32
 
@@ -331,13 +331,7 @@ inline fn Run.sweep_row(self, at: Size, limit: i16, edit matches: [Matches], sta
   claim @is_swept(at, at + lanes, limit, matches[..result])
 
   own = @rows(at)
-
-  // A bucket's wild segments come first, and match all that they're compared with.
-  var limits = zeros
-  for k in 0..lanes {
-    limits[k] = if own.lowest[k] == wild { i16.max_value() } else { limit }
-  }
-
+  limits = limits_for(own, limit)
   var count = start
   for other in at + 1..@bucket.size - lanes + 1 {
     invariant every i in at..at + lanes {
@@ -360,6 +354,20 @@ inline fn Run.sweep_row(self, at: Size, limit: i16, edit matches: [Matches], sta
   }
 
   count
+}
+
+// A bucket's wild segments come first, and match all that they're compared with.
+inline fn limits_for(own: Rows, limit: i16) -> Row {
+  claim every k in 0..lanes {
+    result[k] == if own.lowest[k] == wild { i16.max_value() } else { limit }
+  }
+
+  var limits = zeros
+  for k in 0..lanes {
+    limits[k] = if own.lowest[k] == wild { i16.max_value() } else { limit }
+  }
+
+  limits
 }
 
 inline fn Run.rows(self, at: Size) -> Rows {

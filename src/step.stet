@@ -7,7 +7,7 @@ import ./geometry
 import ./grid { Cell }
 import ./origin
 import ./passes { Passes, is_close, is_wanted }
-import ./sieve { Sieve, Suspect }
+import ./sieve { Owners, Sieve, Suspect }
 import ./sketch { Place, Scale, Sketch }
 import ./space { Distance }
 import ./tracks { Step }
@@ -15,11 +15,12 @@ import ./tracks { Step }
 part proofs/step
 
 // Only the distance and the fleet affect the answer. `page_rows` is how many rows gather before
-// they're packed.
+// they're packed. A fleet is small if a step has `small_fleet_ratio` times as many objects.
 pub data Settings {
   distance: Distance,
   cell_size: Distance?,
   page_rows: Size = 2048,
+  small_fleet_ratio: u8 = 128,
   fleet: Frozen<Fleet>? = none,
 }
 
@@ -28,6 +29,11 @@ pub fn Settings.fleet_size(self) -> Size? {
   claim if @fleet is some(own) { result == own.tracks.size } else { result is none }
 
   @fleet?.tracks.size
+}
+
+// Without a fleet, every object counts as the fleet's.
+spec fn Settings.owners(self, step: Step) -> Owners {
+  Owners { objects: step.objects, fleet_size: @fleet_size() else (1 << 32) }
 }
 
 // Working space, which one thread uses for step after step.
@@ -45,31 +51,13 @@ pub fn Search.new() -> Search { Search {} }
 pub fn Search.passes(edit self, step: Step, settings: Settings) -> Passes {
   claim result.are_those_of(step, settings.distance, settings.fleet_size())
 
-  var suspects = if origin.recenter(step, proof_only(settings.distance)) is some(moved) {
+  suspects = if origin.recenter(step, proof_only(settings.distance)) is some(moved) {
     @suspects(Step(step.start, step.end, step.objects, moved.from, moved.to), settings)
   } else {
     @suspects(step, settings)
   }
 
-  keep_wanted(edit suspects, step, settings.fleet_size())
   Passes.of(step, suspects, settings.distance)
-}
-
-fn keep_wanted(edit suspects: List<Suspect>, step: Step, fleet_size: Size?) {
-  claim every j in 0..step.objects.size {
-    every i in 0..j {
-      suspects.count(suspect => suspect.is_of(i, j))
-        == if is_wanted(step.objects[i], step.objects[j], fleet_size) {
-          (old suspects).count(suspect => suspect.is_of(i, j))
-        } else {
-          0
-        }
-    }
-  }
-
-  suspects.retain(
-    pair => is_wanted(step.objects[pair.first], step.objects[pair.second], fleet_size)
-  )
 }
 
 // Returns each wanted pair that's close once, and some other wanted pairs.
@@ -83,7 +71,7 @@ fn Search.suspects(edit self, step: Step, settings: Settings) -> List<Suspect> {
     }
   }
 
-  // A crowd in the catalog has far too many pairs to gather them and drop them later.
+  // A crowd in the catalog has far too many pairs to keep them and drop them later.
   claim every j in 0..step.objects.size {
     every i in 0..j {
       is_wanted(step.objects[i], step.objects[j], settings.fleet_size())
@@ -99,11 +87,11 @@ fn Search.suspects(edit self, step: Step, settings: Settings) -> List<Suspect> {
   var kept = List<Suspect>(), done: Size = 0
   @seen.clear()
   while done < @table.entries().size {
-    invariant is_index(@seen, kept)
+    invariant is_index(@seen, kept) and are_wanted(kept, step, settings)
     invariant has_close_pairs(
       kept,
       step,
-      settings.distance,
+      settings,
       @table.entries(),
       done,
       @table.index_bits,
@@ -111,22 +99,59 @@ fn Search.suspects(edit self, step: Step, settings: Settings) -> List<Suspect> {
       limits,
     )
 
-    (found, end) = @sieve.sift(@table, done, @sketches, limits)
+    (found, end) = @sift(step, settings, done, limits)
     done = end
-    add_new(found, step, settings.distance, done == @table.entries().size, edit kept, edit @seen)
+    add_new(found, step, settings, done == @table.entries().size, edit kept, edit @seen)
   }
 
   prove every j in 0..step.objects.size {
     every i in 0..j {
-      if come_within(step.path(i), step.path(j), settings.distance) {
+      if is_wanted(step.objects[i], step.objects[j], settings.fleet_size())
+          and come_within(step.path(i), step.path(j), settings.distance) {
         kept.any(suspect => suspect.is_of(i, j))
       }
     }
   } by {
-    is_found(step, scale, @table.entries(), @table.index_bits, @sketches, limits, kept, i, j)
+    is_found(
+      step,
+      settings,
+      scale,
+      @table.entries(),
+      @table.index_bits,
+      @sketches,
+      limits,
+      kept,
+      i,
+      j,
+    )
   }
 
   kept
+}
+
+// Returns the next lot of suspects, from the table's entry `first` on, and where it stopped.
+//
+// For a large fleet, it's quickest to sift every pair and drop the catalog's own. But if they don't
+// all fit in one lot, there's a crowd, which may have far more of those than wanted ones.
+fn Search.sift(
+  edit self,
+  step: Step,
+  settings: Settings,
+  first: Size,
+  limits: Limits,
+) -> (List<Suspect>, Size) {
+  proved require sieve.is_ready(@table.entries(), @table.index_bits, @sketches)
+  claim identical(self, Search { ..old self, sieve: @sieve })
+  claim settings.owners(step)
+    .has_pairs(result.0, @table.entries(), first, result.1, @table.index_bits, @sketches, limits)
+
+  if settings.fleet_size() is some(fleet_size)
+      and (fleet_size * settings.small_fleet_ratio <= step.objects.size or first > 0) {
+    owners = Owners { objects: step.objects, fleet_size }
+    return @sieve.sift_fleet(@table, first, @sketches, limits, owners)
+  }
+
+  @sieve.sift(@table, first, @sketches, limits)
 }
 
 // `kept` has each pair once at most, and `seen` has their keys.
@@ -138,32 +163,39 @@ spec fn is_index(seen: Set<u64>, kept: [Suspect]) -> Bool {
   }
 }
 
-// A pair turns up once for each cell that it shares. Pairs that aren't close mustn't pile up, so
-// they're dropped from all but the last lot, which is usually the only one.
+// Adds the wanted pairs, each of which turns up once for each cell that it shares. Those that
+// aren't close mustn't pile up, so they're dropped from all but the last lot, which is usually the
+// only one.
 fn add_new(
   found: [Suspect],
   step: Step,
-  distance: Distance,
+  settings: Settings,
   is_last: Bool,
   edit kept: List<Suspect>,
   edit seen: Set<u64>,
 ) {
-  proved require is_index(seen, kept)
-  claim is_index(seen, kept) and (old kept).is_prefix_of(kept)
+  proved require is_index(seen, kept), are_wanted(kept, step, settings)
+  claim is_index(seen, kept) and are_wanted(kept, step, settings) and (old kept).is_prefix_of(kept)
   claim every pair in found {
-    not come_within(step.path(pair.first), step.path(pair.second), distance)
+    not is_wanted_pair(pair, step, settings)
+      or not come_within(step.path(pair.first), step.path(pair.second), settings.distance)
       or kept.any(suspect => suspect.is_of(pair.first, pair.second))
   }
 
   for at, pair in found {
-    invariant is_index(seen, kept)
+    invariant is_index(seen, kept) and are_wanted(kept, step, settings)
     invariant every done in found[..at] {
-      not come_within(step.path(done.first), step.path(done.second), distance)
+      not is_wanted_pair(done, step, settings)
+        or not come_within(step.path(done.first), step.path(done.second), settings.distance)
         or seen.has(key(done.first, done.second))
     }
 
+    if not is_wanted(step.objects[pair.first], step.objects[pair.second], settings.fleet_size()) {
+      continue
+    }
+
     own = key(pair.first, pair.second)
-    if not is_last and (seen.has(own) or not is_close(step, pair, distance)) { continue }
+    if not is_last and (seen.has(own) or not is_close(step, pair, settings.distance)) { continue }
     if seen.add(own) { kept.push(pair) }
   }
 

@@ -73,6 +73,36 @@ test "the same holds for any segments and settings" (segments: [Segment; 4], set
   var search = Search.new()
   expect find_hits(segments, settings, edit search)
     == compare_every_pair(segments, settings.distance)
+      .filter(hit => hit.first < (settings.fleet?.tracks.size else 4))
+}
+
+test "with a fleet, the hits are those that have one of its objects, however it's sifted" (
+  seed: u32,
+  extent: Extent,
+) {
+  var rng = random.new(seed), search = Search.new()
+  for _ in 0..3 {
+    // Most are slow, so that they're told apart by their sketches, and a few cross everything.
+    segments = List.filled_by(rng.below(70), _ => {
+      (from, to) = (lattice_point(edit rng, extent.unit), lattice_point(edit rng, extent.unit))
+      Segment {
+        from,
+        to: if rng.chance(0.05) {
+          to
+        } else {
+          Point { ..from, x: from.x + to.x / 20 - from.x / 20 }
+        },
+      }
+    })
+
+    (size, distance) = (rng.below(segments.size + 1), rng.below(12) * extent.unit)
+    cell_size = if rng.chance(0.5) { none } else { Distance(rng.below(20) * extent.unit) }
+    expected = compare_every_pair(segments, distance).filter(hit => hit.first < size)
+    for small_fleet_ratio in [u8(0), 255] {
+      settings = Settings { ..with_fleet(size, distance, cell_size), small_fleet_ratio }
+      expect find_hits(segments, settings, edit search) == expected
+    }
+  }
 }
 
 test "the estimate keeps a collision between the longest paths" (seed: u32) {
@@ -340,4 +370,14 @@ test "so does a fleet of any size, however close the catalog's objects are to ea
 
   cell_size = if rng.chance(0.5) { none } else { Distance(any_size(53, edit rng)) }
   expect count_in_little_memory(segments, with_fleet(size, distance, cell_size)) == 1
+}
+
+test "a fleet inside a crowd meets each of its objects once, though that takes many lots" {
+  here = Point { x: 1_000_000, y: 1_000_000, z: 1_000_000 }
+  scene = Scene.of(List.filled(700, Segment { from: here, to: here }))
+  settings = Settings { ..with_fleet(250, 1, 1 << 40), small_fleet_ratio: each(u8(0), 255) }
+  var search = Search.new()
+  found = search.suspects(scene.step(), settings)
+  expect found.size == 250 * 249 / 2 + 250 * 450
+  expect found.all(pair => min(pair.first, pair.second) < 250)
 }

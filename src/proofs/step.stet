@@ -1,22 +1,34 @@
 part of step
 
-// Of the due pairs that start with one of the first `done` entries, `found` has those that are
+spec fn is_wanted_pair(pair: Suspect, step: Step, settings: Settings) -> Bool {
+  step.objects.get(pair.first) is some(a)
+    and step.objects.get(pair.second) is some(b)
+    and is_wanted(a, b, settings.fleet_size())
+}
+
+spec fn are_wanted(pairs: [Suspect], step: Step, settings: Settings) -> Bool {
+  every pair in pairs { is_wanted_pair(pair, step, settings) }
+}
+
+// Of the wanted pairs that are due and whose turn is before `done`, `found` has those that are
 // close.
 spec fn has_close_pairs(
   found: [Suspect],
   step: Step,
-  distance: Distance,
+  settings: Settings,
   entries: [Entry],
   done: Int,
   index_bits: IndexBits,
   sketches: [Sketch],
   limits: Limits,
 ) -> Bool {
-  every i in 0..min(done, entries.size) {
+  every i in 0..entries.size {
     every j in i + 1..entries.size {
       pair = sieve.pair_of(entries[i], entries[j], index_bits)
-      not sieve.is_due(entries[i], entries[j], index_bits, sketches, limits)
-        or not come_within(step.path(pair.first), step.path(pair.second), distance)
+      settings.owners(step).turn(entries, index_bits, i, j) >= min(done, entries.size)
+        or not is_wanted_pair(pair, step, settings)
+        or not sieve.is_due(entries[i], entries[j], index_bits, sketches, limits)
+        or not come_within(step.path(pair.first), step.path(pair.second), settings.distance)
         or found.any(suspect => suspect.is_of(pair.first, pair.second))
     }
   }
@@ -25,6 +37,7 @@ spec fn has_close_pairs(
 // Two close segments sweep a cell together, so both are in its bucket, and the sieve keeps them.
 proof fn is_found(
   step: Step,
+  settings: Settings,
   scale: Scale,
   entries: [Entry],
   index_bits: IndexBits,
@@ -35,6 +48,8 @@ proof fn is_found(
   j: Int,
 ) {
   require 0 <= i < j < sketches.size, come_within(step.path(i), step.path(j), scale.distance)
+  require scale.distance == settings.distance, j < step.objects.size
+  require is_wanted(step.objects[i], step.objects[j], settings.fleet_size())
   require every cell: Cell {
     not scale.grid.sweeps(step.path(i), cell) or has_entry(entries, index_bits, cell, i)
   }
@@ -49,7 +64,7 @@ proof fn is_found(
   }
 
   require has_close_pairs(
-    found, step, scale.distance, entries, entries.size, index_bits, sketches, limits,
+    found, step, settings, entries, entries.size, index_bits, sketches, limits,
   )
   claim found.any(suspect => suspect.is_of(i, j))
 

@@ -1,0 +1,233 @@
+// The sieve for a fleet. Each of the fleet's entries is compared in turn with the others in its
+// bucket, so the catalog's objects are never compared with each other, however crowded they are.
+part of sieve
+
+// A step's objects, of which those with a number below `fleet_size` are the fleet's.
+pub data Owners { objects: [u32], fleet_size: Size }
+
+pub spec fn Owners.is_own(self, entry: Entry, index_bits: IndexBits) -> Bool {
+  (@objects.get(index_of(entry, index_bits)) else 0) < @fleet_size
+}
+
+inline fn Owners.owns(self, entry: Entry, index_bits: IndexBits) -> Bool {
+  claim result == @is_own(entry, index_bits)
+
+  @objects[entry & ((u32(1) << index_bits) - 1)] < @fleet_size
+}
+
+// Entries `i` and `j` are compared in the turn of the first that's the fleet's, or else never.
+pub spec fn Owners.turn(self, entries: [Entry], index_bits: IndexBits, i: Int, j: Int) -> Int {
+  require 0 <= i < j < entries.size
+
+  if @is_own(entries[i], index_bits) {
+    i
+  } else if @is_own(entries[j], index_bits) {
+    j
+  } else {
+    entries.size
+  }
+}
+
+// Like `sift`, but finds just the pairs whose turn is from `first` up to where it stops.
+pub fn Sieve.sift_fleet(
+  edit self,
+  table: CellTable,
+  first: Size,
+  sketches: [Sketch],
+  limits: Limits,
+  owners: Owners,
+) -> (List<Suspect>, Size) {
+  proved require is_ready(table.entries(), table.index_bits, sketches)
+  claim owners.has_pairs(
+    result.0,
+    table.entries(),
+    first,
+    result.1,
+    table.index_bits,
+    sketches,
+    limits,
+  )
+
+  (all, index_bits) = (table.entries(), table.index_bits)
+  var at = first
+  @pairs.clear()
+  while at < all.size and @pairs.size <= most_suspects {
+    invariant owners.has_pairs(@pairs, all, first, at, index_bits, sketches, limits)
+
+    if not owners.owns(all[at], index_bits) {
+      at += 1
+      continue
+    }
+
+    (start, end) = table.bucket_around(at)
+    spec from = at
+    @run.gather(all[start..end], index_bits, sketches)
+    at = start + @run.take_turns(
+      all[start..end],
+      at - start,
+      index_bits,
+      limits.product(),
+      owners,
+      edit @pairs,
+    )
+    proof bucket_is_matched(
+      @run, owners, @pairs, all, start, end, from, at, index_bits, sketches, limits,
+    )
+  }
+
+  count = @pairs.size
+  @pairs.grow_by(lanes, Suspect { first: 0, second: 0 })
+  var suspects = List<Suspect>()
+  keep_near(@pairs, count, sketches, limits, edit suspects)
+  (suspects, at)
+}
+
+// The first estimate, for the turns in one bucket from `first` on. Returns where it stopped.
+simd fn Run.take_turns(
+  self,
+  entries: [Entry],
+  first: Size,
+  index_bits: IndexBits,
+  limit: i16,
+  owners: Owners,
+  edit pairs: List<Suspect>,
+) -> Size {
+  proved require first <= entries.size
+  claim (old pairs).is_prefix_of(pairs)
+  claim first <= result <= entries.size
+    and @has_matches(pairs, entries, first, result, index_bits, limit, owners)
+
+  var at = first
+  while at < entries.size and pairs.size <= most_suspects {
+    invariant (old pairs).is_prefix_of(pairs)
+    invariant first <= at <= entries.size
+      and @has_matches(pairs, entries, first, at, index_bits, limit, owners)
+
+    if owners.owns(entries[at], index_bits) {
+      @match_earlier(entries, at, index_bits, limit, owners, edit pairs)
+      @match_later(entries, at, index_bits, limit, edit pairs)
+    }
+
+    at += 1
+  }
+
+  at
+}
+
+// An earlier entry of the fleet's is left out, as it has had its own turn.
+inline fn Run.match_earlier(
+  self,
+  entries: [Entry],
+  at: Size,
+  index_bits: IndexBits,
+  limit: i16,
+  owners: Owners,
+  edit pairs: List<Suspect>,
+) {
+  proved require at < entries.size
+  claim (old pairs).is_prefix_of(pairs)
+  claim every i in 0..at {
+    not @is_match(i, at, limit)
+      or owners.is_own(entries[i], index_bits)
+      or pairs.has(pair_of(entries[i], entries[at], index_bits))
+  }
+
+  own = @repeated(at)
+  var row: Size = 0
+  while row < at {
+    invariant (old pairs).is_prefix_of(pairs)
+    invariant every i in 0..min(row, at) {
+      not @is_match(i, at, limit)
+        or owners.is_own(entries[i], index_bits)
+        or pairs.has(pair_of(entries[i], entries[at], index_bits))
+    }
+
+    others = @rows(row)
+    earlier = u32.max_value() >> max(row + lanes - at, 0)
+    var left = earlier & neighbors_in(others, own) & near_in(others, own, limits_for(others, limit))
+    while left != 0 {
+      invariant (old pairs).is_prefix_of(pairs)
+      invariant every i in 0..min(row + lanes, at) {
+        not @is_match(i, at, limit)
+          or has_bit(left, i - row)
+          or owners.is_own(entries[i], index_bits)
+          or pairs.has(pair_of(entries[i], entries[at], index_bits))
+      }
+
+      other = entries[row + left.trailing_zeros()]
+      if not owners.owns(other, index_bits) {
+        pairs.push(Suspect.of(other, entries[at], index_bits))
+      }
+
+      left &= left - 1
+    }
+
+    row += lanes
+  }
+}
+
+inline fn Run.match_later(
+  self,
+  entries: [Entry],
+  at: Size,
+  index_bits: IndexBits,
+  limit: i16,
+  edit pairs: List<Suspect>,
+) {
+  proved require at < entries.size
+  claim (old pairs).is_prefix_of(pairs)
+  claim every j in at + 1..entries.size {
+    not @is_match(at, j, limit) or pairs.has(pair_of(entries[at], entries[j], index_bits))
+  }
+
+  own = @repeated(at)
+  limits = limits_for(own, limit)
+  var row = at + 1
+  while row < entries.size {
+    invariant at < row and (old pairs).is_prefix_of(pairs)
+    invariant every j in at + 1..min(row, entries.size) {
+      not @is_match(at, j, limit) or pairs.has(pair_of(entries[at], entries[j], index_bits))
+    }
+
+    others = @rows(row)
+    neighbors = neighbors_in(own, others)
+    if neighbors == 0 { break }
+
+    var left = neighbors & near_in(own, others, limits)
+    while left != 0 {
+      invariant (old pairs).is_prefix_of(pairs)
+      invariant every j in at + 1..min(row + lanes, entries.size) {
+        not @is_match(at, j, limit)
+          or has_bit(left, j - row)
+          or pairs.has(pair_of(entries[at], entries[j], index_bits))
+      }
+
+      pairs.push(Suspect.of(entries[at], entries[row + left.trailing_zeros()], index_bits))
+      left &= left - 1
+    }
+
+    row += lanes
+  }
+}
+
+// One entry, in every lane.
+inline fn Run.repeated(self, at: Size) -> Rows {
+  claim every k in 0..lanes { result.lane(k) == @lane(at) }
+
+  Rows {
+    start_u: [@start_u[at]; lanes],
+    start_v: [@start_v[at]; lanes],
+    end_u: [@end_u[at]; lanes],
+    end_v: [@end_v[at]; lanes],
+    lowest: [@lowest[at]; lanes],
+    highest: [@highest[at]; lanes],
+    bucket: [@bucket[at]; lanes],
+  }
+}
+
+inline fn Suspect.of(a: Entry, b: Entry, index_bits: IndexBits) -> Suspect {
+  claim result == pair_of(a, b, index_bits)
+
+  index_mask = (u32(1) << index_bits) - 1
+  Suspect { first: a & index_mask, second: b & index_mask }
+}
