@@ -1,11 +1,12 @@
 #!/usr/bin/env python3
 """Times the program that PROGRAM names on a day of thirty thousand objects, sampled each minute.
 
-It does so without a fleet, for one shift, and with two sizes of fleet. Writing the 2.4 GB of input
-takes most of the time.
+It does so without a fleet, for one shift, with two sizes of fleet, and for one satellite at a wide
+distance or among parked objects. Writing the 2.4 GB of input takes most of the time.
 """
 
 import collections
+import itertools
 import os
 import subprocess
 import tempfile
@@ -21,6 +22,15 @@ def screen(*arguments):
 def pairs(rows, distance):
     fields = (row.split(",") for row in rows)
     return collections.Counter((first, second) for _, first, second, miss in fields if float(miss) <= distance)
+
+
+def add_parked(path, parked_path, count):
+    """Copies the day, with more objects that stay at the origin."""
+    with open(path, "rb") as day, open(parked_path, "wb") as file:
+        file.write(day.readline())
+        while lines := list(itertools.islice(day, len(catalog.OBJECTS))):
+            second = lines[0].split(b",")[0]
+            file.writelines(lines + [b"%s,PARKED %d,0,0,0\n" % (second, number) for number in range(count)])
 
 
 if __name__ == "__main__":
@@ -51,3 +61,16 @@ if __name__ == "__main__":
             names = {orbit[0] for orbit in catalog.fleet(count)}
             own = [row for row in alone if names.intersection(row.split(",")[1:3])]
             assert not pairs(own, 4.99) - pairs(rows, 5) and not pairs(rows, 4.99) - pairs(own, 5)
+
+        catalog.write_fleet(fleet_path, 1)
+        parked_path = os.path.join(folder, "parked.csv")
+        add_parked(path, parked_path, 1000)
+        for distance in ["5", "500", "1000"]:
+            reports = []
+            for day in [path, parked_path]:
+                start = time.monotonic()
+                reports.append(screen(day, "--fleet", fleet_path, "--distance", distance))
+                seconds, count = time.monotonic() - start, len(reports[-1].splitlines()) - 1
+                print(f"{count} encounters for one within {distance} km in {os.path.basename(day)} in {seconds:.2f} s")
+                assert seconds < 20
+            assert reports[0] == reports[1]
