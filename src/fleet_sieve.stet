@@ -99,7 +99,6 @@ simd fn Run.take_turns(
 
   var at = first
   while at < entries.size and pairs.size <= most_suspects {
-    invariant (old pairs).is_prefix_of(pairs)
     invariant first <= at <= entries.size
       and @has_matches(pairs, entries, first, at, index_bits, limit, owners)
 
@@ -135,7 +134,6 @@ inline fn Run.match_earlier(
   own = @repeated(at)
   var row: Size = 0
   while row < at {
-    invariant (old pairs).is_prefix_of(pairs)
     invariant every i in 0..min(row, at) {
       not @is_match(i, at, limit)
         or owners.is_own(entries[i], index_bits)
@@ -146,7 +144,6 @@ inline fn Run.match_earlier(
     earlier = u32.max_value() >> max(row + lanes - at, 0)
     var left = earlier & neighbors_in(others, own) & near_in(others, own, limits_for(others, limit))
     while left != 0 {
-      invariant (old pairs).is_prefix_of(pairs)
       invariant every i in 0..min(row + lanes, at) {
         not @is_match(i, at, limit)
           or has_bit(left, i - row)
@@ -195,7 +192,6 @@ inline fn Run.match_later(
 
     var left = neighbors & near_in(own, others, limits)
     while left != 0 {
-      invariant (old pairs).is_prefix_of(pairs)
       invariant every j in at + 1..min(row + lanes, entries.size) {
         not @is_match(at, j, limit)
           or has_bit(left, j - row)

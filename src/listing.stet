@@ -115,9 +115,6 @@ pub proof fn windows_pick_rows(listing: Listing, window: Window, row: Row) {
 pub proof fn shifts_share_no_row(listing: Listing, earlier: Window, later: Window, row: Row) {
   require earlier.to is some(end) and later.from is some(start) and end < start
   claim listing.count_listed(earlier, row) == 0 or listing.count_listed(later, row) == 0
-
-  windows_pick_rows(listing, earlier, row)
-  windows_pick_rows(listing, later, row)
 }
 
 // The rows are sorted by time, then by name and then by miss, so nothing shows of the order in

@@ -79,9 +79,6 @@ proof fn bucket_is_matched(
       }
     }
   } by {
-    prove start <= i and j < end
-    prove owners.turn(all[start..end], index_bits, i - start, j - start)
-      == owners.turn(all, index_bits, i, j) - start
     passes_both(run, all[start..end], index_bits, sketches, limits, i - start, j - start)
   }
 }
