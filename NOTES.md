@@ -1,7 +1,9 @@
 # Notes
 
 ## Open questions
-None.
+- Should a warning that can't be written to standard error stop the list? Rule 13 says that a list
+  never comes without its warning, but warnings aren't to change any row or exit code. For now the
+  warning is written first, and if it's lost, the list and exit code 0 still follow.
 
 ## Rules that must always hold
 1. I'm warned of exactly the encounters that comparing every pair of segments would find, whatever
@@ -68,6 +70,8 @@ None.
   fleet's warnings give every name as it is.
 - That no fleet object covers a step is only reported if both inputs are good, and it comes with no
   warnings.
+- Rules 9 and 11 are about what those options change. The warning for a gap, and the refusal of an
+  option that's given twice, apply without them too.
 - The input covers the times from its first sample to its last, even if those are the same, and
   whichever objects they belong to. With `--fleet`, those are the catalog's samples.
 - That the input doesn't cover the span is only reported if nothing else is wrong, and it comes with

@@ -55,8 +55,8 @@ AVX-512, and about a quarter longer with AVX2. `slow/whole_day.py` times it.
 Each core screens its own part of a file, so name the file or redirect it with `<`. A pipe gets one
 core, and the same day then takes 3 to 4 seconds. It's quickest if the objects keep their order, and
 the coordinates have a point and no more than eight places. The input is streamed, so memory grows
-with the objects, the cores and the encounters. One that's still going on takes about 300 bytes on
-each core.
+with the objects, the cores, the warnings and the encounters. One that's still going on takes about
+300 bytes on each core.
 
 A step is slower, with the same answer, if its scales differ hugely. With 30,000 objects, a segment
 of billions of kilometres makes it take up to half a second. If crowds are that far apart,
