@@ -174,7 +174,7 @@ A *step* runs from one sample time to the next, and a *segment* is an object's p
   piece of the output. Within a piece, rows are in order of time, names and miss distance.
 - **Each two successive samples of an object become one segment,** and there are no others. A sample
   is stored exactly or refused, and never dropped. It's refused if its time goes backward. Otherwise,
-  a known object's sample is refused just if it's a repeat or follows a gap.
+  a known object's sample is refused just if it's a repeat or the object skipped a time.
 - **A step is recorded as a gap just if it's over 600 s long,** and no gap is lost as the cores'
   findings are joined. No row is printed until a warning has been sent for each of those.
 - **No row is printed until the screening has succeeded.** If that or the printing fails, the exit
