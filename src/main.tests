@@ -651,3 +651,112 @@ test "the sampling's warnings follow the others, and a refused input gets none" 
     expect against(own, "0,x,0,0,0") == refusal(1, "no fleet object covers a step of the catalog")
   })
 }
+
+test "tiny cells neither split a long encounter nor merge two that are a millimetre apart"
+    with scenarios {
+  with_tool(() => {
+    day = csv_of(
+      "0,A,7000,0,0 0,B,6991,1,0 0,C,8000,0,0 0,D,8001,0,0 0,E,9000,0,0 0,F,9009,0,0 "
+        + "60,A,7000,0,0 60,B,6997,1,0 60,C,8000,0,0 60,D,8005.000001,0,0 60,E,9000,0,0 "
+        + "60,F,9005,0,0 120,A,7000,0,0 120,B,7001,1,0 120,C,8000,0,0 120,D,8002,0,0 "
+        + "120,E,9000,0,0 120,F,9009,0,0 180,A,7000,0,0 180,B,7009,1,0 180,C,8000,0,0 "
+        + "180,D,8009,0,0 180,E,9000,0,0 180,F,9009,0,0"
+    )
+
+    expect result_for(day, "--cell 0.000001") == listing_of([
+      "0.000000,C,D,1.000000",
+      "60.000000,E,F,5.000000",
+      "105.000000,A,B,1.000000",
+      "120.000000,C,D,2.000000",
+    ])
+  })
+}
+
+test "a track that ends as another begins doesn't meet it, and names are in byte order"
+    with scenarios {
+  with_tool(() => {
+    day = csv_of(
+      "0,b,7000,3,0 0,Z,7000,3,4 0,OLD,7000,0,0 60,OLD,7000,0,0 60,NEW,7000,0,0 60,Z,7000,3,4 "
+        + "60,b,7000,3,0 120,b,7000,3,0 120,NEW,7000,0,0 120,Z,7000,3,4"
+    )
+
+    expect result_for(day) == listing_of([
+      "0.000000,OLD,Z,5.000000",
+      "0.000000,OLD,b,3.000000",
+      "0.000000,Z,b,4.000000",
+      "60.000000,NEW,Z,5.000000",
+      "60.000000,NEW,b,3.000000",
+    ])
+  })
+}
+
+test "numbers may have signs, exponents and spaces, and are rounded as they're read"
+    with scenarios {
+  with_tool(() => {
+    input = "\u{feff}time,object,x,y,z\n 0 , A , 7e3 , 0 , 0 \n0,B,+7.0010000005e3,-2.25E2,0\n\n"
+      + "6e1,A,7000.0000004,0,0\n60.0,B,7001.0000005,225,0\n"
+    expect run_command("-", input: input) == listing_of(["30.000000,A,B,1.000001"])
+  })
+}
+
+test "only the warning of a single sample puts quotes around a name" with scenarios {
+  with_tool(() => {
+    write_file(
+      "fleet",
+      csv_of("-1,EVEN,8000,0,0 0,EVEN,8000,0,0")
+        + "0,SAT 1,7001,0,0\n1,SAT 1,7001,0,0\n100,EVEN,8000,0,0\n102,SAT 1,7001,0,0\n",
+    )
+
+    catalog = csv_of("0,X,7000,0,0 60,X,7000,0,0 661,X,7000,0,0") + "661,SL-16 R/B,9000,0,0\n"
+    expect result_for(catalog, "--fleet fleet") == warned(
+      ["0.000000,SAT 1,X,1.000000"],
+      [
+        "\"SL-16 R/B\" has only one sample, so it wasn't screened",
+        "EVEN was only screened from 0.000000 to 60.000000",
+        "SAT 1 was only screened from 0.000000 to 60.000000",
+        "no samples between 60.000000 and 661.000000, so encounters may be missed",
+        "SAT 1 has very uneven samples at 1.000000, so its fit may be far off",
+      ],
+    )
+  })
+}
+
+test "a catalog object can't skip a time, even if the fleet replaces it" with scenarios {
+  with_tool(() => {
+    catalog = "0,X,7000,0,0 0,SAT,7001,0,0 60,X,7000,0,0 120,X,7000,0,0 120,SAT,7001,0,0"
+    expect against("0,SAT,7001,0,0 120,SAT,7001,0,0", catalog)
+      == refusal(1, "line 6: SAT has no sample at time 60.000000, as others do")
+  })
+}
+
+test "a mistake in the fleet goes before a catalog that's missing" with scenarios {
+  with_tool(() => {
+    own = csv_of("0,SAT,7001,0,0  60,SAT,7001,0,0 60,SAT,7001,0,0")
+    write_file("fleet", "\u{feff}" + own.replace("\n", "\r\n"))
+    expect run_command("--fleet fleet missing.csv")
+      == refusal(1, "fleet line 5: SAT already has a sample at this time")
+  })
+}
+
+test "a fit that's too large in the middle of the catalog gives no list" with scenarios {
+  with_tool(() => {
+    expect against(
+      "0,SAT,7000,0,0 0.000001,SAT,7000,500,0 600,SAT,7000,0,0",
+      "0,X,7000,1,0 300,X,7000,1,0 600,X,7000,1,0",
+    ) == refusal(1, "the fitted position of SAT at time 300.000000 isn't between -1e10 and 1e10")
+  })
+}
+
+test "one fleet object gets just its own encounter, from a catalog with a parked crowd"
+    with scenarios {
+  with_tool(() => {
+    frames = [(0, -225), (60, 225)].map(((time, z)) => {
+      var samples = List.filled_by(140, k => "{time},P{k},0,0,0")
+      samples.insert(70, "{time},HIT,7002,0,{z} {time},NEAR,7005.000001,0,{z}")
+      samples.join(" ")
+    })
+
+    expect against("-20,SAT,7000,-375,0 100,SAT,7000,525,0", frames.join(" "))
+      == listing_of(["30.000000,HIT,SAT,2.000000"])
+  })
+}
