@@ -251,6 +251,7 @@ picked by hand from the whole list.
 | step | Finds one step's passes. `Search.passes` claims that they're those of every pair |
 | finder, encounters | Join the passes across steps |
 | rows, report, listing | Pack the encounters, join the shares, and write the CSV |
+| warnings | Picks the warnings, and has their order and their words |
 | window | The span, which picks the rows to write |
 | geometry, rounding, proofs/ | Lemmas, which never run |
 

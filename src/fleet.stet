@@ -8,9 +8,6 @@ import ./tracks { BadSample, checked_name }
 
 const longest_gap = 600_000_000
 
-// If the intervals beside a sample differ by more, the fit can turn a small error into a large one.
-const most_interval_ratio = 100
-
 // Objects are numbered as they appear.
 pub type Fleet {
   pub readonly names: Names,
@@ -44,69 +41,6 @@ fn Fleet.add(edit self, sample: Sample) {
 fn Fleet.start_track(edit self, name: Str) -> u32 {
   @tracks.push(Track.new())
   @names.add(name)
-}
-
-// The intervals before and after this sample differ by a factor of more than 100.
-spec fn is_uneven_at(knots: [Knot], at: Int) -> Bool {
-  0 < at < knots.size - 1
-    and (knots[at].time - knots[at - 1].time > 100 * (knots[at + 1].time - knots[at].time)
-      or knots[at + 1].time - knots[at].time > 100 * (knots[at].time - knots[at - 1].time))
-}
-
-// The time of the earliest such sample.
-fn first_uneven(knots: [Knot]) -> Time? {
-  claim if result is some(time) {
-    any at, knot in knots {
-      knot.time == time
-        and is_uneven_at(knots, at)
-        and every earlier in 0..at { not is_uneven_at(knots, earlier) }
-    }
-  } else {
-    every at in 0..knots.size { not is_uneven_at(knots, at) }
-  }
-
-  for at in 1..knots.size - 1 {
-    (before, after) = (knots[at].time - knots[at - 1].time, knots[at + 1].time - knots[at].time)
-    if max(before, after) > most_interval_ratio * min(before, after) { return knots[at].time }
-  }
-
-  none
-}
-
-// An object whose fit may be far off, with its earliest uneven sample.
-data Uneven { object: u32, time: Time }
-
-// They're in byte order of the names.
-fn Fleet.uneven_objects(self) -> List<Uneven> {
-  claim every object, track in @tracks {
-    result.count(uneven => uneven.object == object) == Int(first_uneven(track.knots) is not none)
-  }
-
-  claim every uneven in result {
-    @tracks.get(uneven.object) is some(track) and first_uneven(track.knots) == uneven.time
-  }
-
-  var found = List<Uneven>()
-  for object, track in @tracks {
-    invariant every other, own in @tracks {
-      found.count(uneven => uneven.object == other)
-        == Int(other < object and first_uneven(own.knots) is not none)
-    }
-
-    if first_uneven(track.knots) is some(time) { found.push(Uneven { object: u32(object), time }) }
-  }
-
-  found.sort_by(uneven => @names.name(uneven.object))
-  found
-}
-
-pub fn Fleet.uneven_warnings(self) -> List<Text> {
-  claim result.size == @uneven_objects().size
-
-  @uneven_objects().map(uneven => {
-    (name, time) = (@names.text(uneven.object), space.format(uneven.time))
-    "{name} has very uneven samples at {time}, so its fit may be far off"
-  })
 }
 
 pub type Reader { fleet: Fleet, needs_header: Bool = true, lines_read: Int = 0 }

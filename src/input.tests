@@ -1,8 +1,8 @@
 import random
 import system { FakeDisk }
-import ./coverage
 import ./examples { fleet_in }
-import ./report { NotCovered }
+import ./report { NotCovered, NothingScreened }
+import ./warnings { Warning }
 import ./window { Window }
 
 with Fs, Disk, FileInfo, FileControl = FakeDisk.new()
@@ -16,6 +16,22 @@ fn report_on(contents: Str, offsets: [Size], settings: Settings) -> Report {
 fn printed(take report: Report, window: Window = Window {}) -> Text {
   listing = report.finish()
   List.filled_by(listing.piece_count(), index => listing.piece(index, window).utf8_lossy()).join("")
+}
+
+// The words of the report's warnings of one kind.
+fn Report.warnings(self, is_of_kind: fn(Warning) -> Bool) -> List<Text> {
+  all = warnings.of(self, none).filter(is_of_kind)
+  all.map(warning => warning.in_words(@names()).unquoted().replace("close-pass: warning: ", ""))
+}
+
+fn Report.gap_warnings(self) -> List<Text> { @warnings(warning => warning is :gap(_)) }
+
+// The names of the objects that are warned of for having only one sample.
+fn Report.sampled_once(self) -> List<Text> {
+  warnings.of(self, none).filter_map(warning => {
+    :sampled_once(object) = warning else return none
+    @names().text(object)
+  })
 }
 
 const five_km = Settings { distance: 5_000_000, cell_size: none }
@@ -498,14 +514,14 @@ fn model_warning(object: Object, times: [Int]) -> Text? {
 }
 
 // `expected` is the model's report, and `in_window` its report for that window. There are no
-// `warnings` if no fleet object covers a step.
+// `shortfalls` if no fleet object covers a step.
 data FleetCase {
   catalog: Text,
   settings: Settings,
   expected: Text,
   window: Window,
   in_window: Text,
-  warnings: List<Text>?,
+  shortfalls: List<Text>?,
 }
 
 // Two of the fleet's names are also the catalog's.
@@ -545,7 +561,7 @@ fn random_fleet_case(edit rng: random.Rng) -> FleetCase {
     expected: model(all, times, distance, Window {}, names),
     window,
     in_window: model(all, times, distance, window, names),
-    warnings: if fitted.any(object => object.positions.size >= 2) {
+    shortfalls: if fitted.any(object => object.positions.size >= 2) {
       fitted.filter_map(object => model_warning(object, times))
     } else {
       none
@@ -571,13 +587,14 @@ test "so they are when three cores share the fleet and take work from each other
 
 test "the fleet's warnings are the model's, whatever the shares" (seed: u32) {
   var rng = random.new(seed)
-  FleetCase { catalog, settings, warnings, .. } = random_fleet_case(edit rng)
+  FleetCase { catalog, settings, shortfalls, .. } = random_fleet_case(edit rng)
   Fs.files["in"] = catalog.bytes
   report = screen_file(io.open("in"), catalog.size, random_plan(catalog.size, edit rng), settings)
-  if warnings is some(expected) {
-    expect report.fleet_warnings() == expected
+  if shortfalls is some(expected) {
+    expect report.check_fleet_screened() succeeds
+    expect report.warnings(warning => warning is :shortfall(_, _)) == expected
   } else {
-    expect report.fleet_warnings() fails coverage.NothingScreened {}
+    expect report.check_fleet_screened() fails NothingScreened {}
   }
 }
 

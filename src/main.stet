@@ -6,15 +6,15 @@ import cli
 import cores
 import io
 import system
-import ./coverage { NothingScreened }
 import ./fleet { Fleet }
 import ./input
 import ./lines { BadInput }
 import ./listing { Listing }
 import ./overlay { BadFit }
-import ./report { NotCovered, Report }
+import ./report { NotCovered, NothingScreened, Report }
 import ./space { SixPlaces }
 import ./step { Settings }
+import ./warnings
 import ./window { Window }
 
 type Range = SixPlaces where 0 <= it < 10_000_000_000, "has to be at least 0, and below 1e10"
@@ -50,14 +50,6 @@ fn read_fleet(file: cli.File?) -> Frozen<Fleet>? {
   Frozen.of(input.read_fleet((try file).path()))
 }
 
-fn warn(warnings: [Text]) {
-  claim Log.line.calls.size == warnings.size
-
-  for warning in warnings {
-    Log.line("close-pass: warning: {system.unquoted_line(warning)}")
-  }
-}
-
 fn print(listing: Listing, window: Window) {
   claim if io.write_stdout failed _ { fails }
 
@@ -79,23 +71,22 @@ fn main() -> u8 {
   claim if input.screen failed _ or print failed _ { result != 0 }
 
   // Nor is a list printed if the fleet couldn't be read, or if none of it was screened.
-  claim before io.write_stdout(_) { read_fleet returned _ and Report.fleet_warnings returned _ }
-  claim if read_fleet failed _ or Report.fleet_warnings failed _ { result != 0 }
+  claim before io.write_stdout(_) {
+    read_fleet returned _ and Report.check_fleet_screened returned _
+  }
+
+  claim if read_fleet failed _ or Report.check_fleet_screened failed _ { result != 0 }
 
   // Nor if the input doesn't cover the span that was asked for.
   claim before io.write_stdout(_) { Report.check_covers returned _ }
   claim if Report.check_covers failed _ { result == 1 }
 
-  // A list never comes without the warnings about its sampling.
+  // A list never comes until its warnings have been sent.
   claim before io.write_stdout(_) {
-    any lines: List<Text> {
-      Report.gap_warnings returned lines and warn(lines) returned _
-    }
-  }
-
-  claim before io.write_stdout(_) {
-    read_fleet returned none or any lines: List<Text> {
-      Fleet.uneven_warnings returned lines and warn(lines) returned _
+    any read_fleet(_) returned own {
+      any warnings.of(_, fleet) returned all {
+        identical(fleet, own) and warnings.send(all) returned _
+      }
     }
   }
 
@@ -123,7 +114,7 @@ fn main() -> u8 {
     }
   }
 
-  fleet_warnings = report.fleet_warnings() catch NothingScreened(_) {
+  report.check_fleet_screened() catch NothingScreened(_) {
     return io.report(1, "close-pass: no fleet object covers a step of the catalog")
   }
 
@@ -132,13 +123,7 @@ fn main() -> u8 {
     return io.report(1, "close-pass: the input doesn't cover that span")
   }
 
-  for name in report.sampled_once() {
-    Log.line("close-pass: warning: {name} has only one sample, so it wasn't screened")
-  }
-
-  warn(fleet_warnings)
-  warn(report.gap_warnings())
-  if own is some(whole) { warn(whole.uneven_warnings()) }
+  warnings.send(warnings.of(report, own), report.names())
   print(report.finish(), window) catch e { return io.report(3, "close-pass: output was lost: {e}") }
 
   0

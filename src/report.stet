@@ -4,6 +4,7 @@ import ./encounters { Encounters }
 import ./finder { Found }
 import ./fleet { Fleet }
 import ./listing { Listing }
+import ./names { Names }
 import ./rows { Row }
 import ./screener { Findings }
 import ./space { Span, Time }
@@ -17,15 +18,18 @@ import ./window { Window }
 pub type Report {
   listing: Listing,
   times: Span? = none,
-  gaps: List<Span> = [],
-  coverage: Coverage? = none,
+  pub readonly gaps: List<Span> = [],
+  pub readonly coverage: Coverage? = none,
   unmet: Set<u32> = Set(),
-  has_path: List<Bool> = [],
+  pub readonly has_path: List<Bool> = [],
   encounters: Encounters = Encounters.new(),
 }
 
 // An object stopped in one share and came back in a later one, which neither could see.
 pub data BrokenTrack {}
+
+// An empty list would look like an all-clear.
+pub data NothingScreened {}
 
 // A list for the rest of the window would look complete.
 pub data NotCovered {}
@@ -123,32 +127,14 @@ fn Report.enroll(edit self, take roster: Roster) -> List<u32> {
   numbers
 }
 
-// These objects have no path, so they couldn't be screened.
-pub fn Report.sampled_once(self) -> List<Text> {
-  var names = List<Text>()
-  for object, has_path in @has_path {
-    if not has_path { names.push(@listing.names.text(u32(object))) }
-  }
+// Every object's name, by its number here.
+pub fn Report.names(self) -> read Names { @listing.names }
 
-  names
-}
-
-// Says which fleet objects weren't screened throughout, and fails if none was screened at all.
-pub fn Report.fleet_warnings(self) -> List<Text> {
+// Fails if there's a fleet, and none of its objects was in any step.
+pub fn Report.check_fleet_screened(self) {
   claim fails == (@coverage is some(own) and every span in own.objects { span is none })
 
-  all = @coverage else return []
-  all.shortfalls(@listing.names).map(short => short.message(@listing.names.text(short.object)))
-}
-
-// They're in order of time.
-pub fn Report.gap_warnings(self) -> List<Text> {
-  claim result.size == @gaps.size
-
-  @gaps.map(gap => {
-    (start, end) = (space.format(gap.start), space.format(gap.end))
-    "no samples between {start} and {end}, so encounters may be missed"
-  })
+  if @coverage is some(own) and own.objects.all(span => span is none) { fail NothingScreened {} }
 }
 
 // Fails unless each end that the window gives is within the input's times.
