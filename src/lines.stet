@@ -11,6 +11,8 @@ pub fn BadInput.cut_short(line: Int) -> BadInput {
   BadInput { line, message, is_cut_short: true }
 }
 
+pub fn BadInput.with_line(self) -> Text { "line {@line}: {@message}" }
+
 pub fn whole_lines_size(bytes: [u8]) -> Size { (bytes.find_last('\n') else -1) + 1 }
 
 // Returns the line's sample, unless it's the header or is blank, and where the next line starts.

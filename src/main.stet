@@ -44,10 +44,15 @@ Options is cli.Cli {
   to as "--to T"
 }
 
+// These two tell a failure apart from the same one in reading the catalog.
+data BadFleet { mistake: BadInput }
+data LostOutput { error: io.Error }
+
 fn read_fleet(file: cli.File?) -> Frozen<Fleet>? {
   claim if input.read_fleet failed _ { fails }
 
-  Frozen.of(input.read_fleet((try file).path()))
+  path = (try file).path()
+  Frozen.of(input.read_fleet(path) catch BadInput(mistake) { fail BadFleet { mistake } })
 }
 
 fn print(listing: Listing, window: Window) {
@@ -60,7 +65,23 @@ fn print(listing: Listing, window: Window) {
     (),
     index => listing.piece(index, window),
     (edit _, take csv) => io.write_stdout(csv),
-  )
+  ) catch error {
+    fail LostOutput { error }
+  }
+}
+
+// Of several things that are wrong, the user hears of the first that's found here.
+fn run(options: Options) {
+  fleet = read_fleet(options.fleet)
+  settings = Settings { distance: options.distance.units, cell_size: options.cell?.units, fleet }
+  window = Window { from: options.from?.units, to: options.to?.units }
+
+  report = input.screen(options.file?.path(), settings)
+  report.check_fleet_screened()
+  report.check_covers(window)
+
+  warnings.send(warnings.of(report, fleet), report.names())
+  print(report.finish(), window)
 }
 
 fn main() -> u8 {
@@ -91,40 +112,19 @@ fn main() -> u8 {
   }
 
   options = cli.read<Options>("close-pass", reject_repeats: true) catch e { return cli.report(e) }
-  own = read_fleet(options.fleet) catch e {
+  run(options) catch e {
     return match e {
-      BadInput(bad) =>
-        io.report(1, "close-pass: fleet line {bad.line}: {system.unquoted_line(bad.message)}")
-      io.Error(reason) => io.report(2, "close-pass: {reason}")
+      BadFleet(bad) => refuse("fleet {bad.mistake.with_line()}")
+      BadInput(mistake) => refuse(mistake.with_line())
+      BadFit(bad) => refuse(bad.message())
+      NothingScreened(_) => refuse("no fleet object covers a step of the catalog")
+      NotCovered(_) => refuse("the input doesn't cover that span")
+      io.Error(error) => io.report(2, "close-pass: {error}")
+      LostOutput(lost) => io.report(3, "close-pass: output was lost: {lost.error}")
     }
   }
-
-  settings = Settings {
-    distance: options.distance.units,
-    cell_size: options.cell?.units,
-    fleet: own,
-  }
-
-  report = input.screen(options.file?.path(), settings) catch e {
-    return match e {
-      BadInput(bad) =>
-        io.report(1, "close-pass: line {bad.line}: {system.unquoted_line(bad.message)}")
-      BadFit(bad) => io.report(1, "close-pass: {system.unquoted_line(bad.message())}")
-      io.Error(reason) => io.report(2, "close-pass: {reason}")
-    }
-  }
-
-  report.check_fleet_screened() catch NothingScreened(_) {
-    return io.report(1, "close-pass: no fleet object covers a step of the catalog")
-  }
-
-  window = Window { from: options.from?.units, to: options.to?.units }
-  report.check_covers(window) catch NotCovered(_) {
-    return io.report(1, "close-pass: the input doesn't cover that span")
-  }
-
-  warnings.send(warnings.of(report, own), report.names())
-  print(report.finish(), window) catch e { return io.report(3, "close-pass: output was lost: {e}") }
 
   0
 }
+
+fn refuse(message: Str) -> u8 { io.report(1, "close-pass: {system.unquoted_line(message)}") }
