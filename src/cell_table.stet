@@ -25,6 +25,13 @@ pub spec fn index_of(entry: Entry, index_bits: IndexBits) -> Int {
   entry & ((u32(1) << index_bits) - 1)
 }
 
+// The index of an entry's segment.
+pub inline fn segment_in(entry: Entry, index_bits: IndexBits) -> u32 {
+  claim result == index_of(entry, index_bits)
+
+  entry & ((u32(1) << index_bits) - 1)
+}
+
 // The entries have the segment with this index in the cell's bucket.
 pub spec fn has_entry(entries: [Entry], index_bits: IndexBits, cell: Cell, index: Int) -> Bool {
   any entry in entries { is_entry(entry, index_bits, cell.hash(), index) }

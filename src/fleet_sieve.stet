@@ -12,7 +12,7 @@ pub spec fn Owners.is_own(self, entry: Entry, index_bits: IndexBits) -> Bool {
 inline fn Owners.owns(self, entry: Entry, index_bits: IndexBits) -> Bool {
   claim result == @is_own(entry, index_bits)
 
-  @objects[entry & ((u32(1) << index_bits) - 1)] < @fleet_size
+  @objects[segment_in(entry, index_bits)] < @fleet_size
 }
 
 // Entries `i` and `j` are compared in the turn of the first that's the fleet's, or else never.
@@ -219,11 +219,4 @@ inline fn Run.repeated(self, at: Size) -> Rows {
     highest: [@highest[at]; lanes],
     bucket: [@bucket[at]; lanes],
   }
-}
-
-inline fn Suspect.of(a: Entry, b: Entry, index_bits: IndexBits) -> Suspect {
-  claim result == pair_of(a, b, index_bits)
-
-  index_mask = (u32(1) << index_bits) - 1
-  Suspect { first: a & index_mask, second: b & index_mask }
 }

@@ -1,7 +1,7 @@
 // Two quick estimates that spare most pairs in a cell the exact test. Both work on sketches, and
 // err only by keeping a pair that's out of range.
 import masks
-import ./cell_table { CellTable, Entry, IndexBits, bucket_of, index_of }
+import ./cell_table { CellTable, Entry, IndexBits, bucket_of, index_of, segment_in }
 import ./estimates { Limits, high_half }
 import ./grid { hash_width }
 import ./sketch { Sketch, end_field, highest_field, lowest_field, wild }
@@ -22,6 +22,12 @@ const most_suspects = 1 << 16
 
 // Two segments that may come within range, by their indexes.
 pub data Suspect { first: u32, second: u32 }
+
+inline fn Suspect.of(a: Entry, b: Entry, index_bits: IndexBits) -> Suspect {
+  claim result == pair_of(a, b, index_bits)
+
+  Suspect { first: segment_in(a, index_bits), second: segment_in(b, index_bits) }
+}
 
 pub spec fn Suspect.is_of(self, i: Int, j: Int) -> Bool {
   (@first == i and @second == j) or (@first == j and @second == i)
@@ -457,7 +463,6 @@ inline fn list_round(
   require round.size == all.size
   claim result <= all.size and is_split(old all, all[..result], round, entries, index_bits)
 
-  index_mask = (u32(1) << index_bits) - 1
   var kept: Size = 0
   for k in 0..all.size {
     invariant kept <= k and every later in k..all.size { all[later] == (old all)[later] }
@@ -471,11 +476,7 @@ inline fn list_round(
 
     matches = all[k]
     (at, rest) = (matches.first_at(), matches.rest())
-    round[k] = Suspect {
-      first: entries[at] & index_mask,
-      second: entries[at + matches.gap] & index_mask,
-    }
-
+    round[k] = Suspect.of(entries[at], entries[at + matches.gap], index_bits)
     all[kept] = rest
     kept += Int(rest.mask != 0)
   }
