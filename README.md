@@ -246,6 +246,7 @@ picked by hand from the whole list.
 | sketch | Reduces each segment to a few small numbers |
 | grid, cell_table, counting_sort | File the segments under their cells, in a flat table that's reused at each step |
 | sieve, estimates | Pick the pairs in each cell that are at the same height and may be close |
+| watchlist | Says whose encounters are wanted: every object's, or just the fleet's |
 | fleet_sieve | Picks just those with a fleet object, for a small fleet or a crowded catalog |
 | passes, approach, quick_approach | The exact test, in big numbers and in 128 bits |
 | step | Finds one step's passes. `Search.passes` claims that they're those of every pair |

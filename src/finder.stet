@@ -1,7 +1,7 @@
 // Finds the encounters in a run of steps.
 import ./approach
 import ./encounters { Encounters, Pair }
-import ./passes { Passes, ends_are_marked, is_wanted, pair_of }
+import ./passes { Passes, ends_are_marked, pair_of }
 import ./rows { Ledger, Row }
 import ./space { Time }
 import ./step { Search, Settings }
@@ -20,7 +20,7 @@ pub fn Finder.new(settings: Settings) -> Finder {
 // Takes every step in order.
 pub fn Finder.add(edit self, step: Step) {
   claim any passes: Passes {
-    passes.are_those_of(step, @settings.distance, @settings.fleet_size())
+    passes.are_those_of(step, @settings.distance, @settings.watchlist())
       and @found.follows(old @found, passes)
   }
 
@@ -29,7 +29,7 @@ pub fn Finder.add(edit self, step: Step) {
   claim every j in 0..step.objects.size {
     every i in 0..j {
       @found.unsettled.ongoing.has(pair_of(step, i, j))
-        == (is_wanted(step.objects[i], step.objects[j], @settings.fleet_size())
+        == (@settings.watchlist().wants(step.objects[i], step.objects[j])
           and approach.separation(step.path(i), step.path(j), 1, 1)
             <= @settings.distance * @settings.distance)
     }
@@ -40,12 +40,12 @@ pub fn Finder.add(edit self, step: Step) {
   prove every j in 0..step.objects.size {
     every i in 0..j {
       @found.unsettled.ongoing.has(pair_of(step, i, j))
-        == (is_wanted(step.objects[i], step.objects[j], @settings.fleet_size())
+        == (@settings.watchlist().wants(step.objects[i], step.objects[j])
           and approach.separation(step.path(i), step.path(j), 1, 1)
             <= @settings.distance * @settings.distance)
     }
   } by {
-    ends_are_marked(passes, step, @settings.distance, @settings.fleet_size(), i, j)
+    ends_are_marked(passes, step, @settings.distance, @settings.watchlist(), i, j)
   }
 }
 

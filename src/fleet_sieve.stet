@@ -2,26 +2,26 @@
 // bucket, so the catalog's objects are never compared with each other, however crowded they are.
 part of sieve
 
-// A step's objects, of which those with a number below `fleet_size` are the fleet's.
-pub data Owners { objects: [u32], fleet_size: Size }
+// Says which of a step's entries get a turn: those whose objects are on the watchlist.
+pub data Turns { objects: [u32], watchlist: Watchlist }
 
-pub spec fn Owners.is_own(self, entry: Entry, index_bits: IndexBits) -> Bool {
-  (@objects.get(index_of(entry, index_bits)) else 0) < @fleet_size
+pub spec fn Turns.is_watched(self, entry: Entry, index_bits: IndexBits) -> Bool {
+  not (@watchlist is :fleet(size) and (@objects.get(index_of(entry, index_bits)) else 0) >= size)
 }
 
-inline fn Owners.owns(self, entry: Entry, index_bits: IndexBits) -> Bool {
-  claim result == @is_own(entry, index_bits)
+inline fn Turns.include(self, entry: Entry, index_bits: IndexBits) -> Bool {
+  claim result == @is_watched(entry, index_bits)
 
-  @objects[segment_in(entry, index_bits)] < @fleet_size
+  @watchlist.has(@objects[segment_in(entry, index_bits)])
 }
 
-// Entries `i` and `j` are compared in the turn of the first that's the fleet's, or else never.
-pub spec fn Owners.turn(self, entries: [Entry], index_bits: IndexBits, i: Int, j: Int) -> Int {
+// Entries `i` and `j` are compared in the turn of the first that's watched, or else never.
+pub spec fn Turns.of_pair(self, entries: [Entry], index_bits: IndexBits, i: Int, j: Int) -> Int {
   require 0 <= i < j < entries.size
 
-  if @is_own(entries[i], index_bits) {
+  if @is_watched(entries[i], index_bits) {
     i
-  } else if @is_own(entries[j], index_bits) {
+  } else if @is_watched(entries[j], index_bits) {
     j
   } else {
     entries.size
@@ -35,10 +35,10 @@ pub fn Sieve.sift_fleet(
   first: Size,
   sketches: [Sketch],
   limits: Limits,
-  owners: Owners,
+  turns: Turns,
 ) -> (List<Suspect>, Size) {
   proved require is_ready(table.entries(), table.index_bits, sketches)
-  claim owners.has_pairs(
+  claim turns.has_pairs(
     result.0,
     table.entries(),
     first,
@@ -52,9 +52,9 @@ pub fn Sieve.sift_fleet(
   var at = first
   @pairs.clear()
   while at < all.size and @pairs.size <= most_suspects {
-    invariant owners.has_pairs(@pairs, all, first, at, index_bits, sketches, limits)
+    invariant turns.has_pairs(@pairs, all, first, at, index_bits, sketches, limits)
 
-    if not owners.owns(all[at], index_bits) {
+    if not turns.include(all[at], index_bits) {
       at += 1
       continue
     }
@@ -67,11 +67,11 @@ pub fn Sieve.sift_fleet(
       at - start,
       index_bits,
       limits.product(),
-      owners,
+      turns,
       edit @pairs,
     )
     proof bucket_is_matched(
-      @run, owners, @pairs, all, start, end, from, at, index_bits, sketches, limits,
+      @run, turns, @pairs, all, start, end, from, at, index_bits, sketches, limits,
     )
   }
 
@@ -89,21 +89,21 @@ simd fn Run.take_turns(
   first: Size,
   index_bits: IndexBits,
   limit: i16,
-  owners: Owners,
+  turns: Turns,
   edit pairs: List<Suspect>,
 ) -> Size {
   proved require first <= entries.size
   claim (old pairs).is_prefix_of(pairs)
   claim first <= result <= entries.size
-    and @has_matches(pairs, entries, first, result, index_bits, limit, owners)
+    and @has_matches(pairs, entries, first, result, index_bits, limit, turns)
 
   var at = first
   while at < entries.size and pairs.size <= most_suspects {
     invariant first <= at <= entries.size
-      and @has_matches(pairs, entries, first, at, index_bits, limit, owners)
+      and @has_matches(pairs, entries, first, at, index_bits, limit, turns)
 
-    if owners.owns(entries[at], index_bits) {
-      @match_earlier(entries, at, index_bits, limit, owners, edit pairs)
+    if turns.include(entries[at], index_bits) {
+      @match_earlier(entries, at, index_bits, limit, turns, edit pairs)
       @match_later(entries, at, index_bits, limit, edit pairs)
     }
 
@@ -120,14 +120,14 @@ inline fn Run.match_earlier(
   at: Size,
   index_bits: IndexBits,
   limit: i16,
-  owners: Owners,
+  turns: Turns,
   edit pairs: List<Suspect>,
 ) {
   proved require at < entries.size
   claim (old pairs).is_prefix_of(pairs)
   claim every i in 0..at {
     not @is_match(i, at, limit)
-      or owners.is_own(entries[i], index_bits)
+      or turns.is_watched(entries[i], index_bits)
       or pairs.has(pair_of(entries[i], entries[at], index_bits))
   }
 
@@ -136,7 +136,7 @@ inline fn Run.match_earlier(
   while row < at {
     invariant every i in 0..min(row, at) {
       not @is_match(i, at, limit)
-        or owners.is_own(entries[i], index_bits)
+        or turns.is_watched(entries[i], index_bits)
         or pairs.has(pair_of(entries[i], entries[at], index_bits))
     }
 
@@ -147,12 +147,12 @@ inline fn Run.match_earlier(
       invariant every i in 0..min(row + lanes, at) {
         not @is_match(i, at, limit)
           or has_bit(left, i - row)
-          or owners.is_own(entries[i], index_bits)
+          or turns.is_watched(entries[i], index_bits)
           or pairs.has(pair_of(entries[i], entries[at], index_bits))
       }
 
       other = entries[row + left.trailing_zeros()]
-      if not owners.owns(other, index_bits) {
+      if not turns.include(other, index_bits) {
         pairs.push(Suspect.of(other, entries[at], index_bits))
       }
 

@@ -6,6 +6,7 @@ import ./rows { Row }
 import ./sieve { Suspect }
 import ./space { Distance, Segment, Time }
 import ./tracks { Step }
+import ./watchlist { Watchlist }
 
 part proofs/passes
 
@@ -13,22 +14,20 @@ part proofs/passes
 // joining.
 pub data Passes { whole: List<Row> = [], joinable: List<Pass> = [] }
 
-// With a fleet, a pair is only wanted if at least one of its objects is the fleet's.
-pub inline fn is_wanted(a: u32, b: u32, fleet_size: Size?) -> Bool {
-  claim result == not (fleet_size is some(size) and min(a, b) >= size)
-
-  if fleet_size is some(size) { a < size or b < size } else { true }
-}
-
 // These are the passes that comparing every wanted pair of the step's segments would find, once
 // each.
-pub spec fn Passes.are_those_of(self, step: Step, distance: Distance, fleet_size: Size?) -> Bool {
+pub spec fn Passes.are_those_of(
+  self,
+  step: Step,
+  distance: Distance,
+  watchlist: Watchlist,
+) -> Bool {
   opaque
 
   @are_true(step, distance) and every j in 0..step.objects.size {
     every i in 0..j {
       @count_for(step.objects[i], step.objects[j]) == Int(
-        is_wanted(step.objects[i], step.objects[j], fleet_size)
+        watchlist.wants(step.objects[i], step.objects[j])
           and come_within(step.path(i), step.path(j), distance)
       )
     }

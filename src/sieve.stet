@@ -5,6 +5,7 @@ import ./cell_table { CellTable, Entry, IndexBits, bucket_of, index_of, segment_
 import ./estimates { Limits, high_half }
 import ./grid { hash_width }
 import ./sketch { Sketch, end_field, highest_field, lowest_field, wild }
+import ./watchlist { Watchlist }
 
 part fleet_sieve, proofs/sieve, proofs/fleet_sieve
 

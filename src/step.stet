@@ -6,11 +6,12 @@ import ./fleet { Fleet }
 import ./geometry
 import ./grid { Cell }
 import ./origin
-import ./passes { Passes, is_close, is_wanted }
-import ./sieve { Owners, Sieve, Suspect }
+import ./passes { Passes, is_close }
+import ./sieve { Sieve, Suspect, Turns }
 import ./sketch { Place, Scale, Sketch }
 import ./space { Distance }
 import ./tracks { Step }
+import ./watchlist { Watchlist }
 
 part proofs/step
 
@@ -24,16 +25,14 @@ pub data Settings {
   fleet: Frozen<Fleet>? = none,
 }
 
-// In a step, the fleet's objects have the lowest numbers.
-pub fn Settings.fleet_size(self) -> Size? {
-  claim if @fleet is some(own) { result == own.tracks.size } else { result is none }
+pub fn Settings.watchlist(self) -> Watchlist {
+  claim if @fleet is some(own) { result == :fleet(own.tracks.size) } else { result is :everything }
 
-  @fleet?.tracks.size
+  if @fleet is some(own) { :fleet(own.tracks.size) } else { :everything }
 }
 
-// Without a fleet, every object counts as the fleet's.
-spec fn Settings.owners(self, step: Step) -> Owners {
-  Owners { objects: step.objects, fleet_size: @fleet_size() else (1 << 32) }
+spec fn Settings.turns(self, step: Step) -> Turns {
+  Turns { objects: step.objects, watchlist: @watchlist() }
 }
 
 // Working space, which one thread uses for step after step.
@@ -49,7 +48,7 @@ pub fn Search.new() -> Search { Search {} }
 
 // No setting but the distance and the fleet's size affects the answer.
 pub fn Search.passes(edit self, step: Step, settings: Settings) -> Passes {
-  claim result.are_those_of(step, settings.distance, settings.fleet_size())
+  claim result.are_those_of(step, settings.distance, settings.watchlist())
 
   suspects = if origin.recenter(step, proof_only(settings.distance)) is some(moved) {
     @suspects(Step(step.start, step.end, step.objects, moved.from, moved.to), settings)
@@ -64,7 +63,7 @@ pub fn Search.passes(edit self, step: Step, settings: Settings) -> Passes {
 fn Search.suspects(edit self, step: Step, settings: Settings) -> List<Suspect> {
   claim every j in 0..step.objects.size {
     every i in 0..j {
-      if is_wanted(step.objects[i], step.objects[j], settings.fleet_size())
+      if settings.watchlist().wants(step.objects[i], step.objects[j])
           and come_within(step.path(i), step.path(j), settings.distance) {
         result.count(suspect => suspect.is_of(i, j)) == 1
       }
@@ -74,7 +73,7 @@ fn Search.suspects(edit self, step: Step, settings: Settings) -> List<Suspect> {
   // A crowd in the catalog has far too many pairs to keep them and drop them later.
   claim every j in 0..step.objects.size {
     every i in 0..j {
-      is_wanted(step.objects[i], step.objects[j], settings.fleet_size())
+      settings.watchlist().wants(step.objects[i], step.objects[j])
         or not result.any(suspect => suspect.is_of(i, j))
     }
   }
@@ -106,7 +105,7 @@ fn Search.suspects(edit self, step: Step, settings: Settings) -> List<Suspect> {
 
   prove every j in 0..step.objects.size {
     every i in 0..j {
-      if is_wanted(step.objects[i], step.objects[j], settings.fleet_size())
+      if settings.watchlist().wants(step.objects[i], step.objects[j])
           and come_within(step.path(i), step.path(j), settings.distance) {
         kept.any(suspect => suspect.is_of(i, j))
       }
@@ -142,13 +141,13 @@ fn Search.sift(
 ) -> (List<Suspect>, Size) {
   proved require sieve.is_ready(@table.entries(), @table.index_bits, @sketches)
   claim identical(self, Search { ..old self, sieve: @sieve })
-  claim settings.owners(step)
+  claim settings.turns(step)
     .has_pairs(result.0, @table.entries(), first, result.1, @table.index_bits, @sketches, limits)
 
-  if settings.fleet_size() is some(fleet_size)
+  if settings.watchlist() is :fleet(fleet_size)
       and (fleet_size * settings.small_fleet_ratio <= step.objects.size or first > 0) {
-    owners = Owners { objects: step.objects, fleet_size }
-    return @sieve.sift_fleet(@table, first, @sketches, limits, owners)
+    turns = Turns { objects: step.objects, watchlist: settings.watchlist() }
+    return @sieve.sift_fleet(@table, first, @sketches, limits, turns)
   }
 
   @sieve.sift(@table, first, @sketches, limits)
@@ -190,7 +189,7 @@ fn add_new(
         or seen.has(key(done.first, done.second))
     }
 
-    if not is_wanted(step.objects[pair.first], step.objects[pair.second], settings.fleet_size()) {
+    if not settings.watchlist().wants(step.objects[pair.first], step.objects[pair.second]) {
       continue
     }
 

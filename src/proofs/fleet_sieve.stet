@@ -1,7 +1,7 @@
 part of sieve
 
 // The suspects have every due pair whose turn is from `from` up to `to`.
-pub spec fn Owners.has_pairs(
+pub spec fn Turns.has_pairs(
   self,
   suspects: [Suspect],
   entries: [Entry],
@@ -13,7 +13,7 @@ pub spec fn Owners.has_pairs(
 ) -> Bool {
   every i in 0..entries.size {
     every j in i + 1..entries.size {
-      if from <= @turn(entries, index_bits, i, j) < min(to, entries.size) {
+      if from <= @of_pair(entries, index_bits, i, j) < min(to, entries.size) {
         not is_due(entries[i], entries[j], index_bits, sketches, limits)
           or suspects.has(pair_of(entries[i], entries[j], index_bits))
       }
@@ -30,11 +30,11 @@ spec fn Run.has_matches(
   to: Int,
   index_bits: IndexBits,
   limit: i16,
-  owners: Owners,
+  turns: Turns,
 ) -> Bool {
   every i in 0..entries.size {
     every j in i + 1..entries.size {
-      if from <= owners.turn(entries, index_bits, i, j) < to {
+      if from <= turns.of_pair(entries, index_bits, i, j) < to {
         not @is_match(i, j, limit) or pairs.has(pair_of(entries[i], entries[j], index_bits))
       }
     }
@@ -44,7 +44,7 @@ spec fn Run.has_matches(
 // A due pair is within one bucket, and passes the first estimate there.
 proof fn bucket_is_matched(
   run: Run,
-  owners: Owners,
+  turns: Turns,
   pairs: [Suspect],
   all: [Entry],
   start: Int,
@@ -67,13 +67,13 @@ proof fn bucket_is_matched(
     to - start,
     index_bits,
     limits.product(),
-    owners,
+    turns,
   )
-  claim owners.has_pairs(pairs, all, from, to, index_bits, sketches, limits)
+  claim turns.has_pairs(pairs, all, from, to, index_bits, sketches, limits)
 
   prove every i in 0..all.size {
     every j in i + 1..all.size {
-      if from <= owners.turn(all, index_bits, i, j) < to
+      if from <= turns.of_pair(all, index_bits, i, j) < to
           and is_due(all[i], all[j], index_bits, sketches, limits) {
         pairs.has(pair_of(all[i], all[j], index_bits))
       }

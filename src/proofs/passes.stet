@@ -5,14 +5,14 @@ pub proof fn ends_are_marked(
   passes: Passes,
   step: Step,
   distance: Distance,
-  fleet_size: Size?,
+  watchlist: Watchlist,
   i: Int,
   j: Int,
 ) {
-  require passes.are_those_of(step, distance, fleet_size), 0 <= i < j < step.objects.size
+  require passes.are_those_of(step, distance, watchlist), 0 <= i < j < step.objects.size
 
   spec ends_in_range = separation(step.path(i), step.path(j), 1, 1) <= distance * distance
-  spec wanted = is_wanted(step.objects[i], step.objects[j], fleet_size)
+  spec wanted = watchlist.wants(step.objects[i], step.objects[j])
   claim passes.goes_on(pair_of(step, i, j)) == (wanted and ends_in_range)
 
   (a, b, pair) = (step.path(i), step.path(j), pair_of(step, i, j))

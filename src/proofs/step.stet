@@ -3,7 +3,7 @@ part of step
 spec fn is_wanted_pair(pair: Suspect, step: Step, settings: Settings) -> Bool {
   step.objects.get(pair.first) is some(a)
     and step.objects.get(pair.second) is some(b)
-    and is_wanted(a, b, settings.fleet_size())
+    and settings.watchlist().wants(a, b)
 }
 
 spec fn are_wanted(pairs: [Suspect], step: Step, settings: Settings) -> Bool {
@@ -25,7 +25,7 @@ spec fn has_close_pairs(
   every i in 0..entries.size {
     every j in i + 1..entries.size {
       pair = sieve.pair_of(entries[i], entries[j], index_bits)
-      settings.owners(step).turn(entries, index_bits, i, j) >= min(done, entries.size)
+      settings.turns(step).of_pair(entries, index_bits, i, j) >= min(done, entries.size)
         or not is_wanted_pair(pair, step, settings)
         or not sieve.is_due(entries[i], entries[j], index_bits, sketches, limits)
         or not come_within(step.path(pair.first), step.path(pair.second), settings.distance)
@@ -49,7 +49,7 @@ proof fn is_found(
 ) {
   require 0 <= i < j < sketches.size, come_within(step.path(i), step.path(j), scale.distance)
   require scale.distance == settings.distance, j < step.objects.size
-  require is_wanted(step.objects[i], step.objects[j], settings.fleet_size())
+  require settings.watchlist().wants(step.objects[i], step.objects[j])
   require every cell: Cell {
     not scale.grid.sweeps(step.path(i), cell) or has_entry(entries, index_bits, cell, i)
   }
