@@ -16,7 +16,8 @@ import ./watchlist { Watchlist }
 part proofs/step
 
 // Only the distance and the fleet affect the answer. `page_rows` is how many rows gather before
-// they're packed. A fleet is small if a step has `small_fleet_ratio` times as many objects.
+// they're packed. If a step has `small_fleet_ratio` times as many objects as the fleet, or more,
+// the fleet is small, and is searched with the fleet's sieve from the start.
 pub data Settings {
   distance: Distance,
   cell_size: Distance?,
@@ -128,10 +129,8 @@ fn Search.suspects(edit self, step: Step, settings: Settings) -> List<Suspect> {
   kept
 }
 
-// Returns the next lot of suspects, from the table's entry `first` on, and where it stopped.
-//
-// For a large fleet, it's quickest to sift every pair and drop the catalog's own. But if they don't
-// all fit in one lot, there's a crowd, which may have far more of those than wanted ones.
+// Returns the next lot of suspects, which has the pairs whose turns are from the table's entry
+// `first` on, and where it stopped.
 fn Search.sift(
   edit self,
   step: Step,
@@ -144,13 +143,35 @@ fn Search.sift(
   claim settings.turns(step)
     .has_pairs(result.0, @table.entries(), first, result.1, @table.index_bits, @sketches, limits)
 
-  if settings.watchlist() is :fleet(fleet_size)
-      and (fleet_size * settings.small_fleet_ratio <= step.objects.size or first > 0) {
-    turns = Turns { objects: step.objects, watchlist: settings.watchlist() }
+  turns = Turns { objects: step.objects, watchlist: settings.watchlist() }
+  if settings.needs_fleet_sieve(step, is_first_lot: first == 0) {
     return @sieve.sift_fleet(@table, first, @sketches, limits, turns)
   }
 
-  @sieve.sift(@table, first, @sketches, limits)
+  (lot, end) = @sieve.sift(@table, first, @sketches, limits)
+
+  // Changing to the fleet's sieve for the next lot loses no pair. It takes the turns from `end` on,
+  // and a pair with an earlier turn has an entry before `end`, so it's in this lot.
+  proof sieve.covers_the_turns(
+    turns,
+    lot,
+    @table.entries(),
+    first,
+    end,
+    @table.index_bits,
+    @sketches,
+    limits,
+  )
+  (lot, end)
+}
+
+// The full sieve compares every pair in a bucket, and the fleet's just those with a fleet object.
+// The full one is quicker for a large fleet, even though the catalog's own pairs then have to be
+// dropped. But if a step takes a second lot, there's a crowd, which may have far too many of those.
+fn Settings.needs_fleet_sieve(self, step: Step, is_first_lot: Bool) -> Bool {
+  :fleet(size) = @watchlist() else return false
+  is_small = size * @small_fleet_ratio <= step.objects.size
+  is_small or not is_first_lot
 }
 
 // `kept` has each pair once at most, and `seen` has their keys.

@@ -21,6 +21,23 @@ pub spec fn Turns.has_pairs(
   }
 }
 
+// A lot from the full sieve does the work of the same entries' turns, if it's the first lot or
+// every entry has a turn. A later one could lack a pair of an earlier catalog entry.
+pub proof fn covers_the_turns(
+  turns: Turns,
+  lot: [Suspect],
+  entries: [Entry],
+  from: Size,
+  to: Int,
+  index_bits: IndexBits,
+  sketches: [Sketch],
+  limits: Limits,
+) {
+  require from == 0 or turns.watchlist is :everything
+  require has_pairs(lot, entries, from, to, index_bits, sketches, limits)
+  claim turns.has_pairs(lot, entries, from, to, index_bits, sketches, limits)
+}
+
 // The pairs have every match in the run whose turn is from `from` up to `to`.
 spec fn Run.has_matches(
   self,
