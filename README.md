@@ -248,6 +248,7 @@ picked by hand from the whole list.
 | sieve, estimates | Pick the pairs in each cell that are at the same height and may be close |
 | watchlist | Says whose encounters are wanted: every object's, or just the fleet's |
 | fleet_sieve | Picks just those with a fleet object, for a small fleet or a crowded catalog |
+| shortlist | Keeps each of the picked pairs once |
 | passes, approach, quick_approach | The exact test, in big numbers and in 128 bits |
 | step | Finds one step's passes. `Search.passes` claims that they're those of every pair |
 | finder, encounters | Join the passes across steps |

@@ -6,7 +6,8 @@ import ./fleet { Fleet }
 import ./geometry
 import ./grid { Cell }
 import ./origin
-import ./passes { Passes, is_close }
+import ./passes { Passes }
+import ./shortlist { Shortlist }
 import ./sieve { Sieve, Suspect, Turns }
 import ./sketch { Place, Scale, Sketch }
 import ./space { Distance }
@@ -42,7 +43,7 @@ pub type Search {
   places: List<Place> = [],
   table: CellTable = CellTable.new(),
   sieve: Sieve = Sieve.new(),
-  seen: Set<u64> = Set(),
+  shortlist: Shortlist = Shortlist.new(),
 }
 
 pub fn Search.new() -> Search { Search {} }
@@ -51,22 +52,22 @@ pub fn Search.new() -> Search { Search {} }
 pub fn Search.passes(edit self, step: Step, settings: Settings) -> Passes {
   claim result.are_those_of(step, settings.distance, settings.watchlist())
 
-  suspects = if origin.recenter(step, proof_only(settings.distance)) is some(moved) {
-    @suspects(Step(step.start, step.end, step.objects, moved.from, moved.to), settings)
+  if origin.recenter(step, proof_only(settings.distance)) is some(moved) {
+    @fill_shortlist(Step(step.start, step.end, step.objects, moved.from, moved.to), settings)
   } else {
-    @suspects(step, settings)
+    @fill_shortlist(step, settings)
   }
 
-  Passes.of(step, suspects, settings.distance)
+  Passes.of(step, @shortlist.pairs, settings.distance)
 }
 
-// Returns each wanted pair that's close once, and some other wanted pairs.
-fn Search.suspects(edit self, step: Step, settings: Settings) -> List<Suspect> {
+// The shortlist gets each wanted pair that's close once, and some other wanted pairs.
+fn Search.fill_shortlist(edit self, step: Step, settings: Settings) {
   claim every j in 0..step.objects.size {
     every i in 0..j {
       if settings.watchlist().wants(step.objects[i], step.objects[j])
           and come_within(step.path(i), step.path(j), settings.distance) {
-        result.count(suspect => suspect.is_of(i, j)) == 1
+        @shortlist.pairs.count(suspect => suspect.is_of(i, j)) == 1
       }
     }
   }
@@ -75,21 +76,21 @@ fn Search.suspects(edit self, step: Step, settings: Settings) -> List<Suspect> {
   claim every j in 0..step.objects.size {
     every i in 0..j {
       settings.watchlist().wants(step.objects[i], step.objects[j])
-        or not result.any(suspect => suspect.is_of(i, j))
+        or not @shortlist.pairs.any(suspect => suspect.is_of(i, j))
     }
   }
 
-  if step.objects.size < 2 { return [] }
+  @shortlist.clear()
+  if step.objects.size < 2 { return }
 
   scale = Scale.of(step, settings.distance, settings.cell_size)
   limits = sketch.draw(step, scale, edit @sketches, edit @places)
   @table.fill(step, scale, @places[..step.objects.size])
-  var kept = List<Suspect>(), done: Size = 0
-  @seen.clear()
+  var done: Size = 0
   while done < @table.entries().size {
-    invariant is_index(@seen, kept) and are_wanted(kept, step, settings)
+    invariant are_wanted(@shortlist.pairs, step, settings)
     invariant has_close_pairs(
-      kept,
+      @shortlist.pairs,
       step,
       settings,
       @table.entries(),
@@ -99,16 +100,24 @@ fn Search.suspects(edit self, step: Step, settings: Settings) -> List<Suspect> {
       limits,
     )
 
-    (found, end) = @sift(step, settings, done, limits)
+    (lot, end) = @sift(step, settings, done, limits)
+    wanted = wanted_in(lot, step, settings)
     done = end
-    add_new(found, step, settings, done == @table.entries().size, edit kept, edit @seen)
+
+    // Pairs that aren't close mustn't pile up, so they're dropped from all but the last lot, which
+    // is usually the only one.
+    if done == @table.entries().size {
+      @shortlist.add_all(wanted)
+    } else {
+      @shortlist.add_close(wanted, step, settings.distance)
+    }
   }
 
   prove every j in 0..step.objects.size {
     every i in 0..j {
       if settings.watchlist().wants(step.objects[i], step.objects[j])
           and come_within(step.path(i), step.path(j), settings.distance) {
-        kept.any(suspect => suspect.is_of(i, j))
+        @shortlist.pairs.any(suspect => suspect.is_of(i, j))
       }
     }
   } by {
@@ -120,13 +129,11 @@ fn Search.suspects(edit self, step: Step, settings: Settings) -> List<Suspect> {
       @table.index_bits,
       @sketches,
       limits,
-      kept,
+      @shortlist.pairs,
       i,
       j,
     )
   }
-
-  kept
 }
 
 // Returns the next lot of suspects, which has the pairs whose turns are from the table's entry
@@ -174,55 +181,12 @@ fn Settings.needs_fleet_sieve(self, step: Step, is_first_lot: Bool) -> Bool {
   is_small or not is_first_lot
 }
 
-// `kept` has each pair once at most, and `seen` has their keys.
-spec fn is_index(seen: Set<u64>, kept: [Suspect]) -> Bool {
-  every i: u32 {
-    every j: u32 {
-      kept.count(suspect => suspect.is_of(i, j)) == Int(seen.has(key(i, j)))
-    }
-  }
+// Drops the catalog's own pairs, if there's a fleet.
+fn wanted_in(take lot: List<Suspect>, step: Step, settings: Settings) -> List<Suspect> {
+  claim are_wanted(result, step, settings)
+  claim every pair in old lot { not is_wanted_pair(pair, step, settings) or result.has(pair) }
+
+  watchlist = settings.watchlist()
+  lot.retain(pair => watchlist.wants(step.objects[pair.first], step.objects[pair.second]))
+  lot
 }
-
-// Adds the wanted pairs, each of which turns up once for each cell that it shares. Those that
-// aren't close mustn't pile up, so they're dropped from all but the last lot, which is usually the
-// only one.
-fn add_new(
-  found: [Suspect],
-  step: Step,
-  settings: Settings,
-  is_last: Bool,
-  edit kept: List<Suspect>,
-  edit seen: Set<u64>,
-) {
-  proved require is_index(seen, kept), are_wanted(kept, step, settings)
-  claim is_index(seen, kept) and are_wanted(kept, step, settings) and (old kept).is_prefix_of(kept)
-  claim every pair in found {
-    not is_wanted_pair(pair, step, settings)
-      or not come_within(step.path(pair.first), step.path(pair.second), settings.distance)
-      or kept.any(suspect => suspect.is_of(pair.first, pair.second))
-  }
-
-  for at, pair in found {
-    invariant is_index(seen, kept) and are_wanted(kept, step, settings)
-    invariant every done in found[..at] {
-      not is_wanted_pair(done, step, settings)
-        or not come_within(step.path(done.first), step.path(done.second), settings.distance)
-        or seen.has(key(done.first, done.second))
-    }
-
-    if not settings.watchlist().wants(step.objects[pair.first], step.objects[pair.second]) {
-      continue
-    }
-
-    own = key(pair.first, pair.second)
-    if not is_last and (seen.has(own) or not is_close(step, pair, settings.distance)) { continue }
-    if seen.add(own) { kept.push(pair) }
-  }
-
-  prove every pair in found {
-    kept.count(suspect => suspect.is_of(pair.first, pair.second))
-      == Int(seen.has(key(pair.first, pair.second)))
-  }
-}
-
-inline fn key(a: u32, b: u32) -> u64 { u64(min(a, b)) * (1 << 32) + max(a, b) }

@@ -7,6 +7,11 @@ import ./space { Point, Segment }
 // Two segments that come within range, by their indexes. `first` is the lower.
 data Hit { first: u32, second: u32, approach: Approach }
 
+fn Search.suspects(edit self, step: Step, settings: Settings) -> List<Suspect> {
+  @fill_shortlist(step, settings)
+  @shortlist.pairs
+}
+
 fn find_hits(segments: [Segment], settings: Settings, edit search: Search) -> List<Hit> {
   scene = Scene.of(segments)
   hits = search.suspects(scene.step(), settings).filter_map(pair => {
@@ -210,7 +215,7 @@ test "only objects that share a cell are compared" {
   segments.push(segments[7])
   scene = Scene.of(segments)
   var search = Search.new(), compared = Set<List<u32>>()
-  _ = search.suspects(scene.step(), Settings { distance: 10, cell_size: 1000 })
+  search.fill_shortlist(scene.step(), Settings { distance: 10, cell_size: 1000 })
   indexes = u32(1) << search.table.index_bits
   for entries in search.table.entries().chunks_by(entry => entry / indexes) {
     if entries.size > 1 { compared.add(entries.map(entry => entry % indexes)) }
@@ -269,7 +274,7 @@ test "so does any crowd with few passes, whatever its scales and cells" (seed: u
 // The most times that one segment is in one bucket. It's compared with the others there that often.
 fn most_repeats(segments: [Segment], settings: Settings) -> Int {
   var search = Search.new()
-  _ = search.suspects(Scene.of(segments).step(), settings)
+  search.fill_shortlist(Scene.of(segments).step(), settings)
   search.table.entries().sorted().chunks_by(entry => entry).map(same => same.size).max() else 0
 }
 
