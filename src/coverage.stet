@@ -8,7 +8,7 @@ pub fn Coverage.new(fleet_size: Size) -> Coverage {
   Coverage { objects: List.filled(fleet_size, none) }
 }
 
-// Takes the coverage of the steps that follow. No track has a gap, so there's nothing between.
+// Takes the coverage of the steps that follow. No track skips a step, so there's nothing between.
 pub fn Coverage.add(edit self, later: Coverage) {
   require later.objects.size == @objects.size
 

@@ -2,11 +2,10 @@
 import ./fit { Knot, Track }
 import ./lines { BadInput, whole_lines_size }
 import ./names { Names }
-import ./samples { BadLine, Sample }
+import ./samples { BadLine, BadSample, Sample, checked_name }
 import ./space { Time }
-import ./tracks { BadSample, checked_name }
 
-const longest_gap = 600_000_000
+const longest_interval = 600_000_000
 
 // Objects are numbered as they appear.
 pub type Fleet {
@@ -21,8 +20,6 @@ pub type Fleet {
     }
   }
 
-data LongGap { name: Text }
-
 pub fn Fleet.new() -> Fleet { Fleet { names: Names.new() } }
 
 fn Fleet.add(edit self, sample: Sample) {
@@ -32,7 +29,9 @@ fn Fleet.add(edit self, sample: Sample) {
   object = @names.find(sample.name) else @start_track(checked_name(sample.name))
   if @tracks[object].knots.last()?.time is some(previous) {
     if sample.time == previous { fail BadSample.repeated(@names.text(object)) }
-    if sample.time - previous > longest_gap { fail LongGap { name: @names.text(object) } }
+    if sample.time - previous > longest_interval {
+      fail BadSample.long_interval(@names.text(object))
+    }
   }
 
   @tracks[object].push(Knot { time: sample.time, position: sample.position })
@@ -56,7 +55,6 @@ pub fn Reader.add(edit self, block: [u8]) {
     message = match e {
       BadLine(problem) => problem.message()
       BadSample(problem) => problem.message()
-      LongGap(gap) => "this sample of {gap.name} is more than 600 s after its previous one"
     }
 
     fail BadInput { line: @lines_read + 1, message }

@@ -88,3 +88,32 @@ fn Digits.first_significant(self) -> Int? {
 fn Digits.at(self, index: Int) -> Int {
   Int((@whole.get(index) else @fraction.get(index - @whole.size) else '0') - '0')
 }
+
+// A line that can be read, but doesn't fit its file. Only a catalog object can skip a time, and
+// only a fleet object's intervals have a limit.
+pub type BadSample =
+  | bad_name
+  | out_of_order
+  | repeated(name: Text)
+  | skipped_time(name: Text, missing: Time)
+  | long_interval(name: Text)
+
+pub fn BadSample.message(self) -> Text {
+  match self {
+    :bad_name => "an object needs a name, in UTF-8 with no quotes or control characters"
+    :out_of_order => "the time goes backward, and samples have to be sorted by time"
+    :repeated(name) => "{name} already has a sample at this time"
+    :skipped_time(name, missing) =>
+      "{name} has no sample at time {space.format(missing)}, as others do"
+    :long_interval(name) => "this sample of {name} is more than 600 s after its previous one"
+  }
+}
+
+pub fn checked_name(name: [u8]) -> Str {
+  text = name.utf8() else fail BadSample.bad_name
+  if text.is_empty() or text.chars.any(c => c == '"' or c.is_unsafe_to_print()) {
+    fail BadSample.bad_name
+  }
+
+  text
+}

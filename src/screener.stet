@@ -5,10 +5,10 @@ import ./finder { Finder }
 import ./lines { BadInput, whole_lines_size }
 import ./overlay { BadFit, Overlay }
 import ./quick_scan
-import ./samples { BadLine, Sample }
+import ./samples { BadLine, BadSample, Sample }
 import ./space { Time }
 import ./step { Settings }
-import ./tracks { BadSample, Roster, Step, Tracks }
+import ./tracks { Roster, Step, Tracks }
 
 pub type Screener {
   needs_header: Bool,

@@ -2,6 +2,7 @@
 import ./lineup { Lineup, are_distinct }
 import ./names { Names }
 import ./positions { Positions }
+import ./samples { BadSample, checked_name }
 import ./space { Point, Segment, Span, Time }
 
 // Over a longer step, a straight path is too far from an orbit to go without a warning.
@@ -73,17 +74,6 @@ pub data Roster {
   has_path: List<Bool>,
   times: Span?,
   gaps: List<Span>,
-}
-
-pub type BadSample = bad_name | out_of_order | repeated(name: Text) | gap(name: Text, missing: Time)
-
-pub fn BadSample.message(self) -> Text {
-  match self {
-    :bad_name => "an object needs a name, in UTF-8 with no quotes or control characters"
-    :out_of_order => "the time goes backward, and samples have to be sorted by time"
-    :repeated(name) => "{name} already has a sample at this time"
-    :gap(name, missing) => "{name} has no sample at time {space.format(missing)}, as others do"
-  }
 }
 
 pub fn Tracks.new() -> Tracks { Tracks { names: Names.new() } }
@@ -171,7 +161,7 @@ pub fn Tracks.add(edit self, name: [u8], position: Point) {
       and (fails or @lineup.current.last() == known)
   }
 
-  // No track has a gap, in which an encounter could hide.
+  // No track skips a time, at which an encounter could hide.
   claim if succeeds and @lineup.current.last() is some(object) {
     @lineup.previous.has(object) or object == (old @lineup).object_count()
   }
@@ -179,7 +169,8 @@ pub fn Tracks.add(edit self, name: [u8], position: Point) {
   if @look_up(name) is some(object) {
     if @lineup.has_sample(object) { fail BadSample.repeated(@names.text(object)) }
     if not @lineup.is_awaited(object) {
-      fail BadSample.gap(@names.text(object), @previous.time else panic("it had an earlier sample"))
+      missing = @previous.time else panic("it had an earlier sample")
+      fail BadSample.skipped_time(@names.text(object), missing)
     }
 
     @lineup.continue_track(object)
@@ -236,15 +227,6 @@ inline fn Tracks.look_up(self, name: [u8]) -> u32? {
   }
 
   @names.find(name)
-}
-
-pub fn checked_name(name: [u8]) -> Str {
-  text = name.utf8() else fail BadSample.bad_name
-  if text.is_empty() or text.chars.any(c => c == '"' or c.is_unsafe_to_print()) {
-    fail BadSample.bad_name
-  }
-
-  text
 }
 
 fn Tracks.close_frame(edit self, screen: fn(Step)) {

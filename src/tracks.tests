@@ -39,7 +39,7 @@ test "samples that make no track are refused" {
   expect steps_of([(1, "a", 0), (0, "b", 0)]) fails :out_of_order
   expect steps_of([(0, "a", 0), (0, "a", 0)]) fails BadSample.repeated("a")
   expect steps_of([(0, "a", 0), (1, "a", 0), (1, "a", 0)]) fails BadSample.repeated("a")
-  expect steps_of([(0, "a", 0), (1, "b", 0), (2, "a", 0)]) fails BadSample.gap("a", 1)
+  expect steps_of([(0, "a", 0), (1, "b", 0), (2, "a", 0)]) fails BadSample.skipped_time("a", 1)
   expect steps_of([(0, each("", "\"a\"", "a\u{1b}"), 0)]) fails :bad_name
 }
 
