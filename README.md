@@ -238,7 +238,7 @@ picked by hand from the whole list.
 | shares, schedule | Divide a file among the cores, and again when one finishes early |
 | screener | Screens one share, a block of lines at a time |
 | batch_scan, quick_scan, samples | Read lines: many at once, one quickly, and one plainly |
-| lines | Reads one line of either file |
+| lines | Checks the header and the line endings of either file, and numbers its mistakes |
 | tracks, lineup, names, positions | Turn samples into steps |
 | fleet, fit | Read the fleet, and fit its positions |
 | overlay, scene, coverage | Put the fleet into each step, and keep track of when it was screened |

@@ -1,5 +1,6 @@
 // Helpers that several modules' tests share.
 import ./fleet { Fleet }
+import ./lines { LineReader }
 import ./positions { Positions }
 import ./space { Segment }
 import ./tracks { Step }
@@ -25,7 +26,8 @@ pub fn Scene.of(segments: [Segment]) -> Scene {
 pub fn Scene.step(self) -> Step { Step(0, 1, @objects, @from, @to) }
 
 pub fn fleet_in(contents: Str) -> Fleet {
-  var reader = fleet.Reader.new()
-  reader.add(contents)
+  var own = Fleet.new(), reader = LineReader.new(has_header: true)
+  reader.add(contents, (block, edit lines) => own.add_lines(block, edit lines))
   reader.finish()
+  own
 }

@@ -1,8 +1,8 @@
 // Reads the fleet's file, where each object has its own sample times. It's all kept in memory.
 import ./fit { Knot, Track }
-import ./lines { BadInput, whole_lines_size }
+import ./lines { LineReader }
 import ./names { Names }
-import ./samples { BadLine, BadSample, Sample, checked_name }
+import ./samples { BadSample, Sample, checked_name }
 import ./space { Time }
 
 const longest_interval = 600_000_000
@@ -22,6 +22,12 @@ pub type Fleet {
 
 pub fn Fleet.new() -> Fleet { Fleet { names: Names.new() } }
 
+// Takes whole lines, from `LineReader.add`.
+pub fn Fleet.add_lines(edit self, block: [u8], edit reader: LineReader) {
+  var at = 0
+  while at < block.size { at = reader.read_line(block, at, sample => @add(sample)) }
+}
+
 fn Fleet.add(edit self, sample: Sample) {
   if @latest is some(latest) and sample.time < latest { fail BadSample.out_of_order }
   @latest = sample.time
@@ -40,40 +46,4 @@ fn Fleet.add(edit self, sample: Sample) {
 fn Fleet.start_track(edit self, name: Str) -> u32 {
   @tracks.push(Track.new())
   @names.add(name)
-}
-
-pub type Reader { fleet: Fleet, needs_header: Bool = true, lines_read: Int = 0 }
-
-pub fn Reader.new() -> Reader { Reader { fleet: Fleet.new() } }
-
-// Takes the next block of the file, and refuses it unless it's whole lines.
-pub fn Reader.add(edit self, block: [u8]) {
-  claim if succeeds { block.is_empty() or block.last() == '\n' }
-
-  whole = whole_lines_size(block)
-  @add_lines(block[..whole]) catch e {
-    message = match e {
-      BadLine(problem) => problem.message()
-      BadSample(problem) => problem.message()
-    }
-
-    fail BadInput { line: @lines_read + 1, message }
-  }
-
-  if whole < block.size { fail BadInput.cut_short(@lines_read + 1) }
-}
-
-fn Reader.add_lines(edit self, block: [u8]) {
-  var at = 0
-  while at < block.size {
-    (found, next) = lines.read_line(block, at, edit @needs_header)
-    if found is some(sample) { @fleet.add(sample) }
-    @lines_read += 1
-    at = next
-  }
-}
-
-pub fn Reader.finish(take self) -> Fleet {
-  if @needs_header { fail BadInput.empty() }
-  @fleet
 }

@@ -1,4 +1,5 @@
 import ./examples { fleet_in }
+import ./lines { BadInput }
 
 const header = "time,object,x,y,z\n"
 

@@ -2,10 +2,10 @@
 import cores
 import io
 import ./fleet { Fleet }
-import ./lines { BadInput, whole_lines_size }
+import ./lines { BadInput, LineReader, whole_lines_size }
 import ./overlay { BadFit }
 import ./report { BrokenTrack, Report }
-import ./samples { BadLine }
+import ./samples { BadLine, BadSample }
 import ./schedule { Board, Schedule }
 import ./screener { Findings, Screener }
 import ./shares { Share }
@@ -50,9 +50,9 @@ pub fn read_fleet(path: Path) -> Fleet {
 }
 
 fn fleet_from(take source: io.Reader) -> Fleet {
-  var reader = fleet.Reader.new()
-  each_block(source, block => reader.add(block))
-  reader.finish()
+  var own = Fleet.new()
+  read_stream(source, (block, edit reader) => own.add_lines(block, edit reader))
+  own
 }
 
 // A file that's still being written would give a partial list that looks complete.
@@ -124,40 +124,61 @@ fn screen_share(
   plan: Plan,
   settings: Settings,
 ) -> Findings {
-  var screener = Screener.new(settings, has_header: start == 0)
+  var screener = Screener.new(settings)
+  read_share(
+    file,
+    index,
+    start,
+    plan,
+    (block, edit reader) => screener.add_lines(block, edit reader),
+  )
+  screener.finish()
+}
+
+fn screen_stream(take source: io.Reader, settings: Settings) -> Report {
+  var screener = Screener.new(settings)
+  read_stream(source, (block, edit reader) => screener.add_lines(block, edit reader))
+  Report.of(screener.finish(), settings.fleet)
+}
+
+fn read_share<E>(
+  file: io.File,
+  index: Size,
+  start: Size,
+  plan: Plan,
+  add_lines: fn([u8], edit LineReader) fails E | BadLine | BadSample,
+) {
+  var reader = LineReader.new(has_header: start == 0)
   var buffer = List.filled(plan.block_bytes, u8(0)), at = start
   loop {
     end = Schedule.claim_bytes(index, at + buffer.size)
     size = min(buffer.size, end - at)
     if file.read_at(at, edit buffer[..size]) < size { fail file.error(:busy) }
     if at + size == end {
-      screener.add(buffer[..size])
-      return screener.finish()
+      reader.add(buffer[..size], add_lines)
+      return reader.finish()
     }
 
     // A line that's cut off is read again with the next block.
     whole = whole_lines_size(buffer)
-    screener.add(buffer[..whole])
+    reader.add(buffer[..whole], add_lines)
     at += whole
     if whole == 0 { buffer.grow_by(size, 0) }
   }
 }
 
-fn screen_stream(take reader: io.Reader, settings: Settings) -> Report {
-  var screener = Screener.new(settings, has_header: true)
-  each_block(reader, block => screener.add(block))
-  Report.of(screener.finish(), settings.fleet)
-}
-
-// Every block but the last is whole lines.
-fn each_block<E>(take reader: io.Reader, add: fn([u8]) fails E) {
-  var wanted = block_bytes
-  while reader.fill(wanted) >= wanted {
-    whole = whole_lines_size(reader.buffered())
-    add(reader.buffered()[..whole])
-    reader.skip(whole)
+fn read_stream<E>(
+  take source: io.Reader,
+  add_lines: fn([u8], edit LineReader) fails E | BadLine | BadSample,
+) {
+  var reader = LineReader.new(has_header: true), wanted = block_bytes
+  while source.fill(wanted) >= wanted {
+    whole = whole_lines_size(source.buffered())
+    reader.add(source.buffered()[..whole], add_lines)
+    source.skip(whole)
     if whole == 0 { wanted *= 2 }
   }
 
-  add(reader.buffered())
+  reader.add(source.buffered(), add_lines)
+  reader.finish()
 }

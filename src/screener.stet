@@ -2,59 +2,33 @@
 import ./batch_scan { Batch }
 import ./coverage { Coverage }
 import ./finder { Finder }
-import ./lines { BadInput, whole_lines_size }
-import ./overlay { BadFit, Overlay }
+import ./lines { LineReader }
+import ./overlay { Overlay }
 import ./quick_scan
-import ./samples { BadLine, BadSample, Sample }
+import ./samples { Sample }
 import ./space { Time }
 import ./step { Settings }
 import ./tracks { Roster, Step, Tracks }
 
-pub type Screener {
-  needs_header: Bool,
-  lines_read: Int = 0,
-  batch: Batch = Batch.new(),
-  tracks: Tracks,
-  overlay: Overlay?,
-  finder: Finder,
-}
+pub type Screener { batch: Batch = Batch.new(), tracks: Tracks, overlay: Overlay?, finder: Finder }
 
 pub data Findings { roster: Roster, found: finder.Found, coverage: Coverage? }
 
-pub fn Screener.new(settings: Settings, has_header: Bool) -> Screener {
+pub fn Screener.new(settings: Settings) -> Screener {
   Screener {
-    needs_header: has_header,
     tracks: Tracks.new(),
     overlay: settings.fleet.map(fleet => Overlay.new(fleet)),
     finder: Finder.new(settings),
   }
 }
 
-// Takes the next block of the input, and refuses it unless it's whole lines.
-pub fn Screener.add(edit self, block: [u8]) {
-  // A line that may have been cut short is never accepted.
-  claim if succeeds { block.is_empty() or block.last() == '\n' }
-
-  whole = whole_lines_size(block)
-  @add_lines(block[..whole]) catch e {
-    message = match e {
-      BadLine(problem) => problem.message()
-      BadSample(problem) => problem.message()
-      BadFit(bad) => fail bad
-    }
-
-    fail BadInput { line: @lines_read + 1, message }
-  }
-
-  if whole < block.size { fail BadInput.cut_short(@lines_read + 1) }
-}
-
-fn Screener.add_lines(edit self, block: [u8]) {
+// Takes whole lines, from `LineReader.add`.
+pub fn Screener.add_lines(edit self, block: [u8], edit reader: LineReader) {
   var at = 0, was_expected = true
   while at < block.size {
-    prefix = if @needs_header { none } else { quick_scan.time_prefix(block, at) }
+    prefix = if reader.needs_header { none } else { quick_scan.time_prefix(block, at) }
     (time, size) = prefix else {
-      at = @add_line(block, at)
+      at = @add_line(block, at, edit reader)
       continue
     }
 
@@ -64,9 +38,9 @@ fn Screener.add_lines(edit self, block: [u8]) {
     if not is_expected and not was_expected { @batch.scan_any(block, at, size) }
     was_expected = is_expected
     at = if @batch.count == 0 {
-      @add_line(block, at)
+      @add_line(block, at, edit reader)
     } else {
-      @add_batch(block, time, size, is_expected)
+      @add_batch(block, time, size, is_expected, edit reader)
     }
   }
 }
@@ -78,6 +52,7 @@ fn Screener.add_batch(
   time: Time,
   prefix_size: Size,
   is_expected: Bool,
+  edit reader: LineReader,
 ) -> Size {
   var line = 0
   while line < @batch.count {
@@ -85,17 +60,17 @@ fn Screener.add_batch(
     if line < end { @advance_to(time) }
     if line < end and is_expected {
       added = @tracks.add_expected(end - line, @batch.positions, line)
-      @lines_read += added
+      reader.count_lines(added)
       line += added
     }
 
     for other in line..end {
       (name, _) = block[@batch.start(other) + prefix_size..].cut(',')
       @tracks.add(name.trim(), @batch.positions.point(other))
-      @lines_read += 1
+      reader.count_lines(1)
     }
 
-    if end < @batch.count { _ = @add_line(block, @batch.start(end)) }
+    if end < @batch.count { _ = @add_line(block, @batch.start(end), edit reader) }
     line = end + 1
   }
 
@@ -103,11 +78,8 @@ fn Screener.add_batch(
 }
 
 // Returns where the next line starts.
-fn Screener.add_line(edit self, block: [u8], start: Int) -> Int {
-  (found, next) = lines.read_line(block, start, edit @needs_header)
-  if found is some(sample) { @add_sample(sample) }
-  @lines_read += 1
-  next
+fn Screener.add_line(edit self, block: [u8], start: Int, edit reader: LineReader) -> Int {
+  reader.read_line(block, start, sample => @add_sample(sample))
 }
 
 fn Screener.add_sample(edit self, sample: Sample) {
@@ -130,8 +102,6 @@ fn screen(step: Step, edit overlay: Overlay?, edit finder: Finder) {
 }
 
 pub fn Screener.finish(take self) -> Findings {
-  if @needs_header { fail BadInput.empty() }
-
   if edit @overlay is some(fleet) { fleet.learn(@tracks.names) }
   roster = (take @tracks).finish(step => screen(step, edit @overlay, edit @finder))
   Findings { roster, found: @finder.found, coverage: @overlay?.coverage }
