@@ -254,7 +254,7 @@ picked by hand from the whole list.
 | finder, encounters | Join the passes across steps |
 | rows, report, listing | Pack the encounters, join the shares, and write the CSV |
 | warnings | Picks the warnings, and has their order and their words |
-| window | The span, which picks the rows to write |
+| span | The span, which picks the rows to write |
 | geometry, rounding, proofs/ | Lemmas, which never run |
 
 `stet doc src/sieve.stet --code` prints a module without its proofs.

@@ -29,12 +29,12 @@ pub fn Track.push(edit self, knot: Knot) {
 }
 
 // Whether the time is from the first sample to the last.
-pub spec fn Track.spans(self, time: Time) -> Bool {
+pub spec fn Track.covers(self, time: Time) -> Bool {
   not @knots.is_empty() and @knots[0].time <= time <= @knots[@knots.size - 1].time
 }
 
 pub fn Track.position_at(self, time: Time) -> Point? {
-  claim if succeeds { (result is not none) == @spans(time) } else { @spans(time) }
+  claim if succeeds { (result is not none) == @covers(time) } else { @covers(time) }
   claim every knot in @knots {
     if knot.time == time { succeeds and result == knot.position }
   }
@@ -55,11 +55,11 @@ pub fn Track.position_at(self, time: Time) -> Point? {
   if next.time == time { return next.position }
   if earlier == 0 { return none }
 
-  through(window(@knots, earlier), time) else fail TooLarge {}
+  through(nearest_knots(@knots, earlier), time) else fail TooLarge {}
 }
 
 // The knots to fit through, at a time that comes after `earlier` of them.
-fn window(knots: [Knot], earlier: Size) -> [Knot] {
+fn nearest_knots(knots: [Knot], earlier: Size) -> [Knot] {
   claim result == knots_around(knots, earlier)
 
   count = min(knots.size, 2 * each_side)

@@ -66,7 +66,7 @@ pub fn Grid.new(mean_length: Int, distance: Distance, wanted_size: Distance?) ->
 }
 
 // How far the segment goes along the axis on which it goes farthest.
-fn span(segment: Segment) -> Int {
+fn longest_side(segment: Segment) -> Int {
   Segment { from, to } = segment
   max((to.x - from.x).abs(), max((to.y - from.y).abs(), (to.z - from.z).abs()))
 }
@@ -74,9 +74,9 @@ fn span(segment: Segment) -> Int {
 fn Grid.cell_number(self, coordinate: Int) -> Int { coordinate.floor_div(@size) }
 
 pub fn Grid.piece_count(self, segment: Segment) -> Int {
-  claim result > 0 and span(segment) < result * @reach
+  claim result > 0 and longest_side(segment) < result * @reach
 
-  span(segment) / @reach + 1
+  longest_side(segment) / @reach + 1
 }
 
 // A segment that's cut into pieces, each of which fits in a block of 2 by 2 by 2 cells when it's

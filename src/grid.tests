@@ -16,7 +16,7 @@ fn Grid.cells(self, segment: Segment) -> List<Cell> {
 
 // Expects each cell once, and among them those of the padding's corners at 65 points on the path.
 fn expect_covered(segment: Segment, distance: Distance, size: Distance?) {
-  grid = Grid.new(span(segment), distance, size)
+  grid = Grid.new(longest_side(segment), distance, size)
   listed = grid.cells(segment)
   cells = Set.of(listed)
   expect cells.size == listed.size
@@ -63,11 +63,11 @@ test "tiny cells can't make the longest path fill memory" {
     to: Point { x: far, y: -far, z: far },
   }
 
-  expect Grid.new(span(segment), 0, 1).piece_count(segment) <= max_mean_pieces
+  expect Grid.new(longest_side(segment), 0, 1).piece_count(segment) <= max_mean_pieces
   expect_covered(segment, each(0, 1, far), each(1, far))
 }
 
 test "a long diagonal takes the cells along it, and not its whole box" {
   segment = Segment { from: Point { x: 0, y: 0, z: 0 }, to: Point { x: 2000, y: 2000, z: 2000 } }
-  expect 20 <= Grid.new(span(segment), 2, 100).cells(segment).size <= 8 * 21
+  expect 20 <= Grid.new(longest_side(segment), 2, 100).cells(segment).size <= 8 * 21
 }

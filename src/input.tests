@@ -2,8 +2,8 @@ import random
 import system { FakeDisk }
 import ./examples { fleet_in }
 import ./report { NotCovered, NothingScreened }
+import ./span { Span }
 import ./warnings { Warning }
-import ./window { Window }
 
 with Fs, Disk, FileInfo, FileControl = FakeDisk.new()
 
@@ -13,9 +13,9 @@ fn report_on(contents: Str, offsets: [Size], settings: Settings) -> Report {
   screen_file(io.open("in"), contents.size, Plan { offsets }, settings)
 }
 
-fn printed(take report: Report, window: Window = Window {}) -> Text {
+fn printed(take report: Report, span: Span = Span {}) -> Text {
   listing = report.finish()
-  List.filled_by(listing.piece_count(), index => listing.piece(index, window).utf8_lossy()).join("")
+  List.filled_by(listing.piece_count(), index => listing.piece(index, span).utf8_lossy()).join("")
 }
 
 // The words of the report's warnings of one kind.
@@ -42,11 +42,11 @@ fn csv_of(rows: Str) -> Text { "time,object,x,y,z\n" + rows.replace(" ", "\n") +
 fn everywhere(contents: Str) -> List<Size> { List.filled_by(contents.size, at => at) }
 
 // The encounters within 5 km.
-fn listed(rows: Str, window: Window = Window {}) -> List<Text> {
+fn listed(rows: Str, span: Span = Span {}) -> List<Text> {
   contents = csv_of(rows)
   settings = Settings { ..five_km, cell_size: each(none, 1, 20_000_000, 1 << 50) }
   offsets = each(List<Size>(), everywhere(contents))
-  printed(report_on(contents, offsets, settings), window).lines()[1..].map(line => "{line}")
+  printed(report_on(contents, offsets, settings), span).lines()[1..].map(line => "{line}")
 }
 
 test "fast objects that pass between two samples are caught" {
@@ -85,11 +85,11 @@ test "rows with the same time and names come with the smaller miss first" {
     == "time,first,second,miss_km\n0.000001,A,B,0.000000\n0.000001,A,B,1.000000\n"
 }
 
-fn seconds(from: Int, to: Int) -> Window { Window { from: from * 1_000_000, to: to * 1_000_000 } }
+fn seconds(from: Int, to: Int) -> Span { Span { from: from * 1_000_000, to: to * 1_000_000 } }
 
-test "an encounter is listed just by a window that has its closest moment" {
+test "an encounter is listed just by a span that has its closest moment" {
   rows = "0,a,0,0,0 0,b,-8,3,0 4,a,0,0,0 4,b,-4,3,0 10,a,0,0,0 10,b,2,3,0 16,a,0,0,0 16,b,8,3,0"
-  (window, row) = each(
+  (span, row) = each(
     (seconds(1, 15), "8.000000,a,b,3.000000"),
     (seconds(1, 8), "8.000000,a,b,3.000000"),
     (seconds(8, 15), "8.000000,a,b,3.000000"),
@@ -101,10 +101,10 @@ test "an encounter is listed just by a window that has its closest moment" {
     (seconds(13, 16), ""),
   )
 
-  expect listed(rows, window).join(" ") == row
+  expect listed(rows, span).join(" ") == row
 }
 
-test "a window of one moment lists the pairs that are closest then, even as their tracks end or begin" {
+test "a span of one moment lists the pairs that are closest then, even as their tracks end or begin" {
   rows = "0,a,0,0,0 0,b,1,0,0 0,c,0,3,0 1,a,0,0,0 1,b,2,0,0 1,c,0,2,0 1,d,0,0,3 "
     + "2,a,0,0,0 2,b,0,0,0 2,d,0,0,4"
 
@@ -155,14 +155,14 @@ test "an object with one sample is named once, though two shares have it" {
   expect report_on(contents, everywhere(contents), five_km).sampled_once() == ["a", "c", "e"]
 }
 
-test "a window has to lie between the first sample and the last, wherever the file is cut" {
+test "a span has to lie between the first sample and the last, wherever the file is cut" {
   contents = csv_of("-1,a,0,0,0 0,b,0,0,0 1,b,0,0,0 2,b,0,0,0 3,c,0,0,0")
   for offsets in [everywhere(contents)] + everywhere(contents).map(at => List.filled(1, at)) {
     found = report_on(contents, offsets, five_km)
     found.check_covers(seconds(-1, 3))
     for time in [-1_000_001, 3_000_001] {
-      expect found.check_covers(Window { from: time }) fails NotCovered {}
-      expect found.check_covers(Window { to: time }) fails NotCovered {}
+      expect found.check_covers(Span { from: time }) fails NotCovered {}
+      expect found.check_covers(Span { to: time }) fails NotCovered {}
     }
   }
 }
@@ -246,7 +246,7 @@ fn model(
   objects: [Object],
   times: [Int],
   distance: Int,
-  window: Window,
+  span: Span,
   listed: List<Text>? = none,
 ) -> Text {
   var rows = List<(Int, Text)>()
@@ -255,9 +255,7 @@ fn model(
       if a.name >= b.name { continue }
       if listed is some(names) and not names.has(a.name) and not names.has(b.name) { continue }
       for found in model_encounters(a, b, times, distance) {
-        if not (window.from else found.time) <= found.time <= (window.to else found.time) {
-          continue
-        }
+        if not (span.from else found.time) <= found.time <= (span.to else found.time) { continue }
 
         var miss = 0
         while (2 * miss + 1).pow(2) * found.scale <= 4 * found.square { miss += 1 }
@@ -303,7 +301,7 @@ fn contents_for(objects: [Object], times: [Int], edit rng: random.Rng) -> Text {
 }
 
 // Each end may be left out, at a sample or between two.
-fn random_window(times: [Int], edit rng: random.Rng) -> Window {
+fn random_span(times: [Int], edit rng: random.Rng) -> Span {
   ends = List
     .filled_by(2, _ => {
       at = rng.below(times.size)
@@ -311,14 +309,14 @@ fn random_window(times: [Int], edit rng: random.Rng) -> Window {
     })
     .sorted()
 
-  Window {
+  Span {
     from: if rng.chance(0.2) { none } else { ends[0] },
     to: if rng.chance(0.2) { none } else { ends[Int(rng.chance(0.8))] },
   }
 }
 
-// `expected` is the model's report on the input, and `in_window` its report for that window.
-data Case { contents: Text, expected: Text, window: Window, in_window: Text }
+// `expected` is the model's report on the input, and `in_span` its report for that span.
+data Case { contents: Text, expected: Text, span: Span, in_span: Text }
 
 fn random_case(distance: Int, edit rng: random.Rng) -> Case {
   var times: List<Int> = [0], objects = List<Object>()
@@ -330,12 +328,12 @@ fn random_case(distance: Int, edit rng: random.Rng) -> Case {
   }
 
   for name in ["d", "a", "e", "c", "b"] { objects.push(random_object(name, times.size, edit rng)) }
-  window = random_window(times, edit rng)
+  span = random_span(times, edit rng)
   Case {
     contents: contents_for(objects, times, edit rng),
-    expected: model(objects, times, distance, Window {}),
-    window,
-    in_window: model(objects, times, distance, window),
+    expected: model(objects, times, distance, Span {}),
+    span,
+    in_span: model(objects, times, distance, span),
   }
 }
 
@@ -348,28 +346,20 @@ fn random_plan(size: Size, edit rng: random.Rng) -> Plan {
 }
 
 // Unlike `screen_file`, this fails if a share wrongly finds a mistake.
-fn printed_in_shares(
-  contents: Str,
-  plan: Plan,
-  settings: Settings,
-  window: Window = Window {},
-) -> Text {
+fn printed_in_shares(contents: Str, plan: Plan, settings: Settings, span: Span = Span {}) -> Text {
   Fs.files["in"] = contents.bytes
   file = io.open("in")
-  printed(
-    screen_shares(file, shares.cut(file, contents.size, plan.offsets), plan, settings),
-    window,
-  )
+  printed(screen_shares(file, shares.cut(file, contents.size, plan.offsets), plan, settings), span)
 }
 
-test "the report is the model's, whatever the cells, the shares and the window" (
+test "the report is the model's, whatever the cells, the shares and the span" (
   seed: u32,
   range: u8,
   cell_size: u8?,
 ) {
   var rng = random.new(seed)
   distance = Int(range) % 8
-  Case { contents, expected, window, in_window } = random_case(distance, edit rng)
+  Case { contents, expected, span, in_span } = random_case(distance, edit rng)
   settings = Settings {
     distance,
     cell_size: cell_size.map(n => Int(n) % 32),
@@ -378,25 +368,25 @@ test "the report is the model's, whatever the cells, the shares and the window" 
 
   plan = random_plan(contents.size, edit rng)
   expect printed_in_shares(contents, plan, settings) == expected
-  expect printed_in_shares(contents, plan, settings, window) == in_window
+  expect printed_in_shares(contents, plan, settings, span) == in_span
 }
 
 test "so it is when three cores take work from each other, in any order" (seed: u32) {
   var rng = random.new(seed)
-  Case { contents, expected, window, in_window } = random_case(5, edit rng)
+  Case { contents, expected, span, in_span } = random_case(5, edit rng)
   plan = Plan { offsets: [1, contents.size / 4], block_bytes: 64, divisible_bytes: 0 }
   settings = Settings { distance: 5, cell_size: none }
   expect simulate(
     only: [],
-    () => [Window {}, window].map(own => printed_in_shares(contents, plan, settings, own)),
-  ) == [expected, in_window]
+    () => [Span {}, span].map(own => printed_in_shares(contents, plan, settings, own)),
+  ) == [expected, in_span]
 }
 
-test "windows that divide the time list each encounter once between them" (seed: u32) {
+test "spans that divide the time list each encounter once between them" (seed: u32) {
   var rng = random.new(seed)
-  Case { contents, expected, window, .. } = random_case(5, edit rng)
-  (from, to) = (window.from else 0, window.to else window.from else 0)
-  shifts = [Window { to: from - 1 }, Window { from, to }, Window { from: to + 1 }]
+  Case { contents, expected, span, .. } = random_case(5, edit rng)
+  (from, to) = (span.from else 0, span.to else span.from else 0)
+  shifts = [Span { to: from - 1 }, Span { from, to }, Span { from: to + 1 }]
   lists = shifts.map(shift => {
     settings = Settings { distance: 5, cell_size: none, page_rows: rng.below(6) }
     csv = printed_in_shares(contents, random_plan(contents.size, edit rng), settings, shift)
@@ -513,14 +503,14 @@ fn model_warning(object: Object, times: [Int]) -> Text? {
   "{object.name} was only screened from {from} to {to}"
 }
 
-// `expected` is the model's report, and `in_window` its report for that window. There are no
+// `expected` is the model's report, and `in_span` its report for that span. There are no
 // `shortfalls` if no fleet object covers a step.
 data FleetCase {
   catalog: Text,
   settings: Settings,
   expected: Text,
-  window: Window,
-  in_window: Text,
+  span: Span,
+  in_span: Text,
   shortfalls: List<Text>?,
 }
 
@@ -548,7 +538,7 @@ fn random_fleet_case(edit rng: random.Rng) -> FleetCase {
   all.retain(object => not names.has(object.name))
   fitted = fliers.map(flier => by_hand(flier, times)).sorted_by(object => object.name)
   all.extend(fitted)
-  (distance, window) = (rng.below(8), random_window(frames, edit rng))
+  (distance, span) = (rng.below(8), random_span(frames, edit rng))
   FleetCase {
     catalog: contents_for(objects, frames, edit rng),
     settings: Settings {
@@ -558,9 +548,9 @@ fn random_fleet_case(edit rng: random.Rng) -> FleetCase {
       small_fleet_ratio: u8(rng.below(3)),
       fleet: Frozen.of(fleet_in(fleet_of(fliers))),
     },
-    expected: model(all, times, distance, Window {}, names),
-    window,
-    in_window: model(all, times, distance, window, names),
+    expected: model(all, times, distance, Span {}, names),
+    span,
+    in_span: model(all, times, distance, span, names),
     shortfalls: if fitted.any(object => object.positions.size >= 2) {
       fitted.filter_map(object => model_warning(object, times))
     } else {
@@ -571,8 +561,8 @@ fn random_fleet_case(edit rng: random.Rng) -> FleetCase {
 
 test "with a fleet, the rows are the model's for its positions put in by hand" (seed: u32) {
   var rng = random.new(seed)
-  FleetCase { catalog, settings, expected, window, in_window, .. } = random_fleet_case(edit rng)
-  for (own, rows) in [(Window {}, expected), (window, in_window)] {
+  FleetCase { catalog, settings, expected, span, in_span, .. } = random_fleet_case(edit rng)
+  for (own, rows) in [(Span {}, expected), (span, in_span)] {
     expect printed_in_shares(catalog, random_plan(catalog.size, edit rng), settings, own) == rows
     expect printed(screen_stream(io.reader("in"), settings), own) == rows
   }

@@ -2,7 +2,7 @@
 import ./names { Names }
 import ./rows { Ledger, Page, Row, renumbered }
 import ./space
-import ./window { Window }
+import ./span { Span }
 
 // A page from one share of the input, which has its own numbers for the objects.
 data SharePage { share: Size, page: Page }
@@ -93,34 +93,34 @@ pub proof fn pieces_have_every_row(listing: Listing, row: Row) {
   }
 }
 
-// How many times a row is listed, in all of the pieces, for this window.
-spec fn Listing.count_listed(self, window: Window, row: Row) -> Int {
-  range_list(0, @pages.size + 1).sum(index => @count_shown(index, window, row))
+// How many times a row is listed, in all of the pieces, for this span.
+spec fn Listing.count_listed(self, span: Span, row: Row) -> Int {
+  range_list(0, @pages.size + 1).sum(index => @count_shown(index, span, row))
 }
 
 // The same, for one piece.
-spec fn Listing.count_shown(self, index: Size, window: Window, row: Row) -> Int {
-  if window.has(row.time) { @count_in_piece(index, row) } else { 0 }
+spec fn Listing.count_shown(self, index: Size, span: Span, row: Row) -> Int {
+  if span.has(row.time) { @count_in_piece(index, row) } else { 0 }
 }
 
-// A window lists just those rows of the whole list whose time is in it.
-pub proof fn windows_pick_rows(listing: Listing, window: Window, row: Row) {
-  claim listing.count_listed(window, row)
-    == if window.has(row.time) { listing.count_of(row) } else { 0 }
+// A span lists just those rows of the whole list whose time is in it.
+pub proof fn spans_pick_rows(listing: Listing, span: Span, row: Row) {
+  claim listing.count_listed(span, row)
+    == if span.has(row.time) { listing.count_of(row) } else { 0 }
 
   pieces_have_every_row(listing, row)
 }
 
-// Two windows that don't overlap never list the same encounter.
-pub proof fn shifts_share_no_row(listing: Listing, earlier: Window, later: Window, row: Row) {
+// Two spans that don't overlap never list the same encounter.
+pub proof fn shifts_share_no_row(listing: Listing, earlier: Span, later: Span, row: Row) {
   require earlier.to is some(end) and later.from is some(start) and end < start
   claim listing.count_listed(earlier, row) == 0 or listing.count_listed(later, row) == 0
 }
 
 // The rows are sorted by time, then by name and then by miss, so nothing shows of the order in
 // which they were found.
-fn Listing.rows_in_piece(self, index: Size, window: Window) -> List<Row> {
-  claim every row: Row { result.count_of(row) == @count_shown(index, window, row) }
+fn Listing.rows_in_piece(self, index: Size, span: Span) -> List<Row> {
+  claim every row: Row { result.count_of(row) == @count_shown(index, span, row) }
   claim every j in 0..result.size {
     every i in 0..j {
       result[i].time < result[j].time
@@ -136,16 +136,16 @@ fn Listing.rows_in_piece(self, index: Size, window: Window) -> List<Row> {
 
   (start, end) = (@loose_start(index), @loose_start(index + 1))
   piece.extend(@loose[start..end])
-  piece.retain(row => window.has(row.time))
+  piece.retain(row => span.has(row.time))
   piece.sort_by_int(row => row.time)
   @sort_ties(edit piece)
   piece
 }
 
-pub fn Listing.piece(self, index: Size, window: Window) -> List<u8> {
+pub fn Listing.piece(self, index: Size, span: Span) -> List<u8> {
   var csv = List<u8>()
   if index == 0 { csv.extend("time,first,second,miss_km\n") }
-  for row in @rows_in_piece(index, window) {
+  for row in @rows_in_piece(index, span) {
     (first, second) = @names_in(row)
     space.write(row.time, edit csv)
     csv.push(',')

@@ -13,9 +13,9 @@ import ./listing { Listing }
 import ./overlay { BadFit }
 import ./report { NotCovered, NothingScreened, Report }
 import ./space { SixPlaces }
+import ./span { Span }
 import ./step { Settings }
 import ./warnings
-import ./window { Window }
 
 type Range = SixPlaces where 0 <= it < 10_000_000_000, "has to be at least 0, and below 1e10"
 type CellSize = SixPlaces where 0 < it < 10_000_000_000, "has to be above 0, and below 1e10"
@@ -55,7 +55,7 @@ fn read_fleet(file: cli.File?) -> Frozen<Fleet>? {
   Frozen.of(input.read_fleet(path) catch BadInput(mistake) { fail BadFleet { mistake } })
 }
 
-fn print(listing: Listing, window: Window) {
+fn print(listing: Listing, span: Span) {
   claim if io.write_stdout failed _ { fails }
 
   indexes = List.filled_by(listing.piece_count(), index => Size(index))
@@ -63,7 +63,7 @@ fn print(listing: Listing, window: Window) {
     indexes,
     :in_order,
     (),
-    index => listing.piece(index, window),
+    index => listing.piece(index, span),
     (edit _, take csv) => io.write_stdout(csv),
   ) catch error {
     fail LostOutput { error }
@@ -74,14 +74,14 @@ fn print(listing: Listing, window: Window) {
 fn run(options: Options) {
   fleet = read_fleet(options.fleet)
   settings = Settings { distance: options.distance.units, cell_size: options.cell?.units, fleet }
-  window = Window { from: options.from?.units, to: options.to?.units }
+  span = Span { from: options.from?.units, to: options.to?.units }
 
   report = input.screen(options.file?.path(), settings)
   report.check_fleet_screened()
-  report.check_covers(window)
+  report.check_covers(span)
 
   warnings.send(warnings.of(report, fleet), report.names())
-  print(report.finish(), window)
+  print(report.finish(), span)
 }
 
 fn main() -> u8 {

@@ -4,7 +4,7 @@ import ./fit
 import ./fleet { Fleet }
 import ./names { Names }
 import ./scene { Scene }
-import ./space { Point, Segment, Span, Time }
+import ./space { Point, Segment, Period, Time }
 import ./tracks { Step }
 
 // `previous` and `current` have each fleet object's position at the catalog's last two times.
@@ -47,7 +47,7 @@ pub inline fn Overlay.advance_to(edit self, time: Time) {
 fn positions_at(fleet: Fleet, time: Time) -> List<Point?> {
   claim if succeeds {
     result.size == fleet.tracks.size
-      and every object, track in fleet.tracks { (result[object] is not none) == track.spans(time) }
+      and every object, track in fleet.tracks { (result[object] is not none) == track.covers(time) }
   }
 
   var points = List<Point?>()
@@ -68,8 +68,8 @@ pub fn Overlay.add_to(edit self, step: Step, screen: fn(Step)) {
   @scene.fill(step, @is_replaced, paths)
   screen(Step(step.start, step.end, @scene.objects, @scene.from, @scene.to))
 
-  span = Span { start: step.start, end: step.end }
-  @coverage.add(Coverage { catalog: span, objects: paths.map(path => path.map(_ => span)) })
+  period = Period { start: step.start, end: step.end }
+  @coverage.add(Coverage { catalog: period, objects: paths.map(path => path.map(_ => period)) })
 }
 
 fn between(from: Point?, to: Point?) -> Segment? { Segment { from: try from, to: try to } }

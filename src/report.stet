@@ -7,9 +7,9 @@ import ./listing { Listing }
 import ./names { Names }
 import ./rows { Row }
 import ./screener { Findings }
-import ./space { Span, Time }
+import ./space { Period, Time }
+import ./span { Span }
 import ./tracks { Roster }
-import ./window { Window }
 
 // Each share has its own numbers for the objects, and they're numbered again here. The fleet's come
 // first, and an object that one replaces gets the same number. `unmet` has those of the fleet's
@@ -17,8 +17,8 @@ import ./window { Window }
 // and `gaps` has its steps that are too long.
 pub type Report {
   listing: Listing,
-  times: Span? = none,
-  pub readonly gaps: List<Span> = [],
+  times: Period? = none,
+  pub readonly gaps: List<Period> = [],
   pub readonly coverage: Coverage? = none,
   unmet: Set<u32> = Set(),
   pub readonly has_path: List<Bool> = [],
@@ -31,7 +31,7 @@ pub data BrokenTrack {}
 // An empty list would look like an all-clear.
 pub data NothingScreened {}
 
-// A list for the rest of the window would look complete.
+// A list for the rest of the span would look complete.
 pub data NotCovered {}
 
 pub fn Report.new(fleet: Frozen<Fleet>?) -> Report {
@@ -132,23 +132,25 @@ pub fn Report.names(self) -> read Names { @listing.names }
 
 // Fails if there's a fleet, and none of its objects was in any step.
 pub fn Report.check_fleet_screened(self) {
-  claim fails == (@coverage is some(own) and every span in own.objects { span is none })
+  claim fails == (@coverage is some(own) and every period in own.objects { period is none })
 
-  if @coverage is some(own) and own.objects.all(span => span is none) { fail NothingScreened {} }
+  if @coverage is some(own) and own.objects.all(period => period is none) {
+    fail NothingScreened {}
+  }
 }
 
-// Fails unless each end that the window gives is within the input's times.
-pub fn Report.check_covers(self, window: Window) {
+// Fails unless each end that the span gives is within the input's times.
+pub fn Report.check_covers(self, span: Span) {
   claim fails
-    == ((window.from is some(from) and not @covers(from))
-      or (window.to is some(to) and not @covers(to)))
+    == ((span.from is some(from) and not @covers(from))
+      or (span.to is some(to) and not @covers(to)))
 
   // If both ends are given, no moment between them is beyond the input.
-  claim if succeeds and window.from is not none and window.to is not none {
-    every time: Time { not window.has(time) or @covers(time) }
+  claim if succeeds and span.from is not none and span.to is not none {
+    every time: Time { not span.has(time) or @covers(time) }
   }
 
-  for end in [window.from, window.to] {
+  for end in [span.from, span.to] {
     time = end else continue
     input = @times else fail NotCovered {}
     if time < input.start or time > input.end { fail NotCovered {} }

@@ -339,9 +339,9 @@ inline fn Scale.place(self, chord: Chord) -> Place {
   (padding, per_cell) = (padding_for(chord.outer_square().sqrt(), @distance), 1.0 / F32(@grid.size))
   Place.of(
     @lowest_level(chord),
-    Span.of(chord.from[0], chord.to[0], padding, per_cell),
-    Span.of(chord.from[1], chord.to[1], padding, per_cell),
-    Span.of(chord.from[2], chord.to[2], padding, per_cell),
+    Side.of(chord.from[0], chord.to[0], padding, per_cell),
+    Side.of(chord.from[1], chord.to[1], padding, per_cell),
+    Side.of(chord.from[2], chord.to[2], padding, per_cell),
   )
 }
 
@@ -351,14 +351,14 @@ inline fn padding_for(radius: F32, distance: Distance) -> F32 {
 }
 
 // The cells that a padded chord's box takes along one axis.
-data Span { low: i32, high: i32 }
+data Side { low: i32, high: i32 }
 
 // The bounds below have to be exact as floats, or the vector code would use doubles.
 const farthest_cell = 1 << 23
 
-// The bounds are staggered, so that a span that's cut off at either of them is too long.
-inline fn Span.of(from: F32, to: F32, padding: F32, per_cell: F32) -> Span {
-  Span {
+// The bounds are staggered, so that a side that's cut off at either of them is too long.
+inline fn Side.of(from: F32, to: F32, padding: F32, per_cell: F32) -> Side {
+  Side {
     low: i32(
       ((smaller(from, to) - padding) * per_cell).floor()
         .to_int_clamped(-farthest_cell, farthest_cell - 2)
@@ -371,12 +371,12 @@ inline fn Span.of(from: F32, to: F32, padding: F32, per_cell: F32) -> Span {
   }
 }
 
-inline fn Span.shape(self, axis: Int) -> u32 {
+inline fn Side.shape(self, axis: Int) -> u32 {
   (if @high > @low { u32(1) << axis } else { 0 })
     | (if @high -% @low >= 2 { u32(too_long) } else { 0 })
 }
 
-inline fn Place.of(level: u32, x: Span, y: Span, z: Span) -> Place {
+inline fn Place.of(level: u32, x: Side, y: Side, z: Side) -> Place {
   hash = Cell { x: x.low, y: y.low, z: z.low }.hash()
   Place { bits: level | ((hash & 0xffff) << 12) | ((x.shape(0) | y.shape(1) | z.shape(2)) << 28) }
 }

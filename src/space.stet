@@ -18,11 +18,11 @@ pub data Point { x: Coordinate, y: Coordinate, z: Coordinate }
 pub data Segment { from: Point, to: Point }
 
 // The times from one sample to another, or to itself.
-pub data Span { start: Time, end: Time }
+pub data Period { start: Time, end: Time }
 
-pub fn joined(earlier: Span?, later: Span?) -> Span? {
+pub fn joined(earlier: Period?, later: Period?) -> Period? {
   first = earlier else return later
-  Span { start: first.start, end: later?.end else first.end }
+  Period { start: first.start, end: later?.end else first.end }
 }
 
 // Writes millimetres as kilometres, or microseconds as seconds.

@@ -3,7 +3,7 @@ import ./lineup { Lineup, are_distinct }
 import ./names { Names }
 import ./positions { Positions }
 import ./samples { BadSample, checked_name }
-import ./space { Point, Segment, Span, Time }
+import ./space { Point, Segment, Period, Time }
 
 // Over a longer step, a straight path is too far from an orbit to go without a warning.
 const longest_step = 600_000_000
@@ -55,8 +55,8 @@ data Frame { time: Time? = none, first_new: Size = 0, positions: Positions = Pos
 pub type Tracks {
   pub readonly names: Names,
   lineup: Lineup = Lineup.new(),
-  times: Span? = none,
-  gaps: List<Span> = [],
+  times: Period? = none,
+  gaps: List<Period> = [],
   first_count: Size? = none,
   has_path: List<Bool> = [],
   previous: Frame = Frame {},
@@ -72,8 +72,8 @@ pub data Roster {
   names: Names,
   first_count: Size,
   has_path: List<Bool>,
-  times: Span?,
-  gaps: List<Span>,
+  times: Period?,
+  gaps: List<Period>,
 }
 
 pub fn Tracks.new() -> Tracks { Tracks { names: Names.new() } }
@@ -130,7 +130,7 @@ pub inline fn Tracks.advance_to(edit self, time: Time, screen: fn(Step)) {
 
   // Each step of over 600 s is recorded once, even if no track crosses it.
   claim if old @current.time is some(start) and time - start > 600 * 1_000_000 {
-    @gaps == old @gaps + [Span { start, end: time }]
+    @gaps == old @gaps + [Period { start, end: time }]
   } else {
     @gaps == old @gaps
   }
@@ -138,12 +138,12 @@ pub inline fn Tracks.advance_to(edit self, time: Time, screen: fn(Step)) {
   if @current.time == time { return }
   if @current.time is some(latest) {
     if time < latest { fail BadSample.out_of_order }
-    if time - latest > longest_step { @gaps.push(Span { start: latest, end: time }) }
+    if time - latest > longest_step { @gaps.push(Period { start: latest, end: time }) }
     @close_frame(screen)
   }
 
   @current.time = time
-  @times = Span { start: @times?.start else time, end: time }
+  @times = Period { start: @times?.start else time, end: time }
 }
 
 pub fn Tracks.add(edit self, name: [u8], position: Point) {

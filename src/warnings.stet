@@ -6,20 +6,20 @@ import ./fit { Knot, Track }
 import ./fleet { Fleet }
 import ./names { Names }
 import ./report { Report }
-import ./space { Span, Time, format }
+import ./space { Period, Time, format }
 
 // If the intervals beside a sample differ by more, the fit can turn a small error into a large one.
 const most_interval_ratio = 100
 
 // Objects go by their numbers in the report, where the fleet's keep their own.
 pub type Warning =
-  | sampled_once(object: u32)                // A catalog object has no path.
-  | shortfall(object: u32, screened: Span?)  // A fleet object missed some of the steps, or all.
-  | gap(Span)                                // A step of the catalog is too long.
-  | uneven(object: u32, time: Time)          // A fleet object's fit may be far off.
+  | sampled_once(object: u32)                  // A catalog object has no path.
+  | shortfall(object: u32, screened: Period?)  // A fleet object missed some of the steps, or all.
+  | gap(Period)                                // A step of the catalog is too long.
+  | uneven(object: u32, time: Time)            // A fleet object's fit may be far off.
 
-spec fn Warning.is_shortfall(self, object: Int, screened: Span?) -> Bool {
-  self is :shortfall(own, span) and own == object and span == screened
+spec fn Warning.is_shortfall(self, object: Int, screened: Period?) -> Bool {
+  self is :shortfall(own, period) and own == object and period == screened
 }
 
 spec fn Warning.is_uneven(self, object: Int) -> Bool { self is :uneven(own, _) and own == object }
@@ -60,9 +60,9 @@ pub fn Warning.in_words(self, names: Names) -> LogLine {
       "{prefix} {names.text(object)} has only one sample, so it wasn't screened"
     :shortfall(object, none) =>
       verbatim("{names.text(object)} covers no step of the catalog, so it wasn't screened")
-    :shortfall(object, some(Span { start, end })) =>
+    :shortfall(object, some(Period { start, end })) =>
       verbatim("{names.text(object)} was only screened from {format(start)} to {format(end)}")
-    :gap(Span { start, end }) =>
+    :gap(Period { start, end }) =>
       verbatim("no samples between {format(start)} and {format(end)}, so encounters may be missed")
     :uneven(object, time) => {
       name = names.text(object)
@@ -90,15 +90,15 @@ fn shortfalls(coverage: Coverage, names: Names) -> List<Warning> {
   claim every warning in result { warning is :shortfall(_, _) }
 
   // Each object is here once, unless it was screened from the catalog's first time to its last.
-  claim every object, span in coverage.objects {
-    result.count(warning => warning.is_shortfall(object, span)) == Int(span != coverage.catalog)
+  claim every object, period in coverage.objects {
+    result.count(warning => warning.is_shortfall(object, period)) == Int(period != coverage.catalog)
   }
 
   var found = List<Warning>()
   for object, screened in coverage.objects {
-    invariant every other, span in coverage.objects {
-      found.count(warning => warning.is_shortfall(other, span))
-        == Int(other < object and span != coverage.catalog)
+    invariant every other, period in coverage.objects {
+      found.count(warning => warning.is_shortfall(other, period))
+        == Int(other < object and period != coverage.catalog)
     }
 
     if screened != coverage.catalog { found.push(:shortfall(u32(object), screened)) }
@@ -109,7 +109,7 @@ fn shortfalls(coverage: Coverage, names: Names) -> List<Warning> {
 }
 
 // They're in order of time.
-fn gaps(steps: [Span]) -> List<Warning> {
+fn gaps(steps: [Period]) -> List<Warning> {
   claim result.size == steps.size and every at, step in steps { result[at] == :gap(step) }
 
   steps.map(step => Warning.gap(step))

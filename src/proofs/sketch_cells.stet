@@ -23,13 +23,13 @@ proof fn place_covers(scale: Scale, chord: Chord, segment: Segment) {
   span_covers(scale.grid, chord.from[0], chord.to[0], segment.from.x, segment.to.x, padding, extent)
   span_covers(scale.grid, chord.from[1], chord.to[1], segment.from.y, segment.to.y, padding, extent)
   span_covers(scale.grid, chord.from[2], chord.to[2], segment.from.z, segment.to.z, padding, extent)
-  x = Span.of(chord.from[0], chord.to[0], padding, per_cell)
-  y = Span.of(chord.from[1], chord.to[1], padding, per_cell)
-  z = Span.of(chord.from[2], chord.to[2], padding, per_cell)
-  spans_cover(scale.grid, segment, scale.lowest_level(chord), x, y, z)
+  x = Side.of(chord.from[0], chord.to[0], padding, per_cell)
+  y = Side.of(chord.from[1], chord.to[1], padding, per_cell)
+  z = Side.of(chord.from[2], chord.to[2], padding, per_cell)
+  sides_cover(scale.grid, segment, scale.lowest_level(chord), x, y, z)
 }
 
-spec fn Span.covers(self, cells: Grid, from: Int, to: Int) -> Bool {
+spec fn Side.covers(self, cells: Grid, from: Int, to: Int) -> Bool {
   -farthest_cell <= @low <= farthest_cell
     and -farthest_cell <= @high <= farthest_cell
     and (@high - @low >= 2
@@ -37,7 +37,7 @@ spec fn Span.covers(self, cells: Grid, from: Int, to: Int) -> Bool {
         and max(from, to) + cells.padding < (@high + 1) * cells.size))
 }
 
-proof fn spans_cover(cells: Grid, segment: Segment, level: u32, x: Span, y: Span, z: Span) {
+proof fn sides_cover(cells: Grid, segment: Segment, level: u32, x: Side, y: Side, z: Side) {
   require level < most_levels, x.covers(cells, segment.from.x, segment.to.x)
   require y.covers(cells, segment.from.y, segment.to.y),
     z.covers(cells, segment.from.z, segment.to.z)
@@ -51,9 +51,9 @@ proof fn spans_cover(cells: Grid, segment: Segment, level: u32, x: Span, y: Span
       if cells.sweeps(segment, cell) { place.has_cell(cell) }
     } by {
       grid.within_box(cells, segment, cell)
-      in_span(cells, x, segment.from.x, segment.to.x, cell.x)
-      in_span(cells, y, segment.from.y, segment.to.y, cell.y)
-      in_span(cells, z, segment.from.z, segment.to.z, cell.z)
+      in_side(cells, x, segment.from.x, segment.to.x, cell.x)
+      in_side(cells, y, segment.from.y, segment.to.y, cell.y)
+      in_side(cells, z, segment.from.z, segment.to.z, cell.z)
       bit = cell.x - x.low + 2 * (cell.y - y.low) + 4 * (cell.z - z.low)
       prove 0 <= bit < 8 and bit & place.shape() == bit
       grid.hash_is_linear(Cell { x: x.low, y: y.low, z: z.low }, bit, cell)
@@ -62,17 +62,17 @@ proof fn spans_cover(cells: Grid, segment: Segment, level: u32, x: Span, y: Span
   }
 }
 
-proof fn in_span(cells: Grid, span: Span, from: Int, to: Int, cell: Int) {
-  require span.covers(cells, from, to),
-    span.high - span.low < 2,
+proof fn in_side(cells: Grid, side: Side, from: Int, to: Int, cell: Int) {
+  require side.covers(cells, from, to),
+    side.high - side.low < 2,
     cells.reaches(min(from, to), max(from, to), cell)
-  claim span.low <= cell <= span.high
+  claim side.low <= cell <= side.high
 }
 
-proof fn place_is_packed(level: u32, x: Span, y: Span, z: Span) {
+proof fn place_is_packed(level: u32, x: Side, y: Side, z: Side) {
   require level < most_levels
-  require every span in [x, y, z] {
-    -farthest_cell <= span.low <= farthest_cell and -farthest_cell <= span.high <= farthest_cell
+  require every side in [x, y, z] {
+    -farthest_cell <= side.low <= farthest_cell and -farthest_cell <= side.high <= farthest_cell
   }
 
   spec place = Place.of(level, x, y, z)
@@ -128,7 +128,7 @@ proof fn span_covers(
   require is_near(from, exact_from), is_near(to, exact_to), from.abs() <= 2e16, to.abs() <= 2e16
   require max(exact_from.abs(), exact_to.abs()) + cells.padding <= extent,
     is_ample(padding, cells.padding, extent)
-  claim Span.of(from, to, padding, 1.0 / F32(cells.size)).covers(cells, exact_from, exact_to)
+  claim Side.of(from, to, padding, 1.0 / F32(cells.size)).covers(cells, exact_from, exact_to)
 
   (low, high) = (min(exact_from, exact_to), max(exact_from, exact_to))
   is_off_within(from, exact_from, extent)

@@ -3,9 +3,9 @@
 import ./space { Time }
 
 // Both ends are included. One that wasn't given is the input's own, so it leaves nothing out.
-pub data Window { from: Time? = none, to: Time? = none }
+pub data Span { from: Time? = none, to: Time? = none }
 
-pub fn Window.has(self, time: Time) -> Bool {
+pub fn Span.has(self, time: Time) -> Bool {
   claim result
     == (not (@from is some(from) and time < from) and not (@to is some(to) and time > to))
 
