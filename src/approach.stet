@@ -123,8 +123,8 @@ pub fn is_within(a: Point, b: Point, distance: Distance) -> Bool {
     == ((a.x - b.x) * (a.x - b.x) + (a.y - b.y) * (a.y - b.y) + (a.z - b.z) * (a.z - b.z)
       <= distance * distance)
 
-  gap = offset(a, b)
-  dot(gap, gap) <= i128(distance) * distance
+  apart = offset(a, b)
+  dot(apart, apart) <= i128(distance) * distance
 }
 
 pub fn Approach.is_nearer_than(self, other: Approach) -> Bool {

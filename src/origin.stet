@@ -36,8 +36,8 @@ pub fn recenter(step: Step, distance: ProofOnly<Distance>) -> Moved? {
   if count <= most_probes { return none }
 
   start = center_of(step.from, count)
-  spread = median(count, at => gap(step.from.point(at), start))
-  if gap(start, Point { x: 0, y: 0, z: 0 }) <= far_ratio * spread { return none }
+  spread = median(count, at => taxicab_distance(step.from.point(at), start))
+  if taxicab_distance(start, Point { x: 0, y: 0, z: 0 }) <= far_ratio * spread { return none }
 
   end = center_of(step.to, count)
   moved = Moved {
@@ -73,7 +73,9 @@ fn median(count: Size, value: fn(Int) -> Int) -> Int {
   values[most_probes / 2]
 }
 
-fn gap(a: Point, b: Point) -> Int { (a.x - b.x).abs() + (a.y - b.y).abs() + (a.z - b.z).abs() }
+fn taxicab_distance(a: Point, b: Point) -> Int {
+  (a.x - b.x).abs() + (a.y - b.y).abs() + (a.z - b.z).abs()
+}
 
 fn measured_from(origin: Point, points: Positions, count: Size) -> Positions? {
   claim if result is some(moved) {

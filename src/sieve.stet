@@ -50,9 +50,9 @@ type Run {
   claim @end_u.size == @bucket.size and @end_v.size == @bucket.size
   claim @lowest.size == @bucket.size and @highest.size == @bucket.size
 
-// For each bit k of `mask`, the run's entries `first + k` and `first + gap + k` passed the first
+// For each bit k of `mask`, the run's entries `first + k` and `first + ahead + k` passed the first
 // estimate.
-data Matches { first: u32, gap: u32, mask: u32 }
+data Matches { first: u32, ahead: u32, mask: u32 }
 
 // This is only working space.
 pub type Sieve { run: Run = Run {}, matches: List<Matches> = [], pairs: List<Suspect> = [] }
@@ -323,7 +323,7 @@ simd fn Run.sweep(
   while at < to and count <= most_matches {
     invariant count <= matches.size and @is_swept(from, at, limit, matches[..count])
 
-    matches.grow_to(count + @bucket.size - at, Matches { first: 0, gap: 0, mask: 0 })
+    matches.grow_to(count + @bucket.size - at, Matches { first: 0, ahead: 0, mask: 0 })
     count = @sweep_row(at, limit, edit matches, count)
     at += lanes
   }
@@ -352,7 +352,7 @@ inline fn Run.sweep_row(self, at: Size, limit: i16, edit matches: [Matches], sta
     if neighbors == 0 { break }
 
     mask = neighbors & near_in(own, others, limits)
-    found = Matches { first: u32(at), gap: u32(other - at), mask }
+    found = Matches { first: u32(at), ahead: u32(other - at), mask }
     matches[count] = found
     count += Int(mask != 0)
     prove every i in at..at + lanes {
@@ -470,14 +470,14 @@ inline fn list_round(
     invariant every done in 0..k {
       taken = (old all)[done]
       (taken.rest().mask == 0 or any place in 0..kept { all[place] == taken.rest() })
-        and taken.first_at() + taken.gap < entries.size
+        and taken.first_at() + taken.ahead < entries.size
         and round[done]
-          == pair_of(entries[taken.first_at()], entries[taken.first_at() + taken.gap], index_bits)
+          == pair_of(entries[taken.first_at()], entries[taken.first_at() + taken.ahead], index_bits)
     }
 
     matches = all[k]
     (at, rest) = (matches.first_at(), matches.rest())
-    round[k] = Suspect.of(entries[at], entries[at + matches.gap], index_bits)
+    round[k] = Suspect.of(entries[at], entries[at + matches.ahead], index_bits)
     all[kept] = rest
     kept += Int(rest.mask != 0)
   }
@@ -486,7 +486,7 @@ inline fn list_round(
     every i in 0..entries.size {
       every j in i + 1..entries.size {
         if matches.has(i, j) {
-          (i == matches.first_at() and j == i + matches.gap)
+          (i == matches.first_at() and j == i + matches.ahead)
             or (matches.rest().mask != 0 and matches.rest().has(i, j))
         }
       }

@@ -162,10 +162,10 @@ test "pairs that just reach the range are kept, in a crowd with far and fast str
   expect found.count(pair => pair.first / 2 == pair.second / 2) == count
 }
 
-// Two objects fly straight at each other along an axis, and stop `gap` apart. If that's negative,
+// Two objects fly straight at each other along an axis, and stop `miss` apart. If that's negative,
 // they've passed. No pair with paths this long can start farther apart and still meet.
-fn head_on(stop: [Int; 3], axis: Int, length: Int, gap: Int) -> List<Segment> {
-  [(-length, 0), (gap + length, gap)].map(((from, to)) => {
+fn head_on(stop: [Int; 3], axis: Int, length: Int, miss: Int) -> List<Segment> {
+  [(-length, 0), (miss + length, miss)].map(((from, to)) => {
     ends = [from, to].map(along => {
       c = [0, 1, 2].map(k => stop[k] + Int(k == axis) * along)
       Point { x: c[0], y: c[1], z: c[2] }
@@ -182,8 +182,8 @@ test "the fastest pair is kept, though its offset is the largest that a sketch h
     (length, distance) = (rng.below(1 << bits), rng.below(1 << rng.below(bits + 1)))
     far = 1 << rng.below(min(bits + 10, 52))
     stop = [rng.between(-far, far), rng.between(-far, far), rng.between(-far, far)]
-    gap = if rng.chance(0.3) { distance } else { -(length >> rng.below(10)) }
-    var segments = head_on(stop, rng.below(3), length, gap)
+    miss = if rng.chance(0.3) { distance } else { -(length >> rng.below(10)) }
+    var segments = head_on(stop, rng.below(3), length, miss)
     if rng.chance(0.5) {
       segments = segments.map(path => Segment { from: path.to, to: path.from })
     }
@@ -224,12 +224,17 @@ test "only objects that share a cell are compared" {
   expect compared.keys() == [[7, 1000]]
 }
 
-// Objects that fly side by side, `gap` apart, with the first at `corner`. The last flies with the
-// first, and they're the only two that meet within a distance under `gap`.
-fn formation(count: Int, corner: Int, gap: Int, length: Int) -> List<Segment> {
+// Objects that fly side by side, `spacing` apart, with the first at `corner`. The last flies with
+// the first, and they're the only two that meet within a distance under `spacing`.
+fn formation(count: Int, corner: Int, spacing: Int, length: Int) -> List<Segment> {
   List.filled_by(count, i => {
     place = i % (count - 1)
-    from = Point { x: corner + place % 12 * gap, y: place / 12 % 12 * gap, z: place / 144 * gap }
+    from = Point {
+      x: corner + place % 12 * spacing,
+      y: place / 12 % 12 * spacing,
+      z: place / 144 * spacing,
+    }
+
     Segment { from, to: Point { ..from, y: from.y + length } }
   })
 }
@@ -257,13 +262,13 @@ fn any_size(bits: Int, edit rng: random.Rng) -> Int { rng.below(1 << rng.below(b
 test "so does any crowd with few passes, whatever its scales and cells" (seed: u32) {
   var rng = random.new(seed)
   (distance, length) = (any_size(30, edit rng), any_size(40, edit rng))
-  gap = distance + 1 + any_size(30, edit rng)
+  spacing = distance + 1 + any_size(30, edit rng)
 
   // Two formations are any way apart. Below them are a few strays, which go any way along x.
-  var segments = formation(750, any_size(53, edit rng), gap, length)
-    + formation(750, -12 * gap - any_size(53, edit rng), gap, length)
+  var segments = formation(750, any_size(53, edit rng), spacing, length)
+    + formation(750, -12 * spacing - any_size(53, edit rng), spacing, length)
   for stray in 0..rng.below(4) {
-    from = Point { x: 0, y: 0, z: -(stray + 1) * gap }
+    from = Point { x: 0, y: 0, z: -(stray + 1) * spacing }
     segments.push(Segment { from, to: Point { ..from, x: any_size(53, edit rng) } })
   }
 
@@ -366,12 +371,12 @@ test "so does a fleet of any size, however close the catalog's objects are to ea
 ) {
   var rng = random.new(seed)
   (distance, length) = (any_size(40, edit rng), any_size(40, edit rng))
-  (size, gap) = (2 + any_size(9, edit rng), distance + 1 + any_size(30, edit rng))
+  (size, spacing) = (2 + any_size(9, edit rng), distance + 1 + any_size(30, edit rng))
 
   // The crowd is just out of the fleet's range, or any way from it.
-  crowd_gap = any_size(40, edit rng) % (distance + 1)
-  segments = formation(size, 0, gap, length)
-    + formation(1500, -12 * crowd_gap - gap - any_size(53, edit rng), crowd_gap, length)
+  crowd_spacing = any_size(40, edit rng) % (distance + 1)
+  segments = formation(size, 0, spacing, length)
+    + formation(1500, -12 * crowd_spacing - spacing - any_size(53, edit rng), crowd_spacing, length)
 
   cell_size = if rng.chance(0.5) { none } else { Distance(any_size(53, edit rng)) }
   expect count_in_little_memory(segments, with_fleet(size, distance, cell_size)) == 1

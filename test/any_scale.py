@@ -20,7 +20,7 @@ def any_size(rng):
 def random_case(rng):
     """A swarm that drifts. Its objects jump about in it, or stay put, and a few stray far from it."""
     width, drift, far = any_size(rng), any_size(rng) * rng.randrange(2), any_size(rng)
-    times = sorted({rng.randint(-span, span) for span in [any_size(rng) + 3] for _ in range(6)})
+    times = sorted({rng.randint(-bound, bound) for bound in [any_size(rng) + 3] for _ in range(6)})
     centre = [rng.randint(-far, far) for _ in range(3)]
     centres = [[c + rng.randint(-drift, drift) for c in centre] for _ in times]
     tracks = {}

@@ -14,16 +14,16 @@ def dot(p, q):
 def encounters(track_a, track_b, times, distance):
     """The squared miss and the time of each."""
     limit = distance**2
-    gaps = [[a - b for a, b in zip(p, q)] for p, q in zip(track_a, track_b)]
+    offsets = [[a - b for a, b in zip(p, q)] for p, q in zip(track_a, track_b)]
     found = []
-    for start, end, gap, next_gap in zip(times, times[1:], gaps, gaps[1:]):
-        motion = [b - a for a, b in zip(gap, next_gap)]
-        part = min(max(Fraction(-dot(gap, motion), dot(motion, motion) or 1), 0), 1)
-        nearest = [p + v * part for p, v in zip(gap, motion)]
+    for start, end, offset, next_offset in zip(times, times[1:], offsets, offsets[1:]):
+        motion = [b - a for a, b in zip(offset, next_offset)]
+        part = min(max(Fraction(-dot(offset, motion), dot(motion, motion) or 1), 0), 1)
+        nearest = [p + v * part for p, v in zip(offset, motion)]
         closest = (dot(nearest, nearest), start + part * (end - start))
         if closest[0] > limit:
             continue
-        if found and dot(gap, gap) <= limit:
+        if found and dot(offset, offset) <= limit:
             found[-1] = min(found[-1], closest)
         else:
             found.append(closest)

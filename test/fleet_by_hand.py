@@ -111,15 +111,15 @@ codes = []
 for seed in range(300):
     rng = random.Random(seed)
     start, reach = rng.choice([0, 1 - LIMIT, LIMIT - 10**10]), min(any_size(56, rng), LIMIT - 1)
-    gap = min(any_size(34, rng), 600 * MILLION)
+    longest = min(any_size(34, rng), 600 * MILLION)
     fleet = {}
     for name in ["b", "c"]:
-        own = [start + rng.randrange(gap)]
+        own = [start + rng.randrange(longest)]
         for _ in range(rng.randrange(12)):
-            own.append(own[-1] + rng.choice([gap, rng.randint(1, gap), min(any_size(30, rng), gap)]))
+            own.append(own[-1] + rng.choice([longest, rng.randint(1, longest), min(any_size(30, rng), longest)]))
         fleet[name] = [(time, [rng.randint(-reach, reach) for _ in range(3)]) for time in own]
 
-    times = sorted({start + rng.randrange(8 * gap) for _ in range(8)})
+    times = sorted({start + rng.randrange(8 * longest) for _ in range(8)})
     catalog = {name: [(time, [rng.randint(-reach, reach) for _ in range(3)]) for time in times] for name in "ab"}
     write("catalog.csv", catalog)
     write("fleet.csv", fleet)

@@ -150,16 +150,16 @@ proof fn moment_is_accurate(start: Offset, end: Offset) {
   }
 }
 
-// `gap` is how far the moment is from the instant. What the slope gains over that, the curve takes
+// `lag` is how far the moment is from the instant. What the slope gains over that, the curve takes
 // back.
-proof fn little_to_gain(motion: Vec, slope: Int, gap: Int, whole: Int) {
-  require whole > 0, slope * gap <= spread(motion) * (parts / 4) * gap.abs()
-  claim 2 * slope * gap * whole - motion.dot(motion) * gap * gap <= parts * parts * whole * whole
+proof fn little_to_gain(motion: Vec, slope: Int, lag: Int, whole: Int) {
+  require whole > 0, slope * lag <= spread(motion) * (parts / 4) * lag.abs()
+  claim 2 * slope * lag * whole - motion.dot(motion) * lag * lag <= parts * parts * whole * whole
 
-  little_along(motion.x.abs(), gap.abs(), parts / 4 * whole)
-  little_along(motion.y.abs(), gap.abs(), parts / 4 * whole)
-  little_along(motion.z.abs(), gap.abs(), parts / 4 * whole)
-  prove slope * gap * whole <= spread(motion) * (parts / 4) * gap.abs() * whole
+  little_along(motion.x.abs(), lag.abs(), parts / 4 * whole)
+  little_along(motion.y.abs(), lag.abs(), parts / 4 * whole)
+  little_along(motion.z.abs(), lag.abs(), parts / 4 * whole)
+  prove slope * lag * whole <= spread(motion) * (parts / 4) * lag.abs() * whole
 }
 
 proof fn little_along(a: Int, b: Int, c: Int) { claim 2 * a * b * c - a * a * b * b <= c * c }
@@ -176,10 +176,10 @@ proof fn moment_is_near(start: Vec, end: Vec, moment: Int, t: AnyInstant, range:
   claim start.times(parts).minus(motion.times(moment)).is_within(range * parts + parts / 2)
 
   (found, near) = (start.times(parts).minus(motion.times(moment)), mix(start, end, t))
-  gap = moment * t.whole - t.elapsed * parts
-  little_to_gain(motion, slope, gap, t.whole)
+  lag = moment * t.whole - t.elapsed * parts
+  little_to_gain(motion, slope, lag, t.whole)
   prove found.dot(found) * t.whole * t.whole
-    == near.dot(near) * parts * parts + 2 * slope * gap * t.whole - motion.dot(motion) * gap * gap
+    == near.dot(near) * parts * parts + 2 * slope * lag * t.whole - motion.dot(motion) * lag * lag
   prove found.dot(found) * (t.whole * t.whole)
     <= (range * range + 1) * parts * parts * (t.whole * t.whole)
 }

@@ -111,12 +111,12 @@ pub proof fn share_a_cell(grid: Grid, a: Segment, b: Segment, t: AnyInstant, dis
   require geometry.meet_at(a, b, t, distance), distance <= 2 * grid.padding
   claim any cell: Cell { grid.sweeps(a, cell) and grid.sweeps(b, cell) }
 
-  gap = geometry.mix(
+  apart = geometry.mix(
     geometry.place_of(b.from).minus(geometry.place_of(a.from)),
     geometry.place_of(b.to).minus(geometry.place_of(a.to)),
     t,
   )
-  geometry.in_box(gap, distance * t.whole)
+  geometry.in_box(apart, distance * t.whole)
   prove distance * t.whole <= 2 * grid.padding * t.whole
   both_touch(grid, a.from.x, a.to.x, b.from.x, b.to.x, t)
   both_touch(grid, a.from.y, a.to.y, b.from.y, b.to.y, t)

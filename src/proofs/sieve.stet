@@ -86,7 +86,7 @@ proof fn either_mask(entry: Entry, index_bits: IndexBits, size: Size) {
 
 spec fn has_bit(mask: u32, k: Int) -> Bool { 0 <= k < lanes and (mask >> k) & 1 == 1 }
 
-spec fn Matches.has(self, i: Int, j: Int) -> Bool { j == i + @gap and has_bit(@mask, i - @first) }
+spec fn Matches.has(self, i: Int, j: Int) -> Bool { j == i + @ahead and has_bit(@mask, i - @first) }
 
 spec fn is_listed(all: [Matches], i: Int, j: Int) -> Bool {
   any matches in all { matches.has(i, j) }

@@ -19,9 +19,9 @@ proof fn levels_overlap(
   radius = outer + scale.distance
   (at_a, at_b) =
     (mix(place_of(a.from), place_of(a.to), t), mix(place_of(b.from), place_of(b.to), t))
-  gap = mix(place_of(b.from).minus(place_of(a.from)), place_of(b.to).minus(place_of(a.to)), t)
+  apart = mix(place_of(b.from).minus(place_of(a.from)), place_of(b.to).minus(place_of(a.to)), t)
   geometry.mix_is_within(place_of(a.from), place_of(a.to), t, outer)
-  geometry.triangle(at_a, outer * t.whole, gap, scale.distance * t.whole)
+  geometry.triangle(at_a, outer * t.whole, apart, scale.distance * t.whole)
   inner_is_below(chord_b, b, t, radius)
   widened_is_above(chord_a.outer_square().sqrt(), outer, scale.distance)
   levels_keep_order(
