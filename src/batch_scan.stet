@@ -144,9 +144,9 @@ inline fn Batch.cut_numbers(edit self, line: Int, text: [u8], size: Int) {
 inline fn bytes_that_are(wanted: u8, text: [u8]) -> u64 {
   require text.size == window_size
 
-  var row = [u8(0); window_size]
-  for k in 0..window_size { row[k] = text[k] }
-  masks.bitmask_x64(k => row[k] == wanted)
+  var bytes = [u8(0); window_size]
+  for k in 0..window_size { bytes[k] = text[k] }
+  masks.bitmask_x64(k => bytes[k] == wanted)
 }
 
 const each_byte: u64 = 0x0101_0101_0101_0101
@@ -192,10 +192,10 @@ simd fn Batch.read_numbers(edit self) {
 // Sets the top bit of the first byte that's over 9, and of none if there's no such byte.
 inline fn over_nine(bytes: u64) -> u64 { bytes | (bytes +% (0x80 - 10) * each_byte) }
 
-type Row = [u32; lanes]
+type Strip = [u32; lanes]
 
 // The number that each eight digits spell, found by joining neighbors three times.
-inline fn values_of(digits: [u8; 8 * lanes]) -> Row {
+inline fn values_of(digits: [u8; 8 * lanes]) -> Strip {
   claim every value in result { value <= positions.most_spelled }
 
   var pairs = [i16(0); 4 * lanes], fours = [i32(0); 2 * lanes]

@@ -193,8 +193,8 @@ fn file_all(
   claim result <= entries.size and job.is_filed(entries[..result], order.size)
 
   var offsets = corner_hashes
-  for edit row in offsets {
-    for k in 0..8 { row[k] = row[k] <<% index_bits }
+  for edit corners in offsets {
+    for k in 0..8 { corners[k] = corners[k] <<% index_bits }
   }
 
   prove are_offsets(offsets, index_bits)

@@ -6,24 +6,24 @@ import ./space { Segment }
 import ./tracks { Step }
 
 // What a Step borrows, for objects that are numbered as their segments are.
-pub data Scene {
+pub data OwnedStep {
   objects: List<u32> = [],
   from: Positions = Positions.new(),
   to: Positions = Positions.new(),
 }
 
-pub fn Scene.of(segments: [Segment]) -> Scene {
-  var scene = Scene {}
+pub fn OwnedStep.of(segments: [Segment]) -> OwnedStep {
+  var owned = OwnedStep {}
   for object, segment in segments {
-    scene.objects.push(u32(object))
-    scene.from.push(segment.from)
-    scene.to.push(segment.to)
+    owned.objects.push(u32(object))
+    owned.from.push(segment.from)
+    owned.to.push(segment.to)
   }
 
-  scene
+  owned
 }
 
-pub fn Scene.step(self) -> Step { Step(0, 1, @objects, @from, @to) }
+pub fn OwnedStep.step(self) -> Step { Step(0, 1, @objects, @from, @to) }
 
 pub fn fleet_in(contents: Str) -> Fleet {
   var own = Fleet.new(), reader = LineReader.new(has_header: true)

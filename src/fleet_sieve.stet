@@ -132,26 +132,26 @@ inline fn Run.match_earlier(
   }
 
   own = @repeated(at)
-  var row: Size = 0
-  while row < at {
-    invariant every i in 0..min(row, at) {
+  var base: Size = 0
+  while base < at {
+    invariant every i in 0..min(base, at) {
       not @is_match(i, at, limit)
         or turns.is_watched(entries[i], index_bits)
         or pairs.has(pair_of(entries[i], entries[at], index_bits))
     }
 
-    others = @rows(row)
-    earlier = u32.max_value() >> max(row + lanes - at, 0)
+    others = @strips(base)
+    earlier = u32.max_value() >> max(base + lanes - at, 0)
     var left = earlier & neighbors_in(others, own) & near_in(others, own, limits_for(others, limit))
     while left != 0 {
-      invariant every i in 0..min(row + lanes, at) {
+      invariant every i in 0..min(base + lanes, at) {
         not @is_match(i, at, limit)
-          or has_bit(left, i - row)
+          or has_bit(left, i - base)
           or turns.is_watched(entries[i], index_bits)
           or pairs.has(pair_of(entries[i], entries[at], index_bits))
       }
 
-      other = entries[row + left.trailing_zeros()]
+      other = entries[base + left.trailing_zeros()]
       if not turns.include(other, index_bits) {
         pairs.push(Suspect.of(other, entries[at], index_bits))
       }
@@ -159,7 +159,7 @@ inline fn Run.match_earlier(
       left &= left - 1
     }
 
-    row += lanes
+    base += lanes
   }
 }
 
@@ -179,38 +179,38 @@ inline fn Run.match_later(
 
   own = @repeated(at)
   limits = limits_for(own, limit)
-  var row = at + 1
-  while row < entries.size {
-    invariant at < row and (old pairs).is_prefix_of(pairs)
-    invariant every j in at + 1..min(row, entries.size) {
+  var base = at + 1
+  while base < entries.size {
+    invariant at < base and (old pairs).is_prefix_of(pairs)
+    invariant every j in at + 1..min(base, entries.size) {
       not @is_match(at, j, limit) or pairs.has(pair_of(entries[at], entries[j], index_bits))
     }
 
-    others = @rows(row)
+    others = @strips(base)
     neighbors = neighbors_in(own, others)
     if neighbors == 0 { break }
 
     var left = neighbors & near_in(own, others, limits)
     while left != 0 {
-      invariant every j in at + 1..min(row + lanes, entries.size) {
+      invariant every j in at + 1..min(base + lanes, entries.size) {
         not @is_match(at, j, limit)
-          or has_bit(left, j - row)
+          or has_bit(left, j - base)
           or pairs.has(pair_of(entries[at], entries[j], index_bits))
       }
 
-      pairs.push(Suspect.of(entries[at], entries[row + left.trailing_zeros()], index_bits))
+      pairs.push(Suspect.of(entries[at], entries[base + left.trailing_zeros()], index_bits))
       left &= left - 1
     }
 
-    row += lanes
+    base += lanes
   }
 }
 
 // One entry, in every lane.
-inline fn Run.repeated(self, at: Size) -> Rows {
+inline fn Run.repeated(self, at: Size) -> Strips {
   claim every k in 0..lanes { result.lane(k) == @lane(at) }
 
-  Rows {
+  Strips {
     start_u: [@start_u[at]; lanes],
     start_v: [@start_v[at]; lanes],
     end_u: [@end_u[at]; lanes],

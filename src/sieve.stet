@@ -207,30 +207,30 @@ simd fn Run.gather(edit self, entries: [Entry], index_bits: IndexBits, sketches:
 
     at = number * lanes
     group = if at + lanes <= entries.size { entries[at..at + lanes] } else { last[..] }
-    @store(at, Rows.of(group, index_bits, index_mask, sketches))
+    @store(at, Strips.of(group, index_bits, index_mask, sketches))
   }
 
   // No lane past the end shares a bucket with any other.
   for k, edit bucket in @bucket[entries.size..][..2 * lanes] { bucket = i16(-1 - k) }
 }
 
-// Thirty-two entries of a run.
-data Rows {
-  start_u: Row,
-  start_v: Row,
-  end_u: Row,
-  end_v: Row,
-  lowest: Row,
-  highest: Row,
-  bucket: Row,
+// Thirty-two entries of a run, a strip to each field.
+data Strips {
+  start_u: Strip,
+  start_v: Strip,
+  end_u: Strip,
+  end_v: Strip,
+  lowest: Strip,
+  highest: Strip,
+  bucket: Strip,
 }
 
-inline fn Rows.of(
+inline fn Strips.of(
   group: [Entry],
   index_bits: IndexBits,
   index_mask: u32,
   sketches: [Sketch],
-) -> Rows {
+) -> Strips {
   require group.size == lanes
   claim every k in 0..lanes {
     group[k] & index_mask != index_of(group[k], index_bits)
@@ -243,7 +243,7 @@ inline fn Rows.of(
   prove every k in 0..lanes { bucket[k] == i16.wrap(group[k] >> index_bits) }
   (start_u, start_v) = seen_by(bucket, fields[0], fields[1], fields[2])
   (end_u, end_v) = seen_by(bucket, fields[end_field], fields[end_field + 1], fields[end_field + 2])
-  Rows {
+  Strips {
     start_u,
     start_v,
     end_u,
@@ -255,7 +255,7 @@ inline fn Rows.of(
 }
 
 // The coordinates on the two axes that each bucket is seen by.
-inline fn seen_by(bucket: Row, x: Row, y: Row, z: Row) -> (Row, Row) {
+inline fn seen_by(bucket: Strip, x: Strip, y: Strip, z: Strip) -> (Strip, Strip) {
   claim every k in 0..lanes {
     is_seen(bucket[k], x[k], y[k], z[k], result.0[k], result.1[k])
   }
@@ -270,18 +270,18 @@ inline fn seen_by(bucket: Row, x: Row, y: Row, z: Row) -> (Row, Row) {
   (u, v)
 }
 
-inline fn Run.store(edit self, at: Size, rows: Rows) {
+inline fn Run.store(edit self, at: Size, strips: Strips) {
   claim @bucket.size == old @bucket.size and at + lanes <= @bucket.size
   claim every done in 0..at { @lane(done) == (old self).lane(done) }
-  claim every here in at..at + lanes { @lane(here) == rows.lane(here - at) }
+  claim every here in at..at + lanes { @lane(here) == strips.lane(here - at) }
 
-  store(edit @start_u, at, rows.start_u)
-  store(edit @start_v, at, rows.start_v)
-  store(edit @end_u, at, rows.end_u)
-  store(edit @end_v, at, rows.end_v)
-  store(edit @lowest, at, rows.lowest)
-  store(edit @highest, at, rows.highest)
-  store(edit @bucket, at, rows.bucket)
+  store(edit @start_u, at, strips.start_u)
+  store(edit @start_v, at, strips.start_v)
+  store(edit @end_u, at, strips.end_u)
+  store(edit @end_v, at, strips.end_v)
+  store(edit @lowest, at, strips.lowest)
+  store(edit @highest, at, strips.highest)
+  store(edit @bucket, at, strips.bucket)
 }
 
 // Whether to look along x, and whether along y, for a bucket's cell that's nearest to the origin.
@@ -324,20 +324,26 @@ simd fn Run.sweep(
     invariant count <= matches.size and @is_swept(from, at, limit, matches[..count])
 
     matches.grow_to(count + @bucket.size - at, Matches { first: 0, ahead: 0, mask: 0 })
-    count = @sweep_row(at, limit, edit matches, count)
+    count = @sweep_strip(at, limit, edit matches, count)
     at += lanes
   }
 
   (min(at, to), count)
 }
 
-// Sweeps the entries of one row, and returns the new number of matches.
-inline fn Run.sweep_row(self, at: Size, limit: i16, edit matches: [Matches], start: Size) -> Size {
+// Sweeps the entries of one strip, and returns the new number of matches.
+inline fn Run.sweep_strip(
+  self,
+  at: Size,
+  limit: i16,
+  edit matches: [Matches],
+  start: Size,
+) -> Size {
   proved require @bucket.size < 1 << 32, start <= matches.size
   claim start <= result <= matches.size and matches[..start] == (old matches)[..start]
   claim @is_swept(at, at + lanes, limit, matches[..result])
 
-  own = @rows(at)
+  own = @strips(at)
   limits = limits_for(own, limit)
   var count = start
   for other in at + 1..@bucket.size - lanes + 1 {
@@ -347,7 +353,7 @@ inline fn Run.sweep_row(self, at: Size, limit: i16, edit matches: [Matches], sta
       }
     }
 
-    others = @rows(other)
+    others = @strips(other)
     neighbors = neighbors_in(own, others)
     if neighbors == 0 { break }
 
@@ -364,7 +370,7 @@ inline fn Run.sweep_row(self, at: Size, limit: i16, edit matches: [Matches], sta
 }
 
 // A bucket's wild segments come first, and match all that they're compared with.
-inline fn limits_for(own: Rows, limit: i16) -> Row {
+inline fn limits_for(own: Strips, limit: i16) -> Strip {
   claim every k in 0..lanes {
     result[k] == if own.lowest[k] == wild { i16.max_value() } else { limit }
   }
@@ -377,11 +383,11 @@ inline fn limits_for(own: Rows, limit: i16) -> Row {
   limits
 }
 
-inline fn Run.rows(self, at: Size) -> Rows {
+inline fn Run.strips(self, at: Size) -> Strips {
   claim at + lanes <= @bucket.size and every k in 0..lanes { result.lane(k) == @lane(at + k) }
 
   size = @bucket.size
-  Rows {
+  Strips {
     start_u: load(@start_u[..size], at),
     start_v: load(@start_v[..size], at),
     end_u: load(@end_u[..size], at),
@@ -392,7 +398,7 @@ inline fn Run.rows(self, at: Size) -> Rows {
   }
 }
 
-inline fn neighbors_in(own: Rows, other: Rows) -> u32 {
+inline fn neighbors_in(own: Strips, other: Strips) -> u32 {
   claim every k in 0..lanes {
     has_bit(result, k) == are_neighbors(own.lane(k), other.lane(k))
   }
@@ -400,7 +406,7 @@ inline fn neighbors_in(own: Rows, other: Rows) -> u32 {
   masks.bitmask_x32(k => (other.bucket[k] == own.bucket[k]) & (other.lowest[k] <= own.highest[k]))
 }
 
-inline fn near_in(own: Rows, other: Rows, limits: Row) -> u32 {
+inline fn near_in(own: Strips, other: Strips, limits: Strip) -> u32 {
   claim every k in 0..lanes {
     has_bit(result, k) == (product_of(own.lane(k), other.lane(k)) <= limits[k])
   }
@@ -418,7 +424,8 @@ inline fn near_in(own: Rows, other: Rows, limits: Row) -> u32 {
   masks.bitmask_x32(k => products[k] <= limits[k])
 }
 
-// Writes the pairs that matched, and returns how many there are. There's room for a row after them.
+// Writes the pairs that matched, and returns how many there are. There's room for a strip after
+// them.
 simd fn list_pairs(
   edit all: [Matches],
   entries: [Entry],
@@ -562,7 +569,7 @@ inline fn push_pairs(group: [Suspect], mask: u32, edit suspects: List<Suspect>) 
   }
 }
 
-inline fn offset_in(a: [Row; 8], b: [Row; 8], field: Int, k: Int) -> estimates.Offset {
+inline fn offset_in(a: [Strip; 8], b: [Strip; 8], field: Int, k: Int) -> estimates.Offset {
   [
     b[field][k] -% a[field][k],
     b[field + 1][k] -% a[field + 1][k],
@@ -570,12 +577,13 @@ inline fn offset_in(a: [Row; 8], b: [Row; 8], field: Int, k: Int) -> estimates.O
   ]
 }
 
-type Row = [i16; lanes]
+// One field of thirty-two entries or sketches, a lane to each.
+type Strip = [i16; lanes]
 
 const zeros = [i16(0); lanes]
 
-// A row for each field of the sketches at these indexes.
-inline fn columns_of(sketches: [Sketch], index: fn(Int) -> u32) -> [Row; 8] {
+// A strip for each field of the sketches at these indexes.
+inline fn columns_of(sketches: [Sketch], index: fn(Int) -> u32) -> [Strip; 8] {
   claim every k in 0..lanes {
     index(k) < sketches.size
       and every field in 0..8 { result[field][k] == sketches[index(k)][field] }
@@ -590,20 +598,20 @@ inline fn columns_of(sketches: [Sketch], index: fn(Int) -> u32) -> [Row; 8] {
   fields
 }
 
-inline fn load(column: [i16], at: Int) -> Row {
+inline fn load(column: [i16], at: Int) -> Strip {
   claim 0 <= at <= column.size - lanes and every k in 0..lanes { result[k] == column[at + k] }
 
   items = column[at..at + lanes]
-  var row = zeros
-  for k in 0..lanes { row[k] = items[k] }
-  row
+  var strip = zeros
+  for k in 0..lanes { strip[k] = items[k] }
+  strip
 }
 
-inline fn store(edit column: [i16], at: Int, row: Row) {
+inline fn store(edit column: [i16], at: Int, strip: Strip) {
   claim 0 <= at <= column.size - lanes
   claim every done in 0..at { column[done] == (old column)[done] }
-  claim every here in at..at + lanes { column[here] == row[here - at] }
+  claim every here in at..at + lanes { column[here] == strip[here - at] }
 
   edit items = column[at..at + lanes]
-  for k in 0..lanes { items[k] = row[k] }
+  for k in 0..lanes { items[k] = strip[k] }
 }

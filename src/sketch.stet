@@ -230,7 +230,7 @@ inline fn Scale.draw_group(
   group: Group,
   edit sketches: [Sketch],
   edit places: [Place],
-  edit longest: Row,
+  edit longest: Strip,
 ) {
   require sketches.size == lanes, places.size == lanes
   proved require every k in 0..lanes { @is_tame_square(longest[k]) }
@@ -391,8 +391,8 @@ inline fn Scale.units(self, coordinate: F32) -> i16 {
   i16.wrap((coordinate * @per_unit()).to_int_clamped(-(1 << 24), 1 << 24))
 }
 
-type Row = [F32; lanes]
-type Points = [Row; 3]
+type Strip = [F32; lanes]
+type Points = [Strip; 3]
 
 const zeros = [F32(0); lanes]
 
@@ -436,28 +436,28 @@ inline fn Columns.first_of(self, at: Size, count: Int) -> Group {
 }
 
 inline fn Floats.points(self, at: Size, count: Int) -> Points {
-  [row_of(@x, at, count), row_of(@y, at, count), row_of(@z, at, count)]
+  [strip_of(@x, at, count), strip_of(@y, at, count), strip_of(@z, at, count)]
 }
 
-inline fn row_of(floats: [F32], at: Size, count: Int) -> Row {
+inline fn strip_of(floats: [F32], at: Size, count: Int) -> Strip {
   claim every k in 0..count {
     k < lanes and at + k < floats.size and identical(result[k], floats[at + k])
   }
 
   floats.prefetch(at + 16 * lanes)
-  var row = zeros
-  for k in 0..count { row[k] = floats[at + k] }
-  row
+  var strip = zeros
+  for k in 0..count { strip[k] = floats[at + k] }
+  strip
 }
 
-inline fn greatest(row: Row) -> F32 {
-  claim any k in 0..lanes { identical(result, row[k]) }
-  claim if every k in 0..lanes { 0.0 <= row[k] } {
-    every k in 0..lanes { row[k] <= result }
+inline fn greatest(strip: Strip) -> F32 {
+  claim any k in 0..lanes { identical(result, strip[k]) }
+  claim if every k in 0..lanes { 0.0 <= strip[k] } {
+    every k in 0..lanes { strip[k] <= result }
   }
 
-  var most = row[0]
-  for k in 1..lanes { most = larger(most, row[k]) }
+  var most = strip[0]
+  for k in 1..lanes { most = larger(most, strip[k]) }
 
   most
 }

@@ -1,5 +1,5 @@
 import random
-import ./examples { Scene }
+import ./examples { OwnedStep }
 
 fn coordinates(point: Point) -> [Int; 3] { [point.x, point.y, point.z] }
 
@@ -58,9 +58,9 @@ test "a sketch covers its segment's levels and cells, and is near its ends" (see
   var rng = random.new(seed), sketches = List<Sketch>(), places = List<Place>()
   segments = List.filled_by(1 + rng.below(20), _ => random_segment(edit rng))
   distance = rng.below(1 << rng.below(53))
-  scene = Scene.of(segments)
-  scale = Scale.of(scene.step(), distance, none)
-  _ = draw(scene.step(), scale, edit sketches, edit places)
+  owned = OwnedStep.of(segments)
+  scale = Scale.of(owned.step(), distance, none)
+  _ = draw(owned.step(), scale, edit sketches, edit places)
   for at, segment in segments {
     expect_faithful(segment, distance, scale, sketches[at], places[at])
   }

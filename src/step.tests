@@ -1,7 +1,7 @@
 import random
 import tasks
 import ./approach { Approach }
-import ./examples { Scene, fleet_in }
+import ./examples { OwnedStep, fleet_in }
 import ./space { Point, Segment }
 
 // Two segments that come within range, by their indexes. `first` is the lower.
@@ -13,8 +13,8 @@ fn Search.suspects(edit self, step: Step, settings: Settings) -> List<Suspect> {
 }
 
 fn find_hits(segments: [Segment], settings: Settings, edit search: Search) -> List<Hit> {
-  scene = Scene.of(segments)
-  hits = search.suspects(scene.step(), settings).filter_map(pair => {
+  owned = OwnedStep.of(segments)
+  hits = search.suspects(owned.step(), settings).filter_map(pair => {
     (first, second) = (min(pair.first, pair.second), max(pair.first, pair.second))
     found = try approach.close_pass(segments[first], segments[second], settings.distance)
     Hit { first, second, approach: found }
@@ -156,9 +156,9 @@ test "pairs that just reach the range are kept, in a crowd with far and fast str
     segments.append(grazing_pair(own_far, own_long, unit, edit rng))
   }
 
-  scene = Scene.of(segments)
+  owned = OwnedStep.of(segments)
   cell_size = if rng.chance(0.5) { none } else { Distance(1 << rng.below(53)) }
-  found = search.suspects(scene.step(), Settings { distance: 7 * unit, cell_size })
+  found = search.suspects(owned.step(), Settings { distance: 7 * unit, cell_size })
   expect found.count(pair => pair.first / 2 == pair.second / 2) == count
 }
 
@@ -213,9 +213,9 @@ test "only objects that share a cell are compared" {
   }
 
   segments.push(segments[7])
-  scene = Scene.of(segments)
+  owned = OwnedStep.of(segments)
   var search = Search.new(), compared = Set<List<u32>>()
-  search.fill_shortlist(scene.step(), Settings { distance: 10, cell_size: 1000 })
+  search.fill_shortlist(owned.step(), Settings { distance: 10, cell_size: 1000 })
   indexes = u32(1) << search.table.index_bits
   for entries in search.table.entries().chunks_by(entry => entry / indexes) {
     if entries.size > 1 { compared.add(entries.map(entry => entry % indexes)) }
@@ -245,7 +245,7 @@ const little_memory = tasks.Limits { memory: 16 << 20 }
 fn count_in_little_memory(segments: [Segment], settings: Settings) -> Int {
   tasks.isolated(limits: little_memory, () => {
     var search = Search.new()
-    passes = search.passes(Scene.of(segments).step(), settings)
+    passes = search.passes(OwnedStep.of(segments).step(), settings)
     passes.whole.size + passes.joinable.size
   })
 }
@@ -279,7 +279,7 @@ test "so does any crowd with few passes, whatever its scales and cells" (seed: u
 // The most times that one segment is in one bucket. It's compared with the others there that often.
 fn most_repeats(segments: [Segment], settings: Settings) -> Int {
   var search = Search.new()
-  search.fill_shortlist(Scene.of(segments).step(), settings)
+  search.fill_shortlist(OwnedStep.of(segments).step(), settings)
   search.table.entries().sorted().chunks_by(entry => entry).map(same => same.size).max() else 0
 }
 
@@ -306,7 +306,7 @@ test "nor is any segment, whatever its length and the cells" (seed: u32) {
 // How many pairs of entries share a bucket, when a step has been screened.
 fn pairs_in_buckets(segments: [Segment], distance: Distance) -> Int {
   var search = Search.new()
-  _ = search.passes(Scene.of(segments).step(), Settings { distance, cell_size: none })
+  _ = search.passes(OwnedStep.of(segments).step(), Settings { distance, cell_size: none })
   buckets = search.table.entries().chunks_by(entry => entry >> search.table.index_bits)
   buckets.sum(bucket => bucket.size * (bucket.size - 1) / 2)
 }
@@ -344,11 +344,11 @@ test "the origin stays if a point would be out of range from the new one" {
 
 test "with a fleet, only the pairs with one of its objects have passes" {
   here = Point { x: 0, y: 0, z: 0 }
-  scene = Scene.of(List.filled(4, Segment { from: here, to: here }))
+  owned = OwnedStep.of(List.filled(4, Segment { from: here, to: here }))
   two = fleet_in("time,object,x,y,z\n0,a,0,0,0\n0,b,0,0,0\n")
   var search = Search.new()
   found =
-    search.passes(scene.step(), Settings { distance: 1, cell_size: none, fleet: Frozen.of(two) })
+    search.passes(owned.step(), Settings { distance: 1, cell_size: none, fleet: Frozen.of(two) })
   expect found.joinable.map(pass => (pass.pair.lower, pass.pair.higher)).sorted()
     == [(0, 1), (0, 2), (0, 3), (1, 2), (1, 3)]
 }
@@ -384,10 +384,10 @@ test "so does a fleet of any size, however close the catalog's objects are to ea
 
 test "a fleet inside a crowd meets each of its objects once, though that takes many lots" {
   here = Point { x: 1_000_000, y: 1_000_000, z: 1_000_000 }
-  scene = Scene.of(List.filled(700, Segment { from: here, to: here }))
+  owned = OwnedStep.of(List.filled(700, Segment { from: here, to: here }))
   settings = Settings { ..with_fleet(250, 1, 1 << 40), small_fleet_ratio: each(u8(0), 255) }
   var search = Search.new()
-  found = search.suspects(scene.step(), settings)
+  found = search.suspects(owned.step(), settings)
   expect found.size == 250 * 249 / 2 + 250 * 450
   expect found.all(pair => min(pair.first, pair.second) < 250)
 }

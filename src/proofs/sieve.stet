@@ -23,7 +23,7 @@ spec fn Run.lane(self, at: Int) -> Lane {
   }
 }
 
-spec fn Rows.lane(self, k: Int) -> Lane {
+spec fn Strips.lane(self, k: Int) -> Lane {
   require 0 <= k < lanes
 
   Lane {
