@@ -7,18 +7,16 @@ import ./listing { Listing }
 import ./names { Names }
 import ./rows { Row }
 import ./screener { Findings }
-import ./space { Period, Time }
+import ./space { Time }
 import ./span { Span }
-import ./tracks { Roster }
+import ./tracks { Roster, Timeline }
 
 // Each share has its own numbers for the objects, and they're numbered again here. The fleet's come
 // first, and an object that one replaces gets the same number. `unmet` has those of the fleet's
-// names that the catalog hasn't had so far. `times` runs from its first sample to its last,
-// and `gaps` has its steps that are too long.
+// names that the catalog hasn't had so far.
 pub type Report {
   listing: Listing,
-  times: Period? = none,
-  pub readonly gaps: List<Period> = [],
+  pub readonly timeline: Timeline = Timeline {},
   pub readonly coverage: Coverage? = none,
   unmet: Set<u32> = Set(),
   pub readonly has_path: List<Bool> = [],
@@ -59,14 +57,13 @@ pub fn Report.of(take findings: Findings, fleet: Frozen<Fleet>?) -> Report {
 
 // Takes the shares in order. Each has to begin with the samples that the last one ended with.
 pub fn Report.add(edit self, take findings: Findings) {
-  claim @gaps == old @gaps + (old findings).roster.gaps
+  claim @timeline.gaps == old @timeline.gaps + (old findings).timeline.gaps
 
   if edit @coverage is some(so_far) {
     so_far.add(findings.coverage else panic("every share has the fleet"))
   }
 
-  @times = space.joined(@times, findings.roster.times)
-  @gaps.extend(findings.roster.gaps)
+  @timeline.append(findings.timeline)
   numbers = @enroll(take findings.roster)
   @add_found(take findings.found, numbers)
 }
@@ -152,13 +149,13 @@ pub fn Report.check_covers(self, span: Span) {
 
   for end in [span.from, span.to] {
     time = end else continue
-    input = @times else fail NotCovered {}
+    input = @timeline.extent else fail NotCovered {}
     if time < input.start or time > input.end { fail NotCovered {} }
   }
 }
 
 spec fn Report.covers(self, time: Int) -> Bool {
-  @times is some(input) and input.start <= time <= input.end
+  @timeline.extent is some(input) and input.start <= time <= input.end
 }
 
 // Ends the encounters that are still going on, once there are no more shares.

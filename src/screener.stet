@@ -8,11 +8,11 @@ import ./quick_scan
 import ./samples { Sample }
 import ./space { Time }
 import ./step { Settings }
-import ./tracks { Roster, Step, Tracks }
+import ./tracks { Roster, Step, Timeline, Tracks }
 
 pub type Screener { batch: Batch = Batch.new(), tracks: Tracks, overlay: Overlay?, finder: Finder }
 
-pub data Findings { roster: Roster, found: finder.Found, coverage: Coverage? }
+pub data Findings { roster: Roster, timeline: Timeline, found: finder.Found, coverage: Coverage? }
 
 pub fn Screener.new(settings: Settings) -> Screener {
   Screener {
@@ -103,6 +103,6 @@ fn screen(step: Step, edit overlay: Overlay?, edit finder: Finder) {
 
 pub fn Screener.finish(take self) -> Findings {
   if edit @overlay is some(fleet) { fleet.learn(@tracks.names) }
-  roster = (take @tracks).finish(step => screen(step, edit @overlay, edit @finder))
-  Findings { roster, found: @finder.found, coverage: @overlay?.coverage }
+  (roster, timeline) = (take @tracks).finish(step => screen(step, edit @overlay, edit @finder))
+  Findings { roster, timeline, found: @finder.found, coverage: @overlay?.coverage }
 }

@@ -55,8 +55,7 @@ data Frame { time: Time? = none, first_new: Size = 0, positions: Positions = Pos
 pub type Tracks {
   pub readonly names: Names,
   lineup: Lineup = Lineup.new(),
-  times: Period? = none,
-  gaps: List<Period> = [],
+  timeline: Timeline = Timeline {},
   first_count: Size? = none,
   has_path: List<Bool> = [],
   previous: Frame = Frame {},
@@ -66,14 +65,16 @@ pub type Tracks {
   claim @current.positions.count() == @lineup.current.size
 
 // The objects that were seen. The first `first_count` were there at the first time. One that has
-// only one sample has no path, so it can't be screened. `times` runs from the first sample to the
-// last, and `gaps` has the steps that are too long.
-pub data Roster {
-  names: Names,
-  first_count: Size,
-  has_path: List<Bool>,
-  times: Period?,
-  gaps: List<Period>,
+// only one sample has no path, so it can't be screened.
+pub data Roster { names: Names, first_count: Size, has_path: List<Bool> }
+
+// `extent` runs from the first sample to the last, and `gaps` has the steps that are too long.
+pub data Timeline { extent: Period? = none, gaps: List<Period> = [] }
+
+// Takes the timeline of the samples that follow.
+pub fn Timeline.append(edit self, later: Timeline) {
+  @extent = space.joined(@extent, later.extent)
+  @gaps.extend(later.gaps)
 }
 
 pub fn Tracks.new() -> Tracks { Tracks { names: Names.new() } }
@@ -100,7 +101,7 @@ spec fn Tracks.is_latest_step(self, step: Step) -> Bool {
 spec fn Tracks.has_samples_of(self, earlier: Tracks) -> Bool {
   identical(@previous, earlier.previous)
     and @current.time == earlier.current.time
-    and @gaps == earlier.gaps
+    and @timeline.gaps == earlier.timeline.gaps
     and @lineup.previous == earlier.lineup.previous
     and earlier.lineup.current.is_prefix_of(@lineup.current)
     and every at in 0..earlier.lineup.current.size {
@@ -130,20 +131,20 @@ pub inline fn Tracks.advance_to(edit self, time: Time, screen: fn(Step)) {
 
   // Each step of over 600 s is recorded once, even if no track crosses it.
   claim if old @current.time is some(start) and time - start > 600 * 1_000_000 {
-    @gaps == old @gaps + [Period { start, end: time }]
+    @timeline.gaps == old @timeline.gaps + [Period { start, end: time }]
   } else {
-    @gaps == old @gaps
+    @timeline.gaps == old @timeline.gaps
   }
 
   if @current.time == time { return }
   if @current.time is some(latest) {
     if time < latest { fail BadSample.out_of_order }
-    if time - latest > longest_step { @gaps.push(Period { start: latest, end: time }) }
+    if time - latest > longest_step { @timeline.gaps.push(Period { start: latest, end: time }) }
     @close_frame(screen)
   }
 
   @current.time = time
-  @times = Period { start: @times?.start else time, end: time }
+  @timeline.extent = Period { start: @timeline.extent?.start else time, end: time }
 }
 
 pub fn Tracks.add(edit self, name: [u8], position: Point) {
@@ -203,19 +204,13 @@ pub fn Tracks.add_expected(edit self, count: Size, points: Positions, first: Siz
 }
 
 // `screen` gets the last step, once there are no more samples.
-pub fn Tracks.finish(take self, screen: fn(Step)) -> Roster {
+pub fn Tracks.finish(take self, screen: fn(Step)) -> (Roster, Timeline) {
   claim before hand_over(step, _) { (old self).is_latest_step(step) }
   claim hand_over.calls.size == Int((old self).has_step())
-  claim result.gaps == old @gaps
+  claim result.1.gaps == old @timeline.gaps
 
   @close_frame(screen)
-  Roster {
-    names: @names,
-    first_count: @first_count else 0,
-    has_path: @has_path,
-    times: @times,
-    gaps: @gaps,
-  }
+  (Roster { names: @names, first_count: @first_count else 0, has_path: @has_path }, @timeline)
 }
 
 spec fn Tracks.has_step(self) -> Bool { @previous.time is not none and @current.time is not none }

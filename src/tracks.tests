@@ -16,7 +16,7 @@ fn follow(rows: [(Int, Str, Int)]) -> (List<Moves>, Roster) {
     tracks.add(name, on_axis(x))
   }
 
-  roster = tracks.finish(step => steps.push(step.moves()))
+  (roster, _) = tracks.finish(step => steps.push(step.moves()))
   (steps, roster)
 }
 

@@ -27,7 +27,7 @@ spec fn Warning.is_uneven(self, object: Int) -> Bool { self is :uneven(own, _) a
 // All of a run's warnings, in the order in which the user gets them.
 pub fn of(report: Report, fleet: Frozen<Fleet>?) -> List<Warning> {
   // Sampling that's beyond the limits always has its warning.
-  claim every gap in report.gaps { result.has(:gap(gap)) }
+  claim every gap in report.timeline.gaps { result.has(:gap(gap)) }
   claim if fleet is some(own) {
     every object, track in own.tracks {
       result.count(warning => warning.is_uneven(object))
@@ -37,7 +37,7 @@ pub fn of(report: Report, fleet: Frozen<Fleet>?) -> List<Warning> {
 
   var all = single_samples(report.has_path)
   if report.coverage is some(coverage) { all.append(shortfalls(coverage, report.names())) }
-  all.append(gaps(report.gaps))
+  all.append(gaps(report.timeline.gaps))
   if fleet is some(own) { all.append(uneven_objects(own.tracks, report.names())) }
   all
 }
