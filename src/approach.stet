@@ -40,22 +40,9 @@ pub spec fn come_within(a: Segment, b: Segment, distance: Int) -> Bool {
 
 // Returns the closest approach, if the objects come within `distance` of each other.
 pub fn close_pass(a: Segment, b: Segment, distance: Distance) -> Approach? {
-  // No pass is missed, however briefly the objects are in range.
-  claim every t: AnyInstant {
-    if t.is_in_step()
-        and separation(a, b, t.elapsed, t.whole) <= distance * distance * t.whole * t.whole {
-      result is not none
-    }
-  }
-
-  // There are no false alarms.
-  claim if result is some(pass) {
-    separation(a, b, pass.at.elapsed, pass.at.whole)
-      <= distance * distance * pass.at.whole * pass.at.whole
-  }
-
-  claim if result is some(pass) { is_closest(a, b, pass) }
+  // No pass is missed, however briefly the objects are in range, and there are no false alarms.
   claim (result is not none) == come_within(a, b, distance)
+  claim if result is some(pass) { is_closest(a, b, pass) }
 
   pass = closest(a, b)
   allowed = Integer.from_i128(pass.at.whole).mul_int(distance).mul_int(distance)

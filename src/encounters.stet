@@ -70,24 +70,6 @@ pub spec fn Encounters.is_ongoing(self, at: Int) -> Bool {
 pub fn Encounters.add_step(edit self, passes: [Pass]) {
   claim is_joined(old self, passes, passes.size, self)
 
-  // A pass starts an encounter unless it continues one.
-  claim @closest.size == old @closest.size + passes.count(pass => not (old @ongoing).has(pass.pair))
-  claim every pair: Pair {
-    @ongoing.has(pair) == any pass in passes { pass.pair == pair and pass.ends_in_range }
-  }
-
-  // No warning is lost, whether it's an earlier one or a new one.
-  claim every at, earlier in old @closest { @closest[at].pair == earlier.pair }
-  claim every pass in passes {
-    any listed in @closest { listed.pair == pass.pair }
-  }
-
-  // Nor does one ever understate the danger.
-  claim every at, earlier in old @closest { not is_nearer(earlier, @closest[at]) }
-  claim every pass in passes {
-    any listed in @closest { listed.pair == pass.pair and not is_nearer(pass, listed) }
-  }
-
   @join(passes, passes.size)
 }
 
@@ -127,6 +109,19 @@ pub spec fn is_joined(before: Encounters, passes: [Pass], opening: Int, after: E
   0 <= opening <= passes.size
     and is_listed(before, passes[..opening], passes[opening..], after.closest)
     and is_marked(before, passes, opening, after.closest, after.ongoing)
+}
+
+// No encounter or pass is lost, and none is listed as farther than it was. This checks the
+// definition above, as it says what a slip there would cost the user, in terms of its own.
+pub proof fn joining_hides_no_danger(before: Encounters, passes: [Pass], after: Encounters) {
+  require is_joined(before, passes, passes.size, after)
+  claim every at, earlier in before.closest {
+    after.closest[at].pair == earlier.pair and not is_nearer(earlier, after.closest[at])
+  }
+
+  claim every pass in passes {
+    any listed in after.closest { listed.pair == pass.pair and not is_nearer(pass, listed) }
+  }
 }
 
 // Each pass that doesn't continue an encounter starts exactly one.

@@ -148,24 +148,3 @@ pub proof fn closest_decides(
 pub proof fn either_way_round(a: Segment, b: Segment, distance: Int) {
   claim come_within(a, b, distance) == come_within(b, a, distance)
 }
-
-// The first two claims of `close_pass` follow from its last two, for any result.
-pub proof fn early_claims_follow(a: Segment, b: Segment, distance: Distance, found: Approach?) {
-  require if found is some(pass) { is_closest(a, b, pass) }
-  require (found is not none) == come_within(a, b, distance)
-  claim every t: AnyInstant {
-    if t.is_in_step()
-        and separation(a, b, t.elapsed, t.whole) <= distance * distance * t.whole * t.whole {
-      found is not none
-    }
-  }
-
-  claim if found is some(pass) {
-    separation(a, b, pass.at.elapsed, pass.at.whole)
-      <= distance * distance * pass.at.whole * pass.at.whole
-  }
-
-  if found is some(pass) {
-    closest_decides(a, b, pass.at.elapsed, pass.at.whole, pass.scaled_square.value(), distance)
-  }
-}

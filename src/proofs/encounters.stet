@@ -31,23 +31,3 @@ proof fn nearer_still(a: Pass, b: Pass, c: Pass) {
   about is_nearer(a, b), is_nearer(c, b)
   claim if is_nearer(a, b) and not is_nearer(c, b) { is_nearer(a, c) and not is_nearer(c, a) }
 }
-
-// The other claims of `add_step` follow from its first, for any encounters.
-pub proof fn early_claims_follow(before: Encounters, passes: [Pass], after: Encounters) {
-  require is_joined(before, passes, passes.size, after)
-  claim after.closest.size
-    == before.closest.size + passes.count(pass => not before.ongoing.has(pass.pair))
-  claim every pair: Pair {
-    after.ongoing.has(pair) == any pass in passes { pass.pair == pair and pass.ends_in_range }
-  }
-
-  claim every at, earlier in before.closest { after.closest[at].pair == earlier.pair }
-  claim every pass in passes {
-    any listed in after.closest { listed.pair == pass.pair }
-  }
-
-  claim every at, earlier in before.closest { not is_nearer(earlier, after.closest[at]) }
-  claim every pass in passes {
-    any listed in after.closest { listed.pair == pass.pair and not is_nearer(pass, listed) }
-  }
-}
