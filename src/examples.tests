@@ -25,6 +25,9 @@ pub fn OwnedStep.of(segments: [Segment]) -> OwnedStep {
 
 pub fn OwnedStep.step(self) -> Step { Step(0, 1, @objects, @from, @to) }
 
+// Takes samples that are separated by spaces.
+pub fn csv_of(samples: Str) -> Text { "time,object,x,y,z\n" + samples.replace(" ", "\n") + "\n" }
+
 pub fn fleet_in(contents: Str) -> Fleet {
   var own = Fleet.new(), reader = LineReader.new(has_header: true)
   reader.add(contents, (block, edit lines) => own.add_lines(block, edit lines))

@@ -1,6 +1,7 @@
 import random
 import system { FakeDisk }
-import ./examples { fleet_in }
+import ./examples { csv_of, fleet_in }
+import ./model { Flier, Object, World, millionths }
 import ./report { NotCovered, NothingScreened }
 import ./span { Span }
 import ./warnings { Warning }
@@ -35,9 +36,6 @@ fn Report.sampled_once(self) -> List<Text> {
 }
 
 const five_km = Settings { distance: 5_000_000, cell_size: none }
-
-// Takes samples that are separated by spaces.
-fn csv_of(rows: Str) -> Text { "time,object,x,y,z\n" + rows.replace(" ", "\n") + "\n" }
 
 fn everywhere(contents: Str) -> List<Size> { List.filled_by(contents.size, at => at) }
 
@@ -85,20 +83,21 @@ test "rows with the same time and names come with the smaller miss first" {
     == "time,first,second,miss_km\n0.000001,A,B,0.000000\n0.000001,A,B,1.000000\n"
 }
 
-fn seconds(from: Int, to: Int) -> Span { Span { from: from * 1_000_000, to: to * 1_000_000 } }
+// Takes whole seconds.
+fn span_of(from: Int, to: Int) -> Span { Span { from: from * 1_000_000, to: to * 1_000_000 } }
 
 test "an encounter is listed just by a span that has its closest moment" {
   rows = "0,a,0,0,0 0,b,-8,3,0 4,a,0,0,0 4,b,-4,3,0 10,a,0,0,0 10,b,2,3,0 16,a,0,0,0 16,b,8,3,0"
   (span, row) = each(
-    (seconds(1, 15), "8.000000,a,b,3.000000"),
-    (seconds(1, 8), "8.000000,a,b,3.000000"),
-    (seconds(8, 15), "8.000000,a,b,3.000000"),
-    (seconds(1, 7), ""),
-    (seconds(9, 15), ""),
-    (seconds(0, 4), ""),
-    (seconds(12, 16), ""),
-    (seconds(0, 3), ""),
-    (seconds(13, 16), ""),
+    (span_of(1, 15), "8.000000,a,b,3.000000"),
+    (span_of(1, 8), "8.000000,a,b,3.000000"),
+    (span_of(8, 15), "8.000000,a,b,3.000000"),
+    (span_of(1, 7), ""),
+    (span_of(9, 15), ""),
+    (span_of(0, 4), ""),
+    (span_of(12, 16), ""),
+    (span_of(0, 3), ""),
+    (span_of(13, 16), ""),
   )
 
   expect listed(rows, span).join(" ") == row
@@ -109,7 +108,7 @@ test "a span of one moment lists the pairs that are closest then, even as their 
     + "2,a,0,0,0 2,b,0,0,0 2,d,0,0,4"
 
   // The tracks of c and d share no step, and a and b are closer later.
-  expect listed(rows, seconds(1, 1)) == [
+  expect listed(rows, span_of(1, 1)) == [
     "1.000000,a,c,2.000000",
     "1.000000,a,d,3.000000",
     "1.000000,b,c,2.828427",
@@ -159,7 +158,7 @@ test "a span has to lie between the first sample and the last, wherever the file
   contents = csv_of("-1,a,0,0,0 0,b,0,0,0 1,b,0,0,0 2,b,0,0,0 3,c,0,0,0")
   for offsets in [everywhere(contents)] + everywhere(contents).map(at => List.filled(1, at)) {
     found = report_on(contents, offsets, five_km)
-    found.check_covers(seconds(-1, 3))
+    found.check_covers(span_of(-1, 3))
     for time in [-1_000_001, 3_000_001] {
       expect found.check_covers(Span { from: time }) fails NotCovered {}
       expect found.check_covers(Span { to: time }) fails NotCovered {}
@@ -168,16 +167,12 @@ test "a span has to lie between the first sample and the last, wherever the file
 }
 
 test "each long gap is found once and in order, whatever the shares" (seed: u32) {
-  var rng = random.new(seed), times: List<Int> = [0], expected = List<Text>()
+  var rng = random.new(seed), times: List<Int> = [0]
   for _ in 0..rng.below(12) {
-    (start, step) = (times[times.size - 1], 599_999_999 + rng.below(4))
-    times.push(start + step)
-    if step > 600_000_000 {
-      gap = "{millionths(start)} and {millionths(start + step)}"
-      expected.push("no samples between {gap}, so encounters may be missed")
-    }
+    times.push(times[times.size - 1] + 599_999_999 + rng.below(4))
   }
 
+  expected = model.gap_warnings(times)
   throughout = Object { name: "a", first: 0, positions: times.map(_ => [0, 0, 0]) }
   contents = contents_for([throughout, random_object("b", times.size, edit rng)], times, edit rng)
   expect report_on(contents, everywhere(contents), five_km).gap_warnings() == expected
@@ -194,77 +189,6 @@ test "a line may be longer than a block" {
   expected = "time,first,second,miss_km\n0.000000,a,{name},1.000000\n"
   expect printed(report_on(contents, [], five_km)) == expected
   expect printed(screen_stream(io.reader("in"), five_km)) == expected
-}
-
-// A model, written from the spec, that calls nothing of the program's. Its worlds are small enough
-// for an i128 to hold every product. Lengths are in millimetres, and times in microseconds.
-
-// An object has a position at each time from number `first` on.
-data Object { name: Text, first: Int, positions: List<[Int; 3]> }
-
-// The squared distance is `square / scale`.
-data Closest { time: Int, square: i128, scale: i128 }
-
-fn offset_at(a: Object, b: Object, frame: Int) -> [Int; 3]? {
-  p = try a.positions.get(frame - a.first)
-  q = try b.positions.get(frame - b.first)
-  [p[0] - q[0], p[1] - q[1], p[2] - q[2]]
-}
-
-fn dot(p: [Int; 3], q: [Int; 3]) -> Int { p[0] * q[0] + p[1] * q[1] + p[2] * q[2] }
-
-fn model_closest(p: [Int; 3], q: [Int; 3], start: Int, end: Int) -> Closest {
-  v = [q[0] - p[0], q[1] - p[1], q[2] - p[2]]
-  d = max(dot(v, v), 1)
-  n = (-dot(p, v)).clamp(0, d)
-  at = [p[0] * d + v[0] * n, p[1] * d + v[1] * n, p[2] * d + v[2] * n]
-  Closest { time: start + (2 * (end - start) * n + d) / (2 * d), square: dot(at, at), scale: d * d }
-}
-
-fn model_encounters(a: Object, b: Object, times: [Int], distance: Int) -> List<Closest> {
-  var found = List<Closest>()
-  for frame in 1..times.size {
-    p = offset_at(a, b, frame - 1) else continue
-    q = offset_at(a, b, frame) else continue
-    now = model_closest(p, q, times[frame - 1], times[frame])
-    if now.square > distance * distance * now.scale { continue }
-
-    if dot(p, p) <= distance * distance and found.last() is some(before) {
-      if now.square * before.scale < before.square * now.scale { found[found.size - 1] = now }
-    } else {
-      found.push(now)
-    }
-  }
-
-  found
-}
-
-fn millionths(n: Int) -> Text { "{n / 1_000_000}.{(n % 1_000_000).zero_pad(6)}" }
-
-// With a fleet, `listed` has its names.
-fn model(
-  objects: [Object],
-  times: [Int],
-  distance: Int,
-  span: Span,
-  listed: List<Text>? = none,
-) -> Text {
-  var rows = List<(Int, Text)>()
-  for a in objects {
-    for b in objects {
-      if a.name >= b.name { continue }
-      if listed is some(names) and not names.has(a.name) and not names.has(b.name) { continue }
-      for found in model_encounters(a, b, times, distance) {
-        if not (span.from else found.time) <= found.time <= (span.to else found.time) { continue }
-
-        var miss = 0
-        while (2 * miss + 1).pow(2) * found.scale <= 4 * found.square { miss += 1 }
-        rows.push((found.time, "{millionths(found.time)},{a.name},{b.name},{millionths(miss)}\n"))
-      }
-    }
-  }
-
-  "time,first,second,miss_km\n" + rows.sorted().map(row => row.1).join("")
 }
 
 fn random_object(name: Str, frames: Int, edit rng: random.Rng) -> Object {
@@ -329,11 +253,12 @@ fn random_case(distance: Int, edit rng: random.Rng) -> Case {
 
   for name in ["d", "a", "e", "c", "b"] { objects.push(random_object(name, times.size, edit rng)) }
   span = random_span(times, edit rng)
+  world = World { objects, times, distance }
   Case {
     contents: contents_for(objects, times, edit rng),
-    expected: model(objects, times, distance, Span {}),
+    expected: world.report(),
     span,
-    in_span: model(objects, times, distance, span),
+    in_span: world.report(span),
   }
 }
 
@@ -431,47 +356,6 @@ test "a file that has become shorter is refused" {
   expect screen_file(io.open("in"), 99, Plan {}, five_km) fails io.Error { reason: :busy, .. }
 }
 
-// The model's fleet. Its fit is by Neville's rule, in fractions.
-
-data Flier { name: Text, times: List<Int>, positions: List<[Int; 3]> }
-
-fn neville(times: [Int], values: [Int], time: Int) -> (Int, Int) {
-  if times.size == 1 { return (values[0], 1) }
-
-  last = times.size - 1
-  (a, b) = neville(times[..last], values[..last], time)
-  (c, d) = neville(times[1..], values[1..], time)
-  common = b / b.gcd(d) * d
-  above = (times[last] - time) * a * (common / b) + (time - times[0]) * c * (common / d)
-  below = common * (times[last] - times[0])
-  (above / above.gcd(below), below / above.gcd(below))
-}
-
-fn model_fit(flier: Flier, time: Int) -> [Int; 3] {
-  var from = 0, to = flier.times.size
-  while to - from > 8 {
-    if flier.times[from + 4] < time { from += 1 } else { to -= 1 }
-  }
-
-  fitted = List.filled_by(3, axis => {
-    values = flier.positions[from..to].map(position => position[axis])
-    (above, below) = neville(flier.times[from..to], values, time)
-    above.sign() * ((2 * above.abs() + below) / (2 * below))
-  })
-
-  [fitted[0], fitted[1], fitted[2]]
-}
-
-// The object that would be put into the catalog by hand.
-fn by_hand(flier: Flier, times: [Int]) -> Object {
-  (first, last) = (flier.times[0], flier.times[flier.times.size - 1])
-  Object {
-    name: flier.name,
-    first: times.count(time => time < first),
-    positions: times.filter(time => first <= time <= last).map(time => model_fit(flier, time)),
-  }
-}
-
 fn random_flier(name: Str, edit rng: random.Rng) -> Flier {
   var times: List<Int> = [rng.below(14)]
   for _ in 0..rng.below(12) { times.push(times[times.size - 1] + 2 + rng.below(2)) }
@@ -489,18 +373,6 @@ fn fleet_of(fliers: [Flier]) -> Text {
   }
 
   "time,object,x,y,z\n" + rows.sorted().map(row => row.1).join("")
-}
-
-fn model_warning(object: Object, times: [Int]) -> Text? {
-  count = object.positions.size
-  if count < 2 {
-    return "{object.name} covers no step of the catalog, so it wasn't screened"
-  }
-
-  if count == times.size { return none }
-
-  (from, to) = (millionths(times[object.first]), millionths(times[object.first + count - 1]))
-  "{object.name} was only screened from {from} to {to}"
 }
 
 // `expected` is the model's report, and `in_span` its report for that span. There are no
@@ -536,9 +408,9 @@ fn random_fleet_case(edit rng: random.Rng) -> FleetCase {
 
   names = fliers.map(flier => flier.name)
   all.retain(object => not names.has(object.name))
-  fitted = fliers.map(flier => by_hand(flier, times)).sorted_by(object => object.name)
-  all.extend(fitted)
+  all.extend(fliers.map(flier => model.by_hand(flier, times)))
   (distance, span) = (rng.below(8), random_span(frames, edit rng))
+  world = World { objects: all, times, distance, fleet: names }
   FleetCase {
     catalog: contents_for(objects, frames, edit rng),
     settings: Settings {
@@ -548,14 +420,10 @@ fn random_fleet_case(edit rng: random.Rng) -> FleetCase {
       small_fleet_ratio: u8(rng.below(3)),
       fleet: Frozen.of(fleet_in(fleet_of(fliers))),
     },
-    expected: model(all, times, distance, Span {}, names),
+    expected: world.report(),
     span,
-    in_span: model(all, times, distance, span, names),
-    shortfalls: if fitted.any(object => object.positions.size >= 2) {
-      fitted.filter_map(object => model_warning(object, times))
-    } else {
-      none
-    },
+    in_span: world.report(span),
+    shortfalls: world.shortfall_warnings(),
   }
 }
 

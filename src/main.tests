@@ -2,6 +2,8 @@
 import random
 import sim
 import server/scenarios { CommandResult, run_command, start_command, write_file }
+import ./examples { csv_of }
+import ./model { millionths }
 
 const tracks = """
   time,object,x,y,z
@@ -173,9 +175,6 @@ test "a file that's written to while it's read gives no partial list" with scena
     ]
   })
 }
-
-// Takes samples that are separated by spaces.
-fn csv_of(rows: Str) -> Text { "time,object,x,y,z\n" + rows.replace(" ", "\n") + "\n" }
 
 // The result is the same whether the catalog is named or piped.
 fn against(own: Str, catalog: Str, options: Str = "-d 5") -> CommandResult {
@@ -533,36 +532,26 @@ test "a gap of over 600 s in the catalog gets a warning, even outside the span" 
   })
 }
 
-fn seconds(micros: Int) -> Text {
-  sign = if micros < 0 { "-" } else { "" }
-  "{sign}{micros.abs() / 1_000_000}.{(micros.abs() % 1_000_000).zero_pad(6)}"
-}
-
 test "every long gap gets one warning, in order, even if no track crosses it" (seed: u32)
     with scenarios {
-  var rng = random.new(seed), rows = List<Text>(), warnings = List<Text>()
+  var rng = random.new(seed), rows = List<Text>()
   var times: List<Int> = [-rng.below(2_000_000_000)]
   for _ in 0..1 + 2 * rng.below(5) {
-    start = times[times.size - 1]
     step = [1, 599_999_999, 600_000_000, 600_000_001, 1 + rng.below(1 << 48)][rng.below(5)]
-    times.push(start + step)
-    if step > 600_000_000 {
-      gap = "{seconds(start)} and {seconds(start + step)}"
-      warnings.push("no samples between {gap}, so encounters may be missed")
-    }
+    times.push(times[times.size - 1] + step)
   }
 
   // After each second sample, one track may end and another begin.
   var object = 0
   for at, time in times {
     if at % 2 == 0 and rng.chance(0.5) { object += 1 }
-    rows.push("{seconds(time)},n{object},0,0,0")
+    rows.push("{millionths(time)},n{object},0,0,0")
   }
 
-  span = ["--from", "--to"][rng.below(2)] + " " + seconds(times[rng.below(times.size)])
+  span = ["--from", "--to"][rng.below(2)] + " " + millionths(times[rng.below(times.size)])
   with_tool(() => {
     for options in ["", span] {
-      expect result_for(csv_of(rows.join(" ")), options) == warned([], warnings)
+      expect result_for(csv_of(rows.join(" ")), options) == warned([], model.gap_warnings(times))
     }
   })
 }
@@ -598,17 +587,6 @@ fn ragged_times(edit rng: random.Rng) -> List<Int> {
   times
 }
 
-fn uneven_warning(name: Str, times: [Int]) -> Text? {
-  for at in 2..times.size {
-    intervals = [times[at - 1] - times[at - 2], times[at] - times[at - 1]].sorted()
-    if intervals[1] > 100 * intervals[0] {
-      return "{name} has very uneven samples at {seconds(times[at - 1])}, so its fit may be far off"
-    }
-  }
-
-  none
-}
-
 test "each fleet object with very uneven samples gets one warning, in byte order" (seed: u32)
     with scenarios {
   var rng = random.new(seed), warnings = List<Text>()
@@ -616,10 +594,10 @@ test "each fleet object with very uneven samples gets one warning, in byte order
   for name in ["B", "a", "ab", "é"] {
     times = ragged_times(edit rng)
     for time in times { samples.push((time, name)) }
-    if uneven_warning(name, times) is some(warning) { warnings.push(warning) }
+    if model.uneven_warning(name, times) is some(warning) { warnings.push(warning) }
   }
 
-  own = samples.sorted().map(((time, name)) => "{seconds(time)},{name},0,0,0").join(" ")
+  own = samples.sorted().map(((time, name)) => "{millionths(time)},{name},0,0,0").join(" ")
   with_tool(() => {
     for options in ["-d 5", "--to 0"] {
       result = against(own, "0,far,99,0,0 0.000001,far,99,0,0", options)
