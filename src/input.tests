@@ -1,7 +1,8 @@
 import random
 import system { FakeDisk }
+import ./cases { Case, catalog_of, random_case, random_fleet_case, random_object }
 import ./examples { csv_of, fleet_in }
-import ./model { Flier, Object, World, millionths }
+import ./model { Object }
 import ./report { NotCovered, NothingScreened }
 import ./span { Span }
 import ./warnings { Warning }
@@ -174,7 +175,7 @@ test "each long gap is found once and in order, whatever the shares" (seed: u32)
 
   expected = model.gap_warnings(times)
   throughout = Object { name: "a", first: 0, positions: times.map(_ => [0, 0, 0]) }
-  contents = contents_for([throughout, random_object("b", times.size, edit rng)], times, edit rng)
+  contents = catalog_of([throughout, random_object("b", times.size, edit rng)], times, edit rng)
   expect report_on(contents, everywhere(contents), five_km).gap_warnings() == expected
   plan = random_plan(contents.size, edit rng)
   expect simulate(
@@ -189,77 +190,6 @@ test "a line may be longer than a block" {
   expected = "time,first,second,miss_km\n0.000000,a,{name},1.000000\n"
   expect printed(report_on(contents, [], five_km)) == expected
   expect printed(screen_stream(io.reader("in"), five_km)) == expected
-}
-
-fn random_object(name: Str, frames: Int, edit rng: random.Rng) -> Object {
-  first = if rng.chance(0.3) { rng.below(frames) } else { 0 }
-  count = if rng.chance(0.3) { 1 + rng.below(frames - first) } else { frames - first }
-  var positions = List<[Int; 3]>(), at = [5, 5, 1]
-  for _ in 0..count {
-    if rng.chance(0.7) { at = [rng.below(12), rng.below(12), rng.below(3)] }
-    positions.push(at)
-  }
-
-  Object { name, first, positions }
-}
-
-// Half of the times have their objects in a random order. There are some blank lines, and some
-// fields with spaces around them.
-fn contents_for(objects: [Object], times: [Int], edit rng: random.Rng) -> Text {
-  var contents = "time,object,x,y,z\n"
-  for frame, time in times {
-    var lines = objects.filter_map(object => {
-      p = try object.positions.get(frame - object.first)
-      "{millionths(time)},{object.name},{p.map(n => millionths(n)).join(",")}"
-    })
-
-    if rng.chance(0.5) { rng.shuffle(edit lines) }
-    for line in lines {
-      if rng.chance(0.1) { contents.add("\n") }
-      fields = line.split(',').map(field => if rng.chance(0.05) { " {field} " } else { "{field}" })
-      contents.add(fields.join(",") + "\n")
-    }
-  }
-
-  contents
-}
-
-// Each end may be left out, at a sample or between two.
-fn random_span(times: [Int], edit rng: random.Rng) -> Span {
-  ends = List
-    .filled_by(2, _ => {
-      at = rng.below(times.size)
-      if at == 0 or rng.chance(0.4) { times[at] } else { rng.between(times[at - 1], times[at]) }
-    })
-    .sorted()
-
-  Span {
-    from: if rng.chance(0.2) { none } else { ends[0] },
-    to: if rng.chance(0.2) { none } else { ends[Int(rng.chance(0.8))] },
-  }
-}
-
-// `expected` is the model's report on the input, and `in_span` its report for that span.
-data Case { contents: Text, expected: Text, span: Span, in_span: Text }
-
-fn random_case(distance: Int, edit rng: random.Rng) -> Case {
-  var times: List<Int> = [0], objects = List<Object>()
-
-  // In steps of a microsecond or two, separate encounters often round to the same time.
-  longest_step = if rng.chance(0.5) { 2 } else { 3_000_000 }
-  for _ in 0..rng.below(7) {
-    times.push(times[times.size - 1] + 1 + rng.below(longest_step))
-  }
-
-  for name in ["d", "a", "e", "c", "b"] { objects.push(random_object(name, times.size, edit rng)) }
-  span = random_span(times, edit rng)
-  world = World { objects, times, distance }
-  Case {
-    contents: contents_for(objects, times, edit rng),
-    expected: world.report(),
-    span,
-    in_span: world.report(span),
-  }
 }
 
 fn random_plan(size: Size, edit rng: random.Rng) -> Plan {
@@ -283,42 +213,42 @@ test "the report is the model's, whatever the cells, the shares and the span" (
   cell_size: u8?,
 ) {
   var rng = random.new(seed)
-  distance = Int(range) % 8
-  Case { contents, expected, span, in_span } = random_case(distance, edit rng)
+  Case { catalog, settings: plain, span, world } = random_case(Int(range) % 8, edit rng)
   settings = Settings {
-    distance,
+    ..plain,
     cell_size: cell_size.map(n => Int(n) % 32),
     page_rows: rng.below(6),
   }
 
-  plan = random_plan(contents.size, edit rng)
-  expect printed_in_shares(contents, plan, settings) == expected
-  expect printed_in_shares(contents, plan, settings, span) == in_span
+  plan = random_plan(catalog.size, edit rng)
+  for own in [Span {}, span] {
+    expect printed_in_shares(catalog, plan, settings, own) == world.report(own)
+  }
 }
 
 test "so it is when three cores take work from each other, in any order" (seed: u32) {
   var rng = random.new(seed)
-  Case { contents, expected, span, in_span } = random_case(5, edit rng)
-  plan = Plan { offsets: [1, contents.size / 4], block_bytes: 64, divisible_bytes: 0 }
-  settings = Settings { distance: 5, cell_size: none }
+  Case { catalog, settings, span, world } = random_case(5, edit rng)
+  plan = Plan { offsets: [1, catalog.size / 4], block_bytes: 64, divisible_bytes: 0 }
+  expected = [world.report(), world.report(span)]
   expect simulate(
     only: [],
-    () => [Span {}, span].map(own => printed_in_shares(contents, plan, settings, own)),
-  ) == [expected, in_span]
+    () => [Span {}, span].map(own => printed_in_shares(catalog, plan, settings, own)),
+  ) == expected
 }
 
 test "spans that divide the time list each encounter once between them" (seed: u32) {
   var rng = random.new(seed)
-  Case { contents, expected, span, .. } = random_case(5, edit rng)
+  Case { catalog, settings, span, world } = random_case(5, edit rng)
   (from, to) = (span.from else 0, span.to else span.from else 0)
   shifts = [Span { to: from - 1 }, Span { from, to }, Span { from: to + 1 }]
   lists = shifts.map(shift => {
-    settings = Settings { distance: 5, cell_size: none, page_rows: rng.below(6) }
-    csv = printed_in_shares(contents, random_plan(contents.size, edit rng), settings, shift)
+    own = Settings { ..settings, page_rows: rng.below(6) }
+    csv = printed_in_shares(catalog, random_plan(catalog.size, edit rng), own, shift)
     csv.replace("time,first,second,miss_km\n", "")
   })
 
-  expect "time,first,second,miss_km\n" + lists.join("") == expected
+  expect "time,first,second,miss_km\n" + lists.join("") == world.report()
 }
 
 fn complaint_of(run: fn() -> Report fails BadInput | BadFit | io.Error) -> Text? {
@@ -331,7 +261,7 @@ test "good input that's cut anywhere is refused, unless that's just after a line
   has_cr: Bool,
 ) {
   var rng = random.new(seed)
-  whole = random_case(5, edit rng).contents.replace("\n", if has_cr { "\r\n" } else { "\n" })
+  whole = random_case(5, edit rng).catalog.replace("\n", if has_cr { "\r\n" } else { "\n" })
 
   // This takes some lines whole, and then tries every cut in the next one.
   start = whole_lines_size(whole[..rng.below(whole.size)])
@@ -356,81 +286,11 @@ test "a file that has become shorter is refused" {
   expect screen_file(io.open("in"), 99, Plan {}, five_km) fails io.Error { reason: :busy, .. }
 }
 
-fn random_flier(name: Str, edit rng: random.Rng) -> Flier {
-  var times: List<Int> = [rng.below(14)]
-  for _ in 0..rng.below(12) { times.push(times[times.size - 1] + 2 + rng.below(2)) }
-  positions = times.map(_ => [3 + rng.below(6), 3 + rng.below(6), rng.below(3)])
-  Flier { name, times, positions }
-}
-
-fn fleet_of(fliers: [Flier]) -> Text {
-  var rows = List<(Int, Text)>()
-  for flier in fliers {
-    for at, time in flier.times {
-      position = flier.positions[at].map(n => millionths(n)).join(",")
-      rows.push((time, "{millionths(time)},{flier.name},{position}\n"))
-    }
-  }
-
-  "time,object,x,y,z\n" + rows.sorted().map(row => row.1).join("")
-}
-
-// `expected` is the model's report, and `in_span` its report for that span. There are no
-// `shortfalls` if no fleet object covers a step.
-data FleetCase {
-  catalog: Text,
-  settings: Settings,
-  expected: Text,
-  span: Span,
-  in_span: Text,
-  shortfalls: List<Text>?,
-}
-
-// Two of the fleet's names are also the catalog's.
-fn random_fleet_case(edit rng: random.Rng) -> FleetCase {
-  var frames: List<Int> = [5]
-  for _ in 0..rng.below(8) { frames.push(frames[frames.size - 1] + 1 + rng.below(4)) }
-  objects = ["d", "a", "e", "c", "b"].map(name => random_object(name, frames.size, edit rng))
-  fliers = ["e", "f", "B", "a"].map(name => random_flier(name, edit rng))
-
-  // The catalog only has the times at which something is sampled. Where there's nothing, no track
-  // goes on, so it doesn't matter to the model that later ones are numbered lower.
-  var times = List<Int>(), all = copy objects
-  for frame, time in frames {
-    if objects.any(object => 0 <= frame - object.first < object.positions.size) {
-      times.push(time)
-    } else {
-      for edit object in all {
-        if object.first > times.size { object.first -= 1 }
-      }
-    }
-  }
-
-  names = fliers.map(flier => flier.name)
-  all.retain(object => not names.has(object.name))
-  all.extend(fliers.map(flier => model.by_hand(flier, times)))
-  (distance, span) = (rng.below(8), random_span(frames, edit rng))
-  world = World { objects: all, times, distance, fleet: names }
-  FleetCase {
-    catalog: contents_for(objects, frames, edit rng),
-    settings: Settings {
-      distance,
-      cell_size: none,
-      page_rows: rng.below(6),
-      small_fleet_ratio: u8(rng.below(3)),
-      fleet: Frozen.of(fleet_in(fleet_of(fliers))),
-    },
-    expected: world.report(),
-    span,
-    in_span: world.report(span),
-    shortfalls: world.shortfall_warnings(),
-  }
-}
-
 test "with a fleet, the rows are the model's for its positions put in by hand" (seed: u32) {
   var rng = random.new(seed)
-  FleetCase { catalog, settings, expected, span, in_span, .. } = random_fleet_case(edit rng)
-  for (own, rows) in [(Span {}, expected), (span, in_span)] {
+  Case { catalog, settings, span, world } = random_fleet_case(edit rng)
+  for own in [Span {}, span] {
+    rows = world.report(own)
     expect printed_in_shares(catalog, random_plan(catalog.size, edit rng), settings, own) == rows
     expect printed(screen_stream(io.reader("in"), settings), own) == rows
   }
@@ -438,17 +298,18 @@ test "with a fleet, the rows are the model's for its positions put in by hand" (
 
 test "so they are when three cores share the fleet and take work from each other" (seed: u32) {
   var rng = random.new(seed)
-  FleetCase { catalog, settings, expected, .. } = random_fleet_case(edit rng)
+  Case { catalog, settings, world, .. } = random_fleet_case(edit rng)
+  expected = world.report()
   plan = Plan { offsets: [1, catalog.size / 4], block_bytes: 64, divisible_bytes: 0 }
   expect simulate(only: [], () => printed_in_shares(catalog, plan, settings)) == expected
 }
 
 test "the fleet's warnings are the model's, whatever the shares" (seed: u32) {
   var rng = random.new(seed)
-  FleetCase { catalog, settings, shortfalls, .. } = random_fleet_case(edit rng)
+  Case { catalog, settings, world, .. } = random_fleet_case(edit rng)
   Fs.files["in"] = catalog.bytes
   report = screen_file(io.open("in"), catalog.size, random_plan(catalog.size, edit rng), settings)
-  if shortfalls is some(expected) {
+  if world.shortfall_warnings() is some(expected) {
     expect report.check_fleet_screened() succeeds
     expect report.warnings(warning => warning is :shortfall(_, _)) == expected
   } else {
