@@ -14,33 +14,62 @@ const tracks = """
 
   """
 
-const no_encounters = "time,first,second,miss_km\n"
-const one_encounter = "time,first,second,miss_km\n30.000000,DEBRIS,ISS,1.200000\n"
+fn with_tool(body: fn()) {
+  scenarios.run(main, autostart: false, files: [("in", tracks)], body)
+}
 
-fn with_tool(scene: fn()) {
-  scenarios.run(main, autostart: false, files: [("in", tracks)], scene)
+// The result is the same from a named file and from a pipe.
+fn result_for(contents: Str, options: Str = "") -> CommandResult {
+  write_file("in", contents)
+  named = run_command("{options} in".trim())
+  expect run_command(options, input: contents) == named
+  named
+}
+
+// The fleet and the catalog are samples that are separated by spaces.
+fn fleet_result(own: Str, catalog: Str, options: Str = "") -> CommandResult {
+  write_file("fleet", csv_of(own))
+  result_for(csv_of(catalog), "{options} --fleet fleet".trim())
+}
+
+fn listing_of(rows: [Str]) -> CommandResult {
+  CommandResult { stdout: "time,first,second,miss_km\n" + rows.map(row => "{row}\n").join("") }
+}
+
+fn warned(rows: [Str], warnings: [Text]) -> CommandResult {
+  stderr = warnings.map(warning => "close-pass: warning: {warning}\n").join("")
+  CommandResult { ..listing_of(rows), stderr }
 }
 
 fn refusal(exit_code: Int, message: Str) -> CommandResult {
   CommandResult { exit_code, stderr: "close-pass: {message}\n" }
 }
 
+fn not_covered() -> CommandResult { refusal(1, "the input doesn't cover that span") }
+
+fn nothing_screened() -> CommandResult {
+  refusal(1, "no fleet object covers a step of the catalog")
+}
+
+// What `tracks` gives.
+fn one_encounter() -> CommandResult { listing_of(["30.000000,DEBRIS,ISS,1.200000"]) }
+
 test "it reads a file or standard input" with scenarios {
   with_tool(() => {
-    found = CommandResult { stdout: one_encounter }
+    found = one_encounter()
     expect run_command("in") == found
     expect run_command("", input: tracks) == found
     expect run_command("-", input: tracks) == found
     expect run_command("", input: "\u{feff}" + tracks.replace("\n", "\r\n\r\n")) == found
-    expect run_command("", input: "time,object,x,y,z\n") == CommandResult { stdout: no_encounters }
+    expect run_command("", input: "time,object,x,y,z\n") == listing_of([])
   })
 }
 
 test "the distance decides what's listed, and the cell size doesn't" with scenarios {
   with_tool(() => {
-    expect run_command("in -d 1.199999") == CommandResult { stdout: no_encounters }
+    expect run_command("in -d 1.199999") == listing_of([])
     for cell in ["0.000001", "50", "9999999999"] {
-      expect run_command("in -d 1.2 --cell {cell}") == CommandResult { stdout: one_encounter }
+      expect run_command("in -d 1.2 --cell {cell}") == one_encounter()
     }
   })
 }
@@ -57,14 +86,6 @@ test "a mistake in the input gives its line, and no list" with scenarios {
     expect run_command("", input: tracks + "120,ISS,1,2,3\n180,DEBRIS,1,2,3\n")
       == refusal(1, "line 7: DEBRIS has no sample at time 120.000000, as others do")
   })
-}
-
-// The result is the same from a named file and from a pipe.
-fn result_for(contents: Str, options: Str = "") -> CommandResult {
-  write_file("in", contents)
-  named = run_command("in {options}".trim())
-  expect run_command(options, input: contents) == named
-  named
 }
 
 test "input that stops in the middle of a line is refused, whatever that line holds"
@@ -97,17 +118,16 @@ test "a mistake before an unfinished line is the one that's reported" with scena
 
 test "the last line may be blank, if it has its ending" with scenarios {
   with_tool(() => {
-    expect result_for(tracks.replace("\n", "\r\n") + "  \r\n")
-      == CommandResult { stdout: one_encounter }
+    expect result_for(tracks.replace("\n", "\r\n") + "  \r\n") == one_encounter()
   })
 }
 
 test "an object that can't be screened gets a warning" with scenarios {
   with_tool(() => {
-    expect run_command("", input: tracks + "60,NEW,6778,225,0\n") == CommandResult {
-      stdout: one_encounter,
-      stderr: "close-pass: warning: NEW has only one sample, so it wasn't screened\n",
-    }
+    expect run_command("", input: tracks + "60,NEW,6778,225,0\n") == warned(
+      ["30.000000,DEBRIS,ISS,1.200000"],
+      ["NEW has only one sample, so it wasn't screened"],
+    )
   })
 }
 
@@ -169,20 +189,9 @@ test "a file that's written to while it's read gives no partial list" with scena
     }
 
     // The last operation may be the one that closes the file, when it's too late to notice.
-    expect results[..results.size - 1].chunks_by(result => result).map(same => same[0]) == [
-      CommandResult { stdout: one_encounter },
-      refusal(2, "\"in\": it has changed since it was read"),
-    ]
+    expect results[..results.size - 1].chunks_by(result => result).map(same => same[0])
+      == [one_encounter(), refusal(2, "\"in\": it has changed since it was read")]
   })
-}
-
-// The result is the same whether the catalog is named or piped.
-fn against(own: Str, catalog: Str, options: Str = "-d 5") -> CommandResult {
-  write_file("fleet", csv_of(own))
-  write_file("in", csv_of(catalog))
-  named = run_command("{options} --fleet fleet in")
-  expect run_command("{options} --fleet fleet", input: csv_of(catalog)) == named
-  named
 }
 
 test "only the fleet's encounters are listed, and it doesn't meet its own old tracks"
@@ -191,8 +200,7 @@ test "only the fleet's encounters are listed, and it doesn't meet its own old tr
     own = "-10,SAT,6778,-300,0 70,SAT,6778,300,0"
     catalog = "0,DEBRIS,6779.2,0,-225 0,SAT,6778.5,-225,0 0,ROCK,8000,0,0 0,STONE,8001,0,0 "
       + "60,DEBRIS,6779.2,0,225 60,SAT,6778.5,225,0 60,ROCK,8000,0,0 60,STONE,8001,0,0"
-    expect against(own, catalog)
-      == CommandResult { stdout: no_encounters + "30.000000,DEBRIS,SAT,1.200000\n" }
+    expect fleet_result(own, catalog) == listing_of(["30.000000,DEBRIS,SAT,1.200000"])
   })
 }
 
@@ -200,9 +208,8 @@ test "three samples are fitted with a parabola" with scenarios {
   with_tool(() => {
     own = "-30,SAT,9,0,0 20,SAT,4,0,0 90,SAT,81,0,0"
     catalog = "0,A,-1,0,0 0,B,18,2,0 60,A,-1,0,0 60,B,18,2,0"
-    expect against(own, catalog) == CommandResult {
-      stdout: no_encounters + "0.000000,A,SAT,1.000000\n30.000000,B,SAT,2.000000\n",
-    }
+    expect fleet_result(own, catalog)
+      == listing_of(["0.000000,A,SAT,1.000000", "30.000000,B,SAT,2.000000"])
   })
 }
 
@@ -213,10 +220,9 @@ test "a long track is fitted through its eight nearest samples" with scenarios {
       + "110,SAT,0,0,0"
     catalog = "5,P,0,0,0 5,Q,0,1000000,0 5,R,0,1000000,0 55,P,0,1000000,0 55,Q,0,0,0 "
       + "55,R,0,1000000,0 105,P,0,1000000,0 105,Q,0,1000000,0 105,R,0,0,0"
-    expect against(own, catalog) == CommandResult {
-      stdout: no_encounters
-        + "5.000000,P,SAT,3.465000\n55.000000,Q,SAT,0.250000\n105.000000,R,SAT,2.145000\n",
-    }
+    expect fleet_result(own, catalog) == listing_of([
+      "5.000000,P,SAT,3.465000", "55.000000,Q,SAT,0.250000", "105.000000,R,SAT,2.145000",
+    ])
   })
 }
 
@@ -226,10 +232,10 @@ test "two fleet objects meet, and one is only screened while it has samples" wit
     catalog = "0,FAR,9000,0,0 0,TWO,7000,0,0.1 60,FAR,9000,0,0 60,TWO,7000,0,0.1 120,FAR,9000,0,0 "
       + "120,TWO,7000,0,0.1 180,FAR,9000,0,0 180,TWO,7000,0,0.1 240,FAR,9000,0,0 "
       + "240,TWO,7000,0,0.1"
-    expect against(own, catalog) == CommandResult {
-      stdout: no_encounters + "130.000000,ONE,TWO,1.000000\n",
-      stderr: "close-pass: warning: TWO was only screened from 60.000000 to 180.000000\n",
-    }
+    expect fleet_result(own, catalog) == warned(
+      ["130.000000,ONE,TWO,1.000000"],
+      ["TWO was only screened from 60.000000 to 180.000000"],
+    )
   })
 }
 
@@ -238,10 +244,10 @@ test "a fit's half goes away from zero, and one position isn't enough" with scen
     own = "-60,DOWN,0,0,0 -60,UP,0,100,0 60,DOWN,-0.000001,0,0 60,UP,0.000001,100,0 "
       + "60,LATE,1,0,0 100,LATE,1,0,0"
     catalog = "0,A,1,0,0 0,B,-1,100,0 60,A,1,0,0 60,B,-1,100,0"
-    expect against(own, catalog, "-d 2") == CommandResult {
-      stdout: no_encounters + "0.000000,A,DOWN,1.000001\n0.000000,B,UP,1.000001\n",
-      stderr: "close-pass: warning: LATE covers no step of the catalog, so it wasn't screened\n",
-    }
+    expect fleet_result(own, catalog, "-d 2") == warned(
+      ["0.000000,A,DOWN,1.000001", "0.000000,B,UP,1.000001"],
+      ["LATE covers no step of the catalog, so it wasn't screened"],
+    )
   })
 }
 
@@ -249,7 +255,7 @@ test "a mistake in the fleet goes before one in the catalog" with scenarios {
   with_tool(() => {
     own = "0,SAT,7000,0,0 600,SAT,7000,0,0 900,OTHER,8000,0,0 1200.000001,SAT,7000,0,0"
     catalog = "0,ROCK,oops,0,0"
-    expect against(own, catalog)
+    expect fleet_result(own, catalog)
       == refusal(1, "fleet line 5: this sample of SAT is more than 600 s after its previous one")
   })
 }
@@ -258,7 +264,7 @@ test "a fleet that covers no step gives no all-clear" with scenarios {
   with_tool(() => {
     own = "10,SAT,6778,-150,0 70,SAT,6778,300,0"
     catalog = "0,DEBRIS,6779.2,0,-225 60,DEBRIS,6779.2,0,225"
-    expect against(own, catalog) == refusal(1, "no fleet object covers a step of the catalog")
+    expect fleet_result(own, catalog) == nothing_screened()
   })
 }
 
@@ -266,8 +272,8 @@ test "nor does an empty fleet or catalog, though a mistake is reported first" wi
   with_tool(() => {
     (own, catalog) =
       each(("", "0,a,0,0,0 1,a,0,0,0"), ("0,b,0,0,0 1,b,0,0,0", each("", "0,a,0,0,0")))
-    expect against(own, catalog) == refusal(1, "no fleet object covers a step of the catalog")
-    expect against("", "0,a,0,y,0") == refusal(1, "line 2: y isn't a number")
+    expect fleet_result(own, catalog) == nothing_screened()
+    expect fleet_result("", "0,a,0,y,0") == refusal(1, "line 2: y isn't a number")
   })
 }
 
@@ -283,7 +289,7 @@ test "a fleet that stops in the middle of a line is refused" with scenarios {
 
 test "a fit that's too large names its object, even at the catalog's only time" with scenarios {
   with_tool(() => {
-    expect against(
+    expect fleet_result(
       "0,SAT,0,0,0 0.000001,SAT,0,999,0 600,SAT,0,0,0",
       each("60,a,0,0,0", "0,a,0,0,0 60,a,0,0,0"),
     ) == refusal(1, "the fitted position of SAT at time 60.000000 isn't between -1e10 and 1e10")
@@ -296,7 +302,7 @@ test "the fleet's warnings follow the catalog's, in byte order" with scenarios {
       "fleet",
       "time,object,x,y,z\n-2,é,0,0,0\n-2,b,0,0,0\n-2,SAT 1,9,0,0\n-1,SAT 1,9,0,0\n",
     )
-    warnings = [
+    warnings: List<Text> = [
       "z has only one sample, so it wasn't screened",
       "SAT 1 was only screened from -2.000000 to -1.000000",
       "b covers no step of the catalog, so it wasn't screened",
@@ -306,11 +312,7 @@ test "the fleet's warnings follow the catalog's, in byte order" with scenarios {
     expect run_command(
       "--fleet fleet",
       input: csv_of("-2,b,0,0,0 -1,z,0,0,0 0,SAT,0,0,0 1,SAT,0,0,0"),
-    )
-      == CommandResult {
-        stdout: no_encounters,
-        stderr: warnings.map(warning => "close-pass: warning: {warning}\n").join(""),
-      }
+    ) == warned([], warnings)
   })
 }
 
@@ -340,10 +342,8 @@ test "a fleet that's written to while it's read gives no list" with scenarios {
       if written is not none { results.push(result) }
     }
 
-    expect results[..results.size - 1].chunks_by(result => result).map(same => same[0]) == [
-      CommandResult { stdout: one_encounter },
-      refusal(2, "\"fleet\": it has changed since it was read"),
-    ]
+    expect results[..results.size - 1].chunks_by(result => result).map(same => same[0])
+      == [one_encounter(), refusal(2, "\"fleet\": it has changed since it was read")]
   })
 }
 
@@ -356,12 +356,6 @@ fn three_steps(start: Int) -> Text {
 
   csv_of(steps.join(" "))
 }
-
-fn listing_of(rows: [Str]) -> CommandResult {
-  CommandResult { stdout: no_encounters + rows.map(row => "{row}\n").join("") }
-}
-
-fn not_covered() -> CommandResult { refusal(1, "the input doesn't cover that span") }
 
 test "only the encounters in the span are listed" with scenarios {
   with_tool(() => {
@@ -429,7 +423,7 @@ test "it's the printed time that has to be in the span" with scenarios {
 test "a fleet's encounter that's closest before the span isn't listed either" with scenarios {
   with_tool(() => {
     catalog = [0, 60, 120, 180].map(t => "{t},D,7001,0,0 {t},E,7002,-2,0").join(" ")
-    expect against("-20,SAT,7000,-3,0 230,SAT,7000,2,0", catalog, "--from 100")
+    expect fleet_result("-20,SAT,7000,-3,0 230,SAT,7000,2,0", catalog, "--from 100")
       == listing_of(["130.000000,D,SAT,1.000000"])
   })
 }
@@ -466,10 +460,8 @@ test "no samples cover no span, and one covers just its own time" with scenarios
     for options in ["--from 0", "--to 0", "--from 0 --to 0"] {
       expect result_for(csv_of(""), options) == not_covered()
       expect result_for(csv_of("1,a,0,0,0"), options) == not_covered()
-      expect result_for(csv_of("0,a,0,0,0"), options) == CommandResult {
-        stdout: no_encounters,
-        stderr: "close-pass: warning: a has only one sample, so it wasn't screened\n",
-      }
+      expect result_for(csv_of("0,a,0,0,0"), options)
+        == warned([], ["a has only one sample, so it wasn't screened"])
     }
   })
 }
@@ -479,9 +471,9 @@ test "a mistake outside the span is reported, even if the span isn't covered" wi
     options = each("--to 60", "--from 999")
     expect result_for(three_steps(0).replace(",700\n", ",x\n"), options)
       == refusal(1, "line 13: z isn't a number")
-    expect against("0,b,0,0,0 1,b,0,0,0", "0,a,0,0,0 60,a,0,0,0", options)
-      == refusal(1, "no fleet object covers a step of the catalog")
-    expect against(
+    expect fleet_result("0,b,0,0,0 1,b,0,0,0", "0,a,0,0,0 60,a,0,0,0", options)
+      == nothing_screened()
+    expect fleet_result(
       "0,SAT,0,0,0 60,SAT,0,0,0 60.000001,SAT,0,999,0 600,SAT,0,0,0",
       "0,a,0,0,0 60,a,0,0,0 120,a,0,0,0",
       options,
@@ -495,14 +487,12 @@ test "a fleet's fit and warnings don't depend on the span, which the catalog has
     own = "-10,S,7000,-590,0 50,S,7000,-350,0 130,S,7000,1090,0"
     catalog =
       [0, 60, 120, 180].map(t => "{t},D,7002,30,0 {t},E,7001,-420,0 {t},F,7003,30,0").join(" ")
-    stderr = "close-pass: warning: S was only screened from 0.000000 to 120.000000\n"
-    expect against(own, catalog, "--from 60 --to 100") == CommandResult {
-      stdout: no_encounters + "75.000000,D,S,2.000000\n75.000000,F,S,3.000000\n",
-      stderr,
-    }
+    warnings: List<Text> = ["S was only screened from 0.000000 to 120.000000"]
+    expect fleet_result(own, catalog, "--from 60 --to 100")
+      == warned(["75.000000,D,S,2.000000", "75.000000,F,S,3.000000"], warnings)
 
-    expect against(own, catalog, "--from 150") == CommandResult { stdout: no_encounters, stderr }
-    expect against(own, catalog, "--from -10") == not_covered()
+    expect fleet_result(own, catalog, "--from 150") == warned([], warnings)
+    expect fleet_result(own, catalog, "--from -10") == not_covered()
   })
 }
 
@@ -511,11 +501,6 @@ test "the help describes both ends of the span" with scenarios {
     help = run_command("--help").stdout
     expect help.contains("--from T") and help.contains("--to T")
   })
-}
-
-fn warned(rows: [Str], warnings: [Text]) -> CommandResult {
-  stderr = warnings.map(warning => "close-pass: warning: {warning}\n").join("")
-  CommandResult { ..listing_of(rows), stderr }
 }
 
 test "a gap of over 600 s in the catalog gets a warning, even outside the span" with scenarios {
@@ -561,8 +546,7 @@ test "input that's refused gets no warning of its gap" with scenarios {
     day = csv_of("0,a,0,0,0 601,a,0,0,0")
     expect result_for(day + "602,a,0,y,0\n") == refusal(1, "line 4: y isn't a number")
     expect result_for(day, "--to 602") == not_covered()
-    expect against("0,b,0,0,0 600,b,0,0,0", "0,a,0,0,0 601,a,0,0,0")
-      == refusal(1, "no fleet object covers a step of the catalog")
+    expect fleet_result("0,b,0,0,0 600,b,0,0,0", "0,a,0,0,0 601,a,0,0,0") == nothing_screened()
   })
 }
 
@@ -570,7 +554,7 @@ test "a fleet sample that's very close to another gets a warning" with scenarios
   with_tool(() => {
     // Without its third sample, SAT hits D at 10 s.
     own = "-30,SAT,7000,-225,0 30,SAT,7000,225,0 30.001,SAT,7000.001,225.0075,0 90,SAT,7000,675,0"
-    expect against(own, "0,D,7000,75,0 60,D,7000,75,0")
+    expect fleet_result(own, "0,D,7000,75,0 60,D,7000,75,0")
       == warned([], ["SAT has very uneven samples at 30.000000, so its fit may be far off"])
   })
 }
@@ -600,7 +584,7 @@ test "each fleet object with very uneven samples gets one warning, in byte order
   own = samples.sorted().map(((time, name)) => "{millionths(time)},{name},0,0,0").join(" ")
   with_tool(() => {
     for options in ["-d 5", "--to 0"] {
-      result = against(own, "0,far,99,0,0 0.000001,far,99,0,0", options)
+      result = fleet_result(own, "0,far,99,0,0 0.000001,far,99,0,0", options)
       expect result.exit_code == 0
       expect result.stderr.lines().filter(line => not line.contains("screened")).join("\n")
         == warned([], warnings).stderr.trim()
@@ -612,7 +596,7 @@ test "the sampling's warnings follow the others, and a refused input gets none" 
   with_tool(() => {
     own = "0,b,9,0,0 0,a,0,0,0 1,b,9,0,0 101,a,0,0,0 102,a,0,0,0 102,b,9,0,0"
     catalog = "0,x,99,0,0 60,x,99,0,0 661,x,99,0,0 661,z,0,0,0"
-    expect against(own, catalog) == warned(
+    expect fleet_result(own, catalog) == warned(
       [],
       [
         "z has only one sample, so it wasn't screened",
@@ -624,9 +608,9 @@ test "the sampling's warnings follow the others, and a refused input gets none" 
       ],
     )
 
-    expect against(own, catalog + " 662,x,y,0,0") == refusal(1, "line 6: x isn't a number")
-    expect against(own, catalog, "--from -1") == not_covered()
-    expect against(own, "0,x,0,0,0") == refusal(1, "no fleet object covers a step of the catalog")
+    expect fleet_result(own, catalog + " 662,x,y,0,0") == refusal(1, "line 6: x isn't a number")
+    expect fleet_result(own, catalog, "--from -1") == not_covered()
+    expect fleet_result(own, "0,x,0,0,0") == nothing_screened()
   })
 }
 
@@ -702,7 +686,7 @@ test "only the warning of a single sample puts quotes around a name" with scenar
 test "a catalog object can't skip a time, even if the fleet replaces it" with scenarios {
   with_tool(() => {
     catalog = "0,X,7000,0,0 0,SAT,7001,0,0 60,X,7000,0,0 120,X,7000,0,0 120,SAT,7001,0,0"
-    expect against("0,SAT,7001,0,0 120,SAT,7001,0,0", catalog)
+    expect fleet_result("0,SAT,7001,0,0 120,SAT,7001,0,0", catalog)
       == refusal(1, "line 6: SAT has no sample at time 60.000000, as others do")
   })
 }
@@ -718,7 +702,7 @@ test "a mistake in the fleet goes before a catalog that's missing" with scenario
 
 test "a fit that's too large in the middle of the catalog gives no list" with scenarios {
   with_tool(() => {
-    expect against(
+    expect fleet_result(
       "0,SAT,7000,0,0 0.000001,SAT,7000,500,0 600,SAT,7000,0,0",
       "0,X,7000,1,0 300,X,7000,1,0 600,X,7000,1,0",
     ) == refusal(1, "the fitted position of SAT at time 300.000000 isn't between -1e10 and 1e10")
@@ -734,7 +718,7 @@ test "one fleet object gets just its own encounter, from a catalog with a parked
       samples.join(" ")
     })
 
-    expect against("-20,SAT,7000,-375,0 100,SAT,7000,525,0", frames.join(" "))
+    expect fleet_result("-20,SAT,7000,-375,0 100,SAT,7000,525,0", frames.join(" "))
       == listing_of(["30.000000,HIT,SAT,2.000000"])
   })
 }
