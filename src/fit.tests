@@ -26,7 +26,7 @@ test "four samples on each side are used, or the eight at an end" {
   expect [5, 55, 105].map(time => x_at(samples, time)) == [3465, -250, -2145]
 }
 
-test "a half goes away from zero" {
+test "a fitted position's half goes away from zero" {
   (from, to, middle) = each((0, 1, 1), (0, -1, -1), (1, 2, 2), (-2, -3, -3), (5, 0, 3))
   expect x_at([(0, from), (2, to)], 1) == middle
 }

@@ -3,7 +3,7 @@ import ./lines { BadInput }
 
 const header = "time,object,x,y,z\n"
 
-test "each object has its own times, up to 600 s apart" {
+test "each fleet object has its own times, up to 600 s apart" {
   contents = header + "-5,b,1,2,3\n0, a ,0,0,0\n\n0,b,4e0,5,6\n600,a,0,0,0\n9000,c,0,0,0\n"
   fleet = fleet_in(each(contents, "\u{feff}" + contents.replace("\n", "\r\n")))
   expect List.filled_by(3, object => fleet.names.text(u32(object))) == ["b", "a", "c"]
@@ -12,7 +12,7 @@ test "each object has its own times, up to 600 s apart" {
   expect fleet.tracks[0].knots.map(knot => knot.position.x) == [1_000_000, 4_000_000]
 }
 
-test "a mistake gives its line" {
+test "a mistake in the fleet gives its line" {
   (rows, line, message) = each(
     (
       "0,a,0,0,0\n300,b,0,0,0\n600.000001,a,0,0,0\n",
@@ -29,7 +29,7 @@ test "a mistake gives its line" {
   expect fleet_in(header + rows) fails BadInput { line, message, is_cut_short: false }
 }
 
-test "the header has to be there, and every line has to end" {
+test "the fleet's header has to be there, and every line has to end" {
   expect fleet_in(each("", "0,a,0,0,0\n", "\n" + header)) fails BadInput.empty()
   expect fleet_in(header + each("0,a,0,0,0", "0,a", " ")) fails BadInput.cut_short(2)
 }

@@ -52,7 +52,11 @@ test "a short path is filed once under each cell that it sweeps" (
   expect_covered(segment, distance % 16, size.map(n => Distance(n % 64)))
 }
 
-test "so is a path of any size" (segment: Segment, distance: Distance, size: Distance?) {
+test "a path of any size is filed once under each cell that it sweeps" (
+  segment: Segment,
+  distance: Distance,
+  size: Distance?,
+) {
   expect_covered(segment, distance, size)
 }
 

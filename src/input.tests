@@ -52,7 +52,7 @@ test "fast objects that pass between two samples are caught" {
   expect listed("0,a,-200,0,0 0,b,250,3,0 60,a,250,0,0 60,b,-200,3,0") == ["30.000000,a,b,3.000000"]
 }
 
-test "so is a head-on pass near the end of a step, when the two start far apart" {
+test "a head-on pass near the end of a step is caught, though the two start far apart" {
   expect listed("0,A,7000,-420,0 0,B,7001,420,0 60,A,7000,30,0 60,B,7001,-30,0")
     == ["56.000000,A,B,1.000000"]
 }
@@ -62,7 +62,7 @@ test "an encounter over several steps is listed once" {
   expect listed(rows) == ["1.750000,a,b,1.000000"]
 }
 
-test "so is one that only touches the range, at a sample" {
+test "an encounter that only touches the range, at a sample, is listed once" {
   rows = "0,a,0,0,0 0,b,9,0,0 1,a,0,0,0 1,b,5,0,0 2,a,0,0,0 2,b,9,0,0"
   expect listed(rows) == ["1.000000,a,b,5.000000"]
 }
@@ -226,7 +226,9 @@ test "the report is the model's, whatever the cells, the shares and the span" (
   }
 }
 
-test "so it is when three cores take work from each other, in any order" (seed: u32) {
+test "the report is the model's when three cores take work from each other, in any order" (
+  seed: u32,
+) {
   var rng = random.new(seed)
   Case { catalog, settings, span, world } = random_case(5, edit rng)
   plan = Plan { offsets: [1, catalog.size / 4], block_bytes: 64, divisible_bytes: 0 }
@@ -296,7 +298,7 @@ test "with a fleet, the rows are the model's for its positions put in by hand" (
   }
 }
 
-test "so they are when three cores share the fleet and take work from each other" (seed: u32) {
+test "a fleet's rows are the model's when three cores take work from each other" (seed: u32) {
   var rng = random.new(seed)
   Case { catalog, settings, world, .. } = random_fleet_case(edit rng)
   expected = world.report()

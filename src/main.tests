@@ -54,7 +54,7 @@ fn nothing_screened() -> CommandResult {
 // What `tracks` gives.
 fn one_encounter() -> CommandResult { listing_of(["30.000000,DEBRIS,ISS,1.200000"]) }
 
-test "it reads a file or standard input" with scenarios {
+test "the catalog may be a file or standard input" with scenarios {
   with_tool(() => {
     found = one_encounter()
     expect run_command("in") == found
@@ -151,7 +151,7 @@ test "a second fleet is refused, and so is a second distance by its other name" 
   })
 }
 
-test "so is any option that's given twice, even with the same value" with scenarios {
+test "any option that's given twice is refused, even with the same value" with scenarios {
   with_tool(() => {
     for name in ["--distance", "--cell", "--fleet", "--from", "--to"] {
       expect run_command("{name} 5 in {name}=5")
@@ -268,7 +268,8 @@ test "a fleet that covers no step gives no all-clear" with scenarios {
   })
 }
 
-test "nor does an empty fleet or catalog, though a mistake is reported first" with scenarios {
+test "an empty fleet or catalog gives no all-clear, though a mistake is reported first"
+    with scenarios {
   with_tool(() => {
     (own, catalog) =
       each(("", "0,a,0,0,0 1,a,0,0,0"), ("0,b,0,0,0 1,b,0,0,0", each("", "0,a,0,0,0")))
@@ -381,7 +382,8 @@ test "an encounter that's closest outside the span isn't listed" with scenarios 
   })
 }
 
-test "nor is one that's in range throughout the span" with scenarios {
+test "a pair that's in range throughout the span isn't listed if it's closest outside it"
+    with scenarios {
   with_tool(() => {
     slow = csv_of("0,A,7000,0,0 0,B,7000.1,-4,0 60,A,7000,0,0 60,B,7000.1,4,0")
     expect result_for(slow, "--to 10") == listing_of([])
@@ -420,7 +422,7 @@ test "it's the printed time that has to be in the span" with scenarios {
   })
 }
 
-test "a fleet's encounter that's closest before the span isn't listed either" with scenarios {
+test "a fleet's encounter that's closest before the span isn't listed" with scenarios {
   with_tool(() => {
     catalog = [0, 60, 120, 180].map(t => "{t},D,7001,0,0 {t},E,7002,-2,0").join(" ")
     expect fleet_result("-20,SAT,7000,-3,0 230,SAT,7000,2,0", catalog, "--from 100")

@@ -29,7 +29,7 @@ test "the quick answers are the plain ones, and every near pair gets one" (seed:
   }
 }
 
-test "the largest numbers that it serves don't overflow" {
+test "the largest numbers that the quick approach serves don't overflow" {
   origin = Point { x: 0, y: 0, z: 0 }
   fast = Segment { from: Point { x: 2 - longest, y: 1, z: 0 }, to: Point { x: 1, y: 1, z: 0 } }
   expect is_served(fast, Segment { from: origin, to: origin }, 1 - space.limit, space.limit - 1)

@@ -25,7 +25,7 @@ test "what isn't a number is refused" {
   expect number(text) fails BadLine.not_a_number(:x)
 }
 
-test "so is a number out of range" {
+test "a number that's out of range is refused" {
   text = each("10000000000", "-1e10", "9999999999.9999995", "1e9223372036854775807")
   expect number(text) fails BadLine.too_large(:x)
 }

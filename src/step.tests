@@ -74,7 +74,10 @@ test "the hits are those of comparing every pair, whatever the cell size" (
   }
 }
 
-test "the same holds for any segments and settings" (segments: [Segment; 4], settings: Settings) {
+test "the hits are those of comparing every pair, for any segments and settings" (
+  segments: [Segment; 4],
+  settings: Settings,
+) {
   var search = Search.new()
   expect find_hits(segments, settings, edit search)
     == compare_every_pair(segments, settings.distance)
@@ -259,7 +262,7 @@ test "a crowd takes little memory, if it's far from the origin or one sample is 
 
 fn any_size(bits: Int, edit rng: random.Rng) -> Int { rng.below(1 << rng.below(bits + 1)) }
 
-test "so does any crowd with few passes, whatever its scales and cells" (seed: u32) {
+test "any crowd with few passes takes little memory, whatever its scales and cells" (seed: u32) {
   var rng = random.new(seed)
   (distance, length) = (any_size(30, edit rng), any_size(40, edit rng))
   spacing = distance + 1 + any_size(30, edit rng)
@@ -291,7 +294,7 @@ test "a segment that crosses a great many cells isn't in a bucket over and over"
   expect most_repeats(segments, Settings { distance: 1_000_000, cell_size: 500_000_000 }) == 1
 }
 
-test "nor is any segment, whatever its length and the cells" (seed: u32) {
+test "no segment is in a bucket over and over, whatever its length and the cells" (seed: u32) {
   var rng = random.new(seed)
   segments = List.filled_by(2 + rng.below(40), _ => {
     from = lattice_point(edit rng, any_size(48, edit rng))
@@ -329,7 +332,7 @@ test "the cells spare most pairs of a catalog that's far from the origin" {
   expect pairs_in_buckets(segments, 5_000_000) < 20_000
 }
 
-test "so they do for a swarm of any size, wherever it is" (seed: u32) {
+test "the cells spare most pairs of a swarm of any size, wherever it is" (seed: u32) {
   var rng = random.new(seed)
   width = (1 << 16) + any_size(50, edit rng)
   corner = [0, 1, 2].map(_ => any_size(52, edit rng) * (2 * rng.below(2) - 1))
@@ -366,9 +369,7 @@ test "one fleet object takes little memory, though a crowd is parked at the orig
   expect count_in_little_memory(segments, with_fleet(1, 5_000_000)) == 1
 }
 
-test "so does a fleet of any size, however close the catalog's objects are to each other" (
-  seed: u32,
-) {
+test "a fleet of any size takes little memory, however crowded the catalog is" (seed: u32) {
   var rng = random.new(seed)
   (distance, length) = (any_size(40, edit rng), any_size(40, edit rng))
   (size, spacing) = (2 + any_size(9, edit rng), distance + 1 + any_size(30, edit rng))
