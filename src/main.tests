@@ -1,4 +1,5 @@
-// These tests run the real main on a simulated machine.
+// These tests run the real main on a simulated machine. So do those in fleet.tests, span.tests and
+// warnings.tests, with the helpers here.
 import sim
 import server/scenarios { CommandResult, run_command, start_command, write_file }
 import ./examples { csv_of }
@@ -52,6 +53,8 @@ pub fn nothing_screened() -> CommandResult {
 // What `tracks` gives.
 pub fn one_encounter() -> CommandResult { listing_of(["30.000000,DEBRIS,ISS,1.200000"]) }
 
+// Good input
+
 test "the catalog may be a file or standard input" with scenarios {
   with_tool(() => {
     found = one_encounter()
@@ -63,6 +66,21 @@ test "the catalog may be a file or standard input" with scenarios {
   })
 }
 
+test "numbers may have signs, exponents and spaces, and are rounded as they're read"
+    with scenarios {
+  with_tool(() => {
+    input = "\u{feff}time,object,x,y,z\n 0 , A , 7e3 , 0 , 0 \n0,B,+7.0010000005e3,-2.25E2,0\n\n"
+      + "6e1,A,7000.0000004,0,0\n60.0,B,7001.0000005,225,0\n"
+    expect run_command("-", input: input) == listing_of(["30.000000,A,B,1.000001"])
+  })
+}
+
+test "the last line may be blank, if it has its ending" with scenarios {
+  with_tool(() => {
+    expect result_for(tracks.replace("\n", "\r\n") + "  \r\n") == one_encounter()
+  })
+}
+
 test "the distance decides what's listed, and the cell size doesn't" with scenarios {
   with_tool(() => {
     expect run_command("in -d 1.199999") == listing_of([])
@@ -71,6 +89,46 @@ test "the distance decides what's listed, and the cell size doesn't" with scenar
     }
   })
 }
+
+test "tiny cells neither split a long encounter nor merge two that are a millimetre apart"
+    with scenarios {
+  with_tool(() => {
+    day = csv_of(
+      "0,A,7000,0,0 0,B,6991,1,0 0,C,8000,0,0 0,D,8001,0,0 0,E,9000,0,0 0,F,9009,0,0 "
+        + "60,A,7000,0,0 60,B,6997,1,0 60,C,8000,0,0 60,D,8005.000001,0,0 60,E,9000,0,0 "
+        + "60,F,9005,0,0 120,A,7000,0,0 120,B,7001,1,0 120,C,8000,0,0 120,D,8002,0,0 "
+        + "120,E,9000,0,0 120,F,9009,0,0 180,A,7000,0,0 180,B,7009,1,0 180,C,8000,0,0 "
+        + "180,D,8009,0,0 180,E,9000,0,0 180,F,9009,0,0"
+    )
+
+    expect result_for(day, "--cell 0.000001") == listing_of([
+      "0.000000,C,D,1.000000",
+      "60.000000,E,F,5.000000",
+      "105.000000,A,B,1.000000",
+      "120.000000,C,D,2.000000",
+    ])
+  })
+}
+
+test "a track that ends as another begins doesn't meet it, and names are in byte order"
+    with scenarios {
+  with_tool(() => {
+    day = csv_of(
+      "0,b,7000,3,0 0,Z,7000,3,4 0,OLD,7000,0,0 60,OLD,7000,0,0 60,NEW,7000,0,0 60,Z,7000,3,4 "
+        + "60,b,7000,3,0 120,b,7000,3,0 120,NEW,7000,0,0 120,Z,7000,3,4"
+    )
+
+    expect result_for(day) == listing_of([
+      "0.000000,OLD,Z,5.000000",
+      "0.000000,OLD,b,3.000000",
+      "0.000000,Z,b,4.000000",
+      "60.000000,NEW,Z,5.000000",
+      "60.000000,NEW,b,3.000000",
+    ])
+  })
+}
+
+// Mistakes in the input
 
 test "a mistake in the input gives its line, and no list" with scenarios {
   with_tool(() => {
@@ -114,11 +172,7 @@ test "a mistake before an unfinished line is the one that's reported" with scena
   })
 }
 
-test "the last line may be blank, if it has its ending" with scenarios {
-  with_tool(() => {
-    expect result_for(tracks.replace("\n", "\r\n") + "  \r\n") == one_encounter()
-  })
-}
+// Wrong options
 
 test "wrong options and missing files exit with 2" with scenarios {
   with_tool(() => {
@@ -151,6 +205,8 @@ test "any option that's given twice is refused, even with the same value" with s
   })
 }
 
+// Files and streams that go wrong
+
 test "a reader that goes away means that output was lost" with scenarios {
   with_tool(() => {
     process = start_command("in")
@@ -180,52 +236,5 @@ test "a file that's written to while it's read gives no partial list" with scena
     // The last operation may be the one that closes the file, when it's too late to notice.
     expect results[..results.size - 1].chunks_by(result => result).map(same => same[0])
       == [one_encounter(), refusal(2, "\"in\": it has changed since it was read")]
-  })
-}
-
-test "tiny cells neither split a long encounter nor merge two that are a millimetre apart"
-    with scenarios {
-  with_tool(() => {
-    day = csv_of(
-      "0,A,7000,0,0 0,B,6991,1,0 0,C,8000,0,0 0,D,8001,0,0 0,E,9000,0,0 0,F,9009,0,0 "
-        + "60,A,7000,0,0 60,B,6997,1,0 60,C,8000,0,0 60,D,8005.000001,0,0 60,E,9000,0,0 "
-        + "60,F,9005,0,0 120,A,7000,0,0 120,B,7001,1,0 120,C,8000,0,0 120,D,8002,0,0 "
-        + "120,E,9000,0,0 120,F,9009,0,0 180,A,7000,0,0 180,B,7009,1,0 180,C,8000,0,0 "
-        + "180,D,8009,0,0 180,E,9000,0,0 180,F,9009,0,0"
-    )
-
-    expect result_for(day, "--cell 0.000001") == listing_of([
-      "0.000000,C,D,1.000000",
-      "60.000000,E,F,5.000000",
-      "105.000000,A,B,1.000000",
-      "120.000000,C,D,2.000000",
-    ])
-  })
-}
-
-test "a track that ends as another begins doesn't meet it, and names are in byte order"
-    with scenarios {
-  with_tool(() => {
-    day = csv_of(
-      "0,b,7000,3,0 0,Z,7000,3,4 0,OLD,7000,0,0 60,OLD,7000,0,0 60,NEW,7000,0,0 60,Z,7000,3,4 "
-        + "60,b,7000,3,0 120,b,7000,3,0 120,NEW,7000,0,0 120,Z,7000,3,4"
-    )
-
-    expect result_for(day) == listing_of([
-      "0.000000,OLD,Z,5.000000",
-      "0.000000,OLD,b,3.000000",
-      "0.000000,Z,b,4.000000",
-      "60.000000,NEW,Z,5.000000",
-      "60.000000,NEW,b,3.000000",
-    ])
-  })
-}
-
-test "numbers may have signs, exponents and spaces, and are rounded as they're read"
-    with scenarios {
-  with_tool(() => {
-    input = "\u{feff}time,object,x,y,z\n 0 , A , 7e3 , 0 , 0 \n0,B,+7.0010000005e3,-2.25E2,0\n\n"
-      + "6e1,A,7000.0000004,0,0\n60.0,B,7001.0000005,225,0\n"
-    expect run_command("-", input: input) == listing_of(["30.000000,A,B,1.000001"])
   })
 }
