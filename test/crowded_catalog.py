@@ -3,7 +3,6 @@
 
 import random
 import resource
-from fractions import Fraction
 
 import exact
 import orbits
@@ -13,14 +12,6 @@ TIMES = range(0, 601, 60)
 
 # A run that compares the catalog's objects with each other needs more than this, and is killed.
 resource.setrlimit(resource.RLIMIT_CPU, (20, 20))
-
-
-def tracks_in(lines):
-    tracks = {}
-    for line in lines:
-        _, name, *position = line.split(",")
-        tracks.setdefault(name, []).append([int(Fraction(n) * MILLION) for n in position])
-    return tracks
 
 
 def screen(lines, distance):
@@ -46,7 +37,7 @@ assert len(rows) == 1078, len(rows)
 # These fragments' rows are checked in exact fractions.
 times = [time * MILLION for time in TIMES]
 sat = [[7000 * MILLION, 2250 * MILLION, 15 * time // 2 - 2250 * MILLION] for time in times]
-some = tracks_in(line for at, line in enumerate(breakup) if at % 20 == 0)
+some = exact.tracks_in(line for at, line in enumerate(breakup) if at % 20 == 0)
 expected = [row for name in some for row in exact.report({"SAT": sat, name: some[name]}, times, 5 * MILLION)]
 assert sorted(row for row in rows if row.split(",")[1] in some) == sorted(expected) != []
 

@@ -1,9 +1,7 @@
 #!/usr/bin/env python3
 """Cuts several MB of good input, and reads it by name, redirected and piped, on one core or more."""
 
-import os
 import random
-import subprocess
 
 import orbits
 
@@ -15,13 +13,13 @@ def check(contents, exit_code, message):
         file.write(contents)
 
     outputs = set()
-    for cores in ["1", "3"]:
-        for command in ['"$PROGRAM" cut.csv', '"$PROGRAM" < cut.csv', 'cat cut.csv | "$PROGRAM"']:
-            run = subprocess.run(command, shell=True, capture_output=True, env={**os.environ, "STET_CORES": cores})
-            assert (run.returncode, run.stderr.decode()) == (exit_code, message), (len(contents), command, cores, run)
-            outputs.add(run.stdout)
+    for cores in [1, 3]:
+        for arguments, piped in [("cut.csv", None), ("< cut.csv", None), ("", "cut.csv")]:
+            result = orbits.run(arguments, cores, piped)
+            assert (result.code, result.errors) == (exit_code, message), (len(contents), arguments, cores, result)
+            outputs.add(result.output)
 
-    assert len(outputs) == 1 and (outputs == {b""}) == (exit_code != 0), len(contents)
+    assert len(outputs) == 1 and (outputs == {""}) == (exit_code != 0), len(contents)
 
 
 def check_cut(contents):

@@ -1,8 +1,6 @@
 #!/usr/bin/env python3
 """Compares the built program with a check of every pair in exact fractions, on real-sized orbits."""
 
-from fractions import Fraction
-
 import exact
 import orbits
 from exact import MILLION
@@ -10,17 +8,9 @@ from exact import MILLION
 DISTANCE = 400  # In km. It's wide, so that a small catalog has many encounters, and long ones.
 TIMES = range(0, 6000, 60)
 
-
-def read_tracks(path):
-    tracks = {}
-    for line in open(path).readlines()[1:]:
-        _, name, *position = line.split(",")
-        tracks.setdefault(name, []).append([int(Fraction(n) * MILLION) for n in position])
-    return tracks
-
-
 orbits.write_tracks("tracks.csv", orbits.catalog(120), TIMES)
-expected = exact.report(read_tracks("tracks.csv"), [time * MILLION for time in TIMES], DISTANCE * MILLION)
+tracks = exact.tracks_in(open("tracks.csv").readlines()[1:])
+expected = exact.report(tracks, [time * MILLION for time in TIMES], DISTANCE * MILLION)
 assert len(expected) > 100, len(expected)
 for cell in [[], ["--cell", "1"], ["--cell", "1234.5"], ["--cell", "1000000"]]:
     assert orbits.screen("tracks.csv", "--distance", str(DISTANCE), *cell) == expected, cell

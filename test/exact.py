@@ -34,6 +34,18 @@ def decimal(millionths):
     return "-" * (millionths < 0) + "%d.%06d" % divmod(abs(millionths), MILLION)
 
 
+def position_in(line):
+    return [int(Fraction(n) * MILLION) for n in line.split(",")[2:]]
+
+
+def tracks_in(lines):
+    """Each name's positions, from lines of samples."""
+    tracks = {}
+    for line in lines:
+        tracks.setdefault(line.split(",")[1], []).append(position_in(line))
+    return tracks
+
+
 def span_options(span):
     return ["--from", decimal(span[0]), "--to", decimal(span[1])]
 

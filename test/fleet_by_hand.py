@@ -3,7 +3,6 @@
 
 import os
 import random
-import subprocess
 from fractions import Fraction
 
 import exact
@@ -22,10 +21,10 @@ def write(path, tracks):
             file.write(",".join([exact.decimal(time), name, *map(exact.decimal, position)]) + "\n")
 
 
-def run(command, cores="3"):
-    env = {**os.environ, "STET_CORES": cores}
-    done = subprocess.run(["bash", "-c", command], capture_output=True, text=True, env=env)
-    return done.returncode, done.stdout.splitlines()[1:], done.stderr.splitlines()
+def outcome(arguments, cores=3, piped=None):
+    """The exit code, the rows and the messages."""
+    result = orbits.run(arguments, cores, piped)
+    return result.code, result.rows, result.errors.splitlines()
 
 
 def by_hand(fleet, catalog, times, distance):
@@ -63,13 +62,12 @@ def by_hand(fleet, catalog, times, distance):
             warnings.append(f"close-pass: warning: {where}, so its fit may be far off")
 
     write("merged.csv", {**catalog, **fitted})
-    code, rows, _ = run(f'"$PROGRAM" -d {distance} merged.csv')
+    code, rows, _ = outcome(f"-d {distance} merged.csv")
     return code, [row for row in rows if fleet.keys() & row.split(",")[1:3]], warnings
 
 
 def sampled(orbit, times):
-    lines = [orbits.samples_at([orbit], time / MILLION) for time in times]
-    return [(time, [int(Fraction(n) * MILLION) for n in line.split(",")[2:]]) for time, line in zip(times, lines)]
+    return [(time, exact.position_in(orbits.samples_at([orbit], time / MILLION))) for time in times]
 
 
 # Real orbits, in a catalog that's large enough for three cores. Half of the fleet is in it too.
@@ -89,16 +87,16 @@ write("fleet.csv", fleet)
 assert os.path.getsize("catalog.csv") > 3 << 20 and os.path.getsize("fleet.csv") > 256 << 10
 expected = by_hand(fleet, catalog, times, 150)
 assert expected[0] == 0 and len(expected[1]) > 100 and len(expected[2]) > 10, expected
-for cores in ["1", "3"]:
-    for command in [
-        '"$PROGRAM" -d 150 --fleet fleet.csv catalog.csv',
-        '"$PROGRAM" -d 150 --cell 1234.5 --fleet fleet.csv < catalog.csv',
-        'cat catalog.csv | "$PROGRAM" -d 150 --fleet <(cat fleet.csv)',
+for cores in [1, 3]:
+    for arguments, piped in [
+        ("-d 150 --fleet fleet.csv catalog.csv", None),
+        ("-d 150 --cell 1234.5 --fleet fleet.csv < catalog.csv", None),
+        ("-d 150 --fleet <(cat fleet.csv)", "catalog.csv"),
     ]:
-        assert run(command, cores) == expected, (command, cores)
+        assert outcome(arguments, cores, piped) == expected, (arguments, cores)
 
-assert run('"$PROGRAM" --fleet . catalog.csv')[:2] == (2, [])
-assert run('"$PROGRAM" --fleet <(head -c -2 fleet.csv) catalog.csv')[:2] == (1, [])
+assert outcome("--fleet . catalog.csv")[:2] == (2, [])
+assert outcome("--fleet <(head -c -2 fleet.csv) catalog.csv")[:2] == (1, [])
 
 
 def any_size(bits, rng):
@@ -124,7 +122,7 @@ for seed in range(300):
     write("catalog.csv", catalog)
     write("fleet.csv", fleet)
     expected = by_hand(fleet, catalog, times, 9_999_999_999)
-    assert run('"$PROGRAM" -d 9999999999 --fleet fleet.csv catalog.csv') == expected, seed
+    assert outcome("-d 9999999999 --fleet fleet.csv catalog.csv") == expected, seed
     codes.append(expected[0])
 
 assert codes.count(0) > 150 and codes.count(1) > 20, codes

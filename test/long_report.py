@@ -1,9 +1,6 @@
 #!/usr/bin/env python3
 """Checks every row of a report that takes many pages, from several cores and from a pipe."""
 
-import os
-import subprocess
-
 import orbits
 
 PAIRS, STEPS = 200, 400
@@ -17,11 +14,7 @@ with open("tracks.csv", "w") as file:
             file.write(f"{time},a{k:03},{side}.0,{100 * k}.0,0.0\n{time},b{k:03},{-side}.0,{100 * k}.0,1.0\n")
 
 expected = [f"{time}.500000,a{k:03},b{k:03},1.000000" for time in range(STEPS) for k in range(PAIRS)]
-for cores in ["1", "3"]:
-    os.environ["STET_CORES"] = cores
-    assert orbits.screen("tracks.csv") == expected, cores
+for cores in [1, 3]:
+    assert orbits.screen("tracks.csv", cores=cores) == expected, cores
 
-with open("tracks.csv") as file:
-    piped = subprocess.run([os.environ["PROGRAM"]], input=file.read(), check=True, stdout=subprocess.PIPE, text=True)
-
-assert piped.stdout.splitlines()[1:] == expected
+assert orbits.screen(cores=3, piped="tracks.csv") == expected

@@ -2,7 +2,6 @@
 """Compares --from and --to with picking rows by hand from thirty thousand objects' list, on several cores."""
 
 import os
-import subprocess
 
 import orbits
 
@@ -20,5 +19,4 @@ for start, end in [("180", "420"), ("200.5", "399.999999"), row_times]:
 # Only the first core sees the input's first time, and only one sees its last.
 assert orbits.screen("whole.csv", "--from", "0", "--to", "600") == orbits.screen("whole.csv")
 for option in ["--from=-0.000001", "--to=600.000001"]:
-    done = subprocess.run([os.environ["PROGRAM"], "whole.csv", option], capture_output=True, text=True)
-    assert (done.returncode, done.stdout, done.stderr) == (1, "", "close-pass: the input doesn't cover that span\n")
+    assert orbits.run(f"whole.csv {option}") == (1, "", "close-pass: the input doesn't cover that span\n")

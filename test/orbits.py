@@ -3,7 +3,9 @@
 import math
 import os
 import random
+import shlex
 import subprocess
+from typing import NamedTuple
 
 EARTH_GM = 398_600.4418  # km^3/s^2
 HEADER = "time,object,x,y,z\n"
@@ -46,7 +48,27 @@ def write_tracks(path, orbits, times):
             file.write(samples_at(orbits, time))
 
 
-def screen(*arguments):
-    """The rows of the program's report, without the header."""
-    command = [os.environ["PROGRAM"], *arguments]
-    return subprocess.run(command, check=True, stdout=subprocess.PIPE, text=True).stdout.splitlines()[1:]
+class Result(NamedTuple):
+    code: int
+    output: str
+    errors: str
+
+    @property
+    def rows(self):
+        """The report without its header."""
+        return self.output.splitlines()[1:]
+
+
+def run(arguments, cores=None, piped=None, stderr=subprocess.PIPE):
+    """Runs the program by bash, so the arguments may redirect. `piped` names a file to pipe to it."""
+    command = (f"cat {piped} | " if piped else "") + f'"$PROGRAM" {arguments}'
+    env = {**os.environ, "STET_CORES": str(cores)} if cores else None
+    done = subprocess.run(["bash", "-c", command], stdout=subprocess.PIPE, stderr=stderr, env=env)
+    return Result(done.returncode, done.stdout.decode(), (done.stderr or b"").decode())
+
+
+def screen(*arguments, cores=None, piped=None):
+    """The rows of a run that has to succeed."""
+    result = run(shlex.join(arguments), cores, piped)
+    assert result.code == 0, (arguments, result.code, result.errors)
+    return result.rows
