@@ -34,11 +34,7 @@ pub spec fn Shortlist.grew_from(self, earlier: Shortlist, lot: [Suspect]) -> Boo
 pub fn Shortlist.add_all(edit self, lot: [Suspect]) {
   claim @grew_from(old self, lot) and every pair in lot { @has(pair) }
 
-  for at, pair in lot {
-    invariant @grew_from(old self, lot) and every done in lot[..at] { @has(done) }
-
-    @add(pair)
-  }
+  for pair in lot { @add(pair) }
 }
 
 // Adds just the pairs that come within the distance.
@@ -48,12 +44,7 @@ pub fn Shortlist.add_close(edit self, lot: [Suspect], step: Step, distance: Dist
     @has(pair) or not come_within(step.path(pair.first), step.path(pair.second), distance)
   }
 
-  for at, pair in lot {
-    invariant @grew_from(old self, lot)
-    invariant every done in lot[..at] {
-      @has(done) or not come_within(step.path(done.first), step.path(done.second), distance)
-    }
-
+  for pair in lot {
     // The exact test is slow, so a repeat is spared it.
     if not @has_seen(pair) and is_close(step, pair, distance) { @add(pair) }
   }

@@ -88,6 +88,7 @@ fn Search.fill_shortlist(edit self, step: Step, settings: Settings) {
   @table.fill(step, scale, @places[..step.objects.size])
   var done: Size = 0
   while done < @table.entries().size {
+    // The shortlist has only wanted pairs, and all of the close ones whose turn has come.
     invariant are_wanted(@shortlist.pairs, step, settings)
     invariant has_close_pairs(
       @shortlist.pairs,
