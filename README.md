@@ -177,9 +177,10 @@ run that panics, as it does if an index or a sum is out of range.
 A *step* runs from one of the catalog's times to the next, and a *segment* is an object's path
 during it. A *pass* is the part of an encounter that's in one step.
 
-- **No sample is dropped.** It's stored exactly or refused. It's refused if its time goes backward,
-  and otherwise a known object's sample is refused just if it's a repeat or the object skipped a
-  time. Each two successive samples of an object become one segment, and there are no others.
+- **A catalog sample that reaches its track is stored exactly or refused,** and never dropped. It's
+  refused if its time goes backward, and otherwise a known object's sample is refused just if it's a
+  repeat or the object skipped a time.
+- **Each two successive samples of an object become one segment,** and there are no others.
 - **No close pair is missed.** A step's passes are exactly those that comparing every pair of its
   segments would find, each once, whatever the cell size and however briefly a pair is in range.
   With a fleet, they're just those with one of your objects.
@@ -203,10 +204,9 @@ during it. A *pass* is the part of an encounter that's in one step.
   it's over 600 s long, and no gap is lost as the cores' findings are joined. A fleet object gets
   one warning of uneven samples just if it has them, and its earliest is the one that's picked.
 - **A fleet object that's recorded as missing some of the steps is picked for one warning.**
-- **A run that fails doesn't look like an all-clear.** No row is printed until the screening has
-  succeeded and the span has passed its check. With a fleet, it also has to have been read, and one
-  of its objects recorded as screened. If any of those or the printing fails, the exit code isn't 0,
-  and for the span it's 1.
+- **No row is printed until the screening has succeeded** and the span has passed its check. A fleet
+  also has to have been read, with at least one of its objects recorded as screened. If any of those
+  or the printing fails, the exit code isn't 0, and for the span it's 1.
 - **The check for a last line with no line feed never lets one through,** in the catalog or the
   fleet.
 
